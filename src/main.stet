@@ -1,0 +1,41 @@
+import cli
+import io
+import system
+import ./report
+import ./site
+
+// Finds the rock wedges that can slide from a quarry's faces, and what holds them.
+type Command =
+  | wedges(site: cli.FileOrDash)  // classify each pair of joint sets on each bench
+
+Command is cli.Cli
+
+fn read_site(file: cli.FileOrDash) -> site.Site {
+  site.parse(io.reader_or_stdin(file.path()).read_all())
+}
+
+fn run(command: Command) -> Text {
+  match command {
+    :wedges(file) => report.wedges(read_site(file))
+  }
+}
+
+fn report_error(exit_code: u8, message: Str) -> u8 {
+  io.report(exit_code, "quarry: {system.unquoted_line(message)}")
+}
+
+fn main() -> u8 {
+  command = cli.read<Command>("quarry") catch e { return cli.report(e) }
+  text = run(command) catch e {
+    return match e {
+      site.Invalid(invalid) => report_error(1, invalid.message)
+      io.Error(unreadable) => report_error(2, "{unreadable}")
+    }
+  }
+
+  io.with_stdout(add => add(text)) catch e {
+    return report_error(3, "the output is incomplete: {e.text()}")
+  }
+
+  0
+}

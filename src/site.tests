@@ -1,0 +1,60 @@
+const valid = """
+  \{"rock_weight_kn_m3": 26, "bolt_capacity_kn": 250,
+   "joint_sets": [
+     \{"name": "A", "dip": 40, "dip_direction": 165, "friction_angle": 35, "water_pressure_kpa": 0},
+     \{"name": "B", "dip": 70.5, "dip_direction": 285, "friction_angle": 20, "water_pressure_kpa": 8}],
+   "benches": [\{"name": "Top", "height_m": 15, "slope": 75, "dip_direction": 200}]}
+  """
+
+// Returns the message for the valid file after one edit.
+fn refusal(before: Str, after: Str) -> Text {
+  _ = parse(valid.replace(before, after)) catch e { return e.message }
+  "accepted"
+}
+
+test "a site is read, with defaults for the target and for nearly parallel" {
+  site = parse(valid)
+  expect site.target_safety_factor == 1.5 and site.parallel_below == 5.0
+  expect site.joint_sets[1].dip == 70.5 and site.joint_sets[1].water_pressure_kpa == 8.0
+  expect site.benches == [Bench { name: "Top", height_m: 15.0, slope: 75.0, dip_direction: 200.0 }]
+}
+
+test "a number out of range is refused by its place in the file" {
+  expect refusal("70.5", "90.5") == `"joint_sets[1].dip": must be 0 to 90 degrees`
+  expect refusal("165", "-15") == `"joint_sets[0].dip_direction": must be 0 to 360 degrees`
+  expect refusal("35", "90") == `"joint_sets[0].friction_angle": must be 0 to 89 degrees`
+  expect refusal(": 8}", ": -8}") == `"joint_sets[1].water_pressure_kpa": must be 0 to 10000 kPa`
+  expect refusal(": 15,", ": 0,") == `"benches[0].height_m": must be 0.1 to 1000 m`
+  expect refusal("75", "0") == `"benches[0].slope": must be 1 to 90 degrees`
+}
+
+test "a number in the wrong unit is refused" {
+  expect refusal("26", each("2.6", "2600")) == `"rock_weight_kn_m3": must be 5 to 100 kN/m3`
+  expect refusal("250", "250000") == `"bolt_capacity_kn": must be 1 to 50000 kN`
+}
+
+test "a missing or misspelled field is refused" {
+  expect refusal(`, "water_pressure_kpa": 8`, "").contains("water_pressure_kpa")
+  expect refusal("250,", `250, "target": 2,`).contains("target")
+}
+
+test "names have to be printable and different" {
+  expect refusal(`"B"`, `"A"`) == `two joint sets are named "A"`
+  expect refusal(`"Top"`, each(`" "`, `"a\nb"`))
+    == `"benches[0].name": can't be blank or have control characters`
+}
+
+test "a site needs two joint sets and a bench" {
+  site = parse(valid)
+  expect parse(json.encode(Site { ..site, joint_sets: [site.joint_sets[0]] })) fails Invalid {
+    message: "a wedge needs at least two joint sets",
+  }
+
+  expect parse(json.encode(Site { ..site, benches: [] })) fails Invalid {
+    message: "there are no benches",
+  }
+
+  expect parse(json.encode(Site { ..site, benches: site.benches + site.benches })) fails Invalid {
+    message: `two benches are named "Top"`,
+  }
+}
