@@ -1,0 +1,34 @@
+// Converts between a geologist's angles and vectors whose x is east, y is north and z is up.
+import vectors { Vec3, vec3 }
+
+pub type Vector = Vec3<F64>
+
+// A line's compass bearing, and its angle below the horizontal, which is negative if it rises.
+pub data Line { trend: F64, plunge: F64 }
+
+// Returns the plane's upward unit normal, which leans toward its dip direction.
+pub fn normal(dip: F64, dip_direction: F64) -> Vector {
+  tilt = dip.to_radians()
+  bearing = dip_direction.to_radians()
+  vec3(tilt.sin() * bearing.sin(), tilt.sin() * bearing.cos(), tilt.cos())
+}
+
+pub fn line(direction: Vector) -> Line {
+  Line {
+    trend: direction.x.atan2(direction.y).to_degrees().floor_mod(360.0),
+    plunge: (-direction.z).atan2(direction.x.hypot(direction.y)).to_degrees(),
+  }
+}
+
+// Returns 0 to 90 degrees. Steep planes are close even if they dip in opposite directions.
+pub fn angle_between_planes(first: Vector, second: Vector) -> F64 {
+  first.cross(second).length().atan2(first.dot(second).abs()).to_degrees()
+}
+
+// Returns the shorter turn from one bearing to another, which is positive if it's clockwise.
+pub fn turn(from: F64, to: F64) -> F64 { 180.0 - (from - to + 180.0).floor_mod(360.0) }
+
+expect normal(90.0, 90.0).x == 1.0 and normal(0.0, 90.0).z == 1.0
+expect line(vec3(-1.0, 0.0, -1.0)) == Line { trend: 270.0, plunge: 45.0 }
+expect angle_between_planes(normal(89.0, 10.0), normal(88.0, 190.0)).is_near(3.0, 1e-9)
+expect turn(350.0, 10.0) == 20.0 and turn(10.0, 350.0) == -20.0 and turn(0.0, 360.0) == 0.0

@@ -1,0 +1,48 @@
+// Joints, benches and sites for the other tests.
+import random
+import ./site { Bench, JointSet, Site }
+
+pub fn joint(dip: F64, dip_direction: F64, friction: F64 = 30.0, water: F64 = 0.0) -> JointSet {
+  JointSet {
+    name: "{dip}/{dip_direction}",
+    dip,
+    dip_direction,
+    friction_angle: friction,
+    water_pressure_kpa: water,
+  }
+}
+
+pub fn bench(slope: F64, dip_direction: F64, height: F64 = 10.0) -> Bench {
+  Bench { name: "Bench", height_m: height, slope, dip_direction }
+}
+
+pub fn site_with(joint_sets: [JointSet], only: Bench) -> Site {
+  Site { rock_weight_kn_m3: 25.0, bolt_capacity_kn: 100, joint_sets, benches: [only] }
+}
+
+// A third of the numbers are multiples of `round`, which makes ties and right angles common.
+fn draw(edit rng: random.Rng, low: Int, high: Int, round: Int) -> F64 {
+  if rng.below(3) == 0 {
+    return F64(low + round * rng.below((high - low) / round + 1))
+  }
+
+  F64(low) + F64(high - low) * rng.float()
+}
+
+// Returns a site with one bench. Half of its joints are wet.
+pub fn random_site(seed: u32, joint_count: Size) -> Site {
+  var rng = random.new(seed), joints = List<JointSet>()
+  for _ in 0..joint_count {
+    dip = draw(edit rng, 0, 90, 15)
+    dip_direction = draw(edit rng, 0, 360, 45)
+    friction = draw(edit rng, 0, 60, 15)
+    water = if rng.chance(0.5) { draw(edit rng, 0, 60, 10) } else { 0.0 }
+    joints.push(joint(dip, dip_direction, friction, water))
+  }
+
+  slope = draw(edit rng, 30, 90, 15)
+  dip_direction = draw(edit rng, 0, 360, 45)
+  site_with(joints, bench(slope, dip_direction, draw(edit rng, 5, 30, 5)))
+}
+
+pub fn is_close(a: F64, b: F64) -> Bool { (a - b).abs() <= 1e-6 * (1.0 + b.abs()) }

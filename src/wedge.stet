@@ -1,0 +1,80 @@
+// Builds the largest wedge that two joints can cut from a bench. It's a tetrahedron between the
+// joints, the face and the bench's top, and its lowest corner is at the toe, which is the origin.
+import ./compass { Vector }
+import ./site { Bench, JointSet, Separation }
+
+// Directions that differ by less than this many degrees count as the same. No compass reads so
+// finely, and it keeps rounding from deciding whether a wedge exists.
+const resolution = 0.01
+
+// Where a block touches a joint. `inward` is the unit normal that points into the block.
+pub data Side { inward: Vector, area: F64 }
+
+pub data Wedge {
+  first: Side,
+  second: Side,
+  downhill: Vector,  // the unit vector along the line where the joints meet
+  volume: F64,
+  width: F64,  // along the crest
+  depth: F64,  // behind the crest
+}
+
+pub type NoWedge =
+  | nearly_parallel
+  | level_line  // The joints meet in a level line, which never reaches the top.
+  | locked_in   // Their line doesn't run down and out of the face.
+  | open_ended  // One joint runs along the face, so the block has no second end.
+
+pub type Shape = closed(Wedge) | no_wedge(NoWedge)
+
+// Rounding mustn't dismiss a pair that's exactly at the limit.
+pub fn are_nearly_parallel(first: JointSet, second: JointSet, parallel_below: Separation) -> Bool {
+  compass.angle_between_planes(normal_of(first), normal_of(second)) < parallel_below - 1e-9
+}
+
+fn normal_of(joint: JointSet) -> Vector { compass.normal(joint.dip, joint.dip_direction) }
+
+pub fn build(first: JointSet, second: JointSet, bench: Bench, parallel_below: Separation) -> Shape {
+  claim (result is :no_wedge(:nearly_parallel))
+    == are_nearly_parallel(first, second, parallel_below)
+
+  if are_nearly_parallel(first, second, parallel_below) { return :no_wedge(:nearly_parallel) }
+
+  meeting = normal_of(first).cross(normal_of(second))
+  downhill = meeting.scale(-F64.copysign(1.0, meeting.z) / meeting.length())
+  face = compass.normal(bench.slope, bench.dip_direction)
+  least_sine = resolution.to_radians().sin()
+  if -downhill.z < least_sine { return :no_wedge(:level_line) }
+  if downhill.dot(face) < least_sine { return :no_wedge(:locked_in) }
+  if runs_along(first, bench) or runs_along(second, bench) { return :no_wedge(:open_ended) }
+
+  back = at_height(downhill, bench.height_m)
+  first_end = at_height(normal_of(first).cross(face), bench.height_m)
+  second_end = at_height(normal_of(second).cross(face), bench.height_m)
+  width = (first_end - second_end).length()
+  depth = -back.dot(face) / bench.slope.to_radians().sin()
+  :closed(Wedge {
+    first: side(first, back, first_end, opposite: second_end),
+    second: side(second, back, second_end, opposite: first_end),
+    downhill,
+    volume: width * depth * bench.height_m / 6.0,
+    width,
+    depth,
+  })
+}
+
+fn runs_along(joint: JointSet, bench: Bench) -> Bool {
+  compass.turn(bench.dip_direction, joint.dip_direction).abs() < resolution
+}
+
+// Returns the point where a line through the toe reaches that height.
+fn at_height(direction: Vector, height: F64) -> Vector { direction.scale(height / direction.z) }
+
+// A joint may overhang the wedge, so the corner that's opposite says which way is inward.
+fn side(joint: JointSet, back: Vector, end: Vector, opposite: Vector) -> Side {
+  normal = normal_of(joint)
+  Side {
+    inward: if normal.dot(opposite) > 0.0 { normal } else { normal.scale(-1.0) },
+    area: back.cross(end).length() / 2.0,
+  }
+}
