@@ -1,6 +1,8 @@
 // Joints, benches and sites for the other tests.
 import random
+import ./balance { Block }
 import ./site { Bench, JointSet, Site }
+import ./wedge
 
 pub fn joint(dip: F64, dip_direction: F64, friction: F64 = 30.0, water: F64 = 0.0) -> JointSet {
   JointSet {
@@ -46,3 +48,22 @@ pub fn random_site(seed: u32, joint_count: Size) -> Site {
 }
 
 pub fn is_close(a: F64, b: F64) -> Bool { (a - b).abs() <= 1e-6 * (1.0 + b.abs()) }
+
+// Returns the wedge's block, in rock of 25 kN/m3.
+pub fn block_of(first: JointSet, second: JointSet, face: Bench) -> Block? {
+  :closed(shape) = wedge.build(first, second, face, 5.0) else return none
+  Block.of_wedge(shape, first, second, 25.0)
+}
+
+// Returns the wedges of a random site.
+pub fn random_blocks(seed: u32) -> List<Block> {
+  quarry = random_site(seed, 8)
+  var blocks = List<Block>()
+  for at, second in quarry.joint_sets {
+    for first in quarry.joint_sets[..at] {
+      if block_of(first, second, quarry.benches[0]) is some(block) { blocks.push(block) }
+    }
+  }
+
+  blocks
+}

@@ -1,0 +1,105 @@
+// Solves the forces on a rigid block that rests on two joints, which can push it but can't pull it.
+import vectors { vec3 }
+import ./compass { Vector }
+import ./site { JointSet }
+import ./wedge { Side, Wedge }
+
+// `grip` is the tangent of the joint's friction angle.
+pub data Support { inward: Vector, grip: F64, water_force: F64 }
+
+pub data Block { first: Support, second: Support, downhill: Vector, weight: F64 }
+
+pub type Sliding = on_both | on_first | on_second | lifted
+
+// How hard a joint presses on the block, and the most friction that it can give.
+pub data Reaction { normal: F64, friction: F64 }
+
+// `driving` is the part of the load that only friction can resist.
+pub data Balance { sliding: Sliding, first: Reaction, second: Reaction, driving: F64 }
+
+// A force under this share of the load is only rounding.
+const negligible = 1e-9
+
+const no_contact = Reaction { normal: 0.0, friction: 0.0 }
+
+pub fn Block.of_wedge(shape: Wedge, first: JointSet, second: JointSet, rock_weight: F64) -> Block {
+  Block {
+    first: Support.new(shape.first, first),
+    second: Support.new(shape.second, second),
+    downhill: shape.downhill,
+    weight: shape.volume * rock_weight,
+  }
+}
+
+pub fn Support.new(side: Side, joint: JointSet) -> Support {
+  Support {
+    inward: side.inward,
+    grip: joint.friction_angle.to_radians().tan(),
+    water_force: joint.water_pressure_kpa * side.area,
+  }
+}
+
+// Returns the sum of the block's weight and the water's push.
+pub fn Block.load(self) -> Vector {
+  vec3(0.0, 0.0, -@weight)
+    + @first.inward.scale(@first.water_force)
+    + @second.inward.scale(@second.water_force)
+}
+
+pub fn Block.solve(self, load: Vector) -> Balance {
+  // No joint pulls, and only one that presses on the block has any friction.
+  claim result.first.normal > 0.0 or result.first == no_contact
+  claim result.second.normal > 0.0 or result.second == no_contact
+
+  // The block is said to slide on just the joints that press on it.
+  claim (result.first.normal > 0.0) == (result.sliding is :on_both | :on_first)
+  claim (result.second.normal > 0.0) == (result.sliding is :on_both | :on_second)
+
+  // What each joint would carry if the other weren't there, and if both kept hold of the block.
+  first_alone = -load.dot(@first.inward)
+  second_alone = -load.dot(@second.inward)
+  cosine = @first.inward.dot(@second.inward)
+  first_shared = (first_alone - cosine * second_alone) / (1.0 - cosine * cosine)
+  second_shared = (second_alone - cosine * first_alone) / (1.0 - cosine * cosine)
+
+  noise = negligible * load.length()
+  keeps_first = first_shared > 0.0 and first_shared > noise
+  keeps_second = second_shared > 0.0 and second_shared > noise
+  if keeps_first and keeps_second {
+    Balance {
+      sliding: :on_both,
+      first: @first.pressing(first_shared),
+      second: @second.pressing(second_shared),
+      driving: load.dot(@downhill).abs(),
+    }
+  } else if first_alone > 0.0 and not keeps_second {
+    Balance {
+      sliding: :on_first,
+      first: @first.pressing(first_alone),
+      second: no_contact,
+      driving: @first.shear(load).length(),
+    }
+  } else if second_alone > 0.0 and not keeps_first {
+    Balance {
+      sliding: :on_second,
+      first: no_contact,
+      second: @second.pressing(second_alone),
+      driving: @second.shear(load).length(),
+    }
+  } else {
+    Balance { sliding: :lifted, first: no_contact, second: no_contact, driving: load.length() }
+  }
+}
+
+fn Support.pressing(self, normal: F64) -> Reaction { Reaction { normal, friction: normal * @grip } }
+
+// Returns the part of the load that lies in the joint's plane.
+pub fn Support.shear(self, load: Vector) -> Vector { load - @inward.scale(load.dot(@inward)) }
+
+pub fn Balance.resisting(self) -> F64 { @first.friction + @second.friction }
+
+// Without bolts this is finite, since some of a block's weight always drives it downhill.
+pub fn Balance.safety_factor(self) -> F64 { @resisting() / @driving }
+
+// Rounding mustn't fail a block that's exactly at the target.
+pub fn Balance.meets(self, target: F64) -> Bool { @safety_factor() >= target - negligible }
