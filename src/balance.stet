@@ -103,3 +103,8 @@ pub fn Balance.safety_factor(self) -> F64 { @resisting() / @driving }
 
 // Rounding mustn't fail a block that's exactly at the target.
 pub fn Balance.meets(self, target: F64) -> Bool { @safety_factor() >= target - negligible }
+
+// Rounds down to hundredths, so that a block that's just under its target never seems to meet it.
+pub fn Balance.rounded_safety_factor(self) -> F64 {
+  ((@safety_factor() + negligible) * 100.0).floor() / 100.0
+}

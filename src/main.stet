@@ -6,7 +6,11 @@ import ./site
 
 // Finds the rock wedges that can slide from a quarry's faces, and what holds them.
 type Command =
-  | wedges(site: cli.FileOrDash)  // classify each pair of joint sets on each bench
+  | wedges(site: cli.FileOrDash, WedgeOptions)  // classify each pair of joint sets on each bench
+
+data WedgeOptions {
+  forces: Bool,  // also print each wedge's force balance
+}
 
 Command is cli.Cli
 
@@ -16,7 +20,7 @@ fn read_site(file: cli.FileOrDash) -> site.Site {
 
 fn run(command: Command) -> Text {
   match command {
-    :wedges(file) => report.wedges(read_site(file))
+    :wedges(file, options) => report.wedges(read_site(file), shows_forces: options.forces)
   }
 }
 

@@ -1,9 +1,20 @@
 // Words the results for the engineer.
+import unicode { Align }
+import ./balance { Balance, Sliding }
+import ./compass { Vector }
 import ./site { Bench, Site }
+import ./survey { Pair }
+import ./wedge { NoWedge }
 
-pub fn wedges(site: Site) -> Text {
+pub fn wedges(site: Site, shows_forces: Bool) -> Text {
   var text = site_heading(site)
-  for bench in site.benches { text.add("\n{bench_heading(bench)}") }
+  for bench in site.benches {
+    pairs = survey.pairs(site, bench)
+    text.add("\n{bench_heading(bench)}")
+    text.add(pair_table(site, pairs))
+    if shows_forces { text.add(force_table(site, pairs)) }
+  }
+
   text
 }
 
@@ -14,4 +25,98 @@ fn site_heading(site: Site) -> Text {
 
 fn bench_heading(bench: Bench) -> Text {
   "{bench.name}: {bench.height_m} m high, sloping {bench.slope}° toward {bench.dip_direction}°\n"
+}
+
+fn pair_table(site: Site, pairs: [Pair]) -> Text {
+  var rows = List<List<Text>>()
+  for pair in pairs {
+    rows.push(match pair.class {
+      :no_wedge(reason) => [pair_name(site, pair), no_wedge_text(reason)]
+      :free(free) => [
+        pair_name(site, pair),
+        sliding_text(site, pair, free.balance.sliding),
+        line_text(free.shape.downhill),
+        free.shape.width.to_fixed(1),
+        free.shape.depth.to_fixed(1),
+        free.shape.volume.to_fixed(1),
+        safety_text(free.balance),
+        verdict(free.balance, site.target_safety_factor),
+      ]
+    })
+  }
+
+  tabulate(
+    ["Pair", "Result", "Trend/plunge", "Width m", "Depth m", "Volume m3", "Safety", "Verdict"],
+    [:left, :left, :left, :right, :right, :right, :right],
+    rows,
+  )
+}
+
+fn force_table(site: Site, pairs: [Pair]) -> Text {
+  var rows = List<List<Text>>()
+  for pair in pairs {
+    :free(free) = pair.class else continue
+    (block, balance) = (free.block, free.balance)
+    forces = [
+      block.weight,
+      block.first.water_force,
+      block.second.water_force,
+      balance.first.normal,
+      balance.second.normal,
+      balance.driving,
+      balance.resisting(),
+    ]
+    rows.push([pair_name(site, pair)] + forces.map(force => force.to_fixed(1)))
+  }
+
+  tabulate(
+    ["Forces, kN", "Weight", "Water 1", "Water 2", "Normal 1", "Normal 2", "Driving", "Friction"],
+    [:left, :right, :right, :right, :right, :right, :right, :right],
+    rows,
+  )
+}
+
+// Returns an indented table after a blank line, or nothing if there are no rows.
+fn tabulate(take heading: List<Text>, alignments: [Align], take rows: List<List<Text>>) -> Text {
+  if rows.is_empty() { return "" }
+  rows.insert(0, heading)
+  "\n" + unicode.format_table(rows, alignments).lines().map(line => "  {line}\n").join("")
+}
+
+fn pair_name(site: Site, pair: Pair) -> Text {
+  "{site.joint_sets[pair.first].name} + {site.joint_sets[pair.second].name}"
+}
+
+table no_wedge_text(reason: NoWedge) -> Str {
+  :nearly_parallel => "no wedge: nearly parallel"
+  :level_line      => "no wedge: level line"
+  :locked_in       => "no wedge: locked in"
+  :open_ended      => "open-ended"
+}
+
+fn sliding_text(site: Site, pair: Pair, sliding: Sliding) -> Text {
+  match sliding {
+    :on_both => "slides on both"
+    :on_first => "slides on {site.joint_sets[pair.first].name}"
+    :on_second => "slides on {site.joint_sets[pair.second].name}"
+    :lifted => "lifted by water"
+  }
+}
+
+fn verdict(balance: Balance, target: F64) -> Text {
+  if balance.meets(target) { "ok" } else if balance.meets(1.0) { "below target" } else { "FAILS" }
+}
+
+fn safety_text(balance: Balance) -> Text { balance.rounded_safety_factor().to_fixed(2) }
+
+// Writes a direction as a geologist does, in whole degrees, such as 045/30.
+fn line_text(direction: Vector) -> Text {
+  line = compass.line(direction)
+  plunge = line.plunge.round().to_int() else panic("a plunge is finite")
+  "{bearing_text(line.trend)}/{plunge}"
+}
+
+fn bearing_text(bearing: F64) -> Text {
+  degrees = bearing.round().to_int() else panic("a bearing is finite")
+  (degrees % 360).zero_pad(3)
 }

@@ -1,0 +1,73 @@
+// Works out what the site's joints do on one face.
+import ./balance { Balance, Block }
+import ./site { Bench, JointSet, Site }
+import ./wedge { NoWedge, Wedge }
+
+pub data FreeWedge { shape: Wedge, block: Block, balance: Balance }
+
+pub type Class = free(FreeWedge) | no_wedge(NoWedge)
+
+// `first` and `second` are positions in the site's joint sets.
+pub data Pair { first: Int, second: Int, class: Class }
+
+pub fn pairs(site: Site, bench: Bench) -> List<Pair> {
+  // Every pair of joint sets is there exactly once, and nothing else is.
+  claim every a: Int, b: Int {
+    times_listed(result, a, b) == if 0 <= a < b < site.joint_sets.size { 1 } else { 0 }
+  }
+
+  claim every pair in result { is_marked_right(site, pair) }
+
+  joints = site.joint_sets
+  var found = List<Pair>()
+  for first in 0..joints.size {
+    invariant every a: Int, b: Int {
+      times_listed(found, a, b) == if 0 <= a < first and a < b < joints.size { 1 } else { 0 }
+    }
+
+    invariant every pair in found { is_marked_right(site, pair) }
+
+    for second in first + 1..joints.size {
+      invariant every a: Int, b: Int {
+        times_listed(found, a, b)
+          == if 0 <= a < b < joints.size and (a < first or (a == first and b < second)) {
+            1
+          } else {
+            0
+          }
+      }
+
+      invariant every pair in found { is_marked_right(site, pair) }
+
+      class = classify(joints[first], joints[second], site, bench)
+      found.push(Pair { first, second, class })
+    }
+  }
+
+  found
+}
+
+spec fn times_listed(found: [Pair], first: Int, second: Int) -> Int {
+  found.count(pair => pair.first == first and pair.second == second)
+}
+
+// A pair is marked as nearly parallel just when its own two joint sets are.
+spec fn is_marked_right(site: Site, pair: Pair) -> Bool {
+  joints = site.joint_sets
+  0 <= pair.first < pair.second < joints.size
+    and (pair.class is :no_wedge(:nearly_parallel))
+      == wedge.are_nearly_parallel(joints[pair.first], joints[pair.second], site.parallel_below)
+}
+
+fn classify(first: JointSet, second: JointSet, site: Site, bench: Bench) -> Class {
+  claim (result is :no_wedge(:nearly_parallel))
+    == wedge.are_nearly_parallel(first, second, site.parallel_below)
+
+  match wedge.build(first, second, bench, site.parallel_below) {
+    :no_wedge(reason) => :no_wedge(reason)
+    :closed(shape) => {
+      block = Block.of_wedge(shape, first, second, site.rock_weight_kn_m3)
+      :free(FreeWedge { shape, block, balance: block.solve(block.load()) })
+    }
+  }
+}
