@@ -7,7 +7,7 @@ import ./wedge { Side, Wedge }
 // `grip` is the tangent of the joint's friction angle.
 pub data Support { inward: Vector, grip: F64, water_force: F64 }
 
-pub data Block { first: Support, second: Support, downhill: Vector, weight: F64 }
+pub data Block { first: Support, second: Support, downhill: Vector, face: Vector, weight: F64 }
 
 pub type Sliding = on_both | on_first | on_second | lifted
 
@@ -27,6 +27,7 @@ pub fn Block.of_wedge(shape: Wedge, first: JointSet, second: JointSet, rock_weig
     first: Support.new(shape.first, first),
     second: Support.new(shape.second, second),
     downhill: shape.downhill,
+    face: shape.face,
     weight: shape.volume * rock_weight,
   }
 }

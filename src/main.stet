@@ -1,6 +1,7 @@
 import cli
 import io
 import system
+import ./bolts
 import ./report
 import ./site
 
@@ -33,6 +34,7 @@ fn main() -> u8 {
   text = run(command) catch e {
     return match e {
       site.Invalid(invalid) => report_error(1, invalid.message)
+      bolts.Uncountable(_) => report_error(1, "a wedge is so large that its bolts can't be counted")
       io.Error(unreadable) => report_error(2, "{unreadable}")
     }
   }

@@ -1,6 +1,7 @@
 // Words the results for the engineer.
 import unicode { Align }
 import ./balance { Balance, Sliding }
+import ./bolts { Bolting }
 import ./compass { Vector }
 import ./site { Bench, Site }
 import ./survey { Pair }
@@ -13,6 +14,7 @@ pub fn wedges(site: Site, shows_forces: Bool) -> Text {
     text.add("\n{bench_heading(bench)}")
     text.add(pair_table(site, pairs))
     if shows_forces { text.add(force_table(site, pairs)) }
+    text.add(bolt_table(site, pairs))
   }
 
   text
@@ -76,11 +78,42 @@ fn force_table(site: Site, pairs: [Pair]) -> Text {
   )
 }
 
+fn bolt_table(site: Site, pairs: [Pair]) -> Text {
+  var rows = List<List<Text>>()
+  for pair in pairs {
+    :free(free) = pair.class else continue
+    bolting =
+      bolts.design(free.block, site.target_safety_factor, site.bolt_capacity_kn) else continue
+    rows.push([pair_name(site, pair)] + bolt_cells(bolting, free.balance))
+  }
+
+  tabulate(
+    ["Bolting", "Drill from", "Trend/plunge", "Force kN", "Bolts", "Tension each kN"],
+    [:left, :left, :left, :right, :right, :right],
+    rows,
+  )
+}
+
+fn bolt_cells(bolting: Bolting, unbolted: Balance) -> List<Text> {
+  [
+    bolting.surface.name,
+    line_text(bolting.direction),
+    tenths_up(bolting.force),
+    "{bolting.count}",
+    tenths_up(bolting.force / F64(bolting.count)),
+    // The target only divides friction, which leaves no margin against uplift.
+    if unbolted.sliding is :lifted { "drain it: no margin against uplift" } else { "" },
+  ]
+}
+
+fn tenths_up(force: F64) -> Text { ((force * 10.0).ceil() / 10.0).to_fixed(1) }
+
 // Returns an indented table after a blank line, or nothing if there are no rows.
 fn tabulate(take heading: List<Text>, alignments: [Align], take rows: List<List<Text>>) -> Text {
   if rows.is_empty() { return "" }
   rows.insert(0, heading)
-  "\n" + unicode.format_table(rows, alignments).lines().map(line => "  {line}\n").join("")
+  "\n"
+    + unicode.format_table(rows, alignments).lines().map(line => "  {line.trim_end()}\n").join("")
 }
 
 fn pair_name(site: Site, pair: Pair) -> Text {

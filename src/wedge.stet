@@ -14,6 +14,7 @@ pub data Wedge {
   first: Side,
   second: Side,
   downhill: Vector,  // the unit vector along the line where the joints meet
+  face: Vector,      // the face's outward unit normal
   volume: F64,
   width: F64,  // along the crest
   depth: F64,  // behind the crest
@@ -57,6 +58,7 @@ pub fn build(first: JointSet, second: JointSet, bench: Bench, parallel_below: Se
     first: side(first, back, first_end, opposite: second_end),
     second: side(second, back, second_end, opposite: first_end),
     downhill,
+    face,
     volume: width * depth * bench.height_m / 6.0,
     width,
     depth,

@@ -1,0 +1,108 @@
+// Finds the least pull from tensioned bolts that brings a block up to its target.
+//
+// A load is safe if it lies in the friction cone of the joint that it slides on, or in the pyramid
+// that joins the two cones, with each friction reduced by the target. So the best pull is the
+// shortest step from the block's load to that region. Each of the region's surfaces and edges
+// proposes its nearest point, and the force balance decides which of them really hold.
+import ./balance { Block, Support }
+import ./compass { Vector }
+import ./site { Capacity, Target }
+
+// `direction` is a unit vector from the bolts' heads into the rock, and `force` is their total.
+pub data Bolting { direction: Vector, surface: Surface, force: F64, count: Int }
+
+// Where the bolts are drilled from.
+pub type Surface = face | top
+
+// The force is too large for its bolts to be counted exactly.
+pub data Uncountable {}
+
+const max_force = 1 << 52
+const frictionless_lean = 5.0  // degrees
+
+// Returns none if the block needs no bolts.
+pub fn design(block: Block, target: Target, capacity: Capacity) -> Bolting? {
+  claim if succeeds { (result is none) == block.solve(block.load()).meets(target) }
+  claim if succeeds and result is some(bolting) { F64(bolting.count * capacity) >= bolting.force }
+
+  if block.solve(block.load()).meets(target) { return none }
+  pull = least_pull(block, target)
+  force = pull.length()
+  Bolting {
+    direction: pull.scale(1.0 / force),
+    surface: drilled_from(block, pull) else panic("only a pull that can be drilled is chosen"),
+    force,
+    count: whole_bolts(force, capacity),
+  }
+}
+
+// Returns none if a bolt in that direction would have to start inside the rock.
+fn drilled_from(block: Block, direction: Vector) -> Surface? {
+  if direction.dot(block.face) < 0.0 { :face } else if direction.z < 0.0 { :top } else { none }
+}
+
+fn whole_bolts(force: F64, capacity: Capacity) -> Int {
+  // There are enough bolts, and one fewer wouldn't be.
+  claim if succeeds { F64(result * capacity) >= force }
+  claim if succeeds { F64((result - 1) * capacity) < force.ceil() }
+  claim if 0.0 <= force <= 1e15 { succeeds }
+
+  // A capacity is a whole number, so rounding the force up first never adds a bolt.
+  kilonewtons = force.ceil().to_int(0, max_force) else fail Uncountable {}
+  kilonewtons.ceil_div(capacity)
+}
+
+fn least_pull(block: Block, target: Target) -> Vector {
+  load = block.load()
+  first_edge = limit(block.first, block.downhill, target)
+  second_edge = limit(block.second, block.downhill, target)
+  proposals = [
+    nearest_on_cone(load, block.first, target),
+    nearest_on_cone(load, block.second, target),
+    nearest_on_ray(load, first_edge),
+    nearest_on_ray(load, second_edge),
+    nearest_on_plane(load, first_edge.cross(second_edge)),
+    nearest_on_plane(load, block.first.inward.cross(block.downhill)),
+    nearest_on_plane(load, block.second.inward.cross(block.downhill)),
+  ]
+
+  // The step to the pyramid's nearest point leads away from neither joint, so it can be drilled.
+  pulls = proposals
+    .map(safe_load => anchored(block, safe_load - load))
+    .filter(pull => holds(block, pull, target) and drilled_from(block, pull) is not none)
+  pulls.min_by(pull => pull.length()) else panic("the pyramid's nearest point is always usable")
+}
+
+// With no friction at all, the best pull runs along the joints, and its bolts would never reach the
+// rock behind them. So it leans into the joint that looks out of the face, which keeps it
+// drillable.
+fn anchored(block: Block, pull: Vector) -> Vector {
+  (first, second) = (block.first.inward, block.second.inward)
+  if min(pull.dot(first), pull.dot(second)) < -1e-6 * pull.length() { return pull }
+  inward = if first.dot(block.face) >= second.dot(block.face) { first } else { second }
+  pull - inward.scale(pull.length() * frictionless_lean.to_radians().tan())
+}
+
+// A proposal lies right on the limit, so this allows for rounding.
+fn holds(block: Block, pull: Vector, target: Target) -> Bool {
+  bolted = block.solve(block.load() + pull)
+  bolted.driving <= bolted.resisting() / target + 1e-8 * block.load().length()
+}
+
+// Returns a load that's just at the target as it pushes along the joint toward `heading`.
+fn limit(support: Support, heading: Vector, target: Target) -> Vector {
+  heading.scale(support.grip / target) - support.inward
+}
+
+fn nearest_on_cone(load: Vector, support: Support, target: Target) -> Vector {
+  heading = support.shear(load).normalize() else panic("a block's weight drives it downhill")
+  nearest_on_ray(load, limit(support, heading, target))
+}
+
+fn nearest_on_ray(point: Vector, ray: Vector) -> Vector {
+  ray.scale(max(point.dot(ray), 0.0) / ray.length_squared())
+}
+
+fn nearest_on_plane(point: Vector, normal: Vector) -> Vector {
+  point - normal.scale(point.dot(normal) / normal.length_squared())
+}
