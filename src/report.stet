@@ -1,20 +1,23 @@
 // Words the results for the engineer.
 import unicode { Align }
-import ./balance { Balance, Sliding }
+import ./balance { Balance, Block, Sliding }
 import ./bolts { Bolting }
 import ./compass { Vector }
 import ./site { Bench, Site }
-import ./survey { Pair }
+import ./survey { Pair, Slab }
 import ./wedge { NoWedge }
 
 pub fn wedges(site: Site, shows_forces: Bool) -> Text {
   var text = site_heading(site)
   for bench in site.benches {
     pairs = survey.pairs(site, bench)
+    slabs = survey.slabs(site, bench)
+    blocks = named_blocks(site, pairs, slabs)
     text.add("\n{bench_heading(bench)}")
     text.add(pair_table(site, pairs))
-    if shows_forces { text.add(force_table(site, pairs)) }
-    text.add(bolt_table(site, pairs))
+    text.add(slab_table(site, slabs))
+    if shows_forces { text.add(force_table(blocks)) }
+    text.add(bolt_table(site, blocks))
   }
 
   text
@@ -54,11 +57,48 @@ fn pair_table(site: Site, pairs: [Pair]) -> Text {
   )
 }
 
-fn force_table(site: Site, pairs: [Pair]) -> Text {
+fn slab_table(site: Site, slabs: [Slab]) -> Text {
   var rows = List<List<Text>>()
+  for slab in slabs {
+    name = site.joint_sets[slab.joint].name
+    rows.push([
+      slab_name(site, slab),
+      if slab.balance.sliding is :lifted { lifted_text } else { "slides on {name}" },
+      line_text(slab.block.downhill),
+      safety_text(slab.balance),
+      verdict(slab.balance, site.target_safety_factor),
+    ])
+  }
+
+  tabulate(
+    ["Slab", "Result", "Trend/plunge", "Safety", "Verdict"],
+    [:left, :left, :left, :right],
+    rows,
+  )
+}
+
+// A wedge or a slab, under the name that the report gives it.
+data Named { name: Text, block: Block, balance: Balance }
+
+fn named_blocks(site: Site, pairs: [Pair], slabs: [Slab]) -> List<Named> {
+  var named = List<Named>()
   for pair in pairs {
     :free(free) = pair.class else continue
-    (block, balance) = (free.block, free.balance)
+    named.push(Named { name: pair_name(site, pair), block: free.block, balance: free.balance })
+  }
+
+  for slab in slabs {
+    name = "{slab_name(site, slab)}, per metre"
+    named.push(Named { name, block: slab.block, balance: slab.balance })
+  }
+
+  named
+}
+
+fn force_table(blocks: [Named]) -> Text {
+  var rows = List<List<Text>>()
+  for named in blocks {
+    (block, balance) = (named.block, named.balance)
     forces = [
       block.weight,
       block.first.water_force,
@@ -68,7 +108,7 @@ fn force_table(site: Site, pairs: [Pair]) -> Text {
       balance.driving,
       balance.resisting(),
     ]
-    rows.push([pair_name(site, pair)] + forces.map(force => force.to_fixed(1)))
+    rows.push([named.name] + forces.map(force => force.to_fixed(1)))
   }
 
   tabulate(
@@ -78,13 +118,12 @@ fn force_table(site: Site, pairs: [Pair]) -> Text {
   )
 }
 
-fn bolt_table(site: Site, pairs: [Pair]) -> Text {
+fn bolt_table(site: Site, blocks: [Named]) -> Text {
   var rows = List<List<Text>>()
-  for pair in pairs {
-    :free(free) = pair.class else continue
+  for named in blocks {
     bolting =
-      bolts.design(free.block, site.target_safety_factor, site.bolt_capacity_kn) else continue
-    rows.push([pair_name(site, pair)] + bolt_cells(bolting, free.balance))
+      bolts.design(named.block, site.target_safety_factor, site.bolt_capacity_kn) else continue
+    rows.push([named.name] + bolt_cells(bolting, named.balance))
   }
 
   tabulate(
@@ -120,11 +159,15 @@ fn pair_name(site: Site, pair: Pair) -> Text {
   "{site.joint_sets[pair.first].name} + {site.joint_sets[pair.second].name}"
 }
 
+fn slab_name(site: Site, slab: Slab) -> Text { "{site.joint_sets[slab.joint].name} slab" }
+
+const lifted_text = "lifted by water"
+
 table no_wedge_text(reason: NoWedge) -> Str {
   :nearly_parallel => "no wedge: nearly parallel"
   :level_line      => "no wedge: level line"
   :locked_in       => "no wedge: locked in"
-  :open_ended      => "open-ended"
+  :open_ended      => "open-ended: see its slab"
 }
 
 fn sliding_text(site: Site, pair: Pair, sliding: Sliding) -> Text {
@@ -132,7 +175,7 @@ fn sliding_text(site: Site, pair: Pair, sliding: Sliding) -> Text {
     :on_both => "slides on both"
     :on_first => "slides on {site.joint_sets[pair.first].name}"
     :on_second => "slides on {site.joint_sets[pair.second].name}"
-    :lifted => "lifted by water"
+    :lifted => lifted_text
   }
 }
 

@@ -2,7 +2,7 @@ import ./samples { bench, joint, site_with }
 
 // The wedge slides on its floor, so its safety factor is tan(friction) / tan 45°.
 fn report_with_friction(friction: F64) -> Text {
-  wedges(site_with([joint(45.0, 185.0, friction), joint(75.0, 120.0)], bench(80.0, 180.0)), false)
+  wedges(site_with([joint(45.0, 185.0, friction), joint(75.0, 120.0)], bench(80.0, 160.0)), false)
 }
 
 test "a safety factor is rounded down, and agrees with its verdict" {
@@ -11,6 +11,21 @@ test "a safety factor is rounded down, and agrees with its verdict" {
   expect report_with_friction(45.0).contains("1.00  below target")
   expect report_with_friction(56.3).contains("1.49  below target")
   expect report_with_friction(56.31).contains("1.50  ok")
+}
+
+// The slab weighs 1250 kN a metre, and its bolts pull with 1250 sin(45° - atan(tan 30° / 1.5)).
+test "a joint that runs along the face is reported and bolted as a slab" {
+  quarry = site_with([joint(45.0, 180.0), joint(80.0, 250.0)], bench(90.0, 180.0))
+  expect wedges(quarry, false).lines()[4..].join("\n") == """
+      Pair             Result                    Trend/plunge  Width m  Depth m  Volume m3  Safety  Verdict
+      45/180 + 80/250  open-ended: see its slab
+
+      Slab         Result            Trend/plunge  Safety  Verdict
+      45/180 slab  slides on 45/180  180/45          0.57  FAILS
+
+      Bolting                 Drill from  Trend/plunge  Force kN  Bolts  Tension each kN
+      45/180 slab, per metre  face        000/-24          507.4      6             84.6
+    """
 }
 
 expect bearing_text(359.7) == "000" and bearing_text(7.2) == "007"

@@ -2,6 +2,7 @@
 import random
 import ./balance { Block }
 import ./site { Bench, JointSet, Site }
+import ./slab
 import ./wedge
 
 pub fn joint(dip: F64, dip_direction: F64, friction: F64 = 30.0, water: F64 = 0.0) -> JointSet {
@@ -55,11 +56,12 @@ pub fn block_of(first: JointSet, second: JointSet, face: Bench) -> Block? {
   Block.of_wedge(shape, first, second, 25.0)
 }
 
-// Returns the wedges of a random site.
+// Returns the wedges and slabs of a random site.
 pub fn random_blocks(seed: u32) -> List<Block> {
   quarry = random_site(seed, 8)
   var blocks = List<Block>()
   for at, second in quarry.joint_sets {
+    if slab.block(second, quarry.benches[0], 25.0) is some(block) { blocks.push(block) }
     for first in quarry.joint_sets[..at] {
       if block_of(first, second, quarry.benches[0]) is some(block) { blocks.push(block) }
     }

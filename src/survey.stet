@@ -1,6 +1,7 @@
 // Works out what the site's joints do on one face.
 import ./balance { Balance, Block }
 import ./site { Bench, JointSet, Site }
+import ./slab
 import ./wedge { NoWedge, Wedge }
 
 pub data FreeWedge { shape: Wedge, block: Block, balance: Balance }
@@ -70,4 +71,17 @@ fn classify(first: JointSet, second: JointSet, site: Site, bench: Bench) -> Clas
       :free(FreeWedge { shape, block, balance: block.solve(block.load()) })
     }
   }
+}
+
+// `joint` is a position in the site's joint sets. The block is one metre of the slab.
+pub data Slab { joint: Int, block: Block, balance: Balance }
+
+pub fn slabs(site: Site, bench: Bench) -> List<Slab> {
+  var found = List<Slab>()
+  for at, joint in site.joint_sets {
+    block = slab.block(joint, bench, site.rock_weight_kn_m3) else continue
+    found.push(Slab { joint: at, block, balance: block.solve(block.load()) })
+  }
+
+  found
 }

@@ -36,3 +36,14 @@ test "turning the whole quarry changes nothing" (seed: u32, degrees: u8) {
   after = pairs(turned, turned.benches[0])
   for at, pair in pairs(quarry, quarry.benches[0]) { expect_same(pair.class, after[at].class) }
 }
+
+test "an open-ended pair is always analysed as a slab" (seed: u32) {
+  quarry = random_site(seed, 6)
+  face = Bench { ..quarry.benches[0], dip_direction: quarry.joint_sets[0].dip_direction }
+  found = slabs(quarry, face)
+  for pair in pairs(quarry, face) {
+    if pair.class is :no_wedge(:open_ended) {
+      expect found.any(each => each.joint == pair.first or each.joint == pair.second)
+    }
+  }
+}
