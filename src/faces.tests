@@ -1,0 +1,88 @@
+import ./bolts
+import ./samples { bench, joint, random_site, site_with }
+
+// The joints' line plunges at 45° toward 180°, and their wedge's safety factor is 0.71.
+fn one_wedge(slope: F64, facing: F64) -> Site {
+  dip = 2.0.sqrt().atan().to_degrees()
+  site_with([joint(dip, 135.0), joint(dip, 225.0)], bench(slope, facing))
+}
+
+// A 60° face frees that line within acos(1 / tan 60°) = 54.7° of its trend. Each joint's slab adds
+// the directions out to 20° beyond that joint's own.
+test "the safe directions are those that free neither the wedge nor a slab" {
+  quarry = one_wedge(60.0, 170.0)
+  outlooks = scan(quarry, quarry.benches[0])
+  expect arcs(outlooks.map(each => each.is_safe())) == [Arc { first: 246, last: 114 }]
+  expect arcs(outlooks.map(each => each.worst?.source is some(:pair(_)))).first()?.first == 126
+  expect best_direction(outlook(quarry, quarry.benches[0]), outlooks).face.dip_direction == 114.0
+}
+
+test "a face that's already safe is left as it is" {
+  quarry = one_wedge(60.5, 10.5)
+  face = quarry.benches[0]
+  expect best_direction(outlook(quarry, face), scan(quarry, face)).face == face
+  expect steepest_safe_slope(quarry, face) == 60.5
+}
+
+test "a face is safe once it's as flat as the wedge's line" {
+  quarry = one_wedge(each(45.5, 90.0), 180.0)
+  expect steepest_safe_slope(quarry, quarry.benches[0]) == 45.0
+}
+
+test "if no direction is safe, the one with the strongest worst block is chosen" {
+  joints = List.filled_by(8, at => joint(50.0, 45.0 * F64(at), if at <= 4 { 40.0 } else { 20.0 }))
+  quarry = site_with(joints, bench(55.0, 260.0))
+  outlooks = scan(quarry, quarry.benches[0])
+  expect not outlooks.any(each => each.is_safe())
+
+  // Midway between two rough joints there's no slab, which would have tan 40° / tan 50° = 0.70.
+  // Their wedge plunges at 47.75°, and has tan 40° / tan 47.75° / 0.956 = 0.797.
+  best = best_direction(outlooks[260], outlooks)
+  expect best.worst?.balance.rounded_safety_factor() == 0.79
+  expect best.face.dip_direction == 159.0
+}
+
+fn needs_bolts(quarry: Site, face: Bench) -> Bool {
+  wedges = survey.pairs(quarry, face).filter_map(pair => {
+    if pair.class is :free(free) { free.block } else { none }
+  })
+
+  blocks = wedges + survey.slabs(quarry, face).map(slab => slab.block)
+  blocks.any(block => bolts.design(block, quarry.target_safety_factor, 100) is not none)
+}
+
+test "what's recommended needs no bolts, and no smaller change would do" {
+  quarry = random_site(u32(each(0..100)), 4)
+  face = quarry.benches[0]
+  best = best_direction(outlook(quarry, face), scan(quarry, face))
+  expect best.is_safe() == not needs_bolts(quarry, best.face)
+  best_turn = compass.turn(face.dip_direction, best.face.dip_direction).abs()
+  for degrees in 0..360 {
+    if not needs_bolts(quarry, Bench { ..face, dip_direction: F64(degrees) }) {
+      expect best.is_safe() and best_turn <= compass.turn(face.dip_direction, F64(degrees)).abs()
+    }
+  }
+
+  steepest = steepest_safe_slope(quarry, face)
+  if steepest is some(slope) { expect not needs_bolts(quarry, Bench { ..face, slope }) }
+  for degrees in 1..=90 {
+    slope = F64(degrees)
+    if (steepest else 0.0) < slope <= face.slope {
+      expect needs_bolts(quarry, Bench { ..face, slope })
+    }
+  }
+}
+
+test "the arcs cover each true flag once, and no false one" (flags: List<Bool>) {
+  for at, flag in flags {
+    covering = arcs(flags).count(arc => {
+      if arc.first <= arc.last {
+        arc.first <= at <= arc.last
+      } else {
+        at >= arc.first or at <= arc.last
+      }
+    })
+
+    expect covering == if flag { 1 } else { 0 }
+  }
+}
