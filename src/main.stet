@@ -7,7 +7,9 @@ import ./site
 
 // Finds the rock wedges that can slide from a quarry's faces, and what holds them.
 type Command =
-  | wedges(site: cli.FileOrDash, WedgeOptions)  // classify each pair of joint sets on each bench
+  // classify each pair of joint sets on each bench, and bolt the wedges
+  | wedges(site: cli.FileOrDash, WedgeOptions)
+  | faces(site: cli.FileOrDash)  // find the directions and slopes that avoid the worst wedges
 
 data WedgeOptions {
   forces: Bool,  // also print each wedge's force balance
@@ -22,6 +24,7 @@ fn read_site(file: cli.FileOrDash) -> site.Site {
 fn run(command: Command) -> Text {
   match command {
     :wedges(file, options) => report.wedges(read_site(file), shows_forces: options.forces)
+    :faces(file) => report.orientations(read_site(file))
   }
 }
 

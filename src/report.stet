@@ -3,6 +3,7 @@ import unicode { Align }
 import ./balance { Balance, Block, Sliding }
 import ./bolts { Bolting }
 import ./compass { Vector }
+import ./faces { Hazard, Outlook }
 import ./site { Bench, Site }
 import ./survey { Pair, Slab }
 import ./wedge { NoWedge }
@@ -147,10 +148,97 @@ fn bolt_cells(bolting: Bolting, unbolted: Balance) -> List<Text> {
 
 fn tenths_up(force: F64) -> Text { ((force * 10.0).ceil() / 10.0).to_fixed(1) }
 
-// Returns an indented table after a blank line, or nothing if there are no rows.
+pub fn orientations(site: Site) -> Text {
+  var text = site_heading(site)
+  for bench in site.benches {
+    outlooks = faces.scan(site, bench)
+    text.add("\n{bench_heading(bench)}")
+    text.add(advice(site, bench, outlooks))
+    text.add(direction_table(site, outlooks))
+  }
+
+  text
+}
+
+fn advice(site: Site, bench: Bench, outlooks: [Outlook]) -> Text {
+  as_cut = faces.outlook(site, bench)
+  best = faces.best_direction(as_cut, outlooks)
+  slope = steepest_text(site, bench)
+  indented_table(
+    [
+      ["As cut:", outlook_text(site, as_cut)],
+      ["Directions with no bolts:", safe_directions_text(outlooks)],
+      ["Best direction:", "{turn_text(bench, best.face)}: {outlook_text(site, best)}"],
+      ["Steepest slope with no bolts:", "{slope}, if the face isn't turned"],
+    ],
+    [],
+  )
+}
+
+fn direction_table(site: Site, outlooks: [Outlook]) -> Text {
+  var rows = List<List<Text>>()
+  for degrees in 0..360 by 15 {
+    outlook = outlooks[degrees]
+    rows.push([
+      bearing_text(outlook.face.dip_direction),
+      outlook.worst.map(worst => hazard_name(site, worst)) else "-",
+      outlook.worst.map(worst => safety_text(worst.balance)) else "-",
+      "{outlook.below_target}",
+      steepest_text(site, outlook.face),
+    ])
+  }
+
+  tabulate(
+    ["Facing", "Worst", "Safety", "Below target", "Slope with no bolts"],
+    [:left, :left, :right, :right, :right],
+    rows,
+  )
+}
+
+fn outlook_text(site: Site, outlook: Outlook) -> Text {
+  worst = outlook.worst else return "nothing can slide"
+  "{outlook.below_target} below target, and the worst is {hazard_name(site, worst)} "
+    + "at {safety_text(worst.balance)}"
+}
+
+fn safe_directions_text(outlooks: [Outlook]) -> Text {
+  if outlooks.all(outlook => outlook.is_safe()) { return "all" }
+  arcs = faces.arcs(outlooks.map(outlook => outlook.is_safe()))
+  if arcs.is_empty() { return "none" }
+  arcs
+    .map(arc => {
+      first = "{arc.first.zero_pad(3)}°"
+      if arc.first == arc.last { first } else { "{first} to {arc.last.zero_pad(3)}°" }
+    })
+    .join(", ")
+}
+
+fn turn_text(from: Bench, to: Bench) -> Text {
+  if to.dip_direction == from.dip_direction { return "as cut" }
+  turn = compass.turn(from.dip_direction, to.dip_direction)
+  way = if turn > 0.0 { "clockwise" } else { "anticlockwise" }
+  "{bearing_text(to.dip_direction)}°, {turn.abs().round_to(2)}° {way}"
+}
+
+fn steepest_text(site: Site, bench: Bench) -> Text {
+  faces.steepest_safe_slope(site, bench).map(slope => "{slope}°") else "none"
+}
+
+fn hazard_name(site: Site, hazard: Hazard) -> Text {
+  match hazard.source {
+    :pair(pair) => pair_name(site, pair)
+    :slab(slab) => slab_name(site, slab)
+  }
+}
+
+// Returns nothing if there are no rows.
 fn tabulate(take heading: List<Text>, alignments: [Align], take rows: List<List<Text>>) -> Text {
   if rows.is_empty() { return "" }
   rows.insert(0, heading)
+  indented_table(rows, alignments)
+}
+
+fn indented_table(rows: [List<Text>], alignments: [Align]) -> Text {
   "\n"
     + unicode.format_table(rows, alignments).lines().map(line => "  {line.trim_end()}\n").join("")
 }

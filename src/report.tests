@@ -1,4 +1,5 @@
 import ./samples { bench, joint, site_with }
+import ./site { JointSet }
 
 // The wedge slides on its floor, so its safety factor is tan(friction) / tan 45°.
 fn report_with_friction(friction: F64) -> Text {
@@ -26,6 +27,35 @@ test "a joint that runs along the face is reported and bolted as a slab" {
       Bolting                 Drill from  Trend/plunge  Force kN  Bolts  Tension each kN
       45/180 slab, per metre  face        000/-24          507.4      6             84.6
     """
+}
+
+fn advice_for(quarry: Site) -> List<Text> {
+  orientations(quarry).lines()[4..8].map(line => line.words().list().join(" "))
+}
+
+test "the advice names the safe directions, the least turn and the steepest slope" {
+  dip = 2.0.sqrt().atan().to_degrees()
+  joints = [
+    JointSet { ..joint(dip, 135.0), name: "A" },
+    JointSet { ..joint(dip, 225.0), name: "B" },
+  ]
+  expect advice_for(site_with(joints, bench(60.0, 190.5))) == [
+    "As cut: 1 below target, and the worst is A + B at 0.70",
+    "Directions with no bolts: 246° to 114°",
+    "Best direction: 246°, 55.5° clockwise: nothing can slide",
+    "Steepest slope with no bolts: 45°, if the face isn't turned",
+  ]
+  expect advice_for(site_with(joints, bench(40.0, 190.0))) == [
+    "As cut: nothing can slide",
+    "Directions with no bolts: all",
+    "Best direction: as cut: nothing can slide",
+    "Steepest slope with no bolts: 40°, if the face isn't turned",
+  ]
+}
+
+test "the advice says so if no direction is safe" {
+  joints = List.filled_by(8, at => joint(50.0, 45.0 * F64(at)))
+  expect advice_for(site_with(joints, bench(70.0, 0.0)))[1] == "Directions with no bolts: none"
 }
 
 expect bearing_text(359.7) == "000" and bearing_text(7.2) == "007"

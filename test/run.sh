@@ -23,6 +23,9 @@ example="$(dirname "$0")/../examples/limestone.json"
 expect_exit 0 "$PROGRAM" wedges "$example"
 expect_text out 'North wall: 12 m high'
 
+expect_exit 0 "$PROGRAM" faces "$example"
+expect_text out 'Best direction:'
+
 echo '{}' > empty.json
 expect_exit 1 "$PROGRAM" wedges empty.json
 
