@@ -1,6 +1,7 @@
 import vectors { vec3 }
 import ./samples { bench, block_of, is_close, joint, random_blocks }
 import ./site { Bench, JointSet }
+import ./survey
 
 fn bolted(first: JointSet, second: JointSet, face: Bench, target: Target) -> (Block, Bolting) {
   block = block_of(first, second, face) else panic("no wedge")
@@ -86,5 +87,25 @@ test "no direction holds a wedge with 1% less force, unless some such can't be d
     bolting = design(block, 1.5, 100) else continue
     better = holding_directions(block, 0.99 * bolting.force)
     expect better.is_empty() or better.any(direction => drilled_from(block, direction) is none)
+  }
+}
+
+test "extreme sites get finite safety factors and sound bolts" {
+  for seed in 0..20_000 {
+    quarry = samples.extreme_site(u32(seed))
+    (face, target) = (quarry.benches[0], quarry.target_safety_factor)
+    wedges = survey.pairs(quarry, face).filter_map(pair => {
+      if pair.class is :free(free) { free.block } else { none }
+    })
+
+    for block in wedges + survey.slabs(quarry, face).map(slab => slab.block) {
+      expect block.weight > 0.0 and block.solve(block.load()).safety_factor().is_finite()
+      bolting = design(block, target, 100) catch _ {
+        expect block.load().length() > 1e15
+        continue
+      }
+
+      if bolting is some(found) { expect_sound(block, found, target) }
+    }
   }
 }

@@ -1,5 +1,7 @@
 // These tests run the real main on a simulated machine.
+import json
 import server/scenarios { CommandResult, run_command, start_command }
+import ./samples { bench, joint, site_with }
 
 const limestone: [u8] = embed "../examples/limestone.json"
 
@@ -13,6 +15,52 @@ test "a site is read from a file or from standard input" with scenarios {
     expect from_file.stdout.contains("North wall: 12 m high, sloping 70° toward 180°\n")
     expect run_command("wedges -", input: limestone.utf8_lossy()) == from_file
   })
+}
+
+test "the example's first bench is reported in full" with scenarios {
+  expected = """
+    North wall: 12 m high, sloping 70° toward 180°
+
+      Pair          Result                     Trend/plunge  Width m  Depth m  Volume m3  Safety  Verdict
+      J1 + J2       slides on both             179/41           15.7      9.5      298.9    0.80  FAILS
+      J1 + J3       slides on both             179/41           15.1      9.4      284.6    0.90  FAILS
+      J1 + Bedding  no wedge: locked in
+      J2 + J3       no wedge: nearly parallel
+      J2 + Bedding  no wedge: locked in
+      J3 + Bedding  no wedge: locked in
+
+      Forces, kN  Weight  Water 1  Water 2  Normal 1  Normal 2  Driving  Friction
+      J1 + J2     7771.5    596.3    346.8    4305.3    2406.0   5085.9    4079.4
+      J1 + J3     7399.1    593.0      0.0    4260.2    2588.6   4852.1    4408.1
+
+      Bolting  Drill from  Trend/plunge  Force kN  Bolts  Tension each kN
+      J1 + J2  face        004/-13         2083.2      9            231.5
+      J1 + J3  face        008/-11         1639.5      7            234.3
+    """
+  with_tool(() => {
+    expect run_command("wedges site.json --forces").stdout.lines()[2..19].join("\n") == expected
+  })
+}
+
+// One joint is almost level and almost along the face, so the wedge is thousands of kilometres
+// long.
+test "a wedge whose bolts can't be counted is refused" with scenarios {
+  joints = [joint(0.02, 180.02, friction: 0.0), joint(90.0, 90.0, friction: 0.0)]
+  input = json.encode(site_with(joints, bench(90.0, 180.0, height: 1000.0)))
+  with_tool(() => {
+    expect run_command("wedges -", input: input) == CommandResult {
+      exit_code: 1,
+      stderr: "quarry: a wedge is so large that its bolts can't be counted\n",
+    }
+  })
+}
+
+test "a damaged file is refused or analysed, and never crashes" (position: u16, new_byte: u8?) {
+  var input = copy limestone
+  at = Int(position) % input.size
+  if new_byte is some(byte) { input[at] = byte } else { input.truncate(at) }
+  quarry = site.parse(input) catch _ { return }
+  expect not report.wedges(quarry, shows_forces: true).contains("NaN")
 }
 
 test "a mistake exits with its own code, and prints no report" with scenarios {

@@ -29,6 +29,13 @@ test "a joint that runs along the face is reported and bolted as a slab" {
     """
 }
 
+test "a wedge that water lifts is named so, with a warning beside its bolts" {
+  joints = [joint(50.0, 140.0, water: 200.0), joint(50.0, 220.0, water: 200.0)]
+  text = wedges(site_with(joints, bench(70.0, 180.0)), false)
+  expect text.contains("lifted by water") and text.contains("0.00  FAILS")
+  expect text.contains("drain it: no margin against uplift")
+}
+
 fn advice_for(quarry: Site) -> List<Text> {
   orientations(quarry).lines()[4..8].map(line => line.words().list().join(" "))
 }

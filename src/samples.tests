@@ -69,3 +69,26 @@ pub fn random_blocks(seed: u32) -> List<Block> {
 
   blocks
 }
+
+fn pick(edit rng: random.Rng, choices: [F64]) -> F64 {
+  rng.choice(choices) else panic("no choices")
+}
+
+// Returns a site whose numbers are at the ends of their ranges, or a hair from a degenerate wedge.
+pub fn extreme_site(seed: u32) -> Site {
+  var rng = random.new(seed), joints = List<JointSet>()
+  slope = pick(edit rng, [1.0, 45.0, 89.99, 90.0])
+  for _ in 0..6 {
+    hair = pick(edit rng, [0.0, 2e-6, 0.0101, 0.02, 0.5, 1.0])
+    dip = pick(edit rng, [hair, slope - hair, 30.0, 90.0 - hair])
+    dip_direction = pick(edit rng, [hair, 360.0 - hair, 90.0 + hair, 180.0 + hair, 300.0])
+    friction = pick(edit rng, [0.0, 1e-7, 1e-3, 30.0, 89.0])
+    joints.push(joint(dip, dip_direction, friction, pick(edit rng, [0.0, 0.0, 1e-6, 10.0, 1e4])))
+  }
+
+  Site {
+    ..site_with(joints, bench(slope, 0.0, pick(edit rng, [0.1, 10.0, 1000.0]))),
+    target_safety_factor: pick(edit rng, [1.0, 1.5, 10.0]),
+    parallel_below: 1.0,
+  }
+}
