@@ -67,18 +67,26 @@ fn least_pull(block: Block, target: Target) -> Vector {
   ]
 
   // The step to the pyramid's nearest point leads away from neither joint, so it can be drilled.
-  pulls = proposals
-    .map(safe_load => anchored(block, safe_load - load))
-    .filter(pull => holds(block, pull, target) and drilled_from(block, pull) is not none)
-  pulls.min_by(pull => pull.length()) else panic("the pyramid's nearest point is always usable")
+  steps = proposals.map(safe_load => safe_load - load).sorted_by(step => step.length())
+  pulls = steps.map(step => anchored(block, step))
+  pulls.first_where(pull => holds(block, pull, target) and can_be_installed(block, pull))
+    else panic("the pyramid's nearest point is always usable")
+}
+
+fn can_be_installed(block: Block, pull: Vector) -> Bool {
+  drilled_from(block, pull) is not none and crosses_a_joint(block, pull)
+}
+
+fn crosses_a_joint(block: Block, pull: Vector) -> Bool {
+  min(pull.dot(block.first.inward), pull.dot(block.second.inward)) < -1e-6 * pull.length()
 }
 
 // With no friction at all, the best pull runs along the joints, and its bolts would never reach the
 // rock behind them. So it leans into the joint that looks out of the face, which keeps it
 // drillable.
 fn anchored(block: Block, pull: Vector) -> Vector {
+  if crosses_a_joint(block, pull) { return pull }
   (first, second) = (block.first.inward, block.second.inward)
-  if min(pull.dot(first), pull.dot(second)) < -1e-6 * pull.length() { return pull }
   inward = if first.dot(block.face) >= second.dot(block.face) { first } else { second }
   pull - inward.scale(pull.length() * frictionless_lean.to_radians().tan())
 }

@@ -39,6 +39,16 @@ test "bolts cross a joint even if neither has any friction" {
   expect_sound(block, bolting, 1.5)
 }
 
+// Hanging this wedge straight up takes barely more force than pulling it up its joints.
+test "bolts cross a joint under a steep wedge with no friction" {
+  (first, second) = (joint(82.1, 45.0, friction: 0.0), joint(90.0, 135.0, friction: 0.0))
+  (block, bolting) = bolted(first, second, bench(90.0, 50.0), 1.5)
+  expect_sound(block, bolting, 1.5)
+  for other in random_blocks(each(4077, 6532, 9342)) {
+    if design(other, 1.5, 100) is some(found) { expect_sound(other, found, 1.5) }
+  }
+}
+
 // The least pull of all would rise at 44°, which is steeper than this face.
 test "a direction that can't be drilled is passed over" {
   (first, second) = (joint(36.7, 133.0, 33.7, water: 17.8), joint(15.0, 79.5, 49.5))
