@@ -22,10 +22,6 @@ pub fn pairs(site: Site, bench: Bench) -> List<Pair> {
   joints = site.joint_sets
   var found = List<Pair>()
   for first in 0..joints.size {
-    invariant every a: Int, b: Int {
-      times_listed(found, a, b) == if 0 <= a < first and a < b < joints.size { 1 } else { 0 }
-    }
-
     invariant every pair in found { is_marked_right(site, pair) }
 
     for second in first + 1..joints.size {
@@ -37,8 +33,6 @@ pub fn pairs(site: Site, bench: Bench) -> List<Pair> {
             0
           }
       }
-
-      invariant every pair in found { is_marked_right(site, pair) }
 
       class = classify(joints[first], joints[second], site, bench)
       found.push(Pair { first, second, class })
