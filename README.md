@@ -78,7 +78,8 @@ Proved, for every run that gives an answer:
 - No joint pulls on a wedge, and only a joint that presses on it gives friction. That the right joints
   are found to press is only tested.
 - Bolts are designed for a wedge or slab just when it's below the target. Their count is the least
-  whole number that carries the force. The force itself isn't proved.
+  whole number that carries the force. The force itself, and the comparison with the target, are only
+  tested.
 - A face counts as needing no bolts just when every wedge and slab that's found on it meets the
   target, and that holds of the steepest slope that's advised. Finding them is only tested.
 

@@ -24,6 +24,9 @@ const frictionless_lean = 5.0  // degrees
 pub fn design(block: Block, target: Target, capacity: Capacity) -> Bolting? {
   claim if succeeds { (result is none) == block.solve(block.load()).meets(target) }
   claim if succeeds and result is some(bolting) { F64(bolting.count * capacity) >= bolting.force }
+  claim if succeeds and result is some(bolting) {
+    F64((bolting.count - 1) * capacity) < bolting.force.ceil()
+  }
 
   if block.solve(block.load()).meets(target) { return none }
   pull = least_pull(block, target)
