@@ -48,6 +48,33 @@ pub fn random_site(seed: u32, joint_count: Size) -> Site {
   site_with(joints, bench(slope, dip_direction, draw(edit rng, 5, 30, 5)))
 }
 
+// Returns a site of round numbers, whose joints are often vertical, square to each other, or just
+// wet enough to float a block. So many of its forces are exactly 0, but for rounding.
+pub fn round_site(seed: u32) -> Site {
+  var rng = random.new(seed), joints = List<JointSet>()
+  for _ in 0..8 {
+    dip = pick(edit rng, [30.0, 45.0, 60.0, 90.0])
+    water = pick(edit rng, [0.0, 0.0, 31.25, 62.5, 93.75, 200.0])
+    joints.push(joint(dip, 45.0 * F64(rng.below(8)), water: water))
+  }
+
+  site_with(joints, bench(pick(edit rng, [60.0, 90.0]), 15.0 * F64(rng.below(24))))
+}
+
+// Returns the whole quarry, turned clockwise.
+pub fn turned(take quarry: Site, degrees: F64) -> Site {
+  var after = quarry
+  for edit set in after.joint_sets {
+    set.dip_direction = (set.dip_direction + degrees).floor_mod(360.0)
+  }
+
+  for edit face in after.benches {
+    face.dip_direction = (face.dip_direction + degrees).floor_mod(360.0)
+  }
+
+  after
+}
+
 pub fn is_close(a: F64, b: F64) -> Bool { (a - b).abs() <= 1e-6 * (1.0 + b.abs()) }
 
 // Returns the wedge's block, in rock of 25 kN/m3.

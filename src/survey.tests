@@ -1,4 +1,5 @@
-import ./samples { is_close, random_site }
+import ./balance { Sliding }
+import ./samples { is_close, random_site, round_site, turned }
 
 fn expect_same(a: Class, b: Class) {
   match (a, b) {
@@ -23,18 +24,23 @@ test "the order of the joint sets doesn't matter" (seed: u32) {
   }
 }
 
-test "turning the whole quarry changes nothing" (seed: u32, degrees: u8) {
-  quarry = random_site(seed, 6)
-  var turned = copy quarry
-  for edit joint in turned.joint_sets {
-    joint.dip_direction = (joint.dip_direction + F64(degrees)).floor_mod(360.0)
+fn expect_same_when_turned(quarry: Site, degrees: F64) {
+  other = turned(quarry, degrees)
+  after = pairs(other, other.benches[0])
+  for at, pair in pairs(quarry, quarry.benches[0]) {
+    expect_same(pair.class, after[at].class)
+    if (pair.class, after[at].class) is (:free(one), :free(two)) {
+      expect one.balance.sliding == two.balance.sliding
+    }
   }
 
-  edit face = turned.benches[0]
-  face.dip_direction = (face.dip_direction + F64(degrees)).floor_mod(360.0)
+  expect slabs(quarry, quarry.benches[0]).map(each => (each.joint, each.balance.sliding))
+    == slabs(other, other.benches[0]).map(each => (each.joint, each.balance.sliding))
+}
 
-  after = pairs(turned, turned.benches[0])
-  for at, pair in pairs(quarry, quarry.benches[0]) { expect_same(pair.class, after[at].class) }
+test "turning the whole quarry changes nothing" (seed: u32, tenths: u16) {
+  expect_same_when_turned(random_site(seed, 6), F64(tenths) / 10.0)
+  expect_same_when_turned(round_site(seed), F64(tenths) / 10.0)
 }
 
 test "an open-ended pair is always analysed as a slab" (seed: u32) {
@@ -48,9 +54,12 @@ test "an open-ended pair is always analysed as a slab" (seed: u32) {
   }
 }
 
+// The formulas below find the pressure on a joint, and one under this many kPa is really 0.
+const touch = 1e-9
+
 // The "short solution" in Hoek and Bray's Rock Slope Engineering, with the book's letters and no
 // cohesion. It builds no solid, and shares no code with the program.
-fn short_solution(one: JointSet, two: JointSet, face: Bench, rock_weight: F64) -> F64 {
+fn short_solution(one: JointSet, two: JointSet, face: Bench, rock_weight: F64) -> (Sliding, F64) {
   (dip1, dip2, slope) = (one.dip.to_radians(), two.dip.to_radians(), face.slope.to_radians())
   turn1 = (one.dip_direction - two.dip_direction).to_radians()
   turn4 = (face.dip_direction - two.dip_direction).to_radians()
@@ -71,23 +80,40 @@ fn short_solution(one: JointSet, two: JointSet, face: Bench, rock_weight: F64) -
   n2 = l / k * (bz - r * az) - u2
   m1 = (l * az - r * u2 - p * u1) * p.sign()
   m2 = l * bz - r * p * u1 - u2
-  if n1 > 0.0 and n2 > 0.0 {
-    (n1 * tan1 + n2 * tan2) * k.sqrt() / (l * ax * b_y).abs()
-  } else if n2 <= 0.0 and m1 > 0.0 {
-    m1 * tan1 / (l * l * (1.0 - az * az) + k * u2 * u2 + 2.0 * (r * az - bz) * l * u2).sqrt()
-  } else if n1 <= 0.0 and m2 > 0.0 {
-    m2 * tan2 / (l * l * b_y * b_y + k * p * p * u1 * u1 + 2.0 * (r * bz - az) * p * l * u1).sqrt()
+  if n1 > touch and n2 > touch {
+    (:on_both, (n1 * tan1 + n2 * tan2) * k.sqrt() / (l * ax * b_y).abs())
+  } else if n2 <= touch and m1 > touch {
+    shear = l * l * (1.0 - az * az) + k * u2 * u2 + 2.0 * (r * az - bz) * l * u2
+    (:on_first, m1 * tan1 / shear.sqrt())
+  } else if n1 <= touch and m2 > touch {
+    shear = l * l * b_y * b_y + k * p * p * u1 * u1 + 2.0 * (r * bz - az) * p * l * u1
+    (:on_second, m2 * tan2 / shear.sqrt())
   } else {
-    0.0
+    (:lifted, 0.0)
   }
 }
 
-test "every safety factor is the textbook's, wet or dry" (seed: u32) {
-  quarry = random_site(seed, 8)
-  (joints, face) = (quarry.joint_sets, quarry.benches[0])
-  for pair in pairs(quarry, face) {
-    :free(free) = pair.class else continue
-    expected = short_solution(joints[pair.first], joints[pair.second], face, 25.0)
-    expect is_close(free.balance.safety_factor(), expected)
+test "every wedge has the textbook's safety factor and way of sliding, wet or dry" (seed: u32) {
+  for quarry in [random_site(seed, 8), round_site(seed)] {
+    (joints, face) = (quarry.joint_sets, quarry.benches[0])
+    for pair in pairs(quarry, face) {
+      :free(free) = pair.class else continue
+      (sliding, safety) = short_solution(joints[pair.first], joints[pair.second], face, 25.0)
+      expect free.balance.sliding == sliding
+      expect is_close(free.balance.safety_factor(), safety)
+    }
+  }
+}
+
+test "a slab slides just when its weight presses harder than its water" (seed: u32) {
+  for quarry in [random_site(seed, 8), round_site(seed)] {
+    face = quarry.benches[0]
+    for found in slabs(quarry, face) {
+      set = quarry.joint_sets[found.joint]
+      (dip, slope) = (set.dip.to_radians(), face.slope.to_radians())
+      rock = 25.0 * face.height_m / 2.0 * (1.0 / dip.tan() - 1.0 / slope.tan()) * dip.sin()
+      presses = rock * dip.cos() - set.water_pressure_kpa > touch
+      expect found.balance.sliding == if presses { Sliding.on_first } else { :lifted }
+    }
   }
 }
