@@ -64,8 +64,8 @@ pub fn Block.solve(self, load: Vector) -> Balance {
   second_shared = (second_alone - cosine * first_alone) / (1.0 - cosine * cosine)
 
   noise = negligible * load.length()
-  keeps_first = first_shared > 0.0 and first_shared > noise
-  keeps_second = second_shared > 0.0 and second_shared > noise
+  keeps_first = presses(first_shared, noise)
+  keeps_second = presses(second_shared, noise)
   if keeps_first and keeps_second {
     Balance {
       sliding: :on_both,
@@ -73,14 +73,14 @@ pub fn Block.solve(self, load: Vector) -> Balance {
       second: @second.pressing(second_shared),
       driving: load.dot(@downhill).abs(),
     }
-  } else if first_alone > 0.0 and not keeps_second {
+  } else if presses(first_alone, noise) and not keeps_second {
     Balance {
       sliding: :on_first,
       first: @first.pressing(first_alone),
       second: no_contact,
       driving: @first.shear(load).length(),
     }
-  } else if second_alone > 0.0 and not keeps_first {
+  } else if presses(second_alone, noise) and not keeps_first {
     Balance {
       sliding: :on_second,
       first: no_contact,
@@ -91,6 +91,9 @@ pub fn Block.solve(self, load: Vector) -> Balance {
     Balance { sliding: :lifted, first: no_contact, second: no_contact, driving: load.length() }
   }
 }
+
+// A force that should be exactly 0 comes out a hair to either side, depending on the bearing.
+fn presses(normal: F64, noise: F64) -> Bool { normal > 0.0 and normal > noise }
 
 fn Support.pressing(self, normal: F64) -> Reaction { Reaction { normal, friction: normal * @grip } }
 
