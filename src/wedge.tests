@@ -40,6 +40,17 @@ test "each other reason for no wedge" {
   expect shape(joint(40.0, 180.0), joint(80.0, 250.0)) is :no_wedge(:open_ended)
 }
 
+test "a pair that's exactly 0.01° from having no wedge has none, whichever way it looks" {
+  facing = 45.0 + 0.7 * F64(each(0..300))
+  (face, dip) = (bench(45.01, facing), 2.0.sqrt().atan().to_degrees())
+  wall = joint(90.0, facing + 90.0)
+  expect build(joint(0.01, facing + 10.0), joint(90.0, facing + 100.0), face, 5.0)
+    is :no_wedge(:level_line)
+  expect build(joint(dip, facing - 45.0), joint(dip, facing + 45.0), face, 5.0)
+    is :no_wedge(:locked_in)
+  expect build(joint(30.0, facing + 0.01), wall, face, 5.0) is :no_wedge(:open_ended)
+}
+
 // Markland's test, by the textbook's trigonometry and with no vectors. It returns the plunge of the
 // joints' line, and how much steeper than that the face is along the line's trend.
 fn markland(a: JointSet, b: JointSet, face: Bench) -> (F64, F64) {
