@@ -3,9 +3,9 @@
 import ./compass { Vector }
 import ./site { Bench, JointSet, Separation }
 
-// Directions that differ by less than this many degrees count as the same. No compass reads so
-// finely, and it keeps rounding from deciding whether a wedge exists.
-const resolution = 0.01
+// Directions within 0.01° count as the same. No compass reads so finely, and it keeps rounding from
+// deciding whether a wedge exists. The hair more does that for a pair that's exactly at the limit.
+const resolution = 0.01 + 1e-9
 
 // Where a block touches a joint. `inward` is the unit normal that points into the block.
 pub data Side { inward: Vector, area: F64 }
