@@ -5,11 +5,14 @@
 // shortest step from the block's load to that region. Each of the region's surfaces and edges
 // proposes its nearest point, and the force balance decides which of them really hold.
 import ./balance { Block, Support }
-import ./compass { Vector }
+import ./compass { Vector, WholeLine }
 import ./site { Capacity, Target }
 
 // `direction` is a unit vector from the bolts' heads into the rock, and `force` is their total.
 pub data Bolting { direction: Vector, surface: Surface, force: F64, count: Int }
+
+// The numbers that the engineer is given. Both forces are rounded up to 0.1 kN.
+pub data Printed { surface: Surface, line: WholeLine, force: F64, count: Int, tension: F64 }
 
 // Where the bolts are drilled from.
 pub type Surface = face | top
@@ -38,6 +41,18 @@ pub fn design(block: Block, target: Target, capacity: Capacity) -> Bolting? {
     count: whole_bolts(force, capacity),
   }
 }
+
+pub fn Bolting.printed(self) -> Printed {
+  Printed {
+    surface: @surface,
+    line: compass.whole_line(@direction),
+    force: tenths_up(@force),
+    count: @count,
+    tension: tenths_up(@force / F64(@count)),
+  }
+}
+
+fn tenths_up(force: F64) -> F64 { (force * 10.0).ceil() / 10.0 }
 
 // Returns none if a bolt in that direction would have to start inside the rock.
 fn drilled_from(block: Block, direction: Vector) -> Surface? {

@@ -6,6 +6,9 @@ pub type Vector = Vec3<F64>
 // A line's compass bearing, and its angle below the horizontal, which is negative if it rises.
 pub data Line { trend: F64, plunge: F64 }
 
+// A line in whole degrees, as a geologist writes it and a driller sets it out.
+pub data WholeLine { trend: Int, plunge: Int }
+
 // Returns the plane's upward unit normal, which leans toward its dip direction.
 pub fn normal(dip: F64, dip_direction: F64) -> Vector {
   tilt = dip.to_radians()
@@ -20,6 +23,21 @@ pub fn line(direction: Vector) -> Line {
   }
 }
 
+pub fn whole_line(direction: Vector) -> WholeLine {
+  exact = line(direction)
+  plunge = exact.plunge.round().to_int() else panic("a plunge is finite")
+  WholeLine { trend: whole_bearing(exact.trend), plunge }
+}
+
+// Returns 0 to 359 degrees.
+pub fn whole_bearing(bearing: F64) -> Int {
+  degrees = bearing.round().to_int() else panic("a bearing is finite")
+  degrees % 360
+}
+
+// Returns the unit vector along the line.
+pub fn WholeLine.direction(self) -> Vector { normal(90.0 + F64(@plunge), F64(@trend)) }
+
 // Returns 0 to 90 degrees. Steep planes are close even if they dip in opposite directions.
 pub fn angle_between_planes(first: Vector, second: Vector) -> F64 {
   first.cross(second).length().atan2(first.dot(second).abs()).to_degrees()
@@ -30,5 +48,8 @@ pub fn turn(from: F64, to: F64) -> F64 { 180.0 - (from - to + 180.0).floor_mod(3
 
 expect normal(90.0, 90.0).x == 1.0 and normal(0.0, 90.0).z == 1.0
 expect line(vec3(-1.0, 0.0, -1.0)) == Line { trend: 270.0, plunge: 45.0 }
+expect whole_line(normal(77.4, 359.6)) == WholeLine { trend: 0, plunge: -13 }
+expect WholeLine { trend: 270, plunge: 30 }.direction().z.is_near(-0.5, 1e-9)
+expect WholeLine { trend: 270, plunge: 60 }.direction().x.is_near(-0.5, 1e-9)
 expect angle_between_planes(normal(89.0, 10.0), normal(88.0, 190.0)).is_near(3.0, 1e-9)
 expect turn(350.0, 10.0) == 20.0 and turn(10.0, 350.0) == -20.0 and turn(0.0, 360.0) == 0.0

@@ -1,8 +1,8 @@
 // Words the results for the engineer.
 import unicode { Align }
 import ./balance { Balance, Block, Sliding }
-import ./bolts { Bolting }
-import ./compass { Vector }
+import ./bolts { Printed }
+import ./compass { WholeLine }
 import ./faces { Hazard, Outlook }
 import ./site { Bench, Site }
 import ./survey { Pair, Slab }
@@ -41,7 +41,7 @@ fn pair_table(site: Site, pairs: [Pair]) -> Text {
       :free(free) => [
         pair_name(site, pair),
         sliding_text(site, pair, free.balance.sliding),
-        line_text(free.shape.downhill),
+        line_text(compass.whole_line(free.shape.downhill)),
         free.shape.width.to_fixed(1),
         free.shape.depth.to_fixed(1),
         free.shape.volume.to_fixed(1),
@@ -65,7 +65,7 @@ fn slab_table(site: Site, slabs: [Slab]) -> Text {
     rows.push([
       slab_name(site, slab),
       if slab.balance.sliding is :lifted { lifted_text } else { "slides on {name}" },
-      line_text(slab.block.downhill),
+      line_text(compass.whole_line(slab.block.downhill)),
       safety_text(slab.balance),
       verdict(slab.balance, site.target_safety_factor),
     ])
@@ -124,7 +124,7 @@ fn bolt_table(site: Site, blocks: [Named]) -> Text {
   for named in blocks {
     bolting =
       bolts.design(named.block, site.target_safety_factor, site.bolt_capacity_kn) else continue
-    rows.push([named.name] + bolt_cells(bolting, named.balance))
+    rows.push([named.name] + bolt_cells(bolting.printed(), named.balance))
   }
 
   tabulate(
@@ -134,19 +134,17 @@ fn bolt_table(site: Site, blocks: [Named]) -> Text {
   )
 }
 
-fn bolt_cells(bolting: Bolting, unbolted: Balance) -> List<Text> {
+fn bolt_cells(bolting: Printed, unbolted: Balance) -> List<Text> {
   [
     bolting.surface.name,
-    line_text(bolting.direction),
-    tenths_up(bolting.force),
+    line_text(bolting.line),
+    bolting.force.to_fixed(1),
     "{bolting.count}",
-    tenths_up(bolting.force / F64(bolting.count)),
+    bolting.tension.to_fixed(1),
     // The target only divides friction, which leaves no margin against uplift.
     if unbolted.sliding is :lifted { "drain it: no margin against uplift" } else { "" },
   ]
 }
-
-fn tenths_up(force: F64) -> Text { ((force * 10.0).ceil() / 10.0).to_fixed(1) }
 
 pub fn orientations(site: Site) -> Text {
   var text = site_heading(site)
@@ -273,14 +271,7 @@ fn verdict(balance: Balance, target: F64) -> Text {
 
 fn safety_text(balance: Balance) -> Text { balance.rounded_safety_factor().to_fixed(2) }
 
-// Writes a direction as a geologist does, in whole degrees, such as 045/30.
-fn line_text(direction: Vector) -> Text {
-  line = compass.line(direction)
-  plunge = line.plunge.round().to_int() else panic("a plunge is finite")
-  "{bearing_text(line.trend)}/{plunge}"
-}
+// Writes a direction as a geologist does, such as 045/30.
+fn line_text(line: WholeLine) -> Text { "{line.trend.zero_pad(3)}/{line.plunge}" }
 
-fn bearing_text(bearing: F64) -> Text {
-  degrees = bearing.round().to_int() else panic("a bearing is finite")
-  (degrees % 360).zero_pad(3)
-}
+fn bearing_text(bearing: F64) -> Text { compass.whole_bearing(bearing).zero_pad(3) }
