@@ -1,7 +1,10 @@
 // What the report prints for wedges and slabs that water lifts, or nearly lifts.
+import vectors { vec3 }
+import ./compass { Vector }
 import ./report
 import ./samples { bench, joint, site_with, turned }
 import ./site { Bench, JointSet, Site }
+import ./survey
 
 fn named(name: Str, take set: JointSet) -> JointSet { JointSet { ..set, name } }
 
@@ -44,4 +47,36 @@ test "a slab that water just floats is lifted, and slides with any less" {
     text = report.wedges(site_with(joints, bench(90.0, facing)), false)
     expect text.contains("J1 slab  {expected}")
   }
+}
+
+// Returns the words after the block's name in the bolting table.
+fn bolt_row(text: Str, name: Str) -> List<Text> {
+  (_, some(bolting)) = text.cut_text("\n  Bolting ") else panic("no bolting table")
+  row = bolting.lines().filter_map(line => line.strip_prefix("  {name}  ")).first()
+  (row else panic("no row for {name}")).words().map(word => "{word}")
+}
+
+fn number(text: Str?) -> F64 { text?.to_float() else panic("not a number") }
+
+// Reads the bolts' pull from the printed direction, count and tension, as the engineer would.
+fn printed_pull(row: [Text]) -> Vector {
+  (bearing, angle) = row[1].cut('/')
+  (trend, plunge) = (number(bearing).to_radians(), number(angle).to_radians())
+  vec3(plunge.cos() * trend.sin(), plunge.cos() * trend.cos(), -plunge.sin())
+    .scale(number(row[3]) * number(row[4]))
+}
+
+fn wet_wedge_quarry() -> Site {
+  joints = [
+    named("J1", joint(70.0, 140.0, 32.0, water: 30.0)),
+    named("J2", joint(72.0, 225.0, 30.0, water: 30.0)),
+  ]
+  quarry_of(joints, bench(75.0, 180.0, 12.0))
+}
+
+test "a lifted wedge is held by its bolts as they're printed" {
+  quarry = wet_wedge_quarry()
+  :free(free) = survey.pairs(quarry, quarry.benches[0])[0].class else panic("no wedge")
+  pull = printed_pull(bolt_row(report.wedges(quarry, false), "J1 + J2"))
+  expect free.block.solve(free.block.load() + pull).safety_factor() >= 1.5
 }
