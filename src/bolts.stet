@@ -14,6 +14,9 @@ pub data Bolting { direction: Vector, surface: Surface, force: F64, count: Int }
 // The numbers that the engineer is given. Both forces are rounded up to 0.1 kN.
 pub data Printed { surface: Surface, line: WholeLine, force: F64, count: Int, tension: F64 }
 
+// What to do about a block that's below its target.
+pub type Advice = bolt(Printed) | drain_and_bolt(Printed)
+
 // Where the bolts are drilled from.
 pub type Surface = face | top
 
@@ -22,6 +25,19 @@ pub data Uncountable {}
 
 const max_force = 1 << 52
 const frictionless_lean = 5.0  // degrees
+
+// Returns none if the block needs nothing.
+pub fn advise(block: Block, target: Target, capacity: Capacity) -> Advice? {
+  // Any bolts for a lifted block hold it at the target when they're put in exactly as printed.
+  claim if succeeds and is_lifted(block) and result is some(:bolt(given) | :drain_and_bolt(given)) {
+    block.solve(block.load() + given.pull()).meets(target)
+  }
+
+  given = (try design(block, target, capacity)).printed()
+  if is_lifted(block) { :drain_and_bolt(given) } else { :bolt(given) }
+}
+
+fn is_lifted(block: Block) -> Bool { block.solve(block.load()).sliding is :lifted }
 
 // Returns none if the block needs no bolts.
 pub fn design(block: Block, target: Target, capacity: Capacity) -> Bolting? {
@@ -42,7 +58,7 @@ pub fn design(block: Block, target: Target, capacity: Capacity) -> Bolting? {
   }
 }
 
-pub fn Bolting.printed(self) -> Printed {
+fn Bolting.printed(self) -> Printed {
   Printed {
     surface: @surface,
     line: compass.whole_line(@direction),
@@ -51,6 +67,8 @@ pub fn Bolting.printed(self) -> Printed {
     tension: tenths_up(@force / F64(@count)),
   }
 }
+
+fn Printed.pull(self) -> Vector { @line.direction().scale(F64(@count) * @tension) }
 
 fn tenths_up(force: F64) -> F64 { (force * 10.0).ceil() / 10.0 }
 

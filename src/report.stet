@@ -1,7 +1,7 @@
 // Words the results for the engineer.
 import unicode { Align }
 import ./balance { Balance, Block, Sliding }
-import ./bolts { Printed }
+import ./bolts { Advice, Printed }
 import ./compass { WholeLine }
 import ./faces { Hazard, Outlook }
 import ./site { Bench, Site }
@@ -122,9 +122,9 @@ fn force_table(blocks: [Named]) -> Text {
 fn bolt_table(site: Site, blocks: [Named]) -> Text {
   var rows = List<List<Text>>()
   for named in blocks {
-    bolting =
-      bolts.design(named.block, site.target_safety_factor, site.bolt_capacity_kn) else continue
-    rows.push([named.name] + bolt_cells(bolting.printed(), named.balance))
+    advised =
+      bolts.advise(named.block, site.target_safety_factor, site.bolt_capacity_kn) else continue
+    rows.push([named.name] + advice_cells(advised))
   }
 
   tabulate(
@@ -134,15 +134,21 @@ fn bolt_table(site: Site, blocks: [Named]) -> Text {
   )
 }
 
-fn bolt_cells(bolting: Printed, unbolted: Balance) -> List<Text> {
+fn advice_cells(advised: Advice) -> List<Text> {
+  match advised {
+    :bolt(bolting) => bolt_cells(bolting, "")
+    :drain_and_bolt(bolting) => bolt_cells(bolting, "drain it: no margin against uplift")
+  }
+}
+
+fn bolt_cells(bolting: Printed, remark: Str) -> List<Text> {
   [
     bolting.surface.name,
     line_text(bolting.line),
     bolting.force.to_fixed(1),
     "{bolting.count}",
     bolting.tension.to_fixed(1),
-    // The target only divides friction, which leaves no margin against uplift.
-    if unbolted.sliding is :lifted { "drain it: no margin against uplift" } else { "" },
+    remark,
   ]
 }
 

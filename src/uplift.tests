@@ -1,9 +1,10 @@
 // What the report prints for wedges and slabs that water lifts, or nearly lifts.
 import vectors { vec3 }
+import ./balance { Block }
 import ./compass { Vector }
 import ./report
-import ./samples { bench, joint, site_with, turned }
-import ./site { Bench, JointSet, Site }
+import ./samples { bench, joint, random_site, round_site, site_with, turned }
+import ./site { Bench, Capacity, JointSet, Site, Target }
 import ./survey
 
 fn named(name: Str, take set: JointSet) -> JointSet { JointSet { ..set, name } }
@@ -79,4 +80,49 @@ test "a lifted wedge is held by its bolts as they're printed" {
   :free(free) = survey.pairs(quarry, quarry.benches[0])[0].class else panic("no wedge")
   pull = printed_pull(bolt_row(report.wedges(quarry, false), "J1 + J2"))
   expect free.block.solve(free.block.load() + pull).safety_factor() >= 1.5
+}
+
+// A slab rests on one plane, and only friction stops it from moving any way along that.
+fn slab_safety(slab: Block, pull: Vector) -> F64 {
+  load = slab.load() + pull
+  normal = -load.dot(slab.first.inward)
+  max(normal, 0.0) * slab.first.grip / (load + slab.first.inward.scale(normal)).length()
+}
+
+// Every lifted block has a row, which says to drain it. Any bolts there have to hold it.
+fn expect_printed_bolts_hold(take drawn: Site) {
+  var quarry = drawn
+  for at, edit set in quarry.joint_sets { set.name = "J{at}" }
+  (face, least) = (quarry.benches[0], quarry.target_safety_factor - 1e-9)
+  text = report.wedges(quarry, false)
+  for pair in survey.pairs(quarry, face) {
+    :free(free) = pair.class else continue
+    if free.balance.sliding is not :lifted { continue }
+    row = bolt_row(text, "J{pair.first} + J{pair.second}")
+    expect row[5] == "drain"
+    if row[0] == "-" { continue }
+    expect free.block.solve(free.block.load() + printed_pull(row)).safety_factor() >= least
+  }
+
+  for slab in survey.slabs(quarry, face) {
+    if slab.balance.sliding is not :lifted { continue }
+    row = bolt_row(text, "J{slab.joint} slab, per metre")
+    expect row[5] == "drain"
+    if row[0] != "-" { expect slab_safety(slab.block, printed_pull(row)) >= least }
+  }
+}
+
+test "any bolts that are printed for a lifted wedge or slab hold it" (
+  seed: u32,
+  target: Target,
+  capacity: Capacity,
+) {
+  for drawn in [random_site(seed, 8), round_site(seed)] {
+    expect_printed_bolts_hold(drawn)
+    expect_printed_bolts_hold(Site {
+      ..drawn,
+      target_safety_factor: target,
+      bolt_capacity_kn: capacity,
+    })
+  }
 }
