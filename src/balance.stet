@@ -40,6 +40,14 @@ pub fn Support.new(side: Side, joint: JointSet) -> Support {
   }
 }
 
+pub fn Block.with_water_scaled(self, factor: F64) -> Block {
+  Block {
+    ..self,
+    first: Support { ..@first, water_force: @first.water_force * factor },
+    second: Support { ..@second, water_force: @second.water_force * factor },
+  }
+}
+
 // Returns the sum of the block's weight and the water's push.
 pub fn Block.load(self) -> Vector {
   vec3(0.0, 0.0, -@weight)

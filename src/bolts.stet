@@ -15,7 +15,10 @@ pub data Bolting { direction: Vector, surface: Surface, force: F64, count: Int }
 pub data Printed { surface: Surface, line: WholeLine, force: F64, count: Int, tension: F64 }
 
 // What to do about a block that's below its target.
-pub type Advice = bolt(Printed) | drain_and_bolt(Printed)
+pub type Advice =
+  | bolt(Printed)
+  | drain_and_bolt(Printed)  // Water lifts the block, and these bolts allow for more of it.
+  | drain_only               // Water lifts the block, and such bolts wouldn't hold it.
 
 // Where the bolts are drilled from.
 pub type Surface = face | top
@@ -26,6 +29,10 @@ pub data Uncountable {}
 const max_force = 1 << 52
 const frictionless_lean = 5.0  // degrees
 
+// The target only divides friction, which leaves no margin against uplift. So a lifted block is
+// bolted for this much more water than it has.
+pub const extra_water_percent = 25
+
 // Returns none if the block needs nothing.
 pub fn advise(block: Block, target: Target, capacity: Capacity) -> Advice? {
   // Any bolts for a lifted block hold it at the target when they're put in exactly as printed.
@@ -33,8 +40,24 @@ pub fn advise(block: Block, target: Target, capacity: Capacity) -> Advice? {
     block.solve(block.load() + given.pull()).meets(target)
   }
 
-  given = (try design(block, target, capacity)).printed()
-  if is_lifted(block) { :drain_and_bolt(given) } else { :bolt(given) }
+  // Every lifted block is to be drained, and any other is bolted just when it's below the target.
+  claim if succeeds {
+    (result is some(:drain_and_bolt(_) | :drain_only)) == is_lifted(block)
+  }
+
+  claim if succeeds and not is_lifted(block) {
+    (result is none) == block.solve(block.load()).meets(target)
+  }
+
+  if not is_lifted(block) {
+    return :bolt((try design(block, target, capacity)).printed())
+  }
+
+  // More water can jam a wedge under a joint that overhangs it, and then no bolts are designed.
+  wetter = block.with_water_scaled(1.0 + F64(extra_water_percent) / 100.0)
+  given = (design(wetter, target, capacity) else return :drain_only).printed()
+  holds_as_printed = block.solve(block.load() + given.pull()).meets(target)
+  if holds_as_printed { :drain_and_bolt(given) } else { :drain_only }
 }
 
 fn is_lifted(block: Block) -> Bool { block.solve(block.load()).sliding is :lifted }

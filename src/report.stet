@@ -137,7 +137,9 @@ fn bolt_table(site: Site, blocks: [Named]) -> Text {
 fn advice_cells(advised: Advice) -> List<Text> {
   match advised {
     :bolt(bolting) => bolt_cells(bolting, "")
-    :drain_and_bolt(bolting) => bolt_cells(bolting, "drain it: no margin against uplift")
+    :drain_and_bolt(bolting) =>
+      bolt_cells(bolting, "drain it: bolted for {bolts.extra_water_percent}% more water")
+    :drain_only => ["-", "-", "-", "-", "-", "drain it: no bolts are advised"]
   }
 }
 

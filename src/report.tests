@@ -33,7 +33,7 @@ test "a wedge that water lifts is named so, with a warning beside its bolts" {
   joints = [joint(50.0, 140.0, water: 200.0), joint(50.0, 220.0, water: 200.0)]
   text = wedges(site_with(joints, bench(70.0, 180.0)), false)
   expect text.contains("lifted by water") and text.contains("0.00  FAILS")
-  expect text.contains("drain it: no margin against uplift")
+  expect text.contains("drain it: bolted for 25% more water")
 }
 
 fn advice_for(quarry: Site) -> List<Text> {

@@ -126,3 +126,115 @@ test "any bolts that are printed for a lifted wedge or slab hold it" (
     })
   }
 }
+
+// Returns the report from its first table on.
+fn tables(quarry: Site, shows_forces: Bool = false) -> Text {
+  report.wedges(quarry, shows_forces).lines()[4..].join("\n")
+}
+
+test "a lifted wedge is bolted for 25% more water" {
+  expect tables(wet_wedge_quarry()) == """
+      Pair     Result           Trend/plunge  Width m  Depth m  Volume m3  Safety  Verdict
+      J1 + J2  lifted by water  179/65            5.3      2.4       25.3    0.00  FAILS
+
+      Bolting  Drill from  Trend/plunge  Force kN  Bolts  Tension each kN
+      J1 + J2  face        000/-5          1188.4      5            237.7  drain it: bolted for 25% more water
+    """
+}
+
+test "a lifted slab is bolted for 25% more water" {
+  expect tables(slab_quarry(110.0, water: 25.0)) == """
+      Pair          Result                Trend/plunge  Width m  Depth m  Volume m3  Safety  Verdict
+      J1 + Bedding  no wedge: level line
+
+      Slab     Result           Trend/plunge  Safety  Verdict
+      J1 slab  lifted by water  110/60          0.00  FAILS
+
+      Bolting             Drill from  Trend/plunge  Force kN  Bolts  Tension each kN
+      J1 slab, per metre  face        290/-26          417.3      2            208.7  drain it: bolted for 25% more water
+    """
+}
+
+test "the forces on a lifted slab are those at the site's own pressure" {
+  expect tables(slab_quarry(180.0, water: 25.0), shows_forces: true) == """
+      Pair          Result                Trend/plunge  Width m  Depth m  Volume m3  Safety  Verdict
+      J1 + Bedding  no wedge: level line
+
+      Slab     Result           Trend/plunge  Safety  Verdict
+      J1 slab  lifted by water  180/60          0.00  FAILS
+
+      Forces, kN          Weight  Water 1  Water 2  Normal 1  Normal 2  Driving  Friction
+      J1 slab, per metre   399.4    346.4      0.0       0.0       0.0    375.7       0.0
+
+      Bolting             Drill from  Trend/plunge  Force kN  Bolts  Tension each kN
+      J1 slab, per metre  face        000/-26          417.3      2            208.7  drain it: bolted for 25% more water
+    """
+}
+
+test "a slab that's nearly lifted is bolted for the water that it has" {
+  expect tables(slab_quarry(110.0, water: 14.0)) == """
+      Pair          Result                Trend/plunge  Width m  Depth m  Volume m3  Safety  Verdict
+      J1 + Bedding  no wedge: level line
+
+      Slab     Result        Trend/plunge  Safety  Verdict
+      J1 slab  slides on J1  110/60          0.01  FAILS
+
+      Bolting             Drill from  Trend/plunge  Force kN  Bolts  Tension each kN
+      J1 slab, per metre  face        290/-35          311.1      2            155.6
+    """
+}
+
+test "only the lifted block on a bench is bolted for more water" {
+  joints = [
+    named("J1", joint(62.0, 171.0, 35.0, water: 30.0)),
+    named("J2", joint(55.0, 250.0, 30.0, water: 5.0)),
+    named("J3", joint(45.0, 120.0, 33.0)),
+  ]
+  quarry = quarry_of(joints, bench(70.0, 180.0, 15.0), target: 1.3)
+  expect tables(quarry) == """
+      Pair     Result          Trend/plunge  Width m  Depth m  Volume m3  Safety  Verdict
+      J1 + J2  slides on J2    220/51           25.7      3.8      247.3    0.08  FAILS
+      J1 + J3  slides on J3    113/45            2.3      0.4        2.4    0.61  FAILS
+      J2 + J3  slides on both  180/26           23.4     24.8     1449.1    1.68  ok
+
+      Slab     Result           Trend/plunge  Safety  Verdict
+      J1 slab  lifted by water  171/62          0.00  FAILS
+
+      Bolting             Drill from  Trend/plunge  Force kN  Bolts  Tension each kN
+      J1 + J2             face        019/-10         5504.7     23            239.4
+      J1 + J3             face        043/-26          219.8      1            219.8
+      J1 slab, per metre  face        351/-19          594.3      3            198.1  drain it: bolted for 25% more water
+    """
+}
+
+test "a lifted wedge gets no bolts if those for more water wouldn't hold it" {
+  joints = [
+    named("J1", joint(24.0, 159.0, 32.0)),
+    named("J2", joint(36.0, 123.0, 24.0, water: 30.0)),
+  ]
+  quarry = quarry_of(joints, bench(66.0, 112.0, 15.0), target: 1.0)
+  expect tables(quarry) == """
+      Pair     Result           Trend/plunge  Width m  Depth m  Volume m3  Safety  Verdict
+      J1 + J2  lifted by water  177/23           34.0      8.1      686.3    0.00  FAILS
+
+      Slab     Result        Trend/plunge  Safety  Verdict
+      J2 slab  slides on J2  123/36          0.39  FAILS
+
+      Bolting             Drill from  Trend/plunge  Force kN  Bolts  Tension each kN
+      J1 + J2             -           -                    -      -                -  drain it: no bolts are advised
+      J2 slab, per metre  face        303/-12          877.7      4            219.5
+    """
+}
+
+test "a lifted slab with no friction gets no bolts" {
+  expect tables(slab_quarry(150.0, water: 25.0, friction: 0.0)) == """
+      Pair          Result                Trend/plunge  Width m  Depth m  Volume m3  Safety  Verdict
+      J1 + Bedding  no wedge: level line
+
+      Slab     Result           Trend/plunge  Safety  Verdict
+      J1 slab  lifted by water  150/60          0.00  FAILS
+
+      Bolting             Drill from  Trend/plunge  Force kN  Bolts  Tension each kN
+      J1 slab, per metre  -           -                    -      -                -  drain it: no bolts are advised
+    """
+}
