@@ -238,3 +238,14 @@ test "a lifted slab with no friction gets no bolts" {
       J1 slab, per metre  -           -                    -      -                -  drain it: no bolts are advised
     """
 }
+
+// The bolts' trend is rounded to 290°, so they'd drag the slab along the face to one side or the
+// other, and it has too little friction for that.
+test "a slab gets no bolts that would pull it sideways, to either side" {
+  quarry = Site {
+    ..slab_quarry(each(109.6, 110.4), water: 25.0, friction: 5.0),
+    target_safety_factor: 3.0,
+  }
+
+  expect tables(quarry).ends_with("drain it: no bolts are advised")
+}
