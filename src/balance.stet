@@ -7,7 +7,15 @@ import ./wedge { Side, Wedge }
 // `grip` is the tangent of the joint's friction angle.
 pub data Support { inward: Vector, grip: F64, water_force: F64 }
 
-pub data Block { first: Support, second: Support, downhill: Vector, face: Vector, weight: F64 }
+pub data Block {
+  first: Support,
+  second: Support,
+  // A slab has one joint, so `second` only stands in for another, and never presses.
+  is_slab: Bool,
+  downhill: Vector,
+  face: Vector,
+  weight: F64,
+}
 
 pub type Sliding = on_both | on_first | on_second | lifted
 
@@ -26,6 +34,7 @@ pub fn Block.of_wedge(shape: Wedge, first: JointSet, second: JointSet, rock_weig
   Block {
     first: Support.new(shape.first, first),
     second: Support.new(shape.second, second),
+    is_slab: false,
     downhill: shape.downhill,
     face: shape.face,
     weight: shape.volume * rock_weight,
@@ -64,6 +73,9 @@ pub fn Block.solve(self, load: Vector) -> Balance {
   claim (result.first.normal > 0.0) == (result.sliding is :on_both | :on_first)
   claim (result.second.normal > 0.0) == (result.sliding is :on_both | :on_second)
 
+  // Nothing but its own joint holds a slab, whichever way it's pulled.
+  claim if @is_slab { result.second == no_contact }
+
   // What each joint would carry if the other weren't there, and if both kept hold of the block.
   first_alone = -load.dot(@first.inward)
   second_alone = -load.dot(@second.inward)
@@ -73,7 +85,7 @@ pub fn Block.solve(self, load: Vector) -> Balance {
 
   noise = negligible * load.length()
   keeps_first = presses(first_shared, noise)
-  keeps_second = presses(second_shared, noise)
+  keeps_second = not @is_slab and presses(second_shared, noise)
   if keeps_first and keeps_second {
     Balance {
       sliding: :on_both,
@@ -88,7 +100,7 @@ pub fn Block.solve(self, load: Vector) -> Balance {
       second: no_contact,
       driving: @first.shear(load).length(),
     }
-  } else if presses(second_alone, noise) and not keeps_first {
+  } else if not @is_slab and presses(second_alone, noise) and not keeps_first {
     Balance {
       sliding: :on_second,
       first: no_contact,

@@ -27,6 +27,7 @@ pub fn block(joint: JointSet, bench: Bench, rock_weight: F64) -> Block? {
     first: Support.new(floor, joint),
     // A smooth, dry cut across the face stands in for the second joint, and carries no force.
     second: Support { inward: vec3(ahead.y, -ahead.x, 0.0), grip: 0.0, water_force: 0.0 },
+    is_slab: true,
     downhill: vec3(ahead.x * dip.cos(), ahead.y * dip.cos(), -dip.sin()),
     face: compass.normal(bench.slope, joint.dip_direction),
     weight: rock_weight * height * depth / 2.0,
