@@ -1,6 +1,7 @@
 // What the report prints for wedges and slabs that water lifts, or nearly lifts.
 import vectors { vec3 }
 import ./balance { Block }
+import ./bolts
 import ./compass { Vector }
 import ./report
 import ./samples { bench, joint, random_site, round_site, site_with, turned }
@@ -248,4 +249,20 @@ test "a slab gets no bolts that would pull it sideways, to either side" {
   }
 
   expect tables(quarry).ends_with("drain it: no bolts are advised")
+}
+
+// A quarter more water in the floor would jam this wedge under its rough roof, with no bolts.
+test "a lifted wedge keeps its row even if more water would hold it" {
+  joints = [
+    named("Roof", joint(20.0, 100.0, friction: 89.0)),
+    named("Floor", joint(15.0, 170.0, water: 70.0)),
+  ]
+  row = bolt_row(report.wedges(site_with(joints, bench(90.0, 180.0)), false), "Roof + Floor")
+  expect row.join(" ") == "- - - - - drain it: no bolts are advised"
+}
+
+test "extreme sites get no bolts for a lifted block that don't hold it" {
+  for seed in 0..5_000 {
+    expect_printed_bolts_hold(samples.extreme_site(u32(seed))) catch bolts.Uncountable(_) {}
+  }
 }
