@@ -25,7 +25,7 @@ run clockwise from north. Only the fields with a default can be left out.
 | `joint_sets` | two or more, each with its own `name` | |
 | … `dip`, `dip_direction` | the joints' orientation | 0 to 90, 0 to 360 |
 | … `friction_angle` | | 0 to 89 |
-| … `water_pressure_kpa` | the average over a wedge's side | 0 to 10000 |
+| … `water_pressure_kpa` | the average over a wedge's side, on every bench | 0 to 10000 |
 | `benches` | one or more, each with its own `name` | |
 | … `height_m`, `slope` | | 0.1 to 1000, 1 to 90 |
 | … `dip_direction` | the way that the face looks, out into the pit | 0 to 360 |
@@ -52,10 +52,19 @@ run clockwise from north. Only the fields with a default can be left out.
   means that their line doesn't run down and out of the face.
 - **A slab** slides on one joint that's flatter than the face and dips within 20° of its direction.
   It's listed too, with forces and bolts for each metre of face. A pair is *open-ended* if one of its
-  joints runs exactly along the face, and that joint's slab stands for it.
+  joints runs exactly along the face, and that joint's slab stands for it. Slabs count against a
+  face in `faces`, as wedges do.
 - **The verdict** is `FAILS` under 1, and `ok` at the target. Safety factors are rounded down.
-- **Bolts** point the way that needs the least force, and a negative plunge is upward. Tensioned as
-  shown, they bring that one wedge to the target. Their length and spacing aren't designed.
+- **Bolts** point the way that needs the least force to bring that one wedge or slab to the target, and
+  a negative plunge is upward. Their length and spacing aren't designed. For a block that isn't
+  lifted, they're designed before their direction is rounded to whole degrees, so as printed they can
+  fall short of the target.
+- **A block that's `lifted by water`** presses on no joint, and should be drained. Its bolts are
+  designed for 1.25 times the water pressure on each of its joints, and marked
+  `drain it: bolted for 25% more water`. They're given only if they bring it to the target at the site
+  file's own pressures, with the trend, plunge, count and tension exactly as printed. Otherwise its
+  row has `-` in each column, and `drain it: no bolts are advised`. Everything else, in both commands,
+  uses the site file's own pressures.
 
 ## Reading `faces`
     North wall: 12 m high, sloping 70° toward 180°
@@ -76,15 +85,21 @@ Proved, for every run that gives an answer:
 - A face's list of pairs has every pair of joint sets exactly once, and nothing else.
 - A pair is marked nearly parallel just when the angle test says so. That test is only tested.
 - No joint pulls on a wedge, and only a joint that presses on it gives friction. That the right joints
-  are found to press is only tested.
-- Bolts are designed for a wedge or slab just when it's below the target. Their count is the least
-  whole number that carries the force. The force itself, and the comparison with the target, are only
-  tested.
+  are found to press, whichever way the quarry is turned, is only tested.
+- Every block that's found to be lifted is marked to be drained. Any other gets bolts just when it's
+  below the target.
+- A design's count of bolts is the least whole number that carries its force. The force itself, the
+  25% more water and the comparison with the target are only tested.
 - A face counts as needing no bolts just when every wedge and slab that's found on it meets the
   target, and that holds of the steepest slope that's advised. Finding them is only tested.
 
-Checked on every run: the site's numbers are in range, and each bolt force, before it's rounded for
-printing, holds its block at the target, starts from the face or the top, and crosses a joint.
+Checked on every run:
+- The site's numbers are in range.
+- Each bolt force, before it's rounded for printing, holds its block at the target with the water that
+  it's designed for, starts from the face or the top, and crosses a joint.
+- A lifted block's bolts, once they're rounded, hold it at the target with the site's own water. It's
+  proved that none are advised without passing that check. That the report prints those same numbers
+  is only tested, by reading them back on random sites.
 
 Only tested: the geometry and the safety factors, against hand calculations, Markland's test and Hoek
 and Bray's closed-form solution on random sites; that no bolt direction needs less force, against a
