@@ -1,7 +1,7 @@
 // Solves the forces on a rigid block that rests on two joints, which can push it but can't pull it.
 import vectors { vec3 }
 import ./compass { Vector }
-import ./site { JointSet }
+import ./site { JointSet, Target }
 import ./wedge { Side, Wedge }
 
 // `grip` is the tangent of the joint's friction angle.
@@ -31,6 +31,10 @@ const negligible = 1e-9
 const no_contact = Reaction { normal: 0.0, friction: 0.0 }
 
 pub fn Block.of_wedge(shape: Wedge, first: JointSet, second: JointSet, rock_weight: F64) -> Block {
+  claim result.first.is_made_of(shape.first, first)
+  claim result.second.is_made_of(shape.second, second)
+  claim identical(result.weight, shape.volume * rock_weight) and not result.is_slab
+
   Block {
     first: Support.new(shape.first, first),
     second: Support.new(shape.second, second),
@@ -47,6 +51,13 @@ pub fn Support.new(side: Side, joint: JointSet) -> Support {
     grip: joint.friction_angle.to_radians().tan(),
     water_force: joint.water_pressure_kpa * side.area,
   }
+}
+
+// The support has that joint set's own friction angle, and its water over that side.
+pub spec fn Support.is_made_of(self, side: Side, joint: JointSet) -> Bool {
+  identical(@inward, side.inward)
+    and identical(@grip, joint.friction_angle.to_radians().tan())
+    and identical(@water_force, joint.water_pressure_kpa * side.area)
 }
 
 pub fn Block.with_water_scaled(self, factor: F64) -> Block {
@@ -68,6 +79,20 @@ pub fn Block.solve(self, load: Vector) -> Balance {
   // No joint pulls, and only one that presses on the block has any friction.
   claim result.first.normal > 0.0 or result.first == no_contact
   claim result.second.normal > 0.0 or result.second == no_contact
+
+  // A joint's friction is its own normal force times its own grip.
+  claim if result.first.normal > 0.0 {
+    identical(result.first.friction, result.first.normal * @first.grip)
+  }
+
+  claim if result.second.normal > 0.0 {
+    identical(result.second.friction, result.second.normal * @second.grip)
+  }
+
+  // A block that no joint presses on never passes.
+  claim if result.sliding is :lifted {
+    every target: Target { not result.meets(target) }
+  }
 
   // The block is said to slide on just the joints that press on it.
   claim (result.first.normal > 0.0) == (result.sliding is :on_both | :on_first)
@@ -123,12 +148,26 @@ pub fn Support.shear(self, load: Vector) -> Vector { load - @inward.scale(load.d
 pub fn Balance.resisting(self) -> F64 { @first.friction + @second.friction }
 
 // Without bolts this is finite, since some of a block's weight always drives it downhill.
-pub fn Balance.safety_factor(self) -> F64 { @resisting() / @driving }
+pub fn Balance.safety_factor(self) -> F64 {
+  // Only the two joints' friction counts.
+  claim identical(result, (@first.friction + @second.friction) / @driving)
+
+  @resisting() / @driving
+}
 
 // Rounding mustn't fail a block that's exactly at the target.
-pub fn Balance.meets(self, target: F64) -> Bool { @safety_factor() >= target - negligible }
+pub fn Balance.meets(self, target: F64) -> Bool {
+  claim if @safety_factor() >= target { result }
+  claim if result and 1.0 <= target <= 10.0 { @safety_factor() >= target - 1e-8 }
+
+  @safety_factor() >= target - negligible
+}
 
 // Rounds down to hundredths, so that a block that's just under its target never seems to meet it.
 pub fn Balance.rounded_safety_factor(self) -> F64 {
+  claim if 0.0 <= @safety_factor() <= 1000.0 {
+    @safety_factor() - 0.01 <= result <= @safety_factor() + 1e-8
+  }
+
   ((@safety_factor() + negligible) * 100.0).floor() / 100.0
 }

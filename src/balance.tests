@@ -1,3 +1,4 @@
+import ./compass
 import ./samples { bench, block_of, is_close, joint, random_blocks }
 
 fn solved(first: JointSet, second: JointSet, face: F64 = 180.0) -> Balance {
@@ -53,21 +54,42 @@ test "a wedge that only brushes a vertical joint slides on one plane, and meets 
 
 // These are the laws of contact, and only one answer obeys them all. What's left of the load after
 // the joints push back moves the block into neither joint, and away from none that's pushing.
+fn expect_laws_of_contact(block: Block, load: Vector) {
+  balance = block.solve(load)
+  noise = 1e-7 * load.length()
+  left = load
+    + block.first.inward.scale(balance.first.normal)
+    + block.second.inward.scale(balance.second.normal)
+  expect left.length().is_near(balance.driving, noise)
+  contacts = [(block.first, balance.first), (block.second, balance.second)]
+  for (support, reaction) in contacts[..if block.is_slab { 1 } else { 2 }] {
+    expect left.dot(support.inward) >= -noise
+    if reaction.normal > 0.0 { expect left.dot(support.inward) <= noise }
+    expect reaction.friction == reaction.normal * support.grip
+  }
+}
+
 test "the forces balance, and no joint pulls or is run into" (seed: u32) {
   for block in random_blocks(seed) {
-    load = block.load()
-    balance = block.solve(load)
-    noise = 1e-7 * load.length()
-    left = load
-      + block.first.inward.scale(balance.first.normal)
-      + block.second.inward.scale(balance.second.normal)
-    expect left.length().is_near(balance.driving, noise)
-    for (support, reaction) in [(block.first, balance.first), (block.second, balance.second)] {
-      expect left.dot(support.inward) >= -noise
-      if reaction.normal > 0.0 { expect left.dot(support.inward) <= noise }
-      expect reaction.friction == reaction.normal * support.grip
-    }
-
+    expect_laws_of_contact(block, block.load())
+    balance = block.solve(block.load())
     expect balance.safety_factor().is_finite()
+
+    // Weight and water push a slab neither way along the face.
+    if block.is_slab {
+      expect block.load().dot(block.second.inward).abs() <= 1e-7 * block.load().length()
+    }
+  }
+}
+
+// Bolts can pull a block uphill or sideways, which its weight and water never do.
+test "the forces balance whichever way a block is pulled" (seed: u32) {
+  for block in random_blocks(seed) {
+    for dip in 0..=180 by 30 {
+      for bearing in 0..360 by 45 {
+        pull = compass.normal(F64(dip), F64(bearing)).scale(2.0 * block.weight)
+        expect_laws_of_contact(block, block.load() + pull)
+      }
+    }
   }
 }
