@@ -44,7 +44,16 @@ pub fn angle_between_planes(first: Vector, second: Vector) -> F64 {
 }
 
 // Returns the shorter turn from one bearing to another, which is positive if it's clockwise.
-pub fn turn(from: F64, to: F64) -> F64 { 180.0 - (from - to + 180.0).floor_mod(360.0) }
+pub fn turn(from: F64, to: F64) -> F64 {
+  claim if 0.0 <= from <= 360.0 and 0.0 <= to <= 360.0 { -180.0 <= result <= 180.0 }
+
+  // The prover can't follow the rounding in `floor_mod`.
+  tested claim if 0.0 <= from <= 360.0 and 0.0 <= to <= 360.0 {
+    (from + result - to).abs() <= 1e-9 or ((from + result - to).abs() - 360.0).abs() <= 1e-9
+  }
+
+  180.0 - (from - to + 180.0).floor_mod(360.0)
+}
 
 expect normal(90.0, 90.0).x == 1.0 and normal(0.0, 90.0).z == 1.0
 expect line(vec3(-1.0, 0.0, -1.0)) == Line { trend: 270.0, plunge: 45.0 }

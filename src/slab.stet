@@ -13,8 +13,20 @@ const max_turn = 20.0
 // Rounding would swamp the weight or the drive of a slab whose angles are finer than this.
 const least_angle = 1e-6
 
+// The joint is flatter than the face, and dips within 20° of its direction. The numbers are written
+// out so that a change to the code's limits can't change this too.
+pub spec fn frees_slab(joint: JointSet, bench: Bench) -> Bool {
+  1e-6 < joint.dip < bench.slope - 1e-6
+    and compass.turn(bench.dip_direction, joint.dip_direction).abs() <= 20.0 + 1e-6
+}
+
 // Returns one metre of the slab, as if the face ran exactly along the joint.
 pub fn block(joint: JointSet, bench: Bench, rock_weight: F64) -> Block? {
+  claim (result is not none) == frees_slab(joint, bench)
+  claim if result is some(slab) {
+    slab.is_slab and identical(slab.first.grip, joint.friction_angle.to_radians().tan())
+  }
+
   turn = compass.turn(bench.dip_direction, joint.dip_direction).abs()
   if turn > max_turn + least_angle { return none }
   if not (least_angle < joint.dip < bench.slope - least_angle) { return none }

@@ -19,10 +19,18 @@ pub fn pairs(site: Site, bench: Bench) -> List<Pair> {
 
   claim every pair in result { is_marked_right(site, pair) }
 
+  // Each is classified from its own two joint sets, on this bench.
+  claim every pair in result {
+    is_class_of(pair.class, site.joint_sets[pair.first], site.joint_sets[pair.second], site, bench)
+  }
+
   joints = site.joint_sets
   var found = List<Pair>()
   for first in 0..joints.size {
     invariant every pair in found { is_marked_right(site, pair) }
+    invariant every pair in found {
+      is_class_of(pair.class, joints[pair.first], joints[pair.second], site, bench)
+    }
 
     for second in first + 1..joints.size {
       invariant every a: Int, b: Int {
@@ -54,9 +62,27 @@ spec fn is_marked_right(site: Site, pair: Pair) -> Bool {
       == wedge.are_nearly_parallel(joints[pair.first], joints[pair.second], site.parallel_below)
 }
 
+// A wedge that closes is never dropped, and is balanced under its own load.
+spec fn is_class_of(
+  class: Class,
+  first: JointSet,
+  second: JointSet,
+  site: Site,
+  bench: Bench,
+) -> Bool {
+  match wedge.build(first, second, bench, site.parallel_below) {
+    :no_wedge(reason) => class is :no_wedge(given) and given == reason
+    :closed(shape) => class is :free(free)
+      and identical(free.shape, shape)
+      and identical(free.block, Block.of_wedge(shape, first, second, site.rock_weight_kn_m3))
+      and identical(free.balance, free.block.solve(free.block.load()))
+  }
+}
+
 fn classify(first: JointSet, second: JointSet, site: Site, bench: Bench) -> Class {
   claim (result is :no_wedge(:nearly_parallel))
     == wedge.are_nearly_parallel(first, second, site.parallel_below)
+  claim is_class_of(result, first, second, site, bench)
 
   match wedge.build(first, second, bench, site.parallel_below) {
     :no_wedge(reason) => :no_wedge(reason)
@@ -71,11 +97,32 @@ fn classify(first: JointSet, second: JointSet, site: Site, bench: Bench) -> Clas
 pub data Slab { joint: Int, block: Block, balance: Balance }
 
 pub fn slabs(site: Site, bench: Bench) -> List<Slab> {
+  // Every joint set that frees a slab is there exactly once, and no other is.
+  claim every at, joint in site.joint_sets {
+    result.count(each => each.joint == at) == if slab.frees_slab(joint, bench) { 1 } else { 0 }
+  }
+
+  claim every each in result { is_own_slab(site, bench, each) }
+
   var found = List<Slab>()
   for at, joint in site.joint_sets {
+    invariant every each in found { each.joint < at and is_own_slab(site, bench, each) }
+    invariant every done in 0..site.joint_sets.size {
+      found.count(each => each.joint == done)
+        == if done < at and slab.frees_slab(site.joint_sets[done], bench) { 1 } else { 0 }
+    }
+
     block = slab.block(joint, bench, site.rock_weight_kn_m3) else continue
     found.push(Slab { joint: at, block, balance: block.solve(block.load()) })
   }
 
   found
+}
+
+// The slab is the one that its own joint set frees from that bench, under its own load.
+spec fn is_own_slab(site: Site, bench: Bench, found: Slab) -> Bool {
+  0 <= found.joint < site.joint_sets.size
+    and slab.block(site.joint_sets[found.joint], bench, site.rock_weight_kn_m3) is some(block)
+    and identical(found.block, block)
+    and identical(found.balance, block.solve(block.load()))
 }

@@ -54,6 +54,36 @@ test "an open-ended pair is always analysed as a slab" (seed: u32) {
   }
 }
 
+// The tests below compare cosines, and so share no code with the program's angles. This allows for
+// rounding at a limit.
+const hair = 1e-12
+
+fn cos(degrees: F64) -> F64 { degrees.to_radians().cos() }
+
+test "a face's slabs are the flatter joints that dip within 20° of it" (seed: u32) {
+  for quarry in [random_site(seed, 20), round_site(seed)] {
+    face = quarry.benches[0]
+    var expected = List<Int>()
+    for at, set in quarry.joint_sets {
+      is_in_line = cos(set.dip_direction - face.dip_direction) >= cos(20.0) - hair
+      if is_in_line and 0.0 < set.dip < face.slope { expected.push(at) }
+    }
+
+    expect slabs(quarry, face).map(each => each.joint) == expected
+  }
+}
+
+test "a pair is nearly parallel just when the spherical law of cosines says so" (seed: u32) {
+  quarry = Site { ..random_site(seed, 12), parallel_below: each(1.0, 5.0, 15.0, 30.0) }
+  for pair in pairs(quarry, quarry.benches[0]) {
+    (a, b) = (quarry.joint_sets[pair.first], quarry.joint_sets[pair.second])
+    cosine = cos(a.dip) * cos(b.dip)
+      + cos(90.0 - a.dip) * cos(90.0 - b.dip) * cos(a.dip_direction - b.dip_direction)
+    expect (pair.class is :no_wedge(:nearly_parallel))
+      == (cosine.abs() > cos(quarry.parallel_below) + hair)
+  }
+}
+
 // The formulas below find the pressure on a joint, and one under this many kPa is really 0.
 const touch = 1e-9
 
