@@ -11,8 +11,17 @@ import ./site { Capacity, Target }
 // `direction` is a unit vector from the bolts' heads into the rock, and `force` is their total.
 pub data Bolting { direction: Vector, surface: Surface, force: F64, count: Int }
 
+// Printed forces are exact, so they multiply out just as they do by hand.
+pub type Kilonewtons = Decimal(1)
+
 // The numbers that the engineer is given. Both forces are rounded up to 0.1 kN.
-pub data Printed { surface: Surface, line: WholeLine, force: F64, count: Int, tension: F64 }
+pub data Printed {
+  surface: Surface,
+  line: WholeLine,
+  force: Kilonewtons,
+  count: Int,
+  tension: Kilonewtons,
+}
 
 // What to do about a block that's below its target.
 pub type Advice =
@@ -49,6 +58,16 @@ pub fn advise(block: Block, target: Target, capacity: Capacity) -> Advice? {
     (result is none) == block.solve(block.load()).meets(target)
   }
 
+  // All bolts, lifted or not, add up as they're printed.
+  claim if succeeds and result is some(:bolt(given) | :drain_and_bolt(given)) {
+    given.adds_up(capacity)
+  }
+
+  // A block that isn't lifted gets the bolts that were designed for it.
+  claim if succeeds and result is some(:bolt(given)) {
+    design(block, target, capacity) is some(bolting) and given.is_rounded_from(bolting)
+  }
+
   if not is_lifted(block) {
     return :bolt((try design(block, target, capacity)).printed())
   }
@@ -58,6 +77,30 @@ pub fn advise(block: Block, target: Target, capacity: Capacity) -> Advice? {
   given = (design(wetter, target, capacity) else return :drain_only).printed()
   holds_as_printed = block.solve(block.load() + given.pull()).meets(target)
   if holds_as_printed { :drain_and_bolt(given) } else { :drain_only }
+}
+
+// No bolt is overloaded, together they carry the force, and there's no spare bolt or tension.
+spec fn Printed.adds_up(self, capacity: Capacity) -> Bool {
+  (force, tension, limit) = (@force.units, @tension.units, 10 * capacity)
+  @count >= 1
+    and 0 < tension <= limit
+    and @count * tension >= force
+    and @count * (tension - 1) < force
+    and (@count - 1) * limit < force
+}
+
+// The force is rounded up to the next 0.1 kN, and the direction to the nearest degree.
+spec fn Printed.is_rounded_from(self, bolting: Bolting) -> Bool {
+  @surface == bolting.surface
+    and @line == compass.whole_line(bolting.direction)
+    and @count == bolting.count
+    and is_rounded_up(@force, bolting.force)
+}
+
+// This allows for a float's own rounding, which is under a part in 10^14.
+spec fn is_rounded_up(printed: Kilonewtons, exact: F64) -> Bool {
+  tenths = F64(printed.units)
+  exact * 10.0 * (1.0 - 1e-14) <= tenths <= (exact * 10.0 + 1.0) * (1.0 + 1e-14)
 }
 
 fn is_lifted(block: Block) -> Bool { block.solve(block.load()).sliding is :lifted }
@@ -70,6 +113,8 @@ pub fn design(block: Block, target: Target, capacity: Capacity) -> Bolting? {
     F64((bolting.count - 1) * capacity) < bolting.force.ceil()
   }
 
+  claim if succeeds and result is some(bolting) { bolting.is_counted(capacity) }
+
   if block.solve(block.load()).meets(target) { return none }
   pull = least_pull(block, target)
   force = pull.length()
@@ -81,19 +126,44 @@ pub fn design(block: Block, target: Target, capacity: Capacity) -> Bolting? {
   }
 }
 
+// The count is the least that carries the force, once that's rounded up to a whole kilonewton.
+spec fn Bolting.is_counted(self, capacity: Capacity) -> Bool {
+  @force.ceil().to_int() is some(whole) and (@count - 1) * capacity < whole <= @count * capacity
+}
+
 fn Bolting.printed(self) -> Printed {
+  claim result.is_rounded_from(self)
+  claim every capacity: Capacity {
+    if @is_counted(capacity) { result.adds_up(capacity) }
+  }
+
+  force = tenths_up(@force)
   Printed {
     surface: @surface,
     line: compass.whole_line(@direction),
-    force: tenths_up(@force),
+    force,
     count: @count,
-    tension: tenths_up(@force / F64(@count)),
+    tension: force.div(@count, :up),
   }
 }
 
-fn Printed.pull(self) -> Vector { @line.direction().scale(F64(@count) * @tension) }
+fn Printed.pull(self) -> Vector { @line.direction().scale(F64(@count) * F64(@tension)) }
 
-fn tenths_up(force: F64) -> F64 { (force * 10.0).ceil() / 10.0 }
+fn tenths_up(force: F64) -> Kilonewtons {
+  require force > 0.0
+
+  claim force.ceil().to_int() is some(whole) and 10 * whole - 9 <= result.units <= 10 * whole
+  claim is_rounded_up(result, force)
+
+  // Ten times a vast force is rounded, and mustn't reach a kilonewton that has no bolt.
+  whole = force.ceil().to_int(0, max_force) else panic("its bolts were counted")
+  tenths = (force * 10.0).ceil().to_int() else panic("its bolts were counted")
+  prove force <= F64(whole)
+  prove F64(tenths) <= (force * 10.0 + 1.0) * (1.0 + 1e-14)
+  prove force * 10.0 * (1.0 - 1e-14) <= F64(10 * whole)
+  prove F64(10 * whole - 9) <= (force * 10.0 + 1.0) * (1.0 + 1e-14)
+  Kilonewtons.units(tenths.clamp(10 * whole - 9, 10 * whole))
+}
 
 // Returns none if a bolt in that direction would have to start inside the rock.
 fn drilled_from(block: Block, direction: Vector) -> Surface? {

@@ -61,6 +61,9 @@ expect whole_bolts(0.001, 250) == 1 and whole_bolts(500.0, 250) == 2
 expect whole_bolts(500.001, 250) == 3
 expect whole_bolts(1e16, 250) fails Uncountable {}
 
+expect tenths_up(0.001) == 0.1 and tenths_up(500.0) == 500.0 and tenths_up(500.001) == 500.1
+expect tenths_up(4_000_000_000_000_003.0) == 4_000_000_000_000_003.0
+
 fn is_safe(block: Block, pull: Vector, target: F64, slack: F64) -> Bool {
   balance = block.solve(block.load() + pull)
   balance.resisting() + slack >= target * balance.driving

@@ -24,6 +24,9 @@ pub fn line(direction: Vector) -> Line {
 }
 
 pub fn whole_line(direction: Vector) -> WholeLine {
+  claim result.plunge == line(direction).plunge.round().to_int()
+  claim result.trend == whole_bearing(line(direction).trend)
+
   exact = line(direction)
   plunge = exact.plunge.round().to_int() else panic("a plunge is finite")
   WholeLine { trend: whole_bearing(exact.trend), plunge }
@@ -31,6 +34,9 @@ pub fn whole_line(direction: Vector) -> WholeLine {
 
 // Returns 0 to 359 degrees.
 pub fn whole_bearing(bearing: F64) -> Int {
+  claim if 0.0 <= bearing < 359.5 { F64(result) == bearing.round() }
+  claim if 359.5 <= bearing <= 360.0 { result == 0 }
+
   degrees = bearing.round().to_int() else panic("a bearing is finite")
   degrees % 360
 }

@@ -1,7 +1,7 @@
 // Words the results for the engineer.
 import unicode { Align }
 import ./balance { Balance, Block, Sliding }
-import ./bolts { Advice, Printed }
+import ./bolts { Advice, Kilonewtons, Printed }
 import ./compass { WholeLine }
 import ./faces { Hazard, Outlook }
 import ./site { Bench, Site }
@@ -144,12 +144,17 @@ fn advice_cells(advised: Advice) -> List<Text> {
 }
 
 fn bolt_cells(bolting: Printed, remark: Str) -> List<Text> {
+  // The force, the count and the tension read back as exactly those that were advised.
+  claim result.size == 6 and result[3].to_int() == bolting.count
+  claim Kilonewtons.read(result[2]) == bolting.force
+  claim Kilonewtons.read(result[4]) == bolting.tension
+
   [
     bolting.surface.name,
     line_text(bolting.line),
-    bolting.force.to_fixed(1),
+    bolting.force.text(),
     "{bolting.count}",
-    bolting.tension.to_fixed(1),
+    bolting.tension.text(),
     remark,
   ]
 }

@@ -1,8 +1,8 @@
 // What the report prints for wedges and slabs that water lifts, or nearly lifts.
-import vectors { vec3 }
 import ./balance { Block }
 import ./bolts
 import ./compass { Vector }
+import ./readback { bolt_row, numbered, printed_pull }
 import ./report
 import ./samples { bench, joint, random_site, round_site, site_with, turned }
 import ./site { Bench, Capacity, JointSet, Site, Target }
@@ -51,23 +51,6 @@ test "a slab that water just floats is lifted, and slides with any less" {
   }
 }
 
-// Returns the words after the block's name in the bolting table.
-fn bolt_row(text: Str, name: Str) -> List<Text> {
-  (_, some(bolting)) = text.cut_text("\n  Bolting ") else panic("no bolting table")
-  row = bolting.lines().filter_map(line => line.strip_prefix("  {name}  ")).first()
-  (row else panic("no row for {name}")).words().map(word => "{word}")
-}
-
-fn number(text: Str?) -> F64 { text?.to_float() else panic("not a number") }
-
-// Reads the bolts' pull from the printed direction, count and tension, as the engineer would.
-fn printed_pull(row: [Text]) -> Vector {
-  (bearing, angle) = row[1].cut('/')
-  (trend, plunge) = (number(bearing).to_radians(), number(angle).to_radians())
-  vec3(plunge.cos() * trend.sin(), plunge.cos() * trend.cos(), -plunge.sin())
-    .scale(number(row[3]) * number(row[4]))
-}
-
 fn wet_wedge_quarry() -> Site {
   joints = [
     named("J1", joint(70.0, 140.0, 32.0, water: 30.0)),
@@ -92,8 +75,7 @@ fn slab_safety(slab: Block, pull: Vector) -> F64 {
 
 // Every lifted block has a row, which says to drain it. Any bolts there have to hold it.
 fn expect_printed_bolts_hold(take drawn: Site) {
-  var quarry = drawn
-  for at, edit set in quarry.joint_sets { set.name = "J{at}" }
+  quarry = numbered(drawn)
   (face, least) = (quarry.benches[0], quarry.target_safety_factor - 1e-9)
   text = report.wedges(quarry, false)
   for pair in survey.pairs(quarry, face) {
