@@ -61,6 +61,9 @@ pub spec fn Support.is_made_of(self, side: Side, joint: JointSet) -> Bool {
 }
 
 pub fn Block.with_water_scaled(self, factor: F64) -> Block {
+  claim identical(result.first.water_force, @first.water_force * factor)
+  claim identical(result.second.water_force, @second.water_force * factor)
+
   Block {
     ..self,
     first: Support { ..@first, water_force: @first.water_force * factor },

@@ -49,6 +49,21 @@ pub fn advise(block: Block, target: Target, capacity: Capacity) -> Advice? {
     block.solve(block.load() + given.pull()).meets(target)
   }
 
+  // A lifted block gets the bolts that were designed for 25% more water, whenever those do hold it.
+  claim if is_lifted(block)
+      and design(block.with_water_scaled(1.25), target, capacity) returns designed {
+    succeeds
+      and if designed is some(bolting)
+          and block.solve(block.load() + bolting.printed().pull()).meets(target) {
+            result is some(:drain_and_bolt(given)) and given.is_rounded_from(bolting)
+          } else {
+            result is some(:drain_only)
+          }
+  }
+
+  // Any other block is refused only if its design is.
+  claim if not is_lifted(block) and design(block, target, capacity) returns _ { succeeds }
+
   // Every lifted block is to be drained, and any other is bolted just when it's below the target.
   claim if succeeds {
     (result is some(:drain_and_bolt(_) | :drain_only)) == is_lifted(block)
@@ -114,6 +129,16 @@ pub fn design(block: Block, target: Target, capacity: Capacity) -> Bolting? {
   }
 
   claim if succeeds and result is some(bolting) { bolting.is_counted(capacity) }
+
+  // The force and the direction are those of the pull that passed the checks.
+  claim if succeeds and result is some(bolting) {
+    pull = least_pull(block, target)
+    identical(bolting.force, pull.length())
+      and identical(bolting.direction, pull.scale(1.0 / pull.length()))
+      and bolting.surface == drilled_from(block, pull)
+  }
+
+  claim if fails { not (0.0 <= least_pull(block, target).length() <= 1e15) }
 
   if block.solve(block.load()).meets(target) { return none }
   pull = least_pull(block, target)
@@ -182,6 +207,8 @@ fn whole_bolts(force: F64, capacity: Capacity) -> Int {
 }
 
 fn least_pull(block: Block, target: Target) -> Vector {
+  claim holds(block, result, target) and can_be_installed(block, result)
+
   load = block.load()
   first_edge = limit(block.first, block.downhill, target)
   second_edge = limit(block.second, block.downhill, target)

@@ -2,7 +2,7 @@
 import ./balance { Block }
 import ./bolts
 import ./compass { Vector }
-import ./readback { bolt_row, numbered, printed_pull }
+import ./readback { bolt_row, number, numbered, printed_pull }
 import ./report
 import ./samples { bench, joint, random_site, round_site, site_with, turned }
 import ./site { Bench, Capacity, JointSet, Site, Target }
@@ -247,4 +247,36 @@ test "extreme sites get no bolts for a lifted block that don't hold it" {
   for seed in 0..5_000 {
     expect_printed_bolts_hold(samples.extreme_site(u32(seed))) catch bolts.Uncountable(_) {}
   }
+}
+
+// The claims say that bolts are advised whenever they pass the check, but not that any ever do.
+test "over nine in ten lifted blocks on drawn sites are advised bolts" {
+  var lifted = 0, bolted = 0
+  for seed in 0..4_000 {
+    for block in samples.random_blocks(u32(seed)) {
+      if block.solve(block.load()).sliding is not :lifted { continue }
+      lifted += 1
+      if bolts.advise(block, 1.5, 100) is some(:drain_and_bolt(_)) { bolted += 1 }
+    }
+  }
+
+  expect lifted > 1_000 and 10 * bolted > 9 * lifted
+}
+
+// A lifted slab's joint carries nothing, so its least pull is W sin(ψ - φ) + U sin φ, where φ is
+// the reduced friction angle. If that leaves no pressure on the joint, it's the slab's whole load.
+test "a lifted slab's bolts have the force that's found by hand for 25% more water" {
+  water = F64(each(15..=80))
+  (dip, angle) = (60.0.to_radians(), (35.0.to_radians().tan() / 1.5).atan())
+  weight = 26.0 * 12.0 * 12.0 / 2.0 * (1.0 / dip.tan() - 1.0 / 70.0.to_radians().tan())
+  uplift = 1.25 * water * 12.0 / dip.sin()
+  (down, away) = (weight * dip.sin(), uplift - weight * dip.cos())
+  force = if down * angle.sin() > away * angle.cos() {
+    weight * (dip - angle).sin() + uplift * angle.sin()
+  } else {
+    down.hypot(away)
+  }
+
+  row = bolt_row(report.wedges(slab_quarry(110.0, water), false), "J1 slab, per metre")
+  expect number(row[2]).is_near(force + 0.05, 0.05)
 }
