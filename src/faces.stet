@@ -85,8 +85,22 @@ pub fn steepest_safe_slope(site: Site, bench: Bench) -> Slope? {
     slope <= bench.slope and stands(site, Bench { ..bench, slope })
   }
 
+  // A bench that stands as it's cut isn't flattened.
+  claim if stands(site, bench) { result is some(slope) and slope == bench.slope }
+
+  // No whole degree that's steeper would do, and none at all would if there's no answer.
+  claim every degrees in 1..=90 {
+    if (result else 0.0) < F64(degrees) <= bench.slope {
+      not stands(site, Bench { ..bench, slope: F64(degrees) })
+    }
+  }
+
   if outlook(site, bench).is_safe() { return bench.slope }
   for degrees in reverse 1..90 {
+    invariant every steeper in degrees..90 {
+      if F64(steeper) < bench.slope { not stands(site, Bench { ..bench, slope: F64(steeper) }) }
+    }
+
     slope = F64(degrees)
     if slope < bench.slope and outlook(site, Bench { ..bench, slope }).is_safe() { return slope }
   }

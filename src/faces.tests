@@ -86,3 +86,15 @@ test "the arcs cover each true flag once, and no false one" (flags: List<Bool>) 
     expect covering == if flag { 1 } else { 0 }
   }
 }
+
+// Even a face of 1° frees this smooth joint's slab.
+test "there may be no slope that's safe" {
+  quarry = site_with([joint(0.5, 180.0, friction: 0.0), joint(90.0, 0.0)], bench(60.0, 180.0))
+  expect steepest_safe_slope(quarry, quarry.benches[0]) is none
+}
+
+test "the slopes at both ends of the search are tried" {
+  dip = F64(each(1, 89))
+  quarry = site_with([joint(dip, 180.0, friction: 0.0), joint(0.0, 0.0)], bench(90.0, 180.0))
+  expect steepest_safe_slope(quarry, quarry.benches[0]) == dip
+}
