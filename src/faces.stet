@@ -27,6 +27,10 @@ spec fn all_meet(pairs: [Pair], slabs: [Slab], target: F64) -> Bool {
 
 pub fn outlook(site: Site, face: Bench) -> Outlook {
   claim result.is_safe() == stands(site, face)
+  claim identical(result.face, face)
+
+  // The report says that nothing can slide if there's no worst block.
+  claim if result.worst is none { result.is_safe() }
 
   pairs = survey.pairs(site, face)
   slabs = survey.slabs(site, face)
@@ -45,9 +49,22 @@ fn count_below(pairs: [Pair], slabs: [Slab], target: F64) -> Int {
 }
 
 fn weakest(pairs: [Pair], slabs: [Slab]) -> Hazard? {
+  claim (result is none)
+    == (slabs.is_empty() and every pair in pairs { pair.class is :no_wedge(_) })
+  claim if result is some(worst) {
+    (every pair in pairs {
+      if pair.class is :free(free) { not is_weaker(free.balance, worst.balance) }
+    }) and (every slab in slabs { not is_weaker(slab.balance, worst.balance) })
+  }
+
   hazards = pairs.filter_map(pair => wedge_hazard(pair))
     + slabs.map(slab => Hazard { source: :slab(slab), balance: slab.balance })
   hazards.min_by(hazard => hazard.balance.rounded_safety_factor())
+}
+
+// Blocks are compared by their safety factors as they're printed.
+spec fn is_weaker(one: Balance, other: Balance) -> Bool {
+  one.rounded_safety_factor() < other.rounded_safety_factor()
 }
 
 fn wedge_hazard(pair: Pair) -> Hazard? {
@@ -55,20 +72,95 @@ fn wedge_hazard(pair: Pair) -> Hazard? {
   Hazard { source: :pair(pair), balance: free.balance }
 }
 
-// Returns the bench's outlook toward each whole degree, starting from north.
-pub fn scan(site: Site, bench: Bench) -> List<Outlook> {
+type Degree = Int where 0 <= it < 360
+
+// What turning a bench would do. `outlooks` has each whole degree, starting from north.
+pub data Directions { as_cut: Outlook, best: Outlook, outlooks: List<Outlook> }
+
+spec fn facing(bench: Bench, degrees: Degree) -> Bench {
+  Bench { ..bench, dip_direction: F64(degrees) }
+}
+
+// How far the bench has to turn to become that face.
+spec fn turn_to(face: Bench, bench: Bench) -> F64 {
+  compass.turn(bench.dip_direction, face.dip_direction).abs()
+}
+
+pub fn directions(site: Site, bench: Bench) -> Directions {
+  claim identical(result.as_cut, outlook(site, bench))
+
+  // The best direction is this bench's own or a whole degree, and is reported as it really is.
+  claim identical(result.best.face, bench)
+    or any degrees in 0..360 { identical(result.best.face, facing(bench, degrees)) }
+  claim identical(result.best, outlook(site, result.best.face))
+  claim result.best.is_safe() == stands(site, result.best.face)
+
+  // A bench that needs no bolts isn't turned.
+  claim if stands(site, bench) { identical(result.best.face, bench) }
+
+  // Any other is turned to a direction that needs none, if there is one, and by as little as it can
+  // be.
+  claim every degrees in 0..360 {
+    if not stands(site, bench) and stands(site, facing(bench, degrees)) {
+      stands(site, result.best.face)
+        and turn_to(result.best.face, bench) <= turn_to(facing(bench, degrees), bench)
+    }
+  }
+
+  // If there isn't one, no direction's worst block is stronger than the best one's.
+  claim is_no_worse(result.best, result.as_cut, bench)
+  claim every degrees in 0..360 {
+    if not stands(site, bench) {
+      is_no_worse(result.best, outlook(site, facing(bench, degrees)), bench)
+    }
+  }
+
+  as_cut = outlook(site, bench)
+  outlooks = scan(site, bench)
+  Directions { as_cut, best: best_direction(as_cut, outlooks), outlooks }
+}
+
+fn scan(site: Site, bench: Bench) -> List<Outlook> {
+  claim result.size == 360
+  claim every degrees in 0..360 {
+    identical(result[degrees], outlook(site, facing(bench, degrees)))
+  }
+
   List.filled_by(360, degrees => outlook(site, Bench { ..bench, dip_direction: F64(degrees) }))
 }
 
 // Returns the safe direction that's the least turn away. If none is safe, it returns the one whose
 // worst block is strongest, and then the one with the fewest blocks below the target.
-pub fn best_direction(as_cut: Outlook, others: [Outlook]) -> Outlook {
+fn best_direction(as_cut: Outlook, others: [Outlook]) -> Outlook {
+  claim identical(result, as_cut) or any other in others { identical(result, other) }
+  claim if as_cut.is_safe() { identical(result, as_cut) }
+  claim if not as_cut.is_safe() {
+    every other in others { is_no_worse(result, other, as_cut.face) }
+  }
+
+  claim is_no_worse(result, as_cut, as_cut.face)
+
+  if as_cut.is_safe() { return as_cut }
   var best = as_cut
-  for other in others {
+  for at, other in others {
+    invariant identical(best, as_cut) or any seen in others[..at] { identical(best, seen) }
+    invariant every seen in others[..at] { is_no_worse(best, seen, as_cut.face) }
+    invariant is_no_worse(best, as_cut, as_cut.face)
+
     if rank(other, as_cut.face) < rank(best, as_cut.face) { best = other }
   }
 
   best
+}
+
+spec fn is_no_worse(chosen: Outlook, other: Outlook, bench: Bench) -> Bool {
+  if other.is_safe() {
+    chosen.is_safe() and turn_to(chosen.face, bench) <= turn_to(other.face, bench)
+  } else if not chosen.is_safe() and (chosen.worst, other.worst) is (some(ours), some(theirs)) {
+    not is_weaker(ours.balance, theirs.balance)
+  } else {
+    true
+  }
 }
 
 fn rank(choice: Outlook, as_cut: Bench) -> (Bool, F64, Int, F64) {

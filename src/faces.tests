@@ -98,3 +98,19 @@ test "the slopes at both ends of the search are tried" {
   quarry = site_with([joint(dip, 180.0, friction: 0.0), joint(0.0, 0.0)], bench(90.0, 180.0))
   expect steepest_safe_slope(quarry, quarry.benches[0]) == dip
 }
+
+// The claims leave out how ties are broken.
+test "among unsafe directions that print the same, fewer weak blocks win, and then less turn" {
+  water = each(0.0, 200.0)
+  joints = List.filled_by(9, at => joint(50.0, 40.0 * F64(at), water: water))
+  quarry = site_with(joints, bench(70.0, 100.0))
+  found = directions(quarry, quarry.benches[0])
+  safety = found.best.worst?.balance.rounded_safety_factor()
+  ties = found.outlooks.filter(each => each.worst?.balance.rounded_safety_factor() == safety)
+  expect not found.best.is_safe() and ties.size > 1
+  best_turn = compass.turn(100.0, found.best.face.dip_direction).abs()
+  for tie in ties {
+    expect (found.best.below_target, best_turn)
+      <= (tie.below_target, compass.turn(100.0, tie.face.dip_direction).abs())
+  }
+}

@@ -3,7 +3,7 @@ import unicode { Align }
 import ./balance { Balance, Block, Sliding }
 import ./bolts { Advice, Kilonewtons, Printed }
 import ./compass { WholeLine }
-import ./faces { Hazard, Outlook }
+import ./faces { Directions, Hazard, Outlook }
 import ./site { Bench, Site }
 import ./survey { Pair, Slab }
 import ./wedge { NoWedge }
@@ -162,23 +162,22 @@ fn bolt_cells(bolting: Printed, remark: Str) -> List<Text> {
 pub fn orientations(site: Site) -> Text {
   var text = site_heading(site)
   for bench in site.benches {
-    outlooks = faces.scan(site, bench)
+    directions = faces.directions(site, bench)
     text.add("\n{bench_heading(bench)}")
-    text.add(advice(site, bench, outlooks))
-    text.add(direction_table(site, outlooks))
+    text.add(advice(site, bench, directions))
+    text.add(direction_table(site, directions.outlooks))
   }
 
   text
 }
 
-fn advice(site: Site, bench: Bench, outlooks: [Outlook]) -> Text {
-  as_cut = faces.outlook(site, bench)
-  best = faces.best_direction(as_cut, outlooks)
+fn advice(site: Site, bench: Bench, directions: Directions) -> Text {
+  best = directions.best
   slope = steepest_text(site, bench)
   indented_table(
     [
-      ["As cut:", outlook_text(site, as_cut)],
-      ["Directions with no bolts:", safe_directions_text(outlooks)],
+      ["As cut:", outlook_text(site, directions.as_cut)],
+      ["Directions with no bolts:", safe_directions_text(directions.outlooks)],
       ["Best direction:", "{turn_text(bench, best.face)}: {outlook_text(site, best)}"],
       ["Steepest slope with no bolts:", "{slope}, if the face isn't turned"],
     ],
