@@ -75,7 +75,7 @@ fn wedge_hazard(pair: Pair) -> Hazard? {
 type Degree = Int where 0 <= it < 360
 
 // What turning a bench would do. `outlooks` has each whole degree, starting from north.
-pub data Directions { as_cut: Outlook, best: Outlook, outlooks: List<Outlook> }
+pub data Directions { as_cut: Outlook, best: Outlook, safe: List<Arc>, outlooks: List<Outlook> }
 
 spec fn facing(bench: Bench, degrees: Degree) -> Bench {
   Bench { ..bench, dip_direction: F64(degrees) }
@@ -88,6 +88,11 @@ spec fn turn_to(face: Bench, bench: Bench) -> F64 {
 
 pub fn directions(site: Site, bench: Bench) -> Directions {
   claim identical(result.as_cut, outlook(site, bench))
+
+  // The safe ranges have every whole degree that needs no bolts, and no other.
+  claim every degrees in 0..360 {
+    is_covered(degrees, result.safe) == stands(site, facing(bench, degrees))
+  }
 
   // The best direction is this bench's own or a whole degree, and is reported as it really is.
   claim identical(result.best.face, bench)
@@ -117,7 +122,8 @@ pub fn directions(site: Site, bench: Bench) -> Directions {
 
   as_cut = outlook(site, bench)
   outlooks = scan(site, bench)
-  Directions { as_cut, best: best_direction(as_cut, outlooks), outlooks }
+  safe = arcs(outlooks.map(each => each.is_safe()))
+  Directions { as_cut, best: best_direction(as_cut, outlooks), safe, outlooks }
 }
 
 fn scan(site: Site, bench: Bench) -> List<Outlook> {
@@ -203,22 +209,51 @@ pub fn steepest_safe_slope(site: Site, bench: Bench) -> Slope? {
 // A run of positions, which passes through 0 if `last` is less than `first`.
 pub data Arc { first: Int, last: Int }
 
+spec fn Arc.covers(self, at: Int) -> Bool {
+  if @first <= @last { @first <= at <= @last } else { at >= @first or at <= @last }
+}
+
+spec fn is_covered(at: Int, found: [Arc]) -> Bool {
+  any arc in found { arc.covers(at) }
+}
+
 // Returns the runs of true in a list whose end joins its start.
-pub fn arcs(flags: [Bool]) -> List<Arc> {
+fn arcs(flags: [Bool]) -> List<Arc> {
+  claim every at, flag in flags { is_covered(at, result) == flag }
+
+  found = straight_runs(flags)
+  if found.size < 2 or found[0].first > 0 or found[found.size - 1].last < flags.size - 1 {
+    return found
+  }
+
+  joined = Arc { first: found[found.size - 1].first, last: found[0].last }
+  copy found[1..found.size - 1] + [joined]
+}
+
+fn straight_runs(flags: [Bool]) -> List<Arc> {
+  claim are_runs_of(result, flags, flags.size)
+
   var found = List<Arc>()
   for at, flag in flags {
+    invariant are_runs_of(found, flags, at)
+
     if not flag { continue }
-    if at > 0 and flags[at - 1] {
+    if found.last() is some(run) and run.last == at - 1 {
       found[found.size - 1].last = at
     } else {
       found.push(Arc { first: at, last: at })
     }
   }
 
-  if found.size > 1 and flags[0] and flags[flags.size - 1] {
-    start = found.remove(0)
-    found[found.size - 1].last = start.last
-  }
-
   found
+}
+
+// The runs are in order, and cover just the true flags before `end`.
+spec fn are_runs_of(found: [Arc], flags: [Bool], end: Int) -> Bool {
+  0 <= end <= flags.size
+    and (every arc in found { 0 <= arc.first <= arc.last < end })
+    and (every i in 0..found.size {
+      every j in i + 1..found.size { found[i].last < found[j].first }
+    })
+    and (every at in 0..end { is_covered(at, found) == flags[at] })
 }

@@ -3,7 +3,7 @@ import unicode { Align }
 import ./balance { Balance, Block, Sliding }
 import ./bolts { Advice, Kilonewtons, Printed }
 import ./compass { WholeLine }
-import ./faces { Directions, Hazard, Outlook }
+import ./faces { Arc, Directions, Hazard, Outlook }
 import ./site { Bench, Site }
 import ./survey { Pair, Slab }
 import ./wedge { NoWedge }
@@ -177,7 +177,7 @@ fn advice(site: Site, bench: Bench, directions: Directions) -> Text {
   indented_table(
     [
       ["As cut:", outlook_text(site, directions.as_cut)],
-      ["Directions with no bolts:", safe_directions_text(directions.outlooks)],
+      ["Directions with no bolts:", safe_directions_text(directions.safe)],
       ["Best direction:", "{turn_text(bench, best.face)}: {outlook_text(site, best)}"],
       ["Steepest slope with no bolts:", "{slope}, if the face isn't turned"],
     ],
@@ -211,9 +211,8 @@ fn outlook_text(site: Site, outlook: Outlook) -> Text {
     + "at {safety_text(worst.balance)}"
 }
 
-fn safe_directions_text(outlooks: [Outlook]) -> Text {
-  if outlooks.all(outlook => outlook.is_safe()) { return "all" }
-  arcs = faces.arcs(outlooks.map(outlook => outlook.is_safe()))
+fn safe_directions_text(arcs: [Arc]) -> Text {
+  if arcs == [Arc { first: 0, last: 359 }] { return "all" }
   if arcs.is_empty() { return "none" }
   arcs
     .map(arc => {
