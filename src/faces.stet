@@ -16,6 +16,7 @@ pub fn Outlook.is_safe(self) -> Bool { @below_target == 0 }
 
 // Every wedge and slab on the face meets the target without bolts.
 spec fn stands(site: Site, face: Bench) -> Bool {
+  opaque
   all_meet(survey.pairs(site, face), survey.slabs(site, face), site.target_safety_factor)
 }
 
@@ -94,6 +95,11 @@ pub fn directions(site: Site, bench: Bench) -> Directions {
     is_covered(degrees, result.safe) == stands(site, facing(bench, degrees))
   }
 
+  // No range runs through the bench's own direction if it needs bolts as it's cut.
+  claim if not stands(site, bench) {
+    every arc in result.safe { not arc.runs_through(bench.dip_direction) }
+  }
+
   // The best direction is this bench's own or a whole degree, and is reported as it really is.
   claim identical(result.best.face, bench)
     or any degrees in 0..360 { identical(result.best.face, facing(bench, degrees)) }
@@ -122,8 +128,33 @@ pub fn directions(site: Site, bench: Bench) -> Directions {
 
   as_cut = outlook(site, bench)
   outlooks = scan(site, bench)
-  safe = arcs(outlooks.map(each => each.is_safe()))
-  Directions { as_cut, best: best_direction(as_cut, outlooks), safe, outlooks }
+  best = best_direction(as_cut, outlooks)
+  Directions { as_cut, best, safe: safe_ranges(as_cut, outlooks), outlooks }
+}
+
+// Water can lift a sliver that's only freed between two whole degrees. So if the bench needs bolts
+// as it's cut, a range ends there even if the degrees on both sides need none.
+fn safe_ranges(as_cut: Outlook, outlooks: [Outlook]) -> List<Arc> {
+  require outlooks.size == 360
+
+  claim every degrees, each in outlooks { is_covered(degrees, result) == each.is_safe() }
+  claim if not as_cut.is_safe() {
+    every arc in result { not arc.runs_through(as_cut.face.dip_direction) }
+  }
+
+  flags = outlooks.map(each => each.is_safe())
+  if as_cut.is_safe() { return arcs(flags) }
+  bearing = as_cut.face.dip_direction
+  before = bearing.floor().to_int_clamped(0, 359)
+  prove every degrees in 0..360 {
+    if F64(degrees) < bearing { degrees <= before }
+  }
+
+  prove every degrees in 0..360 {
+    if bearing < F64(degrees) { before < degrees }
+  }
+
+  arcs(flags, breaks_after: before)
 }
 
 fn scan(site: Site, bench: Bench) -> List<Outlook> {
@@ -213,15 +244,27 @@ spec fn Arc.covers(self, at: Int) -> Bool {
   if @first <= @last { @first <= at <= @last } else { at >= @first or at <= @last }
 }
 
+spec fn Arc.runs_through(self, bearing: F64) -> Bool {
+  (first, last) = (F64(@first), F64(@last))
+  if @first <= @last { first < bearing < last } else { bearing > first or bearing < last }
+}
+
+spec fn Arc.goes_past(self, at: Int?) -> Bool { at is some(gap) and @covers(gap) and gap != @last }
+
 spec fn is_covered(at: Int, found: [Arc]) -> Bool {
   any arc in found { arc.covers(at) }
 }
 
 // Returns the runs of true in a list whose end joins its start.
-fn arcs(flags: [Bool]) -> List<Arc> {
-  claim every at, flag in flags { is_covered(at, result) == flag }
+fn arcs(flags: [Bool], breaks_after: Int? = none) -> List<Arc> {
+  require if breaks_after is some(gap) { 0 <= gap < flags.size }
 
-  found = straight_runs(flags)
+  claim every at, flag in flags { is_covered(at, result) == flag }
+  claim every arc in result { 0 <= arc.first < flags.size and 0 <= arc.last < flags.size }
+  claim every arc in result { not arc.goes_past(breaks_after) }
+
+  found = straight_runs(flags, breaks_after)
+  if breaks_after == flags.size - 1 { return found }
   if found.size < 2 or found[0].first > 0 or found[found.size - 1].last < flags.size - 1 {
     return found
   }
@@ -230,15 +273,17 @@ fn arcs(flags: [Bool]) -> List<Arc> {
   copy found[1..found.size - 1] + [joined]
 }
 
-fn straight_runs(flags: [Bool]) -> List<Arc> {
+fn straight_runs(flags: [Bool], breaks_after: Int?) -> List<Arc> {
   claim are_runs_of(result, flags, flags.size)
+  claim every arc in result { not arc.goes_past(breaks_after) }
 
   var found = List<Arc>()
   for at, flag in flags {
     invariant are_runs_of(found, flags, at)
+    invariant every arc in found { not arc.goes_past(breaks_after) }
 
     if not flag { continue }
-    if found.last() is some(run) and run.last == at - 1 {
+    if found.last() is some(run) and run.last == at - 1 and breaks_after != run.last {
       found[found.size - 1].last = at
     } else {
       found.push(Arc { first: at, last: at })

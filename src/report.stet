@@ -177,7 +177,7 @@ fn advice(site: Site, bench: Bench, directions: Directions) -> Text {
   indented_table(
     [
       ["As cut:", outlook_text(site, directions.as_cut)],
-      ["Directions with no bolts:", safe_directions_text(directions.safe)],
+      ["Directions with no bolts:", safe_directions_text(directions)],
       ["Best direction:", "{turn_text(bench, best.face)}: {outlook_text(site, best)}"],
       ["Steepest slope with no bolts:", "{slope}, if the face isn't turned"],
     ],
@@ -211,8 +211,9 @@ fn outlook_text(site: Site, outlook: Outlook) -> Text {
     + "at {safety_text(worst.balance)}"
 }
 
-fn safe_directions_text(arcs: [Arc]) -> Text {
-  if arcs == [Arc { first: 0, last: 359 }] { return "all" }
+fn safe_directions_text(directions: Directions) -> Text {
+  arcs = directions.safe
+  if directions.as_cut.is_safe() and arcs == [Arc { first: 0, last: 359 }] { return "all" }
   if arcs.is_empty() { return "none" }
   arcs
     .map(arc => {

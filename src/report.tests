@@ -66,3 +66,16 @@ test "the advice says so if no direction is safe" {
 }
 
 expect bearing_text(359.7) == "000" and bearing_text(7.2) == "007"
+
+// Water lifts the sliver that's freed at 96.3°, though 96° frees nothing and 97° is safe.
+test "a range with no bolts never runs through a face that needs them as it's cut" {
+  joints = [joint(25.0, 130.0, 45.0, water: 0.5), joint(25.0, 230.0, 45.0, water: 0.5)]
+  quarry = site_with(joints, bench(70.0, 96.3))
+  expect advice_for(quarry)[..3] == [
+    "As cut: 1 below target, and the worst is 25/130 + 25/230 at 0.00",
+    "Directions with no bolts: 097° to 096°",
+    "Best direction: 096°, 0.3° anticlockwise: nothing can slide",
+  ]
+  expect advice_for(samples.turned(quarry, 263.0))[1] == "Directions with no bolts: 000° to 359°"
+  expect advice_for(samples.turned(quarry, 264.0))[1] == "Directions with no bolts: 001° to 000°"
+}
