@@ -2,6 +2,7 @@
 import json
 import server/scenarios { CommandResult, run_command, start_command }
 import ./samples { bench, joint, site_with }
+import ./site { Site }
 
 const limestone: [u8] = embed "../examples/limestone.json"
 
@@ -40,6 +41,33 @@ test "the example's first bench is reported in full" with scenarios {
   with_tool(() => {
     expect run_command("wedges site.json --forces").stdout.lines()[2..19].join("\n") == expected
   })
+}
+
+test "the example's first bench gets the advice that the README shows" with scenarios {
+  expected = """
+    North wall: 12 m high, sloping 70° toward 180°
+
+      As cut:                        2 below target, and the worst is J1 + J2 at 0.80
+      Directions with no bolts:      059° to 106°, 269° to 332°, 334° to 056°
+      Best direction:                106°, 74° anticlockwise: 0 below target, and the worst is J1 + Bedding at 3.40
+      Steepest slope with no bolts:  40°, if the face isn't turned
+    """
+  with_tool(() => {
+    expect run_command("faces site.json").stdout.lines()[2..8].join("\n") == expected
+  })
+}
+
+// Each bench has to be analysed and printed with its own height, slope and direction.
+test "a bench's report is the same whatever other benches there are" {
+  quarry = site.parse(limestone)
+  (north, west) = (
+    Site { ..quarry, benches: quarry.benches[..1] },
+    Site { ..quarry, benches: quarry.benches[1..] },
+  )
+  expect report.wedges(quarry, true).lines()
+    == report.wedges(north, true).lines() + report.wedges(west, true).lines()[1..]
+  expect report.orientations(quarry).lines()
+    == report.orientations(north).lines() + report.orientations(west).lines()[1..]
 }
 
 // One joint is almost level and almost along the face, so the wedge is thousands of kilometres

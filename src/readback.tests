@@ -5,7 +5,7 @@ import ./bolts { Kilonewtons }
 import ./compass { Vector }
 import ./report
 import ./samples { extreme_site, random_site, round_site }
-import ./site { Capacity, Site, Target }
+import ./site { Bench, Capacity, Site, Target }
 import ./survey
 
 // Names the joint sets J0, J1 and so on.
@@ -96,4 +96,67 @@ test "printed bolts add up on extreme sites, whose forces can be tiny or vast" {
     quarry = Site { ..extreme_site(u32(seed)), bolt_capacity_kn: [1, 7, 50_000][seed % 3] }
     expect_bolting_table(quarry) catch bolts.Uncountable(_) {}
   }
+}
+
+// Returns what follows the label on its line.
+fn line_after(text: Str, label: Str) -> Text {
+  rest = text.cut_text("\n  {label}").1 else panic("no line for {label}")
+  rest.cut('\n').0.trim()
+}
+
+fn degrees_in(text: Str) -> F64? { text.cut_text("°").0.to_float() }
+
+// Reads ranges such as "059° to 106°, 333°".
+fn is_in_ranges(ranges: Str, bearing: F64) -> Bool {
+  if ranges is "all" | "none" { return ranges == "all" }
+  ranges.split(',').any(range => {
+    (from, to) = range.trim().cut_text(" to ")
+    first = degrees_in(from) else panic("not a bearing")
+    last = degrees_in(to else from) else panic("not a bearing")
+    (bearing - first).floor_mod(360.0) <= (last - first).floor_mod(360.0)
+  })
+}
+
+// Counts the blocks below the target on that face, with none of the code behind `faces`.
+fn weak_blocks(quarry: Site, face: Bench) -> Int {
+  named_blocks(Site { ..quarry, benches: [face] }).count(((_, block)) => {
+    block.solve(block.load()).safety_factor() < quarry.target_safety_factor - 1e-9
+  })
+}
+
+fn expect_steepest(quarry: Site, face: Bench, printed: Str) {
+  slopes = [face.slope] + List.filled_by(90, at => F64(90 - at)).filter(each => each < face.slope)
+  expect degrees_in(printed)
+    == slopes.first_where(slope => weak_blocks(quarry, Bench { ..face, slope }) == 0)
+}
+
+test "the directions and slopes that are printed as needing no bolts need none" (
+  seed: u32,
+  target: Target,
+) {
+  quarry = Site { ..numbered(random_site(seed, 4)), target_safety_factor: target }
+  (face, text) = (quarry.benches[0], report.orientations(quarry))
+  ranges = line_after(text, "Directions with no bolts:")
+  for degrees in 0..360 {
+    turned = Bench { ..face, dip_direction: F64(degrees) }
+    weak = weak_blocks(quarry, turned)
+    expect is_in_ranges(ranges, F64(degrees)) == (weak == 0)
+    if degrees % 15 != 0 { continue }
+    [.., count, slope] = line_after(text, "{degrees.zero_pad(3)}  ").words().list() else {
+      panic("a short row")
+    }
+
+    expect count.to_int() == weak
+    expect_steepest(quarry, turned, slope)
+  }
+
+  if weak_blocks(quarry, face) > 0 { expect not is_in_ranges(ranges, face.dip_direction) }
+  expect_steepest(quarry, face, line_after(text, "Steepest slope with no bolts:"))
+
+  best = line_after(text, "Best direction:")
+  weak =
+    weak_blocks(quarry, Bench { ..face, dip_direction: degrees_in(best) else face.dip_direction })
+  expect best.contains(": {weak} below target")
+    or (weak == 0 and best.ends_with("nothing can slide"))
+  expect weak == 0 or ranges == "none"
 }
