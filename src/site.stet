@@ -45,6 +45,12 @@ pub data Invalid { message: Text }
 
 // Unknown fields are refused, since a misspelled setting would silently get its default.
 pub fn parse(source: [u8]) -> Site {
+  claim if succeeds { result.joint_sets.size >= 2 and result.benches.size >= 1 }
+
+  // Each row of a report can only be about one joint set or bench.
+  claim if succeeds { are_different(result.joint_sets.map(joint => joint.name)) }
+  claim if succeeds { are_different(result.benches.map(bench => bench.name)) }
+
   site = json.decode_strict<Site>(source, accepts_non_finite: false) catch e {
     fail Invalid { message: "{e}" }
   }
@@ -59,9 +65,22 @@ pub fn parse(source: [u8]) -> Site {
   site
 }
 
+spec fn are_different(names: [Name]) -> Bool {
+  every later in 0..names.size {
+    every earlier in 0..later { names[earlier] != names[later] }
+  }
+}
+
 fn refuse_repeats(kind: Str, names: [Name]) {
+  claim succeeds == are_different(names)
+
   var seen = Set<Text>()
-  for name in names {
+  for at, name in names {
+    invariant are_different(names[..at])
+    invariant every text: Text {
+      seen.has(text) == any earlier in 0..at { names[earlier] == text }
+    }
+
     if seen.has(name) { fail Invalid { message: "two {kind} are named \"{name}\"" } }
     seen.add(name)
   }

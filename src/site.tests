@@ -58,3 +58,48 @@ test "a site needs two joint sets and a bench" {
     message: `two benches are named "Top"`,
   }
 }
+
+// Returns what's said of the valid file once the first field of that name has that value.
+fn refusal_of(field: Str, value: Str) -> Text {
+  full = valid.replace("250,", `250, "target_safety_factor": 2, "parallel_below": 3,`)
+  (before, some(rest)) = full.cut_text("\"{field}\": ") else panic("no such field")
+  after = rest[rest.find_in(ascii_set(",}")) else panic("no end")..]
+  _ = parse("{before}\"{field}\": {value}{after}") catch e { return e.message }
+  "accepted"
+}
+
+// The ranges in the README.
+const ranges = [
+  ("rock_weight_kn_m3", 5.0, 100.0),
+  ("bolt_capacity_kn", 1.0, 50000.0),
+  ("target_safety_factor", 1.0, 10.0),
+  ("parallel_below", 1.0, 30.0),
+  ("dip", 0.0, 90.0),
+  ("dip_direction", 0.0, 360.0),
+  ("friction_angle", 0.0, 89.0),
+  ("water_pressure_kpa", 0.0, 10000.0),
+  ("height_m", 0.1, 1000.0),
+  ("slope", 1.0, 90.0),
+]
+
+test "every number is accepted at each end of its range, and refused just past it" {
+  for (field, low, high) in ranges {
+    step = if field == "bolt_capacity_kn" { 1.0 } else { 0.001 }
+    for value in [low, high] { expect refusal_of(field, "{value}") == "accepted" }
+    for value in [low - step, high + step] {
+      expect refusal_of(field, "{value}").contains("{field}\": must be {low} to {high}")
+    }
+  }
+}
+
+test "what isn't a number is refused, even where there's a default" {
+  value = each("null", "true", `"20"`, `"NaN"`, "NaN", "1e999", "[5]", "5,5", "")
+  for (field, _, _) in ranges { expect refusal_of(field, value) != "accepted" }
+}
+
+test "a field that's given twice is refused, and so is a second site" {
+  expect refusal(`"dip": 40`, `"dip": 40, "dip": 50`).contains("dip")
+  expect parse(valid + valid) fails Invalid { .. }
+}
+
+expect refusal("250", "250.5").contains("bolt_capacity_kn")
