@@ -104,6 +104,44 @@ fn line_after(text: Str, label: Str) -> Text {
   rest.cut('\n').0.trim()
 }
 
+// The row ends with the safety factor, rounded down, and the verdict at the site's own target.
+fn expect_verdict(row: Str, safety: F64, target: Target) {
+  verdict = if safety >= target - 1e-9 {
+    "ok"
+  } else if safety >= 1.0 - 1e-9 {
+    "below target"
+  } else {
+    "FAILS"
+  }
+
+  figures = row.strip_suffix("  {verdict}") else panic("not {verdict}: {row}")
+  expect number(figures.words().last()).is_near(safety - 0.005, 0.005 + 1e-8 * (1.0 + safety))
+}
+
+test "each pair and slab has one row, with its own safety factor and verdict" (
+  seed: u32,
+  target: Target,
+) {
+  quarry = Site { ..numbered(random_site(seed, 12)), target_safety_factor: target }
+  text = report.wedges(quarry, false).cut_text("\n  Bolting ").0
+  for pair in survey.pairs(quarry, quarry.benches[0]) {
+    name = "J{pair.first} + J{pair.second}  "
+    expect text.count("\n  {name}") == 1
+    row = line_after(text, name)
+    match pair.class {
+      :free(free) => expect_verdict(row, free.balance.safety_factor(), target)
+      :no_wedge(reason) =>
+        expect row.contains(reason.name.replace("open_", "open-").replace("_", " "))
+    }
+  }
+
+  slabs = survey.slabs(quarry, quarry.benches[0])
+  expect text.count(" + ") == 66 and text.count(" slab  ") == slabs.size
+  for slab in slabs {
+    expect_verdict(line_after(text, "J{slab.joint} slab  "), slab.balance.safety_factor(), target)
+  }
+}
+
 fn degrees_in(text: Str) -> F64? { text.cut_text("°").0.to_float() }
 
 // Reads ranges such as "059° to 106°, 333°".
@@ -124,6 +162,16 @@ fn weak_blocks(quarry: Site, face: Bench) -> Int {
   })
 }
 
+fn expect_worst(quarry: Site, face: Bench, name: Str, printed: Str) {
+  blocks = named_blocks(Site { ..quarry, benches: [face] }).map(((each, block)) => {
+    (each.replace(", per metre", ""), block.solve(block.load()).rounded_safety_factor())
+  })
+
+  worst =
+    blocks.min_by(((_, safety)) => safety).map(((each, safety)) => "{each} {safety.to_fixed(2)}")
+  expect "{name} {printed}" == (worst else "- -")
+}
+
 fn expect_steepest(quarry: Site, face: Bench, printed: Str) {
   slopes = [face.slope] + List.filled_by(90, at => F64(90 - at)).filter(each => each < face.slope)
   expect degrees_in(printed)
@@ -142,10 +190,9 @@ test "the directions and slopes that are printed as needing no bolts need none" 
     weak = weak_blocks(quarry, turned)
     expect is_in_ranges(ranges, F64(degrees)) == (weak == 0)
     if degrees % 15 != 0 { continue }
-    [.., count, slope] = line_after(text, "{degrees.zero_pad(3)}  ").words().list() else {
-      panic("a short row")
-    }
-
+    row = line_after(text, "{degrees.zero_pad(3)}  ")
+    [.., safety, count, slope] = row.words().list() else panic("a short row")
+    expect_worst(quarry, turned, row.cut_text("  ").0, safety)
     expect count.to_int() == weak
     expect_steepest(quarry, turned, slope)
   }

@@ -278,6 +278,8 @@ fn sliding_text(site: Site, pair: Pair, sliding: Sliding) -> Text {
 }
 
 fn verdict(balance: Balance, target: F64) -> Text {
+  claim (result == "ok") == balance.meets(target)
+
   if balance.meets(target) { "ok" } else if balance.meets(1.0) { "below target" } else { "FAILS" }
 }
 

@@ -20,3 +20,10 @@ test "a joint frees a slab only if it's flatter than the face, and dips within 2
   expect block(joint(40.0, each(344.0, 26.0, 185.0)), face, 25.0) is none
   expect block(joint(each(0.0, 70.0, 80.0), 5.0), face, 25.0) is none
 }
+
+// The face decides where bolts can be drilled from.
+test "a slab's face has the bench's slope, and runs along the joint" {
+  slab = block(joint(40.0, 200.0), bench(55.0, 190.0), 25.0) else panic("no slab")
+  expect is_close(compass.line(slab.face).trend, 200.0)
+  expect is_close(compass.line(slab.face).plunge, -35.0)
+}
