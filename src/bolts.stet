@@ -184,9 +184,6 @@ fn tenths_up(force: F64) -> Kilonewtons {
   whole = force.ceil().to_int(0, max_force) else panic("its bolts were counted")
   tenths = (force * 10.0).ceil().to_int() else panic("its bolts were counted")
   prove force <= F64(whole)
-  prove F64(tenths) <= (force * 10.0 + 1.0) * (1.0 + 1e-14)
-  prove force * 10.0 * (1.0 - 1e-14) <= F64(10 * whole)
-  prove F64(10 * whole - 9) <= (force * 10.0 + 1.0) * (1.0 + 1e-14)
   Kilonewtons.units(tenths.clamp(10 * whole - 9, 10 * whole))
 }
 

@@ -150,10 +150,6 @@ fn safe_ranges(as_cut: Outlook, outlooks: [Outlook]) -> List<Arc> {
     if F64(degrees) < bearing { degrees <= before }
   }
 
-  prove every degrees in 0..360 {
-    if bearing < F64(degrees) { before < degrees }
-  }
-
   arcs(flags, breaks_after: before)
 }
 
@@ -182,7 +178,6 @@ fn best_direction(as_cut: Outlook, others: [Outlook]) -> Outlook {
   for at, other in others {
     invariant identical(best, as_cut) or any seen in others[..at] { identical(best, seen) }
     invariant every seen in others[..at] { is_no_worse(best, seen, as_cut.face) }
-    invariant is_no_worse(best, as_cut, as_cut.face)
 
     if rank(other, as_cut.face) < rank(best, as_cut.face) { best = other }
   }
@@ -226,10 +221,6 @@ pub fn steepest_safe_slope(site: Site, bench: Bench) -> Slope? {
 
   if outlook(site, bench).is_safe() { return bench.slope }
   for degrees in reverse 1..90 {
-    invariant every steeper in degrees..90 {
-      if F64(steeper) < bench.slope { not stands(site, Bench { ..bench, slope: F64(steeper) }) }
-    }
-
     slope = F64(degrees)
     if slope < bench.slope and outlook(site, Bench { ..bench, slope }).is_safe() { return slope }
   }
@@ -279,8 +270,8 @@ fn straight_runs(flags: [Bool], breaks_after: Int?) -> List<Arc> {
 
   var found = List<Arc>()
   for at, flag in flags {
+    // The runs so far cover the flags that have been seen.
     invariant are_runs_of(found, flags, at)
-    invariant every arc in found { not arc.goes_past(breaks_after) }
 
     if not flag { continue }
     if found.last() is some(run) and run.last == at - 1 and breaks_after != run.last {

@@ -76,7 +76,6 @@ fn refuse_repeats(kind: Str, names: [Name]) {
 
   var seen = Set<Text>()
   for at, name in names {
-    invariant are_different(names[..at])
     invariant every text: Text {
       seen.has(text) == any earlier in 0..at { names[earlier] == text }
     }

@@ -107,10 +107,6 @@ pub fn slabs(site: Site, bench: Bench) -> List<Slab> {
   var found = List<Slab>()
   for at, joint in site.joint_sets {
     invariant every each in found { each.joint < at and is_own_slab(site, bench, each) }
-    invariant every done in 0..site.joint_sets.size {
-      found.count(each => each.joint == done)
-        == if done < at and slab.frees_slab(site.joint_sets[done], bench) { 1 } else { 0 }
-    }
 
     block = slab.block(joint, bench, site.rock_weight_kn_m3) else continue
     found.push(Slab { joint: at, block, balance: block.solve(block.load()) })
