@@ -80,27 +80,66 @@ least turn is at the very edge of a safe range, so allow for scatter in the join
 333° here, is where the face only just frees a sliver that's too light for its water pressure. For the
 same reason, a slope that's flatter than a safe one isn't always safe in wet rock.
 
+A gap can be too narrow to have a whole degree in it. Then it's only found if the bench is cut that
+way, and the range ends beside it, as in `097° to 096°` for a bench at 96.3°. So to check a direction
+between whole degrees, enter it as the bench's own.
+
 ## What's proved, and what's tested
-Proved, for every run that gives an answer:
-- A face's list of pairs has every pair of joint sets exactly once, and nothing else.
+The proofs are about every run that gives an answer.
+
+Proved of the wedges and slabs:
+- A face's list of pairs has every pair of joint sets exactly once, and nothing else. Each wedge that
+  the geometry closes is kept, with its own joints' friction and water. The geometry is only tested.
 - A pair is marked nearly parallel just when the angle test says so. That test is only tested.
-- No joint pulls on a wedge, and only a joint that presses on it gives friction. That the right joints
-  are found to press, whichever way the quarry is turned, is only tested.
+- A face's list of slabs has, exactly once, every joint set that's flatter than the face and within 20°
+  of its direction, and no other. Dips within a millionth of a degree of level or of the slope are left
+  out. Working out the turn between two bearings, and a slab's weight and water, are only tested.
+- No joint pulls on a block. One that presses gives its own normal force times the tangent of its own
+  friction angle, and any other gives nothing. The safety factor is just that friction over the driving
+  force, and a lifted block never meets a target. The normal and driving forces, and which joints press
+  whichever way the quarry is turned, are only tested.
+- A block meets the target if its safety factor reaches it, and never if that's over 10^-8 short. Its
+  verdict is `ok` just then.
+
+Proved of the bolts:
 - Every block that's found to be lifted is marked to be drained. Any other gets bolts just when it's
   below the target.
-- A design's count of bolts is the least whole number that carries its force. The force itself, the
-  25% more water and the comparison with the target are only tested.
-- A face counts as needing no bolts just when every wedge and slab that's found on it meets the
-  target, and that holds of the steepest slope that's advised. Finding them is only tested.
+- In the numbers that are printed, no tension is over one bolt's capacity, the count times the tension
+  covers the force, and neither one bolt fewer at full capacity nor 0.1 kN less in each would.
+- A block that isn't lifted is given its design's count, its force rounded up to 0.1 kN, and its trend
+  and plunge rounded to whole degrees. Turning a direction into those angles is only tested.
+- A lifted block is given the bolts that were designed for 25% more water, in the same way, whenever
+  there are any and they pass the check below. That over nine in ten do is only tested.
+
+Proved of `faces`:
+- A face counts as needing no bolts just when every one of those wedges and slabs meets the target.
+- The safe ranges have every whole degree that needs no bolts, and no other. None runs through the
+  bench's own direction if that needs bolts. **Other directions between whole degrees aren't covered,**
+  and in wet rock they can need bolts.
+- A bench that needs no bolts is left as it's cut. Otherwise the best direction is the whole degree
+  with the least turn that needs none. If there isn't one, none has a stronger worst block. How ties
+  are broken is only tested.
+- The steepest slope needs no bolts. It's the bench's own if that will do, and otherwise no steeper
+  whole degree up to the bench's own would do. It's `none` only if none of those would.
+
+Proved of the site file: one that's accepted has two or more joint sets and a bench, and no two joint
+sets or benches share a name.
 
 Checked on every run:
 - The site's numbers are in range.
 - Each bolt force, before it's rounded for printing, holds its block at the target with the water that
   it's designed for, starts from the face or the top, and crosses a joint.
-- A lifted block's bolts, once they're rounded, hold it at the target with the site's own water. It's
-  proved that none are advised without passing that check. That the report prints those same numbers
-  is only tested, by reading them back on random sites.
+- A lifted block's bolts, once they're rounded, hold it at the target with the site's own water.
 
-Only tested: the geometry and the safety factors, against hand calculations, Markland's test and Hoek
-and Bray's closed-form solution on random sites; that no bolt direction needs less force, against a
-search of 2,000 directions; the choice of face direction; and the printed reports.
+It's proved that no bolts are advised without passing those checks. The checks use the program's own
+force balance. Nothing checks that the rounded bolts of a block that isn't lifted still hold it.
+
+Only tested:
+- The geometry and the safety factors, against hand calculations, the laws of contact, Markland's test
+  and Hoek and Bray's closed-form solution on random sites.
+- That a design is always found, and that no bolt direction needs less force, against a search of 2,000
+  directions.
+- That an open-ended pair always has its slab.
+- That other mistakes in a site file are refused.
+- That the reports put each result in its place. Their verdicts, safety factors, bolts, ranges and
+  slopes are read back from the text on random sites.
