@@ -106,8 +106,9 @@ Proved of the bolts:
   below the target.
 - In the numbers that are printed, no tension is over one bolt's capacity, the count times the tension
   covers the force, and neither one bolt fewer at full capacity nor 0.1 kN less in each would.
-- A block that isn't lifted is given its design's count, its force rounded up to 0.1 kN, and its trend
-  and plunge rounded to whole degrees. Turning a direction into those angles is only tested.
+- A block that isn't lifted is given its design's count, its force rounded up to 0.1 kN (give or take a
+  part in 10^14), and its trend and plunge rounded to whole degrees. Turning a direction into those
+  angles is only tested.
 - A lifted block is given the bolts that were designed for 25% more water, in the same way, whenever
   there are any and they pass the check below. That over nine in ten do is only tested.
 
@@ -117,8 +118,8 @@ Proved of `faces`:
   bench's own direction if that needs bolts. **Other directions between whole degrees aren't covered,**
   and in wet rock they can need bolts.
 - A bench that needs no bolts is left as it's cut. Otherwise the best direction is the whole degree
-  with the least turn that needs none. If there isn't one, none has a stronger worst block. How ties
-  are broken is only tested.
+  with the least turn that needs none. If there isn't one, none has a stronger worst block. Which block
+  is reported as the worst, and how ties are broken, are only tested.
 - The steepest slope needs no bolts. It's the bench's own if that will do, and otherwise no steeper
   whole degree up to the bench's own would do. It's `none` only if none of those would.
 
