@@ -79,3 +79,15 @@ test "a range with no bolts never runs through a face that needs them as it's cu
   expect advice_for(samples.turned(quarry, 263.0))[1] == "Directions with no bolts: 000° to 359°"
   expect advice_for(samples.turned(quarry, 264.0))[1] == "Directions with no bolts: 001° to 000°"
 }
+
+// The bedding is rough enough to hold its own slab. But the end of that slab rests on the clay, and
+// slides along the line where they meet, as it does if the face looks toward 181°.
+test "a wedge on a smooth joint isn't lost when the face runs along its other joint" {
+  joints = [
+    JointSet { ..joint(28.0, 180.0, friction: 40.0), name: "Bedding" },
+    JointSet { ..joint(25.0, 215.0, friction: 15.0), name: "Clay" },
+  ]
+  quarry = site_with(joints, bench(70.0, each(181.0, 180.02, 180.0)))
+  expect wedges(quarry, false).contains("0.77  FAILS")
+  expect advice_for(quarry)[0] == "As cut: 1 below target, and the worst is Bedding + Clay at 0.77"
+}
