@@ -1,4 +1,5 @@
 import ./balance { Sliding }
+import ./bolts
 import ./samples { is_close, random_site, round_site, turned }
 
 fn expect_same(a: Class, b: Class) {
@@ -50,6 +51,60 @@ test "an open-ended pair is always analysed as a slab" (seed: u32) {
   for pair in pairs(quarry, face) {
     if pair.class is :no_wedge(:open_ended) {
       expect found.any(each => each.joint == pair.first or each.joint == pair.second)
+    }
+  }
+}
+
+// Returns a dry site whose face runs exactly along its first joint.
+fn dry_site_along_a_joint(seed: u32) -> Site {
+  var quarry = random_site(seed, 12)
+  for edit set in quarry.joint_sets { set.water_pressure_kpa = 0.0 }
+  quarry.benches[0].dip_direction = quarry.joint_sets[0].dip_direction
+  quarry
+}
+
+// Returns the wedges that the first joint and another cut once the face is a hair to either side.
+fn wedges_beside(quarry: Site, other: Int) -> List<FreeWedge> {
+  (joints, face) = (quarry.joint_sets, quarry.benches[0])
+  [-0.02, 0.02].filter_map(turn => {
+    beside = Bench { ..face, dip_direction: (face.dip_direction + turn).floor_mod(360.0) }
+    if classify(joints[0], joints[other], quarry, beside) is :free(free) { free } else { none }
+  })
+}
+
+// A dry wedge's safety factor doesn't depend on its size, so it's the same when it has no far end.
+test "a face along a joint reports something as weak as each wedge that's a hair away" (seed: u32) {
+  quarry = dry_site_along_a_joint(seed)
+  found = slabs(quarry, quarry.benches[0])
+  for pair in pairs(quarry, quarry.benches[0]).filter(each => each.first == 0) {
+    var reported = found
+      .filter(each => each.joint == 0 or each.joint == pair.second)
+      .map(each => each.balance.safety_factor())
+    match pair.class {
+      :free(free) => reported.push(free.balance.safety_factor())
+      :no_wedge(:open_ended) => {}
+      :no_wedge(_) => continue
+    }
+
+    for beside in wedges_beside(quarry, pair.second) {
+      expect reported.any(safety => safety <= beside.balance.safety_factor() * (1.0 + 1e-6) + 1e-9)
+    }
+  }
+}
+
+test "a pair that's left to its slab is held by that slab's bolts, tonne for tonne" {
+  for seed in 0..3_000 {
+    quarry = dry_site_along_a_joint(u32(seed))
+    own = slabs(quarry, quarry.benches[0]).first_where(each => each.joint == 0) else continue
+    bolting = bolts.design(own.block, 1.5, 100) else continue
+    if own.block.first.grip == 0.0 { continue }  // Its bolts leave a safety factor of 0 / 0.
+    for pair in pairs(quarry, quarry.benches[0]).filter(each => each.first == 0) {
+      if pair.class is not :no_wedge(:open_ended) { continue }
+      for beside in wedges_beside(quarry, pair.second) {
+        block = beside.block
+        pull = bolting.direction.scale(bolting.force * block.weight / own.block.weight)
+        expect block.solve(block.load() + pull).safety_factor() >= 1.5 - 1e-6
+      }
     }
   }
 }
