@@ -28,6 +28,8 @@
 - A force under a billionth of a block's load isn't pressing, so a block that water just floats is lifted.
 - A slab is analysed as if the face ran exactly along its joint. Nothing holds it at its ends, so any
   sideways pull from its printed bolts has to be resisted by friction.
+- An open-ended wedge is its floor's slab, resting against the other joint as one rigid block. It's so
+  long that the water in that other joint doesn't count.
 - A lifted wedge that would need no bolts with 25% more water, which can jam it under an overhanging
   joint, is advised none.
 - If the bolt direction with the least force can't be drilled from the face or the top, the next best

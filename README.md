@@ -51,9 +51,11 @@ run clockwise from north. Only the fields with a default can be left out.
 - **No wedge** forms if the joints are nearly parallel, meet in a level line, or are locked in, which
   means that their line doesn't run down and out of the face.
 - **A slab** slides on one joint that's flatter than the face and dips within 20° of its direction.
-  It's listed too, with forces and bolts for each metre of face. A pair is *open-ended* if one of its
-  joints runs exactly along the face, and that joint's slab stands for it. Slabs count against a
-  face in `faces`, as wedges do.
+  It's listed too, with forces and bolts for each metre of face. Slabs count against a face in
+  `faces`, as wedges do.
+- **A pair is open-ended** if one of its joints runs exactly along the face, so that its block has no
+  far end. That joint's slab stands for it, unless the block slides against the other joint and that
+  has less friction. Then it's a wedge whose width is `open`, with forces and bolts for each metre.
 - **The verdict** is `FAILS` under 1, and `ok` at the target. Safety factors are rounded down.
 - **Bolts** point the way that needs the least force to bring that one wedge or slab to the target, and
   a negative plunge is upward. Their length and spacing aren't designed. For a block that isn't
@@ -89,7 +91,7 @@ The proofs are about every run that gives an answer.
 
 Proved of the wedges and slabs:
 - A face's list of pairs has every pair of joint sets exactly once, and nothing else. Each wedge that
-  the geometry closes is kept, with its own joints' friction and water. The geometry is only tested.
+  the geometry frees is kept, with its own joints' friction and water. The geometry is only tested.
 - A pair is marked nearly parallel just when the angle test says so. That test is only tested.
 - A face's list of slabs has, exactly once, every joint set that's flatter than the face and within 20°
   of its direction, and no other. Dips within a millionth of a degree of level or of the slope are left
@@ -140,7 +142,8 @@ Only tested:
   and Hoek and Bray's closed-form solution on random sites.
 - That a design is always found, and that no bolt direction needs less force, against a search of 2,000
   directions.
-- That an open-ended pair always has its slab.
+- That an open-ended pair always has its slab, and that in dry rock what's reported for it is as weak
+  as the wedges that the face would free if it were turned a hair either way.
 - That other mistakes in a site file are refused.
 - That the reports put each result in its place. Their verdicts, safety factors, bolts, ranges and
   slopes are read back from the text on random sites.

@@ -34,11 +34,16 @@ pub fn printed_pull(row: [Text]) -> Vector {
 
 fn kilonewtons(text: Str) -> Kilonewtons { Kilonewtons.read(text) else panic("not a force") }
 
+// Returns the wedge's name in the bolting table.
+pub fn wedge_name(pair: survey.Pair, free: survey.FreeWedge) -> Text {
+  "J{pair.first} + J{pair.second}" + if free.shape.width is none { ", per metre" } else { "" }
+}
+
 // Returns the first bench's wedges and slabs, by their names in the bolting table.
 fn named_blocks(quarry: Site) -> List<(Text, Block)> {
   var named = List<(Text, Block)>()
   for pair in survey.pairs(quarry, quarry.benches[0]) {
-    if pair.class is :free(free) { named.push(("J{pair.first} + J{pair.second}", free.block)) }
+    if pair.class is :free(free) { named.push((wedge_name(pair, free), free.block)) }
   }
 
   for slab in survey.slabs(quarry, quarry.benches[0]) {

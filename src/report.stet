@@ -42,9 +42,9 @@ fn pair_table(site: Site, pairs: [Pair]) -> Text {
         pair_name(site, pair),
         sliding_text(site, pair, free.balance.sliding),
         line_text(compass.whole_line(free.shape.downhill)),
-        free.shape.width.to_fixed(1),
+        free.shape.width.map(width => width.to_fixed(1)) else "open",
         free.shape.depth.to_fixed(1),
-        free.shape.volume.to_fixed(1),
+        if free.shape.width is none { "-" } else { free.shape.volume.to_fixed(1) },
         safety_text(free.balance),
         verdict(free.balance, site.target_safety_factor),
       ]
@@ -78,6 +78,8 @@ fn slab_table(site: Site, slabs: [Slab]) -> Text {
   )
 }
 
+const per_metre = ", per metre"
+
 // A wedge or a slab, under the name that the report gives it.
 data Named { name: Text, block: Block, balance: Balance }
 
@@ -85,11 +87,12 @@ fn named_blocks(site: Site, pairs: [Pair], slabs: [Slab]) -> List<Named> {
   var named = List<Named>()
   for pair in pairs {
     :free(free) = pair.class else continue
-    named.push(Named { name: pair_name(site, pair), block: free.block, balance: free.balance })
+    name = pair_name(site, pair) + if free.shape.width is none { per_metre } else { "" }
+    named.push(Named { name, block: free.block, balance: free.balance })
   }
 
   for slab in slabs {
-    name = "{slab_name(site, slab)}, per metre"
+    name = slab_name(site, slab) + per_metre
     named.push(Named { name, block: slab.block, balance: slab.balance })
   }
 

@@ -91,3 +91,23 @@ test "a wedge on a smooth joint isn't lost when the face runs along its other jo
   expect wedges(quarry, false).contains("0.77  FAILS")
   expect advice_for(quarry)[0] == "As cut: 1 below target, and the worst is Bedding + Clay at 0.77"
 }
+
+fn rows_of(quarry: Site) -> List<Text> {
+  wedges(quarry, true).lines().map(line => line.words().list().join(" "))
+}
+
+// Each metre weighs 1250 kN and has 125√2 kN of water under it. The line plunges at asin(1 / √3),
+// so 721.7 kN drives it. The floor carries 1250 / √2 / 0.75 kN less the water, and the wall half as
+// much as a dry floor would.
+test "an open-ended wedge is reported for each metre, with the forces that are found by hand" {
+  floor = JointSet { ..joint(45.0, 180.0, friction: 45.0, water: 12.5), name: "F" }
+  wall = JointSet { ..joint(90.0, each(45.0, 135.0, 225.0, 315.0), 0.0, water: 50.0), name: "W" }
+  rows = rows_of(site_with([floor, wall], bench(90.0, 180.0)))
+  expect rows.any(
+    row => row.starts_with("F + W slides on both")
+      and row.ends_with("/35 open 10.0 - 1.38 below target")
+  )
+  expect rows.has("F + W, per metre 1250.0 176.8 0.0 1001.7 589.3 721.7 1001.7")
+  expect rows_of(site_with([wall, floor], bench(90.0, 180.0)))
+    .has("W + F, per metre 1250.0 0.0 176.8 589.3 1001.7 721.7 1001.7")
+}

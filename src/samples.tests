@@ -79,7 +79,7 @@ pub fn is_close(a: F64, b: F64) -> Bool { (a - b).abs() <= 1e-6 * (1.0 + b.abs()
 
 // Returns the wedge's block, in rock of 25 kN/m3.
 pub fn block_of(first: JointSet, second: JointSet, face: Bench) -> Block? {
-  :closed(shape) = wedge.build(first, second, face, 5.0) else return none
+  :freed(shape) = wedge.build(first, second, face, 5.0) else return none
   Block.of_wedge(shape, first, second, 25.0)
 }
 

@@ -31,8 +31,8 @@ pub fn block(joint: JointSet, bench: Bench, rock_weight: F64) -> Block? {
   if turn > max_turn + least_angle { return none }
   if not (least_angle < joint.dip < bench.slope - least_angle) { return none }
 
-  (dip, slope, height) = (joint.dip.to_radians(), bench.slope.to_radians(), bench.height_m)
-  depth = height * (slope - dip).sin() / (dip.sin() * slope.sin())
+  (dip, height) = (joint.dip.to_radians(), bench.height_m)
+  depth = wedge.depth_of_floor(joint, bench)
   floor = Side { inward: compass.normal(joint.dip, joint.dip_direction), area: height / dip.sin() }
   ahead = compass.normal(90.0, joint.dip_direction)
   Block {

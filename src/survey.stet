@@ -62,7 +62,7 @@ spec fn is_marked_right(site: Site, pair: Pair) -> Bool {
       == wedge.are_nearly_parallel(joints[pair.first], joints[pair.second], site.parallel_below)
 }
 
-// A wedge that closes is never dropped, and is balanced under its own load.
+// A wedge that's freed is never dropped, and is balanced under its own load.
 spec fn is_class_of(
   class: Class,
   first: JointSet,
@@ -72,7 +72,7 @@ spec fn is_class_of(
 ) -> Bool {
   match wedge.build(first, second, bench, site.parallel_below) {
     :no_wedge(reason) => class is :no_wedge(given) and given == reason
-    :closed(shape) => class is :free(free)
+    :freed(shape) => class is :free(free)
       and identical(free.shape, shape)
       and identical(free.block, Block.of_wedge(shape, first, second, site.rock_weight_kn_m3))
       and identical(free.balance, free.block.solve(free.block.load()))
@@ -86,7 +86,7 @@ fn classify(first: JointSet, second: JointSet, site: Site, bench: Bench) -> Clas
 
   match wedge.build(first, second, bench, site.parallel_below) {
     :no_wedge(reason) => :no_wedge(reason)
-    :closed(shape) => {
+    :freed(shape) => {
       block = Block.of_wedge(shape, first, second, site.rock_weight_kn_m3)
       :free(FreeWedge { shape, block, balance: block.solve(block.load()) })
     }

@@ -183,6 +183,7 @@ test "every wedge has the textbook's safety factor and way of sliding, wet or dr
     (joints, face) = (quarry.joint_sets, quarry.benches[0])
     for pair in pairs(quarry, face) {
       :free(free) = pair.class else continue
+      if free.shape.width is none { continue }  // The book's wedge has to close.
       (sliding, safety) = short_solution(joints[pair.first], joints[pair.second], face, 25.0)
       expect free.balance.sliding == sliding
       expect is_close(free.balance.safety_factor(), safety)
@@ -201,4 +202,13 @@ test "a slab slides just when its weight presses harder than its water" (seed: u
       expect found.balance.sliding == if presses { Sliding.on_first } else { :lifted }
     }
   }
+}
+
+// The smooth joint passes through the floor's own line of dip, so rounding picks the side it leans.
+test "a smooth joint that a slab only brushes makes no wedge, whichever way the quarry is turned" {
+  slanted = samples.joint(2.0.sqrt().atan().to_degrees(), 225.0, friction: 10.0)
+  floor = samples.joint(45.0, 180.0, water: each(0.0, 200.0))
+  quarry =
+    turned(samples.site_with([floor, slanted], samples.bench(80.0, 180.0)), F64(each(0..360)))
+  expect pairs(quarry, quarry.benches[0])[0].class is :no_wedge(:open_ended)
 }

@@ -2,7 +2,7 @@
 import ./balance { Block }
 import ./bolts
 import ./compass { Vector }
-import ./readback { bolt_row, number, numbered, printed_pull }
+import ./readback { bolt_row, number, numbered, printed_pull, wedge_name }
 import ./report
 import ./samples { bench, joint, random_site, round_site, site_with, turned }
 import ./site { Bench, Capacity, JointSet, Site, Target }
@@ -81,7 +81,7 @@ fn expect_printed_bolts_hold(take drawn: Site) {
   for pair in survey.pairs(quarry, face) {
     :free(free) = pair.class else continue
     if free.balance.sliding is not :lifted { continue }
-    row = bolt_row(text, "J{pair.first} + J{pair.second}")
+    row = bolt_row(text, wedge_name(pair, free))
     expect row[5] == "drain"
     if row[0] == "-" { continue }
     expect free.block.solve(free.block.load() + printed_pull(row)).safety_factor() >= least

@@ -10,23 +10,24 @@ const resolution = 0.01 + 1e-9
 // Where a block touches a joint. `inward` is the unit normal that points into the block.
 pub data Side { inward: Vector, area: F64 }
 
+// An open-ended wedge has no width, and its volume and areas are for one metre of the face.
 pub data Wedge {
   first: Side,
   second: Side,
   downhill: Vector,  // the unit vector along the line where the joints meet
   face: Vector,      // the face's outward unit normal
   volume: F64,
-  width: F64,  // along the crest
-  depth: F64,  // behind the crest
+  width: F64?,  // along the crest
+  depth: F64,   // behind the crest
 }
 
 pub type NoWedge =
   | nearly_parallel
   | level_line  // The joints meet in a level line, which never reaches the top.
   | locked_in   // Their line doesn't run down and out of the face.
-  | open_ended  // One joint runs along the face, so the block has no second end.
+  | open_ended  // One joint runs along the face, and the block is no weaker than its slab.
 
-pub type Shape = closed(Wedge) | no_wedge(NoWedge)
+pub type Shape = freed(Wedge) | no_wedge(NoWedge)
 
 // Rounding mustn't dismiss a pair that's exactly at the limit.
 pub fn are_nearly_parallel(first: JointSet, second: JointSet, parallel_below: Separation) -> Bool {
@@ -47,14 +48,17 @@ pub fn build(first: JointSet, second: JointSet, bench: Bench, parallel_below: Se
   least_sine = resolution.to_radians().sin()
   if -downhill.z < least_sine { return :no_wedge(:level_line) }
   if downhill.dot(face) < least_sine { return :no_wedge(:locked_in) }
-  if runs_along(first, bench) or runs_along(second, bench) { return :no_wedge(:open_ended) }
+  if runs_along(first, bench) or runs_along(second, bench) {
+    return open_ended(first, second, bench, downhill).map(wedge => Shape.freed(wedge))
+      else :no_wedge(:open_ended)
+  }
 
   back = at_height(downhill, bench.height_m)
   first_end = at_height(normal_of(first).cross(face), bench.height_m)
   second_end = at_height(normal_of(second).cross(face), bench.height_m)
   width = (first_end - second_end).length()
   depth = -back.dot(face) / bench.slope.to_radians().sin()
-  :closed(Wedge {
+  :freed(Wedge {
     first: side(first, back, first_end, opposite: second_end),
     second: side(second, back, second_end, opposite: first_end),
     downhill,
@@ -63,6 +67,42 @@ pub fn build(first: JointSet, second: JointSet, bench: Bench, parallel_below: Se
     width,
     depth,
   })
+}
+
+// A joint that runs along the face is the floor of a block with no far end. If the block slides
+// against the other joint, and that's smoother than the floor, it can be weaker than the floor's
+// slab. Otherwise this returns none.
+fn open_ended(first: JointSet, second: JointSet, bench: Bench, downhill: Vector) -> Wedge? {
+  is_first_floor = runs_along(first, bench)
+  (floor, end) = if is_first_floor { (first, second) } else { (second, first) }
+  if runs_along(end, bench) or end.friction_angle >= floor.friction_angle { return none }
+
+  // A joint that's in line with the floor's dip is only brushed, whichever way rounding leans.
+  lean = normal_of(end).dot(compass.normal(90.0 + floor.dip, floor.dip_direction))
+  if lean.abs() < 1e-9 { return none }
+
+  floor_side = Side {
+    inward: normal_of(floor),
+    area: bench.height_m / floor.dip.to_radians().sin(),
+  }
+
+  end_side = Side { inward: normal_of(end).scale(-F64.copysign(1.0, lean)), area: 0.0 }
+  depth = depth_of_floor(floor, bench)
+  Wedge {
+    first: if is_first_floor { floor_side } else { end_side },
+    second: if is_first_floor { end_side } else { floor_side },
+    downhill,
+    face: compass.normal(bench.slope, floor.dip_direction),
+    volume: depth * bench.height_m / 2.0,
+    width: none,
+    depth,
+  }
+}
+
+// Returns how far behind the crest a joint that runs along the face reaches the top.
+pub fn depth_of_floor(joint: JointSet, bench: Bench) -> F64 {
+  (dip, slope) = (joint.dip.to_radians(), bench.slope.to_radians())
+  bench.height_m * (slope - dip).sin() / (dip.sin() * slope.sin())
 }
 
 fn runs_along(joint: JointSet, bench: Bench) -> Bool {

@@ -9,16 +9,18 @@ fn shape(first: JointSet, second: JointSet) -> Shape {
 // (6, 0), (-6, 0) and (0, 6).
 test "a symmetric wedge in a vertical face has the size that's found by hand" {
   dip = 2.0.sqrt().atan().to_degrees()
-  :closed(wedge) =
+  :freed(wedge) =
     build(joint(dip, 135.0), joint(dip, 225.0), bench(90.0, 180.0, 6.0), 5.0) else panic("no wedge")
-  expect is_close(wedge.width, 12.0) and is_close(wedge.depth, 6.0) and is_close(wedge.volume, 72.0)
+  expect is_close(wedge.width else 0.0, 12.0)
+    and is_close(wedge.depth, 6.0)
+    and is_close(wedge.volume, 72.0)
   expect is_close(wedge.first.area, 18.0 * 3.0.sqrt())
   expect is_close(compass.line(wedge.downhill).trend, 180.0)
   expect is_close(compass.line(wedge.downhill).plunge, 45.0)
 }
 
 test "a joint that overhangs the wedge has a normal that points down" {
-  :closed(wedge) = shape(joint(40.0, 170.0), joint(70.0, 120.0)) else panic("no wedge")
+  :freed(wedge) = shape(joint(40.0, 170.0), joint(70.0, 120.0)) else panic("no wedge")
   expect wedge.first.inward.z > 0.0 and wedge.second.inward.z < 0.0
 }
 
@@ -84,7 +86,7 @@ test "a wedge is freed just when Markland's test says so" (seed: u32) {
     for b in quarry.joint_sets[..at] {
       if min(a.dip, b.dip) == 90.0 or are_nearly_parallel(a, b, 5.0) { continue }
       (plunge, margin) = markland(a, b, face)
-      is_freed = build(a, b, face, 5.0) is :closed(_) | :no_wedge(:open_ended)
+      is_freed = build(a, b, face, 5.0) is :freed(_) | :no_wedge(:open_ended)
       if plunge > 0.02 and margin > 1.0 { expect is_freed }
       if plunge < 0.001 or margin < 0.001 { expect not is_freed }
     }
@@ -97,8 +99,9 @@ test "a wedge's four sides close around its volume" (seed: u32) {
   face = quarry.benches[0]
   for at, a in quarry.joint_sets {
     for b in quarry.joint_sets[..at] {
-      :closed(wedge) = build(a, b, face, 5.0) else continue
-      face_area = wedge.width * face.height_m / face.slope.to_radians().sin() / 2.0
+      :freed(wedge) = build(a, b, face, 5.0) else continue
+      width = wedge.width else continue
+      face_area = width * face.height_m / face.slope.to_radians().sin() / 2.0
       top_area = 3.0 * wedge.volume / face.height_m
       free =
         compass.normal(face.slope, face.dip_direction).scale(face_area) + vec3(0.0, 0.0, top_area)
