@@ -111,3 +111,12 @@ test "an open-ended wedge is reported for each metre, with the forces that are f
   expect rows_of(site_with([wall, floor], bench(90.0, 180.0)))
     .has("W + F, per metre 1250.0 0.0 176.8 589.3 1001.7 721.7 1001.7")
 }
+
+// Neither 046° nor 047° has anything below the target, but 46.4° frees 13,725 m3 at 1.28.
+test "a range with no bolts ends beside a direction between whole degrees that needs them" {
+  joints = [joint(16.0, 44.0, 45.0, water: 25.0), joint(63.0, 228.0, 17.0, water: 15.0)]
+  expect wedges(site_with(joints, bench(63.0, 46.4, 16.0)), false).contains("1.28  below target")
+
+  ranges = advice_for(site_with(joints, bench(63.0, 266.0, 16.0)))[1]
+  expect ranges.contains("to 046°") and ranges.contains("047° to")
+}
