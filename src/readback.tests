@@ -212,3 +212,16 @@ test "the directions and slopes that are printed as needing no bolts need none" 
     or (weak == 0 and best.ends_with("nothing can slide"))
   expect weak == 0 or ranges == "none"
 }
+
+// This sweeps in sevenths of a degree, and knows nothing of where a wedge is likely to be weak.
+test "no direction inside a printed range needs bolts, even between whole degrees" {
+  set_time_limit(120s)
+  seed = u32(each(0..150))
+  for quarry in [random_site(seed, 4), Site { ..round_site(seed), target_safety_factor: 1.0 }] {
+    ranges = line_after(report.orientations(quarry), "Directions with no bolts:")
+    for step in 0..2520 {
+      face = Bench { ..quarry.benches[0], dip_direction: F64(step) / 7.0 }
+      if is_in_ranges(ranges, face.dip_direction) { expect weak_blocks(quarry, face) == 0 }
+    }
+  }
+}
