@@ -1,11 +1,7 @@
 # Notes
 
 ## Open questions
-- **Should a safe range vouch for the directions between its whole degrees?** Rule 6 reads as if it
-  does, but `faces` only tries whole degrees and the bench's own direction. Water can lift a sliver
-  that's freed over less than a degree: on 275 of 1,500 random sites, half of whose joints were wet,
-  some tenth of a degree inside a range needed bolts. Searching for those would split many ranges, so
-  for now a range is only split at the bench's own direction, and the README warns of the rest.
+None.
 
 ## Rules that must always hold
 1. Every pair of joint sets is classified exactly once for each face.

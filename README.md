@@ -82,9 +82,8 @@ least turn is at the very edge of a safe range, so allow for scatter in the join
 333° here, is where the face only just frees a sliver that's too light for its water pressure. For the
 same reason, a slope that's flatter than a safe one isn't always safe in wet rock.
 
-A gap can be too narrow to have a whole degree in it. Then it's only found if the bench is cut that
-way, and the range ends beside it, as in `097° to 096°` for a bench at 96.3°. So to check a direction
-between whole degrees, enter it as the bench's own.
+A gap can be too narrow to have a whole degree in it, so the directions between them are searched too.
+In `010° to 096°, 097° to 120°`, something between 96° and 97° needs bolts.
 
 ## What's proved, and what's tested
 The proofs are about every run that gives an answer.
@@ -117,8 +116,8 @@ Proved of the bolts:
 Proved of `faces`:
 - A face counts as needing no bolts just when every one of those wedges and slabs meets the target.
 - The safe ranges have every whole degree that needs no bolts, and no other. None runs through the
-  bench's own direction if that needs bolts. **Other directions between whole degrees aren't covered,**
-  and in wet rock they can need bolts.
+  bench's own direction if that needs bolts, or through one that the search between whole degrees
+  found. That search is only tested.
 - A bench that needs no bolts is left as it's cut. Otherwise the best direction is the whole degree
   with the least turn that needs none. If there isn't one, none has a stronger worst block. Which block
   is reported as the worst, and how ties are broken, are only tested.
@@ -144,6 +143,9 @@ Only tested:
   directions.
 - That an open-ended pair always has its slab, and that in dry rock what's reported for it is as weak
   as the wedges that the face would free if it were turned a hair either way.
+- That nothing inside a safe range needs bolts between whole degrees, against a sweep in sevenths of a
+  degree, and that a range only ends where something does. The search could miss a slight dip in a wedge's
+  safety factor.
 - That other mistakes in a site file are refused.
 - That the reports put each result in its place. Their verdicts, safety factors, bolts, ranges and
   slopes are read back from the text on random sites.

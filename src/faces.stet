@@ -1,7 +1,8 @@
 // Searches for a direction or a slope at which a bench avoids its worst wedges.
 import ./balance { Balance }
 import ./compass
-import ./site { Bench, Site, Slope }
+import ./gaps
+import ./site { Bearing, Bench, Site, Slope }
 import ./survey { Pair, Slab }
 
 pub type Source = pair(Pair) | slab(Slab)
@@ -75,8 +76,14 @@ fn wedge_hazard(pair: Pair) -> Hazard? {
 
 type Degree = Int where 0 <= it < 360
 
-// What turning a bench would do. `outlooks` has each whole degree, starting from north.
-pub data Directions { as_cut: Outlook, best: Outlook, safe: List<Arc>, outlooks: List<Outlook> }
+// What turning a bench would do.
+pub data Directions {
+  as_cut: Outlook,
+  best: Outlook,
+  safe: List<Arc>,
+  outlooks: List<Outlook>,  // each whole degree, starting from north
+  weak: List<Bearing>,      // other directions that were found to need bolts
+}
 
 spec fn facing(bench: Bench, degrees: Degree) -> Bench {
   Bench { ..bench, dip_direction: F64(degrees) }
@@ -98,6 +105,11 @@ pub fn directions(site: Site, bench: Bench) -> Directions {
   // No range runs through the bench's own direction if it needs bolts as it's cut.
   claim if not stands(site, bench) {
     every arc in result.safe { not arc.runs_through(bench.dip_direction) }
+  }
+
+  // Nor does one run through any other direction that was found to need them.
+  claim every bearing in result.weak {
+    every arc in result.safe { not arc.runs_through(bearing) }
   }
 
   // The best direction is this bench's own or a whole degree, and is reported as it really is.
@@ -129,28 +141,43 @@ pub fn directions(site: Site, bench: Bench) -> Directions {
   as_cut = outlook(site, bench)
   outlooks = scan(site, bench)
   best = best_direction(as_cut, outlooks)
-  Directions { as_cut, best, safe: safe_ranges(as_cut, outlooks), outlooks }
+  var weak = weak_between_degrees(site, bench, outlooks)
+  if not as_cut.is_safe() { weak.push(bench.dip_direction) }
+  Directions { as_cut, best, safe: safe_ranges(outlooks, weak), outlooks, weak }
 }
 
-// Water can lift a sliver that's only freed between two whole degrees. So if the bench needs bolts
-// as it's cut, a range ends there even if the degrees on both sides need none.
-fn safe_ranges(as_cut: Outlook, outlooks: [Outlook]) -> List<Arc> {
+// Returns a direction that needs bolts between each two whole degrees that don't, if there is one.
+fn weak_between_degrees(site: Site, bench: Bench, outlooks: [Outlook]) -> List<Bearing> {
+  var weak = List<Bearing>()
+  for degrees, here in outlooks {
+    if not (here.is_safe() and outlooks[(degrees + 1) % 360].is_safe()) { continue }
+    if gaps.find_weak(site, bench, F64(degrees), F64(degrees + 1)) is some(bearing) {
+      weak.push(bearing)
+    }
+  }
+
+  weak
+}
+
+// A range ends beside each weak direction, even if the degrees on both sides need no bolts.
+fn safe_ranges(outlooks: [Outlook], weak: [Bearing]) -> List<Arc> {
   require outlooks.size == 360
 
   claim every degrees, each in outlooks { is_covered(degrees, result) == each.is_safe() }
-  claim if not as_cut.is_safe() {
-    every arc in result { not arc.runs_through(as_cut.face.dip_direction) }
+  claim every bearing in weak {
+    every arc in result { not arc.runs_through(bearing) }
   }
 
-  flags = outlooks.map(each => each.is_safe())
-  if as_cut.is_safe() { return arcs(flags) }
-  bearing = as_cut.face.dip_direction
-  before = bearing.floor().to_int_clamped(0, 359)
-  prove every degrees in 0..360 {
-    if F64(degrees) < bearing { degrees <= before }
+  arcs(outlooks.map(each => each.is_safe()), weak.map(bearing => degree_before(bearing)))
+}
+
+fn degree_before(bearing: Bearing) -> Degree {
+  claim every degrees in 0..360 {
+    (if F64(degrees) < bearing { degrees <= result })
+      and (if bearing < F64(degrees) { result < degrees })
   }
 
-  arcs(flags, breaks_after: before)
+  bearing.floor().to_int_clamped(0, 359)
 }
 
 fn scan(site: Site, bench: Bench) -> List<Outlook> {
@@ -240,22 +267,24 @@ spec fn Arc.runs_through(self, bearing: F64) -> Bool {
   if @first <= @last { first < bearing < last } else { bearing > first or bearing < last }
 }
 
-spec fn Arc.goes_past(self, at: Int?) -> Bool { at is some(gap) and @covers(gap) and gap != @last }
+spec fn Arc.goes_past(self, breaks: [Int]) -> Bool {
+  any gap in breaks { @covers(gap) and gap != @last }
+}
 
 spec fn is_covered(at: Int, found: [Arc]) -> Bool {
   any arc in found { arc.covers(at) }
 }
 
 // Returns the runs of true in a list whose end joins its start.
-fn arcs(flags: [Bool], breaks_after: Int? = none) -> List<Arc> {
-  require if breaks_after is some(gap) { 0 <= gap < flags.size }
+fn arcs(flags: [Bool], breaks_after: [Int] = []) -> List<Arc> {
+  require breaks_after.all(gap => 0 <= gap < flags.size)
 
   claim every at, flag in flags { is_covered(at, result) == flag }
   claim every arc in result { 0 <= arc.first < flags.size and 0 <= arc.last < flags.size }
   claim every arc in result { not arc.goes_past(breaks_after) }
 
   found = straight_runs(flags, breaks_after)
-  if breaks_after == flags.size - 1 { return found }
+  if breaks_after.has(flags.size - 1) { return found }
   if found.size < 2 or found[0].first > 0 or found[found.size - 1].last < flags.size - 1 {
     return found
   }
@@ -264,7 +293,7 @@ fn arcs(flags: [Bool], breaks_after: Int? = none) -> List<Arc> {
   copy found[1..found.size - 1] + [joined]
 }
 
-fn straight_runs(flags: [Bool], breaks_after: Int?) -> List<Arc> {
+fn straight_runs(flags: [Bool], breaks_after: [Int]) -> List<Arc> {
   claim are_runs_of(result, flags, flags.size)
   claim every arc in result { not arc.goes_past(breaks_after) }
 
@@ -274,7 +303,7 @@ fn straight_runs(flags: [Bool], breaks_after: Int?) -> List<Arc> {
     invariant are_runs_of(found, flags, at)
 
     if not flag { continue }
-    if found.last() is some(run) and run.last == at - 1 and breaks_after != run.last {
+    if found.last() is some(run) and run.last == at - 1 and not breaks_after.has(run.last) {
       found[found.size - 1].last = at
     } else {
       found.push(Arc { first: at, last: at })

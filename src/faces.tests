@@ -114,3 +114,16 @@ test "among unsafe directions that print the same, fewer weak blocks win, and th
       <= (tie.below_target, compass.turn(100.0, tie.face.dip_direction).abs())
   }
 }
+
+// The claims would let a range end at every degree.
+test "a range only ends where a direction in the next degree needs bolts" (seed: u32) {
+  quarry = random_site(seed, 4)
+  face = quarry.benches[0]
+  found = directions(quarry, face)
+  if found.weak.is_empty() and found.safe == [Arc { first: 0, last: 359 }] { return }
+  for arc in found.safe {
+    (last, next) = (F64(arc.last), F64(arc.last + 1))
+    beyond = [next] + found.weak.filter(bearing => last < bearing < next)
+    expect beyond.any(dip_direction => needs_bolts(quarry, Bench { ..face, dip_direction }))
+  }
+}

@@ -216,7 +216,7 @@ fn outlook_text(site: Site, outlook: Outlook) -> Text {
 
 fn safe_directions_text(directions: Directions) -> Text {
   arcs = directions.safe
-  if directions.as_cut.is_safe() and arcs == [Arc { first: 0, last: 359 }] { return "all" }
+  if directions.weak.is_empty() and arcs == [Arc { first: 0, last: 359 }] { return "all" }
   if arcs.is_empty() { return "none" }
   arcs
     .map(arc => {

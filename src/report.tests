@@ -67,17 +67,20 @@ test "the advice says so if no direction is safe" {
 
 expect bearing_text(359.7) == "000" and bearing_text(7.2) == "007"
 
-// Water lifts the sliver that's freed at 96.3°, though 96° frees nothing and 97° is safe.
+// Water lifts the sliver that's freed at 96.3°, though 96° frees nothing and 97° is safe. Its
+// mirror image is at 263.7°.
 test "a range with no bolts never runs through a face that needs them as it's cut" {
   joints = [joint(25.0, 130.0, 45.0, water: 0.5), joint(25.0, 230.0, 45.0, water: 0.5)]
   quarry = site_with(joints, bench(70.0, 96.3))
   expect advice_for(quarry)[..3] == [
     "As cut: 1 below target, and the worst is 25/130 + 25/230 at 0.00",
-    "Directions with no bolts: 097° to 096°",
+    "Directions with no bolts: 097° to 263°, 264° to 096°",
     "Best direction: 096°, 0.3° anticlockwise: nothing can slide",
   ]
-  expect advice_for(samples.turned(quarry, 263.0))[1] == "Directions with no bolts: 000° to 359°"
-  expect advice_for(samples.turned(quarry, 264.0))[1] == "Directions with no bolts: 001° to 000°"
+  expect advice_for(samples.turned(quarry, 263.0))[1]
+    == "Directions with no bolts: 000° to 166°, 167° to 359°"
+  expect advice_for(samples.turned(quarry, 264.0))[1]
+    == "Directions with no bolts: 001° to 167°, 168° to 000°"
 }
 
 // The bedding is rough enough to hold its own slab. But the end of that slab rests on the clay, and
@@ -119,4 +122,12 @@ test "a range with no bolts ends beside a direction between whole degrees that n
 
   ranges = advice_for(site_with(joints, bench(63.0, 266.0, 16.0)))[1]
   expect ranges.contains("to 046°") and ranges.contains("047° to")
+}
+
+// The line plunges at 45° toward 359.5°, and this face only frees it within 0.34° of that.
+test "a wedge that's only freed between two whole degrees still ends a range" {
+  dip = 2.0.sqrt().atan().to_degrees()
+  quarry = site_with([joint(dip, 314.5), joint(dip, 44.5)], bench(45.0105, 180.0))
+  expect advice_for(quarry)[1] == "Directions with no bolts: 000° to 359°"
+  expect advice_for(samples.turned(quarry, 97.0))[1] == "Directions with no bolts: 097° to 096°"
 }

@@ -79,7 +79,7 @@ spec fn is_class_of(
   }
 }
 
-fn classify(first: JointSet, second: JointSet, site: Site, bench: Bench) -> Class {
+pub fn classify(first: JointSet, second: JointSet, site: Site, bench: Bench) -> Class {
   claim (result is :no_wedge(:nearly_parallel))
     == wedge.are_nearly_parallel(first, second, site.parallel_below)
   claim is_class_of(result, first, second, site, bench)

@@ -36,14 +36,19 @@ pub fn are_nearly_parallel(first: JointSet, second: JointSet, parallel_below: Se
 
 fn normal_of(joint: JointSet) -> Vector { compass.normal(joint.dip, joint.dip_direction) }
 
+// Returns the unit vector down the line where the joints meet. They mustn't be parallel.
+pub fn meeting_line(first: JointSet, second: JointSet) -> Vector {
+  meeting = normal_of(first).cross(normal_of(second))
+  meeting.scale(-F64.copysign(1.0, meeting.z) / meeting.length())
+}
+
 pub fn build(first: JointSet, second: JointSet, bench: Bench, parallel_below: Separation) -> Shape {
   claim (result is :no_wedge(:nearly_parallel))
     == are_nearly_parallel(first, second, parallel_below)
 
   if are_nearly_parallel(first, second, parallel_below) { return :no_wedge(:nearly_parallel) }
 
-  meeting = normal_of(first).cross(normal_of(second))
-  downhill = meeting.scale(-F64.copysign(1.0, meeting.z) / meeting.length())
+  downhill = meeting_line(first, second)
   face = compass.normal(bench.slope, bench.dip_direction)
   least_sine = resolution.to_radians().sin()
   if -downhill.z < least_sine { return :no_wedge(:level_line) }

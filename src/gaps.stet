@@ -1,0 +1,60 @@
+// Searches between two close face directions for a wedge that's below the target.
+//
+// Turning a face changes how much water a wedge has for its weight, and near where it's first freed
+// that can go from harmless to lifting it within a degree. While a wedge slides the same way, its
+// safety factor has next to no dip. So this homes in on each direction where a pair's behaviour
+// changes. Slabs need no search, since each is the same over 40°.
+import ./compass
+import ./site { Bearing, Bench, JointSet, Site }
+import ./survey { Class }
+import ./wedge
+
+const finest_turn = 1e-6  // degrees
+
+pub fn find_weak(site: Site, bench: Bench, from: Bearing, to: Bearing) -> Bearing? {
+  for at, first in site.joint_sets {
+    for second in site.joint_sets[at + 1..] {
+      if wedge.are_nearly_parallel(first, second, site.parallel_below) { continue }
+      trend = compass.line(wedge.meeting_line(first, second)).trend
+      search = Search { site, bench, first, second, trend }
+      if search.weak_between(from, to) is some(bearing) { return bearing }
+    }
+  }
+
+  none
+}
+
+// One pair of joint sets on one bench. `trend` is that of the line where they meet.
+type Search {
+  site: read Site,
+  bench: read Bench,
+  first: read JointSet,
+  second: read JointSet,
+  trend: F64,
+}
+
+fn Search.class_at(self, dip_direction: Bearing) -> Class {
+  survey.classify(@first, @second, @site, Bench { ..@bench, dip_direction })
+}
+
+fn Search.weak_between(self, from: Bearing, to: Bearing) -> Bearing? {
+  // A line that's nearly as steep as the face is only freed close to its own trend.
+  passes_trend = from < @trend < to
+  if not passes_trend and (to - from < finest_turn or are_alike(@class_at(from), @class_at(to))) {
+    return none
+  }
+
+  middle = if passes_trend { @trend } else { (from + to) / 2.0 }
+  if @class_at(middle) is :free(free) and not free.balance.meets(@site.target_safety_factor) {
+    return middle
+  }
+
+  @weak_between(from, middle) else @weak_between(middle, to)
+}
+
+// Two wedges are alike if they lie on the same sides of their joints, and slide the same way.
+fn are_alike(one: Class, other: Class) -> Bool {
+  (:free(a), :free(b)) = (one, other) else return one == other
+  (a.shape.first.inward, a.shape.second.inward, a.shape.width is none, a.balance.sliding)
+    == (b.shape.first.inward, b.shape.second.inward, b.shape.width is none, b.balance.sliding)
+}
