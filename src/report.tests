@@ -131,3 +131,10 @@ test "a wedge that's only freed between two whole degrees still ends a range" {
   expect advice_for(quarry)[1] == "Directions with no bolts: 000° to 359°"
   expect advice_for(samples.turned(quarry, 97.0))[1] == "Directions with no bolts: 097° to 096°"
 }
+
+// The slabs have tan 53.2° = 1.337 and tan 53.1° = 1.332, which both print as 1.33.
+test "the block that's named as the worst isn't one that's ok, if another is below the target" {
+  joints = [joint(45.0, 180.0, friction: 53.2), joint(45.0, 182.0, friction: 53.1)]
+  quarry = Site { ..site_with(joints, bench(70.0, 185.0)), target_safety_factor: 1.333 }
+  expect advice_for(quarry)[0] == "As cut: 1 below target, and the worst is 45/182 slab at 1.33"
+}
