@@ -34,6 +34,11 @@ pub fn outlook(site: Site, face: Bench) -> Outlook {
   // The report says that nothing can slide if there's no worst block.
   claim if result.worst is none { result.is_safe() }
 
+  // On a face that needs bolts, the block that's named as the worst is one that needs them.
+  claim if result.worst is some(worst) {
+    worst.balance.meets(site.target_safety_factor) == result.is_safe()
+  }
+
   pairs = survey.pairs(site, face)
   slabs = survey.slabs(site, face)
   Outlook {
