@@ -33,5 +33,7 @@ None.
 - Where there's no friction at all, bolts lean 5° into a joint, so that they reach the rock behind it.
 - Bolt forces are printed rounded up to 0.1 kN, and directions to the nearest degree.
 - If a wedge needs over 2^52 kN of bolts, with the extra water if it's lifted, `wedges` refuses the site.
+- Of blocks whose safety factors print the same, the worst is the first that's listed, and one that's
+  below the target comes before one that isn't.
 - Among directions that need bolts and whose worst safety factors print the same, the best has the
   fewest wedges and slabs below the target, and then the least turn.

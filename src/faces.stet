@@ -43,7 +43,7 @@ pub fn outlook(site: Site, face: Bench) -> Outlook {
   slabs = survey.slabs(site, face)
   Outlook {
     face,
-    worst: weakest(pairs, slabs),
+    worst: weakest(pairs, slabs, site.target_safety_factor),
     below_target: count_below(pairs, slabs, site.target_safety_factor),
   }
 }
@@ -55,7 +55,7 @@ fn count_below(pairs: [Pair], slabs: [Slab], target: F64) -> Int {
     + slabs.count(slab => not slab.balance.meets(target))
 }
 
-fn weakest(pairs: [Pair], slabs: [Slab]) -> Hazard? {
+fn weakest(pairs: [Pair], slabs: [Slab], target: F64) -> Hazard? {
   claim (result is none)
     == (slabs.is_empty() and every pair in pairs { pair.class is :no_wedge(_) })
   claim if result is some(worst) {
@@ -64,14 +64,33 @@ fn weakest(pairs: [Pair], slabs: [Slab]) -> Hazard? {
     }) and (every slab in slabs { not is_weaker(slab.balance, worst.balance) })
   }
 
+  claim if result is some(worst) {
+    worst.balance.meets(target) == all_meet(pairs, slabs, target)
+  }
+
   hazards = pairs.filter_map(pair => wedge_hazard(pair))
     + slabs.map(slab => Hazard { source: :slab(slab), balance: slab.balance })
-  hazards.min_by(hazard => hazard.balance.rounded_safety_factor())
+
+  // Two blocks can print the same, and be on either side of a target such as 1.333.
+  weak = hazards.filter(hazard => not hazard.balance.meets(target))
+  prove every a: Balance, b: Balance {
+    if a.meets(target) and not b.meets(target) { not is_weaker(a, b) }
+  } by {
+    rounding_keeps_order(a, b, target)
+  }
+
+  candidates = if weak.is_empty() { hazards } else { weak }
+  candidates.min_by(hazard => hazard.balance.rounded_safety_factor())
 }
 
 // Blocks are compared by their safety factors as they're printed.
 spec fn is_weaker(one: Balance, other: Balance) -> Bool {
   one.rounded_safety_factor() < other.rounded_safety_factor()
+}
+
+// A block that meets a target never prints as weaker than one that doesn't.
+proof fn rounding_keeps_order(strong: Balance, weak: Balance, target: F64) {
+  claim if strong.meets(target) and not weak.meets(target) { not is_weaker(strong, weak) }
 }
 
 fn wedge_hazard(pair: Pair) -> Hazard? {

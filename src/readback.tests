@@ -169,11 +169,14 @@ fn weak_blocks(quarry: Site, face: Bench) -> Int {
 
 fn expect_worst(quarry: Site, face: Bench, name: Str, printed: Str) {
   blocks = named_blocks(Site { ..quarry, benches: [face] }).map(((each, block)) => {
-    (each.replace(", per metre", ""), block.solve(block.load()).rounded_safety_factor())
+    balance = block.solve(block.load())
+    is_ok = balance.safety_factor() >= quarry.target_safety_factor - 1e-9
+    (each.replace(", per metre", ""), balance.rounded_safety_factor(), is_ok)
   })
 
-  worst =
-    blocks.min_by(((_, safety)) => safety).map(((each, safety)) => "{each} {safety.to_fixed(2)}")
+  worst = blocks
+    .min_by(((_, safety, is_ok)) => (safety, is_ok))
+    .map(((each, safety, _)) => "{each} {safety.to_fixed(2)}")
   expect "{name} {printed}" == (worst else "- -")
 }
 
