@@ -103,3 +103,12 @@ test "a field that's given twice is refused, and so is a second site" {
 }
 
 expect refusal("250", "250.5").contains("bolt_capacity_kn")
+
+test "names that differ only in spaces at their ends, or in how an accent is typed, are the same" {
+  expect refusal(`"B"`, each(`"A "`, `" A"`, `"A\u00a0"`)).starts_with("two joint sets are named")
+  expect parse(valid.replace(`"A"`, `"Gr\u00e8s"`).replace(`"B"`, `"Gre\u0300s"`)) fails Invalid {
+    ..,
+  }
+
+  expect refusal(`"B"`, `"a"`) == "accepted"
+}
