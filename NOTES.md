@@ -18,6 +18,7 @@ None.
    whole quarry never changes whether it's said to slide or to be lifted.
 
 ## Other rules
+- Two names are the same if they differ only in spaces at their ends, or in how an accent was typed.
 - A pair that's exactly at the limit for nearly parallel is analysed.
 - A line within 0.01° of level is level, one within 0.01° of the face is locked in, and a joint within
   0.01° of the face's direction runs along it. Exactly 0.01° counts as within.

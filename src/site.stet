@@ -1,5 +1,6 @@
 // What the engineer enters. Angles are in degrees, lengths in metres and forces in kilonewtons.
 import json { Json }
+import unicode
 
 // The upper limits are far beyond any quarry. They catch a number that's in the wrong unit.
 pub type Dip = F64 where 0.0 <= it <= 90.0, "must be 0 to 90 degrees"
@@ -65,9 +66,12 @@ pub fn parse(source: [u8]) -> Site {
   site
 }
 
+// Spaces at a name's ends don't show in a report, and nor does the way that an accent was typed.
+fn as_seen(name: Str) -> Text { unicode.nfc(unicode.trim(name)) }
+
 spec fn are_different(names: [Name]) -> Bool {
   every later in 0..names.size {
-    every earlier in 0..later { names[earlier] != names[later] }
+    every earlier in 0..later { as_seen(names[earlier]) != as_seen(names[later]) }
   }
 }
 
@@ -77,10 +81,10 @@ fn refuse_repeats(kind: Str, names: [Name]) {
   var seen = Set<Text>()
   for at, name in names {
     invariant every text: Text {
-      seen.has(text) == any earlier in 0..at { names[earlier] == text }
+      seen.has(text) == any earlier in 0..at { as_seen(names[earlier]) == text }
     }
 
-    if seen.has(name) { fail Invalid { message: "two {kind} are named \"{name}\"" } }
-    seen.add(name)
+    if seen.has(as_seen(name)) { fail Invalid { message: "two {kind} are named \"{name}\"" } }
+    seen.add(as_seen(name))
   }
 }
