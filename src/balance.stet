@@ -34,6 +34,7 @@ pub fn Block.of_wedge(shape: Wedge, first: JointSet, second: JointSet, rock_weig
   claim result.first.is_made_of(shape.first, first)
   claim result.second.is_made_of(shape.second, second)
   claim identical(result.weight, shape.volume * rock_weight) and not result.is_slab
+  claim identical(result.downhill, shape.downhill) and identical(result.face, shape.face)
 
   Block {
     first: Support.new(shape.first, first),
@@ -63,6 +64,13 @@ pub spec fn Support.is_made_of(self, side: Side, joint: JointSet) -> Bool {
 pub fn Block.with_water_scaled(self, factor: F64) -> Block {
   claim identical(result.first.water_force, @first.water_force * factor)
   claim identical(result.second.water_force, @second.water_force * factor)
+
+  // Nothing else changes.
+  claim identical(self, Block {
+    ..result,
+    first: Support { ..result.first, water_force: @first.water_force },
+    second: Support { ..result.second, water_force: @second.water_force },
+  })
 
   Block {
     ..self,

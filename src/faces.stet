@@ -34,6 +34,11 @@ pub fn outlook(site: Site, face: Bench) -> Outlook {
   // The report says that nothing can slide if there's no worst block.
   claim if result.worst is none { result.is_safe() }
 
+  // No wedge or slab on the face prints as weaker than the worst.
+  claim if result.worst is some(worst) {
+    none_is_weaker(survey.pairs(site, face), survey.slabs(site, face), worst.balance)
+  }
+
   // On a face that needs bolts, the block that's named as the worst is one that needs them.
   claim if result.worst is some(worst) {
     worst.balance.meets(site.target_safety_factor) == result.is_safe()
@@ -58,12 +63,7 @@ fn count_below(pairs: [Pair], slabs: [Slab], target: F64) -> Int {
 fn weakest(pairs: [Pair], slabs: [Slab], target: F64) -> Hazard? {
   claim (result is none)
     == (slabs.is_empty() and every pair in pairs { pair.class is :no_wedge(_) })
-  claim if result is some(worst) {
-    (every pair in pairs {
-      if pair.class is :free(free) { not is_weaker(free.balance, worst.balance) }
-    }) and (every slab in slabs { not is_weaker(slab.balance, worst.balance) })
-  }
-
+  claim if result is some(worst) { none_is_weaker(pairs, slabs, worst.balance) }
   claim if result is some(worst) {
     worst.balance.meets(target) == all_meet(pairs, slabs, target)
   }
@@ -81,6 +81,12 @@ fn weakest(pairs: [Pair], slabs: [Slab], target: F64) -> Hazard? {
 
   candidates = if weak.is_empty() { hazards } else { weak }
   candidates.min_by(hazard => hazard.balance.rounded_safety_factor())
+}
+
+spec fn none_is_weaker(pairs: [Pair], slabs: [Slab], worst: Balance) -> Bool {
+  (every pair in pairs {
+    if pair.class is :free(free) { not is_weaker(free.balance, worst) }
+  }) and (every slab in slabs { not is_weaker(slab.balance, worst) })
 }
 
 // Blocks are compared by their safety factors as they're printed.
@@ -120,6 +126,10 @@ spec fn turn_to(face: Bench, bench: Bench) -> F64 {
 
 pub fn directions(site: Site, bench: Bench) -> Directions {
   claim identical(result.as_cut, outlook(site, bench))
+  claim result.outlooks.size == 360
+  claim every degrees in 0..360 {
+    identical(result.outlooks[degrees], outlook(site, facing(bench, degrees)))
+  }
 
   // The safe ranges have every whole degree that needs no bolts, and no other.
   claim every degrees in 0..360 {
@@ -131,9 +141,11 @@ pub fn directions(site: Site, bench: Bench) -> Directions {
     every arc in result.safe { not arc.runs_through(bench.dip_direction) }
   }
 
-  // Nor does one run through any other direction that was found to need them.
-  claim every bearing in result.weak {
-    every arc in result.safe { not arc.runs_through(bearing) }
+  // Nor does one run through what a search finds between any two degrees that need none.
+  claim every degrees in 0..360 {
+    if hidden_after(degrees, site, bench, result.outlooks) is some(bearing) {
+      every arc in result.safe { not arc.runs_through(bearing) }
+    }
   }
 
   // The best direction is this bench's own or a whole degree, and is reported as it really is.
@@ -172,8 +184,18 @@ pub fn directions(site: Site, bench: Bench) -> Directions {
 
 // Returns a direction that needs bolts between each two whole degrees that don't, if there is one.
 fn weak_between_degrees(site: Site, bench: Bench, outlooks: [Outlook]) -> List<Bearing> {
+  require outlooks.size == 360
+
+  claim every degrees in 0..360 {
+    if hidden_after(degrees, site, bench, outlooks) is some(bearing) { result.has(bearing) }
+  }
+
   var weak = List<Bearing>()
   for degrees, here in outlooks {
+    invariant every seen in 0..degrees {
+      if hidden_after(seen, site, bench, outlooks) is some(bearing) { weak.has(bearing) }
+    }
+
     if not (here.is_safe() and outlooks[(degrees + 1) % 360].is_safe()) { continue }
     if gaps.find_weak(site, bench, F64(degrees), F64(degrees + 1)) is some(bearing) {
       weak.push(bearing)
@@ -181,6 +203,16 @@ fn weak_between_degrees(site: Site, bench: Bench, outlooks: [Outlook]) -> List<B
   }
 
   weak
+}
+
+spec fn hidden_after(degrees: Degree, site: Site, bench: Bench, outlooks: [Outlook]) -> Bearing? {
+  if outlooks.size == 360
+      and outlooks[degrees].is_safe()
+      and outlooks[(degrees + 1) % 360].is_safe() {
+    gaps.find_weak(site, bench, F64(degrees), F64(degrees + 1))
+  } else {
+    none
+  }
 }
 
 // A range ends beside each weak direction, even if the degrees on both sides need no bolts.
