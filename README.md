@@ -10,7 +10,8 @@ and water pressure. It doesn't cover cohesion, tension cracks, toppling or blast
     tmp/main faces examples/limestone.json              # directions and slopes that need no bolts
 
 Give `-` for a file to read standard input. The exit code is 0 for any report, safe or not, 1 for a
-site that's refused, and 2 for a wrong command line or a file that can't be read.
+site that's refused, 2 for a wrong command line or a file that can't be read, and 3 if the report
+couldn't all be written.
 
 ## The site file
 Start from [examples/limestone.json](examples/limestone.json). Angles are in degrees, and directions

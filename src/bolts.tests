@@ -37,6 +37,8 @@ test "bolts cross a joint even if neither has any friction" {
   (first, second) = (joint(50.0, 140.0, friction: 0.0), joint(50.0, 220.0, friction: 0.0))
   (block, bolting) = bolted(first, second, bench(70.0, 180.0), 1.5)
   expect_sound(block, bolting, 1.5)
+  lean = min(bolting.direction.dot(block.first.inward), bolting.direction.dot(block.second.inward))
+  expect is_close(-lean, 5.0.to_radians().sin())
 }
 
 // Hanging this wedge straight up takes barely more force than pulling it up its joints.

@@ -57,6 +57,12 @@ test "the example's first bench gets the advice that the README shows" with scen
   })
 }
 
+test "the forces are only printed if they're asked for" with scenarios {
+  with_tool(() => {
+    expect not run_command("wedges site.json").stdout.contains("Forces, kN")
+  })
+}
+
 // Each bench has to be analysed and printed with its own height, slope and direction.
 test "a bench's report is the same whatever other benches there are" {
   quarry = site.parse(limestone)

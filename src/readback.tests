@@ -220,7 +220,12 @@ test "the directions and slopes that are printed as needing no bolts need none" 
 test "no direction inside a printed range needs bolts, even between whole degrees" {
   set_time_limit(120s)
   seed = u32(each(0..150))
-  for quarry in [random_site(seed, 4), Site { ..round_site(seed), target_safety_factor: 1.0 }] {
+  quarries = [
+    random_site(seed, 4),
+    Site { ..random_site(seed, 4), target_safety_factor: 4.0 },
+    Site { ..round_site(seed), target_safety_factor: 1.0 },
+  ]
+  for quarry in quarries {
     ranges = line_after(report.orientations(quarry), "Directions with no bolts:")
     for step in 0..2520 {
       face = Bench { ..quarry.benches[0], dip_direction: F64(step) / 7.0 }

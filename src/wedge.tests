@@ -112,3 +112,15 @@ test "a wedge's four sides close around its volume" (seed: u32) {
     }
   }
 }
+
+// The face decides where bolts can be drilled from.
+test "an open-ended wedge has its bench's face" {
+  :freed(wedge) = shape(joint(40.0, 180.0), joint(80.0, 250.0, 10.0)) else panic("no wedge")
+  expect wedge.width is none
+  expect is_close(compass.line(wedge.face).trend, 180.0)
+  expect is_close(compass.line(wedge.face).plunge, -20.0)
+}
+
+test "two joints that both run along the face are left to their slabs" {
+  expect shape(joint(40.0, 179.99), joint(46.0, 180.01, 10.0)) is :no_wedge(:open_ended)
+}

@@ -32,5 +32,9 @@ expect_exit 1 "$PROGRAM" wedges empty.json
 expect_exit 2 "$PROGRAM" wedges missing
 expect_text err 'no such file or folder'
 
+# A report that couldn't be written mustn't look complete.
+expect_exit 3 sh -c '"$PROGRAM" wedges "$1" > /dev/full' sh "$example"
+expect_text err 'the output is incomplete'
+
 expect_exit 0 "$PROGRAM" --help
 expect_text out usage
