@@ -1,7 +1,28 @@
 # Notes
 
 ## Open questions
-None.
+The examples have rock of 26 kN/m3, bolts of 250 kN and a target of 1.5.
+1. **Should the bolts of a block that isn't lifted be checked as they're printed, too?** As you asked,
+   they're designed before their direction is rounded. With 15° of friction or more that costs little:
+   1 in 20 falls short, and by about 0.02 at most, apart from chips that need only 0.1 kN. On smooth
+   joints it can leave a block failing: 1 in 1,000 with a joint of 5°, and 1 in 4 with one of 0°. Take a
+   22 m bench that slopes 74° toward 150°, a dry joint at 67°/070° with 5°, and one at 75°/158° with 30°
+   and 20 kPa. Its 6 bolts at 211.4 kN along 335/-3 leave it at **0.57**. The alternative is to work out
+   the force for a whole-degree direction, which would change many printed forces a little.
+2. **At how shallow an angle to the rock can a bolt be drilled?** Any angle is allowed now, and if the
+   best direction can't be drilled, the next of a few candidates is given. That holds the block, but on
+   about 1 in 2,000 it takes more force than it need, and up to 6 times as much. Take a 15 m bench that
+   slopes 68° toward 255°, a dry joint at 76°/200° with 45°, and one at 63°/227° with 26° and 26 kPa. It
+   gets 264.8 kN, and 101 kN along 144/-24 would do. The true least grazes the rock, so a search for it
+   needs your limit.
+3. **Should the best direction keep a margin?** It has none, and can even be a lone degree where the
+   face runs exactly along a wet joint, since a slab has more weight for its water than the wedges to
+   either side. Take a 13 m bench that slopes 62° toward 207°, a joint at 21°/129° with 26° and 15 kPa,
+   and one at 16°/187° with 30° and 30 kPa. Its best direction is 187° at 1.55, and 0.02° either way has
+   1.32. The alternative is to ask that a degree or more on each side be safe too.
+4. **Should every slab be tried against smoother joints?** That's only done where its joint runs exactly
+   along the face. Anywhere else within 20°, the pair gives just the wedge that it closes, as in the
+   textbook. Trying them all would find more blocks below the target.
 
 ## Rules that must always hold
 1. Every pair of joint sets is classified exactly once for each face.
@@ -30,7 +51,7 @@ None.
 - A lifted wedge that would need no bolts with 25% more water, which can jam it under an overhanging
   joint, is advised none.
 - If the bolt direction with the least force can't be drilled from the face or the top, the next best
-  candidate is given. That's about 1 wedge in 1,000, and it may not be the least that could be drilled.
+  candidate is given, as in question 2.
 - Where there's no friction at all, bolts lean 5° into a joint, so that they reach the rock behind it.
 - Bolt forces are printed rounded up to 0.1 kN, and directions to the nearest degree.
 - If a wedge needs over 2^52 kN of bolts, with the extra water if it's lifted, `wedges` refuses the site.

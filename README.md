@@ -59,9 +59,11 @@ run clockwise from north. Only the fields with a default can be left out.
   has less friction. Then it's a wedge whose width is `open`, with forces and bolts for each metre.
 - **The verdict** is `FAILS` under 1, and `ok` at the target. Safety factors are rounded down.
 - **Bolts** point the way that needs the least force to bring that one wedge or slab to the target, and
-  a negative plunge is upward. Their length and spacing aren't designed. For a block that isn't
+  a negative plunge is upward. In the rare case where that way can't be drilled, they point another,
+  which may not be the next best. Their length and spacing aren't designed. For a block that isn't
   lifted, they're designed before their direction is rounded to whole degrees, so as printed they can
-  fall short of the target.
+  fall short of the target. **If a joint has under 10° of friction, check them by hand,** since they
+  can fall far short, and even leave the block under 1.
 - **A block that's `lifted by water`** presses on no joint, and should be drained. Its bolts are
   designed for 1.25 times the water pressure on each of its joints, and marked
   `drain it: bolted for 25% more water`. They're given only if they bring it to the target at the site
@@ -79,9 +81,10 @@ run clockwise from north. Only the fields with a default can be left out.
 
 A table for every 15° follows. Each whole degree is tried, and ranges run clockwise. The best direction
 is the least turn that needs no bolts, or else the one whose worst wedge or slab is strongest. The
-least turn is at the very edge of a safe range, so allow for scatter in the joints. A narrow gap, like
-333° here, is where the face only just frees a sliver that's too light for its water pressure. For the
-same reason, a slope that's flatter than a safe one isn't always safe in wet rock.
+least turn is at the very edge of a safe range, so allow for scatter in the joints, and don't rely on a
+range of one degree. A narrow gap, like 333° here, is where the face only just frees a wedge that's too
+light for its water pressure. For the same reason, a slope that's flatter than a safe one isn't always
+safe in wet rock.
 
 A gap can be too narrow to have a whole degree in it, so the directions between them are searched too.
 In `010° to 096°, 097° to 120°`, something between 96° and 97° needs bolts.
@@ -120,8 +123,10 @@ Proved of `faces`:
   bench's own direction if that needs bolts, or through one that the search between whole degrees
   found. That search is only tested.
 - A bench that needs no bolts is left as it's cut. Otherwise the best direction is the whole degree
-  with the least turn that needs none. If there isn't one, none has a stronger worst block. Which block
-  is reported as the worst, and how ties are broken, are only tested.
+  with the least turn that needs none. If there isn't one, none has a stronger worst block. How ties are
+  broken is only tested.
+- No block's safety factor prints lower than the worst one's, and on a face that needs bolts the worst is
+  below the target. Its name, and how many are below the target, are only tested.
 - The steepest slope needs no bolts. It's the bench's own if that will do, and otherwise no steeper
   whole degree up to the bench's own would do. It's `none` only if none of those would.
 
@@ -140,13 +145,13 @@ force balance. Nothing checks that the rounded bolts of a block that isn't lifte
 Only tested:
 - The geometry and the safety factors, against hand calculations, the laws of contact, Markland's test
   and Hoek and Bray's closed-form solution on random sites.
-- That a design is always found, and that no bolt direction needs less force, against a search of 2,000
-  directions.
+- That a design is always found, and that none of 2,000 other directions needs 1% less force, unless
+  one that does can't be drilled.
 - That an open-ended pair always has its slab, and that in dry rock what's reported for it is as weak
   as the wedges that the face would free if it were turned a hair either way.
 - That nothing inside a safe range needs bolts between whole degrees, against a sweep in sevenths of a
-  degree, and that a range only ends where something does. The search could miss a slight dip in a wedge's
-  safety factor.
+  degree, and that a range only ends where something does. The search could miss a slight dip in a
+  wedge's safety factor.
 - That other mistakes in a site file are refused.
 - That the reports put each result in its place. Their verdicts, safety factors, bolts, ranges and
   slopes are read back from the text on random sites.
