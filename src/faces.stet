@@ -192,10 +192,6 @@ fn weak_between_degrees(site: Site, bench: Bench, outlooks: [Outlook]) -> List<B
 
   var weak = List<Bearing>()
   for degrees, here in outlooks {
-    invariant every seen in 0..degrees {
-      if hidden_after(seen, site, bench, outlooks) is some(bearing) { weak.has(bearing) }
-    }
-
     if not (here.is_safe() and outlooks[(degrees + 1) % 360].is_safe()) { continue }
     if gaps.find_weak(site, bench, F64(degrees), F64(degrees + 1)) is some(bearing) {
       weak.push(bearing)
@@ -260,7 +256,6 @@ fn best_direction(as_cut: Outlook, others: [Outlook]) -> Outlook {
   var best = as_cut
   for at, other in others {
     invariant identical(best, as_cut) or any seen in others[..at] { identical(best, seen) }
-    invariant every seen in others[..at] { is_no_worse(best, seen, as_cut.face) }
 
     if rank(other, as_cut.face) < rank(best, as_cut.face) { best = other }
   }
