@@ -62,7 +62,7 @@ run clockwise from north. Only the fields with a default can be left out.
   a negative plunge is upward. In the rare case where that way can't be drilled, they point another,
   which may not be the next best. Their length and spacing aren't designed. For a block that isn't
   lifted, they're designed before their direction is rounded to whole degrees, so as printed they can
-  fall short of the target. **If a joint has under 10° of friction, check them by hand,** since they
+  fall short of the target. **If a joint has under 15° of friction, check them by hand,** since they
   can fall far short, and even leave the block under 1.
 - **A block that's `lifted by water`** presses on no joint, and should be drained. Its bolts are
   designed for 1.25 times the water pressure on each of its joints, and marked
