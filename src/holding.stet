@@ -1,0 +1,129 @@
+// Finds how hard a block has to be pulled, in a given direction, to meet its target.
+//
+// A load is safe if it lies in the friction cone of the joint that it slides on, or in the pyramid
+// that joins the two cones, with each friction reduced by the target. Each of those pieces is
+// convex, so it takes in one span of forces. But together they aren't, so a harder pull can lose a
+// block that a gentler one held, and the least force can't be found by bisecting.
+import ./balance { Block, Support }
+import ./compass { Vector }
+import ./site { Target }
+
+// The pulls that bring a block to its target.
+pub type Region { pieces: List<Piece> }
+
+// The pulls that are beyond all of its walls, and inside its cone if it has one.
+data Piece { walls: List<Wall>, cone: Cone? }
+
+// A pull is beyond the wall if its part along `normal` is at least `distance`.
+data Wall { normal: Vector, distance: F64 }
+
+// A pull is inside the cone if a joint with that grip could hold it and `load` alone. `axis` is the
+// unit normal that points into the joint.
+data Cone { axis: Vector, grip: F64, load: Vector }
+
+pub fn Region.new(block: Block, target: Target) -> Region {
+  load = block.load()
+  first = Cone.new(block.first, load, target)
+  if block.is_slab {
+    return Region { pieces: [Piece.new(load, first.bounds(), first)] }
+  }
+
+  second = Cone.new(block.second, load, target)
+
+  // If both joints carry a load, its parts along these are their normal forces and their friction.
+  (first_share, second_share) = (share(first.axis, second.axis), share(second.axis, first.axis))
+  friction = first_share.scale(first.grip) + second_share.scale(second.grip)
+  pyramid = [first_share, second_share, friction - block.downhill, friction + block.downhill]
+  Region {
+    pieces: [
+      Piece.new(load, pyramid, none),
+      Piece.new(load, first.bounds() + [-second_share], first),
+      Piece.new(load, second.bounds() + [-first_share], second),
+    ],
+  }
+}
+
+fn share(axis: Vector, other: Vector) -> Vector {
+  cosine = axis.dot(other)
+  (axis - other.scale(cosine)).scale(1.0 / (1.0 - cosine * cosine))
+}
+
+// The farthest wall comes first, since it rules out the most directions.
+fn Piece.new(load: Vector, normals: [Vector], cone: Cone?) -> Piece {
+  walls = normals.map(normal => Wall { normal, distance: -load.dot(normal) })
+  Piece { walls: walls.sorted_by(wall => -wall.distance / wall.normal.length()), cone }
+}
+
+fn Cone.new(support: Support, load: Vector, target: Target) -> Cone {
+  Cone { axis: -support.inward, grip: support.grip / target, load }
+}
+
+// Returns the normals of two walls that the whole cone is beyond. The first cuts off its mirror
+// image. The second touches it on the load's side, and is only there for speed.
+fn Cone.bounds(self) -> List<Vector> {
+  heading = (@load - @axis.scale(@load.dot(@axis))).normalize_or_zero()
+  [@axis, @axis.scale(@grip) - heading]
+}
+
+// Returns the least force along a unit vector that's in every region, if that's at most `limit`.
+pub fn least_force(regions: [Region], direction: Vector, limit: F64) -> F64? {
+  least_in(regions, direction, Span { low: 0.0, high: limit })
+}
+
+// The forces from `low` to `high`.
+data Span { low: F64, high: F64 }
+
+fn least_in(regions: [Region], direction: Vector, span: Span) -> F64? {
+  region = regions.first() else return span.low
+  var least: F64? = none
+  for piece in region.pieces {
+    inside = piece.clip(direction, span) else continue
+    force = least_in(regions[1..], direction, inside) else continue
+    least = min(force, least else force)
+  }
+
+  least
+}
+
+// Each `clip` returns the part of the span whose pulls in that direction are inside.
+fn Piece.clip(self, direction: Vector, span: Span) -> Span? {
+  var left = span
+  for wall in @walls { left = try wall.clip(direction, left) }
+  if @cone is some(cone) { cone.clip(direction, left) } else { left }
+}
+
+fn Wall.clip(self, direction: Vector, span: Span) -> Span? {
+  rate = direction.dot(@normal)
+  match (span.low * rate >= @distance, span.high * rate >= @distance) {
+    (false, false) => none
+    (false, true) => Span { ..span, low: @distance / rate }
+    (true, false) => Span { ..span, high: @distance / rate }
+    (true, true) => span
+  }
+}
+
+fn Cone.clip(self, direction: Vector, span: Span) -> Span? {
+  // At a force f, the friction squared less the shear squared is a f² + 2 b f + c.
+  (a, b, c) = (@product(direction, direction), @product(@load, direction), @product(@load, @load))
+
+  // This is b² - a c, in a form that keeps its digits near the cone's tip.
+  across = @load.cross(direction)
+  discriminant =
+    @grip * @grip * across.cross(@axis).length_squared() - across.dot(@axis) * across.dot(@axis)
+  if a <= 0.0 and discriminant <= 0.0 { return none }
+
+  // Nothing cancels in these forms of the two roots, even if the direction runs along the cone.
+  root = max(discriminant, 0.0).sqrt()
+  enters = if b > 0.0 { -c / (b + root) } else { (root - b) / a }
+  leaves = if b > 0.0 { -(b + root) / a } else { c / (root - b) }
+
+  // A line that's closer to the axis than the cone's sides are only crosses them once.
+  is_inward = direction.dot(@axis) > 0.0
+  low = if a < 0.0 or is_inward { max(span.low, enters) } else { span.low }
+  high = if a < 0.0 or not is_inward { min(span.high, leaves) } else { span.high }
+  if low <= high { Span { low, high } } else { none }
+}
+
+fn Cone.product(self, one: Vector, other: Vector) -> F64 {
+  @grip * @grip * one.dot(@axis) * other.dot(@axis) - one.cross(@axis).dot(other.cross(@axis))
+}
