@@ -15,6 +15,11 @@ pub fn numbered(take drawn: Site) -> Site {
   quarry
 }
 
+// Returns the report from its first table on.
+pub fn tables(quarry: Site, shows_forces: Bool = false) -> Text {
+  report.wedges(quarry, shows_forces).lines()[4..].join("\n")
+}
+
 // Returns the words after the block's name in the bolting table.
 pub fn bolt_row(text: Str, name: Str) -> List<Text> {
   (_, some(bolting)) = text.cut_text("\n  Bolting ") else panic("no bolting table")

@@ -23,6 +23,19 @@ pub fn site_with(joint_sets: [JointSet], only: Bench) -> Site {
   Site { rock_weight_kn_m3: 25.0, bolt_capacity_kn: 100, joint_sets, benches: [only] }
 }
 
+pub fn named(name: Str, take set: JointSet) -> JointSet { JointSet { ..set, name } }
+
+// Returns a site with the rock and the bolts of the owner's examples.
+pub fn quarry_of(joint_sets: [JointSet], only: Bench, target: F64 = 1.5) -> Site {
+  Site {
+    rock_weight_kn_m3: 26.0,
+    bolt_capacity_kn: 250,
+    target_safety_factor: target,
+    joint_sets,
+    benches: [only],
+  }
+}
+
 // A third of the numbers are multiples of `round`, which makes ties and right angles common.
 fn draw(edit rng: random.Rng, low: Int, high: Int, round: Int) -> F64 {
   if rng.below(3) == 0 {

@@ -2,23 +2,11 @@
 import ./balance { Block }
 import ./bolts
 import ./compass { Vector }
-import ./readback { bolt_row, number, numbered, printed_pull, wedge_name }
+import ./readback { bolt_row, number, numbered, printed_pull, tables, wedge_name }
 import ./report
-import ./samples { bench, joint, random_site, round_site, site_with, turned }
+import ./samples { bench, joint, named, quarry_of, random_site, round_site, site_with, turned }
 import ./site { Bench, Capacity, JointSet, Site, Target }
 import ./survey
-
-fn named(name: Str, take set: JointSet) -> JointSet { JointSet { ..set, name } }
-
-fn quarry_of(joint_sets: [JointSet], only: Bench, target: F64 = 1.5) -> Site {
-  Site {
-    rock_weight_kn_m3: 26.0,
-    bolt_capacity_kn: 250,
-    target_safety_factor: target,
-    joint_sets,
-    benches: [only],
-  }
-}
 
 // The slab's weight presses on each metre of J1 with 200 kN, and 25 kPa pushes back with 346 kN.
 fn slab_quarry(facing: F64, water: F64, friction: F64 = 35.0) -> Site {
@@ -108,11 +96,6 @@ test "any bolts that are printed for a lifted wedge or slab hold it" (
       bolt_capacity_kn: capacity,
     })
   }
-}
-
-// Returns the report from its first table on.
-fn tables(quarry: Site, shows_forces: Bool = false) -> Text {
-  report.wedges(quarry, shows_forces).lines()[4..].join("\n")
 }
 
 test "a lifted wedge is bolted for 25% more water" {
