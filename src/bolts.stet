@@ -44,8 +44,8 @@ pub const extra_water_percent = 25
 
 // Returns none if the block needs nothing.
 pub fn advise(block: Block, target: Target, capacity: Capacity) -> Advice? {
-  // Any bolts for a lifted block hold it at the target when they're put in exactly as printed.
-  claim if succeeds and is_lifted(block) and result is some(:bolt(given) | :drain_and_bolt(given)) {
+  // Any block's bolts hold it at the target when they're put in exactly as printed.
+  claim if succeeds and result is some(:bolt(given) | :drain_and_bolt(given)) {
     block.solve(block.load() + given.pull()).meets(target)
   }
 

@@ -65,6 +65,24 @@ fn expect_row_adds_up(row: [Text], capacity: Capacity) {
   expect Kilonewtons(capacity) * (count - 1) < force
 }
 
+// A slab rests on one plane, and only friction stops it from moving any way along that.
+pub fn slab_safety(slab: Block, pull: Vector) -> F64 {
+  load = slab.load() + pull
+  normal = -load.dot(slab.first.inward)
+  max(normal, 0.0) * slab.first.grip / (load + slab.first.inward.scale(normal)).length()
+}
+
+fn expect_row_holds(row: [Text], block: Block, target: Target) {
+  pull = printed_pull(row)
+  safety = if block.is_slab {
+    slab_safety(block, pull)
+  } else {
+    block.solve(block.load() + pull).safety_factor()
+  }
+
+  expect safety >= target - 1e-9
+}
+
 // Half a degree each of trend and plunge is under 0.71° in all.
 fn expect_row_is_of(row: [Text], bolting: bolts.Bolting) {
   pull = printed_pull(row)
@@ -84,14 +102,18 @@ fn expect_bolting_table(take drawn: Site) {
     expect bolting_table.count("\n  {name}  ") == if is_weak { 1 } else { 0 }
     if not is_weak { continue }
     row = bolt_row(text, name)
-    if row[0] != "-" { expect_row_adds_up(row, capacity) }
+    if row[0] != "-" {
+      expect_row_adds_up(row, capacity)
+      expect_row_holds(row, block, target)
+    }
+
     if balance.sliding is not :lifted {
       expect_row_is_of(row, bolts.design(block, target, capacity) else panic("no bolts"))
     }
   }
 }
 
-test "each block below the target has one row of bolts, which add up as they're printed" (
+test "each block below the target has one row of bolts, which add up and hold it as printed" (
   seed: u32,
   target: Target,
   capacity: Capacity,

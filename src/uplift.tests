@@ -1,8 +1,6 @@
 // What the report prints for wedges and slabs that water lifts, or nearly lifts.
-import ./balance { Block }
 import ./bolts
-import ./compass { Vector }
-import ./readback { bolt_row, number, numbered, printed_pull, tables, wedge_name }
+import ./readback { bolt_row, number, numbered, printed_pull, slab_safety, tables, wedge_name }
 import ./report
 import ./samples { bench, joint, named, quarry_of, random_site, round_site, site_with, turned }
 import ./site { Bench, Capacity, JointSet, Site, Target }
@@ -52,13 +50,6 @@ test "a lifted wedge is held by its bolts as they're printed" {
   :free(free) = survey.pairs(quarry, quarry.benches[0])[0].class else panic("no wedge")
   pull = printed_pull(bolt_row(report.wedges(quarry, false), "J1 + J2"))
   expect free.block.solve(free.block.load() + pull).safety_factor() >= 1.5
-}
-
-// A slab rests on one plane, and only friction stops it from moving any way along that.
-fn slab_safety(slab: Block, pull: Vector) -> F64 {
-  load = slab.load() + pull
-  normal = -load.dot(slab.first.inward)
-  max(normal, 0.0) * slab.first.grip / (load + slab.first.inward.scale(normal)).length()
 }
 
 // Every lifted block has a row, which says to drain it. Any bolts there have to hold it.
