@@ -1,6 +1,7 @@
 // The rows of bolts that the owner expects for particular sites.
 import ./readback { tables }
 import ./samples { bench, joint, named, quarry_of }
+import ./site { Site }
 
 // Along 335/-3, with 0.1 kN less in each, its bolts would leave it at 0.57.
 test "a wedge on a smooth joint gets bolts that hold it as they're printed" {
@@ -11,5 +12,21 @@ test "a wedge on a smooth joint gets bolts that hold it as they're printed" {
 
       Bolting  Drill from  Trend/plunge  Force kN  Bolts  Tension each kN
       J1 + J2  face        336/-4          1268.8      6            211.5
+    """
+}
+
+test "a wedge whose best direction can't be drilled gets the best one that can" {
+  joints = [named("J1", joint(56.0, 97.0, 34.0)), named("J2", joint(47.0, 63.0, 31.0, water: 50.0))]
+  quarry = Site { ..quarry_of(joints, bench(65.0, 61.0, 8.0), target: 1.0), bolt_capacity_kn: 100 }
+  expect tables(quarry) == """
+      Pair     Result        Trend/plunge  Width m  Depth m  Volume m3  Safety  Verdict
+      J1 + J2  slides on J1  052/46          102.9      3.8      517.8    0.97  FAILS
+
+      Slab     Result           Trend/plunge  Safety  Verdict
+      J2 slab  lifted by water  063/47          0.00  FAILS
+
+      Bolting             Drill from  Trend/plunge  Force kN  Bolts  Tension each kN
+      J1 + J2             face        181/-22          292.5      3             97.5
+      J2 slab, per metre  face        243/9            506.5      6             84.5  drain it: bolted for 25% more water
     """
 }
