@@ -1,7 +1,7 @@
 // The rows of bolts that the owner expects for particular sites.
-import ./readback { tables }
+import ./readback { bolt_row, tables }
 import ./samples { bench, joint, named, quarry_of }
-import ./site { Site }
+import ./site { JointSet, Site }
 
 // Along 335/-3, with 0.1 kN less in each, its bolts would leave it at 0.57.
 test "a wedge on a smooth joint gets bolts that hold it as they're printed" {
@@ -29,4 +29,29 @@ test "a wedge whose best direction can't be drilled gets the best one that can" 
       J1 + J2             face        181/-22          292.5      3             97.5
       J2 slab, per metre  face        243/9            506.5      6             84.5  drain it: bolted for 25% more water
     """
+}
+
+// Returns the row of bolts for J1's slab.
+fn slab_row(floor: JointSet, facing: F64, target: F64) -> Text {
+  quarry = quarry_of([named("J1", floor), joint(0.0, 0.0)], bench(70.0, facing, 12.0), target)
+  bolt_row(tables(quarry), "J1 slab, per metre").join(" ")
+}
+
+test "a slab's bolts enter the bench's real face at 15° or more" {
+  expect slab_row(joint(67.0, 180.0, 16.0), 180.0, 1.5) == "face 000/-55 94.2 1 94.2"
+  expect slab_row(joint(67.0, 180.0, 16.0), 198.0, 1.5) == "face 000/-53 94.3 1 94.3"
+}
+
+test "a slab with no friction is advised no bolts" {
+  expect slab_row(joint(60.0, 150.0, 0.0), 150.0, 1.0) == "- - - - - no bolts are advised"
+}
+
+test "a plunge of -20 comes before -19" {
+  expect slab_row(joint(50.0, 330.0, 30.5), 330.0, 1.0) == "face 150/-20 297.0 2 148.5"
+}
+
+test "an open-ended wedge is bolted for each metre" {
+  joints = [named("J1", joint(28.0, 180.0, 40.0)), named("J2", joint(25.0, 215.0, 15.0))]
+  row = bolt_row(tables(quarry_of(joints, bench(70.0, 180.0, 12.0))), "J1 + J2, per metre")
+  expect row.join(" ") == "face 335/-7 329.6 2 164.8"
 }

@@ -1,15 +1,14 @@
 // Finds the least pull from tensioned bolts that brings a block up to its target.
 //
-// A load is safe if it lies in the friction cone of the joint that it slides on, or in the pyramid
-// that joins the two cones, with each friction reduced by the target. So the best pull is the
-// shortest step from the block's load to that region. Each of the region's surfaces and edges
-// proposes its nearest point, and the force balance decides which of them really hold.
-import ./balance { Block, Support }
-import ./compass { Vector, WholeLine }
+// Every whole-degree direction that can be drilled proposes its least force. That's rounded for
+// printing, and the force balance decides whether the rounded bolts really hold.
+import ./balance { Balance, Block }
+import ./compass { Aim, Angle, Vector, WholeLine }
+import ./holding { Region }
 import ./site { Capacity, Target }
 
-// `direction` is a unit vector from the bolts' heads into the rock, and `force` is their total.
-pub data Bolting { direction: Vector, surface: Surface, force: F64, count: Int }
+// `aim` runs from the bolts' heads into the rock, and `force` is their total, before it's rounded.
+pub data Bolting { aim: Aim, surface: Surface, force: F64, count: Int }
 
 // Printed forces are exact, so they multiply out just as they do by hand.
 pub type Kilonewtons = Decimal(1)
@@ -26,8 +25,9 @@ pub data Printed {
 // What to do about a block that's below its target.
 pub type Advice =
   | bolt(Printed)
+  | no_bolts                 // None that can be drilled would hold the block.
   | drain_and_bolt(Printed)  // Water lifts the block, and these bolts allow for more of it.
-  | drain_only               // Water lifts the block, and such bolts wouldn't hold it.
+  | drain_only               // Water lifts the block, and no such bolts would hold it.
 
 // Where the bolts are drilled from.
 pub type Surface = face | top
@@ -36,7 +36,12 @@ pub type Surface = face | top
 pub data Uncountable {}
 
 const max_force = 1 << 52
-const frictionless_lean = 5.0  // degrees
+
+// A drill skids at under 15° to the rock. Rounding mustn't dismiss one that's at exactly that.
+const least_entry_sine = 15.0.to_radians().sin() - 1e-12
+
+// Forces tie if one is no more than this many times the other.
+const tie_ratio = 1.0 + 1e-9
 
 // The target only divides friction, which leaves no margin against uplift. So a lifted block is
 // bolted for this much more water than it has.
@@ -46,52 +51,62 @@ pub const extra_water_percent = 25
 pub fn advise(block: Block, target: Target, capacity: Capacity) -> Advice? {
   // Any block's bolts hold it at the target when they're put in exactly as printed.
   claim if succeeds and result is some(:bolt(given) | :drain_and_bolt(given)) {
-    block.solve(block.load() + given.pull()).meets(target)
+    is_held(block, given.pull(), target)
   }
 
-  // A lifted block gets the bolts that were designed for 25% more water, whenever those do hold it.
-  claim if is_lifted(block)
-      and design(block.with_water_scaled(1.25), target, capacity) returns designed {
-    succeeds
-      and if designed is some(bolting)
-          and block.solve(block.load() + bolting.printed().pull()).meets(target) {
-            result is some(:drain_and_bolt(given)) and given.is_rounded_from(bolting)
-          } else {
-            result is some(:drain_only)
-          }
+  // A lifted block's bolts hold it with 25% more water, too.
+  claim if succeeds and result is some(:drain_and_bolt(given)) {
+    is_held(block.with_water_scaled(1.25), given.pull(), target)
   }
 
-  // Any other block is refused only if its design is.
-  claim if not is_lifted(block) and design(block, target, capacity) returns _ { succeeds }
+  // All bolts add up, and can be put in, as they're printed.
+  claim if succeeds and result is some(:bolt(given) | :drain_and_bolt(given)) {
+    given.adds_up(capacity) and can_be_installed(block, given.surface, given.line)
+  }
 
-  // Every lifted block is to be drained, and any other is bolted just when it's below the target.
+  // A block gets advice just when it's below the target, and every lifted one is to be drained.
+  claim if succeeds { (result is none) == block.solve(block.load()).meets(target) }
   claim if succeeds {
     (result is some(:drain_and_bolt(_) | :drain_only)) == is_lifted(block)
   }
 
-  claim if succeeds and not is_lifted(block) {
-    (result is none) == block.solve(block.load()).meets(target)
+  // It gets the bolts that were designed for it, if any were, and is refused only if its design is.
+  claim if design(block, target, capacity) returns designed {
+    succeeds and match result {
+      some(:bolt(given) | :drain_and_bolt(given)) =>
+        designed is some(bolting) and given.is_rounded_from(bolting)
+      else => designed is none
+    }
   }
 
-  // All bolts, lifted or not, add up as they're printed.
-  claim if succeeds and result is some(:bolt(given) | :drain_and_bolt(given)) {
-    given.adds_up(capacity)
+  if block.solve(block.load()).meets(target) { return none }
+  match (design(block, target, capacity), is_lifted(block)) {
+    (some(bolting), false) => :bolt(bolting.printed())
+    (some(bolting), true) => :drain_and_bolt(bolting.printed())
+    (none, false) => :no_bolts
+    (none, true) => :drain_only
+  }
+}
+
+spec fn is_held(block: Block, pull: Vector, target: Target) -> Bool {
+  opaque
+  block.solve(block.load() + pull).meets(target)
+}
+
+// The bolts enter the face, or failing that the top, at 15° or more, and head through a real joint.
+// The sine is written out so that a change to the code's limit can't change this too.
+spec fn can_be_installed(block: Block, surface: Surface, line: WholeLine) -> Bool {
+  opaque
+  direction = line.direction()
+  (into_face, into_top) = (-direction.dot(block.face), -direction.z)
+  enters = match surface {
+    :face => into_face >= 0.258_819_045_1
+    :top => into_top >= 0.258_819_045_1 and not (into_face >= 0.258_819_045_102)
   }
 
-  // A block that isn't lifted gets the bolts that were designed for it.
-  claim if succeeds and result is some(:bolt(given)) {
-    design(block, target, capacity) is some(bolting) and given.is_rounded_from(bolting)
-  }
-
-  if not is_lifted(block) {
-    return :bolt((try design(block, target, capacity)).printed())
-  }
-
-  // More water can jam a wedge under a joint that overhangs it, and then no bolts are designed.
-  wetter = block.with_water_scaled(1.0 + F64(extra_water_percent) / 100.0)
-  given = (design(wetter, target, capacity) else return :drain_only).printed()
-  holds_as_printed = block.solve(block.load() + given.pull()).meets(target)
-  if holds_as_printed { :drain_and_bolt(given) } else { :drain_only }
+  enters
+    and (direction.dot(block.first.inward) < 0.0
+      or (not block.is_slab and direction.dot(block.second.inward) < 0.0))
 }
 
 // No bolt is overloaded, together they carry the force, and there's no spare bolt or tension.
@@ -104,10 +119,10 @@ spec fn Printed.adds_up(self, capacity: Capacity) -> Bool {
     and (@count - 1) * limit < force
 }
 
-// The force is rounded up to the next 0.1 kN, and the direction to the nearest degree.
+// The force is rounded up to the next 0.1 kN, and nothing else changes.
 spec fn Printed.is_rounded_from(self, bolting: Bolting) -> Bool {
   @surface == bolting.surface
-    and @line == compass.whole_line(bolting.direction)
+    and @line == bolting.aim.line
     and @count == bolting.count
     and is_rounded_up(@force, bolting.force)
 }
@@ -120,40 +135,124 @@ spec fn is_rounded_up(printed: Kilonewtons, exact: F64) -> Bool {
 
 fn is_lifted(block: Block) -> Bool { block.solve(block.load()).sliding is :lifted }
 
-// Returns none if the block needs no bolts.
+// Returns none if the block needs no bolts, or if no direction's bolts hold it.
 pub fn design(block: Block, target: Target, capacity: Capacity) -> Bolting? {
-  claim if succeeds { (result is none) == block.solve(block.load()).meets(target) }
-  claim if succeeds and result is some(bolting) { F64(bolting.count * capacity) >= bolting.force }
-  claim if succeeds and result is some(bolting) {
-    F64((bolting.count - 1) * capacity) < bolting.force.ceil()
+  claim if block.solve(block.load()).meets(target) { succeeds and result is none }
+  claim if succeeds and result is some(bolting) { bolting.is_sound(block, target, capacity) }
+  claim if fails {
+    any case in water_cases(block) { case.solve(case.load()).driving > 1e15 }
   }
-
-  claim if succeeds and result is some(bolting) { bolting.is_counted(capacity) }
-
-  // The force and the direction are those of the pull that passed the checks.
-  claim if succeeds and result is some(bolting) {
-    pull = least_pull(block, target)
-    identical(bolting.force, pull.length())
-      and identical(bolting.direction, pull.scale(1.0 / pull.length()))
-      and bolting.surface == drilled_from(block, pull)
-  }
-
-  claim if fails { not (0.0 <= least_pull(block, target).length() <= 1e15) }
 
   if block.solve(block.load()).meets(target) { return none }
-  pull = least_pull(block, target)
-  force = pull.length()
-  Bolting {
-    direction: pull.scale(1.0 / force),
-    surface: drilled_from(block, pull) else panic("only a pull that can be drilled is chosen"),
-    force,
-    count: whole_bolts(force, capacity),
+  best = cheapest(shortlist(block, target, capacity))
+  is_vast = water_cases(block).any(case => case.solve(case.load()).driving > F64(max_force))
+  if best is none and is_vast { fail Uncountable {} }
+  best
+}
+
+// Returns the block with each amount of water that its bolts have to hold. The wetter is first,
+// since it rules out more directions.
+fn water_cases(block: Block) -> List<Block> {
+  claim result.size == (if is_lifted(block) { 2 } else { 1 })
+  claim identical(result[result.size - 1], block)
+  claim if is_lifted(block) { identical(result[0], block.with_water_scaled(1.25)) }
+
+  if not is_lifted(block) { return [block] }
+  [block.with_water_scaled(1.0 + F64(extra_water_percent) / 100.0), block]
+}
+
+spec fn Bolting.is_sound(self, block: Block, target: Target, capacity: Capacity) -> Bool {
+  @is_counted(capacity)
+    and can_be_installed(block, @surface, @aim.line)
+    and is_held(block, @printed().pull(), target)
+    and if is_lifted(block) {
+      is_held(block.with_water_scaled(1.25), @printed().pull(), target)
+    }
+}
+
+// Returns bolts that hold the block as they're printed, among them all that tie for the least
+// force.
+fn shortlist(block: Block, target: Target, capacity: Capacity) -> List<Bolting> {
+  claim every bolting in result { bolting.is_sound(block, target, capacity) }
+
+  cases = water_cases(block)
+  regions = cases.map(case => Region.new(case, target))
+  plunges = List.filled_by(181, at => Angle(at - 90))
+  var found = List<Bolting>(), limit = F64(max_force)
+  for step in 0..360 {
+    invariant every bolting in found { bolting.is_sound(block, target, capacity) }
+
+    // Steps of 137° reach every trend, and soon come near the best, which makes the rest quicker.
+    trend = Angle(step * 137 % 360)
+    for plunge in plunges {
+      invariant every bolting in found { bolting.is_sound(block, target, capacity) }
+
+      bolting = propose(block, regions, Aim(trend, plunge), capacity, limit) else continue
+      if not bolting.holds_as_printed(cases, target) { continue }
+      prove bolting.is_sound(block, target, capacity)
+      found.push(bolting)
+      limit = min(limit, bolting.force * tie_ratio)
+    }
   }
+
+  found
+}
+
+// Returns none if the direction can't be used, or needs more force than `limit`.
+fn propose(block: Block, regions: [Region], aim: Aim, capacity: Capacity, limit: F64) -> Bolting? {
+  claim if result is some(bolting) { bolting.is_counted(capacity) }
+  claim if result is some(bolting) { can_be_installed(block, bolting.surface, bolting.aim.line) }
+
+  surface = try drilled_from(block, aim.direction)
+  if not crosses_a_joint(block, aim.direction) { return none }
+  force = try holding.least_force(regions, aim.direction, limit)
+  Bolting { aim, surface, force, count: try whole_bolts(force, capacity) }
+}
+
+fn cheapest(choices: [Bolting]) -> Bolting? {
+  proved require every choice in choices { 0.0 < choice.force }
+
+  claim (result is none) == choices.is_empty()
+  claim if result is some(best) {
+    any choice in choices { identical(choice, best) }
+  }
+
+  // It's within a part in a billion of the least force. Of those, it has the lowest trend, and then
+  // the lowest plunge.
+  claim if result is some(best) and choices.map(choice => choice.force).min() is some(lowest) {
+    best.force <= lowest * 1.000_000_001 and every other in choices {
+      if other.force <= lowest * 1.000_000_001 {
+        (best.aim.line.trend, best.aim.line.plunge) <= (other.aim.line.trend, other.aim.line.plunge)
+      }
+    }
+  }
+
+  least = try choices.map(choice => choice.force).min()
+  ties = choices.filter(choice => choice.force <= least * tie_ratio)
+  ties.min_by(choice => (choice.aim.line.trend, choice.aim.line.plunge))
+}
+
+// On a joint with next to no friction, the driving force that's left can be so small beside the
+// pull that a float's own rounding would decide. So the bolts have to hold whichever way that
+// leans.
+fn Bolting.holds_as_printed(self, cases: [Block], target: Target) -> Bool {
+  claim if result {
+    every case in cases { is_held(case, @printed().pull(), target) }
+  }
+
+  total = F64(@count) * F64(@printed().tension)
+  cases.all(case => {
+    bolted = case.solve(case.load() + @aim.direction.scale(total))
+    at_worst = Balance { ..bolted, driving: bolted.driving + 1e-14 * total }
+    bolted.meets(target) and at_worst.meets(target)
+  })
 }
 
 // The count is the least that carries the force, once that's rounded up to a whole kilonewton.
 spec fn Bolting.is_counted(self, capacity: Capacity) -> Bool {
-  @force.ceil().to_int() is some(whole) and (@count - 1) * capacity < whole <= @count * capacity
+  @force.ceil().to_int() is some(whole)
+    and (@count - 1) * capacity < whole <= @count * capacity
+    and 0.0 < @force <= F64(@count * capacity)
 }
 
 fn Bolting.printed(self) -> Printed {
@@ -165,7 +264,7 @@ fn Bolting.printed(self) -> Printed {
   force = tenths_up(@force)
   Printed {
     surface: @surface,
-    line: compass.whole_line(@direction),
+    line: @aim.line,
     force,
     count: @count,
     tension: force.div(@count, :up),
@@ -187,83 +286,28 @@ fn tenths_up(force: F64) -> Kilonewtons {
   Kilonewtons.units(tenths.clamp(10 * whole - 9, 10 * whole))
 }
 
-// Returns none if a bolt in that direction would have to start inside the rock.
+// Returns none if a drill in that direction would skid, or would have to start inside the rock.
 fn drilled_from(block: Block, direction: Vector) -> Surface? {
-  if direction.dot(block.face) < 0.0 { :face } else if direction.z < 0.0 { :top } else { none }
+  if -direction.dot(block.face) >= least_entry_sine { return :face }
+  if -direction.z >= least_entry_sine { :top } else { none }
 }
 
-fn whole_bolts(force: F64, capacity: Capacity) -> Int {
+// A bolt that runs along a joint never reaches the rock behind it, whichever way rounding leans.
+fn crosses_a_joint(block: Block, direction: Vector) -> Bool {
+  direction.dot(block.first.inward) < -1e-6
+    or (not block.is_slab and direction.dot(block.second.inward) < -1e-6)
+}
+
+// Returns none if there's no force, or too much to count its bolts.
+fn whole_bolts(force: F64, capacity: Capacity) -> Int? {
   // There are enough bolts, and one fewer wouldn't be.
-  claim if succeeds { F64(result * capacity) >= force }
-  claim if succeeds { F64((result - 1) * capacity) < force.ceil() }
-  claim if 0.0 <= force <= 1e15 { succeeds }
+  claim if result is some(count) { F64(count * capacity) >= force }
+  claim if result is some(count) { F64((count - 1) * capacity) < force.ceil() }
+  claim if 0.0 < force <= 1e15 { result is not none }
+
+  if force <= 0.0 { return none }
 
   // A capacity is a whole number, so rounding the force up first never adds a bolt.
-  kilonewtons = force.ceil().to_int(0, max_force) else fail Uncountable {}
+  kilonewtons = try force.ceil().to_int(0, max_force)
   kilonewtons.ceil_div(capacity)
-}
-
-fn least_pull(block: Block, target: Target) -> Vector {
-  claim holds(block, result, target) and can_be_installed(block, result)
-
-  load = block.load()
-  first_edge = limit(block.first, block.downhill, target)
-  second_edge = limit(block.second, block.downhill, target)
-  proposals = [
-    nearest_on_cone(load, block.first, target),
-    nearest_on_cone(load, block.second, target),
-    nearest_on_ray(load, first_edge),
-    nearest_on_ray(load, second_edge),
-    nearest_on_plane(load, first_edge.cross(second_edge)),
-    nearest_on_plane(load, block.first.inward.cross(block.downhill)),
-    nearest_on_plane(load, block.second.inward.cross(block.downhill)),
-  ]
-
-  // The step to the pyramid's nearest point leads away from neither joint, so it can be drilled.
-  steps = proposals.map(safe_load => safe_load - load).sorted_by(step => step.length())
-  pulls = steps.map(step => anchored(block, step))
-  pulls.first_where(pull => holds(block, pull, target) and can_be_installed(block, pull))
-    else panic("the pyramid's nearest point is always usable")
-}
-
-fn can_be_installed(block: Block, pull: Vector) -> Bool {
-  drilled_from(block, pull) is not none and crosses_a_joint(block, pull)
-}
-
-fn crosses_a_joint(block: Block, pull: Vector) -> Bool {
-  min(pull.dot(block.first.inward), pull.dot(block.second.inward)) < -1e-6 * pull.length()
-}
-
-// With no friction at all, the best pull runs along the joints, and its bolts would never reach the
-// rock behind them. So it leans into the joint that looks out of the face, which keeps it
-// drillable.
-fn anchored(block: Block, pull: Vector) -> Vector {
-  if crosses_a_joint(block, pull) { return pull }
-  (first, second) = (block.first.inward, block.second.inward)
-  inward = if first.dot(block.face) >= second.dot(block.face) { first } else { second }
-  pull - inward.scale(pull.length() * frictionless_lean.to_radians().tan())
-}
-
-// A proposal lies right on the limit, so this allows for rounding.
-fn holds(block: Block, pull: Vector, target: Target) -> Bool {
-  bolted = block.solve(block.load() + pull)
-  bolted.driving <= bolted.resisting() / target + 1e-8 * block.load().length()
-}
-
-// Returns a load that's just at the target as it pushes along the joint toward `heading`.
-fn limit(support: Support, heading: Vector, target: Target) -> Vector {
-  heading.scale(support.grip / target) - support.inward
-}
-
-fn nearest_on_cone(load: Vector, support: Support, target: Target) -> Vector {
-  heading = support.shear(load).normalize() else panic("a block's weight drives it downhill")
-  nearest_on_ray(load, limit(support, heading, target))
-}
-
-fn nearest_on_ray(point: Vector, ray: Vector) -> Vector {
-  ray.scale(max(point.dot(ray), 0.0) / ray.length_squared())
-}
-
-fn nearest_on_plane(point: Vector, normal: Vector) -> Vector {
-  point - normal.scale(point.dot(normal) / normal.length_squared())
 }

@@ -42,7 +42,32 @@ pub fn whole_bearing(bearing: F64) -> Int {
 }
 
 // Returns the unit vector along the line.
-pub fn WholeLine.direction(self) -> Vector { normal(90.0 + F64(@plunge), F64(@trend)) }
+pub fn WholeLine.direction(self) -> Vector { unit_vector(Angle(@trend), Angle(@plunge)) }
+
+fn unit_vector(trend: Angle, plunge: Angle) -> Vector {
+  vec3(plunge.cosine * trend.sine, plunge.cosine * trend.cosine, -plunge.sine)
+}
+
+// Whole degrees, whose sine and cosine are worked out once for all the lines that share them.
+pub type Angle { degrees: Int, sine: F64, cosine: F64 }
+  claim identical(@sine, F64(@degrees).to_radians().sin())
+  claim identical(@cosine, F64(@degrees).to_radians().cos())
+
+pub fn Angle.new(degrees: Int) -> Angle {
+  radians = F64(degrees).to_radians()
+  Angle { degrees, sine: radians.sin(), cosine: radians.cos() }
+}
+
+// A whole line, and the unit vector along it.
+pub type Aim { pub readonly line: WholeLine, pub readonly direction: Vector }
+  claim identical(@direction, @line.direction())
+
+pub fn Aim.new(trend: Angle, plunge: Angle) -> Aim {
+  Aim {
+    line: WholeLine { trend: trend.degrees, plunge: plunge.degrees },
+    direction: unit_vector(trend, plunge),
+  }
+}
 
 // Returns 0 to 90 degrees. Steep planes are close even if they dip in opposite directions.
 pub fn angle_between_planes(first: Vector, second: Vector) -> F64 {

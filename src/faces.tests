@@ -1,4 +1,3 @@
-import ./bolts
 import ./samples { bench, joint, random_site, site_with }
 
 // The joints' line plunges at 45° toward 180°, and their wedge's safety factor is 0.71.
@@ -48,7 +47,7 @@ fn needs_bolts(quarry: Site, face: Bench) -> Bool {
   })
 
   blocks = wedges + survey.slabs(quarry, face).map(slab => slab.block)
-  blocks.any(block => bolts.design(block, quarry.target_safety_factor, 100) is not none)
+  blocks.any(block => not block.solve(block.load()).meets(quarry.target_safety_factor))
 }
 
 test "what's recommended needs no bolts, and no smaller change would do" {

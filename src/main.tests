@@ -35,7 +35,7 @@ test "the example's first bench is reported in full" with scenarios {
       J1 + J3     7399.1    593.0      0.0    4260.2    2588.6   4852.1    4408.1
 
       Bolting  Drill from  Trend/plunge  Force kN  Bolts  Tension each kN
-      J1 + J2  face        004/-13         2083.2      9            231.5
+      J1 + J2  face        004/-13         2083.3      9            231.5
       J1 + J3  face        008/-11         1639.5      7            234.3
     """
   with_tool(() => {

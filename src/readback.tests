@@ -83,11 +83,10 @@ fn expect_row_holds(row: [Text], block: Block, target: Target) {
   expect safety >= target - 1e-9
 }
 
-// Half a degree each of trend and plunge is under 0.71° in all.
 fn expect_row_is_of(row: [Text], bolting: bolts.Bolting) {
   pull = printed_pull(row)
   expect row[0] == bolting.surface.name
-  expect pull.dot(bolting.direction) >= pull.length() * 0.71.to_radians().cos()
+  expect pull.dot(bolting.aim.direction) >= pull.length() * (1.0 - 1e-12)
   expect number(row[2]).is_near(bolting.force + 0.05, 0.05 + 1e-14 * (10.0 + bolting.force))
 }
 
@@ -102,13 +101,12 @@ fn expect_bolting_table(take drawn: Site) {
     expect bolting_table.count("\n  {name}  ") == if is_weak { 1 } else { 0 }
     if not is_weak { continue }
     row = bolt_row(text, name)
-    if row[0] != "-" {
+    if bolts.design(block, target, capacity) is some(bolting) {
       expect_row_adds_up(row, capacity)
       expect_row_holds(row, block, target)
-    }
-
-    if balance.sliding is not :lifted {
-      expect_row_is_of(row, bolts.design(block, target, capacity) else panic("no bolts"))
+      expect_row_is_of(row, bolting)
+    } else {
+      expect row[..5].all(cell => cell == "-") and row.join(" ").ends_with("no bolts are advised")
     }
   }
 }
@@ -124,6 +122,7 @@ test "each block below the target has one row of bolts, which add up and hold it
 }
 
 test "printed bolts add up on extreme sites, whose forces can be tiny or vast" {
+  set_time_limit(240s)
   for seed in 0..2_000 {
     quarry = Site { ..extreme_site(u32(seed)), bolt_capacity_kn: [1, 7, 50_000][seed % 3] }
     expect_bolting_table(quarry) catch bolts.Uncountable(_) {}

@@ -140,6 +140,7 @@ fn bolt_table(site: Site, blocks: [Named]) -> Text {
 fn advice_cells(advised: Advice) -> List<Text> {
   match advised {
     :bolt(bolting) => bolt_cells(bolting, "")
+    :no_bolts => ["-", "-", "-", "-", "-", "no bolts are advised"]
     :drain_and_bolt(bolting) =>
       bolt_cells(bolting, "drain it: bolted for {bolts.extra_water_percent}% more water")
     :drain_only => ["-", "-", "-", "-", "-", "drain it: no bolts are advised"]

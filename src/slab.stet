@@ -27,6 +27,11 @@ pub fn block(joint: JointSet, bench: Bench, rock_weight: F64) -> Block? {
     slab.is_slab and identical(slab.first.grip, joint.friction_angle.to_radians().tan())
   }
 
+  // Its bolts are drilled from the real face.
+  claim if result is some(slab) {
+    identical(slab.face, compass.normal(bench.slope, bench.dip_direction))
+  }
+
   turn = compass.turn(bench.dip_direction, joint.dip_direction).abs()
   if turn > max_turn + least_angle { return none }
   if not (least_angle < joint.dip < bench.slope - least_angle) { return none }
@@ -41,7 +46,7 @@ pub fn block(joint: JointSet, bench: Bench, rock_weight: F64) -> Block? {
     second: Support { inward: vec3(ahead.y, -ahead.x, 0.0), grip: 0.0, water_force: 0.0 },
     is_slab: true,
     downhill: vec3(ahead.x * dip.cos(), ahead.y * dip.cos(), -dip.sin()),
-    face: compass.normal(bench.slope, joint.dip_direction),
+    face: compass.normal(bench.slope, bench.dip_direction),
     weight: rock_weight * height * depth / 2.0,
   }
 }

@@ -10,8 +10,8 @@ test "a slab has the safety factor and the bolt that are found by hand" {
 
   bolting = bolts.design(slab, 1.0, 100) else panic("no bolts")
   expect is_close(bolting.force, 1250.0 / 2.0.sqrt() * (3.0.sqrt() / 2.0 - 0.8 / 2.0))
-  expect is_close(compass.line(bolting.direction).trend, 20.0)
-  expect is_close(compass.line(bolting.direction).plunge, -15.0)
+  expect is_close(compass.line(bolting.aim.direction).trend, 20.0)
+  expect is_close(compass.line(bolting.aim.direction).plunge, -15.0)
 }
 
 test "a joint frees a slab only if it's flatter than the face, and dips within 20° of it" {
@@ -22,8 +22,8 @@ test "a joint frees a slab only if it's flatter than the face, and dips within 2
 }
 
 // The face decides where bolts can be drilled from.
-test "a slab's face has the bench's slope, and runs along the joint" {
+test "a slab has its bench's face, even if its joint is turned from that" {
   slab = block(joint(40.0, 200.0), bench(55.0, 190.0), 25.0) else panic("no slab")
-  expect is_close(compass.line(slab.face).trend, 200.0)
+  expect is_close(compass.line(slab.face).trend, 190.0)
   expect is_close(compass.line(slab.face).plunge, -35.0)
 }

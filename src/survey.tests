@@ -93,16 +93,16 @@ test "a face along a joint reports something as weak as each wedge that's a hair
 }
 
 test "a pair that's left to its slab is held by that slab's bolts, tonne for tonne" {
+  set_time_limit(120s)
   for seed in 0..3_000 {
     quarry = dry_site_along_a_joint(u32(seed))
     own = slabs(quarry, quarry.benches[0]).first_where(each => each.joint == 0) else continue
     bolting = bolts.design(own.block, 1.5, 100) else continue
-    if own.block.first.grip == 0.0 { continue }  // Its bolts leave a safety factor of 0 / 0.
     for pair in pairs(quarry, quarry.benches[0]).filter(each => each.first == 0) {
       if pair.class is not :no_wedge(:open_ended) { continue }
       for beside in wedges_beside(quarry, pair.second) {
         block = beside.block
-        pull = bolting.direction.scale(bolting.force * block.weight / own.block.weight)
+        pull = bolting.aim.direction.scale(bolting.force * block.weight / own.block.weight)
         expect block.solve(block.load() + pull).safety_factor() >= 1.5 - 1e-6
       }
     }

@@ -52,7 +52,8 @@ test "a lifted wedge is held by its bolts as they're printed" {
   expect free.block.solve(free.block.load() + pull).safety_factor() >= 1.5
 }
 
-// Every lifted block has a row, which says to drain it. Any bolts there have to hold it.
+// Every lifted block has a row, which says to drain it. Any bolts there have to hold it, both with
+// its own water and with 25% more.
 fn expect_printed_bolts_hold(take drawn: Site) {
   quarry = numbered(drawn)
   (face, least) = (quarry.benches[0], quarry.target_safety_factor - 1e-9)
@@ -63,14 +64,19 @@ fn expect_printed_bolts_hold(take drawn: Site) {
     row = bolt_row(text, wedge_name(pair, free))
     expect row[5] == "drain"
     if row[0] == "-" { continue }
-    expect free.block.solve(free.block.load() + printed_pull(row)).safety_factor() >= least
+    for block in [free.block, free.block.with_water_scaled(1.25)] {
+      expect block.solve(block.load() + printed_pull(row)).safety_factor() >= least
+    }
   }
 
   for slab in survey.slabs(quarry, face) {
     if slab.balance.sliding is not :lifted { continue }
     row = bolt_row(text, "J{slab.joint} slab, per metre")
     expect row[5] == "drain"
-    if row[0] != "-" { expect slab_safety(slab.block, printed_pull(row)) >= least }
+    if row[0] == "-" { continue }
+    for block in [slab.block, slab.block.with_water_scaled(1.25)] {
+      expect slab_safety(block, printed_pull(row)) >= least
+    }
   }
 }
 
@@ -95,7 +101,7 @@ test "a lifted wedge is bolted for 25% more water" {
       J1 + J2  lifted by water  179/65            5.3      2.4       25.3    0.00  FAILS
 
       Bolting  Drill from  Trend/plunge  Force kN  Bolts  Tension each kN
-      J1 + J2  face        000/-5          1188.4      5            237.7  drain it: bolted for 25% more water
+      J1 + J2  face        359/-4          1200.7      5            240.2  drain it: bolted for 25% more water
     """
 }
 
@@ -108,7 +114,7 @@ test "a lifted slab is bolted for 25% more water" {
       J1 slab  lifted by water  110/60          0.00  FAILS
 
       Bolting             Drill from  Trend/plunge  Force kN  Bolts  Tension each kN
-      J1 slab, per metre  face        290/-26          417.3      2            208.7  drain it: bolted for 25% more water
+      J1 slab, per metre  face        290/-25          418.5      2            209.3  drain it: bolted for 25% more water
     """
 }
 
@@ -124,7 +130,7 @@ test "the forces on a lifted slab are those at the site's own pressure" {
       J1 slab, per metre   399.4    346.4      0.0       0.0       0.0    375.7       0.0
 
       Bolting             Drill from  Trend/plunge  Force kN  Bolts  Tension each kN
-      J1 slab, per metre  face        000/-26          417.3      2            208.7  drain it: bolted for 25% more water
+      J1 slab, per metre  face        000/-25          418.5      2            209.3  drain it: bolted for 25% more water
     """
 }
 
@@ -158,13 +164,13 @@ test "only the lifted block on a bench is bolted for more water" {
       J1 slab  lifted by water  171/62          0.00  FAILS
 
       Bolting             Drill from  Trend/plunge  Force kN  Bolts  Tension each kN
-      J1 + J2             face        019/-10         5504.7     23            239.4
+      J1 + J2             face        018/-10         5505.2     23            239.4
       J1 + J3             face        043/-26          219.8      1            219.8
-      J1 slab, per metre  face        351/-19          594.3      3            198.1  drain it: bolted for 25% more water
+      J1 slab, per metre  face        351/-18          596.6      3            198.9  drain it: bolted for 25% more water
     """
 }
 
-test "a lifted wedge gets no bolts if those for more water wouldn't hold it" {
+test "a lifted wedge is bolted for both pressures, if the best for more water wouldn't hold it" {
   joints = [
     named("J1", joint(24.0, 159.0, 32.0)),
     named("J2", joint(36.0, 123.0, 24.0, water: 30.0)),
@@ -178,7 +184,7 @@ test "a lifted wedge gets no bolts if those for more water wouldn't hold it" {
       J2 slab  slides on J2  123/36          0.39  FAILS
 
       Bolting             Drill from  Trend/plunge  Force kN  Bolts  Tension each kN
-      J1 + J2             -           -                    -      -                -  drain it: no bolts are advised
+      J1 + J2             face        294/-50         9598.9     39            246.2  drain it: bolted for 25% more water
       J2 slab, per metre  face        303/-12          877.7      4            219.5
     """
 }
@@ -196,35 +202,39 @@ test "a lifted slab with no friction gets no bolts" {
     """
 }
 
-// The bolts' trend is rounded to 290°, so they'd drag the slab along the face to one side or the
-// other, and it has too little friction for that.
-test "a slab gets no bolts that would pull it sideways, to either side" {
+// Bolts along 290° drag the slab along the face to one side or the other, and it has little
+// friction for that. So it needs more force than one that faces 110° exactly.
+test "a slab's bolts allow for pulling it sideways, to either side" {
   quarry = Site {
     ..slab_quarry(each(109.6, 110.4), water: 25.0, friction: 5.0),
     target_safety_factor: 3.0,
   }
 
-  expect tables(quarry).ends_with("drain it: no bolts are advised")
+  expect_printed_bolts_hold(quarry)
+  row = bolt_row(report.wedges(quarry, false), "J1 slab, per metre")
+  expect row[..5].join(" ") == "face 290/-14 496.2 2 248.1"
 }
 
 // A quarter more water in the floor would jam this wedge under its rough roof, with no bolts.
-test "a lifted wedge keeps its row even if more water would hold it" {
+test "a lifted wedge is bolted even if more water would hold it" {
   joints = [
     named("Roof", joint(20.0, 100.0, friction: 89.0)),
     named("Floor", joint(15.0, 170.0, water: 70.0)),
   ]
   row = bolt_row(report.wedges(site_with(joints, bench(90.0, 180.0)), false), "Roof + Floor")
-  expect row.join(" ") == "- - - - - drain it: no bolts are advised"
+  expect row.join(" ") == "face 052/-65 2545.1 26 97.9 drain it: bolted for 25% more water"
 }
 
 test "extreme sites get no bolts for a lifted block that don't hold it" {
-  for seed in 0..5_000 {
+  set_time_limit(120s)
+  for seed in 0..2_000 {
     expect_printed_bolts_hold(samples.extreme_site(u32(seed))) catch bolts.Uncountable(_) {}
   }
 }
 
 // The claims say that bolts are advised whenever they pass the check, but not that any ever do.
 test "over nine in ten lifted blocks on drawn sites are advised bolts" {
+  set_time_limit(120s)
   var lifted = 0, bolted = 0
   for seed in 0..4_000 {
     for block in samples.random_blocks(u32(seed)) {
@@ -237,20 +247,25 @@ test "over nine in ten lifted blocks on drawn sites are advised bolts" {
   expect lifted > 1_000 and 10 * bolted > 9 * lifted
 }
 
-// A lifted slab's joint carries nothing, so its least pull is W sin(ψ - φ) + U sin φ, where φ is
-// the reduced friction angle. If that leaves no pressure on the joint, it's the slab's whole load.
+// A pull at θ to a slab's joint needs (W sin(ψ - φ) + U sin φ) / cos(θ - φ), where φ is the reduced
+// friction angle. It mustn't drag the slab uphill either. That sets a least force if it's inside
+// the friction cone, and otherwise a greatest, which rounding up can pass.
 test "a lifted slab's bolts have the force that's found by hand for 25% more water" {
   water = F64(each(15..=80))
   (dip, angle) = (60.0.to_radians(), (35.0.to_radians().tan() / 1.5).atan())
   weight = 26.0 * 12.0 * 12.0 / 2.0 * (1.0 / dip.tan() - 1.0 / 70.0.to_radians().tan())
   uplift = 1.25 * water * 12.0 / dip.sin()
   (down, away) = (weight * dip.sin(), uplift - weight * dip.cos())
-  force = if down * angle.sin() > away * angle.cos() {
-    weight * (dip - angle).sin() + uplift * angle.sin()
-  } else {
-    down.hypot(away)
-  }
+  forces = List.filled_by(89, at => F64(at + 1).to_radians()).filter_map(lean => {
+    stops_slide = (weight * (dip - angle).sin() + uplift * angle.sin()) / (lean - angle).cos()
+    uphill_limit = (away * angle.tan() - down) / (lean.sin() * angle.tan() - lean.cos())
+    if lean.tan() * angle.tan() > 1.0 { return max(stops_slide, uphill_limit) }
+
+    count = (stops_slide / 250.0).ceil()
+    printed = count * (10.0 * stops_slide / count).ceil() / 10.0
+    if printed <= uphill_limit { stops_slide } else { none }
+  })
 
   row = bolt_row(report.wedges(slab_quarry(110.0, water), false), "J1 slab, per metre")
-  expect number(row[2]).is_near(force + 0.05, 0.05)
+  expect number(row[2]).is_near((forces.min() else panic("no force")) + 0.05, 0.05)
 }

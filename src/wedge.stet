@@ -45,6 +45,9 @@ pub fn meeting_line(first: JointSet, second: JointSet) -> Vector {
 pub fn build(first: JointSet, second: JointSet, bench: Bench, parallel_below: Separation) -> Shape {
   claim (result is :no_wedge(:nearly_parallel))
     == are_nearly_parallel(first, second, parallel_below)
+  claim if result is :freed(wedge) {
+    identical(wedge.face, compass.normal(bench.slope, bench.dip_direction))
+  }
 
   if are_nearly_parallel(first, second, parallel_below) { return :no_wedge(:nearly_parallel) }
 
@@ -97,7 +100,7 @@ fn open_ended(first: JointSet, second: JointSet, bench: Bench, downhill: Vector)
     first: if is_first_floor { floor_side } else { end_side },
     second: if is_first_floor { end_side } else { floor_side },
     downhill,
-    face: compass.normal(bench.slope, floor.dip_direction),
+    face: compass.normal(bench.slope, bench.dip_direction),
     volume: depth * bench.height_m / 2.0,
     width: none,
     depth,

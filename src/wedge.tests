@@ -115,7 +115,8 @@ test "a wedge's four sides close around its volume" (seed: u32) {
 
 // The face decides where bolts can be drilled from.
 test "an open-ended wedge has its bench's face" {
-  :freed(wedge) = shape(joint(40.0, 180.0), joint(80.0, 250.0, 10.0)) else panic("no wedge")
+  :freed(wedge) =
+    shape(joint(40.0, each(180.0, 180.005)), joint(80.0, 250.0, 10.0)) else panic("no wedge")
   expect wedge.width is none
   expect is_close(compass.line(wedge.face).trend, 180.0)
   expect is_close(compass.line(wedge.face).plunge, -20.0)
