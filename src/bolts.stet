@@ -205,7 +205,10 @@ fn propose(block: Block, regions: [Region], aim: Aim, capacity: Capacity, limit:
 
   surface = try drilled_from(block, aim.direction)
   if not crosses_a_joint(block, aim.direction) { return none }
-  force = try holding.least_force(regions, aim.direction, limit)
+  least = try holding.least_force(regions, aim.direction, limit)
+
+  // A round force can come out a hair over, depending on the bearing, and that mustn't add a bolt.
+  force = least * (1.0 - 1e-13)
   Bolting { aim, surface, force, count: try whole_bolts(force, capacity) }
 }
 

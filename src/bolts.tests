@@ -91,6 +91,14 @@ test "a tie goes to the lowest trend, and then the lowest plunge" {
     == (:face, if trend == 359 { 0 } else { trend }, -20)
 }
 
+// The slab weighs 1250 kN, and needs that times sin(45° - 15°).
+test "a force that five bolts just carry doesn't get a sixth, whichever way the face looks" {
+  facing = F64(5 * each(0..72))
+  block = slab.block(joint(45.0, facing, 15.0), bench(90.0, facing), 25.0) else panic("no slab")
+  some(:bolt(given)) = advise(block, 1.0, 125) else panic("no bolts")
+  expect given.force == 625.0 and given.count == 5
+}
+
 // The least pull of all would rise at 44°, which is steeper than this face.
 test "a direction that can't be drilled is passed over" {
   (first, second) = (joint(36.7, 133.0, 33.7, water: 17.8), joint(15.0, 79.5, 49.5))
