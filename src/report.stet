@@ -1,4 +1,5 @@
 // Words the results for the engineer.
+import parallel
 import unicode { Align }
 import ./balance { Balance, Block, Sliding }
 import ./bolts { Advice, Kilonewtons, Printed }
@@ -8,19 +9,21 @@ import ./site { Bench, Site }
 import ./survey { Pair, Slab }
 import ./wedge { NoWedge }
 
+// Each block's bolts take a search, so benches and their blocks are shared among the cores.
 pub fn wedges(site: Site, shows_forces: Bool) -> Text {
-  var text = site_heading(site)
-  for bench in site.benches {
-    pairs = survey.pairs(site, bench)
-    slabs = survey.slabs(site, bench)
-    blocks = named_blocks(site, pairs, slabs)
-    text.add("\n{bench_heading(bench)}")
-    text.add(pair_table(site, pairs))
-    text.add(slab_table(site, slabs))
-    if shows_forces { text.add(force_table(blocks)) }
-    text.add(bolt_table(site, blocks))
-  }
+  sections = parallel.map(site.benches, bench => bench_section(site, bench, shows_forces))
+  site_heading(site) + sections.join("")
+}
 
+fn bench_section(site: Site, bench: Bench, shows_forces: Bool) -> Text {
+  pairs = survey.pairs(site, bench)
+  slabs = survey.slabs(site, bench)
+  blocks = named_blocks(site, pairs, slabs)
+  var text = "\n{bench_heading(bench)}"
+  text.add(pair_table(site, pairs))
+  text.add(slab_table(site, slabs))
+  if shows_forces { text.add(force_table(blocks)) }
+  text.add(bolt_table(site, blocks))
   text
 }
 
@@ -123,10 +126,11 @@ fn force_table(blocks: [Named]) -> Text {
 }
 
 fn bolt_table(site: Site, blocks: [Named]) -> Text {
+  (target, capacity) = (site.target_safety_factor, site.bolt_capacity_kn)
+  advice_for_each = parallel.map(blocks, named => bolts.advise(named.block, target, capacity))
   var rows = List<List<Text>>()
-  for named in blocks {
-    advised =
-      bolts.advise(named.block, site.target_safety_factor, site.bolt_capacity_kn) else continue
+  for at, named in blocks {
+    advised = advice_for_each[at] else continue
     rows.push([named.name] + advice_cells(advised))
   }
 
