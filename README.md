@@ -76,7 +76,7 @@ run clockwise from north. Only the fields with a default can be left out.
 
       As cut:                        2 below target, and the worst is J1 + J2 at 0.80
       Directions with no bolts:      059° to 106°, 269° to 332°, 334° to 056°
-      Best direction:                106°, 74° anticlockwise: 0 below target, and the worst is J1 + Bedding at 3.40
+      Best direction:                104°, 76° anticlockwise: 0 below target, and the worst is J1 + Bedding at 3.40
       Steepest slope with no bolts:  40°, if the face isn't turned
 
 A table for every 15° follows. Each whole degree is tried, and ranges run clockwise. The best direction

@@ -106,10 +106,14 @@ fn wedge_hazard(pair: Pair) -> Hazard? {
 
 type Degree = Int where 0 <= it < 360
 
+// A bench is turned this many degrees inside both ends of a safe range, if it can be.
+const margin = 2
+
 // What turning a bench would do.
 pub data Directions {
   as_cut: Outlook,
   best: Outlook,
+  has_no_margin: Bool,  // The best is a turn into a safe range that's too narrow for the margin.
   safe: List<Arc>,
   outlooks: List<Outlook>,  // each whole degree, starting from north
   weak: List<Bearing>,      // other directions that were found to need bolts
@@ -157,29 +161,105 @@ pub fn directions(site: Site, bench: Bench) -> Directions {
   // A bench that needs no bolts isn't turned.
   claim if stands(site, bench) { identical(result.best.face, bench) }
 
-  // Any other is turned to a direction that needs none, if there is one, and by as little as it can
-  // be.
+  // Any other is turned to a direction that needs none, if there is one.
   claim every degrees in 0..360 {
-    if not stands(site, bench) and stands(site, facing(bench, degrees)) {
-      stands(site, result.best.face)
-        and turn_to(result.best.face, bench) <= turn_to(facing(bench, degrees), bench)
+    if stands(site, facing(bench, degrees)) { stands(site, result.best.face) }
+  }
+
+  // That's said to have no margin just when no degree is 2° inside a safe range.
+  claim result.has_no_margin
+    == (not stands(site, bench)
+      and stands(site, result.best.face)
+      and every degrees in 0..360 { not is_well_inside(degrees, result.safe) })
+
+  // Otherwise it's the least turn to such a degree, and nothing 1° or 2° either way needs bolts.
+  claim if not stands(site, bench) and stands(site, result.best.face) and not result.has_no_margin {
+    any degrees in 0..360 {
+      identical(result.best.face, facing(bench, degrees))
+        and is_nearest_well_inside(degrees, result.safe, bench)
+        and every off in -2..=2 { stands(site, facing(bench, (degrees + off).floor_mod(360))) }
     }
   }
 
-  // If there isn't one, no direction's worst block is stronger than the best one's.
+  // With no margin, it's the least turn that needs no bolts.
+  claim every degrees in 0..360 {
+    if result.has_no_margin and stands(site, facing(bench, degrees)) {
+      turn_to(result.best.face, bench) <= turn_to(facing(bench, degrees), bench)
+    }
+  }
+
+  // If every direction needs bolts, none has a worst block that's stronger than the best one's.
   claim is_no_worse(result.best, result.as_cut, bench)
   claim every degrees in 0..360 {
-    if not stands(site, bench) {
+    if not stands(site, result.best.face) {
       is_no_worse(result.best, outlook(site, facing(bench, degrees)), bench)
     }
   }
 
   as_cut = outlook(site, bench)
   outlooks = scan(site, bench)
-  best = best_direction(as_cut, outlooks)
   var weak = weak_between_degrees(site, bench, outlooks)
   if not as_cut.is_safe() { weak.push(bench.dip_direction) }
-  Directions { as_cut, best, safe: safe_ranges(outlooks, weak), outlooks, weak }
+  safe = safe_ranges(outlooks, weak)
+  if not as_cut.is_safe() and nearest_with_margin(safe, bench) is some(nearest) {
+    proof margin_is_covered(nearest, safe)
+    return Directions {
+      as_cut,
+      best: outlooks[nearest],
+      has_no_margin: false,
+      safe,
+      outlooks,
+      weak,
+    }
+  }
+
+  best = best_without_margin(as_cut, outlooks)
+  has_no_margin = best.is_safe() and not as_cut.is_safe()
+  Directions { as_cut, best, has_no_margin, safe, outlooks, weak }
+}
+
+// Returns none if every range is too narrow.
+fn nearest_with_margin(safe: [Arc], bench: Bench) -> Degree? {
+  require safe.all(arc => 0 <= arc.first < 360 and 0 <= arc.last < 360)
+
+  claim if result is some(nearest) { is_nearest_well_inside(nearest, safe, bench) }
+  claim if result is none {
+    every degrees in 0..360 { not is_well_inside(degrees, safe) }
+  }
+
+  List
+    .filled_by(360, degrees => degrees)
+    .filter(degrees => safe.any(arc => arc.has_margin_at(degrees)))
+    .min_by(degrees => compass.turn(bench.dip_direction, F64(degrees)).abs())
+}
+
+// Some range has the degree, and not as one of its first two or its last two. The numbers are
+// written out so that a change to the code's margin can't change this too.
+spec fn is_well_inside(degrees: Degree, safe: [Arc]) -> Bool {
+  any arc in safe {
+    arc.covers(degrees)
+      and degrees != arc.first
+      and degrees != (arc.first + 1) % 360
+      and (degrees + 1) % 360 != arc.last
+      and degrees != arc.last
+  }
+}
+
+proof fn margin_is_covered(degrees: Degree, safe: [Arc]) {
+  require is_well_inside(degrees, safe)
+  require every arc in safe { 0 <= arc.first < 360 and 0 <= arc.last < 360 }
+
+  claim every off in -2..=2 { is_covered((degrees + off).floor_mod(360), safe) }
+}
+
+// Equal turns go to the lower bearing.
+spec fn is_nearest_well_inside(degrees: Degree, safe: [Arc], bench: Bench) -> Bool {
+  is_well_inside(degrees, safe) and every other in 0..360 {
+    if is_well_inside(other, safe) {
+      (turn_to(facing(bench, degrees), bench), degrees)
+        <= (turn_to(facing(bench, other), bench), other)
+    }
+  }
 }
 
 // Returns a direction that needs bolts between each two whole degrees that don't, if there is one.
@@ -216,6 +296,7 @@ fn safe_ranges(outlooks: [Outlook], weak: [Bearing]) -> List<Arc> {
   require outlooks.size == 360
 
   claim every degrees, each in outlooks { is_covered(degrees, result) == each.is_safe() }
+  claim every arc in result { 0 <= arc.first < 360 and 0 <= arc.last < 360 }
   claim every bearing in weak {
     every arc in result { not arc.runs_through(bearing) }
   }
@@ -243,7 +324,7 @@ fn scan(site: Site, bench: Bench) -> List<Outlook> {
 
 // Returns the safe direction that's the least turn away. If none is safe, it returns the one whose
 // worst block is strongest, and then the one with the fewest blocks below the target.
-fn best_direction(as_cut: Outlook, others: [Outlook]) -> Outlook {
+fn best_without_margin(as_cut: Outlook, others: [Outlook]) -> Outlook {
   claim identical(result, as_cut) or any other in others { identical(result, other) }
   claim if as_cut.is_safe() { identical(result, as_cut) }
   claim if not as_cut.is_safe() {
@@ -311,6 +392,10 @@ pub data Arc { first: Int, last: Int }
 
 spec fn Arc.covers(self, at: Int) -> Bool {
   if @first <= @last { @first <= at <= @last } else { at >= @first or at <= @last }
+}
+
+fn Arc.has_margin_at(self, degrees: Int) -> Bool {
+  margin <= (degrees - @first).floor_mod(360) <= (@last - @first).floor_mod(360) - margin
 }
 
 spec fn Arc.runs_through(self, bearing: F64) -> Bool {

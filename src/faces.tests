@@ -13,13 +13,14 @@ test "the safe directions are those that free neither the wedge nor a slab" {
   outlooks = scan(quarry, quarry.benches[0])
   expect arcs(outlooks.map(each => each.is_safe())) == [Arc { first: 246, last: 114 }]
   expect arcs(outlooks.map(each => each.worst?.source is some(:pair(_)))).first()?.first == 126
-  expect best_direction(outlook(quarry, quarry.benches[0]), outlooks).face.dip_direction == 114.0
+  expect best_without_margin(outlook(quarry, quarry.benches[0]), outlooks).face.dip_direction
+    == 114.0
 }
 
 test "a face that's already safe is left as it is" {
   quarry = one_wedge(60.5, 10.5)
   face = quarry.benches[0]
-  expect best_direction(outlook(quarry, face), scan(quarry, face)).face == face
+  expect best_without_margin(outlook(quarry, face), scan(quarry, face)).face == face
   expect steepest_safe_slope(quarry, face) == 60.5
 }
 
@@ -36,7 +37,7 @@ test "if no direction is safe, the one with the strongest worst block is chosen"
 
   // Midway between two rough joints there's no slab, which would have tan 40° / tan 50° = 0.70.
   // Their wedge plunges at 47.75°, and has tan 40° / tan 47.75° / 0.956 = 0.797.
-  best = best_direction(outlooks[260], outlooks)
+  best = best_without_margin(outlooks[260], outlooks)
   expect best.worst?.balance.rounded_safety_factor() == 0.79
   expect best.face.dip_direction == 159.0
 }
@@ -50,10 +51,10 @@ fn needs_bolts(quarry: Site, face: Bench) -> Bool {
   blocks.any(block => not block.solve(block.load()).meets(quarry.target_safety_factor))
 }
 
-test "what's recommended needs no bolts, and no smaller change would do" {
+test "margin aside, what's recommended needs no bolts, and no smaller change would do" {
   quarry = random_site(u32(each(0..100)), 4)
   face = quarry.benches[0]
-  best = best_direction(outlook(quarry, face), scan(quarry, face))
+  best = best_without_margin(outlook(quarry, face), scan(quarry, face))
   expect best.is_safe() == not needs_bolts(quarry, best.face)
   best_turn = compass.turn(face.dip_direction, best.face.dip_direction).abs()
   for degrees in 0..360 {
@@ -125,4 +126,22 @@ test "a range only ends where a direction in the next degree needs bolts" (seed:
     beyond = [next] + found.weak.filter(bearing => last < bearing < next)
     expect beyond.any(dip_direction => needs_bolts(quarry, Bench { ..face, dip_direction }))
   }
+}
+
+fn nearest(from: F64, first: Int, last: Int) -> Degree? {
+  nearest_with_margin([Arc { first, last }], bench(70.0, from))
+}
+
+test nearest {
+  140.0, 150, 156 => 152
+  160.0, 150, 156 => 154
+  140.0, 150, 154 => 152
+  140.0, 150, 153 => none
+  140.0, 150, 150 => none
+  10.0, 358, 2    => 0
+  10.0, 359, 2    => none
+  0.0, 10, 350    => 12
+  360.0, 10, 350  => 12
+  359.5, 0, 359   => 2
+  96.5, 97, 96    => 94
 }

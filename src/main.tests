@@ -49,7 +49,7 @@ test "the example's first bench gets the advice that the README shows" with scen
 
       As cut:                        2 below target, and the worst is J1 + J2 at 0.80
       Directions with no bolts:      059° to 106°, 269° to 332°, 334° to 056°
-      Best direction:                106°, 74° anticlockwise: 0 below target, and the worst is J1 + Bedding at 3.40
+      Best direction:                104°, 76° anticlockwise: 0 below target, and the worst is J1 + Bedding at 3.40
       Steepest slope with no bolts:  40°, if the face isn't turned
     """
   with_tool(() => {

@@ -175,14 +175,14 @@ test "each pair and slab has one row, with its own safety factor and verdict" (
 
 fn degrees_in(text: Str) -> F64? { text.cut_text("°").0.to_float() }
 
-// Reads ranges such as "059° to 106°, 333°".
-fn is_in_ranges(ranges: Str, bearing: F64) -> Bool {
+// Reads ranges such as "059° to 106°, 333°", and leaves `margin` off both ends of each.
+fn is_in_ranges(ranges: Str, bearing: F64, margin: F64 = 0.0) -> Bool {
   if ranges is "all" | "none" { return ranges == "all" }
   ranges.split(',').any(range => {
     (from, to) = range.trim().cut_text(" to ")
     first = degrees_in(from) else panic("not a bearing")
     last = degrees_in(to else from) else panic("not a bearing")
-    (bearing - first).floor_mod(360.0) <= (last - first).floor_mod(360.0)
+    margin <= (bearing - first).floor_mod(360.0) <= (last - first).floor_mod(360.0) - margin
   })
 }
 
@@ -238,8 +238,40 @@ test "the directions and slopes that are printed as needing no bolts need none" 
   weak =
     weak_blocks(quarry, Bench { ..face, dip_direction: degrees_in(best) else face.dip_direction })
   expect best.contains(": {weak} below target")
-    or (weak == 0 and best.ends_with("nothing can slide"))
+    or (weak == 0 and best.trim_suffix(", with no margin").ends_with("nothing can slide"))
   expect weak == 0 or ranges == "none"
+}
+
+// Returns the least turn to a whole degree with that margin, and of two, the lower.
+fn nearest_in(ranges: Str, from: F64, margin: F64) -> F64? {
+  List
+    .filled_by(360, degrees => F64(degrees))
+    .filter(bearing => is_in_ranges(ranges, bearing, margin))
+    .min_by(bearing => (min((bearing - from).abs(), 360.0 - (bearing - from).abs()), bearing))
+}
+
+test "a bench is turned 2° inside a printed range, or is said to have no margin" {
+  set_time_limit(120s)
+  var narrow = 0
+  for seed in 0..600 {
+    quarry = random_site(u32(seed), 3 + seed % 5)
+    (face, text) = (quarry.benches[0], report.orientations(quarry))
+    ranges = line_after(text, "Directions with no bolts:")
+    best = line_after(text, "Best direction:")
+    is_warned = best.ends_with(", with no margin")
+    if weak_blocks(quarry, face) == 0 {
+      expect best.starts_with("as cut") and not is_warned
+    } else if ranges == "none" {
+      expect not is_warned
+    } else if nearest_in(ranges, face.dip_direction, margin: 2.0) is some(bearing) {
+      expect degrees_in(best) == bearing and not is_warned
+    } else {
+      expect degrees_in(best) == nearest_in(ranges, face.dip_direction, margin: 0.0) and is_warned
+      narrow += 1
+    }
+  }
+
+  expect narrow > 0
 }
 
 // This sweeps in sevenths of a degree, and knows nothing of where a wedge is likely to be weak.

@@ -180,17 +180,23 @@ pub fn orientations(site: Site) -> Text {
 }
 
 fn advice(site: Site, bench: Bench, directions: Directions) -> Text {
-  best = directions.best
   slope = steepest_text(site, bench)
   indented_table(
     [
       ["As cut:", outlook_text(site, directions.as_cut)],
       ["Directions with no bolts:", safe_directions_text(directions)],
-      ["Best direction:", "{turn_text(bench, best.face)}: {outlook_text(site, best)}"],
+      ["Best direction:", best_text(site, bench, directions)],
       ["Steepest slope with no bolts:", "{slope}, if the face isn't turned"],
     ],
     [],
   )
+}
+
+fn best_text(site: Site, bench: Bench, directions: Directions) -> Text {
+  claim if directions.has_no_margin { result.ends_with(", with no margin") }
+
+  remark = if directions.has_no_margin { ", with no margin" } else { "" }
+  "{turn_text(bench, directions.best.face)}: {outlook_text(site, directions.best)}{remark}"
 }
 
 fn direction_table(site: Site, outlooks: [Outlook]) -> Text {

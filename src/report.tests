@@ -1,4 +1,4 @@
-import ./samples { bench, joint, site_with }
+import ./samples { bench, joint, named, quarry_of, site_with }
 import ./site { JointSet }
 
 // The wedge slides on its floor, so its safety factor is tan(friction) / tan 45°.
@@ -49,7 +49,7 @@ test "the advice names the safe directions, the least turn and the steepest slop
   expect advice_for(site_with(joints, bench(60.0, 190.5))) == [
     "As cut: 1 below target, and the worst is A + B at 0.70",
     "Directions with no bolts: 246° to 114°",
-    "Best direction: 246°, 55.5° clockwise: nothing can slide",
+    "Best direction: 248°, 57.5° clockwise: nothing can slide",
     "Steepest slope with no bolts: 45°, if the face isn't turned",
   ]
   expect advice_for(site_with(joints, bench(40.0, 190.0))) == [
@@ -75,7 +75,7 @@ test "a range with no bolts never runs through a face that needs them as it's cu
   expect advice_for(quarry)[..3] == [
     "As cut: 1 below target, and the worst is 25/130 + 25/230 at 0.00",
     "Directions with no bolts: 097° to 263°, 264° to 096°",
-    "Best direction: 096°, 0.3° anticlockwise: nothing can slide",
+    "Best direction: 094°, 2.3° anticlockwise: nothing can slide",
   ]
   expect advice_for(samples.turned(quarry, 263.0))[1]
     == "Directions with no bolts: 000° to 166°, 167° to 359°"
@@ -137,4 +137,39 @@ test "the block that's named as the worst isn't one that's ok, if another is bel
   joints = [joint(45.0, 180.0, friction: 53.2), joint(45.0, 182.0, friction: 53.1)]
   quarry = Site { ..site_with(joints, bench(70.0, 185.0)), target_safety_factor: 1.333 }
   expect advice_for(quarry)[0] == "As cut: 1 below target, and the worst is 45/182 slab at 1.33"
+}
+
+// 187° is the least turn that needs no bolts, but 0.02° either way does.
+test "the best direction is 2° inside a safe range, unless the bench needs no bolts as it's cut" {
+  joints = [
+    named("J1", joint(21.0, 129.0, 26.0, 15.0)),
+    named("J2", joint(16.0, 187.0, 30.0, 30.0)),
+  ]
+  expect advice_for(quarry_of(joints, bench(62.0, 207.0, 13.0))) == [
+    "As cut: 1 below target, and the worst is J1 + J2 at 1.15",
+    "Directions with no bolts: 150° to 156°, 187°, 255° to 091°",
+    "Best direction: 257°, 50° clockwise: nothing can slide",
+    "Steepest slope with no bolts: 16°, if the face isn't turned",
+  ]
+  expect advice_for(quarry_of(joints, bench(62.0, 156.0, 13.0)))[2]
+    == "Best direction: as cut: 0 below target, and the worst is J1 + J2 at 1.50"
+
+  // 154° and 257° are equally far.
+  expect advice_for(quarry_of(joints, bench(62.0, 205.5, 13.0)))[2]
+    .starts_with("Best direction: 154°, 51.5° anticlockwise")
+}
+
+test "the best direction is said to have no margin if every safe range is too narrow" {
+  joints = [
+    named("J1", joint(51.0, 211.0, 22.0)),
+    named("J2", joint(47.0, 354.0, 35.0)),
+    named("J3", joint(80.0, 73.0, 38.0)),
+    named("J4", joint(56.0, 344.0, 26.0)),
+  ]
+  expect advice_for(quarry_of(joints, bench(78.0, 33.0, 8.0))) == [
+    "As cut: 2 below target, and the worst is J3 + J4 at 0.43",
+    "Directions with no bolts: 071° to 074°",
+    "Best direction: 071°, 38° clockwise: 0 below target, and the worst is J2 + J4 at 6.77, with no margin",
+    "Steepest slope with no bolts: 54°, if the face isn't turned",
+  ]
 }
