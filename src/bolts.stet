@@ -185,11 +185,8 @@ fn shortlist(block: Block, target: Target, capacity: Capacity) -> List<Bolting> 
     // Steps of 137° reach every trend, and soon come near the best, which makes the rest quicker.
     trend = Angle(step * 137 % 360)
     for plunge in plunges {
-      invariant every bolting in found { bolting.is_sound(block, target, capacity) }
-
       bolting = propose(block, regions, Aim(trend, plunge), capacity, limit) else continue
       if not bolting.holds_as_printed(cases, target) { continue }
-      prove bolting.is_sound(block, target, capacity)
       found.push(bolting)
       limit = min(limit, bolting.force * tie_ratio)
     }

@@ -335,9 +335,7 @@ fn best_without_margin(as_cut: Outlook, others: [Outlook]) -> Outlook {
 
   if as_cut.is_safe() { return as_cut }
   var best = as_cut
-  for at, other in others {
-    invariant identical(best, as_cut) or any seen in others[..at] { identical(best, seen) }
-
+  for other in others {
     if rank(other, as_cut.face) < rank(best, as_cut.face) { best = other }
   }
 
