@@ -1,7 +1,13 @@
 # Notes
 
 ## Open questions
-None.
+These counts are from 22,000 drawn blocks with at least 15° of friction, at a target of 1.5.
+1. **Should bolts have to hold with a little too much tension, too?** They're only checked exactly as
+   printed, and a harder pull can drag a block another way. With 5% more tension, 10 of those blocks
+   were below the target, and 2 were under 1. The alternative is to pass over such directions, which
+   needs your tolerance for tensioning.
+2. **Should bolts cross a joint at some least angle?** Any angle counts now. On 18 of those blocks they
+   cross at under 5°, which could take very long bolts.
 
 ## Rules that must always hold
 1. Every pair of joint sets is classified exactly once for each face.
@@ -32,7 +38,8 @@ None.
   long that the water in that other joint doesn't count.
 - A bolt crosses a joint if it heads out of the block through it, by over a millionth of a radian. A
   slab's bolts have to cross its own joint.
-- The pull that's checked as printed is the count times the tension.
+- The pull that's checked as printed is the count times the tension. It has to hold whichever way a
+  float's own rounding leans, which only matters with next to no friction.
 - Bolt forces are printed rounded up to 0.1 kN.
 - A direction that needs over 2^52 kN is passed over, since its bolts can't be counted. If none remains
   for a wedge that's driven by more than that, with the extra water if it's lifted, `wedges` refuses the

@@ -43,7 +43,7 @@ run clockwise from north. Only the fields with a default can be left out.
       J3 + Bedding  no wedge: locked in
 
       Bolting  Drill from  Trend/plunge  Force kN  Bolts  Tension each kN
-      J1 + J2  face        004/-13         2083.2      9            231.5
+      J1 + J2  face        004/-13         2083.3      9            231.5
       J1 + J3  face        008/-11         1639.5      7            234.3
 
 - **A wedge** is the largest that the pair can cut, from the toe to a level bench top. Its trend and
@@ -58,18 +58,18 @@ run clockwise from north. Only the fields with a default can be left out.
   far end. That joint's slab stands for it, unless the block slides against the other joint and that
   has less friction. Then it's a wedge whose width is `open`, with forces and bolts for each metre.
 - **The verdict** is `FAILS` under 1, and `ok` at the target. Safety factors are rounded down.
-- **Bolts** point the way that needs the least force to bring that one wedge or slab to the target, and
-  a negative plunge is upward. In the rare case where that way can't be drilled, they point another,
-  which may not be the next best. Their length and spacing aren't designed. For a block that isn't
-  lifted, they're designed before their direction is rounded to whole degrees, so as printed they can
-  fall short of the target. **If a joint has under 15° of friction, check them by hand,** since they
-  can fall far short, and even leave the block under 1.
-- **A block that's `lifted by water`** presses on no joint, and should be drained. Its bolts are
-  designed for 1.25 times the water pressure on each of its joints, and marked
-  `drain it: bolted for 25% more water`. They're given only if they bring it to the target at the site
-  file's own pressures, with the trend, plunge, count and tension exactly as printed. Otherwise its
-  row has `-` in each column, and `drain it: no bolts are advised`. Everything else, in both commands,
-  uses the site file's own pressures.
+- **Bolts** hold that one wedge or slab at the target with their trend, plunge, count and tension
+  exactly as printed. A negative plunge is upward. They enter the bench's face, or failing that its top,
+  at 15° or more, and cross a joint. Their length and spacing aren't designed. Don't add tension or
+  bolts without checking, since on a few blocks a harder pull is weaker.
+- **Their direction** is the whole-degree one that needs the least force, of those whose bolts still
+  hold once they're rounded up. Forces within a part in a billion tie, and then the lowest trend wins,
+  and then the lowest plunge. If no direction will do, as when there's no friction, the row has `-` in
+  each column, and `no bolts are advised`.
+- **A block that's `lifted by water`** presses on no joint, and should be drained. Its bolts hold it
+  both at the site file's own pressures and with 1.25 times the pressure on each joint. They're marked
+  `drain it: bolted for 25% more water`, or if there are none, `drain it: no bolts are advised`.
+  Everything else, in both commands, uses the site file's own pressures.
 
 ## Reading `faces`
     North wall: 12 m high, sloping 70° toward 180°
@@ -79,12 +79,15 @@ run clockwise from north. Only the fields with a default can be left out.
       Best direction:                104°, 76° anticlockwise: 0 below target, and the worst is J1 + Bedding at 3.40
       Steepest slope with no bolts:  40°, if the face isn't turned
 
-A table for every 15° follows. Each whole degree is tried, and ranges run clockwise. The best direction
-is the least turn that needs no bolts, or else the one whose worst wedge or slab is strongest. The
-least turn is at the very edge of a safe range, so allow for scatter in the joints, and don't rely on a
-range of one degree. A narrow gap, like 333° here, is where the face only just frees a wedge that's too
-light for its water pressure. For the same reason, a slope that's flatter than a safe one isn't always
-safe in wet rock.
+A table for every 15° follows. Each whole degree is tried, and ranges run clockwise.
+
+A bench that needs no bolts is left as it's cut. For any other, the best direction is the least turn to
+a whole degree that's at least 2° inside both ends of a range, and equal turns go to the lower bearing.
+If no range is that wide, it's the least turn that needs no bolts, and its line ends `with no margin`.
+If there's no range at all, it's the direction whose worst wedge or slab is strongest.
+
+A narrow gap, like 333° here, is where the face only just frees a wedge that's too light for its water
+pressure. For the same reason, a slope that's flatter than a safe one isn't always safe in wet rock.
 
 A gap can be too narrow to have a whole degree in it, so the directions between them are searched too.
 In `010° to 096°, 097° to 120°`, something between 96° and 97° needs bolts.
@@ -107,24 +110,25 @@ Proved of the wedges and slabs:
   verdict is `ok` just then.
 
 Proved of the bolts:
-- Every block that's found to be lifted is marked to be drained. Any other gets bolts just when it's
-  below the target.
+- A block gets bolts, or is said to be advised none, just when it's below the target. Every block that's
+  found to be lifted is marked to be drained.
 - In the numbers that are printed, no tension is over one bolt's capacity, the count times the tension
   covers the force, and neither one bolt fewer at full capacity nor 0.1 kN less in each would.
-- A block that isn't lifted is given its design's count, its force rounded up to 0.1 kN (give or take a
-  part in 10^14), and its trend and plunge rounded to whole degrees. Turning a direction into those
-  angles is only tested.
-- A lifted block is given the bolts that were designed for 25% more water, in the same way, whenever
-  there are any and they pass the check below. That over nine in ten do is only tested.
+- Whenever the search picks bolts, the block is given their direction and count, and their force rounded
+  up to 0.1 kN (give or take a part in 10^14). That it picks the best is only tested.
 
 Proved of `faces`:
 - A face counts as needing no bolts just when every one of those wedges and slabs meets the target.
 - The safe ranges have every whole degree that needs no bolts, and no other. None runs through the
   bench's own direction if that needs bolts, or through one that the search between whole degrees
   found. That search is only tested.
-- A bench that needs no bolts is left as it's cut. Otherwise the best direction is the whole degree
-  with the least turn that needs none. If there isn't one, none has a stronger worst block. How ties are
-  broken is only tested.
+- A bench that needs no bolts is left as it's cut. Otherwise the best direction is the least turn to a
+  whole degree that's 2° inside both ends of a safe range, and the lower bearing of two. The two degrees
+  on each side of it need no bolts either.
+- It's marked as having no margin just when there are safe ranges but no such degree, and is then the
+  least turn that needs no bolts.
+- If every degree needs bolts, none has a stronger worst block than the best direction. How ties are
+  broken, here and with no margin, is only tested.
 - No block's safety factor prints lower than the worst one's, and on a face that needs bolts the worst is
   below the target. Its name, and how many are below the target, are only tested.
 - The steepest slope needs no bolts. It's the bench's own if that will do, and otherwise no steeper
@@ -135,18 +139,19 @@ sets or benches share a name.
 
 Checked on every run:
 - The site's numbers are in range.
-- Each bolt force, before it's rounded for printing, holds its block at the target with the water that
-  it's designed for, starts from the face or the top, and crosses a joint.
-- A lifted block's bolts, once they're rounded, hold it at the target with the site's own water.
+- Any block's bolts hold it at the target exactly as printed, and a lifted block's do with 25% more
+  water too.
+- As printed, they enter the named surface at 15° or more, and cross a joint.
 
 It's proved that no bolts are advised without passing those checks. The checks use the program's own
-force balance. Nothing checks that the rounded bolts of a block that isn't lifted still hold it.
+force balance and geometry, and its way of turning a trend and plunge into a direction.
 
 Only tested:
 - The geometry and the safety factors, against hand calculations, the laws of contact, Markland's test
   and Hoek and Bray's closed-form solution on random sites.
-- That a design is always found, and that none of 2,000 other directions needs 1% less force, unless
-  one that does can't be drilled.
+- That the bolts have the least force, and that none are advised only if no direction will do, against
+  hand calculations and a slow search of every direction.
+- That 3,000 blocks are bolted in under 5 seconds. To time that, run slow/speed.sh after `stet build`.
 - That an open-ended pair always has its slab, and that in dry rock what's reported for it is as weak
   as the wedges that the face would free if it were turned a hair either way.
 - That nothing inside a safe range needs bolts between whole degrees, against a sweep in sevenths of a
