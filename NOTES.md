@@ -1,21 +1,15 @@
 # Notes
 
 ## Open questions
-These counts are from 22,000 drawn blocks with at least 15° of friction, at a target of 1.5.
-1. **Should bolts have to hold with a little too much tension, too?** They're only checked exactly as
-   printed, and a harder pull can drag a block another way. With 5% more tension, 10 of those blocks
-   were below the target, and 2 were under 1. The alternative is to pass over such directions, which
-   needs your tolerance for tensioning.
-2. **Should bolts cross a joint at some least angle?** Any angle counts now. On 18 of those blocks they
-   cross at under 5°, which could take very long bolts.
+None.
 
 ## Rules that must always hold
 1. Every pair of joint sets is classified exactly once for each face.
 2. A nearly parallel pair is marked as forming no wedge.
 3. A plane that would be in tension contributes no friction.
 4. The forces on a wedge balance, so its safety factor is the one that I'd get by hand.
-5. Any block's bolts hold it at my target when I put them in exactly as printed. Their count is rounded
-   up to whole bolts.
+5. Any block's bolts in `wedges` hold it at my target when I put them in exactly as printed. Their count
+   is rounded up to whole bolts.
 6. A face that I'm told needs no bolts has nothing on it below my target.
 7. A mistake in my site file is refused, and never turned into a safety factor.
 8. A lifted block's bolts hold it, as printed, both at the site's own pressures and with 25% more water.
@@ -24,6 +18,10 @@ These counts are from 22,000 drawn blocks with at least 15° of friction, at a t
 10. As printed, bolts enter the named surface at 15° or more, and cross a joint.
 11. If I'm turned to a direction that needs no bolts, it's at least 2° inside a safe range, or I'm told
     that it has no margin.
+12. A block that's called `held` or `ok without bolts` meets my target under the printed pattern, wherever
+    it sits along the face. Every other is marked `NOT HELD`.
+13. A pattern is within my rig's limits, and every bolt in a `held` block has its full anchor beyond the
+    joint.
 
 ## Other rules
 - Two names are the same if they differ only in spaces at their ends, or in how an accent was typed.
@@ -37,9 +35,10 @@ These counts are from 22,000 drawn blocks with at least 15° of friction, at a t
 - An open-ended wedge is its floor's slab, resting against the other joint as one rigid block. It's so
   long that the water in that other joint doesn't count.
 - A bolt crosses a joint if it heads out of the block through it, by over a millionth of a radian. A
-  slab's bolts have to cross its own joint.
-- The pull that's checked as printed is the count times the tension. It has to hold whichever way a
-  float's own rounding leans, which only matters with next to no friction.
+  slab's bolts have to cross its own joint. There's no least crossing angle, by the owner's choice.
+- The pull that's checked as printed is the count times the tension, with no allowance for extra tension,
+  by the owner's choice. It has to hold whichever way a float's own rounding leans, which only matters
+  with next to no friction.
 - Bolt forces are printed rounded up to 0.1 kN.
 - A direction that needs over 2^52 kN is passed over, since its bolts can't be counted. If none remains
   for a wedge that's driven by more than that, with the extra water if it's lifted, `wedges` refuses the
@@ -48,3 +47,9 @@ These counts are from 22,000 drawn blocks with at least 15° of friction, at a t
   below the target comes before one that isn't.
 - Among directions that need bolts and whose worst safety factors print the same, the best has the
   fewest wedges and slabs below the target, and then the least turn.
+- "Every pull" from a block's fewest bolts to its most includes the pulls between whole bolts.
+- A pattern's 15° entry, its pull and its lengths are worked out along its printed, rounded trend.
+- In a pattern, lengths within a billionth of a metre are equal. So a row that's exactly at the toe isn't
+  drilled, a wedge that's exactly three spacings wide gets three bolts, and an exact anchor is enough.
+- `>10` goes by the safety factor before it's rounded, so 10.004 prints as `>10`, and 10 as `10.00`.
+- `pattern` never refuses a wedge for its size.
