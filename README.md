@@ -23,6 +23,10 @@ run clockwise from north. Only the fields with a default can be left out.
 | `bolt_capacity_kn` | one bolt's working load, as a whole number | 1 to 50000 |
 | `target_safety_factor` | 1.5 by default | 1 to 10 |
 | `parallel_below` | planes closer than this are nearly parallel, 5 by default | 1 to 30 |
+| `rig` | the limits for `pattern`, with these defaults | |
+| … `min_plunge`, `max_plunge` | whole degrees below level, 10 and 45 by default | 0 to 90, in order |
+| … `max_length_m` | the longest bolt, 15 by default | 1 to 100 |
+| … `anchor_m` | the length needed beyond a joint, 2 by default | 0.5 to 20 |
 | `joint_sets` | two or more, each with its own `name` | |
 | … `dip`, `dip_direction` | the joints' orientation | 0 to 90, 0 to 360 |
 | … `friction_angle` | | 0 to 89 |

@@ -13,6 +13,9 @@ pub type UnitWeight = F64 where 5.0 <= it <= 100.0, "must be 5 to 100 kN/m3"
 pub type Capacity = Int where 1 <= it <= 50_000, "must be 1 to 50000 kN"
 pub type Target = F64 where 1.0 <= it <= 10.0, "must be 1 to 10"
 pub type Separation = F64 where 1.0 <= it <= 30.0, "must be 1 to 30 degrees"
+pub type Plunge = Int where 0 <= it <= 90, "must be 0 to 90 degrees"
+pub type MaxLength = F64 where 1.0 <= it <= 100.0, "must be 1 to 100 m"
+pub type Anchor = F64 where 0.5 <= it <= 20.0, "must be 0.5 to 20 m"
 
 pub type Name = Text where is_name(it), "can't be blank or have control characters"
 
@@ -31,11 +34,20 @@ pub data JointSet {
 // A bench has a level top. Its face looks out toward `dip_direction`.
 pub data Bench { name: Name, height_m: Height, slope: Slope, dip_direction: Bearing }
 
+// What the drill can do. `anchor_m` is the length that a bolt needs beyond a joint.
+pub data Rig {
+  min_plunge: Plunge = 10,
+  max_plunge: Plunge = 45,
+  max_length_m: MaxLength = 15.0,
+  anchor_m: Anchor = 2.0,
+}
+
 pub data Site {
   rock_weight_kn_m3: UnitWeight,
   bolt_capacity_kn: Capacity,
   target_safety_factor: Target = 1.5,
   parallel_below: Separation = 5.0,
+  rig: Rig = Rig {},
   joint_sets: List<JointSet>,
   benches: List<Bench>,
 }
@@ -47,6 +59,7 @@ pub data Invalid { message: Text }
 // Unknown fields are refused, since a misspelled setting would silently get its default.
 pub fn parse(source: [u8]) -> Site {
   claim if succeeds { result.joint_sets.size >= 2 and result.benches.size >= 1 }
+  claim if succeeds { result.rig.min_plunge <= result.rig.max_plunge }
 
   // Each row of a report can only be about one joint set or bench.
   claim if succeeds { are_different(result.joint_sets.map(joint => joint.name)) }
@@ -63,7 +76,16 @@ pub fn parse(source: [u8]) -> Site {
   if site.benches.is_empty() { fail Invalid { message: "there are no benches" } }
   refuse_repeats("joint sets", site.joint_sets.map(joint => joint.name))
   refuse_repeats("benches", site.benches.map(bench => bench.name))
+  refuse_crossed_limits(site.rig)
   site
+}
+
+fn refuse_crossed_limits(rig: Rig) {
+  if rig.min_plunge > rig.max_plunge {
+    fail Invalid {
+      message: "the rig's min_plunge of {rig.min_plunge} exceeds its max_plunge of {rig.max_plunge}",
+    }
+  }
 }
 
 // Spaces at a name's ends don't show in a report, and nor does the way that an accent was typed.

@@ -59,9 +59,12 @@ test "a site needs two joint sets and a bench" {
   }
 }
 
+fn with_rig(rig: Str) -> Text { valid.replace("250,", "250, \"rig\": {rig},") }
+
 // Returns what's said of the valid file once the first field of that name has that value.
 fn refusal_of(field: Str, value: Str) -> Text {
-  full = valid.replace("250,", `250, "target_safety_factor": 2, "parallel_below": 3,`)
+  full = with_rig(`{"min_plunge": 0, "max_plunge": 90, "max_length_m": 9, "anchor_m": 1}`)
+    .replace("250,", `250, "target_safety_factor": 2, "parallel_below": 3,`)
   (before, some(rest)) = full.cut_text("\"{field}\": ") else panic("no such field")
   after = rest[rest.find_in(ascii_set(",}")) else panic("no end")..]
   _ = parse("{before}\"{field}\": {value}{after}") catch e { return e.message }
@@ -80,11 +83,15 @@ const ranges = [
   ("water_pressure_kpa", 0.0, 10000.0),
   ("height_m", 0.1, 1000.0),
   ("slope", 1.0, 90.0),
+  ("min_plunge", 0.0, 90.0),
+  ("max_plunge", 0.0, 90.0),
+  ("max_length_m", 1.0, 100.0),
+  ("anchor_m", 0.5, 20.0),
 ]
 
 test "every number is accepted at each end of its range, and refused just past it" {
   for (field, low, high) in ranges {
-    step = if field == "bolt_capacity_kn" { 1.0 } else { 0.001 }
+    step = if field is "bolt_capacity_kn" | "min_plunge" | "max_plunge" { 1.0 } else { 0.001 }
     for value in [low, high] { expect refusal_of(field, "{value}") == "accepted" }
     for value in [low - step, high + step] {
       expect refusal_of(field, "{value}").contains("{field}\": must be {low} to {high}")
@@ -111,4 +118,26 @@ test "names that differ only in spaces at their ends, or in how an accent is typ
   }
 
   expect refusal(`"B"`, `"a"`) == "accepted"
+}
+
+test "the rig, and each of its fields, can be left out" {
+  usual = Rig { min_plunge: 10, max_plunge: 45, max_length_m: 15.0, anchor_m: 2.0 }
+  expect parse(valid).rig == usual and parse(with_rig(`{}`)).rig == usual
+  expect parse(with_rig(`{"anchor_m": 1.5}`)).rig == Rig { ..usual, anchor_m: 1.5 }
+}
+
+test "a rig's plunges can be equal, but both are named if they cross" {
+  expect parse(with_rig(`{"min_plunge": 45}`)).rig.min_plunge == 45
+  expect parse(with_rig(`{"min_plunge": 46}`)) fails Invalid {
+    message: "the rig's min_plunge of 46 exceeds its max_plunge of 45",
+  }
+
+  expect parse(with_rig(`{"max_plunge": 9}`)) fails Invalid {
+    message: "the rig's min_plunge of 10 exceeds its max_plunge of 9",
+  }
+}
+
+test "a rig is refused if it isn't an object, or has a misspelled field or part of a degree" {
+  rig = each("null", "[]", "5", `{"anchor": 2}`, `{"min_plunge": 10.5}`, `{"max_plunge": 44.5}`)
+  expect parse(with_rig(rig)) fails Invalid { .. }
 }
