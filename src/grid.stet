@@ -22,7 +22,7 @@ pub fn Grid.new(bench: Bench, spacing: Spacing) -> Grid {
 fn below_crest(row: Int, spacing: Spacing) -> F64 { (F64(row) + 0.5) * F64(spacing) }
 
 // Returns how far up the face a row is, from 0 at the toe to 1 at the crest.
-fn Grid.level_of(self, row: Int) -> F64 { 1.0 - below_crest(row, @spacing) / @face_length }
+pub fn Grid.level_of(self, row: Int) -> F64 { 1.0 - below_crest(row, @spacing) / @face_length }
 
 pub fn Grid.bolts_per_100_m(self) -> Int { @rows * Metres(100).units.ceil_div(@spacing.units) }
 

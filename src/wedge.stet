@@ -21,6 +21,12 @@ pub data Wedge {
   depth: F64,   // behind the crest
 }
 
+// Returns the joint that runs along the face if the wedge is open-ended. Its other has no area.
+pub fn Wedge.floor(self) -> Side? {
+  if @width is not none { return none }
+  if @first.area > 0.0 { @first } else { @second }
+}
+
 pub type NoWedge =
   | nearly_parallel
   | level_line  // The joints meet in a level line, which never reaches the top.
