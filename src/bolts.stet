@@ -2,7 +2,7 @@
 //
 // Every whole-degree direction that can be drilled proposes its least force. That's rounded for
 // printing, and the force balance decides whether the rounded bolts really hold.
-import ./balance { Balance, Block }
+import ./balance { Block }
 import ./compass { Aim, Angle, Vector, WholeLine }
 import ./holding { Region }
 import ./site { Capacity, Target }
@@ -232,20 +232,13 @@ fn cheapest(choices: [Bolting]) -> Bolting? {
   ties.min_by(choice => (choice.aim.line.trend, choice.aim.line.plunge))
 }
 
-// On a joint with next to no friction, the driving force that's left can be so small beside the
-// pull that a float's own rounding would decide. So the bolts have to hold whichever way that
-// leans.
 fn Bolting.holds_as_printed(self, cases: [Block], target: Target) -> Bool {
   claim if result {
     every case in cases { is_held(case, @printed().pull(), target) }
   }
 
   total = F64(@count) * F64(@printed().tension)
-  cases.all(case => {
-    bolted = case.solve(case.load() + @aim.direction.scale(total))
-    at_worst = Balance { ..bolted, driving: bolted.driving + 1e-14 * total }
-    bolted.meets(target) and at_worst.meets(target)
-  })
+  cases.all(case => holding.holds(case, @aim.direction, total, target))
 }
 
 // The count is the least that carries the force, once that's rounded up to a whole kilonewton.

@@ -4,7 +4,7 @@
 // that joins the two cones, with each friction reduced by the target. Each of those pieces is
 // convex, so it takes in one span of forces. But together they aren't, so a harder pull can lose a
 // block that a gentler one held, and the least force can't be found by bisecting.
-import ./balance { Block, Support }
+import ./balance { Balance, Block, Support }
 import ./compass { Vector }
 import ./site { Target }
 
@@ -71,7 +71,7 @@ pub fn least_force(regions: [Region], direction: Vector, limit: F64) -> F64? {
 }
 
 // The forces from `low` to `high`.
-data Span { low: F64, high: F64 }
+pub data Span { low: F64, high: F64 }
 
 fn least_in(regions: [Region], direction: Vector, span: Span) -> F64? {
   region = regions.first() else return span.low
@@ -126,4 +126,26 @@ fn Cone.clip(self, direction: Vector, span: Span) -> Span? {
 
 fn Cone.product(self, one: Vector, other: Vector) -> F64 {
   @grip * @grip * one.dot(@axis) * other.dot(@axis) - one.cross(@axis).dot(other.cross(@axis))
+}
+
+// On a joint with next to no friction, the driving force that's left can be so small beside the
+// pull that a float's own rounding would decide. So the pull has to hold whichever way that leans.
+pub fn holds(block: Block, direction: Vector, force: F64, target: Target) -> Bool {
+  bolted = block.solve(block.load() + direction.scale(force))
+  at_worst = Balance { ..bolted, driving: bolted.driving + 1e-14 * force }
+  bolted.meets(target) and at_worst.meets(target)
+}
+
+// Returns whether every force in the span holds the block. While the same joints press on it, the
+// forces that hold are all in one piece. So it's enough to try the span's ends, and each force at
+// which a joint could take hold or let go.
+pub fn holds_throughout(block: Block, direction: Vector, span: Span, target: Target) -> Bool {
+  if not [span.low, span.high].all(force => holds(block, direction, force, target)) { return false }
+
+  (first, second) = (block.first.inward, block.second.inward)
+  load = block.load()
+  [first, second, share(first, second), share(second, first)].all(normal => {
+    force = -load.dot(normal) / direction.dot(normal)
+    not (span.low < force < span.high) or holds(block, direction, force, target)
+  })
 }
