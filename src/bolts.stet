@@ -133,7 +133,7 @@ spec fn is_rounded_up(printed: Kilonewtons, exact: F64) -> Bool {
   exact * 10.0 * (1.0 - 1e-14) <= tenths <= (exact * 10.0 + 1.0) * (1.0 + 1e-14)
 }
 
-fn is_lifted(block: Block) -> Bool { block.solve(block.load()).sliding is :lifted }
+pub fn is_lifted(block: Block) -> Bool { block.solve(block.load()).sliding is :lifted }
 
 // Returns none if the block needs no bolts, or if no direction's bolts hold it.
 pub fn design(block: Block, target: Target, capacity: Capacity) -> Bolting? {
@@ -152,7 +152,7 @@ pub fn design(block: Block, target: Target, capacity: Capacity) -> Bolting? {
 
 // Returns the block with each amount of water that its bolts have to hold. The wetter is first,
 // since it rules out more directions.
-fn water_cases(block: Block) -> List<Block> {
+pub fn water_cases(block: Block) -> List<Block> {
   claim result.size == (if is_lifted(block) { 2 } else { 1 })
   claim identical(result[result.size - 1], block)
   claim if is_lifted(block) { identical(result[0], block.with_water_scaled(1.25)) }
@@ -281,8 +281,13 @@ fn tenths_up(force: F64) -> Kilonewtons {
 
 // Returns none if a drill in that direction would skid, or would have to start inside the rock.
 fn drilled_from(block: Block, direction: Vector) -> Surface? {
-  if -direction.dot(block.face) >= least_entry_sine { return :face }
+  if can_enter(block.face, direction) { return :face }
   if -direction.z >= least_entry_sine { :top } else { none }
+}
+
+// `face` is the face's outward unit normal.
+pub fn can_enter(face: Vector, direction: Vector) -> Bool {
+  -direction.dot(face) >= least_entry_sine
 }
 
 // A bolt that runs along a joint never reaches the rock behind it, whichever way rounding leans.

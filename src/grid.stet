@@ -6,7 +6,7 @@ pub type Metres = Decimal(1)
 pub type Spacing = Metres where 1.0 <= it <= 4.0
 
 // Lengths within this many metres are equal, so that rounding never decides a count.
-const hair = 1e-9
+pub const hair = 1e-9
 
 // `face_length` is measured down the slope, from the crest to the toe.
 pub data Grid { spacing: Spacing, rows: Size, face_length: F64 }

@@ -1,0 +1,73 @@
+import ./samples { bench, joint, site_with }
+import ./site { JointSet }
+import ./slab
+
+fn plunges(rig: Rig, wall: Bench) -> (Int?, Int?) {
+  all = allowed_aims(rig, wall).map(aim => aim.line.plunge)
+  (all.first(), all.last())
+}
+
+test "the trend is opposite the bench's direction, to the nearest degree, halves up" {
+  (facing, trend) =
+    each((0.0, 180), (360.0, 180), (179.49, 359), (179.5, 0), (270.5, 91), (359.5, 180))
+  expect allowed_aims(Rig {}, bench(70.0, facing))[0].line.trend == trend
+}
+
+test "a plunge is within the rig's limits, and enters the face at 15° or more as it's printed" {
+  widest = Rig { min_plunge: 0, max_plunge: 90 }
+  expect plunges(Rig {}, bench(70.0, 0.0)) == (10, 45)
+  expect plunges(widest, bench(90.0, 77.0)) == (0, 75)
+  expect plunges(widest, bench(90.0, 77.5)) == (0, 74)
+  expect plunges(widest, bench(10.0, 77.0)) == (5, 90)
+}
+
+const face = bench(90.0, 180.0, 10.0)
+
+fn slab_on(floor: JointSet) -> Rock {
+  block = slab.block(floor, face, 25.0) else panic("no slab")
+  Rock(block, Outline.of_slab(block, face))
+}
+
+fn site_for(rig: Rig) -> Site { Site { ..site_with([], face), bolt_capacity_kn: 1000, rig } }
+
+// The slab weighs 722 kN, and bolts square to its floor need 625 × 1.5 / tan 45° - 361 = 577 kN.
+// Two rows give 500 kN at most. With three, 3.9 m apart, the top one is 4.025 m from the floor.
+test "a slab gets the pattern that's worked out by hand" {
+  rock = slab_on(joint(60.0, 180.0, 45.0))
+  (anchor_m, length) = each((1.975, "6.0"), (1.976, "6.5"))
+  site = site_for(Rig { min_plunge: 30, max_plunge: 30, anchor_m })
+  :drill(pattern) = choose([rock], site, face) else panic("no pattern")
+  expect pattern.grid.spacing == 3.9 and pattern.grid.rows == 3
+  expect pattern.length().text() == length
+}
+
+test "a bolt can be as long as the rig's limit, and no longer" {
+  rock = slab_on(joint(60.0, 180.0, 45.0))
+  rig = Rig { min_plunge: 30, max_plunge: 30 }
+  expect choose([rock], site_for(Rig { ..rig, max_length_m: 6.5 }), face) is :drill(_)
+  expect choose([rock], site_for(Rig { ..rig, max_length_m: 6.49 }), face) is :none_will_do
+}
+
+test "a block that no pattern would hold is left out" {
+  (rough, smooth) = (slab_on(joint(60.0, 180.0, 45.0)), slab_on(joint(50.0, 180.0, 0.0)))
+  site = site_for(Rig {})
+  plan = choose([smooth, rough], site, face)
+  expect plan == choose([rough], site, face)
+  expect plan.verdict(rough, site) is :held(_, _) and plan.verdict(smooth, site) is :not_held
+  expect choose([smooth], site, face) is :none_will_do
+}
+
+test "a rig that can't enter the face only matters if something needs bolts" {
+  site = site_for(Rig { min_plunge: 80, max_plunge: 90 })
+  expect choose([], site, face) is :none_needed
+  expect choose([slab_on(joint(10.0, 180.0))], site, face) is :none_needed
+  expect choose([slab_on(joint(60.0, 180.0))], site, face) is :none_will_do
+}
+
+test "a block that's already ok needs no length" {
+  (steep, flat) = (slab_on(joint(60.0, 180.0, 45.0)), slab_on(joint(5.0, 180.0)))
+  site = site_for(Rig { max_length_m: 7.0 })
+  plan = choose([steep, flat], site, face)
+  expect plan is :drill(_) and plan == choose([steep], site, face)
+  expect plan.verdict(flat, site) is :ok_without_bolts
+}
