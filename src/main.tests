@@ -57,6 +57,57 @@ test "the example's first bench gets the advice that the README shows" with scen
   })
 }
 
+test "the example gets a pattern for each bench" with scenarios {
+  expected = """
+    Target safety factor 1.5, rock of 26 kN/m3, bolts of 250 kN
+
+    North wall: 12 m high, sloping 70° toward 180°
+
+      Pattern:    2.9 m square, along 000/18
+      Rows:       4
+      Bolts:      8.5 m long, at 250 kN each
+      Per 100 m:  140 bolts, and 1190.0 m of drilling
+
+      Block    Fewest bolts  Safety  Verdict
+      J1 + J2            10    1.52  held
+      J1 + J3            10    1.75  held
+
+    West wall: 15 m high, sloping 75° toward 125°
+
+      Pattern:    1.8 m square, along 305/13
+      Rows:       9
+      Bolts:      10.0 m long, at 250 kN each
+      Per 100 m:  504 bolts, and 5040.0 m of drilling
+
+      Block               Fewest bolts  Safety  Verdict
+      J1 + J2                       60    4.84  held
+      J1 + J3                       61    4.88  held
+      J1 + Bedding                   -    3.37  ok without bolts
+      J1 slab, per metre          5.00    1.60  held
+    """
+  with_tool(() => {
+    expect run_command("pattern site.json") == CommandResult { stdout: "{expected}\n" }
+  })
+}
+
+test "every command refuses a bad rig" with scenarios {
+  command = each("wedges", "faces", "pattern")
+  input = limestone.utf8_lossy().replace("250,", `250, "rig": {"min_plunge": 50},`)
+  with_tool(() => {
+    expect run_command("{command} -", input: input) == CommandResult {
+      exit_code: 1,
+      stderr: "quarry: the rig's min_plunge of 50 exceeds its max_plunge of 45\n",
+    }
+  })
+}
+
+test "a rig changes nothing in the other commands" {
+  quarry = site.parse(limestone)
+  rigged = Site { ..quarry, rig: site.Rig { min_plunge: 40, max_length_m: 1.0 } }
+  expect report.wedges(rigged, true) == report.wedges(quarry, true)
+  expect report.orientations(rigged) == report.orientations(quarry)
+}
+
 test "the forces are only printed if they're asked for" with scenarios {
   with_tool(() => {
     expect not run_command("wedges site.json").stdout.contains("Forces, kN")

@@ -5,6 +5,9 @@ import ./balance { Balance, Block, Sliding }
 import ./bolts { Advice, Kilonewtons, Printed }
 import ./compass { WholeLine }
 import ./faces { Arc, Directions, Hazard, Outlook }
+import ./grid { Share }
+import ./outline { Outline }
+import ./pattern { Plan, Rock, Verdict }
 import ./site { Bench, Site }
 import ./survey { Pair, Slab }
 import ./wedge { NoWedge }
@@ -18,7 +21,7 @@ pub fn wedges(site: Site, shows_forces: Bool) -> Text {
 fn bench_section(site: Site, bench: Bench, shows_forces: Bool) -> Text {
   pairs = survey.pairs(site, bench)
   slabs = survey.slabs(site, bench)
-  blocks = named_blocks(site, pairs, slabs)
+  blocks = named_blocks(site, bench, pairs, slabs)
   var text = "\n{bench_heading(bench)}"
   text.add(pair_table(site, pairs))
   text.add(slab_table(site, slabs))
@@ -84,19 +87,21 @@ fn slab_table(site: Site, slabs: [Slab]) -> Text {
 const per_metre = ", per metre"
 
 // A wedge or a slab, under the name that the report gives it.
-data Named { name: Text, block: Block, balance: Balance }
+data Named { name: Text, block: Block, balance: Balance, outline: Outline }
 
-fn named_blocks(site: Site, pairs: [Pair], slabs: [Slab]) -> List<Named> {
+fn named_blocks(site: Site, bench: Bench, pairs: [Pair], slabs: [Slab]) -> List<Named> {
   var named = List<Named>()
   for pair in pairs {
     :free(free) = pair.class else continue
     name = pair_name(site, pair) + if free.shape.width is none { per_metre } else { "" }
-    named.push(Named { name, block: free.block, balance: free.balance })
+    outline = Outline.of_wedge(free.shape, bench)
+    named.push(Named { name, block: free.block, balance: free.balance, outline })
   }
 
   for slab in slabs {
     name = slab_name(site, slab) + per_metre
-    named.push(Named { name, block: slab.block, balance: slab.balance })
+    outline = Outline.of_slab(slab.block, bench)
+    named.push(Named { name, block: slab.block, balance: slab.balance, outline })
   }
 
   named
@@ -165,6 +170,63 @@ fn bolt_cells(bolting: Printed, remark: Str) -> List<Text> {
     bolting.tension.text(),
     remark,
   ]
+}
+
+pub fn patterns(site: Site) -> Text {
+  site_heading(site) + parallel.map(site.benches, bench => pattern_section(site, bench)).join("")
+}
+
+fn pattern_section(site: Site, bench: Bench) -> Text {
+  blocks = named_blocks(site, bench, survey.pairs(site, bench), survey.slabs(site, bench))
+  rocks = blocks.map(named => Rock(named.block, named.outline))
+  plan = pattern.choose(rocks, site, bench)
+  var rows = List<List<Text>>()
+  for at, rock in rocks {
+    rows.push([blocks[at].name] + verdict_cells(rock, plan.verdict(rock, site)))
+  }
+
+  "\n{bench_heading(bench)}"
+    + indented_table(plan_rows(plan, site), [])
+    + tabulate(["Block", "Fewest bolts", "Safety", "Verdict"], [:left, :right, :right], rows)
+}
+
+fn plan_rows(plan: Plan, site: Site) -> List<List<Text>> {
+  match plan {
+    :none_needed => [["Pattern:", "none is needed"]]
+    :none_will_do => [["Pattern:", "none will do"]]
+    :drill(chosen) => {
+      (count, drilling) = (chosen.grid.bolts_per_100_m(), chosen.drilling_per_100_m())
+      [
+        ["Pattern:", "{chosen.grid.spacing} m square, along {line_text(chosen.aim.line)}"],
+        ["Rows:", "{chosen.grid.rows}"],
+        ["Bolts:", "{chosen.length()} m long, at {site.bolt_capacity_kn} kN each"],
+        ["Per 100 m:", "{count} bolts, and {drilling} m of drilling"],
+      ]
+    }
+  }
+}
+
+fn verdict_cells(rock: Rock, given: Verdict) -> List<Text> {
+  remark = if bolts.is_lifted(rock.block) { ", drain it" } else { "" }
+  match given {
+    :held(share, bolted) => [fewest_text(share), capped_safety_text(bolted), "held{remark}"]
+    :ok_without_bolts => ["-", capped_safety_text(rock.balance), "ok without bolts"]
+    :not_held => ["-", capped_safety_text(rock.balance), "NOT HELD{remark}"]
+  }
+}
+
+type BoltsPerMetre = Decimal(2)
+
+fn fewest_text(share: Share) -> Text {
+  match share {
+    :whole(fewest, _) => "{fewest}"
+    :per_metre(rows, spacing) => BoltsPerMetre(10 * rows).div(spacing.units, :down).text()
+  }
+}
+
+// Bolts can cancel all that drives a block, so its safety factor has no upper limit.
+fn capped_safety_text(balance: Balance) -> Text {
+  if balance.safety_factor() > 10.0 + 1e-9 { ">10" } else { safety_text(balance) }
 }
 
 pub fn orientations(site: Site) -> Text {

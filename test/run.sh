@@ -26,6 +26,9 @@ expect_text out 'North wall: 12 m high'
 expect_exit 0 "$PROGRAM" faces "$example"
 expect_text out 'Best direction:'
 
+expect_exit 0 "$PROGRAM" pattern "$example"
+expect_text out '2.9 m square, along 000/18'
+
 echo '{}' > empty.json
 expect_exit 1 "$PROGRAM" wedges empty.json
 
