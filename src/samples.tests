@@ -1,7 +1,7 @@
 // Joints, benches and sites for the other tests.
 import random
 import ./balance { Block }
-import ./site { Bench, JointSet, Site }
+import ./site { Bench, JointSet, Rig, Site }
 import ./slab
 import ./wedge
 
@@ -131,4 +131,17 @@ pub fn extreme_site(seed: u32) -> Site {
     target_safety_factor: pick(edit rng, [1.0, 1.5, 10.0]),
     parallel_below: 1.0,
   }
+}
+
+// Returns the site with another rig and other bolts.
+pub fn with_random_rig(take quarry: Site, seed: u32) -> Site {
+  var rng = random.new(~seed)
+  min_plunge = rng.below(41)
+  rig = Rig {
+    min_plunge,
+    max_plunge: min_plunge + rng.below(91 - min_plunge),
+    max_length_m: pick(edit rng, [6.2, 15.0, 30.0, 100.0]),
+    anchor_m: pick(edit rng, [0.5, 1.3, 2.0]),
+  }
+  Site { ..quarry, rig, bolt_capacity_kn: [100, 250, 1000, 50_000][rng.below(4)] }
 }

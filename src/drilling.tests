@@ -1,0 +1,196 @@
+// Reads a pattern back from the report, and drills it into each block. The geometry
+// here comes straight from the planes, and shares nothing with the program's grids and outlines.
+import ./balance { Block }
+import ./compass { Vector, WholeLine }
+import ./readback { number, numbered, wedge_name }
+import ./report
+import ./samples { extreme_site, random_site, round_site, with_random_rig }
+import ./site { Bench, Site }
+import ./survey
+
+// Only a block that's given per metre has a `floor`, which is that joint's upward normal.
+pub data Body { name: Text, block: Block, floor: Vector? }
+
+// Returns the first bench's wedges and slabs.
+pub fn bodies(quarry: Site) -> List<Body> {
+  face = quarry.benches[0]
+  var found = List<Body>()
+  for pair in survey.pairs(quarry, face) {
+    :free(free) = pair.class else continue
+    floor = [quarry.joint_sets[pair.first], quarry.joint_sets[pair.second]]
+      .first_where(set => compass.turn(face.dip_direction, set.dip_direction).abs() < 0.010_000_001)
+      .map(set => compass.normal(set.dip, set.dip_direction))
+    found.push(Body { name: wedge_name(pair, free), block: free.block, floor })
+  }
+
+  for slab in survey.slabs(quarry, face) {
+    name = "J{slab.joint} slab, per metre"
+    found.push(Body { name, block: slab.block, floor: slab.block.first.inward })
+  }
+
+  found
+}
+
+// Returns the point in each row that's straight up the face from the toe.
+pub fn row_points(face: Bench, spacing: F64) -> List<Vector> {
+  up = compass.normal(face.slope - 90.0, face.dip_direction)
+  top = face.height_m / up.z - spacing / 2.0
+  var points = List<Vector>()
+  while top - spacing * F64(points.size) > 1e-9 {
+    points.push(up.scale(top - spacing * F64(points.size)))
+  }
+
+  points
+}
+
+pub fn along(face: Bench) -> Vector { compass.normal(90.0, face.dip_direction + 90.0) }
+
+// Returns how far along a row from its point a wedge starts and ends.
+pub fn Body.ends(self, row: Vector, face: Bench) -> (F64, F64) {
+  (first, second) = (@block.first.inward, @block.second.inward)
+  one = -row.dot(first) / along(face).dot(first)
+  other = -row.dot(second) / along(face).dot(second)
+  (min(one, other), max(one, other))
+}
+
+pub fn Body.to_first_joint(self, start: Vector, direction: Vector) -> F64 {
+  if @floor is some(floor) { return to_plane(floor, start, direction) }
+  min(
+    to_plane(@block.first.inward, start, direction),
+    to_plane(@block.second.inward, start, direction),
+  )
+}
+
+fn to_plane(inward: Vector, start: Vector, direction: Vector) -> F64 {
+  rate = -direction.dot(inward)
+  if rate > 0.0 { start.dot(inward) / rate } else { F64.infinity() }
+}
+
+pub fn Body.safety(self, direction: Vector, force: F64, water: F64 = 1.0) -> F64 {
+  @block.solve(@block.with_water_scaled(water).load() + direction.scale(force)).safety_factor()
+}
+
+pub fn Body.unbolted(self) -> F64 { @block.solve(@block.load()).safety_factor() }
+
+pub fn Body.is_lifted(self) -> Bool { @block.solve(@block.load()).sliding is :lifted }
+
+pub data Layout { spacing: F64, line: WholeLine, length: F64 }
+
+// Returns the words after a label or a block's name.
+pub fn words_after(text: Str, label: Str) -> List<Text> {
+  row = text.lines().filter_map(line => line.strip_prefix("  {label}  ")).first()
+  (row else panic("no row for {label}")).words().map(word => "{word}")
+}
+
+pub fn printed_layout(text: Str) -> Layout? {
+  words = words_after(text, "Pattern:")
+  if words[0] == "none" { return none }
+  (trend, plunge) = words[4].cut('/')
+  line = WholeLine { trend: whole(trend), plunge: whole(plunge) }
+  Layout { spacing: number(words[0]), line, length: number(words_after(text, "Bolts:")[0]) }
+}
+
+fn whole(text: Str?) -> Int { text?.to_int() else panic("not a whole number") }
+
+pub data Drilled { count: F64, longest: F64 }
+
+// Returns a row's bolts in the block, with the grid moved along by part of a spacing. A vast wedge
+// has billions, which get longer and then shorter along the row, so the longest is bisected for.
+pub fn Body.drill(
+  self,
+  row: Vector,
+  face: Bench,
+  spacing: F64,
+  shift: F64,
+  direction: Vector,
+) -> Drilled {
+  if @floor is not none {
+    return Drilled { count: 1.0 / spacing, longest: @to_first_joint(row, direction) }
+  }
+
+  (from, to) = @ends(row, face)
+  step = along(face).scale(spacing)
+  var low = (from / spacing - shift).ceil(), high = (to / spacing - shift).floor()
+  count = high - low + 1.0
+  if count == 0.0 { return Drilled { count, longest: 0.0 } }
+  while low < high {
+    middle = ((low + high) / 2.0).floor()
+    head = row + step.scale(middle + shift)
+    is_rising = @to_first_joint(head, direction) < @to_first_joint(head + step, direction)
+    if is_rising { low = middle + 1.0 } else { high = middle }
+  }
+
+  Drilled { count, longest: @to_first_joint(row + step.scale(low + shift), direction) }
+}
+
+fn expect_stands(body: Body, row: [Text], layout: Layout, quarry: Site) {
+  (face, direction) = (quarry.benches[0], layout.line.direction())
+  points = row_points(face, layout.spacing)
+  for shift in [0.0013, 0.2017, 0.4513, 0.5507, 0.8011] {
+    drilled = points.map(point => body.drill(point, face, layout.spacing, shift, direction))
+    count = drilled.sum(each => each.count)
+    for water in [1.0, if body.is_lifted() { 1.25 } else { 1.0 }] {
+      expect body.safety(direction, count * F64(quarry.bolt_capacity_kn), water)
+        >= quarry.target_safety_factor - 1e-8
+    }
+
+    if row[2] == "ok" { continue }
+    expect count >= number(row[0]) * (1.0 - 1e-9)
+    expect drilled.all(each => layout.length - each.longest >= quarry.rig.anchor_m - 1e-8)
+  }
+}
+
+fn expect_safety_text(text: Str, exact: F64) {
+  if exact > 10.0 + 1e-9 {
+    expect text == ">10"
+  } else {
+    expect exact - 0.01 < number(text) <= exact + 1e-8
+  }
+}
+
+fn expect_row(body: Body, row: [Text], layout: Layout?, quarry: Site) {
+  verdict = row[2..].join(" ")
+  remark = if body.is_lifted() { ", drain it" } else { "" }
+  is_ok = body.unbolted() >= quarry.target_safety_factor - 1e-9
+  if not is_ok and verdict == "held{remark}" and layout is some(drilled) {
+    rows = F64(row_points(quarry.benches[0], drilled.spacing).size)
+    fewest = if body.floor is none { number(row[0]) } else { rows / drilled.spacing }
+    expect fewest - 0.01 + 1e-9 < number(row[0])
+    pull = fewest * F64(quarry.bolt_capacity_kn)
+    expect_safety_text(row[1], body.safety(drilled.line.direction(), pull))
+  } else {
+    expect row[0] == "-" and verdict == if is_ok { "ok without bolts" } else { "NOT HELD{remark}" }
+    expect_safety_text(row[1], body.unbolted())
+  }
+
+  if row[2] != "NOT" and layout is some(drilled) { expect_stands(body, row, drilled, quarry) }
+}
+
+fn expect_pattern_works(take drawn: Site) {
+  quarry = numbered(drawn)
+  text = report.patterns(quarry)
+  layout = printed_layout(text)
+  if layout is some(drilled) {
+    expect quarry.rig.min_plunge <= drilled.line.plunge <= quarry.rig.max_plunge
+    expect drilled.length <= quarry.rig.max_length_m
+  }
+
+  listed =
+    (text.cut_text("  Verdict\n").1 else "").lines().map(line => "{line[2..].cut_text("  ").0}")
+  expect listed == bodies(quarry).map(body => body.name)
+  for body in bodies(quarry) {
+    expect_row(body, words_after(text, body.name), layout, quarry)
+  }
+}
+
+test "a printed pattern holds and anchors what it says, wherever a block sits" (seed: u32) {
+  for drawn in [random_site(seed, 6), round_site(seed)] {
+    expect_pattern_works(with_random_rig(drawn, seed))
+  }
+}
+
+test "that's so on extreme sites too, whose blocks can be tiny or vast" {
+  set_time_limit(120s)
+  seed = u32(each(0..300))
+  expect_pattern_works(with_random_rig(extreme_site(seed), seed))
+}
