@@ -143,5 +143,6 @@ pub fn with_random_rig(take quarry: Site, seed: u32) -> Site {
     max_length_m: pick(edit rng, [6.2, 15.0, 30.0, 100.0]),
     anchor_m: pick(edit rng, [0.5, 1.3, 2.0]),
   }
+
   Site { ..quarry, rig, bolt_capacity_kn: [100, 250, 1000, 50_000][rng.below(4)] }
 }
