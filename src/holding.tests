@@ -1,3 +1,4 @@
+import vectors { vec3 }
 import ./compass { WholeLine }
 import ./samples { bench, block_of, is_close, joint, random_blocks }
 import ./slab
@@ -123,4 +124,28 @@ test "the force balance agrees with every span that's said to hold" (seed: u32, 
       }
     }
   }
+}
+
+// This wet sliver is pulled from one side of its slot to the other, and floats on the way.
+test "a span doesn't hold if the block is lifted partway through it" {
+  sliver = Block {
+    first: Support {
+      inward: vec3(1.0, 0.1, 0.0).normalize_or_zero(),
+      grip: 1.0,
+      water_force: 10.0,
+    },
+    second: Support {
+      inward: vec3(-1.0, 0.1, 0.0).normalize_or_zero(),
+      grip: 1.0,
+      water_force: 20.0,
+    },
+    is_slab: false,
+    downhill: vec3(0.0, 0.0, -1.0),
+    face: vec3(0.0, 1.0, 0.0),
+    weight: 1.0,
+  }
+
+  east = vec3(1.0, 0.0, 0.0)
+  expect holds(sliver, east, 0.0, 1.5) and holds(sliver, east, 20.0, 1.5)
+  expect not holds_throughout(sliver, east, Span { low: 0.0, high: 20.0 }, 1.5)
 }
