@@ -287,6 +287,9 @@ fn drilled_from(block: Block, direction: Vector) -> Surface? {
 
 // `face` is the face's outward unit normal.
 pub fn can_enter(face: Vector, direction: Vector) -> Bool {
+  claim if result { -direction.dot(face) >= 0.258_819_045_1 }
+  claim if -direction.dot(face) >= 0.258_819_045_102 { result }
+
   -direction.dot(face) >= least_entry_sine
 }
 

@@ -131,6 +131,10 @@ fn Cone.product(self, one: Vector, other: Vector) -> F64 {
 // On a joint with next to no friction, the driving force that's left can be so small beside the
 // pull that a float's own rounding would decide. So the pull has to hold whichever way that leans.
 pub fn holds(block: Block, direction: Vector, force: F64, target: Target) -> Bool {
+  claim if result {
+    block.solve(block.load() + direction.scale(force)).meets(target)
+  }
+
   bolted = block.solve(block.load() + direction.scale(force))
   at_worst = Balance { ..bolted, driving: bolted.driving + 1e-14 * force }
   bolted.meets(target) and at_worst.meets(target)
@@ -140,6 +144,11 @@ pub fn holds(block: Block, direction: Vector, force: F64, target: Target) -> Boo
 // forces that hold are all in one piece. So it's enough to try the span's ends, and each force at
 // which a joint could take hold or let go.
 pub fn holds_throughout(block: Block, direction: Vector, span: Span, target: Target) -> Bool {
+  claim if result {
+    block.solve(block.load() + direction.scale(span.low)).meets(target)
+      and block.solve(block.load() + direction.scale(span.high)).meets(target)
+  }
+
   if not [span.low, span.high].all(force => holds(block, direction, force, target)) { return false }
 
   (first, second) = (block.first.inward, block.second.inward)

@@ -14,6 +14,10 @@ pub type Rock {
   outline: Outline,
   cases: List<Block>,
 }
+  claim identical(@balance, @block.solve(@block.load()))
+  claim @cases.size == (if bolts.is_lifted(@block) { 2 } else { 1 })
+    and identical(@cases[@cases.size - 1], @block)
+    and if bolts.is_lifted(@block) { identical(@cases[0], @block.with_water_scaled(1.25)) }
 
 pub fn Rock.new(block: Block, take outline: Outline) -> Rock {
   Rock { block, balance: block.solve(block.load()), outline, cases: bolts.water_cases(block) }
@@ -33,9 +37,69 @@ fn Pattern.rank(self) -> (Int, Int, Int) {
   (@drilling_per_100_m().units, -@grid.spacing.units, @aim.line.plunge)
 }
 
+// The numbers in these rules are written out so that a change to the code's can't change them too.
+spec fn Pattern.is_allowed(self, rig: Rig, bench: Bench) -> Bool {
+  is_allowed_grid(@grid, bench)
+    and is_allowed_aim(@aim, rig, bench)
+    and can_drill(@half_metres, rig)
+}
+
+spec fn is_allowed_grid(grid: Grid, bench: Bench) -> Bool {
+  1.0 <= grid.spacing <= 4.0 and identical(grid, Grid(bench, grid.spacing))
+}
+
+spec fn is_allowed_aim(aim: Aim, rig: Rig, bench: Bench) -> Bool {
+  aim.line.trend == (compass.whole_bearing(bench.dip_direction) + 180) % 360
+    and rig.min_plunge <= aim.line.plunge <= rig.max_plunge
+    and bolts.can_enter(compass.normal(bench.slope, bench.dip_direction), aim.direction)
+}
+
+spec fn can_drill(half_metres: Int, rig: Rig) -> Bool {
+  0 <= half_metres <= 200 and F64(half_metres) <= 2.0 * rig.max_length_m
+}
+
+spec fn Pattern.holds(self, rock: Rock, site: Site) -> Bool {
+  is_anchored(rock, @grid, @aim, @half_metres, site)
+    and meets_target(rock, @grid.share(rock.outline.width), @aim, site)
+}
+
+spec fn is_anchored(rock: Rock, grid: Grid, aim: Aim, half_metres: Int, site: Site) -> Bool {
+  rock.is_ok(site)
+    or 2.0 * (rock.outline.reach(grid, aim.direction) + site.rig.anchor_m - 1e-9)
+      <= F64(half_metres)
+}
+
+spec fn meets_target(rock: Rock, share: Share, aim: Aim, site: Site) -> Bool {
+  opaque
+  (fewest, most) = share.fewest_and_most()
+  (capacity, target) = (F64(site.bolt_capacity_kn), site.target_safety_factor)
+  pulls = Span {
+    low: if rock.is_ok(site) { 0.0 } else { fewest * capacity },
+    high: most * capacity,
+  }
+
+  holding.holds_throughout(rock.block, aim.direction, pulls, target)
+    and if bolts.is_lifted(rock.block) {
+      holding.holds_throughout(rock.block.with_water_scaled(1.25), aim.direction, pulls, target)
+    }
+}
+
+spec fn Pattern.holds_all(self, rocks: [Rock], site: Site) -> Bool {
+  can_drill(@half_metres, site.rig) and every rock in rocks { @holds(rock, site) }
+}
+
 pub type Plan = drill(Pattern) | none_needed | none_will_do
 
 pub fn choose(rocks: [Rock], site: Site, bench: Bench) -> Plan {
+  claim (result is :none_needed) == every rock in rocks { rock.is_ok(site) }
+
+  // A pattern is within the rig's limits, and doesn't lose a block that was ok without it.
+  claim if result is :drill(chosen) {
+    chosen.is_allowed(site.rig, bench) and every rock in rocks {
+      if rock.is_ok(site) { chosen.holds(rock, site) }
+    }
+  }
+
   if rocks.all(rock => rock.is_ok(site)) { return :none_needed }
   (grids, aims) = (allowed_grids(bench), allowed_aims(site.rig, bench))
   kept = rocks.filter(rock => rock.is_ok(site) or is_held_alone(rock, grids, aims, site))
@@ -44,10 +108,14 @@ pub fn choose(rocks: [Rock], site: Site, bench: Bench) -> Plan {
 }
 
 fn allowed_grids(bench: Bench) -> List<Grid> {
+  claim every grid in result { is_allowed_grid(grid, bench) }
+
   List.filled_by(31, step => Grid(bench, Metres.units(10 + step)))
 }
 
 fn allowed_aims(rig: Rig, bench: Bench) -> List<Aim> {
+  claim every aim in result { is_allowed_aim(aim, rig, bench) }
+
   trend = Angle((compass.whole_bearing(bench.dip_direction) + 180) % 360)
   face = compass.normal(bench.slope, bench.dip_direction)
   List.filled_by(91, plunge => Aim(trend, Angle(plunge))).filter(aim => {
@@ -65,17 +133,38 @@ fn is_held_alone(rock: Rock, grids: [Grid], aims: [Aim], site: Site) -> Bool {
 }
 
 fn cheapest(rocks: [Rock], grids: [Grid], aims: [Aim], site: Site) -> Pattern? {
+  claim if result is some(best) {
+    best.holds_all(rocks, site)
+      and (any grid in grids { identical(best.grid, grid) })
+      and (any aim in aims { identical(best.aim, aim) })
+  }
+
   grids.filter_map(grid => cheapest_on(grid, rocks, aims, site)).min_by(pattern => pattern.rank())
 }
 
 fn cheapest_on(grid: Grid, rocks: [Rock], aims: [Aim], site: Site) -> Pattern? {
+  claim if result is some(best) {
+    best.holds_all(rocks, site)
+      and identical(best.grid, grid)
+      and any aim in aims { identical(best.aim, aim) }
+  }
+
   // Counting a block's bolts takes a pass over the rows, so it's done once for all the plunges.
   shares = rocks.map(rock => grid.share(rock.outline.width))
   aims.filter_map(aim => shortest(grid, aim, rocks, shares, site)).min_by(pattern => pattern.rank())
 }
 
+spec fn are_shares_of(rocks: [Rock], shares: [Share], grid: Grid) -> Bool {
+  shares.size == rocks.size
+    and every at, rock in rocks { shares[at] == grid.share(rock.outline.width) }
+}
+
 // Returns none if no length that the rig can drill would hold every block.
 fn shortest(grid: Grid, aim: Aim, rocks: [Rock], shares: [Share], site: Site) -> Pattern? {
+  claim if are_shares_of(rocks, shares, grid) and result is some(best) {
+    best.holds_all(rocks, site) and identical(best.grid, grid) and identical(best.aim, aim)
+  }
+
   var half_metres = 0
   for at, rock in rocks {
     half_metres = max(half_metres, try half_metres_needed(rock, grid, aim, site))
@@ -87,16 +176,37 @@ fn shortest(grid: Grid, aim: Aim, rocks: [Rock], shares: [Share], site: Site) ->
 
 // Returns none if the rig can't drill so far.
 fn half_metres_needed(rock: Rock, grid: Grid, aim: Aim, site: Site) -> Int? {
+  claim if result is some(least) { can_drill(least, site.rig) }
+  claim every length in 0..=200 {
+    if can_drill(length, site.rig) {
+      is_anchored(rock, grid, aim, length, site) == (result is some(least) and least <= length)
+    }
+  }
+
   if rock.is_ok(site) { return 0 }
-  needed = (2.0 * (rock.outline.reach(grid, aim.direction) + site.rig.anchor_m - hair)).ceil()
+  exact = 2.0 * (rock.outline.reach(grid, aim.direction) + site.rig.anchor_m - hair)
+  needed = try whole_half_metres(exact)
+  if F64(needed) <= 2.0 * site.rig.max_length_m { needed } else { none }
+}
+
+// Rounds up, without `ceil`, which the prover can't follow. It only returns none past any rig's
+// reach.
+fn whole_half_metres(exact: F64) -> Int? {
+  claim if result is some(least) { 0 <= least <= 201 }
+  claim every length in 0..=200 {
+    (exact <= F64(length)) == (result is some(least) and least <= length)
+  }
 
   // On a face that's too short for one row, the top row would be below the toe.
-  if needed <= 0.0 { return 0 }
-  if needed <= 2.0 * site.rig.max_length_m { needed.to_int() } else { none }
+  if exact <= 0.0 { return 0 }
+  below = try exact.floor().to_int(0, 200)
+  if F64(below) < exact { below + 1 } else { below }
 }
 
 // A block that's already ok can't count on its bolts, since they may not reach a joint.
 fn stays(rock: Rock, share: Share, aim: Aim, site: Site) -> Bool {
+  claim result == meets_target(rock, share, aim, site)
+
   var pulls = pulls_of(share, site)
   if rock.is_ok(site) { pulls.low = 0.0 }
   rock.cases.all(case => {
@@ -114,6 +224,15 @@ pub type Verdict = held(Share, Balance) | ok_without_bolts | not_held
 
 // The block has to be one of those that the plan was chosen for.
 pub fn Plan.verdict(self, rock: Rock, site: Site) -> Verdict {
+  claim (result is :ok_without_bolts) == rock.is_ok(site)
+  claim if result is :held(_, _) { self is :drill(_) }
+  claim if self is :drill(chosen) and can_drill(chosen.half_metres, site.rig) {
+    (result is :held(_, _)) == (not rock.is_ok(site) and chosen.holds(rock, site))
+  }
+
+  // No block is called held beside a safety factor that's below the target.
+  claim if result is :held(_, bolted) { bolted.meets(site.target_safety_factor) }
+
   if rock.is_ok(site) { return :ok_without_bolts }
   :drill(Pattern { grid, aim, half_metres }) = self else return :not_held
   share = grid.share(rock.outline.width)
