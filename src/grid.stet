@@ -24,7 +24,11 @@ fn below_crest(row: Int, spacing: Spacing) -> F64 { (F64(row) + 0.5) * F64(spaci
 // Returns how far up the face a row is, from 0 at the toe to 1 at the crest.
 pub fn Grid.level_of(self, row: Int) -> F64 { 1.0 - below_crest(row, @spacing) / @face_length }
 
-pub fn Grid.bolts_per_100_m(self) -> Int { @rows * Metres(100).units.ceil_div(@spacing.units) }
+pub fn Grid.bolts_per_100_m(self) -> Int {
+  claim result == @rows * ((1000 + @spacing.units - 1) / @spacing.units)
+
+  @rows * Metres(100).units.ceil_div(@spacing.units)
+}
 
 // The bolts that a block gets, wherever it sits along the face.
 pub type Share = whole(fewest: Int, most: Int) | per_metre(rows: Size, spacing: Spacing)

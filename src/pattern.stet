@@ -59,6 +59,7 @@ spec fn can_drill(half_metres: Int, rig: Rig) -> Bool {
 }
 
 spec fn Pattern.holds(self, rock: Rock, site: Site) -> Bool {
+  opaque
   is_anchored(rock, @grid, @aim, @half_metres, site)
     and meets_target(rock, @grid.share(rock.outline.width), @aim, site)
 }
@@ -88,33 +89,100 @@ spec fn Pattern.holds_all(self, rocks: [Rock], site: Site) -> Bool {
   can_drill(@half_metres, site.rig) and every rock in rocks { @holds(rock, site) }
 }
 
+spec fn can_be_held(rock: Rock, site: Site, bench: Bench) -> Bool {
+  opaque
+  any alone: Pattern {
+    alone.is_allowed(site.rig, bench) and alone.holds(rock, site)
+  }
+}
+
+spec fn Pattern.will_do(self, rocks: [Rock], site: Site, bench: Bench) -> Bool {
+  @is_allowed(site.rig, bench) and every rock in rocks {
+    if rock.is_ok(site) or can_be_held(rock, site, bench) { @holds(rock, site) }
+  }
+}
+
+spec fn Pattern.is_no_worse(self, other: Pattern) -> Bool {
+  (@half_metres_drilled(), other.grid.spacing.units, @aim.line.plunge)
+    <= (other.half_metres_drilled(), @grid.spacing.units, other.aim.line.plunge)
+}
+
+spec fn Pattern.half_metres_drilled(self) -> Int { @grid.bolts_per_100_m() * @half_metres }
+
+spec fn Pattern.is_among(self, grids: [Grid], aims: [Aim]) -> Bool {
+  (any grid in grids { identical(@grid, grid) }) and (any aim in aims { identical(@aim, aim) })
+}
+
 pub type Plan = drill(Pattern) | none_needed | none_will_do
 
 pub fn choose(rocks: [Rock], site: Site, bench: Bench) -> Plan {
   claim (result is :none_needed) == every rock in rocks { rock.is_ok(site) }
 
-  // A pattern is within the rig's limits, and doesn't lose a block that was ok without it.
+  // No pattern that would do is better than the one that's chosen.
+  claim if result is :drill(chosen) { chosen.will_do(rocks, site, bench) }
   claim if result is :drill(chosen) {
-    chosen.is_allowed(site.rig, bench) and every rock in rocks {
-      if rock.is_ok(site) { chosen.holds(rock, site) }
+    every other: Pattern {
+      if other.will_do(rocks, site, bench) { chosen.is_no_worse(other) }
     }
+  }
+
+  // It gives up only if every weak block was left out, or no one pattern holds the rest.
+  claim if result is :none_will_do {
+    (every rock in rocks { rock.is_ok(site) or not can_be_held(rock, site, bench) })
+      or every other: Pattern { not other.will_do(rocks, site, bench) }
+  }
+
+  // Nothing is drilled unless it holds a block that needs it.
+  claim if result is :drill(chosen) {
+    any rock in rocks { not rock.is_ok(site) and chosen.holds(rock, site) }
   }
 
   if rocks.all(rock => rock.is_ok(site)) { return :none_needed }
   (grids, aims) = (allowed_grids(bench), allowed_aims(site.rig, bench))
+  prove every other: Pattern {
+    other.is_allowed(site.rig, bench)
+      == (other.is_among(grids, aims) and can_drill(other.half_metres, site.rig))
+  }
+
   kept = rocks.filter(rock => rock.is_ok(site) or is_held_alone(rock, grids, aims, site))
+  prove every rock in kept { rock.is_ok(site) or can_be_held(rock, site, bench) }
+  prove every rock in kept {
+    any each in rocks { identical(each, rock) }
+  }
+
+  prove every rock in rocks {
+    if rock.is_ok(site) or can_be_held(rock, site, bench) {
+      any each in kept { identical(each, rock) }
+    }
+  }
+
+  prove every other: Pattern {
+    other.will_do(rocks, site, bench)
+      == (other.is_among(grids, aims) and other.holds_all(kept, site))
+  }
+
   if kept.all(rock => rock.is_ok(site)) { return :none_will_do }
   :drill(cheapest(kept, grids, aims, site) else return :none_will_do)
 }
 
 fn allowed_grids(bench: Bench) -> List<Grid> {
   claim every grid in result { is_allowed_grid(grid, bench) }
+  claim every other: Grid {
+    if is_allowed_grid(other, bench) {
+      any grid in result { identical(other, grid) }
+    }
+  }
 
   List.filled_by(31, step => Grid(bench, Metres.units(10 + step)))
 }
 
 fn allowed_aims(rig: Rig, bench: Bench) -> List<Aim> {
   claim every aim in result { is_allowed_aim(aim, rig, bench) }
+  claim every other: Aim {
+    if is_allowed_aim(other, rig, bench) {
+      any aim in result { identical(other, aim) }
+    }
+  }
 
   trend = Angle((compass.whole_bearing(bench.dip_direction) + 180) % 360)
   face = compass.normal(bench.slope, bench.dip_direction)
@@ -124,6 +192,12 @@ fn allowed_aims(rig: Rig, bench: Bench) -> List<Aim> {
 }
 
 fn is_held_alone(rock: Rock, grids: [Grid], aims: [Aim], site: Site) -> Bool {
+  claim result == any alone: Pattern {
+    alone.is_among(grids, aims)
+      and can_drill(alone.half_metres, site.rig)
+      and alone.holds(rock, site)
+  }
+
   grids.any(grid => {
     share = grid.share(rock.outline.width)
     aims.any(aim => {
@@ -133,10 +207,12 @@ fn is_held_alone(rock: Rock, grids: [Grid], aims: [Aim], site: Site) -> Bool {
 }
 
 fn cheapest(rocks: [Rock], grids: [Grid], aims: [Aim], site: Site) -> Pattern? {
-  claim if result is some(best) {
-    best.holds_all(rocks, site)
-      and (any grid in grids { identical(best.grid, grid) })
-      and (any aim in aims { identical(best.aim, aim) })
+  claim if result is some(best) { best.holds_all(rocks, site) and best.is_among(grids, aims) }
+
+  claim every other: Pattern {
+    if other.is_among(grids, aims) and other.holds_all(rocks, site) {
+      result is some(best) and best.is_no_worse(other)
+    }
   }
 
   grids.filter_map(grid => cheapest_on(grid, rocks, aims, site)).min_by(pattern => pattern.rank())
@@ -147,6 +223,14 @@ fn cheapest_on(grid: Grid, rocks: [Rock], aims: [Aim], site: Site) -> Pattern? {
     best.holds_all(rocks, site)
       and identical(best.grid, grid)
       and any aim in aims { identical(best.aim, aim) }
+  }
+
+  claim every other: Pattern {
+    if identical(other.grid, grid)
+        and (any aim in aims { identical(other.aim, aim) })
+        and other.holds_all(rocks, site) {
+      result is some(best) and best.is_no_worse(other)
+    }
   }
 
   // Counting a block's bolts takes a pass over the rows, so it's done once for all the plunges.
@@ -163,6 +247,15 @@ spec fn are_shares_of(rocks: [Rock], shares: [Share], grid: Grid) -> Bool {
 fn shortest(grid: Grid, aim: Aim, rocks: [Rock], shares: [Share], site: Site) -> Pattern? {
   claim if are_shares_of(rocks, shares, grid) and result is some(best) {
     best.holds_all(rocks, site) and identical(best.grid, grid) and identical(best.aim, aim)
+  }
+
+  claim every other: Pattern {
+    if are_shares_of(rocks, shares, grid)
+        and identical(other.grid, grid)
+        and identical(other.aim, aim)
+        and other.holds_all(rocks, site) {
+      result is some(best) and best.half_metres <= other.half_metres
+    }
   }
 
   var half_metres = 0
