@@ -36,13 +36,14 @@ pub type Share = whole(fewest: Int, most: Int) | per_metre(rows: Size, spacing: 
 // `width` is a wedge's along the crest, or none for a block that's given per metre.
 pub fn Grid.share(self, width: F64?) -> Share {
   at_crest = width else return :per_metre(@rows, @spacing)
-  var fewest = 0
-  for row in 0..@rows { fewest += @spacings_in(at_crest * @level_of(row)) }
-  :whole(fewest, fewest + @rows)
-}
 
-fn Grid.spacings_in(self, width: F64) -> Int {
-  ((width + hair) / F64(@spacing)).floor().to_int() else panic("a wedge's width is finite")
+  // These widths are in spacings. A face can have thousands of rows, so the loop doesn't divide.
+  top = (at_crest * @level_of(0) + hair) / F64(@spacing)
+  narrowing = at_crest / @face_length
+  var total = 0.0
+  for row in 0..@rows { total += (top - F64(row) * narrowing).floor() }
+  fewest = total.to_int() else panic("a wedge's width is finite")
+  :whole(fewest, fewest + @rows)
 }
 
 pub fn Share.fewest_and_most(self) -> (F64, F64) {

@@ -24,3 +24,8 @@ test "$(awk '$1 != 3' counts | wc -l)" -eq 0
 
 "$PROGRAM" faces site.json > faces
 test "$(grep -c 'Best direction:' faces)" -eq 3
+
+# Each wedge and slab that's freed has one verdict.
+"$PROGRAM" pattern site.json > pattern
+test "$(grep -c 'Pattern:' pattern)" -eq 3
+test "$(grep -cE '  (held|ok without bolts|NOT HELD)' pattern)" -eq "$(grep -cE '  (slides|lifted)' wedges)"
