@@ -1,7 +1,13 @@
 # Notes
 
 ## Open questions
-None.
+These counts are from 2,000 drawn faces with two to four joint sets, of which 1,171 needed bolts.
+1. **When no one pattern holds every block that could be held alone, would you like the one that holds
+   the most?** It's `none will do` now, as on 18 of those faces. That's far commoner with many joint
+   sets: on one site with 40, it was 29 benches of 30 with the default rig. It also means that a rig
+   with longer bolts can turn a pattern into `none will do`, since fewer blocks are left out.
+2. **Should a pattern be barred from weakening a block that's `NOT HELD`?** Such a block isn't checked,
+   and its printed safety factor is without bolts. On one of those faces the pattern lowered it.
 
 ## Rules that must always hold
 1. Every pair of joint sets is classified exactly once for each face.

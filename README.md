@@ -8,6 +8,7 @@ and water pressure. It doesn't cover cohesion, tension cracks, toppling or blast
     tmp/main wedges examples/limestone.json             # safety factors and bolts
     tmp/main wedges examples/limestone.json --forces    # and each force balance
     tmp/main faces examples/limestone.json              # directions and slopes that need no bolts
+    tmp/main pattern examples/limestone.json            # one pattern of bolts for each bench
 
 Give `-` for a file to read standard input. The exit code is 0 for any report, safe or not, 1 for a
 site that's refused, 2 for a wrong command line or a file that can't be read, and 3 if the report
@@ -64,7 +65,7 @@ run clockwise from north. Only the fields with a default can be left out.
 - **The verdict** is `FAILS` under 1, and `ok` at the target. Safety factors are rounded down.
 - **Bolts** hold that one wedge or slab at the target with their trend, plunge, count and tension
   exactly as printed. A negative plunge is upward. They enter the bench's face, or failing that its top,
-  at 15° or more, and cross a joint. Their length and spacing aren't designed. Don't add tension or
+  at 15° or more, and cross a joint. Only `pattern` designs a length and spacing. Don't add tension or
   bolts without checking, since on a few blocks a harder pull is weaker.
 - **Their direction** is the whole-degree one that needs the least force, of those whose bolts still
   hold once they're rounded up. Forces within a part in a billion tie, and then the lowest trend wins,
@@ -73,7 +74,7 @@ run clockwise from north. Only the fields with a default can be left out.
 - **A block that's `lifted by water`** presses on no joint, and should be drained. Its bolts hold it
   both at the site file's own pressures and with 1.25 times the pressure on each joint. They're marked
   `drain it: bolted for 25% more water`, or if there are none, `drain it: no bolts are advised`.
-  Everything else, in both commands, uses the site file's own pressures.
+  Everything else in `wedges` and `faces` uses the site file's own pressures.
 
 ## Reading `faces`
     North wall: 12 m high, sloping 70° toward 180°
@@ -95,6 +96,39 @@ pressure. For the same reason, a slope that's flatter than a safe one isn't alwa
 
 A gap can be too narrow to have a whole degree in it, so the directions between them are searched too.
 In `010° to 096°, 097° to 120°`, something between 96° and 97° needs bolts.
+
+## Reading `pattern`
+    West wall: 15 m high, sloping 75° toward 125°
+
+      Pattern:    1.8 m square, along 305/13
+      Rows:       9
+      Bolts:      10.0 m long, at 250 kN each
+      Per 100 m:  504 bolts, and 5040.0 m of drilling
+
+      Block               Fewest bolts  Safety  Verdict
+      J1 + J2                       60    4.84  held
+      J1 + J3                       61    4.88  held
+      J1 + Bedding                   -    3.37  ok without bolts
+      J1 slab, per metre          5.00    1.60  held
+
+**Only full-height blocks are checked, so smaller ones can fall between bolts.**
+
+- **A pattern** is a square grid, spaced 1.0 to 4.0 m. Measured down the slope, its first row is half a
+  spacing below the crest, and its last is above the toe. Its trend is opposite the bench's direction.
+  Its plunge is within the rig's limits, and enters the face at 15° or more. Its bolts share one length,
+  a multiple of 0.5 m, and are tensioned to capacity.
+- **A wedge's fewest bolts** are its width at each row over the spacing, rounded down. Each row can give
+  it one more. A block per metre gets rows over spacing, which is printed rounded down.
+- **`held`** means that it meets the target at every pull from its fewest bolts to its most, and that
+  each bolt runs `anchor_m` past the first joint that it meets, or past the floor of a block per metre.
+  Its safety factor is with its fewest bolts, at the site's own water. A lifted block is marked
+  `drain it`, and is only `held` if it also is with 25% more water.
+- **`ok without bolts`** also stays at the target from no pull up to its most bolts.
+- **`NOT HELD`** is below the target, and its safety factor is without bolts. Under a pattern, it's a
+  block that was left out, since no pattern would hold it even alone.
+- **The choice** is the least drilling that holds all the others, then the wider spacing, and then the
+  lower plunge. It's `none is needed` if nothing is below the target, and `none will do` if every weak
+  block was left out, or no one pattern holds the rest.
 
 ## What's proved, and what's tested
 The proofs are about every run that gives an answer.
@@ -138,16 +172,29 @@ Proved of `faces`:
 - The steepest slope needs no bolts. It's the bench's own if that will do, and otherwise no steeper
   whole degree up to the bench's own would do. It's `none` only if none of those would.
 
-Proved of the site file: one that's accepted has two or more joint sets and a bench, and no two joint
-sets or benches share a name.
+Proved of `pattern`, for the blocks that it's given:
+- A pattern's spacing, trend, plunge, entry into the face and length are all allowed.
+- It holds every block that's already ok, and every other that some allowed pattern would hold alone.
+  No allowed pattern that does so has less drilling, or wins a tie with it.
+- A block is `ok without bolts` just when it meets the target unbolted. Any other is `held` just when
+  the pattern holds it, and then the safety factor that it's given meets the target.
+- It's `none is needed` just when every block is ok, and `none will do` only for the two reasons above.
+
+There, "holds" means that the block passes the program's check of its span of pulls, with the extra
+water too if it's lifted, and that a weak block's longest bolt has its anchor, to a billionth of a metre.
+A block that passes is proved to meet the target at both ends of the span. That it does between them is
+only tested, and so are counting the rows and a block's bolts, and finding its longest bolt.
+
+Proved of the site file: one that's accepted has two or more joint sets and a bench, no two joint sets
+or benches share a name, and the rig's plunges are in order.
 
 Checked on every run:
 - The site's numbers are in range.
-- Any block's bolts hold it at the target exactly as printed, and a lifted block's do with 25% more
-  water too.
+- In `wedges`, any block's bolts hold it at the target exactly as printed, and a lifted block's do with
+  25% more water too.
 - As printed, they enter the named surface at 15° or more, and cross a joint.
 
-It's proved that no bolts are advised without passing those checks. The checks use the program's own
+It's proved that `wedges` advises no bolts that haven't passed those checks. They use the program's own
 force balance and geometry, and its way of turning a trend and plunge into a direction.
 
 Only tested:
@@ -156,6 +203,10 @@ Only tested:
 - That the bolts have the least force, and that none are advised only if no direction will do, against
   hand calculations and a slow search of every direction.
 - That 3,000 blocks are bolted in under 5 seconds. To time that, run slow/speed.sh after `stet build`.
+- That a printed pattern lists each block once, and holds and anchors it wherever it sits, by drilling
+  the grid into it at five positions on random and extreme sites. The choice is also compared with a
+  slow search.
+- That 40 joint sets on 30 benches get their patterns in under 5 seconds, by slow/pattern_speed.sh.
 - That an open-ended pair always has its slab, and that in dry rock what's reported for it is as weak
   as the wedges that the face would free if it were turned a hair either way.
 - That nothing inside a safe range needs bolts between whole degrees, against a sweep in sevenths of a
