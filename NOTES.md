@@ -1,13 +1,9 @@
 # Notes
 
 ## Open questions
-These counts are from 2,000 drawn faces with two to four joint sets, of which 1,171 needed bolts.
-1. **When no one pattern holds every block that could be held alone, would you like the one that holds
-   the most?** It's `none will do` now, as on 18 of those faces. That's far commoner with many joint
-   sets: on one site with 40, it was 29 benches of 30 with the default rig. It also means that a rig
-   with longer bolts can turn a pattern into `none will do`, since fewer blocks are left out.
-2. **Should a pattern be barred from weakening a block that's `NOT HELD`?** Such a block isn't checked,
-   and its printed safety factor is without bolts. On one of those faces the pattern lowered it.
+1. **When rounding loses a block, would you rather have the unrounded pattern?** A closer grid can need a
+   longer bolt than the rig drills, or pull a block so hard that it's weaker. `--round` still prints the
+   rounded grid, and marks that block `NOT HELD`, even if it was `ok without bolts`.
 
 ## Rules that must always hold
 1. Every pair of joint sets is classified exactly once for each face.
@@ -28,6 +24,8 @@ These counts are from 2,000 drawn faces with two to four joint sets, of which 1,
     it sits along the face. Every other is marked `NOT HELD`.
 13. A pattern is within my rig's limits, and every bolt in a `held` block has its full anchor beyond the
     joint.
+14. Rounding never widens my spacing, and the counts in a report are for the grid that it prints.
+15. Without `--round`, every report is as it was before that option.
 
 ## Other rules
 - Two names are the same if they differ only in spaces at their ends, or in how an accent was typed.
@@ -59,3 +57,8 @@ These counts are from 2,000 drawn faces with two to four joint sets, of which 1,
   drilled, a wedge that's exactly three spacings wide gets three bolts, and an exact anchor is enough.
 - `>10` goes by the safety factor before it's rounded, so 10.004 prints as `>10`, and 10 as `10.00`.
 - `pattern` never refuses a wedge for its size.
+- When no one pattern holds the rest, it's `none will do`, and a pattern may weaken a `NOT HELD` block,
+  both by the owner's choice.
+- `--round` rounds the chosen spacing down to a multiple of 0.5 m, and keeps the trend and plunge.
+- A rounded grid's bolts are lengthened as far as the blocks that it can hold need, and never shortened.
+  Every block's verdict is then worked out again.
