@@ -125,10 +125,12 @@ In `010° to 096°, 097° to 120°`, something between 96° and 97° needs bolts
   `drain it`, and is only `held` if it also is with 25% more water.
 - **`ok without bolts`** also stays at the target from no pull up to its most bolts.
 - **`NOT HELD`** is below the target, and its safety factor is without bolts. Under a pattern, it's a
-  block that was left out, since no pattern would hold it even alone.
+  block that was left out, since no pattern would hold it even alone. **The pattern can weaken such a
+  block,** so once the face is bolted, its safety factor may be lower than the one that's printed.
 - **The choice** is the least drilling that holds all the others, then the wider spacing, and then the
   lower plunge. It's `none is needed` if nothing is below the target, and `none will do` if every weak
-  block was left out, or no one pattern holds the rest.
+  block was left out, or no one pattern holds the rest. A higher or lower `max_length_m` may then give a
+  pattern for some of the blocks, since it changes which are left out.
 
 ## What's proved, and what's tested
 The proofs are about every run that gives an answer.
