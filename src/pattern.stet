@@ -315,9 +315,9 @@ fn pulls_of(share: Share, site: Site) -> Span {
 // A held block's balance is with its fewest bolts, at the site's own water.
 pub type Verdict = held(Share, Balance) | ok_without_bolts | not_held
 
-// The block has to be one of those that the plan was chosen for.
 pub fn Plan.verdict(self, rock: Rock, site: Site) -> Verdict {
-  claim (result is :ok_without_bolts) == rock.is_ok(site)
+  claim (result is :ok_without_bolts)
+    == (rock.is_ok(site) and if self is :drill(chosen) { chosen.holds(rock, site) })
   claim if result is :held(_, _) { self is :drill(_) }
   claim if self is :drill(chosen) and can_drill(chosen.half_metres, site.rig) {
     (result is :held(_, _)) == (not rock.is_ok(site) and chosen.holds(rock, site))
@@ -326,11 +326,14 @@ pub fn Plan.verdict(self, rock: Rock, site: Site) -> Verdict {
   // No block is called held beside a safety factor that's below the target.
   claim if result is :held(_, bolted) { bolted.meets(site.target_safety_factor) }
 
-  if rock.is_ok(site) { return :ok_without_bolts }
-  :drill(Pattern { grid, aim, half_metres }) = self else return :not_held
+  :drill(Pattern { grid, aim, half_metres }) = self else {
+    return if rock.is_ok(site) { :ok_without_bolts } else { :not_held }
+  }
+
   share = grid.share(rock.outline.width)
   needed = half_metres_needed(rock, grid, aim, site) else return :not_held
   if needed > half_metres or not stays(rock, share, aim, site) { return :not_held }
+  if rock.is_ok(site) { return :ok_without_bolts }
   pull = aim.direction.scale(pulls_of(share, site).low)
   :held(share, rock.block.solve(rock.block.load() + pull))
 }

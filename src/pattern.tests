@@ -83,4 +83,5 @@ test "a pattern won't do if a block that's ok would be lost while its bolts are 
   expect choose([weak], site, face) is :drill(_)
   expect choose([sound], site, face) is :none_needed
   expect choose([weak, sound], site, face) is :none_will_do
+  expect choose([weak], site, face).verdict(sound, site) is :not_held
 }
