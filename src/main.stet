@@ -9,11 +9,16 @@ import ./site
 type Command =
   // classify each pair of joint sets on each bench, and bolt the wedges
   | wedges(site: cli.FileOrDash, WedgeOptions)
-  | faces(site: cli.FileOrDash)    // find the directions and slopes that avoid the worst wedges
-  | pattern(site: cli.FileOrDash)  // design one pattern of bolts for each bench
+  // find the directions and slopes that avoid the worst wedges
+  | faces(site: cli.FileOrDash)
+  | pattern(site: cli.FileOrDash, PatternOptions)  // design one pattern of bolts for each bench
 
 data WedgeOptions {
   forces: Bool,  // also print each wedge's force balance
+}
+
+data PatternOptions {
+  round: Bool,  // round each spacing down to a multiple of 0.5 m
 }
 
 Command is cli.Cli
@@ -26,7 +31,7 @@ fn run(command: Command) -> Text {
   match command {
     :wedges(file, options) => report.wedges(read_site(file), shows_forces: options.forces)
     :faces(file) => report.orientations(read_site(file))
-    :pattern(file) => report.patterns(read_site(file))
+    :pattern(file, options) => report.patterns(read_site(file), rounds_spacing: options.round)
   }
 }
 

@@ -90,6 +90,50 @@ test "the example gets a pattern for each bench" with scenarios {
   })
 }
 
+test "--round rounds each bench's spacing down, and describes that grid" with scenarios {
+  rig = `"rig": {"min_plunge": 20, "max_length_m": 8, "anchor_m": 1.5}`
+  input = limestone.utf8_lossy().replace("250,", "250, {rig},")
+  expected = """
+    Target safety factor 1.5, rock of 26 kN/m3, bolts of 250 kN
+
+    North wall: 12 m high, sloping 70° toward 180°
+
+      Pattern:    2.5 m square, along 000/20, rounded down from 2.9 m
+      Rows:       5
+      Bolts:      8.0 m long, at 250 kN each
+      Per 100 m:  200 bolts, and 1600.0 m of drilling
+
+      Block    Fewest bolts  Safety  Verdict
+      J1 + J2            13    1.80  held
+      J1 + J3            13    2.09  held
+
+    West wall: 15 m high, sloping 75° toward 125°
+
+      Pattern:    2.0 m square, along 305/20, rounded down from 2.3 m
+      Rows:       8
+      Bolts:      6.5 m long, at 250 kN each
+      Per 100 m:  400 bolts, and 2600.0 m of drilling
+
+      Block               Fewest bolts  Safety  Verdict
+      J1 + J2                       48    2.29  held
+      J1 + J3                       49    2.33  held
+      J1 + Bedding                   -    3.37  ok without bolts
+      J1 slab, per metre             -    0.51  NOT HELD
+    """
+  with_tool(() => {
+    expect run_command("pattern - --round", input: input)
+      == CommandResult { stdout: "{expected}\n" }
+  })
+}
+
+test "the other commands refuse --round" with scenarios {
+  command = each("wedges", "faces")
+  with_tool(() => {
+    refused = run_command("{command} site.json --round")
+    expect refused.exit_code == 2 and refused.stdout == "" and refused.stderr.contains("--round")
+  })
+}
+
 test "every command refuses a bad rig" with scenarios {
   command = each("wedges", "faces", "pattern")
   input = limestone.utf8_lossy().replace("250,", `250, "rig": {"min_plunge": 50},`)

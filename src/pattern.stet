@@ -312,6 +312,25 @@ fn pulls_of(share: Share, site: Site) -> Span {
   Span { low: fewest * F64(site.bolt_capacity_kn), high: most * F64(site.bolt_capacity_kn) }
 }
 
+pub fn Plan.rounded(self, rocks: [Rock], site: Site, bench: Bench) -> Plan {
+  if self is :drill(chosen) { :drill(chosen.rounded(rocks, site, bench)) } else { self }
+}
+
+// Rounds the spacing down to a multiple of 0.5 m. That raises the top row, which may then need
+// longer bolts. A block is lost if the rig can't drill those, or if the extra pull weakens it.
+fn Pattern.rounded(self, rocks: [Rock], site: Site, bench: Bench) -> Pattern {
+  grid = Grid(bench, Metres.units(@grid.spacing.units / 5 * 5))
+  var half_metres = @half_metres
+  for rock in rocks {
+    needed = half_metres_needed(rock, grid, @aim, site) else continue
+    if needed > half_metres and stays(rock, grid.share(rock.outline.width), @aim, site) {
+      half_metres = needed
+    }
+  }
+
+  Pattern { grid, aim: @aim, half_metres }
+}
+
 // A held block's balance is with its fewest bolts, at the site's own water.
 pub type Verdict = held(Share, Balance) | ok_without_bolts | not_held
 

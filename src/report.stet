@@ -5,7 +5,7 @@ import ./balance { Balance, Block, Sliding }
 import ./bolts { Advice, Kilonewtons, Printed }
 import ./compass { WholeLine }
 import ./faces { Arc, Directions, Hazard, Outlook }
-import ./grid { Share }
+import ./grid { Share, Spacing }
 import ./outline { Outline }
 import ./pattern { Plan, Rock, Verdict }
 import ./site { Bench, Site }
@@ -172,37 +172,49 @@ fn bolt_cells(bolting: Printed, remark: Str) -> List<Text> {
   ]
 }
 
-pub fn patterns(site: Site) -> Text {
-  site_heading(site) + parallel.map(site.benches, bench => pattern_section(site, bench)).join("")
+pub fn patterns(site: Site, rounds_spacing: Bool = false) -> Text {
+  sections = parallel.map(site.benches, bench => pattern_section(site, bench, rounds_spacing))
+  site_heading(site) + sections.join("")
 }
 
-fn pattern_section(site: Site, bench: Bench) -> Text {
+fn pattern_section(site: Site, bench: Bench, rounds_spacing: Bool) -> Text {
   blocks = named_blocks(site, bench, survey.pairs(site, bench), survey.slabs(site, bench))
   rocks = blocks.map(named => Rock(named.block, named.outline))
-  plan = pattern.choose(rocks, site, bench)
+  chosen = pattern.choose(rocks, site, bench)
+  plan = if rounds_spacing { chosen.rounded(rocks, site, bench) } else { chosen }
   var rows = List<List<Text>>()
   for at, rock in rocks {
     rows.push([blocks[at].name] + verdict_cells(rock, plan.verdict(rock, site)))
   }
 
   "\n{bench_heading(bench)}"
-    + indented_table(plan_rows(plan, site), [])
+    + indented_table(plan_rows(plan, chosen, site), [])
     + tabulate(["Block", "Fewest bolts", "Safety", "Verdict"], [:left, :right, :right], rows)
 }
 
-fn plan_rows(plan: Plan, site: Site) -> List<List<Text>> {
+fn plan_rows(plan: Plan, unrounded: Plan, site: Site) -> List<List<Text>> {
   match plan {
     :none_needed => [["Pattern:", "none is needed"]]
     :none_will_do => [["Pattern:", "none will do"]]
-    :drill(chosen) => {
-      (count, drilling) = (chosen.grid.bolts_per_100_m(), chosen.drilling_per_100_m())
+    :drill(drilled) => {
+      (count, drilling) = (drilled.grid.bolts_per_100_m(), drilled.drilling_per_100_m())
+      spacing = drilled.grid.spacing
+      remark = rounding_remark(spacing, unrounded)
       [
-        ["Pattern:", "{chosen.grid.spacing} m square, along {line_text(chosen.aim.line)}"],
-        ["Rows:", "{chosen.grid.rows}"],
-        ["Bolts:", "{chosen.length()} m long, at {site.bolt_capacity_kn} kN each"],
+        ["Pattern:", "{spacing} m square, along {line_text(drilled.aim.line)}{remark}"],
+        ["Rows:", "{drilled.grid.rows}"],
+        ["Bolts:", "{drilled.length()} m long, at {site.bolt_capacity_kn} kN each"],
         ["Per 100 m:", "{count} bolts, and {drilling} m of drilling"],
       ]
     }
+  }
+}
+
+fn rounding_remark(spacing: Spacing, unrounded: Plan) -> Text {
+  match unrounded {
+    :drill(chosen) if chosen.grid.spacing != spacing =>
+      ", rounded down from {chosen.grid.spacing} m"
+    else => ""
   }
 }
 
