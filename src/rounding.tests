@@ -1,0 +1,118 @@
+// The reports that `pattern --round` gives for particular sites.
+import ./drilling { words_after }
+import ./readback { numbered }
+import ./report
+import ./samples { bench, joint, named, quarry_of }
+import ./site { Rig, Site }
+
+// Returns the report from its pattern on.
+fn rounded(quarry: Site) -> Text {
+  report.patterns(quarry, rounds_spacing: true).lines()[4..].join("\n")
+}
+
+test "a spacing that's already a multiple, or a face with no pattern, prints as it did" {
+  sound = [joint(50.0, 90.0, 39.0), joint(5.0, 270.0, 35.0)]
+  hopeless = [joint(37.0, 184.0, 22.0), joint(21.0, 205.0, 34.0), joint(60.0, 42.0, 37.0)]
+  (joints, face, capacity, target, says) = each(
+    (sound[..], bench(90.0, 90.0, 9.0), 200, 1.5, "2.0 m square, along 270/10\n"),
+    (sound[..], bench(70.0, 270.5, 9.0), 200, 1.5, "none is needed"),
+    (sound[..], bench(70.0, 180.0, 9.0), 200, 1.5, "none is needed"),
+    (hopeless[..], bench(81.0, 193.0, 15.0), 500, 2.0, "none will do"),
+  )
+  quarry = Site { ..quarry_of(joints, face, target), bolt_capacity_kn: capacity }
+  text = report.patterns(quarry, rounds_spacing: true)
+  expect text == report.patterns(quarry) and text.contains(says)
+}
+
+test "lifted blocks are held on the rounded grid, down to the closest spacing" {
+  joints = [
+    named("J1", joint(61.0, 182.0, 22.0, water: 10.0)),
+    named("J2", joint(52.0, 63.0, 33.0, water: 30.0)),
+  ]
+  quarry = quarry_of(joints, bench(64.0, 53.0, 15.0), 1.2)
+  expect rounded(Site { ..quarry, bolt_capacity_kn: 150 }) == """
+      Pattern:    1.5 m square, along 233/10, rounded down from 1.7 m
+      Rows:       11
+      Bolts:      6.0 m long, at 150 kN each
+      Per 100 m:  737 bolts, and 4422.0 m of drilling
+
+      Block               Fewest bolts  Safety  Verdict
+      J1 + J2                       29    3.33  held, drain it
+      J2 slab, per metre          7.33    2.34  held, drain it
+    """
+  expect rounded(Site { ..quarry, bolt_capacity_kn: 110 }) == """
+      Pattern:    1.0 m square, along 233/10, rounded down from 1.4 m
+      Rows:       17
+      Bolts:      6.0 m long, at 110 kN each
+      Per 100 m:  1700 bolts, and 10200.0 m of drilling
+
+      Block               Fewest bolts  Safety  Verdict
+      J1 + J2                       70    3.13  held, drain it
+      J2 slab, per metre         17.00    2.79  held, drain it
+    """
+}
+
+test "an open-ended wedge gets the rounded grid's bolts for each metre" {
+  joints = [
+    named("J1", joint(70.0, 277.0, 27.0)),
+    named("J2", joint(51.0, 190.0, 37.0)),
+    named("J3", joint(65.0, 153.0, 31.0)),
+    named("J4", joint(67.0, 243.0, 32.0)),
+  ]
+  rig = Rig { min_plunge: 30, max_plunge: 40, max_length_m: 9.2, anchor_m: 0.5 }
+  quarry = Site { ..quarry_of(joints, bench(75.0, 153.0, 8.0), 1.2), bolt_capacity_kn: 100, rig }
+  expect rounded(quarry) == """
+      Pattern:    1.5 m square, along 333/30, rounded down from 1.7 m
+      Rows:       6
+      Bolts:      3.0 m long, at 100 kN each
+      Per 100 m:  402 bolts, and 1206.0 m of drilling
+
+      Block               Fewest bolts  Safety  Verdict
+      J1 + J2                        3    2.56  held
+      J1 + J3, per metre          4.00    2.36  held
+      J2 + J4                        6    3.14  held
+      J3 slab, per metre          4.00    1.52  held
+    """
+}
+
+// The bolts are square to the floor. The top row is 4.025 m from it at 3.9 m, and 4.125 m at 3.5 m.
+test "the higher top row gets longer bolts, and its block is lost if the rig can't drill them" {
+  (anchor_m, max_length_m, length, verdict) =
+    each((1.875, 6.5, "6.0", "held"), (1.876, 6.5, "6.5", "held"), (1.876, 6.49, "6.0", "NOT HELD"))
+  quarry = Site {
+    ..quarry_of([named("J1", joint(60.0, 180.0, 45.0))], bench(90.0, 180.0, 10.0)),
+    rock_weight_kn_m3: 25.0,
+    bolt_capacity_kn: 1000,
+    rig: Rig { min_plunge: 30, max_plunge: 30, max_length_m, anchor_m },
+  }
+
+  text = rounded(quarry)
+  expect text.starts_with("  Pattern:    3.5 m square, along 000/30, rounded down from 3.9 m\n")
+  expect words_after(text, "Bolts:")[0] == length
+  expect words_after(text, "J1 slab, per metre")[2..].join(" ") == verdict
+}
+
+// Returns a block's verdict without rounding, and with it.
+fn verdicts(quarry: Site, name: Str) -> List<Text> {
+  [false, true].map(rounds => words_after(report.patterns(quarry, rounds), name)[2..].join(" "))
+}
+
+test "a held block is lost if the rounded grid could pull it too hard" {
+  joints = [
+    named("J1", joint(80.0, 26.0, 20.0, water: 5.0)),
+    named("J2", joint(47.0, 149.0, 33.0, water: 10.0)),
+  ]
+  quarry = Site { ..quarry_of(joints, bench(55.0, 71.0, 6.0)), bolt_capacity_kn: 150 }
+  expect verdicts(quarry, "J1 + J2") == ["held", "NOT HELD"]
+}
+
+test "so is a block that was ok without bolts" {
+  joints = [
+    named("J1", joint(68.0, 38.0, 31.0)),
+    named("J2", joint(76.0, 293.0, 28.0, water: 10.0)),
+    named("J3", joint(26.0, 60.0, 21.0, water: 5.0)),
+  ]
+  quarry = Site { ..quarry_of(joints, bench(68.0, 10.0, 6.0), 1.2), bolt_capacity_kn: 500 }
+  expect verdicts(quarry, "J1 + J2") == ["held", "held"]
+  expect verdicts(quarry, "J2 + J3") == ["ok without bolts", "NOT HELD"]
+}
