@@ -88,12 +88,34 @@ fn best_layout(tried: [Trial], kept: [Int], quarry: Site) -> Layout? {
   best
 }
 
+// `text` is the report without rounding, and `best` is its pattern.
+fn expect_rounded(text: Str, best: Layout?, all: [Body], quarry: Site) {
+  rounded = report.patterns(quarry, rounds_spacing: true)
+  if best is not some(chosen) or (2.0 * chosen.spacing).floor() == 2.0 * chosen.spacing {
+    expect rounded == text
+    return
+  }
+
+  spacing = (2.0 * chosen.spacing).floor() / 2.0
+  lengths = all.map(body => length_for(body, spacing, chosen.line, quarry))
+  length = max(chosen.length, lengths.filter_map(each => each).max() else 0.0)
+  expect printed_layout(rounded) == Layout { spacing, line: chosen.line, length }
+  expect rounded.contains(", rounded down from {chosen.spacing.to_fixed(1)} m\n")
+  for at, body in all {
+    row = words_after(rounded, body.name)
+    expect (row[2] == "NOT") == (lengths[at] is none)
+    if row[2].starts_with("held") and body.floor is none {
+      expect row[0] == "{fewest_and_most(body, spacing, quarry).0}"
+    }
+  }
+}
+
 fn expect_as_modelled(take drawn: Site) {
   quarry = numbered(drawn)
   (text, all) = (report.patterns(quarry), bodies(quarry))
   needs_none = all.all(body => is_ok(body, quarry))
   expect text.contains("none is needed") == needs_none
-  if needs_none { return }
+  if needs_none { return expect_rounded(text, none, all, quarry) }
 
   tried = trials(all, quarry)
   kept = List
@@ -109,10 +131,12 @@ fn expect_as_modelled(take drawn: Site) {
       expect row[0] == "{fewest_and_most(body, layout.spacing, quarry).0}"
     }
   }
+
+  expect_rounded(text, best, all, quarry)
 }
 
 // The seeds are fixed, since the model's steps could miss a narrow span of pulls that doesn't hold.
-test "each face gets the pattern that a slow search finds" {
+test "each face gets the pattern that a slow search finds, rounded or not" {
   set_time_limit(120s)
   seed = u32(each(0..200))
   for drawn in [random_site(seed, 6), round_site(seed)] {
