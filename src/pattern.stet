@@ -313,33 +313,72 @@ fn pulls_of(share: Share, site: Site) -> Span {
 }
 
 pub fn Plan.rounded(self, rocks: [Rock], site: Site, bench: Bench) -> Plan {
+  claim if self is :drill(chosen) {
+    result is :drill(drilled) and identical(drilled, chosen.rounded(rocks, site, bench))
+  } else {
+    identical(result, self)
+  }
+
   if self is :drill(chosen) { :drill(chosen.rounded(rocks, site, bench)) } else { self }
 }
 
 // Rounds the spacing down to a multiple of 0.5 m. That raises the top row, which may then need
 // longer bolts. A block is lost if the rig can't drill those, or if the extra pull weakens it.
 fn Pattern.rounded(self, rocks: [Rock], site: Site, bench: Bench) -> Pattern {
-  grid = Grid(bench, Metres.units(@grid.spacing.units / 5 * 5))
-  var half_metres = @half_metres
-  for rock in rocks {
-    needed = half_metres_needed(rock, grid, @aim, site) else continue
-    if needed > half_metres and stays(rock, grid.share(rock.outline.width), @aim, site) {
-      half_metres = needed
+  claim result.grid.spacing.units % 5 == 0
+  claim @grid.spacing.units - 5 < result.grid.spacing.units <= @grid.spacing.units
+  claim identical(result.grid, Grid(bench, result.grid.spacing)) and identical(result.aim, @aim)
+  claim if @is_allowed(site.rig, bench) { result.is_allowed(site.rig, bench) }
+
+  // No block is lost for want of a length that the rig could drill.
+  claim every rock in rocks {
+    every length in 0..=200 {
+      if can_drill(@half_metres, site.rig)
+          and can_drill(length, site.rig)
+          and Pattern { ..result, half_metres: length }.holds(rock, site) {
+        result.holds(rock, site)
+      }
     }
   }
 
-  Pattern { grid, aim: @aim, half_metres }
+  // The bolts are never shortened, and only lengthened as far as a block that they hold needs.
+  claim result.half_metres >= @half_metres
+  claim if 0 <= @half_metres < result.half_metres {
+    any rock in rocks {
+      result.holds(rock, site)
+        and not Pattern { ..result, half_metres: result.half_metres - 1 }.holds(rock, site)
+    }
+  }
+
+  grid = Grid(bench, Metres.units(@grid.spacing.units / 5 * 5))
+  lengths = rocks.filter_map(rock => half_metres_to_hold(rock, grid, @aim, site))
+  Pattern { grid, aim: @aim, half_metres: max(@half_metres, lengths.max() else 0) }
+}
+
+// Returns none if no length that the rig can drill would hold the block.
+fn half_metres_to_hold(rock: Rock, grid: Grid, aim: Aim, site: Site) -> Int? {
+  claim if result is some(least) { can_drill(least, site.rig) }
+  claim every length in 0..=200 {
+    if can_drill(length, site.rig) {
+      Pattern { grid, aim, half_metres: length }.holds(rock, site)
+        == (result is some(least) and least <= length)
+    }
+  }
+
+  if not stays(rock, grid.share(rock.outline.width), aim, site) { return none }
+  half_metres_needed(rock, grid, aim, site)
 }
 
 // A held block's balance is with its fewest bolts, at the site's own water.
 pub type Verdict = held(Share, Balance) | ok_without_bolts | not_held
 
 pub fn Plan.verdict(self, rock: Rock, site: Site) -> Verdict {
-  claim (result is :ok_without_bolts)
-    == (rock.is_ok(site) and if self is :drill(chosen) { chosen.holds(rock, site) })
+  claim if self is not :drill(_) { (result is :ok_without_bolts) == rock.is_ok(site) }
+  claim if result is :ok_without_bolts { rock.is_ok(site) }
   claim if result is :held(_, _) { self is :drill(_) }
   claim if self is :drill(chosen) and can_drill(chosen.half_metres, site.rig) {
     (result is :held(_, _)) == (not rock.is_ok(site) and chosen.holds(rock, site))
+      and (result is :ok_without_bolts) == (rock.is_ok(site) and chosen.holds(rock, site))
   }
 
   // No block is called held beside a safety factor that's below the target.
@@ -355,4 +394,13 @@ pub fn Plan.verdict(self, rock: Rock, site: Site) -> Verdict {
   if rock.is_ok(site) { return :ok_without_bolts }
   pull = aim.direction.scale(pulls_of(share, site).low)
   :held(share, rock.block.solve(rock.block.load() + pull))
+}
+
+// Unless its spacing is rounded, a plan loses no block that's already ok.
+pub proof fn ok_blocks_stay_ok(rocks: [Rock], site: Site, bench: Bench) {
+  claim every rock in rocks {
+    if choose(rocks, site, bench) returns plan {
+      if plan.verdict(rock, site) returns given { (given is :ok_without_bolts) == rock.is_ok(site) }
+    }
+  }
 }

@@ -1,6 +1,5 @@
 // The reports that `pattern --round` gives for particular sites.
 import ./drilling { words_after }
-import ./readback { numbered }
 import ./report
 import ./samples { bench, joint, named, quarry_of }
 import ./site { Rig, Site }
