@@ -25,13 +25,15 @@ print_site() {
 }
 
 expect_patterns() {
-  count=$(timeout 5 "$program" pattern - | grep -c 'Pattern:' || true)
+  count=$(timeout 5 "$program" pattern - "$@" | grep -c 'Pattern:' || true)
   test "$count" -eq 30 || { echo "expected 30 patterns in 5 s, but got $count"; exit 1; }
 }
 
 print_site 35 0 15 | expect_patterns
 print_site 35 30 15 | expect_patterns
 print_site 30 0 1000 | expect_patterns
+print_site 35 0 15 | expect_patterns --round
+print_site 30 0 1000 | expect_patterns --round
 
 # With no friction, every pattern has to be tried on every block before it's left out.
 print_site 0 0 15 | expect_patterns

@@ -29,3 +29,6 @@ test "$(grep -c 'Best direction:' faces)" -eq 3
 "$PROGRAM" pattern site.json > pattern
 test "$(grep -c 'Pattern:' pattern)" -eq 3
 test "$(grep -cE '  (held|ok without bolts|NOT HELD)' pattern)" -eq "$(grep -cE '  (slides|lifted)' wedges)"
+
+"$PROGRAM" pattern site.json --round > rounded
+test "$(wc -l < rounded)" -eq "$(wc -l < pattern)"

@@ -29,6 +29,9 @@ expect_text out 'Best direction:'
 expect_exit 0 "$PROGRAM" pattern "$example"
 expect_text out '2.9 m square, along 000/18'
 
+expect_exit 0 "$PROGRAM" pattern "$example" --round
+expect_text out '2.5 m square, along 000/18, rounded down from 2.9 m'
+
 echo '{}' > empty.json
 expect_exit 1 "$PROGRAM" wedges empty.json
 
