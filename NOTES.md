@@ -3,7 +3,9 @@
 ## Open questions
 1. **When rounding loses a block, would you rather have the unrounded pattern?** A closer grid can need a
    longer bolt than the rig drills, or pull a block so hard that it's weaker. `--round` still prints the
-   rounded grid, and marks that block `NOT HELD`, even if it was `ok without bolts`.
+   rounded grid, and marks that block `NOT HELD`, even if it was `ok without bolts`. Of 9,492 drawn
+   faces whose spacing was rounded, with two to four joint sets and the default rig, 739 lost a block,
+   mostly where the bolts were already at or near the rig's limit. On 147, no block was left `held`.
 
 ## Rules that must always hold
 1. Every pair of joint sets is classified exactly once for each face.
@@ -57,8 +59,3 @@
   drilled, a wedge that's exactly three spacings wide gets three bolts, and an exact anchor is enough.
 - `>10` goes by the safety factor before it's rounded, so 10.004 prints as `>10`, and 10 as `10.00`.
 - `pattern` never refuses a wedge for its size.
-- When no one pattern holds the rest, it's `none will do`, and a pattern may weaken a `NOT HELD` block,
-  both by the owner's choice.
-- `--round` rounds the chosen spacing down to a multiple of 0.5 m, and keeps the trend and plunge.
-- A rounded grid's bolts are lengthened as far as the blocks that it can hold need, and never shortened.
-  Every block's verdict is then worked out again.

@@ -9,6 +9,7 @@ and water pressure. It doesn't cover cohesion, tension cracks, toppling or blast
     tmp/main wedges examples/limestone.json --forces    # and each force balance
     tmp/main faces examples/limestone.json              # directions and slopes that need no bolts
     tmp/main pattern examples/limestone.json            # one pattern of bolts for each bench
+    tmp/main pattern examples/limestone.json --round    # with spacings that a tape can mark out
 
 Give `-` for a file to read standard input. The exit code is 0 for any report, safe or not, 1 for a
 site that's refused, 2 for a wrong command line or a file that can't be read, and 3 if the report
@@ -124,13 +125,33 @@ In `010° to 096°, 097° to 120°`, something between 96° and 97° needs bolts
   Its safety factor is with its fewest bolts, at the site's own water. A lifted block is marked
   `drain it`, and is only `held` if it also is with 25% more water.
 - **`ok without bolts`** also stays at the target from no pull up to its most bolts.
-- **`NOT HELD`** is below the target, and its safety factor is without bolts. Under a pattern, it's a
-  block that was left out, since no pattern would hold it even alone. **The pattern can weaken such a
-  block,** so once the face is bolted, its safety factor may be lower than the one that's printed.
+- **`NOT HELD`** is any other block, and its safety factor is without bolts. Under a pattern, it's a weak
+  block that was left out, since no pattern would hold it even alone, or a block that `--round` lost.
+  **The pattern can weaken such a block,** so once the face is bolted, its safety factor may be lower
+  than the one that's printed.
 - **The choice** is the least drilling that holds all the others, then the wider spacing, and then the
   lower plunge. It's `none is needed` if nothing is below the target, and `none will do` if every weak
   block was left out, or no one pattern holds the rest. A higher or lower `max_length_m` may then give a
   pattern for some of the blocks, since it changes which are left out.
+
+### With `--round`
+    North wall: 12 m high, sloping 70° toward 180°
+
+      Pattern:    2.5 m square, along 000/18, rounded down from 2.9 m
+      Rows:       5
+      Bolts:      9.0 m long, at 250 kN each
+      Per 100 m:  200 bolts, and 1800.0 m of drilling
+
+The pattern is chosen as above, and its spacing is then rounded down to a multiple of 0.5 m. Its trend
+and plunge stay. Every count, safety factor and verdict is for the rounded grid. A bench with no
+pattern, or whose spacing is already such a multiple, prints as it does without `--round`.
+
+- **The bolts can get longer,** since the top row is nearer the crest, where blocks are thicker. Here
+  they were 8.5 m. They're never shortened.
+- **Rounding can lose a block,** if its bolts would be longer than `max_length_m`, or if the extra bolts
+  could pull it below the target. It's then `NOT HELD`, even if it was `ok without bolts` and its printed
+  safety factor meets the target. The rounded grid is printed even if it holds nothing. So if you see
+  `NOT HELD`, compare the report without `--round`.
 
 ## What's proved, and what's tested
 The proofs are about every run that gives an answer.
@@ -176,11 +197,16 @@ Proved of `faces`:
 
 Proved of `pattern`, for the blocks that it's given:
 - A pattern's spacing, trend, plunge, entry into the face and length are all allowed.
-- It holds every block that's already ok, and every other that some allowed pattern would hold alone.
-  No allowed pattern that does so has less drilling, or wins a tie with it.
-- A block is `ok without bolts` just when it meets the target unbolted. Any other is `held` just when
-  the pattern holds it, and then the safety factor that it's given meets the target.
+- Before rounding, it holds every block that's already ok, and every other that some allowed pattern
+  would hold alone. No allowed pattern that does so has less drilling, or wins a tie with it.
+- A block is `ok without bolts` just when it meets the target unbolted and the pattern, if there is one,
+  holds it, as an unrounded one always does. A weak block is `held` just when the pattern holds it,
+  rounded or not, and then the safety factor that it's given meets the target.
 - It's `none is needed` just when every block is ok, and `none will do` only for the two reasons above.
+- Rounding gives the widest multiple of 0.5 m that's no wider than the chosen spacing, lays the grid out
+  again at that spacing, and keeps the trend and plunge. It leaves either `none` as it is.
+- A rounded grid holds every block that it would with any length that the rig can drill. Its bolts are
+  never shortened, and only lengthened as far as a block that it holds needs.
 
 There, "holds" means that the block passes the program's check of its span of pulls, with the extra
 water too if it's lifted, and that a weak block's longest bolt has its anchor, to a billionth of a metre.
@@ -206,8 +232,10 @@ Only tested:
   hand calculations and a slow search of every direction.
 - That 3,000 blocks are bolted in under 5 seconds. To time that, run slow/speed.sh after `stet build`.
 - That a printed pattern lists each block once, and holds and anchors it wherever it sits, by drilling
-  the grid into it at five positions on random and extreme sites. The choice is also compared with a
-  slow search.
+  the grid into it at five positions on random and extreme sites, with and without `--round`. The choice
+  and its rounding are also compared with a slow search.
+- That the printed rows, bolts and drilling are those of the printed grid, that only `--round` rounds it,
+  and that a spacing that needs no rounding prints as it did.
 - That 40 joint sets on 30 benches get their patterns in under 5 seconds, by slow/pattern_speed.sh.
 - That an open-ended pair always has its slab, and that in dry rock what's reported for it is as weak
   as the wedges that the face would free if it were turned a hair either way.
