@@ -154,27 +154,28 @@ pattern, or whose spacing is already such a multiple, prints as it does without 
   `NOT HELD`, compare the report without `--round`.
 
 ## What's proved, and what's tested
-The proofs are about every run that gives an answer.
+The proofs are about every run that gives an answer. Most rest on three jobs that are only tested:
+the geometry (each angle, turn, direction and size), working out a block's forces, and putting each result
+in its place in a report.
 
 Proved of the wedges and slabs:
 - A face's list of pairs has every pair of joint sets exactly once, and nothing else. Each wedge that
-  the geometry frees is kept, with its own joints' friction and water. The geometry is only tested.
-- A pair is marked nearly parallel just when the angle test says so. That test is only tested.
+  the geometry frees is kept, with its own joints' friction and water.
+- A pair is marked nearly parallel just when the program finds its planes closer than `parallel_below`.
 - A face's list of slabs has, exactly once, every joint set that's flatter than the face and within 20°
   of its direction, and no other. Dips within a millionth of a degree of level or of the slope are left
-  out. Working out the turn between two bearings, and a slab's weight and water, are only tested.
+  out.
 - No joint pulls on a block. One that presses gives its own normal force times the tangent of its own
   friction angle, and any other gives nothing. The safety factor is just that friction over the driving
-  force, and a lifted block never meets a target. The normal and driving forces, and which joints press
-  whichever way the quarry is turned, are only tested.
+  force, and a lifted block never meets a target. Finding which joints press is only tested.
 - A block meets the target if its safety factor reaches it, and never if that's over 10^-8 short. Its
   verdict is `ok` just then.
 
-Proved of the bolts:
+Proved of the bolts in `wedges`:
 - A block gets bolts, or is said to be advised none, just when it's below the target. Every block that's
   found to be lifted is marked to be drained.
-- In the numbers that are printed, no tension is over one bolt's capacity, the count times the tension
-  covers the force, and neither one bolt fewer at full capacity nor 0.1 kN less in each would.
+- As printed, no tension is over one bolt's capacity, and the count times the tension covers the force.
+  One bolt fewer wouldn't cover it, even at full capacity, and nor would 0.1 kN less in each.
 - Whenever the search picks bolts, the block is given their direction and count, and their force rounded
   up to 0.1 kN (give or take a part in 10^14). That it picks the best is only tested.
 
@@ -184,34 +185,41 @@ Proved of `faces`:
   bench's own direction if that needs bolts, or through one that the search between whole degrees
   found. That search is only tested.
 - A bench that needs no bolts is left as it's cut. Otherwise the best direction is the least turn to a
-  whole degree that's 2° inside both ends of a safe range, and the lower bearing of two. The two degrees
-  on each side of it need no bolts either.
+  whole degree that's 2° inside both ends of a safe range, and the lower bearing of two. The two whole
+  degrees on each side of it need no bolts either.
 - It's marked as having no margin just when there are safe ranges but no such degree, and is then the
   least turn that needs no bolts.
 - If every degree needs bolts, none has a stronger worst block than the best direction. How ties are
   broken, here and with no margin, is only tested.
 - No block's safety factor prints lower than the worst one's, and on a face that needs bolts the worst is
-  below the target. Its name, and how many are below the target, are only tested.
+  below the target. That it's named with its own safety factor, and how many are below the target, are
+  only tested.
 - The steepest slope needs no bolts. It's the bench's own if that will do, and otherwise no steeper
   whole degree up to the bench's own would do. It's `none` only if none of those would.
 
-Proved of `pattern`, for the blocks that it's given:
+Proved of `pattern`, for the blocks that it's given. Here a pattern "holds" a block if the block passes
+the program's own check, which is described after the list.
 - A pattern's spacing, trend, plunge, entry into the face and length are all allowed.
 - Before rounding, it holds every block that's already ok, and every other that some allowed pattern
   would hold alone. No allowed pattern that does so has less drilling, or wins a tie with it.
-- A block is `ok without bolts` just when it meets the target unbolted and the pattern, if there is one,
-  holds it, as an unrounded one always does. A weak block is `held` just when the pattern holds it,
-  rounded or not, and then the safety factor that it's given meets the target.
-- It's `none is needed` just when every block is ok, and `none will do` only for the two reasons above.
+- A block is `ok without bolts` just when it meets the target unbolted and any printed pattern holds it.
+  Before rounding, that's every block that's already ok.
+- A weak block is `held` just when the pattern holds it, rounded or not. The safety factor that it's then
+  given meets the target.
+- It's `none is needed` just when every block is ok. It's `none will do` only if every weak block was left
+  out, or no one pattern holds the rest.
 - Rounding gives the widest multiple of 0.5 m that's no wider than the chosen spacing, lays the grid out
   again at that spacing, and keeps the trend and plunge. It leaves either `none` as it is.
-- A rounded grid holds every block that it would with any length that the rig can drill. Its bolts are
-  never shortened, and only lengthened as far as a block that it holds needs.
+- Rounding can lose a block, but only one that the rounded grid wouldn't hold at any length that the rig
+  can drill. The bolts are never shortened, and only lengthened as far as a block that they hold needs.
 
-There, "holds" means that the block passes the program's check of its span of pulls, with the extra
-water too if it's lifted, and that a weak block's longest bolt has its anchor, to a billionth of a metre.
-A block that passes is proved to meet the target at both ends of the span. That it does between them is
-only tested, and so are counting the rows and a block's bolts, and finding its longest bolt.
+A block that passes the check is proved to meet the target with its most bolts, and with its fewest, or
+with none if it's already ok. A lifted block does so with 25% more water too. A weak block's longest bolt
+has its anchor, to a billionth of a metre. These parts are only tested:
+- That the block also meets the target at every pull in between.
+- That the check turns down no block that's really held. The least drilling, `none will do` and
+  `NOT HELD` all depend on that.
+- Counting the rows and a block's bolts, and finding its longest bolt.
 
 Proved of the site file: one that's accepted has two or more joint sets and a bench, no two joint sets
 or benches share a name, and the rig's plunges are in order.
@@ -238,7 +246,8 @@ Only tested:
   and that a spacing that needs no rounding prints as it did.
 - That 40 joint sets on 30 benches get their patterns in under 5 seconds, by slow/pattern_speed.sh.
 - That an open-ended pair always has its slab, and that in dry rock what's reported for it is as weak
-  as the wedges that the face would free if it were turned a hair either way.
+  as the wedges that the face would free if it were turned a hair either way. **In wet rock, those wedges
+  can be weaker,** so also try a face that runs exactly along a joint at 1° to each side.
 - That nothing inside a safe range needs bolts between whole degrees, against a sweep in sevenths of a
   degree, and that a range only ends where something does. The search could miss a slight dip in a
   wedge's safety factor.
