@@ -115,3 +115,32 @@ test "so is a block that was ok without bolts" {
   expect verdicts(quarry, "J1 + J2") == ["held", "held"]
   expect verdicts(quarry, "J2 + J3") == ["ok without bolts", "NOT HELD"]
 }
+
+test "a bench isn't rounded if that would lose a block, though the next bench is" {
+  joints = [
+    named("J1", joint(25.0, 185.0, 30.0, water: 20.0)),
+    named("J2", joint(70.0, 125.0, 40.0, water: 10.0)),
+  ]
+  (north, top) = (bench(85.0, 180.0, 15.0), bench(85.0, 180.0, 7.0))
+  expect rounded(Site { ..quarry_of(joints, north), benches: [north, top] }) == """
+      Pattern:    2.2 m square, along 000/42, not rounded: 2.0 m would lose J1 + J2
+      Rows:       7
+      Bolts:      15.0 m long, at 250 kN each
+      Per 100 m:  322 bolts, and 4830.0 m of drilling
+
+      Block               Fewest bolts  Safety  Verdict
+      J1 + J2                      556    1.52  held
+      J1 slab, per metre             -    1.07  NOT HELD
+
+    Bench: 7 m high, sloping 85° toward 180°
+
+      Pattern:    2.5 m square, along 000/30, rounded down from 2.8 m
+      Rows:       3
+      Bolts:      8.5 m long, at 250 kN each
+      Per 100 m:  120 bolts, and 1020.0 m of drilling
+
+      Block               Fewest bolts  Safety  Verdict
+      J1 + J2                       93    1.93  held
+      J1 slab, per metre          1.20    1.65  held
+    """
+}
