@@ -319,6 +319,11 @@ pub fn Plan.rounded(self, rocks: [Rock], site: Site, bench: Bench) -> Plan {
     identical(result, self)
   }
 
+  // Rounding never loses a block.
+  claim every rock in rocks {
+    if @verdict(rock, site) is not :not_held { result.verdict(rock, site) is not :not_held }
+  }
+
   if self is :drill(chosen) { :drill(chosen.rounded(rocks, site, bench)) } else { self }
 }
 

@@ -1,7 +1,7 @@
 // The reports that `pattern --round` gives for particular sites.
 import ./drilling { words_after }
 import ./report
-import ./samples { bench, joint, named, quarry_of }
+import ./samples { bench, joint, named, quarry_of, random_site, with_random_rig }
 import ./site { Rig, Site }
 
 // Returns the report from its pattern on.
@@ -143,4 +143,19 @@ test "a bench isn't rounded if that would lose a block, though the next bench is
       J1 + J2                       93    1.93  held
       J1 slab, per metre          1.20    1.65  held
     """
+}
+
+// Returns the table's rows, less their counts and safety factors.
+fn names_and_verdicts(text: Str) -> List<Text> {
+  (text.cut_text("  Verdict\n").1 else "").lines()
+    .map(line => "{line[2..].cut_text("  ").0}: {line.split_text("  ").last() else ""}")
+}
+
+test "every block has the same verdict with --round as without it" {
+  set_time_limit(120s)
+  seed = u32(each(0..500))
+  drawn = random_site(seed, 4)
+  for quarry in [drawn, with_random_rig(drawn, seed)] {
+    expect names_and_verdicts(rounded(quarry)) == names_and_verdicts(report.patterns(quarry))
+  }
 }
