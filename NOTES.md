@@ -1,11 +1,7 @@
 # Notes
 
 ## Open questions
-1. **When rounding loses a block, would you rather have the unrounded pattern?** A closer grid can need a
-   longer bolt than the rig drills, or pull a block so hard that it's weaker. `--round` still prints the
-   rounded grid, and marks that block `NOT HELD`, even if it was `ok without bolts`. Of 9,492 drawn
-   faces whose spacing was rounded, with two to four joint sets and the default rig, 739 lost a block,
-   mostly where the bolts were already at or near the rig's limit. On 147, no block was left `held`.
+None.
 
 ## Rules that must always hold
 1. Every pair of joint sets is classified exactly once for each face.
@@ -27,7 +23,7 @@
 13. A pattern is within my rig's limits, and every bolt in a `held` block has its full anchor beyond the
     joint.
 14. Rounding never widens my spacing, and the counts in a report are for the grid that it prints.
-15. Without `--round`, every report is as it was before that option.
+15. `--round` never loses a block.
 
 ## Other rules
 - Two names are the same if they differ only in spaces at their ends, or in how an accent was typed.

@@ -126,7 +126,7 @@ In `010° to 096°, 097° to 120°`, something between 96° and 97° needs bolts
   `drain it`, and is only `held` if it also is with 25% more water.
 - **`ok without bolts`** also stays at the target from no pull up to its most bolts.
 - **`NOT HELD`** is any other block, and its safety factor is without bolts. Under a pattern, it's a weak
-  block that was left out, since no pattern would hold it even alone, or a block that `--round` lost.
+  block that was left out, since no pattern would hold it even alone.
   **The pattern can weaken such a block,** so once the face is bolted, its safety factor may be lower
   than the one that's printed.
 - **The choice** is the least drilling that holds all the others, then the wider spacing, and then the
@@ -148,10 +148,10 @@ pattern, or whose spacing is already such a multiple, prints as it does without 
 
 - **The bolts can get longer,** since the top row is nearer the crest, where blocks are thicker. Here
   they were 8.5 m. They're never shortened.
-- **Rounding can lose a block,** if its bolts would be longer than `max_length_m`, or if the extra bolts
-  could pull it below the target. It's then `NOT HELD`, even if it was `ok without bolts` and its printed
-  safety factor meets the target. The rounded grid is printed even if it holds nothing. So if you see
-  `NOT HELD`, compare the report without `--round`.
+- **Rounding never loses a block** that's `held` or `ok without bolts`. It would if the block's bolts had
+  to be longer than `max_length_m`, or if the extra bolts could pull it below the target. That bench is
+  then printed as without `--round`, and its pattern's line names the first such block, as in
+  `, not rounded: 2.0 m would lose J1 + J2`.
 
 ## What's proved, and what's tested
 The proofs are about every run that gives an answer. Most rest on three jobs that are only tested:
@@ -210,8 +210,9 @@ the program's own check, which is described after the list.
   out, or no one pattern holds the rest.
 - Rounding gives the widest multiple of 0.5 m that's no wider than the chosen spacing, lays the grid out
   again at that spacing, and keeps the trend and plunge. It leaves either `none` as it is.
-- Rounding can lose a block, but only one that the rounded grid wouldn't hold at any length that the rig
-  can drill. The bolts are never shortened, and only lengthened as far as a block that they hold needs.
+- Rounding never loses a block. A pattern is left unrounded just when the rounded grid would lose one at
+  every length that the rig can drill, and the first such block is the one that's picked out. The bolts
+  are never shortened, and only lengthened as far as a block that they hold needs.
 
 A block that passes the check is proved to meet the target with its most bolts, and with its fewest, or
 with none if it's already ok. A lifted block does so with 25% more water too. A weak block's longest bolt

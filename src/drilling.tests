@@ -148,7 +148,7 @@ fn expect_safety_text(text: Str, exact: F64) {
   }
 }
 
-fn expect_row(body: Body, row: [Text], layout: Layout?, quarry: Site, is_rounded: Bool) {
+fn expect_row(body: Body, row: [Text], layout: Layout?, quarry: Site) {
   verdict = row[2..].join(" ")
   remark = if body.is_lifted() { ", drain it" } else { "" }
   is_ok = body.unbolted() >= quarry.target_safety_factor - 1e-9
@@ -159,10 +159,8 @@ fn expect_row(body: Body, row: [Text], layout: Layout?, quarry: Site, is_rounded
     pull = fewest * F64(quarry.bolt_capacity_kn)
     expect_safety_text(row[1], body.safety(drilled.line.direction(), pull))
   } else {
-    // Only rounding can lose a block that's ok. The slow model says just when it does.
-    is_kept = is_ok and not (is_rounded and verdict == "NOT HELD")
     expect row[0] == "-"
-    expect verdict == if is_kept { "ok without bolts" } else { "NOT HELD{remark}" }
+    expect verdict == if is_ok { "ok without bolts" } else { "NOT HELD{remark}" }
     expect_safety_text(row[1], body.unbolted())
   }
 
@@ -191,7 +189,7 @@ fn expect_pattern_works(take drawn: Site, rounds_spacing: Bool) {
     (text.cut_text("  Verdict\n").1 else "").lines().map(line => "{line[2..].cut_text("  ").0}")
   expect listed == bodies(quarry).map(body => body.name)
   for body in bodies(quarry) {
-    expect_row(body, words_after(text, body.name), layout, quarry, text.contains("rounded down"))
+    expect_row(body, words_after(text, body.name), layout, quarry)
   }
 }
 

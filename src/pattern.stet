@@ -2,7 +2,7 @@
 import ./balance { Balance, Block }
 import ./bolts
 import ./compass { Aim, Angle }
-import ./grid { Grid, Metres, Share, hair }
+import ./grid { Grid, Metres, Share, Spacing, hair }
 import ./holding { Span }
 import ./outline { Outline }
 import ./site { Bench, Rig, Site }
@@ -312,19 +312,46 @@ fn pulls_of(share: Share, site: Site) -> Span {
   Span { low: fewest * F64(site.bolt_capacity_kn), high: most * F64(site.bolt_capacity_kn) }
 }
 
-pub fn Plan.rounded(self, rocks: [Rock], site: Site, bench: Bench) -> Plan {
-  claim if self is :drill(chosen) {
-    result is :drill(drilled) and identical(drilled, chosen.rounded(rocks, site, bench))
-  } else {
-    identical(result, self)
-  }
+// Rounding down to `spacing` would lose a block. `first` is the position of the first such block.
+pub data Loss { spacing: Spacing, first: Int }
 
+// If there's a `loss`, the plan is left as it was.
+pub data Rounding { plan: Plan, loss: Loss? }
+
+pub fn Plan.rounded(self, rocks: [Rock], site: Site, bench: Bench) -> Rounding {
   // Rounding never loses a block.
   claim every rock in rocks {
-    if @verdict(rock, site) is not :not_held { result.verdict(rock, site) is not :not_held }
+    if @verdict(rock, site) is not :not_held { result.plan.verdict(rock, site) is not :not_held }
   }
 
-  if self is :drill(chosen) { :drill(chosen.rounded(rocks, site, bench)) } else { self }
+  claim if self is :drill(chosen) and result.loss is none {
+    result.plan is :drill(drilled) and identical(drilled, chosen.rounded(rocks, site, bench))
+  } else {
+    identical(result.plan, self)
+  }
+
+  // A pattern is only left as it was for a block that rounding would lose, and the first is named.
+  claim if self is not :drill(_) { result.loss is none }
+  claim if self is :drill(chosen) and result.loss is some(loss) {
+    closer = chosen.rounded(rocks, site, bench)
+    loss.spacing == closer.grid.spacing
+      and 0 <= loss.first < rocks.size
+      and every at in 0..=loss.first {
+        @loses(:drill(closer), rocks[at], site) == (at == loss.first)
+      }
+  }
+
+  :drill(chosen) = self else return Rounding { plan: self, loss: none }
+  closer = chosen.rounded(rocks, site, bench)
+  if rocks.find_where(rock => @loses(:drill(closer), rock, site)) is some(first) {
+    return Rounding { plan: self, loss: Loss { spacing: closer.grid.spacing, first } }
+  }
+
+  Rounding { plan: :drill(closer), loss: none }
+}
+
+fn Plan.loses(self, other: Plan, rock: Rock, site: Site) -> Bool {
+  @verdict(rock, site) is not :not_held and other.verdict(rock, site) is :not_held
 }
 
 // Rounds the spacing down to a multiple of 0.5 m. That raises the top row, which may then need
@@ -401,7 +428,7 @@ pub fn Plan.verdict(self, rock: Rock, site: Site) -> Verdict {
   :held(share, rock.block.solve(rock.block.load() + pull))
 }
 
-// Unless its spacing is rounded, a plan loses no block that's already ok.
+// The plan that's chosen loses no block that's already ok.
 pub proof fn ok_blocks_stay_ok(rocks: [Rock], site: Site, bench: Bench) {
   claim every rock in rocks {
     if choose(rocks, site, bench) returns plan {

@@ -98,6 +98,14 @@ fn expect_rounded(text: Str, best: Layout?, all: [Body], quarry: Site) {
 
   spacing = (2.0 * chosen.spacing).floor() / 2.0
   lengths = all.map(body => length_for(body, spacing, chosen.line, quarry))
+  for at, body in all {
+    if lengths[at] is none and length_for(body, chosen.spacing, chosen.line, quarry) is not none {
+      remark = ", not rounded: {spacing.to_fixed(1)} m would lose {body.name}"
+      expect rounded == text.replace("\n  Rows:", "{remark}\n  Rows:")
+      return
+    }
+  }
+
   length = max(chosen.length, lengths.filter_map(each => each).max() else 0.0)
   expect printed_layout(rounded) == Layout { spacing, line: chosen.line, length }
   expect rounded.contains(", rounded down from {chosen.spacing.to_fixed(1)} m\n")

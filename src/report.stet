@@ -5,9 +5,9 @@ import ./balance { Balance, Block, Sliding }
 import ./bolts { Advice, Kilonewtons, Printed }
 import ./compass { WholeLine }
 import ./faces { Arc, Directions, Hazard, Outlook }
-import ./grid { Share, Spacing }
+import ./grid { Share }
 import ./outline { Outline }
-import ./pattern { Plan, Rock, Verdict }
+import ./pattern { Plan, Rock, Rounding, Verdict }
 import ./site { Bench, Site }
 import ./survey { Pair, Slab }
 import ./wedge { NoWedge }
@@ -181,27 +181,34 @@ fn pattern_section(site: Site, bench: Bench, rounds_spacing: Bool) -> Text {
   blocks = named_blocks(site, bench, survey.pairs(site, bench), survey.slabs(site, bench))
   rocks = blocks.map(named => Rock(named.block, named.outline))
   chosen = pattern.choose(rocks, site, bench)
-  plan = if rounds_spacing { chosen.rounded(rocks, site, bench) } else { chosen }
+  rounding = if rounds_spacing {
+    chosen.rounded(rocks, site, bench)
+  } else {
+    Rounding { plan: chosen, loss: none }
+  }
+
+  plan = rounding.plan
   var rows = List<List<Text>>()
   for at, rock in rocks {
     rows.push([blocks[at].name] + verdict_cells(rock, plan.verdict(rock, site)))
   }
 
   "\n{bench_heading(bench)}"
-    + indented_table(plan_rows(plan, chosen, site), [])
+    + indented_table(plan_rows(plan, rounding_remark(chosen, rounding, blocks), site), [])
     + tabulate(["Block", "Fewest bolts", "Safety", "Verdict"], [:left, :right, :right], rows)
 }
 
-fn plan_rows(plan: Plan, unrounded: Plan, site: Site) -> List<List<Text>> {
+fn plan_rows(plan: Plan, remark: Str, site: Site) -> List<List<Text>> {
   match plan {
     :none_needed => [["Pattern:", "none is needed"]]
     :none_will_do => [["Pattern:", "none will do"]]
     :drill(drilled) => {
       (count, drilling) = (drilled.grid.bolts_per_100_m(), drilled.drilling_per_100_m())
-      spacing = drilled.grid.spacing
-      remark = rounding_remark(spacing, unrounded)
       [
-        ["Pattern:", "{spacing} m square, along {line_text(drilled.aim.line)}{remark}"],
+        [
+          "Pattern:",
+          "{drilled.grid.spacing} m square, along {line_text(drilled.aim.line)}{remark}",
+        ],
         ["Rows:", "{drilled.grid.rows}"],
         ["Bolts:", "{drilled.length()} m long, at {site.bolt_capacity_kn} kN each"],
         ["Per 100 m:", "{count} bolts, and {drilling} m of drilling"],
@@ -210,10 +217,14 @@ fn plan_rows(plan: Plan, unrounded: Plan, site: Site) -> List<List<Text>> {
   }
 }
 
-fn rounding_remark(spacing: Spacing, unrounded: Plan) -> Text {
-  match unrounded {
-    :drill(chosen) if chosen.grid.spacing != spacing =>
-      ", rounded down from {chosen.grid.spacing} m"
+fn rounding_remark(chosen: Plan, rounding: Rounding, blocks: [Named]) -> Text {
+  if rounding.loss is some(loss) {
+    return ", not rounded: {loss.spacing} m would lose {blocks[loss.first].name}"
+  }
+
+  match (chosen, rounding.plan) {
+    (:drill(before), :drill(after)) if before.grid.spacing != after.grid.spacing =>
+      ", rounded down from {before.grid.spacing} m"
     else => ""
   }
 }

@@ -75,9 +75,14 @@ test "an open-ended wedge gets the rounded grid's bolts for each metre" {
 }
 
 // The bolts are square to the floor. The top row is 4.025 m from it at 3.9 m, and 4.125 m at 3.5 m.
-test "the higher top row gets longer bolts, and its block is lost if the rig can't drill them" {
-  (anchor_m, max_length_m, length, verdict) =
-    each((1.875, 6.5, "6.0", "held"), (1.876, 6.5, "6.5", "held"), (1.876, 6.49, "6.0", "NOT HELD"))
+test "the higher top row gets longer bolts, and isn't drilled if the rig can't reach so far" {
+  rounded_down = "3.5 m square, along 000/30, rounded down from 3.9 m"
+  kept = "3.9 m square, along 000/30, not rounded: 3.5 m would lose J1 slab, per metre"
+  (anchor_m, max_length_m, length, pattern) = each(
+    (1.875, 6.5, "6.0", rounded_down),
+    (1.876, 6.5, "6.5", rounded_down),
+    (1.876, 6.49, "6.0", kept),
+  )
   quarry = Site {
     ..quarry_of([named("J1", joint(60.0, 180.0, 45.0))], bench(90.0, 180.0, 10.0)),
     rock_weight_kn_m3: 25.0,
@@ -86,34 +91,38 @@ test "the higher top row gets longer bolts, and its block is lost if the rig can
   }
 
   text = rounded(quarry)
-  expect text.starts_with("  Pattern:    3.5 m square, along 000/30, rounded down from 3.9 m\n")
+  expect text.starts_with("  Pattern:    {pattern}\n")
   expect words_after(text, "Bolts:")[0] == length
-  expect words_after(text, "J1 slab, per metre")[2..].join(" ") == verdict
+  expect words_after(text, "J1 slab, per metre")[2..] == ["held"]
 }
 
-// Returns a block's verdict without rounding, and with it.
-fn verdicts(quarry: Site, name: Str) -> List<Text> {
-  [false, true].map(rounds => words_after(report.patterns(quarry, rounds), name)[2..].join(" "))
-}
-
-test "a held block is lost if the rounded grid could pull it too hard" {
+test "a bench isn't rounded if the closer grid could pull a held block too hard" {
   joints = [
     named("J1", joint(80.0, 26.0, 20.0, water: 5.0)),
     named("J2", joint(47.0, 149.0, 33.0, water: 10.0)),
   ]
   quarry = Site { ..quarry_of(joints, bench(55.0, 71.0, 6.0)), bolt_capacity_kn: 150 }
-  expect verdicts(quarry, "J1 + J2") == ["held", "NOT HELD"]
+  expect rounded(quarry).contains(" m would lose J1 + J2\n")
+  expect words_after(rounded(quarry), "J1 + J2")[2..] == ["held"]
 }
 
-test "so is a block that was ok without bolts" {
+test "nor is it if that could weaken a block that's ok without bolts" {
   joints = [
     named("J1", joint(68.0, 38.0, 31.0)),
     named("J2", joint(76.0, 293.0, 28.0, water: 10.0)),
     named("J3", joint(26.0, 60.0, 21.0, water: 5.0)),
   ]
   quarry = Site { ..quarry_of(joints, bench(68.0, 10.0, 6.0), 1.2), bolt_capacity_kn: 500 }
-  expect verdicts(quarry, "J1 + J2") == ["held", "held"]
-  expect verdicts(quarry, "J2 + J3") == ["ok without bolts", "NOT HELD"]
+  expect rounded(quarry) == """
+      Pattern:    1.4 m square, along 190/30, not rounded: 1.0 m would lose J2 + J3
+      Rows:       5
+      Bolts:      3.0 m long, at 500 kN each
+      Per 100 m:  360 bolts, and 1080.0 m of drilling
+
+      Block    Fewest bolts  Safety  Verdict
+      J1 + J2             1    8.95  held
+      J2 + J3             -    1.20  ok without bolts
+    """
 }
 
 test "a bench isn't rounded if that would lose a block, though the next bench is" {
