@@ -15,6 +15,7 @@ test "a wedge on a smooth joint gets bolts that hold it as they're printed" {
     """
 }
 
+// Three bolts would hold it with all of its water, and leave it at 0.23 with 40% of that.
 test "a wedge whose best direction can't be drilled gets the best one that can" {
   joints = [named("J1", joint(56.0, 97.0, 34.0)), named("J2", joint(47.0, 63.0, 31.0, water: 50.0))]
   quarry = Site { ..quarry_of(joints, bench(65.0, 61.0, 8.0), target: 1.0), bolt_capacity_kn: 100 }
@@ -26,7 +27,7 @@ test "a wedge whose best direction can't be drilled gets the best one that can" 
       J2 slab  lifted by water  063/47          0.00  FAILS
 
       Bolting             Drill from  Trend/plunge  Force kN  Bolts  Tension each kN
-      J1 + J2             face        181/-22          292.5      3             97.5
+      J1 + J2             face        178/-18         4548.2     46             98.9
       J2 slab, per metre  face        243/9            506.5      6             84.5  drain it: bolted for 25% more water
     """
 }
