@@ -4,9 +4,10 @@ import ./balance { Block }
 import ./compass { Vector, WholeLine }
 import ./readback { number, numbered, wedge_name }
 import ./report
-import ./samples { extreme_site, random_site, round_site, with_random_rig }
+import ./samples { extreme_site, narrow_site, random_site, round_site, with_random_rig }
 import ./site { Bench, Site }
 import ./survey
+import ./sweep
 
 // Only a block that's given per metre has a `floor`, which is that joint's upward normal.
 pub data Body { name: Text, block: Block, floor: Vector? }
@@ -135,6 +136,8 @@ fn expect_stands(body: Body, row: [Text], layout: Layout, quarry: Site) {
     }
 
     if row[2] == "ok" { continue }
+    pull = direction.scale(count * F64(quarry.bolt_capacity_kn))
+    expect sweep.least_safety(body.block, pull) >= quarry.target_safety_factor - 1e-8
     expect count >= number(row[0]) * (1.0 - 1e-9)
     expect drilled.all(each => layout.length - each.longest >= quarry.rig.anchor_m - 1e-8)
   }
@@ -215,4 +218,10 @@ test "and so does a rounded pattern on an extreme site" {
   set_time_limit(120s)
   seed = u32(each(0..300))
   expect_pattern_works(with_random_rig(extreme_site(seed), seed), rounds_spacing: true)
+}
+
+test "a pattern holds narrow wedges as they dry, rounded or not" {
+  set_time_limit(120s)
+  seed = u32(each(0..300))
+  expect_pattern_works(with_random_rig(narrow_site(seed, 4), seed), rounds_spacing: seed % 2 == 0)
 }

@@ -4,9 +4,10 @@ import ./balance { Block }
 import ./bolts { Kilonewtons }
 import ./compass { Vector }
 import ./report
-import ./samples { extreme_site, random_site, round_site }
+import ./samples { extreme_site, narrow_site, random_site, round_site }
 import ./site { Bench, Capacity, Site, Target }
 import ./survey
+import ./sweep
 
 // Names the joint sets J0, J1 and so on.
 pub fn numbered(take drawn: Site) -> Site {
@@ -81,6 +82,7 @@ fn expect_row_holds(row: [Text], block: Block, target: Target) {
   }
 
   expect safety >= target - 1e-9
+  expect sweep.least_safety(block, pull) >= target - 1e-8
 }
 
 fn expect_row_is_of(row: [Text], bolting: bolts.Bolting) {
@@ -116,7 +118,7 @@ test "each block below the target has one row of bolts, which add up and hold it
   target: Target,
   capacity: Capacity,
 ) {
-  for drawn in [random_site(seed, 8), round_site(seed)] {
+  for drawn in [random_site(seed, 8), round_site(seed), narrow_site(seed, 4)] {
     expect_bolting_table(Site { ..drawn, target_safety_factor: target, bolt_capacity_kn: capacity })
   }
 }

@@ -61,6 +61,21 @@ pub fn random_site(seed: u32, joint_count: Size) -> Site {
   site_with(joints, bench(slope, dip_direction, draw(edit rng, 5, 30, 5)))
 }
 
+// Returns a site whose joints dip much the same way, with very different water. So its wedges are
+// narrow, and the water in one joint often presses them onto the other.
+pub fn narrow_site(seed: u32, joint_count: Size) -> Site {
+  var rng = random.new(seed), joints = List<JointSet>()
+  for _ in 0..joint_count {
+    dip = draw(edit rng, 30, 65, 5)
+    dip_direction = draw(edit rng, 195, 240, 5)
+    friction = draw(edit rng, 25, 60, 5)
+    water = pick(edit rng, [0.0, 1.0, 5.0, 50.0]) * rng.float()
+    joints.push(joint(dip, dip_direction, friction, water))
+  }
+
+  site_with(joints, bench(draw(edit rng, 55, 90, 5), 180.0, draw(edit rng, 5, 30, 5)))
+}
+
 // Returns a site of round numbers, whose joints are often vertical, square to each other, or just
 // wet enough to float a block. So many of its forces are exactly 0, but for rounding.
 pub fn round_site(seed: u32) -> Site {

@@ -1,0 +1,52 @@
+// A slow, plain way to follow a block as it dries. It steps through the shares of its water, and
+// homes in on each change in how it slides. It shares only the force balance with the program.
+import vectors { vec3 }
+import ./balance { Balance, Block }
+import ./compass { Vector }
+
+pub const no_pull = vec3(0.0, 0.0, 0.0)
+
+pub data Sample { share: F64, balance: Balance }
+
+pub fn sample(block: Block, pull: Vector, share: F64) -> Sample {
+  Sample { share, balance: block.solve(block.with_water_scaled(share).load() + pull) }
+}
+
+// Returns the balance at many shares, from dry to `wettest`.
+pub fn samples_of(block: Block, pull: Vector, wettest: F64) -> List<Sample> {
+  if block.first.water_force + block.second.water_force == 0.0 {
+    return [sample(block, pull, wettest)]
+  }
+
+  var found: List<Sample> = [sample(block, pull, 0.0)]
+  for step in 1..=10 {
+    (from, to) = (found[found.size - 1], sample(block, pull, wettest * F64(step) / 10.0))
+    add_changes(edit found, block, pull, from, to)
+    found.push(to)
+  }
+
+  found
+}
+
+fn add_changes(edit found: List<Sample>, block: Block, pull: Vector, from: Sample, to: Sample) {
+  if from.balance.sliding == to.balance.sliding or to.share - from.share <= 1e-14 * to.share {
+    return
+  }
+
+  middle = sample(block, pull, (from.share + to.share) / 2.0)
+  if not (from.share < middle.share < to.share) { return }
+  add_changes(edit found, block, pull, from, middle)
+  found.push(middle)
+  add_changes(edit found, block, pull, middle, to)
+}
+
+pub fn least_safety(block: Block, pull: Vector = no_pull, wettest: F64 = 1.0) -> F64 {
+  samples_of(block, pull, wettest).map(each => each.balance.safety_factor()).min()
+    else panic("no samples")
+}
+
+// This tries the wettest first, which turns down most pulls at once.
+pub fn reaches(block: Block, pull: Vector, wettest: F64, safety: F64) -> Bool {
+  sample(block, pull, wettest).balance.safety_factor() >= safety
+    and least_safety(block, pull, wettest) >= safety
+}
