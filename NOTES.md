@@ -8,8 +8,8 @@ None.
 2. A nearly parallel pair is marked as forming no wedge.
 3. A plane that would be in tension contributes no friction.
 4. The forces on a wedge balance, so its safety factor is the one that I'd get by hand.
-5. Any block's bolts in `wedges` hold it at my target when I put them in exactly as printed. Their count
-   is rounded up to whole bolts.
+5. Any block's bolts in `wedges` hold it at my target, from dry to my site's pressures, when I put them
+   in exactly as printed. Their count is rounded up to whole bolts.
 6. A face that I'm told needs no bolts has nothing on it below my target.
 7. A mistake in my site file is refused, and never turned into a safety factor.
 8. A lifted block's bolts hold it, as printed, both at the site's own pressures and with 25% more water.

@@ -79,6 +79,12 @@ pub fn Block.with_water_scaled(self, factor: F64) -> Block {
   }
 }
 
+pub fn Block.is_dry(self) -> Bool { @first.water_force == 0.0 and @second.water_force == 0.0 }
+
+pub fn Block.water_push(self) -> Vector {
+  @first.inward.scale(@first.water_force) + @second.inward.scale(@second.water_force)
+}
+
 // Returns the sum of the block's weight and the water's push.
 pub fn Block.load(self) -> Vector {
   vec3(0.0, 0.0, -@weight)
@@ -146,6 +152,26 @@ pub fn Block.solve(self, load: Vector) -> Balance {
   } else {
     Balance { sliding: :lifted, first: no_contact, second: no_contact, driving: load.length() }
   }
+}
+
+// Returns each multiple of `change` that, added to the load, could make a joint take hold or let
+// go. Between two of those the block slides one way, and is weakest at one end. Some may be
+// infinite or NaN, if the change makes no difference to a joint.
+pub fn Block.turning_points(self, load: Vector, change: Vector) -> [F64; 4] {
+  (first, second) = (load.dot(@first.inward), load.dot(@second.inward))
+  (first_rate, second_rate) = (change.dot(@first.inward), change.dot(@second.inward))
+  cosine = @first.inward.dot(@second.inward)
+  [
+    -first / first_rate,
+    -second / second_rate,
+    (cosine * second - first) / (first_rate - cosine * second_rate),
+    (cosine * first - second) / (second_rate - cosine * first_rate),
+  ]
+}
+
+// Returns the turning points of a bolted block, as shares of its water.
+pub fn Block.turning_shares(self, pull: Vector) -> [F64; 4] {
+  @turning_points(pull - vec3(0.0, 0.0, @weight), @water_push())
 }
 
 // A force that should be exactly 0 comes out a hair to either side, depending on the bearing.

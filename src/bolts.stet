@@ -4,7 +4,7 @@
 // printing, and the force balance decides whether the rounded bolts really hold.
 import ./balance { Block }
 import ./compass { Aim, Angle, Vector, WholeLine }
-import ./holding { Region }
+import ./holding { Region, Span }
 import ./site { Capacity, Target }
 
 // `aim` runs from the bolts' heads into the rock, and `force` is their total, before it's rounded.
@@ -140,25 +140,25 @@ pub fn design(block: Block, target: Target, capacity: Capacity) -> Bolting? {
   claim if block.solve(block.load()).meets(target) { succeeds and result is none }
   claim if succeeds and result is some(bolting) { bolting.is_sound(block, target, capacity) }
   claim if fails {
-    any case in water_cases(block) { case.solve(case.load()).driving > 1e15 }
+    any share in [0.0, wettest_share(block)] { driving_at(share, block) > 1e15 }
   }
 
   if block.solve(block.load()).meets(target) { return none }
   best = cheapest(shortlist(block, target, capacity))
-  is_vast = water_cases(block).any(case => case.solve(case.load()).driving > F64(max_force))
+  is_vast = [0.0, wettest_share(block)].any(share => driving_at(share, block) > F64(max_force))
   if best is none and is_vast { fail Uncountable {} }
   best
 }
 
-// Returns the block with each amount of water that its bolts have to hold. The wetter is first,
-// since it rules out more directions.
-pub fn water_cases(block: Block) -> List<Block> {
-  claim result.size == (if is_lifted(block) { 2 } else { 1 })
-  claim identical(result[result.size - 1], block)
-  claim if is_lifted(block) { identical(result[0], block.with_water_scaled(1.25)) }
+fn driving_at(share: F64, block: Block) -> F64 {
+  block.solve(block.with_water_scaled(share).load()).driving
+}
 
-  if not is_lifted(block) { return [block] }
-  [block.with_water_scaled(1.0 + F64(extra_water_percent) / 100.0), block]
+// Returns the greatest share of the block's water that its bolts have to hold it at.
+pub fn wettest_share(block: Block) -> F64 {
+  claim result == if is_lifted(block) { 1.25 } else { 1.0 }
+
+  if is_lifted(block) { 1.0 + F64(extra_water_percent) / 100.0 } else { 1.0 }
 }
 
 spec fn Bolting.is_sound(self, block: Block, target: Target, capacity: Capacity) -> Bool {
@@ -175,8 +175,8 @@ spec fn Bolting.is_sound(self, block: Block, target: Target, capacity: Capacity)
 fn shortlist(block: Block, target: Target, capacity: Capacity) -> List<Bolting> {
   claim every bolting in result { bolting.is_sound(block, target, capacity) }
 
-  cases = water_cases(block)
-  regions = cases.map(case => Region.new(case, target))
+  wettest = wettest_share(block)
+  regions = holding.regions_up_to(wettest, block, target)
   plunges = List.filled_by(181, at => Angle(at - 90))
   var found = List<Bolting>(), limit = F64(max_force)
   for step in 0..360 {
@@ -186,7 +186,7 @@ fn shortlist(block: Block, target: Target, capacity: Capacity) -> List<Bolting> 
     trend = Angle(step * 137 % 360)
     for plunge in plunges {
       bolting = propose(block, regions, Aim(trend, plunge), capacity, limit) else continue
-      if not bolting.holds_as_printed(cases, target) { continue }
+      if not bolting.holds_as_printed(wettest, block, target) { continue }
       found.push(bolting)
       limit = min(limit, bolting.force * tie_ratio)
     }
@@ -232,13 +232,14 @@ fn cheapest(choices: [Bolting]) -> Bolting? {
   ties.min_by(choice => (choice.aim.line.trend, choice.aim.line.plunge))
 }
 
-fn Bolting.holds_as_printed(self, cases: [Block], target: Target) -> Bool {
+fn Bolting.holds_as_printed(self, wettest: F64, block: Block, target: Target) -> Bool {
   claim if result {
-    every case in cases { is_held(case, @printed().pull(), target) }
+    is_held(block, @printed().pull(), target)
+      and is_held(block.with_water_scaled(wettest), @printed().pull(), target)
   }
 
   total = F64(@count) * F64(@printed().tension)
-  cases.all(case => holding.holds(case, @aim.direction, total, target))
+  holding.holds_up_to(wettest, block, @aim.direction, Span { low: total, high: total }, target)
 }
 
 // The count is the least that carries the force, once that's rounded up to a whole kilonewton.

@@ -3,7 +3,8 @@
 // A load is safe if it lies in the friction cone of the joint that it slides on, or in the pyramid
 // that joins the two cones, with each friction reduced by the target. Each of those pieces is
 // convex, so it takes in one span of forces. But together they aren't, so a harder pull can lose a
-// block that a gentler one held, and the least force can't be found by bisecting.
+// block that a gentler one held, and the least force can't be found by bisecting. For the same
+// reason, a block that's held when it's dry and when it's wet can be lost in between.
 import ./balance { Balance, Block, Support }
 import ./compass { Vector }
 import ./site { Target }
@@ -21,7 +22,40 @@ data Wall { normal: Vector, distance: F64 }
 // unit normal that points into the joint.
 data Cone { axis: Vector, grip: F64, load: Vector }
 
-pub fn Region.new(block: Block, target: Target) -> Region {
+// Returns regions that a pull is in all of just when it holds the block at every share of its water
+// up to `wettest`. The wettest is first, since it tends to rule out the most directions.
+pub fn regions_up_to(wettest: F64, block: Block, target: Target) -> List<Region> {
+  (dry, wet) = (block.with_water_scaled(0.0), block.with_water_scaled(wettest))
+  if block.is_dry() { return [Region.new(wet, target)] }
+  ends: List<Region> = [Region.new(wet, target), Region.new(dry, target)]
+  if block.is_slab { ends } else { ends + [Region.partly_wet(dry.load(), wet, target)] }
+}
+
+// Of the pulls that hold a wedge both dry and wet, this has those that hold it in between. Rising
+// water only lessens what two joints share. So the wedge stays on both, stays on one, or leaves one
+// for the other. To get from one alone to the other alone, it would have to float.
+fn Region.partly_wet(dry_load: Vector, wet: Block, target: Target) -> Region {
+  var on_both = List<Wall>(), pieces = List<Piece>()
+  for (kept, freed) in [(wet.first, wet.second), (wet.second, wet.first)] {
+    (axis, other) = (-kept.inward, -freed.inward)
+    (kept_share, freed_share) = (share(axis, other), share(other, axis))
+    on_both.push(Wall { normal: kept_share, distance: kept.water_force - dry_load.dot(kept_share) })
+
+    // The dry load's parts along these are its forces as `freed` lets go, times that joint's water.
+    normal = kept_share.scale(freed.water_force) - freed_share.scale(kept.water_force)
+    (friction, driving) = (normal.scale(kept.grip / target), wet.downhill.scale(freed.water_force))
+
+    stays_on_one = walls_of(dry_load, [axis, -freed_share])
+    is_held_as_it_leaves = walls_of(dry_load, [normal, friction - driving, friction + driving])
+    for walls in [stays_on_one, is_held_as_it_leaves] {
+      pieces.push(Piece { walls: walls + walls_of(wet.load(), [axis]), cone: none })
+    }
+  }
+
+  Region { pieces: pieces + [Piece { walls: on_both, cone: none }] }
+}
+
+fn Region.new(block: Block, target: Target) -> Region {
   load = block.load()
   first = Cone.new(block.first, load, target)
   if block.is_slab {
@@ -50,8 +84,13 @@ fn share(axis: Vector, other: Vector) -> Vector {
 
 // The farthest wall comes first, since it rules out the most directions.
 fn Piece.new(load: Vector, normals: [Vector], cone: Cone?) -> Piece {
-  walls = normals.map(normal => Wall { normal, distance: -load.dot(normal) })
+  walls = walls_of(load, normals)
   Piece { walls: walls.sorted_by(wall => -wall.distance / wall.normal.length()), cone }
+}
+
+// A pull is beyond these if, added to the load, it has no part against any of the normals.
+fn walls_of(load: Vector, normals: [Vector]) -> List<Wall> {
+  normals.map(normal => Wall { normal, distance: -load.dot(normal) })
 }
 
 fn Cone.new(support: Support, load: Vector, target: Target) -> Cone {
@@ -150,11 +189,38 @@ pub fn holds_throughout(block: Block, direction: Vector, span: Span, target: Tar
   }
 
   if not [span.low, span.high].all(force => holds(block, direction, force, target)) { return false }
-
-  (first, second) = (block.first.inward, block.second.inward)
-  load = block.load()
-  [first, second, share(first, second), share(second, first)].all(normal => {
-    force = -load.dot(normal) / direction.dot(normal)
+  block.turning_points(block.load(), direction).all(force => {
     not (span.low < force < span.high) or holds(block, direction, force, target)
+  })
+}
+
+// Returns whether every force in the span holds the block at every share of its water up to
+// `wettest`. Those forces and shares make a rectangle, and it's enough to try its edges. The ways
+// of sliding only meet inside it where the block is lifted, and then it's lifted on an edge too.
+pub fn holds_up_to(
+  wettest: F64,
+  block: Block,
+  direction: Vector,
+  span: Span,
+  target: Target,
+) -> Bool {
+  if block.is_dry() { return holds_throughout(block, direction, span, target) }
+  holds_throughout(block, direction, span, target)
+    and (wettest == 1.0
+      or holds_throughout(block.with_water_scaled(wettest), direction, span, target))
+    and holds_throughout(block.with_water_scaled(0.0), direction, span, target)
+    and holds_partly_wet(wettest, block, direction, span.low, target)
+    and holds_partly_wet(wettest, block, direction, span.high, target)
+}
+
+fn holds_partly_wet(
+  wettest: F64,
+  block: Block,
+  direction: Vector,
+  force: F64,
+  target: Target,
+) -> Bool {
+  block.turning_shares(direction.scale(force)).all(part => {
+    not (0.0 < part < wettest) or holds(block.with_water_scaled(part), direction, force, target)
   })
 }

@@ -1,7 +1,8 @@
 import vectors { vec3 }
 import ./compass { WholeLine }
-import ./samples { bench, block_of, is_close, joint, random_blocks }
+import ./samples { bench, block_of, is_close, joint, narrow_blocks, random_blocks }
 import ./slab
+import ./sweep
 
 // Each metre weighs 1250 kN.
 fn dry_slab(friction: F64) -> Block {
@@ -148,4 +149,73 @@ test "a span doesn't hold if the block is lifted partway through it" {
   east = vec3(1.0, 0.0, 0.0)
   expect holds(sliver, east, 0.0, 1.5) and holds(sliver, east, 20.0, 1.5)
   expect not holds_throughout(sliver, east, Span { low: 0.0, high: 20.0 }, 1.5)
+}
+
+fn expect_least_up_to(wettest: F64, block: Block, direction: Vector, target: Target) {
+  limit = 10.0 * block.load().length()
+  found = least_force(regions_up_to(wettest, block, target), direction, limit)
+  if found is some(force) {
+    // With no friction, the safety factor there is 0 over next to 0.
+    for each in sweep.samples_of(block, direction.scale(force), wettest) {
+      expect each.balance.resisting() / target - each.balance.driving >= -1e-8 * limit
+    }
+
+    if force == 0.0 { return }
+  }
+
+  for step in 0..=10 {
+    less = (found else limit) * 0.9999 * F64(step) / 10.0
+    expect not sweep.reaches(block, direction.scale(less), wettest, target + 1e-6)
+  }
+}
+
+test "a sweep agrees that the least force holds at every share, and that no less does" (
+  seed: u32,
+  target: Target,
+) {
+  for block in random_blocks(seed) + narrow_blocks(seed) {
+    for trend in 7..360 by 45 {
+      for plunge in -80..90 by 20 {
+        expect_least_up_to(1.25, block, WholeLine { trend, plunge }.direction(), target)
+      }
+    }
+  }
+}
+
+test "a sweep agrees with every span that's said to hold at every share" (
+  seed: u32,
+  target: Target,
+) {
+  for block in random_blocks(seed) + narrow_blocks(seed) {
+    for trend in 0..360 by 45 {
+      for low in [0.0, 0.5, 1.0, 2.0] {
+        direction = WholeLine { trend, plunge: 20 }.direction()
+        span = Span { low: low * block.weight, high: (low + 1.0) * block.weight }
+        if not holds_up_to(1.25, block, direction, span, target) { continue }
+        for step in 0..=10 {
+          pull = direction.scale(span.low + block.weight * F64(step) / 10.0)
+          expect sweep.least_safety(block, pull, 1.25) >= target - 1e-8
+        }
+      }
+    }
+  }
+}
+
+// Some force along this line has both joints let go at once, before the wedge lands on its roof.
+test "no force is given that floats a wedge for just one share of its water" {
+  for block in random_blocks(11) {
+    expect_least_up_to(1.25, block, WholeLine { trend: 7, plunge: -80 }.direction(), 1.0)
+  }
+}
+
+// The wall carries nothing, but for rounding, whether the wedge is wet or dry.
+test "a dry wall that's only brushed changes no force, whichever way the quarry is turned" {
+  trend = each(0..360)
+  facing = F64((trend + 180) % 360)
+  (floor, wall) = (joint(45.0, facing, water: 10.0), joint(90.0, (facing + 90.0).floor_mod(360.0)))
+  block =
+    block_of(floor, wall, bench(80.0, (facing + 30.0).floor_mod(360.0))) else panic("no wedge")
+  direction = WholeLine { trend, plunge: -20 }.direction()
+  force = least_force(regions_up_to(1.0, block, 1.5), direction, 1e9) else panic("no force")
+  expect is_close(sweep.least_safety(block, direction.scale(force)), 1.5)
 }

@@ -3,8 +3,9 @@
 import ./balance { Block }
 import ./bolts { Surface }
 import ./compass { Vector, WholeLine }
-import ./samples { random_blocks }
+import ./samples { bench, block_of, joint, narrow_blocks, random_blocks }
 import ./site { Capacity, Target }
+import ./sweep { reaches }
 
 data Row { surface: Surface, line: WholeLine, force: F64, count: F64, tension: F64 }
 
@@ -39,25 +40,18 @@ fn least_that_holds(most: F64, holds: fn(F64) -> Bool) -> F64? {
 
 // Only forces up to `most` are tried.
 fn best_row(block: Block, target: Target, capacity: Capacity, most: F64) -> Row? {
-  load = block.load()
-  is_lifted = block.solve(load).sliding is :lifted
-  loads: List<Vector> = if is_lifted {
-    [block.with_water_scaled(1.25).load(), load]
-  } else {
-    [load]
-  }
-
+  wettest = if block.solve(block.load()).sliding is :lifted { 1.25 } else { 1.0 }
   var rows = List<Row>()
   for trend in 0..360 {
     for plunge in -90..=90 {
       line = WholeLine { trend, plunge }
       direction = line.direction()
       surface = surface_for(block, line, direction) else continue
-      force = least_that_holds(most, each => reaches(block, loads, direction.scale(each), target))
+      force = least_that_holds(most, each => reaches(block, direction.scale(each), wettest, target))
         else continue
       count = (force / F64(capacity)).ceil()
       tension = ((force * 10.0).ceil() / count).ceil() / 10.0
-      if reaches(block, loads, direction.scale(count * tension), target - 1e-9) {
+      if reaches(block, direction.scale(count * tension), wettest, target - 1e-9) {
         rows.push(Row { surface, line, force, count, tension })
       }
     }
@@ -67,8 +61,17 @@ fn best_row(block: Block, target: Target, capacity: Capacity, most: F64) -> Row?
   rows.first_where(row => row.force - least <= least / 1e9)
 }
 
-fn reaches(block: Block, loads: [Vector], pull: Vector, safety: F64) -> Bool {
-  loads.all(load => block.solve(load + pull).safety_factor() >= safety)
+fn expect_as_modelled(block: Block, target: Target, capacity: Capacity) {
+  advice = bolts.advise(block, target, capacity) else return
+  if advice is :bolt(given) | :drain_and_bolt(given) {
+    pull = F64(given.count) * F64(given.tension)
+    row = best_row(block, target, capacity, most: pull * (1.0 + 1e-6)) else panic("none holds")
+    expect (given.surface, given.line) == (row.surface, row.line)
+    expect F64(given.force).is_near(row.force + 0.05, 0.05 + 1e-9)
+    expect (F64(given.count), F64(given.tension)) == (row.count, row.tension)
+  } else {
+    expect best_row(block, target, capacity, most: 100.0 * block.load().length()) is none
+  }
 }
 
 // The seeds are fixed, since the model's steps could miss a narrow span of forces that holds.
@@ -76,16 +79,15 @@ test "each block gets the bolts that a slow search of every direction finds" {
   set_time_limit(120s)
   seed = each(0..60)
   (target, capacity) = ([1.0, 1.5, 3.0][seed % 3], [7, 250][seed % 2])
-  for block in random_blocks(u32(seed)) {
-    advice = bolts.advise(block, target, capacity) else continue
-    if advice is :bolt(given) | :drain_and_bolt(given) {
-      pull = F64(given.count) * F64(given.tension)
-      row = best_row(block, target, capacity, most: pull * (1.0 + 1e-6)) else panic("none holds")
-      expect (given.surface, given.line) == (row.surface, row.line)
-      expect F64(given.force).is_near(row.force + 0.05, 0.05 + 1e-9)
-      expect (F64(given.count), F64(given.tension)) == (row.count, row.tension)
-    } else {
-      expect best_row(block, target, capacity, most: 100.0 * block.load().length()) is none
-    }
-  }
+  for block in random_blocks(u32(seed)) { expect_as_modelled(block, target, capacity) }
+}
+
+test "so does each narrow wedge" {
+  set_time_limit(120s)
+  for block in narrow_blocks(u32(each(0..20))) { expect_as_modelled(block, 1.5, 250) }
+}
+
+test "so does a wedge that water lifts from its floor and jams under its roof" {
+  (roof, floor) = (joint(20.0, 100.0, friction: 89.0), joint(15.0, 170.0, water: 70.0))
+  expect_as_modelled(block_of(roof, floor, bench(90.0, 180.0)) else panic("no wedge"), 1.5, 100)
 }

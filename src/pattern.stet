@@ -7,20 +7,18 @@ import ./holding { Span }
 import ./outline { Outline }
 import ./site { Bench, Rig, Site }
 
-// A wedge or a slab. `balance` is without bolts, and `cases` has each amount of water to be held.
+// A wedge or a slab. `balance` is without bolts, and `wettest` is the most of its water to be held.
 pub type Rock {
   pub readonly block: Block,
   pub readonly balance: Balance,
   outline: Outline,
-  cases: List<Block>,
+  wettest: F64,
 }
   claim identical(@balance, @block.solve(@block.load()))
-  claim @cases.size == (if bolts.is_lifted(@block) { 2 } else { 1 })
-    and identical(@cases[@cases.size - 1], @block)
-    and if bolts.is_lifted(@block) { identical(@cases[0], @block.with_water_scaled(1.25)) }
+  claim @wettest == if bolts.is_lifted(@block) { 1.25 } else { 1.0 }
 
 pub fn Rock.new(block: Block, take outline: Outline) -> Rock {
-  Rock { block, balance: block.solve(block.load()), outline, cases: bolts.water_cases(block) }
+  Rock { block, balance: block.solve(block.load()), outline, wettest: bolts.wettest_share(block) }
 }
 
 fn Rock.is_ok(self, site: Site) -> Bool { @balance.meets(site.target_safety_factor) }
@@ -79,10 +77,8 @@ spec fn meets_target(rock: Rock, share: Share, aim: Aim, site: Site) -> Bool {
     high: most * capacity,
   }
 
-  holding.holds_throughout(rock.block, aim.direction, pulls, target)
-    and if bolts.is_lifted(rock.block) {
-      holding.holds_throughout(rock.block.with_water_scaled(1.25), aim.direction, pulls, target)
-    }
+  wettest = if bolts.is_lifted(rock.block) { 1.25 } else { 1.0 }
+  holding.holds_up_to(wettest, rock.block, aim.direction, pulls, target)
 }
 
 spec fn Pattern.holds_all(self, rocks: [Rock], site: Site) -> Bool {
@@ -302,9 +298,7 @@ fn stays(rock: Rock, share: Share, aim: Aim, site: Site) -> Bool {
 
   var pulls = pulls_of(share, site)
   if rock.is_ok(site) { pulls.low = 0.0 }
-  rock.cases.all(case => {
-    holding.holds_throughout(case, aim.direction, pulls, site.target_safety_factor)
-  })
+  holding.holds_up_to(rock.wettest, rock.block, aim.direction, pulls, site.target_safety_factor)
 }
 
 fn pulls_of(share: Share, site: Site) -> Span {

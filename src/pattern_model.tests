@@ -6,6 +6,7 @@ import ./readback { numbered }
 import ./report
 import ./samples { random_site, round_site, with_random_rig }
 import ./site { Site }
+import ./sweep { reaches }
 
 // A spacing and a direction, with the length that each block needs, or none if it isn't held.
 data Trial { spacing: F64, line: WholeLine, lengths: List<F64?> }
@@ -27,13 +28,11 @@ fn length_for(body: Body, spacing: F64, line: WholeLine, quarry: Site) -> F64? {
   (face, direction) = (quarry.benches[0], line.direction())
   (fewest, most) = fewest_and_most(body, spacing, quarry)
   least = if is_ok(body, quarry) { 0.0 } else { fewest }
-  more_water = if body.is_lifted() { 1.25 } else { 1.0 }
+  wettest = if body.is_lifted() { 1.25 } else { 1.0 }
   for step in 0..=12 {
     pull = (least + (most - least) * F64(step) / 12.0) * F64(quarry.bolt_capacity_kn)
-    for water in [1.0, more_water] {
-      if not (body.safety(direction, pull, water) >= quarry.target_safety_factor - 1e-9) {
-        return none
-      }
+    if not reaches(body.block, direction.scale(pull), wettest, quarry.target_safety_factor - 1e-9) {
+      return none
     }
   }
 

@@ -112,8 +112,11 @@ pub fn block_of(first: JointSet, second: JointSet, face: Bench) -> Block? {
 }
 
 // Returns the wedges and slabs of a random site.
-pub fn random_blocks(seed: u32) -> List<Block> {
-  quarry = random_site(seed, 8)
+pub fn random_blocks(seed: u32) -> List<Block> { blocks_of(random_site(seed, 8)) }
+
+pub fn narrow_blocks(seed: u32) -> List<Block> { blocks_of(narrow_site(seed, 4)) }
+
+fn blocks_of(quarry: Site) -> List<Block> {
   var blocks = List<Block>()
   for at, second in quarry.joint_sets {
     if slab.block(second, quarry.benches[0], 25.0) is some(block) { blocks.push(block) }

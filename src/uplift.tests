@@ -184,7 +184,7 @@ test "a lifted wedge is bolted for both pressures, if the best for more water wo
       J2 slab  slides on J2  123/36          0.39  FAILS
 
       Bolting             Drill from  Trend/plunge  Force kN  Bolts  Tension each kN
-      J1 + J2             face        294/-50         9598.9     39            246.2  drain it: bolted for 25% more water
+      J1 + J2             face        289/-35        10281.6     42            244.8  drain it: bolted for 25% more water
       J2 slab, per metre  face        303/-12          877.7      4            219.5
     """
 }
@@ -222,7 +222,7 @@ test "a lifted wedge is bolted even if more water would hold it" {
     named("Floor", joint(15.0, 170.0, water: 70.0)),
   ]
   row = bolt_row(report.wedges(site_with(joints, bench(90.0, 180.0)), false), "Roof + Floor")
-  expect row.join(" ") == "face 052/-65 2545.1 26 97.9 drain it: bolted for 25% more water"
+  expect row.join(" ") == "face 058/-6 26354.1 264 99.9 drain it: bolted for 25% more water"
 }
 
 test "extreme sites get no bolts for a lifted block that don't hold it" {
