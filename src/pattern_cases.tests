@@ -145,3 +145,20 @@ test "no one pattern may do for a face" {
       J2 slab, per metre             -    1.75  NOT HELD
     """
 }
+
+// A grid of 1.9 m would hold it at 30 kPa, and leave it at 0.13 with 25% more.
+test "a wedge that's nearly lifted is held with more water, and is to be drained" {
+  joints = [
+    named("J1", joint(45.0, 80.0, 30.0, water: 30.0)),
+    named("J2", joint(40.0, 150.0, 35.0, water: 30.0)),
+  ]
+  expect pattern_for(joints, bench(60.0, 180.0, 10.0), 250) == """
+      Pattern:    1.6 m square, along 000/22
+      Rows:       7
+      Bolts:      3.0 m long, at 250 kN each
+      Per 100 m:  441 bolts, and 1323.0 m of drilling
+
+      Block    Fewest bolts  Safety  Verdict
+      J1 + J2             3     >10  held, drain it
+    """
+}

@@ -134,7 +134,7 @@ test "the forces on a lifted slab are those at the site's own pressure" {
     """
 }
 
-test "a slab that's nearly lifted is bolted for the water that it has" {
+test "a slab that 25% more water would lift is bolted for that" {
   expect tables(slab_quarry(110.0, water: 14.0)) == """
       Pair          Result                Trend/plunge  Width m  Depth m  Volume m3  Safety  Verdict
       J1 + Bedding  no wedge: level line
@@ -143,7 +143,22 @@ test "a slab that's nearly lifted is bolted for the water that it has" {
       J1 slab  slides on J1  110/60          0.01  FAILS
 
       Bolting             Drill from  Trend/plunge  Force kN  Bolts  Tension each kN
-      J1 slab, per metre  face        290/-35          311.1      2            155.6
+      J1 slab, per metre  face        290/-35          331.6      2            165.8  drain it: bolted for 25% more water
+    """
+}
+
+// Ten bolts would hold it at 30 kPa, and leave it at 0.83 at 33 kPa.
+test "so is a wedge" {
+  joints = [
+    named("J1", joint(70.0, 215.0, 35.0, water: 30.0)),
+    named("J2", joint(25.0, 140.0, 25.0, water: 30.0)),
+  ]
+  expect tables(quarry_of(joints, bench(60.0, 180.0, 8.0))) == """
+      Pair     Result        Trend/plunge  Width m  Depth m  Volume m3  Safety  Verdict
+      J1 + J2  slides on J2  135/25           19.7      7.5      196.8    0.10  FAILS
+
+      Bolting  Drill from  Trend/plunge  Force kN  Bolts  Tension each kN
+      J1 + J2  face        357/-2          2971.9     12            247.7  drain it: bolted for 25% more water
     """
 }
 
