@@ -67,13 +67,11 @@ fn to_plane(inward: Vector, start: Vector, direction: Vector) -> F64 {
   if rate > 0.0 { start.dot(inward) / rate } else { F64.infinity() }
 }
 
-pub fn Body.safety(self, direction: Vector, force: F64, water: F64 = 1.0) -> F64 {
-  @block.solve(@block.with_water_scaled(water).load() + direction.scale(force)).safety_factor()
+pub fn Body.safety(self, direction: Vector, force: F64) -> F64 {
+  @block.solve(@block.load() + direction.scale(force)).safety_factor()
 }
 
 pub fn Body.unbolted(self) -> F64 { @block.solve(@block.load()).safety_factor() }
-
-pub fn Body.is_lifted(self) -> Bool { @block.solve(@block.load()).sliding is :lifted }
 
 pub data Layout { spacing: F64, line: WholeLine, length: F64 }
 
@@ -127,17 +125,15 @@ pub fn Body.drill(
 fn expect_stands(body: Body, row: [Text], layout: Layout, quarry: Site) {
   (face, direction) = (quarry.benches[0], layout.line.direction())
   points = row_points(face, layout.spacing)
+  target = quarry.target_safety_factor
+  wettest = sweep.wettest_for(body.block, target)
   for shift in [0.0013, 0.2017, 0.4513, 0.5507, 0.8011] {
     drilled = points.map(point => body.drill(point, face, layout.spacing, shift, direction))
     count = drilled.sum(each => each.count)
-    for water in [1.0, if body.is_lifted() { 1.25 } else { 1.0 }] {
-      expect body.safety(direction, count * F64(quarry.bolt_capacity_kn), water)
-        >= quarry.target_safety_factor - 1e-8
-    }
-
+    expect body.safety(direction, count * F64(quarry.bolt_capacity_kn)) >= target - 1e-8
     if row[2] == "ok" { continue }
     pull = direction.scale(count * F64(quarry.bolt_capacity_kn))
-    expect sweep.least_safety(body.block, pull) >= quarry.target_safety_factor - 1e-8
+    expect sweep.least_safety(body.block, pull, wettest) >= target - 1e-8
     expect count >= number(row[0]) * (1.0 - 1e-9)
     expect drilled.all(each => layout.length - each.longest >= quarry.rig.anchor_m - 1e-8)
   }
@@ -153,7 +149,8 @@ fn expect_safety_text(text: Str, exact: F64) {
 
 fn expect_row(body: Body, row: [Text], layout: Layout?, quarry: Site) {
   verdict = row[2..].join(" ")
-  remark = if body.is_lifted() { ", drain it" } else { "" }
+  is_drained = sweep.is_to_be_drained(body.block, quarry.target_safety_factor)
+  remark = if is_drained { ", drain it" } else { "" }
   is_ok = body.unbolted() >= quarry.target_safety_factor - 1e-9
   if not is_ok and verdict == "held{remark}" and layout is some(drilled) {
     rows = F64(row_points(quarry.benches[0], drilled.spacing).size)

@@ -40,7 +40,7 @@ fn least_that_holds(most: F64, holds: fn(F64) -> Bool) -> F64? {
 
 // Only forces up to `most` are tried.
 fn best_row(block: Block, target: Target, capacity: Capacity, most: F64) -> Row? {
-  wettest = if block.solve(block.load()).sliding is :lifted { 1.25 } else { 1.0 }
+  wettest = sweep.wettest_for(block, target)
   var rows = List<Row>()
   for trend in 0..360 {
     for plunge in -90..=90 {

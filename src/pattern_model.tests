@@ -28,7 +28,7 @@ fn length_for(body: Body, spacing: F64, line: WholeLine, quarry: Site) -> F64? {
   (face, direction) = (quarry.benches[0], line.direction())
   (fewest, most) = fewest_and_most(body, spacing, quarry)
   least = if is_ok(body, quarry) { 0.0 } else { fewest }
-  wettest = if body.is_lifted() { 1.25 } else { 1.0 }
+  wettest = sweep.wettest_for(body.block, quarry.target_safety_factor)
   for step in 0..=12 {
     pull = (least + (most - least) * F64(step) / 12.0) * F64(quarry.bolt_capacity_kn)
     if not reaches(body.block, direction.scale(pull), wettest, quarry.target_safety_factor - 1e-9) {

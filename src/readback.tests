@@ -82,7 +82,7 @@ fn expect_row_holds(row: [Text], block: Block, target: Target) {
   }
 
   expect safety >= target - 1e-9
-  expect sweep.least_safety(block, pull) >= target - 1e-8
+  expect sweep.least_safety(block, pull, sweep.wettest_for(block, target)) >= target - 1e-8
 }
 
 fn expect_row_is_of(row: [Text], bolting: bolts.Bolting) {
@@ -103,6 +103,7 @@ fn expect_bolting_table(take drawn: Site) {
     expect bolting_table.count("\n  {name}  ") == if is_weak { 1 } else { 0 }
     if not is_weak { continue }
     row = bolt_row(text, name)
+    expect row.has("drain") == sweep.is_to_be_drained(block, target)
     if bolts.design(block, target, capacity) is some(bolting) {
       expect_row_adds_up(row, capacity)
       expect_row_holds(row, block, target)

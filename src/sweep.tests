@@ -50,3 +50,14 @@ pub fn reaches(block: Block, pull: Vector, wettest: F64, safety: F64) -> Bool {
   sample(block, pull, wettest).balance.safety_factor() >= safety
     and least_safety(block, pull, wettest) >= safety
 }
+
+// The block is below the target, and some share of its water up to 125% lifts it.
+pub fn is_to_be_drained(block: Block, target: F64) -> Bool {
+  block.solve(block.load()).safety_factor() < target - 1e-9
+    and samples_of(block, no_pull, 1.25).any(each => each.balance.sliding is :lifted)
+}
+
+// Returns the most water that the block's bolts have to hold it at.
+pub fn wettest_for(block: Block, target: F64) -> F64 {
+  if is_to_be_drained(block, target) { 1.25 } else { 1.0 }
+}
