@@ -12,7 +12,7 @@ None.
    in exactly as printed. Their count is rounded up to whole bolts.
 6. A face that I'm told needs no bolts has nothing on it below my target.
 7. A mistake in my site file is refused, and never turned into a safety factor.
-8. A lifted block's bolts hold it, as printed, both at the site's own pressures and with 25% more water.
+8. Bolts that hold a block that's to be drained do so, as printed, from dry to 125% of my site's pressures.
 9. A wedge or slab is said to slide on a joint only if it really presses on that joint, and turning the
    whole quarry never changes whether it's said to slide or to be lifted.
 10. As printed, bolts enter the named surface at 15° or more, and cross a joint.
@@ -43,8 +43,8 @@ None.
   with next to no friction.
 - Bolt forces are printed rounded up to 0.1 kN.
 - A direction that needs over 2^52 kN is passed over, since its bolts can't be counted. If none remains
-  for a wedge that's driven by more than that, with the extra water if it's lifted, `wedges` refuses the
-  site.
+  for a wedge that's driven by more than that, at any share that it's bolted for, `wedges` refuses
+  the site.
 - Of blocks whose safety factors print the same, the worst is the first that's listed, and one that's
   below the target comes before one that isn't.
 - Among directions that need bolts and whose worst safety factors print the same, the best has the

@@ -6,6 +6,7 @@ import ./balance { Block }
 import ./compass { Aim, Angle, Vector, WholeLine }
 import ./holding { Region, Span }
 import ./site { Capacity, Target }
+import ./water
 
 // `aim` runs from the bolts' heads into the rock, and `force` is their total, before it's rounded.
 pub data Bolting { aim: Aim, surface: Surface, force: F64, count: Int }
@@ -26,8 +27,8 @@ pub data Printed {
 pub type Advice =
   | bolt(Printed)
   | no_bolts                 // None that can be drilled would hold the block.
-  | drain_and_bolt(Printed)  // Water lifts the block, and these bolts allow for more of it.
-  | drain_only               // Water lifts the block, and no such bolts would hold it.
+  | drain_and_bolt(Printed)  // Water can lift the block, and these bolts allow for more of it.
+  | drain_only               // Water can lift the block, and no such bolts would hold it.
 
 // Where the bolts are drilled from.
 pub type Surface = face | top
@@ -43,10 +44,6 @@ const least_entry_sine = 15.0.to_radians().sin() - 1e-12
 // Forces tie if one is no more than this many times the other.
 const tie_ratio = 1.0 + 1e-9
 
-// The target only divides friction, which leaves no margin against uplift. So a lifted block is
-// bolted for this much more water than it has.
-pub const extra_water_percent = 25
-
 // Returns none if the block needs nothing.
 pub fn advise(block: Block, target: Target, capacity: Capacity) -> Advice? {
   // Any block's bolts hold it at the target when they're put in exactly as printed.
@@ -54,7 +51,7 @@ pub fn advise(block: Block, target: Target, capacity: Capacity) -> Advice? {
     is_held(block, given.pull(), target)
   }
 
-  // A lifted block's bolts hold it with 25% more water, too.
+  // If it's to be drained, they hold it with 25% more water, too.
   claim if succeeds and result is some(:drain_and_bolt(given)) {
     is_held(block.with_water_scaled(1.25), given.pull(), target)
   }
@@ -64,10 +61,11 @@ pub fn advise(block: Block, target: Target, capacity: Capacity) -> Advice? {
     given.adds_up(capacity) and can_be_installed(block, given.surface, given.line)
   }
 
-  // A block gets advice just when it's below the target, and every lifted one is to be drained.
+  // A block gets advice just when it's below the target, and is then to be drained just when
+  // water can lift it.
   claim if succeeds { (result is none) == block.solve(block.load()).meets(target) }
-  claim if succeeds {
-    (result is some(:drain_and_bolt(_) | :drain_only)) == is_lifted(block)
+  claim if succeeds and result is some(advice) {
+    (advice is :drain_and_bolt(_) | :drain_only) == water.can_lift(block)
   }
 
   // It gets the bolts that were designed for it, if any were, and is refused only if its design is.
@@ -80,7 +78,7 @@ pub fn advise(block: Block, target: Target, capacity: Capacity) -> Advice? {
   }
 
   if block.solve(block.load()).meets(target) { return none }
-  match (design(block, target, capacity), is_lifted(block)) {
+  match (design(block, target, capacity), water.can_lift(block)) {
     (some(bolting), false) => :bolt(bolting.printed())
     (some(bolting), true) => :drain_and_bolt(bolting.printed())
     (none, false) => :no_bolts
@@ -133,39 +131,35 @@ spec fn is_rounded_up(printed: Kilonewtons, exact: F64) -> Bool {
   exact * 10.0 * (1.0 - 1e-14) <= tenths <= (exact * 10.0 + 1.0) * (1.0 + 1e-14)
 }
 
-pub fn is_lifted(block: Block) -> Bool { block.solve(block.load()).sliding is :lifted }
-
 // Returns none if the block needs no bolts, or if no direction's bolts hold it.
 pub fn design(block: Block, target: Target, capacity: Capacity) -> Bolting? {
   claim if block.solve(block.load()).meets(target) { succeeds and result is none }
   claim if succeeds and result is some(bolting) { bolting.is_sound(block, target, capacity) }
   claim if fails {
-    any share in [0.0, wettest_share(block)] { driving_at(share, block) > 1e15 }
+    any share in [0.0, wettest_share(block)] { water.balance_at(share, block).driving > 1e15 }
   }
 
   if block.solve(block.load()).meets(target) { return none }
   best = cheapest(shortlist(block, target, capacity))
-  is_vast = [0.0, wettest_share(block)].any(share => driving_at(share, block) > F64(max_force))
+  is_vast = [0.0, wettest_share(block)].any(
+    share => water.balance_at(share, block).driving > F64(max_force)
+  )
   if best is none and is_vast { fail Uncountable {} }
   best
 }
 
-fn driving_at(share: F64, block: Block) -> F64 {
-  block.solve(block.with_water_scaled(share).load()).driving
-}
+// Returns the greatest share of its water that a block below the target has to be held at.
+fn wettest_share(block: Block) -> F64 {
+  claim result == if water.can_lift(block) { 1.25 } else { 1.0 }
 
-// Returns the greatest share of the block's water that its bolts have to hold it at.
-pub fn wettest_share(block: Block) -> F64 {
-  claim result == if is_lifted(block) { 1.25 } else { 1.0 }
-
-  if is_lifted(block) { 1.0 + F64(extra_water_percent) / 100.0 } else { 1.0 }
+  if water.can_lift(block) { water.extra_share } else { 1.0 }
 }
 
 spec fn Bolting.is_sound(self, block: Block, target: Target, capacity: Capacity) -> Bool {
   @is_counted(capacity)
     and can_be_installed(block, @surface, @aim.line)
     and is_held(block, @printed().pull(), target)
-    and if is_lifted(block) {
+    and if water.can_lift(block) {
       is_held(block.with_water_scaled(1.25), @printed().pull(), target)
     }
 }

@@ -6,22 +6,25 @@ import ./grid { Grid, Metres, Share, Spacing, hair }
 import ./holding { Span }
 import ./outline { Outline }
 import ./site { Bench, Rig, Site }
+import ./water
 
-// A wedge or a slab. `balance` is without bolts, and `wettest` is the most of its water to be held.
+// A wedge or a slab. `balance` is without bolts.
 pub type Rock {
   pub readonly block: Block,
   pub readonly balance: Balance,
   outline: Outline,
-  wettest: F64,
+  can_be_lifted: Bool,
 }
   claim identical(@balance, @block.solve(@block.load()))
-  claim @wettest == if bolts.is_lifted(@block) { 1.25 } else { 1.0 }
+  claim @can_be_lifted == water.can_lift(@block)
 
 pub fn Rock.new(block: Block, take outline: Outline) -> Rock {
-  Rock { block, balance: block.solve(block.load()), outline, wettest: bolts.wettest_share(block) }
+  Rock { block, balance: block.solve(block.load()), outline, can_be_lifted: water.can_lift(block) }
 }
 
 fn Rock.is_ok(self, site: Site) -> Bool { @balance.meets(site.target_safety_factor) }
+
+pub fn Rock.is_to_be_drained(self, site: Site) -> Bool { @can_be_lifted and not @is_ok(site) }
 
 // `half_metres` is each bolt's length.
 pub data Pattern { grid: Grid, aim: Aim, half_metres: Int }
@@ -77,7 +80,7 @@ spec fn meets_target(rock: Rock, share: Share, aim: Aim, site: Site) -> Bool {
     high: most * capacity,
   }
 
-  wettest = if bolts.is_lifted(rock.block) { 1.25 } else { 1.0 }
+  wettest = if not rock.is_ok(site) and water.can_lift(rock.block) { 1.25 } else { 1.0 }
   holding.holds_up_to(wettest, rock.block, aim.direction, pulls, target)
 }
 
@@ -298,7 +301,8 @@ fn stays(rock: Rock, share: Share, aim: Aim, site: Site) -> Bool {
 
   var pulls = pulls_of(share, site)
   if rock.is_ok(site) { pulls.low = 0.0 }
-  holding.holds_up_to(rock.wettest, rock.block, aim.direction, pulls, site.target_safety_factor)
+  wettest = if rock.is_to_be_drained(site) { water.extra_share } else { 1.0 }
+  holding.holds_up_to(wettest, rock.block, aim.direction, pulls, site.target_safety_factor)
 }
 
 fn pulls_of(share: Share, site: Site) -> Span {

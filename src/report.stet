@@ -10,6 +10,7 @@ import ./outline { Outline }
 import ./pattern { Plan, Rock, Rounding, Verdict }
 import ./site { Bench, Site }
 import ./survey { Pair, Slab }
+import ./water
 import ./wedge { NoWedge }
 
 // Each block's bolts take a search, so benches and their blocks are shared among the cores.
@@ -151,7 +152,7 @@ fn advice_cells(advised: Advice) -> List<Text> {
     :bolt(bolting) => bolt_cells(bolting, "")
     :no_bolts => ["-", "-", "-", "-", "-", "no bolts are advised"]
     :drain_and_bolt(bolting) =>
-      bolt_cells(bolting, "drain it: bolted for {bolts.extra_water_percent}% more water")
+      bolt_cells(bolting, "drain it: bolted for {water.extra_percent}% more water")
     :drain_only => ["-", "-", "-", "-", "-", "drain it: no bolts are advised"]
   }
 }
@@ -190,7 +191,7 @@ fn pattern_section(site: Site, bench: Bench, rounds_spacing: Bool) -> Text {
   plan = rounding.plan
   var rows = List<List<Text>>()
   for at, rock in rocks {
-    rows.push([blocks[at].name] + verdict_cells(rock, plan.verdict(rock, site)))
+    rows.push([blocks[at].name] + verdict_cells(rock, plan.verdict(rock, site), site))
   }
 
   "\n{bench_heading(bench)}"
@@ -229,8 +230,8 @@ fn rounding_remark(chosen: Plan, rounding: Rounding, blocks: [Named]) -> Text {
   }
 }
 
-fn verdict_cells(rock: Rock, given: Verdict) -> List<Text> {
-  remark = if bolts.is_lifted(rock.block) { ", drain it" } else { "" }
+fn verdict_cells(rock: Rock, given: Verdict, site: Site) -> List<Text> {
+  remark = if rock.is_to_be_drained(site) { ", drain it" } else { "" }
   match given {
     :held(share, bolted) => [fewest_text(share), capped_safety_text(bolted), "held{remark}"]
     :ok_without_bolts => ["-", capped_safety_text(rock.balance), "ok without bolts"]

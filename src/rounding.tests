@@ -103,7 +103,7 @@ test "a bench isn't rounded if the closer grid could pull a held block too hard"
   ]
   quarry = Site { ..quarry_of(joints, bench(55.0, 71.0, 6.0)), bolt_capacity_kn: 150 }
   expect rounded(quarry).contains(" m would lose J1 + J2\n")
-  expect words_after(rounded(quarry), "J1 + J2")[2..] == ["held"]
+  expect words_after(rounded(quarry), "J1 + J2")[2..].join(" ") == "held, drain it"
 }
 
 test "nor is it if that could weaken a block that's ok without bolts" {

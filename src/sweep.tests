@@ -1,10 +1,8 @@
 // A slow, plain way to follow a block as it dries. It steps through the shares of its water, and
 // homes in on each change in how it slides. It shares only the force balance with the program.
-import vectors { vec3 }
 import ./balance { Balance, Block }
 import ./compass { Vector }
-
-pub const no_pull = vec3(0.0, 0.0, 0.0)
+import ./water { no_pull }
 
 pub data Sample { share: F64, balance: Balance }
 

@@ -162,7 +162,7 @@ test "so is a wedge" {
     """
 }
 
-test "only the lifted block on a bench is bolted for more water" {
+test "only the blocks that water can lift are bolted for more water" {
   joints = [
     named("J1", joint(62.0, 171.0, 35.0, water: 30.0)),
     named("J2", joint(55.0, 250.0, 30.0, water: 5.0)),
@@ -180,7 +180,7 @@ test "only the lifted block on a bench is bolted for more water" {
 
       Bolting             Drill from  Trend/plunge  Force kN  Bolts  Tension each kN
       J1 + J2             face        018/-10         5505.2     23            239.4
-      J1 + J3             face        043/-26          219.8      1            219.8
+      J1 + J3             face        044/-25          268.1      2            134.1  drain it: bolted for 25% more water
       J1 slab, per metre  face        351/-18          596.6      3            198.9  drain it: bolted for 25% more water
     """
 }
