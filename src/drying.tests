@@ -55,3 +55,20 @@ test "a wedge that only stands while it's wet gets a pattern" {
       J1 + J2             4    1.67  held
     """
 }
+
+// With all of its water, the wedge is at the target at 207° and at 208°, but not at 207.5°.
+test "a direction isn't called safe because water holds its wedge" {
+  joints = [
+    named("J1", joint(60.0, 230.0, 37.0)),
+    named("J2", joint(58.0, 212.0, 43.0, water: 1.0)),
+  ]
+  text = report.orientations(quarry_of(joints, bench(58.0, 180.0, 28.0)))
+  expect text.lines()[4..8].join("\n") == """
+      As cut:                        nothing can slide
+      Directions with no bolts:      212° to 202°
+      Best direction:                as cut: nothing can slide
+      Steepest slope with no bolts:  58°, if the face isn't turned
+    """
+  expect text.contains("\n  210     J1 + J2    0.13             1                  57°\n")
+  expect text.count("     -             -             0                  58°\n") == 23
+}
