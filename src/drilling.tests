@@ -67,11 +67,7 @@ fn to_plane(inward: Vector, start: Vector, direction: Vector) -> F64 {
   if rate > 0.0 { start.dot(inward) / rate } else { F64.infinity() }
 }
 
-pub fn Body.safety(self, direction: Vector, force: F64) -> F64 {
-  @block.solve(@block.load() + direction.scale(force)).safety_factor()
-}
-
-pub fn Body.unbolted(self) -> F64 { @block.solve(@block.load()).safety_factor() }
+pub fn Body.unbolted(self) -> F64 { sweep.least_safety(@block) }
 
 pub data Layout { spacing: F64, line: WholeLine, length: F64 }
 
@@ -130,10 +126,9 @@ fn expect_stands(body: Body, row: [Text], layout: Layout, quarry: Site) {
   for shift in [0.0013, 0.2017, 0.4513, 0.5507, 0.8011] {
     drilled = points.map(point => body.drill(point, face, layout.spacing, shift, direction))
     count = drilled.sum(each => each.count)
-    expect body.safety(direction, count * F64(quarry.bolt_capacity_kn)) >= target - 1e-8
-    if row[2] == "ok" { continue }
     pull = direction.scale(count * F64(quarry.bolt_capacity_kn))
     expect sweep.least_safety(body.block, pull, wettest) >= target - 1e-8
+    if row[2] == "ok" { continue }
     expect count >= number(row[0]) * (1.0 - 1e-9)
     expect drilled.all(each => layout.length - each.longest >= quarry.rig.anchor_m - 1e-8)
   }
@@ -157,7 +152,7 @@ fn expect_row(body: Body, row: [Text], layout: Layout?, quarry: Site) {
     fewest = if body.floor is none { number(row[0]) } else { rows / drilled.spacing }
     expect fewest - 0.01 + 1e-9 < number(row[0])
     pull = fewest * F64(quarry.bolt_capacity_kn)
-    expect_safety_text(row[1], body.safety(drilled.line.direction(), pull))
+    expect_safety_text(row[1], sweep.least_safety(body.block, drilled.line.direction().scale(pull)))
   } else {
     expect row[0] == "-"
     expect verdict == if is_ok { "ok without bolts" } else { "NOT HELD{remark}" }

@@ -1,4 +1,5 @@
 import ./samples { bench, joint, random_site, site_with }
+import ./sweep
 
 // The joints' line plunges at 45° toward 180°, and their wedge's safety factor is 0.71.
 fn one_wedge(slope: F64, facing: F64) -> Site {
@@ -48,7 +49,7 @@ fn needs_bolts(quarry: Site, face: Bench) -> Bool {
   })
 
   blocks = wedges + survey.slabs(quarry, face).map(slab => slab.block)
-  blocks.any(block => not block.solve(block.load()).meets(quarry.target_safety_factor))
+  blocks.any(block => sweep.least_safety(block) < quarry.target_safety_factor - 1e-9)
 }
 
 test "margin aside, what's recommended needs no bolts, and no smaller change would do" {

@@ -8,6 +8,7 @@ import ./samples { extreme_site, narrow_site, random_site, round_site }
 import ./site { Bench, Capacity, Site, Target }
 import ./survey
 import ./sweep
+import ./water { no_pull }
 
 // Names the joint sets J0, J1 and so on.
 pub fn numbered(take drawn: Site) -> Site {
@@ -98,8 +99,7 @@ fn expect_bolting_table(take drawn: Site) {
   text = report.wedges(quarry, false)
   bolting_table = text.cut_text("\n  Bolting ").1 else ""
   for (name, block) in named_blocks(quarry) {
-    balance = block.solve(block.load())
-    is_weak = balance.safety_factor() < target - 1e-9
+    is_weak = sweep.least_safety(block) < target - 1e-9
     expect bolting_table.count("\n  {name}  ") == if is_weak { 1 } else { 0 }
     if not is_weak { continue }
     row = bolt_row(text, name)
@@ -152,18 +152,19 @@ fn expect_verdict(row: Str, safety: F64, target: Target) {
   expect number(figures.words().last()).is_near(safety - 0.005, 0.005 + 1e-8 * (1.0 + safety))
 }
 
-test "each pair and slab has one row, with its own safety factor and verdict" (
+test "each pair and slab has one row, with its least safety factor and its verdict" (
   seed: u32,
   target: Target,
 ) {
-  quarry = Site { ..numbered(random_site(seed, 12)), target_safety_factor: target }
+  drawn = each(random_site(seed, 12), narrow_site(seed, 12))
+  quarry = Site { ..numbered(drawn), target_safety_factor: target }
   text = report.wedges(quarry, false).cut_text("\n  Bolting ").0
   for pair in survey.pairs(quarry, quarry.benches[0]) {
     name = "J{pair.first} + J{pair.second}  "
     expect text.count("\n  {name}") == 1
     row = line_after(text, name)
     match pair.class {
-      :free(free) => expect_verdict(row, free.balance.safety_factor(), target)
+      :free(free) => expect_verdict(row, sweep.least_safety(free.block), target)
       :no_wedge(reason) =>
         expect row.contains(reason.name.replace("open_", "open-").replace("_", " "))
     }
@@ -172,7 +173,7 @@ test "each pair and slab has one row, with its own safety factor and verdict" (
   slabs = survey.slabs(quarry, quarry.benches[0])
   expect text.count(" + ") == 66 and text.count(" slab  ") == slabs.size
   for slab in slabs {
-    expect_verdict(line_after(text, "J{slab.joint} slab  "), slab.balance.safety_factor(), target)
+    expect_verdict(line_after(text, "J{slab.joint} slab  "), sweep.least_safety(slab.block), target)
   }
 }
 
@@ -192,13 +193,13 @@ fn is_in_ranges(ranges: Str, bearing: F64, margin: F64 = 0.0) -> Bool {
 // Counts the blocks below the target on that face, with none of the code behind `faces`.
 fn weak_blocks(quarry: Site, face: Bench) -> Int {
   named_blocks(Site { ..quarry, benches: [face] }).count(((_, block)) => {
-    block.solve(block.load()).safety_factor() < quarry.target_safety_factor - 1e-9
+    not sweep.reaches(block, no_pull, 1.0, quarry.target_safety_factor - 1e-9)
   })
 }
 
 fn expect_worst(quarry: Site, face: Bench, name: Str, printed: Str) {
   blocks = named_blocks(Site { ..quarry, benches: [face] }).map(((each, block)) => {
-    balance = block.solve(block.load())
+    balance = sweep.weakest(block, no_pull, 1.0)
     is_ok = balance.safety_factor() >= quarry.target_safety_factor - 1e-9
     (each.replace(", per metre", ""), balance.rounded_safety_factor(), is_ok)
   })
@@ -285,6 +286,7 @@ test "no direction inside a printed range needs bolts, even between whole degree
     random_site(seed, 4),
     Site { ..random_site(seed, 4), target_safety_factor: 4.0 },
     Site { ..round_site(seed), target_safety_factor: 1.0 },
+    Site { ..narrow_site(seed, 2), target_safety_factor: 1.0 },
   ]
   for quarry in quarries {
     ranges = line_after(report.orientations(quarry), "Directions with no bolts:")

@@ -38,9 +38,13 @@ fn add_changes(edit found: List<Sample>, block: Block, pull: Vector, from: Sampl
   add_changes(edit found, block, pull, middle, to)
 }
 
-pub fn least_safety(block: Block, pull: Vector = no_pull, wettest: F64 = 1.0) -> F64 {
-  samples_of(block, pull, wettest).map(each => each.balance.safety_factor()).min()
+pub fn weakest(block: Block, pull: Vector, wettest: F64) -> Balance {
+  samples_of(block, pull, wettest).map(each => each.balance).min_by(each => each.safety_factor())
     else panic("no samples")
+}
+
+pub fn least_safety(block: Block, pull: Vector = no_pull, wettest: F64 = 1.0) -> F64 {
+  weakest(block, pull, wettest).safety_factor()
 }
 
 // This tries the wettest first, which turns down most pulls at once.
@@ -51,7 +55,7 @@ pub fn reaches(block: Block, pull: Vector, wettest: F64, safety: F64) -> Bool {
 
 // The block is below the target, and some share of its water up to 125% lifts it.
 pub fn is_to_be_drained(block: Block, target: F64) -> Bool {
-  block.solve(block.load()).safety_factor() < target - 1e-9
+  least_safety(block) < target - 1e-9
     and samples_of(block, no_pull, 1.25).any(each => each.balance.sliding is :lifted)
 }
 
