@@ -24,6 +24,8 @@ None.
     joint.
 14. Rounding never widens my spacing, and the counts in a report are for the grid that it prints.
 15. `--round` never loses a block.
+16. A block that I'm told meets my target, bolted or not, does so all the way from dry to my site's
+    pressures.
 
 ## Other rules
 - Two names are the same if they differ only in spaces at their ends, or in how an accent was typed.
@@ -31,6 +33,8 @@ None.
 - A line within 0.01° of level is level, one within 0.01° of the face is locked in, and a joint within
   0.01° of the face's direction runs along it. Exactly 0.01° counts as within.
 - A force under a billionth of a block's load isn't pressing, so a block that water just floats is lifted.
+- Two shares of the water are equally weak if their safety factors are within a part in a billion.
+- A share's percentage rounds halves up, so one that's just under 100% prints as `at 100% pressure`.
 - A slab is analysed as if the face ran exactly along its joint, but is drilled from the real face.
   Nothing holds it at its ends, so any sideways pull from its bolts has to be resisted by friction.
 - A slab is only tried against a smoother joint where its own joint runs exactly along the face.

@@ -19,8 +19,8 @@ test "a wedge whose best direction can't be drilled gets the best one that can" 
   joints = [named("J1", joint(56.0, 97.0, 34.0)), named("J2", joint(47.0, 63.0, 31.0, water: 50.0))]
   quarry = Site { ..quarry_of(joints, bench(65.0, 61.0, 8.0), target: 1.0), bolt_capacity_kn: 100 }
   expect tables(quarry) == """
-      Pair     Result        Trend/plunge  Width m  Depth m  Volume m3  Safety  Verdict
-      J1 + J2  slides on J1  052/46          102.9      3.8      517.8    0.97  FAILS
+      Pair     Result                        Trend/plunge  Width m  Depth m  Volume m3  Safety  Verdict
+      J1 + J2  slides on J1 at 39% pressure  052/46          102.9      3.8      517.8    0.18  FAILS
 
       Slab     Result           Trend/plunge  Safety  Verdict
       J2 slab  lifted by water  063/47          0.00  FAILS

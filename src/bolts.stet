@@ -63,7 +63,10 @@ pub fn advise(block: Block, target: Target, capacity: Capacity) -> Advice? {
 
   // A block gets advice just when it's below the target, and is then to be drained just when
   // water can lift it.
-  claim if succeeds { (result is none) == block.solve(block.load()).meets(target) }
+  claim if succeeds {
+    (result is none) == water.weakest(block).balance.meets(target)
+  }
+
   claim if succeeds and result is some(advice) {
     (advice is :drain_and_bolt(_) | :drain_only) == water.can_lift(block)
   }
@@ -77,7 +80,7 @@ pub fn advise(block: Block, target: Target, capacity: Capacity) -> Advice? {
     }
   }
 
-  if block.solve(block.load()).meets(target) { return none }
+  if water.weakest(block).balance.meets(target) { return none }
   match (design(block, target, capacity), water.can_lift(block)) {
     (some(bolting), false) => :bolt(bolting.printed())
     (some(bolting), true) => :drain_and_bolt(bolting.printed())
@@ -133,13 +136,13 @@ spec fn is_rounded_up(printed: Kilonewtons, exact: F64) -> Bool {
 
 // Returns none if the block needs no bolts, or if no direction's bolts hold it.
 pub fn design(block: Block, target: Target, capacity: Capacity) -> Bolting? {
-  claim if block.solve(block.load()).meets(target) { succeeds and result is none }
+  claim if water.weakest(block).balance.meets(target) { succeeds and result is none }
   claim if succeeds and result is some(bolting) { bolting.is_sound(block, target, capacity) }
   claim if fails {
     any share in [0.0, wettest_share(block)] { water.balance_at(share, block).driving > 1e15 }
   }
 
-  if block.solve(block.load()).meets(target) { return none }
+  if water.weakest(block).balance.meets(target) { return none }
   best = cheapest(shortlist(block, target, capacity))
   is_vast = [0.0, wettest_share(block)].any(
     share => water.balance_at(share, block).driving > F64(max_force)

@@ -10,7 +10,13 @@ import ./survey
 import ./sweep
 
 // Only a block that's given per metre has a `floor`, which is that joint's upward normal.
-pub data Body { name: Text, block: Block, floor: Vector? }
+// `unbolted` is its least safety factor, and `wettest` is the most water that it has to be held at.
+pub data Body { name: Text, block: Block, floor: Vector?, unbolted: F64, wettest: F64 }
+
+fn Body.new(name: Str, block: Block, floor: Vector?, quarry: Site) -> Body {
+  wettest = sweep.wettest_for(block, quarry.target_safety_factor)
+  Body { name, block, floor, unbolted: sweep.least_safety(block), wettest }
+}
 
 // Returns the first bench's wedges and slabs.
 pub fn bodies(quarry: Site) -> List<Body> {
@@ -21,12 +27,12 @@ pub fn bodies(quarry: Site) -> List<Body> {
     floor = [quarry.joint_sets[pair.first], quarry.joint_sets[pair.second]]
       .first_where(set => compass.turn(face.dip_direction, set.dip_direction).abs() < 0.010_000_001)
       .map(set => compass.normal(set.dip, set.dip_direction))
-    found.push(Body { name: wedge_name(pair, free), block: free.block, floor })
+    found.push(Body(wedge_name(pair, free), free.block, floor, quarry))
   }
 
   for slab in survey.slabs(quarry, face) {
     name = "J{slab.joint} slab, per metre"
-    found.push(Body { name, block: slab.block, floor: slab.block.first.inward })
+    found.push(Body(name, slab.block, slab.block.first.inward, quarry))
   }
 
   found
@@ -66,8 +72,6 @@ fn to_plane(inward: Vector, start: Vector, direction: Vector) -> F64 {
   rate = -direction.dot(inward)
   if rate > 0.0 { start.dot(inward) / rate } else { F64.infinity() }
 }
-
-pub fn Body.unbolted(self) -> F64 { sweep.least_safety(@block) }
 
 pub data Layout { spacing: F64, line: WholeLine, length: F64 }
 
@@ -121,13 +125,11 @@ pub fn Body.drill(
 fn expect_stands(body: Body, row: [Text], layout: Layout, quarry: Site) {
   (face, direction) = (quarry.benches[0], layout.line.direction())
   points = row_points(face, layout.spacing)
-  target = quarry.target_safety_factor
-  wettest = sweep.wettest_for(body.block, target)
   for shift in [0.0013, 0.2017, 0.4513, 0.5507, 0.8011] {
     drilled = points.map(point => body.drill(point, face, layout.spacing, shift, direction))
     count = drilled.sum(each => each.count)
     pull = direction.scale(count * F64(quarry.bolt_capacity_kn))
-    expect sweep.least_safety(body.block, pull, wettest) >= target - 1e-8
+    expect sweep.least_safety(body.block, pull, body.wettest) >= quarry.target_safety_factor - 1e-8
     if row[2] == "ok" { continue }
     expect count >= number(row[0]) * (1.0 - 1e-9)
     expect drilled.all(each => layout.length - each.longest >= quarry.rig.anchor_m - 1e-8)
@@ -144,9 +146,8 @@ fn expect_safety_text(text: Str, exact: F64) {
 
 fn expect_row(body: Body, row: [Text], layout: Layout?, quarry: Site) {
   verdict = row[2..].join(" ")
-  is_drained = sweep.is_to_be_drained(body.block, quarry.target_safety_factor)
-  remark = if is_drained { ", drain it" } else { "" }
-  is_ok = body.unbolted() >= quarry.target_safety_factor - 1e-9
+  remark = if body.wettest > 1.0 { ", drain it" } else { "" }
+  is_ok = body.unbolted >= quarry.target_safety_factor - 1e-9
   if not is_ok and verdict == "held{remark}" and layout is some(drilled) {
     rows = F64(row_points(quarry.benches[0], drilled.spacing).size)
     fewest = if body.floor is none { number(row[0]) } else { rows / drilled.spacing }
@@ -156,7 +157,7 @@ fn expect_row(body: Body, row: [Text], layout: Layout?, quarry: Site) {
   } else {
     expect row[0] == "-"
     expect verdict == if is_ok { "ok without bolts" } else { "NOT HELD{remark}" }
-    expect_safety_text(row[1], body.unbolted())
+    expect_safety_text(row[1], body.unbolted)
   }
 
   if row[2] != "NOT" and layout is some(drilled) { expect_stands(body, row, drilled, quarry) }

@@ -72,3 +72,29 @@ test "a direction isn't called safe because water holds its wedge" {
   expect text.contains("\n  210     J1 + J2    0.13             1                  57°\n")
   expect text.count("     -             -             0                  58°\n") == 23
 }
+
+test "a sliver that a little water lifts is to be drained, though more water would press it on" {
+  joints = [
+    named("J1", joint(61.0, 345.0, 34.0, water: 30.0)),
+    named("J2", joint(59.0, 311.0, 42.0, water: 30.0)),
+  ]
+  quarry = quarry_of(joints, bench(63.0, 349.0, 15.0))
+  expect tables(Site { ..quarry, rock_weight_kn_m3: 27.5, bolt_capacity_kn: 150 }) == """
+      Pair     Result                          Trend/plunge  Width m  Depth m  Volume m3  Safety  Verdict
+      J1 + J2  lifted by water at 6% pressure  320/59            5.0      0.4        4.9    0.00  FAILS
+
+      Slab     Result           Trend/plunge  Safety  Verdict
+      J1 slab  lifted by water  345/61          0.00  FAILS
+
+      Bolting             Drill from  Trend/plunge  Force kN  Bolts  Tension each kN
+      J1 + J2             face        221/-29          104.1      1            104.1  drain it: bolted for 25% more water
+      J1 slab, per metre  face        165/17           594.3      4            148.6  drain it: bolted for 25% more water
+    """
+}
+
+// The slab's weight presses on its joint with 103 kPa.
+test "a block that meets the target isn't to be drained, even if more water would lift it" {
+  quarry = quarry_of([named("J1", joint(20.0, 180.0, 80.0, water: 90.0))], bench(90.0, 180.0, 9.0))
+  expect not tables(quarry).contains("drain") and tables(quarry).ends_with("  ok")
+  expect report.patterns(quarry).ends_with("  ok without bolts\n")
+}

@@ -1,9 +1,11 @@
 // Searches between two close face directions for a wedge that's below the target.
 //
 // Turning a face changes how much water a wedge has for its weight, and near where it's first freed
-// that can go from harmless to lifting it within a degree. While a wedge slides the same way, its
-// safety factor has next to no dip. So this homes in on each direction where a pair's behaviour
-// changes. Slabs need no search, since each is the same over 40°.
+// that can go from harmless to lifting it within a degree. Between two directions, a wedge's water
+// for its weight is some blend of theirs, or a share of such a blend. So if it meets the target at
+// every share in both, and slides the same way in both with all of its water, it meets the target
+// in between. This homes in on each direction where a pair's behaviour changes. Slabs need no
+// search, since each is the same over 40°.
 import ./compass
 import ./site { Bearing, Bench, JointSet, Site }
 import ./survey { Class }
@@ -52,9 +54,20 @@ fn Search.weak_between(self, from: Bearing, to: Bearing) -> Bearing? {
   @weak_between(from, middle) else @weak_between(middle, to)
 }
 
-// Two wedges are alike if they lie on the same sides of their joints, and slide the same way.
+// Two wedges are alike if they lie on the same sides of their joints, and slide the same way with
+// all of their water. How they slide where they're weakest wouldn't do.
 fn are_alike(one: Class, other: Class) -> Bool {
   (:free(a), :free(b)) = (one, other) else return one == other
-  (a.shape.first.inward, a.shape.second.inward, a.shape.width is none, a.balance.sliding)
-    == (b.shape.first.inward, b.shape.second.inward, b.shape.width is none, b.balance.sliding)
+  (
+    a.shape.first.inward,
+    a.shape.second.inward,
+    a.shape.width is none,
+    a.block.solve(a.block.load()).sliding,
+  )
+    == (
+      b.shape.first.inward,
+      b.shape.second.inward,
+      b.shape.width is none,
+      b.block.solve(b.block.load()).sliding,
+    )
 }

@@ -8,18 +8,23 @@ import ./outline { Outline }
 import ./site { Bench, Rig, Site }
 import ./water
 
-// A wedge or a slab. `balance` is without bolts.
+// A wedge or a slab. `balance` is without bolts, at its weakest share of the water.
 pub type Rock {
   pub readonly block: Block,
   pub readonly balance: Balance,
   outline: Outline,
   can_be_lifted: Bool,
 }
-  claim identical(@balance, @block.solve(@block.load()))
+  claim identical(@balance, water.weakest(@block).balance)
   claim @can_be_lifted == water.can_lift(@block)
 
 pub fn Rock.new(block: Block, take outline: Outline) -> Rock {
-  Rock { block, balance: block.solve(block.load()), outline, can_be_lifted: water.can_lift(block) }
+  Rock {
+    block,
+    balance: water.weakest(block).balance,
+    outline,
+    can_be_lifted: water.can_lift(block),
+  }
 }
 
 fn Rock.is_ok(self, site: Site) -> Bool { @balance.meets(site.target_safety_factor) }
@@ -399,7 +404,7 @@ fn half_metres_to_hold(rock: Rock, grid: Grid, aim: Aim, site: Site) -> Int? {
   half_metres_needed(rock, grid, aim, site)
 }
 
-// A held block's balance is with its fewest bolts, at the site's own water.
+// A held block's balance is with its fewest bolts, at its weakest share of the site's water.
 pub type Verdict = held(Share, Balance) | ok_without_bolts | not_held
 
 pub fn Plan.verdict(self, rock: Rock, site: Site) -> Verdict {
@@ -423,7 +428,7 @@ pub fn Plan.verdict(self, rock: Rock, site: Site) -> Verdict {
   if needed > half_metres or not stays(rock, share, aim, site) { return :not_held }
   if rock.is_ok(site) { return :ok_without_bolts }
   pull = aim.direction.scale(pulls_of(share, site).low)
-  :held(share, rock.block.solve(rock.block.load() + pull))
+  :held(share, water.weakest(rock.block, pull).balance)
 }
 
 // The plan that's chosen loses no block that's already ok.

@@ -73,13 +73,13 @@ test "a block that's already ok needs no length" {
   expect plan.verdict(flat, site) is :ok_without_bolts
 }
 
-// The wedge is ok with no pull or with a whole bolt's, but about 300 kN takes it down to 1.29.
+// The wedge is ok with no pull or with a whole bolt's, but 200 kN takes it down to 1.18.
 test "a pattern won't do if a block that's ok would be lost while its bolts are tensioned" {
-  (rough, smooth) = (joint(65.0, 140.0, 55.0), joint(65.0, 155.0, 20.0, water: 20.0))
+  (rough, smooth) = (joint(60.0, 40.0, 70.0, water: 25.0), joint(85.0, 10.0, 40.0, water: 15.0))
   :freed(shape) = wedge.build(rough, smooth, face, 5.0) else panic("no wedge")
   sound = Rock(Block.of_wedge(shape, rough, smooth, 25.0), Outline.of_wedge(shape, face))
   weak = slab_on(joint(60.0, 180.0, 45.0))
-  site = site_for(Rig { min_plunge: 20, max_plunge: 20 })
+  site = site_for(Rig { min_plunge: 0, max_plunge: 0 })
   expect choose([weak], site, face) is :drill(_)
   expect choose([sound], site, face) is :none_needed
   expect choose([weak, sound], site, face) is :none_will_do

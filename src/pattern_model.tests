@@ -4,14 +4,14 @@ import ./compass { WholeLine }
 import ./drilling { Body, Layout, bodies, printed_layout, row_points, words_after }
 import ./readback { numbered }
 import ./report
-import ./samples { random_site, round_site, with_random_rig }
+import ./samples { narrow_site, random_site, round_site, with_random_rig }
 import ./site { Site }
 import ./sweep { reaches }
 
 // A spacing and a direction, with the length that each block needs, or none if it isn't held.
 data Trial { spacing: F64, line: WholeLine, lengths: List<F64?> }
 
-fn is_ok(body: Body, quarry: Site) -> Bool { body.unbolted() >= quarry.target_safety_factor - 1e-9 }
+fn is_ok(body: Body, quarry: Site) -> Bool { body.unbolted >= quarry.target_safety_factor - 1e-9 }
 
 fn fewest_and_most(body: Body, spacing: F64, quarry: Site) -> (F64, F64) {
   rows = row_points(quarry.benches[0], spacing)
@@ -28,10 +28,14 @@ fn length_for(body: Body, spacing: F64, line: WholeLine, quarry: Site) -> F64? {
   (face, direction) = (quarry.benches[0], line.direction())
   (fewest, most) = fewest_and_most(body, spacing, quarry)
   least = if is_ok(body, quarry) { 0.0 } else { fewest }
-  wettest = sweep.wettest_for(body.block, quarry.target_safety_factor)
   for step in 0..=12 {
     pull = (least + (most - least) * F64(step) / 12.0) * F64(quarry.bolt_capacity_kn)
-    if not reaches(body.block, direction.scale(pull), wettest, quarry.target_safety_factor - 1e-9) {
+    if not reaches(
+      body.block,
+      direction.scale(pull),
+      body.wettest,
+      quarry.target_safety_factor - 1e-9,
+    ) {
       return none
     }
   }
@@ -149,4 +153,10 @@ test "each face gets the pattern that a slow search finds, rounded or not" {
   for drawn in [random_site(seed, 6), round_site(seed)] {
     expect_as_modelled(with_random_rig(drawn, seed))
   }
+}
+
+test "so does each face of narrow wedges" {
+  set_time_limit(120s)
+  seed = u32(each(0..60))
+  expect_as_modelled(with_random_rig(narrow_site(seed, 3), seed))
 }

@@ -47,7 +47,7 @@ fn pair_table(site: Site, pairs: [Pair]) -> Text {
       :no_wedge(reason) => [pair_name(site, pair), no_wedge_text(reason)]
       :free(free) => [
         pair_name(site, pair),
-        sliding_text(site, pair, free.balance.sliding),
+        sliding_text(site, pair, free.balance.sliding) + share_text(free.share),
         line_text(compass.whole_line(free.shape.downhill)),
         free.shape.width.map(width => width.to_fixed(1)) else "open",
         free.shape.depth.to_fixed(1),
@@ -87,8 +87,8 @@ fn slab_table(site: Site, slabs: [Slab]) -> Text {
 
 const per_metre = ", per metre"
 
-// A wedge or a slab, under the name that the report gives it.
-data Named { name: Text, block: Block, balance: Balance, outline: Outline }
+// A wedge or a slab, under the name that the report gives it. `balance` is at `share` of its water.
+data Named { name: Text, block: Block, share: F64, balance: Balance, outline: Outline }
 
 fn named_blocks(site: Site, bench: Bench, pairs: [Pair], slabs: [Slab]) -> List<Named> {
   var named = List<Named>()
@@ -96,13 +96,13 @@ fn named_blocks(site: Site, bench: Bench, pairs: [Pair], slabs: [Slab]) -> List<
     :free(free) = pair.class else continue
     name = pair_name(site, pair) + if free.shape.width is none { per_metre } else { "" }
     outline = Outline.of_wedge(free.shape, bench)
-    named.push(Named { name, block: free.block, balance: free.balance, outline })
+    named.push(Named { name, block: free.block, share: free.share, balance: free.balance, outline })
   }
 
   for slab in slabs {
     name = slab_name(site, slab) + per_metre
     outline = Outline.of_slab(slab.block, bench)
-    named.push(Named { name, block: slab.block, balance: slab.balance, outline })
+    named.push(Named { name, block: slab.block, share: 1.0, balance: slab.balance, outline })
   }
 
   named
@@ -111,7 +111,7 @@ fn named_blocks(site: Site, bench: Bench, pairs: [Pair], slabs: [Slab]) -> List<
 fn force_table(blocks: [Named]) -> Text {
   var rows = List<List<Text>>()
   for named in blocks {
-    (block, balance) = (named.block, named.balance)
+    (block, balance) = (named.block.with_water_scaled(named.share), named.balance)
     forces = [
       block.weight,
       block.first.water_force,
@@ -375,6 +375,11 @@ fn sliding_text(site: Site, pair: Pair, sliding: Sliding) -> Text {
     :on_second => "slides on {site.joint_sets[pair.second].name}"
     :lifted => lifted_text
   }
+}
+
+// Halves go up, whichever way a float's own rounding leans.
+fn share_text(share: F64) -> Text {
+  if share < 1.0 { " at {(100.0 * share + 1e-9).round()}% pressure" } else { "" }
 }
 
 fn verdict(balance: Balance, target: F64) -> Text {

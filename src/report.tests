@@ -181,3 +181,11 @@ test "a pattern's safety factor prints as >10 just when it's above 10" {
   expect capped_safety_text(Balance { sliding: :on_both, first: half, second: half, driving })
     == text
 }
+
+test share_text {
+  1.0           => ""
+  0.996         => " at 100% pressure"
+  0.394         => " at 39% pressure"
+  0.625 - 1e-15 => " at 63% pressure"
+  0.0           => " at 0% pressure"
+}

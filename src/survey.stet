@@ -2,9 +2,11 @@
 import ./balance { Balance, Block }
 import ./site { Bench, JointSet, Site }
 import ./slab
+import ./water
 import ./wedge { NoWedge, Wedge }
 
-pub data FreeWedge { shape: Wedge, block: Block, balance: Balance }
+// `block` has all of its water. `balance` is at `share` of that, where it's weakest.
+pub data FreeWedge { shape: Wedge, block: Block, share: F64, balance: Balance }
 
 pub type Class = free(FreeWedge) | no_wedge(NoWedge)
 
@@ -62,7 +64,7 @@ spec fn is_marked_right(site: Site, pair: Pair) -> Bool {
       == wedge.are_nearly_parallel(joints[pair.first], joints[pair.second], site.parallel_below)
 }
 
-// A wedge that's freed is never dropped, and is balanced under its own load.
+// A wedge that's freed is never dropped, and is balanced where it's weakest.
 spec fn is_class_of(
   class: Class,
   first: JointSet,
@@ -75,7 +77,10 @@ spec fn is_class_of(
     :freed(shape) => class is :free(free)
       and identical(free.shape, shape)
       and identical(free.block, Block.of_wedge(shape, first, second, site.rock_weight_kn_m3))
-      and identical(free.balance, free.block.solve(free.block.load()))
+      and identical(
+        water.Case { share: free.share, balance: free.balance },
+        water.weakest(free.block),
+      )
   }
 }
 
@@ -88,12 +93,14 @@ pub fn classify(first: JointSet, second: JointSet, site: Site, bench: Bench) -> 
     :no_wedge(reason) => :no_wedge(reason)
     :freed(shape) => {
       block = Block.of_wedge(shape, first, second, site.rock_weight_kn_m3)
-      :free(FreeWedge { shape, block, balance: block.solve(block.load()) })
+      water.Case { share, balance } = water.weakest(block)
+      :free(FreeWedge { shape, block, share, balance })
     }
   }
 }
 
-// `joint` is a position in the site's joint sets. The block is one metre of the slab.
+// `joint` is a position in the site's joint sets. The block is one metre of the slab. Water only
+// ever weakens a slab, so `balance` is with all of it.
 pub data Slab { joint: Int, block: Block, balance: Balance }
 
 pub fn slabs(site: Site, bench: Bench) -> List<Slab> {

@@ -31,7 +31,7 @@ fn expect_same_when_turned(quarry: Site, degrees: F64) {
   for at, pair in pairs(quarry, quarry.benches[0]) {
     expect_same(pair.class, after[at].class)
     if (pair.class, after[at].class) is (:free(one), :free(two)) {
-      expect one.balance.sliding == two.balance.sliding
+      expect one.balance.sliding == two.balance.sliding and is_close(one.share, two.share)
     }
   }
 
@@ -178,6 +178,10 @@ fn short_solution(one: JointSet, two: JointSet, face: Bench, rock_weight: F64) -
   }
 }
 
+fn drained_to(share: F64, set: JointSet) -> JointSet {
+  JointSet { ..set, water_pressure_kpa: share * set.water_pressure_kpa }
+}
+
 test "every wedge has the textbook's safety factor and way of sliding, wet or dry" (seed: u32) {
   for quarry in [random_site(seed, 8), round_site(seed)] {
     (joints, face) = (quarry.joint_sets, quarry.benches[0])
@@ -185,8 +189,14 @@ test "every wedge has the textbook's safety factor and way of sliding, wet or dr
       :free(free) = pair.class else continue
       if free.shape.width is none { continue }  // The book's wedge has to close.
       (sliding, safety) = short_solution(joints[pair.first], joints[pair.second], face, 25.0)
-      expect free.balance.sliding == sliding
-      expect is_close(free.balance.safety_factor(), safety)
+      wet = free.block.solve(free.block.load())
+      expect wet.sliding == sliding
+      expect is_close(wet.safety_factor(), safety)
+
+      // The book agrees at the wedge's weakest share too.
+      (one, two) =
+        (drained_to(free.share, joints[pair.first]), drained_to(free.share, joints[pair.second]))
+      expect is_close(free.balance.safety_factor(), short_solution(one, two, face, 25.0).1)
     }
   }
 }

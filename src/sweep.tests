@@ -26,15 +26,18 @@ pub fn samples_of(block: Block, pull: Vector, wettest: F64) -> List<Sample> {
   found
 }
 
+// Just as a joint lets go, the balance ignores its last trace of force, which a rough joint makes
+// worth a part in 10^7. So this doesn't keep the side where a block has left both joints for one.
 fn add_changes(edit found: List<Sample>, block: Block, pull: Vector, from: Sample, to: Sample) {
-  if from.balance.sliding == to.balance.sliding or to.share - from.share <= 1e-14 * to.share {
+  if from.balance.sliding == to.balance.sliding { return }
+  if to.share - from.share <= 1e-15 * to.share {
+    found.push(from)
+    if from.balance.sliding is not :on_both or to.balance.sliding is :lifted { found.push(to) }
     return
   }
 
   middle = sample(block, pull, (from.share + to.share) / 2.0)
-  if not (from.share < middle.share < to.share) { return }
   add_changes(edit found, block, pull, from, middle)
-  found.push(middle)
   add_changes(edit found, block, pull, middle, to)
 }
 

@@ -170,10 +170,10 @@ test "only the blocks that water can lift are bolted for more water" {
   ]
   quarry = quarry_of(joints, bench(70.0, 180.0, 15.0), target: 1.3)
   expect tables(quarry) == """
-      Pair     Result          Trend/plunge  Width m  Depth m  Volume m3  Safety  Verdict
-      J1 + J2  slides on J2    220/51           25.7      3.8      247.3    0.08  FAILS
-      J1 + J3  slides on J3    113/45            2.3      0.4        2.4    0.61  FAILS
-      J2 + J3  slides on both  180/26           23.4     24.8     1449.1    1.68  ok
+      Pair     Result                          Trend/plunge  Width m  Depth m  Volume m3  Safety  Verdict
+      J1 + J2  slides on J2                    220/51           25.7      3.8      247.3    0.08  FAILS
+      J1 + J3  lifted by water at 9% pressure  113/45            2.3      0.4        2.4    0.00  FAILS
+      J2 + J3  slides on both                  180/26           23.4     24.8     1449.1    1.68  ok
 
       Slab     Result           Trend/plunge  Safety  Verdict
       J1 slab  lifted by water  171/62          0.00  FAILS

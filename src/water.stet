@@ -23,6 +23,24 @@ fn shares_to_try(wettest: F64, block: Block, pull: Vector) -> List<F64> {
   shares
 }
 
+// A block's balance at a share of its water.
+pub data Case { share: F64, balance: Balance }
+
+// Safety factors are equal if one is no more than this many times the other.
+const tie_ratio = 1.0 + 1e-9
+
+// Returns the share from 0 to 1 with the least safety factor, or the wettest of equals.
+pub fn weakest(block: Block, pull: Vector = no_pull) -> Case {
+  claim 0.0 <= result.share <= 1.0
+  claim identical(result.balance, balance_at(result.share, block, pull))
+
+  cases = shares_to_try(1.0, block, pull)
+    .map(share => Case { share, balance: balance_at(share, block, pull) })
+  least = cases.map(case => case.balance.safety_factor()).min() else panic("a share was tried")
+  ties = cases.filter(case => not (case.balance.safety_factor() > least * tie_ratio))
+  ties.max_by(case => case.share) else panic("the least is among its ties")
+}
+
 // Returns whether any share up to `extra_share` lifts the block.
 pub fn can_lift(block: Block) -> Bool {
   claim if any share in [0.0, 1.0, 1.25] { balance_at(share, block).sliding is :lifted } { result }

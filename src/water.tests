@@ -1,0 +1,41 @@
+import ./samples { bench, block_of, is_close, joint, narrow_blocks, random_blocks }
+import ./compass { WholeLine }
+import ./sweep
+
+// The smooth joint's water makes no difference, but for rounding, while the wedge is on both.
+test "the wettest of equal shares is the weakest, whichever way the quarry is turned" {
+  turn = F64(each(0..=130))
+  (smooth, rough) = (joint(50.0, 140.0 + turn, 0.0, water: 5.0), joint(50.0, 220.0 + turn))
+  block = block_of(smooth, rough, bench(70.0, 180.0 + turn)) else panic("no wedge")
+  expect weakest(block).share == 1.0 and weakest(block).balance.sliding == :on_both
+}
+
+test "a wedge with no friction is weakest with all of its water" {
+  (first, second) = (joint(45.0, 225.0, 0.0, water: 30.0), joint(50.0, 275.0, 0.0))
+  block = block_of(first, second, bench(80.0, 180.0, 15.0)) else panic("no wedge")
+  expect weakest(block).share == 1.0 and can_lift(block)
+}
+
+fn expect_as_swept(block: Block, pull: Vector) {
+  found = weakest(block, pull)
+  least = found.balance.safety_factor()
+  expect is_close(least, sweep.least_safety(block, pull))
+  for each in sweep.samples_of(block, pull, 1.0) {
+    if each.share > found.share + 1e-6 { expect each.balance.safety_factor() > least }
+  }
+}
+
+test "a sweep finds no weaker share, and none as weak that's wetter" (seed: u32) {
+  for block in random_blocks(seed) + narrow_blocks(seed) {
+    expect_as_swept(block, no_pull)
+    for trend in 7..360 by 45 {
+      expect_as_swept(block, WholeLine { trend, plunge: 20 }.direction().scale(block.weight))
+    }
+  }
+}
+
+test "water only ever weakens a slab" (seed: u32) {
+  for block in random_blocks(seed) {
+    if block.is_slab { expect weakest(block).share == 1.0 }
+  }
+}
