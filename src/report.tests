@@ -189,3 +189,11 @@ test share_text {
   0.625 - 1e-15 => " at 63% pressure"
   0.0           => " at 0% pressure"
 }
+
+// At 180° and at 181° the pair is open-ended, and both of its slabs are ok.
+test "a wedge that's only closed between two joints a degree apart still ends a range" {
+  joints = [joint(10.0, 180.0, 45.0, water: 70.0), joint(20.0, 181.0, 45.0, water: 30.0)]
+  expect wedges(quarry_of(joints, bench(70.0, 180.5)), false).contains("1.27  below target")
+  ranges = advice_for(quarry_of(joints, bench(70.0, 90.0)))[1]
+  expect ranges == "Directions with no bolts: 181° to 180°"
+}
