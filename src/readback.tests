@@ -4,7 +4,7 @@ import ./balance { Block }
 import ./bolts { Kilonewtons }
 import ./compass { Vector }
 import ./report
-import ./samples { extreme_site, narrow_site, random_site, round_site }
+import ./samples { bedded_site, extreme_site, narrow_site, random_site, round_site }
 import ./site { Bench, Capacity, Site, Target }
 import ./survey
 import ./sweep
@@ -287,6 +287,7 @@ test "no direction inside a printed range needs bolts, even between whole degree
     Site { ..random_site(seed, 4), target_safety_factor: 4.0 },
     Site { ..round_site(seed), target_safety_factor: 1.0 },
     Site { ..narrow_site(seed, 2), target_safety_factor: 1.0 },
+    bedded_site(seed),
   ]
   for quarry in quarries {
     ranges = line_after(report.orientations(quarry), "Directions with no bolts:")

@@ -76,6 +76,19 @@ pub fn narrow_site(seed: u32, joint_count: Size) -> Site {
   site_with(joints, bench(draw(edit rng, 55, 90, 5), 180.0, draw(edit rng, 5, 30, 5)))
 }
 
+// Returns a site of two gentle, rough, wet joints that dip toward whole degrees at most 2° apart.
+// So a face can run along each in turn, and the wedge between them changes quickly.
+pub fn bedded_site(seed: u32) -> Site {
+  var rng = random.new(seed), joints = List<JointSet>()
+  for dip in [draw(edit rng, 5, 15, 5), draw(edit rng, 20, 30, 5)] {
+    dip_direction = pick(edit rng, [359.0, 0.0, 1.0])
+    water = draw(edit rng, 0, 1000, 100) / dip
+    joints.push(joint(dip, dip_direction, pick(edit rng, [55.0, 55.0, 65.0]), water))
+  }
+
+  site_with(joints, bench(draw(edit rng, 50, 90, 10), 90.0))
+}
+
 // Returns a site of round numbers, whose joints are often vertical, square to each other, or just
 // wet enough to float a block. So many of its forces are exactly 0, but for rounding.
 pub fn round_site(seed: u32) -> Site {
