@@ -6,9 +6,10 @@
 // every share in both, and slides the same way in both with all of its water, it meets the target
 // in between. This homes in on each direction where a pair's behaviour changes. Slabs need no
 // search, since each is the same over 40°.
-import ./compass
+import ./balance { Sliding }
+import ./compass { Vector }
 import ./site { Bearing, Bench, JointSet, Site }
-import ./survey { Class }
+import ./survey { Class, FreeWedge }
 import ./wedge
 
 const finest_turn = 1e-6  // degrees
@@ -42,9 +43,7 @@ fn Search.class_at(self, dip_direction: Bearing) -> Class {
 fn Search.weak_between(self, from: Bearing, to: Bearing) -> Bearing? {
   // A line that's nearly as steep as the face is only freed close to its own trend.
   passes_trend = from < @trend < to
-  if not passes_trend and (to - from < finest_turn or are_alike(@class_at(from), @class_at(to))) {
-    return none
-  }
+  if not passes_trend and (to - from < finest_turn or @are_alike(from, to)) { return none }
 
   middle = if passes_trend { @trend } else { (from + to) / 2.0 }
   if @class_at(middle) is :free(free) and not free.balance.meets(@site.target_safety_factor) {
@@ -56,18 +55,19 @@ fn Search.weak_between(self, from: Bearing, to: Bearing) -> Bearing? {
 
 // Two wedges are alike if they lie on the same sides of their joints, and slide the same way with
 // all of their water. How they slide where they're weakest wouldn't do.
-fn are_alike(one: Class, other: Class) -> Bool {
-  (:free(a), :free(b)) = (one, other) else return one == other
-  (
-    a.shape.first.inward,
-    a.shape.second.inward,
-    a.shape.width is none,
-    a.block.solve(a.block.load()).sliding,
-  )
-    == (
-      b.shape.first.inward,
-      b.shape.second.inward,
-      b.shape.width is none,
-      b.block.solve(b.block.load()).sliding,
-    )
+fn Search.are_alike(self, from: Bearing, to: Bearing) -> Bool {
+  match (@class_at(from), @class_at(to)) {
+    (:free(one), :free(other)) => behaviour(one) == behaviour(other)
+    // A face that turns from along one joint to along the other closes a wedge on the way.
+    (:no_wedge(:open_ended), :no_wedge(:open_ended)) => wedge.runs_along(@first, Bench {
+      ..@bench,
+      dip_direction: from,
+    }) == wedge.runs_along(@first, Bench { ..@bench, dip_direction: to })
+    (one, other) => one == other
+  }
+}
+
+fn behaviour(free: FreeWedge) -> (Vector, Vector, Bool, Sliding) {
+  (shape, wet) = (free.shape, free.block.solve(free.block.load()))
+  (shape.first.inward, shape.second.inward, shape.width is none, wet.sliding)
 }

@@ -119,7 +119,7 @@ pub fn depth_of_floor(joint: JointSet, bench: Bench) -> F64 {
   bench.height_m * (slope - dip).sin() / (dip.sin() * slope.sin())
 }
 
-fn runs_along(joint: JointSet, bench: Bench) -> Bool {
+pub fn runs_along(joint: JointSet, bench: Bench) -> Bool {
   compass.turn(bench.dip_direction, joint.dip_direction).abs() < resolution
 }
 
