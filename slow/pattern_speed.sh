@@ -5,14 +5,14 @@ set -eu
 
 program="$(dirname "$0")/../tmp/main"
 
-# Prints a site with that friction, water and height. Every pair frees a wedge on every bench, and the
-# rig allows every plunge.
+# Prints a site with that friction, water and height, and if they're given, that capacity and that turn
+# between joint sets. Nearly every pair frees a wedge on every bench, and the rig allows every plunge.
 print_site() {
-  awk -v friction="$1" -v water="$2" -v height="$3" 'BEGIN {
-    printf "{\"rock_weight_kn_m3\": 26, \"bolt_capacity_kn\": 5000, \"parallel_below\": 1,"
+  awk -v friction="$1" -v water="$2" -v height="$3" -v capacity="${4:-5000}" -v step="${5:-3}" 'BEGIN {
+    printf "{\"rock_weight_kn_m3\": 26, \"bolt_capacity_kn\": %d, \"parallel_below\": 1,", capacity
     printf "\"rig\": {\"min_plunge\": 0, \"max_plunge\": 90, \"max_length_m\": 100}, \"joint_sets\": ["
     for (i = 0; i < 40; i++) {
-      printf "%s{\"name\": \"J%d\", \"dip\": 55, \"dip_direction\": %d,", i ? "," : "", i, 120 + i * 3
+      printf "%s{\"name\": \"J%d\", \"dip\": 55, \"dip_direction\": %d,", i ? "," : "", i, 180 + (i - 20) * step
       printf "\"friction_angle\": %d, \"water_pressure_kpa\": %d}", friction, water
     }
     printf "], \"benches\": ["
@@ -34,6 +34,9 @@ print_site 35 30 15 | expect_patterns
 print_site 30 0 1000 | expect_patterns
 print_site 35 0 15 | expect_patterns --round
 print_site 30 0 1000 | expect_patterns --round
+
+# Most patterns hold these wedges, so each is tried at every share of its water up to 125%.
+print_site 80 1000 80 50000 1 | expect_patterns
 
 # With no friction, every pattern has to be tried on every block before it's left out.
 print_site 0 0 15 | expect_patterns

@@ -23,12 +23,23 @@ data Wall { normal: Vector, distance: F64 }
 data Cone { axis: Vector, grip: F64, load: Vector }
 
 // Returns regions that a pull is in all of just when it holds the block at every share of its water
-// up to `wettest`. The wettest is first, since it tends to rule out the most directions.
+// up to `wettest`. The farthest comes first, since it rules out the most directions.
 pub fn regions_up_to(wettest: F64, block: Block, target: Target) -> List<Region> {
   (dry, wet) = (block.with_water_scaled(0.0), block.with_water_scaled(wettest))
   if block.is_dry() { return [Region.new(wet, target)] }
-  ends: List<Region> = [Region.new(wet, target), Region.new(dry, target)]
-  if block.is_slab { ends } else { ends + [Region.partly_wet(dry.load(), wet, target)] }
+  var regions: List<Region> = [Region.new(wet, target), Region.new(dry, target)]
+  if not block.is_slab { regions.push(Region.partly_wet(dry.load(), wet, target)) }
+  regions.sorted_by(region => -region.least_reach())
+}
+
+// No weaker pull gets past the farthest wall of any piece.
+fn Region.least_reach(self) -> F64 {
+  @pieces.map(piece => piece.walls[0].reach()).min() else panic("a region has pieces")
+}
+
+// Returns the least pull that gets beyond the wall, which is negative if none is needed.
+fn Wall.reach(self) -> F64 {
+  if @distance == 0.0 { 0.0 } else { @distance / @normal.length() }
 }
 
 // Of the pulls that hold a wedge both dry and wet, this has those that hold it in between. Rising
@@ -48,11 +59,11 @@ fn Region.partly_wet(dry_load: Vector, wet: Block, target: Target) -> Region {
     stays_on_one = walls_of(dry_load, [axis, -freed_share])
     is_held_as_it_leaves = walls_of(dry_load, [normal, friction - driving, friction + driving])
     for walls in [stays_on_one, is_held_as_it_leaves] {
-      pieces.push(Piece { walls: walls + walls_of(wet.load(), [axis]), cone: none })
+      pieces.push(Piece.of_walls(walls + walls_of(wet.load(), [axis]), none))
     }
   }
 
-  Region { pieces: pieces + [Piece { walls: on_both, cone: none }] }
+  Region { pieces: pieces + [Piece.of_walls(on_both, none)] }
 }
 
 fn Region.new(block: Block, target: Target) -> Region {
@@ -82,10 +93,13 @@ fn share(axis: Vector, other: Vector) -> Vector {
   (axis - other.scale(cosine)).scale(1.0 / (1.0 - cosine * cosine))
 }
 
-// The farthest wall comes first, since it rules out the most directions.
 fn Piece.new(load: Vector, normals: [Vector], cone: Cone?) -> Piece {
-  walls = walls_of(load, normals)
-  Piece { walls: walls.sorted_by(wall => -wall.distance / wall.normal.length()), cone }
+  Piece.of_walls(walls_of(load, normals), cone)
+}
+
+// The farthest wall comes first, since it rules out the most directions.
+fn Piece.of_walls(walls: [Wall], cone: Cone?) -> Piece {
+  Piece { walls: walls.sorted_by(wall => -wall.reach()), cone }
 }
 
 // A pull is beyond these if, added to the load, it has no part against any of the normals.

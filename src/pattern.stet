@@ -239,33 +239,50 @@ fn cheapest_on(grid: Grid, rocks: [Rock], aims: [Aim], site: Site) -> Pattern? {
 
   // Counting a block's bolts takes a pass over the rows, so it's done once for all the plunges.
   shares = rocks.map(rock => grid.share(rock.outline.width))
-  aims.filter_map(aim => shortest(grid, aim, rocks, shares, site)).min_by(pattern => pattern.rank())
-}
 
-spec fn are_shares_of(rocks: [Rock], shares: [Share], grid: Grid) -> Bool {
-  shares.size == rocks.size
-    and every at, rock in rocks { shares[at] == grid.share(rock.outline.width) }
-}
-
-// Returns none if no length that the rig can drill would hold every block.
-fn shortest(grid: Grid, aim: Aim, rocks: [Rock], shares: [Share], site: Site) -> Pattern? {
-  claim if are_shares_of(rocks, shares, grid) and result is some(best) {
-    best.holds_all(rocks, site) and identical(best.grid, grid) and identical(best.aim, aim)
+  // Trying every pull and every share of the water is slow, so this stops at the first that holds.
+  anchored = aims.filter_map(aim => shortest(grid, aim, rocks, site)).sorted_by(each => each.rank())
+  for pattern in anchored {
+    if all_stay(rocks, shares, pattern.aim, site) { return pattern }
   }
 
-  claim every other: Pattern {
-    if are_shares_of(rocks, shares, grid)
-        and identical(other.grid, grid)
-        and identical(other.aim, aim)
-        and other.holds_all(rocks, site) {
-      result is some(best) and best.half_metres <= other.half_metres
+  none
+}
+
+fn all_stay(rocks: [Rock], shares: [Share], aim: Aim, site: Site) -> Bool {
+  require shares.size == rocks.size
+
+  claim result == every at, rock in rocks { meets_target(rock, shares[at], aim, site) }
+
+  for at, rock in rocks {
+    if not stays(rock, shares[at], aim, site) { return false }
+  }
+
+  true
+}
+
+spec fn anchors_all(rocks: [Rock], grid: Grid, aim: Aim, half_metres: Int, site: Site) -> Bool {
+  can_drill(half_metres, site.rig)
+    and every rock in rocks { is_anchored(rock, grid, aim, half_metres, site) }
+}
+
+// Returns none if no length that the rig can drill would anchor every block.
+fn shortest(grid: Grid, aim: Aim, rocks: [Rock], site: Site) -> Pattern? {
+  claim if result is some(best) {
+    anchors_all(rocks, grid, aim, best.half_metres, site)
+      and identical(best.grid, grid)
+      and identical(best.aim, aim)
+  }
+
+  claim every length: Int {
+    if anchors_all(rocks, grid, aim, length, site) {
+      result is some(best) and best.half_metres <= length
     }
   }
 
   var half_metres = 0
-  for at, rock in rocks {
+  for rock in rocks {
     half_metres = max(half_metres, try half_metres_needed(rock, grid, aim, site))
-    if not stays(rock, shares[at], aim, site) { return none }
   }
 
   Pattern { grid, aim, half_metres }
