@@ -46,14 +46,14 @@ const tie_ratio = 1.0 + 1e-9
 
 // Returns none if the block needs nothing.
 pub fn advise(block: Block, target: Target, capacity: Capacity) -> Advice? {
-  // Any block's bolts hold it at the target when they're put in exactly as printed.
+  // Any block's bolts hold it at the target as it dries, when they're put in exactly as printed.
   claim if succeeds and result is some(:bolt(given) | :drain_and_bolt(given)) {
-    is_held(block, given.pull(), target)
+    is_held(1.0, block, given.pull(), target)
   }
 
-  // If it's to be drained, they hold it with 25% more water, too.
+  // If it's to be drained, they hold it with up to 25% more water, too.
   claim if succeeds and result is some(:drain_and_bolt(given)) {
-    is_held(block.with_water_scaled(1.25), given.pull(), target)
+    is_held(1.25, block, given.pull(), target)
   }
 
   // All bolts add up, and can be put in, as they're printed.
@@ -89,9 +89,9 @@ pub fn advise(block: Block, target: Target, capacity: Capacity) -> Advice? {
   }
 }
 
-spec fn is_held(block: Block, pull: Vector, target: Target) -> Bool {
+spec fn is_held(wettest: F64, block: Block, pull: Vector, target: Target) -> Bool {
   opaque
-  block.solve(block.load() + pull).meets(target)
+  water.stands_up_to(wettest, block, pull, target)
 }
 
 // The bolts enter the face, or failing that the top, at 15° or more, and head through a real joint.
@@ -161,10 +161,8 @@ fn wettest_share(block: Block) -> F64 {
 spec fn Bolting.is_sound(self, block: Block, target: Target, capacity: Capacity) -> Bool {
   @is_counted(capacity)
     and can_be_installed(block, @surface, @aim.line)
-    and is_held(block, @printed().pull(), target)
-    and if water.can_lift(block) {
-      is_held(block.with_water_scaled(1.25), @printed().pull(), target)
-    }
+    and is_held(1.0, block, @printed().pull(), target)
+    and if water.can_lift(block) { is_held(1.25, block, @printed().pull(), target) }
 }
 
 // Returns bolts that hold the block as they're printed, among them all that tie for the least
@@ -230,9 +228,9 @@ fn cheapest(choices: [Bolting]) -> Bolting? {
 }
 
 fn Bolting.holds_as_printed(self, wettest: F64, block: Block, target: Target) -> Bool {
-  claim if result {
-    is_held(block, @printed().pull(), target)
-      and is_held(block.with_water_scaled(wettest), @printed().pull(), target)
+  claim if result and 1.0 <= wettest <= 1.25 {
+    is_held(1.0, block, @printed().pull(), target)
+      and is_held(wettest, block, @printed().pull(), target)
   }
 
   total = F64(@count) * F64(@printed().tension)

@@ -8,6 +8,7 @@
 import ./balance { Balance, Block, Support }
 import ./compass { Vector }
 import ./site { Target }
+import ./water
 
 // The pulls that bring a block to its target.
 pub type Region { pieces: List<Piece> }
@@ -218,13 +219,30 @@ pub fn holds_up_to(
   span: Span,
   target: Target,
 ) -> Bool {
-  if block.is_dry() { return holds_throughout(block, direction, span, target) }
-  holds_throughout(block, direction, span, target)
-    and (wettest == 1.0
-      or holds_throughout(block.with_water_scaled(wettest), direction, span, target))
-    and holds_throughout(block.with_water_scaled(0.0), direction, span, target)
+  claim if result and 1.0 <= wettest {
+    stands(wettest, block, direction.scale(span.low), target)
+      and stands(wettest, block, direction.scale(span.high), target)
+  }
+
+  if not holds_at_share(1.0, block, direction, span, target) { return false }
+  if block.is_dry() { return true }
+  (wettest == 1.0 or holds_at_share(wettest, block, direction, span, target))
+    and holds_at_share(0.0, block, direction, span, target)
     and holds_partly_wet(wettest, block, direction, span.low, target)
     and holds_partly_wet(wettest, block, direction, span.high, target)
+}
+
+spec fn stands(wettest: F64, block: Block, pull: Vector, target: Target) -> Bool {
+  water.stands_up_to(1.0, block, pull, target) and water.stands_up_to(wettest, block, pull, target)
+}
+
+fn holds_at_share(part: F64, block: Block, direction: Vector, span: Span, target: Target) -> Bool {
+  claim if result {
+    water.meets_at(part, block, direction.scale(span.low), target)
+      and water.meets_at(part, block, direction.scale(span.high), target)
+  }
+
+  holds_throughout(block.with_water_scaled(part), direction, span, target)
 }
 
 fn holds_partly_wet(
@@ -234,6 +252,12 @@ fn holds_partly_wet(
   force: F64,
   target: Target,
 ) -> Bool {
+  claim every part in block.turning_shares(direction.scale(force)) {
+    if result and 0.0 < part < wettest {
+      water.meets_at(part, block, direction.scale(force), target)
+    }
+  }
+
   block.turning_shares(direction.scale(force)).all(part => {
     not (0.0 < part < wettest) or holds(block.with_water_scaled(part), direction, force, target)
   })

@@ -241,18 +241,51 @@ fn cheapest_on(grid: Grid, rocks: [Rock], aims: [Aim], site: Site) -> Pattern? {
   shares = rocks.map(rock => grid.share(rock.outline.width))
 
   // Trying every pull and every share of the water is slow, so this stops at the first that holds.
-  anchored = aims.filter_map(aim => shortest(grid, aim, rocks, site)).sorted_by(each => each.rank())
-  for pattern in anchored {
-    if all_stay(rocks, shares, pattern.aim, site) { return pattern }
+  anchored = aims.filter_map(aim => shortest(grid, aim, rocks, site))
+  prove every other: Pattern {
+    if identical(other.grid, grid)
+        and (any aim in aims { identical(other.aim, aim) })
+        and other.holds_all(rocks, site) {
+      any each in anchored {
+        identical(each.grid, grid)
+          and identical(each.aim, other.aim)
+          and each.half_metres <= other.half_metres
+      }
+    }
   }
 
-  none
+  cheapest_that_stays(anchored, rocks, shares, site)
+}
+
+fn cheapest_that_stays(
+  patterns: [Pattern],
+  rocks: [Rock],
+  shares: [Share],
+  site: Site,
+) -> Pattern? {
+  require shares.size == rocks.size
+
+  claim if result is some(best) {
+    (any each in patterns { identical(best, each) }) and all_meet(rocks, shares, best.aim, site)
+  }
+
+  claim every other in patterns {
+    if all_meet(rocks, shares, other.aim, site) { result is some(best) and best.is_no_worse(other) }
+  }
+
+  sorted = patterns.sorted_by(each => each.rank())
+  sorted.first_where(each => all_stay(rocks, shares, each.aim, site))
+}
+
+spec fn all_meet(rocks: [Rock], shares: [Share], aim: Aim, site: Site) -> Bool {
+  shares.size == rocks.size
+    and every at, rock in rocks { meets_target(rock, shares[at], aim, site) }
 }
 
 fn all_stay(rocks: [Rock], shares: [Share], aim: Aim, site: Site) -> Bool {
   require shares.size == rocks.size
 
-  claim result == every at, rock in rocks { meets_target(rock, shares[at], aim, site) }
+  claim result == all_meet(rocks, shares, aim, site)
 
   for at, rock in rocks {
     if not stays(rock, shares[at], aim, site) { return false }
@@ -436,6 +469,15 @@ pub fn Plan.verdict(self, rock: Rock, site: Site) -> Verdict {
   // No block is called held beside a safety factor that's below the target.
   claim if result is :held(_, bolted) { bolted.meets(site.target_safety_factor) }
 
+  // Any block that's said to meet the target under a pattern does so as it dries, and a weak one
+  // that water can lift does so with up to 25% more.
+  claim if self is :drill(chosen) and result is not :not_held {
+    chosen.keeps_up(rock, 1.0, site)
+      and if result is :held(_, _) and water.can_lift(rock.block) {
+        chosen.keeps_up(rock, 1.25, site)
+      }
+  }
+
   :drill(Pattern { grid, aim, half_metres }) = self else {
     return if rock.is_ok(site) { :ok_without_bolts } else { :not_held }
   }
@@ -446,6 +488,15 @@ pub fn Plan.verdict(self, rock: Rock, site: Site) -> Verdict {
   if rock.is_ok(site) { return :ok_without_bolts }
   pull = aim.direction.scale(pulls_of(share, site).low)
   :held(share, water.weakest(rock.block, pull).balance)
+}
+
+// The block stands with its most bolts, and with its fewest, or with none if it's already ok.
+spec fn Pattern.keeps_up(self, rock: Rock, wettest: F64, site: Site) -> Bool {
+  (fewest, most) = @grid.share(rock.outline.width).fewest_and_most()
+  (capacity, target) = (F64(site.bolt_capacity_kn), site.target_safety_factor)
+  least = if rock.is_ok(site) { 0.0 } else { fewest * capacity }
+  water.stands_up_to(wettest, rock.block, @aim.direction.scale(least), target)
+    and water.stands_up_to(wettest, rock.block, @aim.direction.scale(most * capacity), target)
 }
 
 // The plan that's chosen loses no block that's already ok.

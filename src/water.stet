@@ -3,6 +3,7 @@
 import vectors { vec3 }
 import ./balance { Balance, Block }
 import ./compass { Vector }
+import ./site { Target }
 
 pub const no_pull = vec3(0.0, 0.0, 0.0)
 
@@ -16,8 +17,38 @@ pub fn balance_at(share: F64, block: Block, pull: Vector = no_pull) -> Balance {
   block.solve(block.with_water_scaled(share).load() + pull)
 }
 
-// Returns the shares up to `wettest` at which the block could be at its weakest.
-fn shares_to_try(wettest: F64, block: Block, pull: Vector) -> List<F64> {
+// The block could be at its weakest at that share: with the site's own pressures, with none, at
+// `wettest`, or where a joint could take hold or let go. That it's no weaker anywhere else is only
+// tested. A block with no water is the same at every share.
+pub spec fn is_critical(share: F64, wettest: F64, block: Block, pull: Vector) -> Bool {
+  identical(share, 1.0)
+    or (not block.is_dry()
+      and (identical(share, 0.0)
+        or identical(share, wettest)
+        or (0.0 < share < wettest
+          and any each in block.turning_shares(pull) { identical(each, share) })))
+}
+
+pub spec fn stands_up_to(wettest: F64, block: Block, pull: Vector, target: F64) -> Bool {
+  every share: F64 {
+    if is_critical(share, wettest, block, pull) { meets_at(share, block, pull, target) }
+  }
+}
+
+pub spec fn meets_at(share: F64, block: Block, pull: Vector, target: F64) -> Bool {
+  opaque
+  balance_at(share, block, pull).meets(target)
+}
+
+fn critical_shares(wettest: F64, block: Block, pull: Vector) -> List<F64> {
+  claim every share in result { is_critical(share, wettest, block, pull) }
+  claim every share: F64 {
+    if is_critical(share, wettest, block, pull) {
+      any each in result { identical(each, share) }
+    }
+  }
+
+  if block.is_dry() { return [1.0] }
   var shares = block.turning_shares(pull).filter(share => 0.0 < share < wettest)
   shares.extend([0.0, 1.0, wettest])
   shares
@@ -31,20 +62,67 @@ const tie_ratio = 1.0 + 1e-9
 
 // Returns the share from 0 to 1 with the least safety factor, or the wettest of equals.
 pub fn weakest(block: Block, pull: Vector = no_pull) -> Case {
-  claim 0.0 <= result.share <= 1.0
+  claim 0.0 <= result.share <= 1.0 and is_critical(result.share, 1.0, block, pull)
   claim identical(result.balance, balance_at(result.share, block, pull))
+  claim every share: F64 {
+    if is_critical(share, 1.0, block, pull) {
+      is_no_stronger(result.balance, balance_at(share, block, pull))
+    }
+  }
 
-  cases = shares_to_try(1.0, block, pull)
+  // A block that's said to meet its target isn't below it at any of those shares, but for rounding.
+  claim every share: F64, target: Target {
+    if result.balance.meets(target) and is_critical(share, 1.0, block, pull) {
+      not (balance_at(share, block, pull).safety_factor() < target - 1e-7)
+    }
+  } by {
+    tie_is_slight(
+      result.balance.safety_factor(),
+      balance_at(share, block, pull).safety_factor(),
+      target,
+    )
+  }
+
+  cases = critical_shares(1.0, block, pull)
     .map(share => Case { share, balance: balance_at(share, block, pull) })
-  least = cases.map(case => case.balance.safety_factor()).min() else panic("a share was tried")
-  ties = cases.filter(case => not (case.balance.safety_factor() > least * tie_ratio))
-  ties.max_by(case => case.share) else panic("the least is among its ties")
+  weakest_of(cases)
+}
+
+fn weakest_of(cases: [Case]) -> Case {
+  require not cases.is_empty()
+
+  claim any case in cases { identical(result, case) }
+  claim every case in cases { is_no_stronger(result.balance, case.balance) }
+
+  least = cases.min_by(case => case.balance.safety_factor()) else panic("there are cases")
+  limit = least.balance.safety_factor() * tie_ratio
+  var found = least
+  for case in cases {
+    if case.share > found.share and case.balance.safety_factor() <= limit { found = case }
+  }
+
+  found
+}
+
+spec fn is_no_stronger(one: Balance, other: Balance) -> Bool {
+  not (one.safety_factor() > other.safety_factor())
+    or one.safety_factor() <= other.safety_factor() * 1.000_000_001
+}
+
+proof fn tie_is_slight(given: F64, other: F64, target: Target) {
+  claim if given >= target - 1e-8 and (not (given > other) or given <= other * 1.000_000_001) {
+    not (other < target - 1e-7)
+  }
+
+  cases 0.0 <= other <= 10.0
 }
 
 // Returns whether any share up to `extra_share` lifts the block.
 pub fn can_lift(block: Block) -> Bool {
-  claim if any share in [0.0, 1.0, 1.25] { balance_at(share, block).sliding is :lifted } { result }
+  claim result == any share: F64 {
+    is_critical(share, 1.25, block, no_pull) and balance_at(share, block).sliding is :lifted
+  }
 
-  shares_to_try(extra_share, block, no_pull)
+  critical_shares(extra_share, block, no_pull)
     .any(share => balance_at(share, block).sliding is :lifted)
 }
