@@ -37,6 +37,17 @@ run clockwise from north. Only the fields with a default can be left out.
 | … `height_m`, `slope` | | 0.1 to 1000, 1 to 90 |
 | … `dip_direction` | the way that the face looks, out into the pit | 0 to 360 |
 
+## Water can fall
+A block can have any share of the site's pressures, from 0% to 100%, with the same share on each joint.
+In every command, its safety factor is its least at any share. That isn't always at 100%, since the water
+in one joint can press a narrow wedge onto the other.
+
+A block below the target is **to be drained** if any share up to 125% lifts it. Bolts and patterns have to
+hold at every share up to 100%, or up to 125% for such a block.
+
+**A joint that drains alone can leave a narrow wedge weaker still.** That isn't checked, so if one joint
+could drain before the other, also run the site with less water in that joint.
+
 ## Reading `wedges`
     North wall: 12 m high, sloping 70° toward 180°
 
@@ -63,19 +74,20 @@ run clockwise from north. Only the fields with a default can be left out.
 - **A pair is open-ended** if one of its joints runs exactly along the face, so that its block has no
   far end. That joint's slab stands for it, unless the block slides against the other joint and that
   has less friction. Then it's a wedge whose width is `open`, with forces and bolts for each metre.
+- **The result** and `--forces` describe the block's weakest share of the water, or the wettest of equals.
+  Under 100%, the result ends like `at 39% pressure`. A block that's `lifted by water` presses on no joint.
 - **The verdict** is `FAILS` under 1, and `ok` at the target. Safety factors are rounded down.
-- **Bolts** hold that one wedge or slab at the target with their trend, plunge, count and tension
-  exactly as printed. A negative plunge is upward. They enter the bench's face, or failing that its top,
-  at 15° or more, and cross a joint. Only `pattern` designs a length and spacing. Don't add tension or
+- **Bolts** hold that one wedge or slab at the target, from dry to wet, with their trend, plunge, count and
+  tension exactly as printed. A negative plunge is upward. They enter the bench's face, or failing that its
+  top, at 15° or more, and cross a joint. Only `pattern` designs a length and spacing. Don't add tension or
   bolts without checking, since on a few blocks a harder pull is weaker.
 - **Their direction** is the whole-degree one that needs the least force, of those whose bolts still
   hold once they're rounded up. Forces within a part in a billion tie, and then the lowest trend wins,
   and then the lowest plunge. If no direction will do, as when there's no friction, the row has `-` in
   each column, and `no bolts are advised`.
-- **A block that's `lifted by water`** presses on no joint, and should be drained. Its bolts hold it
-  both at the site file's own pressures and with 1.25 times the pressure on each joint. They're marked
-  `drain it: bolted for 25% more water`, or if there are none, `drain it: no bolts are advised`.
-  Everything else in `wedges` and `faces` uses the site file's own pressures.
+- **A block that's to be drained** has bolts that hold it from dry to 125% of the site's pressures. They're
+  marked `drain it: bolted for 25% more water`, or if there are none, `drain it: no bolts are advised`.
+  No safety factor counts that extra water.
 
 ## Reading `faces`
     North wall: 12 m high, sloping 70° toward 180°
@@ -122,8 +134,8 @@ In `010° to 096°, 097° to 120°`, something between 96° and 97° needs bolts
   it one more. A block per metre gets rows over spacing, which is printed rounded down.
 - **`held`** means that it meets the target at every pull from its fewest bolts to its most, and that
   each bolt runs `anchor_m` past the first joint that it meets, or past the floor of a block per metre.
-  Its safety factor is with its fewest bolts, at the site's own water. A lifted block is marked
-  `drain it`, and is only `held` if it also is with 25% more water.
+  That's at every share of the water, and its safety factor is the least with its fewest bolts, up to
+  100%. A block that's to be drained is marked `drain it`, and is only `held` if it also is up to 125%.
 - **`ok without bolts`** also stays at the target from no pull up to its most bolts.
 - **`NOT HELD`** is any other block, and its safety factor is without bolts. Under a pattern, it's a weak
   block that was left out, since no pattern would hold it even alone.
@@ -158,6 +170,10 @@ The proofs are about every run that gives an answer. Most rest on three jobs tha
 the geometry (each angle, turn, direction and size), working out a block's forces, and putting each result
 in its place in a report.
 
+The proofs about water cover a block's *critical shares*: 0%, 100%, 125% where that applies, and each
+share between at which the program finds that a joint could take hold or let go. Finding those, and that
+a block is no weaker at any other share, are only tested.
+
 Proved of the wedges and slabs:
 - A face's list of pairs has every pair of joint sets exactly once, and nothing else. Each wedge that
   the geometry frees is kept, with its own joints' friction and water.
@@ -168,12 +184,15 @@ Proved of the wedges and slabs:
 - No joint pulls on a block. One that presses gives its own normal force times the tangent of its own
   friction angle, and any other gives nothing. The safety factor is just that friction over the driving
   force, and a lifted block never meets a target. Finding which joints press is only tested.
+- A wedge's safety factor is the one at a critical share, and is the least of them to a part in a billion.
+  That it's the wettest of equals is only tested. A slab's is the one at 100%, and it's only tested that
+  no share is weaker.
 - A block meets the target if its safety factor reaches it, and never if that's over 10^-8 short. Its
-  verdict is `ok` just then.
+  verdict is `ok` just then. Such a wedge is never over 10^-7 short at any critical share.
 
 Proved of the bolts in `wedges`:
-- A block gets bolts, or is said to be advised none, just when it's below the target. Every block that's
-  found to be lifted is marked to be drained.
+- A block gets bolts, or is said to be advised none, just when it's below the target. It's then marked
+  to be drained just when a critical share up to 125% lifts it.
 - As printed, no tension is over one bolt's capacity, and the count times the tension covers the force.
   One bolt fewer wouldn't cover it, even at full capacity, and nor would 0.1 kN less in each.
 - Whenever the search picks bolts, the block is given their direction and count, and their force rounded
@@ -215,9 +234,9 @@ the program's own check, which is described after the list.
   are never shortened, and only lengthened as far as a block that they hold needs.
 
 A block that passes the check is proved to meet the target with its most bolts, and with its fewest, or
-with none if it's already ok. A lifted block does so with 25% more water too. A weak block's longest bolt
-has its anchor, to a billionth of a metre. These parts are only tested:
-- That the block also meets the target at every pull in between.
+with none if it's already ok. That's at each critical share up to 100%, or 125% if it's to be drained. A
+weak block's longest bolt has its anchor, to a billionth of a metre. These parts are only tested:
+- That the block also meets the target at every pull and share in between.
 - That the check turns down no block that's really held. The least drilling, `none will do` and
   `NOT HELD` all depend on that.
 - Counting the rows and a block's bolts, and finding its longest bolt.
@@ -227,8 +246,8 @@ or benches share a name, and the rig's plunges are in order.
 
 Checked on every run:
 - The site's numbers are in range.
-- In `wedges`, any block's bolts hold it at the target exactly as printed, and a lifted block's do with
-  25% more water too.
+- In `wedges`, any block's bolts hold it at the target exactly as printed, at each critical share up to
+  100%, or 125% if it's to be drained.
 - As printed, they enter the named surface at 15° or more, and cross a joint.
 
 It's proved that `wedges` advises no bolts that haven't passed those checks. They use the program's own
@@ -237,6 +256,8 @@ force balance and geometry, and its way of turning a trend and plunge into a dir
 Only tested:
 - The geometry and the safety factors, against hand calculations, the laws of contact, Markland's test
   and Hoek and Bray's closed-form solution on random sites.
+- That safety factors, `drain it`, bolts and patterns are right at every share of the water, against a slow
+  sweep of the shares on random sites, among them ones with narrow wedges.
 - That the bolts have the least force, and that none are advised only if no direction will do, against
   hand calculations and a slow search of every direction.
 - That 3,000 blocks are bolted in under 5 seconds. To time that, run slow/speed.sh after `stet build`.
@@ -244,14 +265,14 @@ Only tested:
   the grid into it at five positions on random and extreme sites, with and without `--round`. The choice
   and its rounding are also compared with a slow search.
 - That the printed rows, bolts and drilling are those of the printed grid, that only `--round` rounds it,
-  and that a spacing that needs no rounding prints as it did.
+  and that a bench that isn't rounded prints as it does without `--round`, but for naming the block.
 - That 40 joint sets on 30 benches get their patterns in under 5 seconds, by slow/pattern_speed.sh.
 - That an open-ended pair always has its slab, and that in dry rock what's reported for it is as weak
   as the wedges that the face would free if it were turned a hair either way. **In wet rock, those wedges
   can be weaker,** so also try a face that runs exactly along a joint at 1° to each side.
 - That nothing inside a safe range needs bolts between whole degrees, against a sweep in sevenths of a
-  degree, and that a range only ends where something does. The search could miss a slight dip in a
-  wedge's safety factor.
+  degree, and that a range only ends where something does. The search could miss a gap that's under a
+  millionth of a degree wide.
 - That other mistakes in a site file are refused.
 - That the reports put each result in its place. Their verdicts, safety factors, bolts, ranges and
   slopes are read back from the text on random sites.
