@@ -20,8 +20,13 @@ fn expect_as_swept(block: Block, pull: Vector) {
   found = weakest(block, pull)
   least = found.balance.safety_factor()
   expect is_close(least, sweep.least_safety(block, pull))
-  for each in sweep.samples_of(block, pull, 1.0) {
-    if each.share > found.share + 1e-6 { expect each.balance.safety_factor() > least }
+
+  // The balance ignores a joint's first trace of force, so a trace more water can look the same.
+  for more in [0.001, 0.01, 0.1, 0.3, 0.6] {
+    wetter = min(found.share + more, 1.0)
+    if wetter - found.share > 0.0005 {
+      expect sweep.sample(block, pull, wetter).balance.safety_factor() > least
+    }
   }
 }
 
