@@ -2,8 +2,8 @@
 // here comes straight from the planes, and shares nothing with the program's grids and outlines.
 import ./balance { Block }
 import ./compass { Vector, WholeLine }
+import ./pattern_report
 import ./readback { number, numbered, wedge_name }
-import ./report
 import ./samples { extreme_site, narrow_site, random_site, round_site, with_random_rig }
 import ./site { Bench, Site }
 import ./survey
@@ -173,7 +173,7 @@ fn expect_counts(text: Str, layout: Layout, face: Bench) {
 
 fn expect_pattern_works(take drawn: Site, rounds_spacing: Bool) {
   quarry = numbered(drawn)
-  text = report.patterns(quarry, rounds_spacing)
+  text = pattern_report.render(quarry, rounds_spacing)
   layout = printed_layout(text)
   if layout is some(drilled) {
     expect quarry.rig.min_plunge <= drilled.line.plunge <= quarry.rig.max_plunge

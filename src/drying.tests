@@ -1,6 +1,7 @@
 // The owner's sites whose blocks are weakest with less than all of their water.
+import ./faces_report
+import ./pattern_report
 import ./readback { tables }
-import ./report
 import ./samples { bench, joint, named, quarry_of }
 import ./site { JointSet, Site }
 
@@ -45,7 +46,7 @@ test "each wedge and its forces are reported at its weakest share of the water" 
 }
 
 test "a wedge that only stands while it's wet gets a pattern" {
-  expect report.patterns(pressed_wedge([])).lines()[4..].join("\n") == """
+  expect pattern_report.render(pressed_wedge([])).lines()[4..].join("\n") == """
       Pattern:    2.7 m square, along 000/21
       Rows:       6
       Bolts:      4.5 m long, at 250 kN each
@@ -62,7 +63,7 @@ test "a direction isn't called safe because water holds its wedge" {
     named("J1", joint(60.0, 230.0, 37.0)),
     named("J2", joint(58.0, 212.0, 43.0, water: 1.0)),
   ]
-  text = report.orientations(quarry_of(joints, bench(58.0, 180.0, 28.0)))
+  text = faces_report.render(quarry_of(joints, bench(58.0, 180.0, 28.0)))
   expect text.lines()[4..8].join("\n") == """
       As cut:                        nothing can slide
       Directions with no bolts:      212° to 202°
@@ -96,5 +97,5 @@ test "a sliver that a little water lifts is to be drained, though more water wou
 test "a block that meets the target isn't to be drained, even if more water would lift it" {
   quarry = quarry_of([named("J1", joint(20.0, 180.0, 80.0, water: 90.0))], bench(90.0, 180.0, 9.0))
   expect not tables(quarry).contains("drain") and tables(quarry).ends_with("  ok")
-  expect report.patterns(quarry).ends_with("  ok without bolts\n")
+  expect pattern_report.render(quarry).ends_with("  ok without bolts\n")
 }

@@ -2,8 +2,10 @@ import cli
 import io
 import system
 import ./bolts
-import ./report
+import ./faces_report
+import ./pattern_report
 import ./site
+import ./wedges_report
 
 // Finds the rock wedges that can slide from a quarry's faces, and what holds them.
 type Command =
@@ -29,9 +31,9 @@ fn read_site(file: cli.FileOrDash) -> site.Site {
 
 fn run(command: Command) -> Text {
   match command {
-    :wedges(file, options) => report.wedges(read_site(file), shows_forces: options.forces)
-    :faces(file) => report.orientations(read_site(file))
-    :pattern(file, options) => report.patterns(read_site(file), rounds_spacing: options.round)
+    :wedges(file, options) => wedges_report.render(read_site(file), shows_forces: options.forces)
+    :faces(file) => faces_report.render(read_site(file))
+    :pattern(file, options) => pattern_report.render(read_site(file), rounds_spacing: options.round)
   }
 }
 

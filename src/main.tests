@@ -148,8 +148,8 @@ test "every command refuses a bad rig" with scenarios {
 test "a rig changes nothing in the other commands" {
   quarry = site.parse(limestone)
   rigged = Site { ..quarry, rig: site.Rig { min_plunge: 40, max_length_m: 1.0 } }
-  expect report.wedges(rigged, true) == report.wedges(quarry, true)
-  expect report.orientations(rigged) == report.orientations(quarry)
+  expect wedges_report.render(rigged, true) == wedges_report.render(quarry, true)
+  expect faces_report.render(rigged) == faces_report.render(quarry)
 }
 
 test "the forces are only printed if they're asked for" with scenarios {
@@ -165,10 +165,10 @@ test "a bench's report is the same whatever other benches there are" {
     Site { ..quarry, benches: quarry.benches[..1] },
     Site { ..quarry, benches: quarry.benches[1..] },
   )
-  expect report.wedges(quarry, true).lines()
-    == report.wedges(north, true).lines() + report.wedges(west, true).lines()[1..]
-  expect report.orientations(quarry).lines()
-    == report.orientations(north).lines() + report.orientations(west).lines()[1..]
+  expect wedges_report.render(quarry, true).lines()
+    == wedges_report.render(north, true).lines() + wedges_report.render(west, true).lines()[1..]
+  expect faces_report.render(quarry).lines()
+    == faces_report.render(north).lines() + faces_report.render(west).lines()[1..]
 }
 
 // One joint is almost level and almost along the face, so the wedge is thousands of kilometres
@@ -189,7 +189,7 @@ test "a damaged file is refused or analysed, and never crashes" (position: u16, 
   at = Int(position) % input.size
   if new_byte is some(byte) { input[at] = byte } else { input.truncate(at) }
   quarry = site.parse(input) catch _ { return }
-  expect not report.wedges(quarry, shows_forces: true).contains("NaN")
+  expect not wedges_report.render(quarry, shows_forces: true).contains("NaN")
 }
 
 test "a mistake exits with its own code, and prints no report" with scenarios {

@@ -1,5 +1,5 @@
 // The patterns that the owner expects for particular sites.
-import ./report
+import ./pattern_report
 import ./samples { bench, joint, named, quarry_of }
 import ./site { Bench, JointSet, Rig, Site }
 
@@ -12,7 +12,7 @@ fn pattern_for(
   rig: Rig = Rig {},
 ) -> Text {
   quarry = Site { ..quarry_of(joints, face, target), bolt_capacity_kn: capacity, rig }
-  report.patterns(quarry).lines()[4..].join("\n")
+  pattern_report.render(quarry).lines()[4..].join("\n")
 }
 
 test "a slab that a short rig can't anchor is left out" {

@@ -2,8 +2,8 @@
 // shares nothing else with the program's search.
 import ./compass { WholeLine }
 import ./drilling { Body, Layout, bodies, printed_layout, row_points, words_after }
+import ./pattern_report
 import ./readback { numbered }
-import ./report
 import ./samples { narrow_site, random_site, round_site, with_random_rig }
 import ./site { Site }
 import ./sweep { reaches }
@@ -93,7 +93,7 @@ fn best_layout(tried: [Trial], kept: [Int], quarry: Site) -> Layout? {
 
 // `text` is the report without rounding, and `best` is its pattern.
 fn expect_rounded(text: Str, best: Layout?, all: [Body], quarry: Site) {
-  rounded = report.patterns(quarry, rounds_spacing: true)
+  rounded = pattern_report.render(quarry, rounds_spacing: true)
   if best is not some(chosen) or (2.0 * chosen.spacing).floor() == 2.0 * chosen.spacing {
     expect rounded == text
     return
@@ -123,7 +123,7 @@ fn expect_rounded(text: Str, best: Layout?, all: [Body], quarry: Site) {
 
 fn expect_as_modelled(take drawn: Site) {
   quarry = numbered(drawn)
-  (text, all) = (report.patterns(quarry), bodies(quarry))
+  (text, all) = (pattern_report.render(quarry), bodies(quarry))
   needs_none = all.all(body => is_ok(body, quarry))
   expect text.contains("none is needed") == needs_none
   if needs_none { return expect_rounded(text, none, all, quarry) }

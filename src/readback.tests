@@ -3,12 +3,13 @@ import vectors { vec3 }
 import ./balance { Block }
 import ./bolts { Kilonewtons }
 import ./compass { Vector }
-import ./report
+import ./faces_report
 import ./samples { bedded_site, extreme_site, narrow_site, random_site, round_site }
 import ./site { Bench, Capacity, Site, Target }
 import ./survey
 import ./sweep
 import ./water { no_pull }
+import ./wedges_report
 
 // Names the joint sets J0, J1 and so on.
 pub fn numbered(take drawn: Site) -> Site {
@@ -19,7 +20,7 @@ pub fn numbered(take drawn: Site) -> Site {
 
 // Returns the report from its first table on.
 pub fn tables(quarry: Site, shows_forces: Bool = false) -> Text {
-  report.wedges(quarry, shows_forces).lines()[4..].join("\n")
+  wedges_report.render(quarry, shows_forces).lines()[4..].join("\n")
 }
 
 // Returns the words after the block's name in the bolting table.
@@ -96,7 +97,7 @@ fn expect_row_is_of(row: [Text], bolting: bolts.Bolting) {
 fn expect_bolting_table(take drawn: Site) {
   quarry = numbered(drawn)
   (target, capacity) = (quarry.target_safety_factor, quarry.bolt_capacity_kn)
-  text = report.wedges(quarry, false)
+  text = wedges_report.render(quarry, false)
   bolting_table = text.cut_text("\n  Bolting ").1 else ""
   for (name, block) in named_blocks(quarry) {
     is_weak = sweep.least_safety(block) < target - 1e-9
@@ -158,7 +159,7 @@ test "each pair and slab has one row, with its least safety factor and its verdi
 ) {
   drawn = each(random_site(seed, 12), narrow_site(seed, 12))
   quarry = Site { ..numbered(drawn), target_safety_factor: target }
-  text = report.wedges(quarry, false).cut_text("\n  Bolting ").0
+  text = wedges_report.render(quarry, false).cut_text("\n  Bolting ").0
   for pair in survey.pairs(quarry, quarry.benches[0]) {
     name = "J{pair.first} + J{pair.second}  "
     expect text.count("\n  {name}") == 1
@@ -221,7 +222,7 @@ test "the directions and slopes that are printed as needing no bolts need none" 
   target: Target,
 ) {
   quarry = Site { ..numbered(random_site(seed, 4)), target_safety_factor: target }
-  (face, text) = (quarry.benches[0], report.orientations(quarry))
+  (face, text) = (quarry.benches[0], faces_report.render(quarry))
   ranges = line_after(text, "Directions with no bolts:")
   for degrees in 0..360 {
     turned = Bench { ..face, dip_direction: F64(degrees) }
@@ -259,7 +260,7 @@ test "a bench is turned 2° inside a printed range, or is said to have no margin
   var narrow = 0
   for seed in 0..600 {
     quarry = random_site(u32(seed), 3 + seed % 5)
-    (face, text) = (quarry.benches[0], report.orientations(quarry))
+    (face, text) = (quarry.benches[0], faces_report.render(quarry))
     ranges = line_after(text, "Directions with no bolts:")
     best = line_after(text, "Best direction:")
     is_warned = best.ends_with(", with no margin")
@@ -290,7 +291,7 @@ test "no direction inside a printed range needs bolts, even between whole degree
     bedded_site(seed),
   ]
   for quarry in quarries {
-    ranges = line_after(report.orientations(quarry), "Directions with no bolts:")
+    ranges = line_after(faces_report.render(quarry), "Directions with no bolts:")
     for step in 0..2520 {
       face = Bench { ..quarry.benches[0], dip_direction: F64(step) / 7.0 }
       if is_in_ranges(ranges, face.dip_direction) { expect weak_blocks(quarry, face) == 0 }

@@ -1,12 +1,12 @@
 // The reports that `pattern --round` gives for particular sites.
 import ./drilling { words_after }
-import ./report
+import ./pattern_report
 import ./samples { bench, joint, named, quarry_of, random_site, with_random_rig }
 import ./site { Rig, Site }
 
 // Returns the report from its pattern on.
 fn rounded(quarry: Site) -> Text {
-  report.patterns(quarry, rounds_spacing: true).lines()[4..].join("\n")
+  pattern_report.render(quarry, rounds_spacing: true).lines()[4..].join("\n")
 }
 
 test "a spacing that's already a multiple, or a face with no pattern, prints as it did" {
@@ -19,8 +19,8 @@ test "a spacing that's already a multiple, or a face with no pattern, prints as 
     (hopeless[..], bench(81.0, 193.0, 15.0), 500, 2.0, "none will do"),
   )
   quarry = Site { ..quarry_of(joints, face, target), bolt_capacity_kn: capacity }
-  text = report.patterns(quarry, rounds_spacing: true)
-  expect text == report.patterns(quarry) and text.contains(says)
+  text = pattern_report.render(quarry, rounds_spacing: true)
+  expect text == pattern_report.render(quarry) and text.contains(says)
 }
 
 test "lifted blocks are held on the rounded grid, down to the closest spacing" {
@@ -165,6 +165,6 @@ test "every block has the same verdict with --round as without it" {
   seed = u32(each(0..500))
   drawn = random_site(seed, 4)
   for quarry in [drawn, with_random_rig(drawn, seed)] {
-    expect names_and_verdicts(rounded(quarry)) == names_and_verdicts(report.patterns(quarry))
+    expect names_and_verdicts(rounded(quarry)) == names_and_verdicts(pattern_report.render(quarry))
   }
 }

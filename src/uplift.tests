@@ -1,10 +1,10 @@
 // What the report prints for wedges and slabs that water lifts, or nearly lifts.
 import ./bolts
 import ./readback { bolt_row, number, numbered, printed_pull, slab_safety, tables, wedge_name }
-import ./report
 import ./samples { bench, joint, named, quarry_of, random_site, round_site, site_with, turned }
 import ./site { Bench, Capacity, JointSet, Site, Target }
 import ./survey
+import ./wedges_report
 
 // The slab's weight presses on each metre of J1 with 200 kN, and 25 kPa pushes back with 346 kN.
 fn slab_quarry(facing: F64, water: F64, friction: F64 = 35.0) -> Site {
@@ -16,7 +16,7 @@ fn slab_quarry(facing: F64, water: F64, friction: F64 = 35.0) -> Site {
 }
 
 test "a lifted slab is said to be lifted whichever way it looks" {
-  text = report.wedges(slab_quarry(F64(each(0..360)), water: 25.0), false)
+  text = wedges_report.render(slab_quarry(F64(each(0..360)), water: 25.0), false)
   expect text.contains("J1 slab  lifted by water") and text.contains("drain it")
 }
 
@@ -24,7 +24,7 @@ test "a lifted slab is said to be lifted whichever way it looks" {
 test "a lifted wedge isn't said to slide on a wall that it only brushes" {
   joints = [joint(45.0, 0.0, water: 200.0), joint(90.0, 90.0)]
   quarry = turned(site_with(joints, bench(80.0, 30.0)), F64(each(0..360)))
-  expect report.wedges(quarry, false).contains("45/0 + 90/90  lifted by water")
+  expect wedges_report.render(quarry, false).contains("45/0 + 90/90  lifted by water")
 }
 
 // The slab's weight presses on its joint with 62.5 kPa.
@@ -32,7 +32,7 @@ test "a slab that water just floats is lifted, and slides with any less" {
   facing = F64(each(0..360))
   for (water, expected) in [(62.5, "lifted by water"), (62.499, "slides on J1")] {
     joints = [named("J1", joint(45.0, facing, water: water)), joint(0.0, 0.0)]
-    text = report.wedges(site_with(joints, bench(90.0, facing)), false)
+    text = wedges_report.render(site_with(joints, bench(90.0, facing)), false)
     expect text.contains("J1 slab  {expected}")
   }
 }
@@ -48,7 +48,7 @@ fn wet_wedge_quarry() -> Site {
 test "a lifted wedge is held by its bolts as they're printed" {
   quarry = wet_wedge_quarry()
   :free(free) = survey.pairs(quarry, quarry.benches[0])[0].class else panic("no wedge")
-  pull = printed_pull(bolt_row(report.wedges(quarry, false), "J1 + J2"))
+  pull = printed_pull(bolt_row(wedges_report.render(quarry, false), "J1 + J2"))
   expect free.block.solve(free.block.load() + pull).safety_factor() >= 1.5
 }
 
@@ -57,7 +57,7 @@ test "a lifted wedge is held by its bolts as they're printed" {
 fn expect_printed_bolts_hold(take drawn: Site) {
   quarry = numbered(drawn)
   (face, least) = (quarry.benches[0], quarry.target_safety_factor - 1e-9)
-  text = report.wedges(quarry, false)
+  text = wedges_report.render(quarry, false)
   for pair in survey.pairs(quarry, face) {
     :free(free) = pair.class else continue
     if free.balance.sliding is not :lifted { continue }
@@ -226,7 +226,7 @@ test "a slab's bolts allow for pulling it sideways, to either side" {
   }
 
   expect_printed_bolts_hold(quarry)
-  row = bolt_row(report.wedges(quarry, false), "J1 slab, per metre")
+  row = bolt_row(wedges_report.render(quarry, false), "J1 slab, per metre")
   expect row[..5].join(" ") == "face 290/-14 496.2 2 248.1"
 }
 
@@ -236,7 +236,7 @@ test "a lifted wedge is bolted even if more water would hold it" {
     named("Roof", joint(20.0, 100.0, friction: 89.0)),
     named("Floor", joint(15.0, 170.0, water: 70.0)),
   ]
-  row = bolt_row(report.wedges(site_with(joints, bench(90.0, 180.0)), false), "Roof + Floor")
+  row = bolt_row(wedges_report.render(site_with(joints, bench(90.0, 180.0)), false), "Roof + Floor")
   expect row.join(" ") == "face 058/-6 26354.1 264 99.9 drain it: bolted for 25% more water"
 }
 
@@ -281,6 +281,6 @@ test "a lifted slab's bolts have the force that's found by hand for 25% more wat
     if printed <= uphill_limit { stops_slide } else { none }
   })
 
-  row = bolt_row(report.wedges(slab_quarry(110.0, water), false), "J1 slab, per metre")
+  row = bolt_row(wedges_report.render(slab_quarry(110.0, water), false), "J1 slab, per metre")
   expect number(row[2]).is_near((forces.min() else panic("no force")) + 0.05, 0.05)
 }

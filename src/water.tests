@@ -1,5 +1,5 @@
-import ./samples { bench, block_of, is_close, joint, narrow_blocks, random_blocks }
 import ./compass { WholeLine }
+import ./samples { bench, block_of, is_close, joint, narrow_blocks, random_blocks }
 import ./sweep
 
 // The smooth joint's water makes no difference, but for rounding, while the wedge is on both.
