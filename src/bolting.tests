@@ -5,7 +5,7 @@ import ./site { JointSet, Site }
 
 test "a wedge on a smooth joint gets bolts that hold it as they're printed" {
   joints = [named("J1", joint(67.0, 70.0, 5.0)), named("J2", joint(75.0, 158.0, water: 20.0))]
-  expect tables(quarry_of(joints, bench(74.0, 150.0, 22.0))) == """
+  expect tables(quarry_of(joints, bench(74.0, 150.0, 22.0), rock: 26.0, bolts: 250)) == """
       Pair     Result        Trend/plunge  Width m  Depth m  Volume m3  Safety  Verdict
       J1 + J2  slides on J1  101/64            5.8      0.8       17.2    0.00  FAILS
 
@@ -17,7 +17,7 @@ test "a wedge on a smooth joint gets bolts that hold it as they're printed" {
 // Three bolts would hold it with all of its water, and leave it at 0.23 with 40% of that.
 test "a wedge whose best direction can't be drilled gets the best one that can" {
   joints = [named("J1", joint(56.0, 97.0, 34.0)), named("J2", joint(47.0, 63.0, 31.0, water: 50.0))]
-  quarry = Site { ..quarry_of(joints, bench(65.0, 61.0, 8.0), target: 1.0), bolt_capacity_kn: 100 }
+  quarry = quarry_of(joints, bench(65.0, 61.0, 8.0), rock: 26.0, bolts: 100, target: 1.0)
   expect tables(quarry) == """
       Pair     Result                        Trend/plunge  Width m  Depth m  Volume m3  Safety  Verdict
       J1 + J2  slides on J1 at 39% pressure  052/46          102.9      3.8      517.8    0.18  FAILS
@@ -33,7 +33,13 @@ test "a wedge whose best direction can't be drilled gets the best one that can" 
 
 // Returns the row of bolts for J1's slab.
 fn slab_row(floor: JointSet, facing: F64, target: F64) -> Text {
-  quarry = quarry_of([named("J1", floor), joint(0.0, 0.0)], bench(70.0, facing, 12.0), target)
+  quarry = quarry_of(
+    [named("J1", floor), joint(0.0, 0.0)],
+    bench(70.0, facing, 12.0),
+    rock: 26.0,
+    bolts: 250,
+    target: target,
+  )
   bolt_row(tables(quarry), "J1 slab, per metre").join(" ")
 }
 
@@ -52,6 +58,9 @@ test "a plunge of -20 comes before -19" {
 
 test "an open-ended wedge is bolted for each metre" {
   joints = [named("J1", joint(28.0, 180.0, 40.0)), named("J2", joint(25.0, 215.0, 15.0))]
-  row = bolt_row(tables(quarry_of(joints, bench(70.0, 180.0, 12.0))), "J1 + J2, per metre")
+  row = bolt_row(
+    tables(quarry_of(joints, bench(70.0, 180.0, 12.0), rock: 26.0, bolts: 250)),
+    "J1 + J2, per metre",
+  )
   expect row.join(" ") == "face 335/-7 329.6 2 164.8"
 }

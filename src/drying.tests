@@ -8,7 +8,7 @@ import ./site { JointSet, Site }
 // 62.7 kN along 355/-23 would hold it wet, and leave it at 0.76 when it's dry.
 test "a wedge's bolts don't rely on its water" {
   joints = [named("J1", joint(40.0, 230.0, 40.0, water: 30.0)), named("J2", joint(50.0, 205.0))]
-  expect tables(quarry_of(joints, bench(80.0, 180.0, 12.0))) == """
+  expect tables(quarry_of(joints, bench(80.0, 180.0, 12.0), rock: 26.0, bolts: 250)) == """
       Pair     Result                       Trend/plunge  Width m  Depth m  Volume m3  Safety  Verdict
       J1 + J2  slides on J2 at 0% pressure  256/37            2.4      1.8        8.8    0.48  FAILS
 
@@ -23,7 +23,7 @@ fn pressed_wedge(others: [JointSet]) -> Site {
     named("J1", joint(45.0, 225.0, 40.0, water: 30.0)),
     named("J2", joint(45.0, 211.0, 40.0, water: 5.0)),
   ]
-  quarry_of(copy joints[..] + others, bench(80.0, 180.0, 15.0))
+  quarry_of(copy joints[..] + others, bench(80.0, 180.0, 15.0), rock: 26.0, bolts: 250)
 }
 
 test "each wedge and its forces are reported at its weakest share of the water" {
@@ -63,7 +63,7 @@ test "a direction isn't called safe because water holds its wedge" {
     named("J1", joint(60.0, 230.0, 37.0)),
     named("J2", joint(58.0, 212.0, 43.0, water: 1.0)),
   ]
-  text = faces_report.render(quarry_of(joints, bench(58.0, 180.0, 28.0)))
+  text = faces_report.render(quarry_of(joints, bench(58.0, 180.0, 28.0), rock: 26.0, bolts: 250))
   expect text.lines()[4..8].join("\n") == """
       As cut:                        nothing can slide
       Directions with no bolts:      212° to 202°
@@ -79,8 +79,8 @@ test "a sliver that a little water lifts is to be drained, though more water wou
     named("J1", joint(61.0, 345.0, 34.0, water: 30.0)),
     named("J2", joint(59.0, 311.0, 42.0, water: 30.0)),
   ]
-  quarry = quarry_of(joints, bench(63.0, 349.0, 15.0))
-  expect tables(Site { ..quarry, rock_weight_kn_m3: 27.5, bolt_capacity_kn: 150 }) == """
+  quarry = quarry_of(joints, bench(63.0, 349.0, 15.0), rock: 27.5, bolts: 150)
+  expect tables(quarry) == """
       Pair     Result                          Trend/plunge  Width m  Depth m  Volume m3  Safety  Verdict
       J1 + J2  lifted by water at 6% pressure  320/59            5.0      0.4        4.9    0.00  FAILS
 
@@ -95,7 +95,12 @@ test "a sliver that a little water lifts is to be drained, though more water wou
 
 // The slab's weight presses on its joint with 103 kPa.
 test "a block that meets the target isn't to be drained, even if more water would lift it" {
-  quarry = quarry_of([named("J1", joint(20.0, 180.0, 80.0, water: 90.0))], bench(90.0, 180.0, 9.0))
+  quarry = quarry_of(
+    [named("J1", joint(20.0, 180.0, 80.0, water: 90.0))],
+    bench(90.0, 180.0, 9.0),
+    rock: 26.0,
+    bolts: 250,
+  )
   expect not tables(quarry).contains("drain") and tables(quarry).ends_with("  ok")
   expect pattern_report.render(quarry).ends_with("  ok without bolts\n")
 }

@@ -1,10 +1,10 @@
-import ./samples { bench, joint, random_site, site_with }
+import ./samples { bench, joint, quarry_of, random_site }
 import ./sweep
 
 // The joints' line plunges at 45° toward 180°, and their wedge's safety factor is 0.71.
 fn one_wedge(slope: F64, facing: F64) -> Site {
   dip = 2.0.sqrt().atan().to_degrees()
-  site_with([joint(dip, 135.0), joint(dip, 225.0)], bench(slope, facing))
+  quarry_of([joint(dip, 135.0), joint(dip, 225.0)], bench(slope, facing), rock: 25.0, bolts: 100)
 }
 
 // A 60° face frees that line within acos(1 / tan 60°) = 54.7° of its trend. Each joint's slab adds
@@ -32,7 +32,7 @@ test "a face is safe once it's as flat as the wedge's line" {
 
 test "if no direction is safe, the one with the strongest worst block is chosen" {
   joints = List.filled_by(8, at => joint(50.0, 45.0 * F64(at), if at <= 4 { 40.0 } else { 20.0 }))
-  quarry = site_with(joints, bench(55.0, 260.0))
+  quarry = quarry_of(joints, bench(55.0, 260.0), rock: 25.0, bolts: 100)
   outlooks = scan(quarry, quarry.benches[0])
   expect not outlooks.any(each => each.is_safe())
 
@@ -90,13 +90,23 @@ test "the arcs cover each true flag once, and no false one" (flags: List<Bool>) 
 
 // Even a face of 1° frees this smooth joint's slab.
 test "there may be no slope that's safe" {
-  quarry = site_with([joint(0.5, 180.0, friction: 0.0), joint(90.0, 0.0)], bench(60.0, 180.0))
+  quarry = quarry_of(
+    [joint(0.5, 180.0, friction: 0.0), joint(90.0, 0.0)],
+    bench(60.0, 180.0),
+    rock: 25.0,
+    bolts: 100,
+  )
   expect steepest_safe_slope(quarry, quarry.benches[0]) is none
 }
 
 test "the slopes at both ends of the search are tried" {
   dip = F64(each(1, 89))
-  quarry = site_with([joint(dip, 180.0, friction: 0.0), joint(0.0, 0.0)], bench(90.0, 180.0))
+  quarry = quarry_of(
+    [joint(dip, 180.0, friction: 0.0), joint(0.0, 0.0)],
+    bench(90.0, 180.0),
+    rock: 25.0,
+    bolts: 100,
+  )
   expect steepest_safe_slope(quarry, quarry.benches[0]) == dip
 }
 
@@ -104,7 +114,7 @@ test "the slopes at both ends of the search are tried" {
 test "among unsafe directions that print the same, fewer weak blocks win, and then less turn" {
   water = each(0.0, 200.0)
   joints = List.filled_by(9, at => joint(50.0, 40.0 * F64(at), water: water))
-  quarry = site_with(joints, bench(70.0, 100.0))
+  quarry = quarry_of(joints, bench(70.0, 100.0), rock: 25.0, bolts: 100)
   found = directions(quarry, quarry.benches[0])
   safety = found.best.worst?.balance.rounded_safety_factor()
   ties = found.outlooks.filter(each => each.worst?.balance.rounded_safety_factor() == safety)

@@ -1,4 +1,4 @@
-import ./samples { bench, joint, named, quarry_of, site_with }
+import ./samples { bench, joint, named, quarry_of }
 import ./site { JointSet }
 import ./wedges_report
 
@@ -12,13 +12,13 @@ test "the summary names the safe directions, the least turn and the steepest slo
     JointSet { ..joint(dip, 135.0), name: "A" },
     JointSet { ..joint(dip, 225.0), name: "B" },
   ]
-  expect summary_for(site_with(joints, bench(60.0, 190.5))) == [
+  expect summary_for(quarry_of(joints, bench(60.0, 190.5), rock: 25.0, bolts: 100)) == [
     "As cut: 1 below target, and the worst is A + B at 0.70",
     "Directions with no bolts: 246° to 114°",
     "Best direction: 248°, 57.5° clockwise: nothing can slide",
     "Steepest slope with no bolts: 45°, if the face isn't turned",
   ]
-  expect summary_for(site_with(joints, bench(40.0, 190.0))) == [
+  expect summary_for(quarry_of(joints, bench(40.0, 190.0), rock: 25.0, bolts: 100)) == [
     "As cut: nothing can slide",
     "Directions with no bolts: all",
     "Best direction: as cut: nothing can slide",
@@ -28,7 +28,8 @@ test "the summary names the safe directions, the least turn and the steepest slo
 
 test "the summary says so if no direction is safe" {
   joints = List.filled_by(8, at => joint(50.0, 45.0 * F64(at)))
-  expect summary_for(site_with(joints, bench(70.0, 0.0)))[1] == "Directions with no bolts: none"
+  expect summary_for(quarry_of(joints, bench(70.0, 0.0), rock: 25.0, bolts: 100))[1]
+    == "Directions with no bolts: none"
 }
 
 expect bearing_text(359.7) == "000" and bearing_text(7.2) == "007"
@@ -37,7 +38,7 @@ expect bearing_text(359.7) == "000" and bearing_text(7.2) == "007"
 // mirror image is at 263.7°.
 test "a range with no bolts never runs through a face that needs them as it's cut" {
   joints = [joint(25.0, 130.0, 45.0, water: 0.5), joint(25.0, 230.0, 45.0, water: 0.5)]
-  quarry = site_with(joints, bench(70.0, 96.3))
+  quarry = quarry_of(joints, bench(70.0, 96.3), rock: 25.0, bolts: 100)
   expect summary_for(quarry)[..3] == [
     "As cut: 1 below target, and the worst is 25/130 + 25/230 at 0.00",
     "Directions with no bolts: 097° to 263°, 264° to 096°",
@@ -56,7 +57,7 @@ test "a wedge on a smooth joint isn't lost when the face runs along its other jo
     JointSet { ..joint(28.0, 180.0, friction: 40.0), name: "Bedding" },
     JointSet { ..joint(25.0, 215.0, friction: 15.0), name: "Clay" },
   ]
-  quarry = site_with(joints, bench(70.0, each(181.0, 180.02, 180.0)))
+  quarry = quarry_of(joints, bench(70.0, each(181.0, 180.02, 180.0)), rock: 25.0, bolts: 100)
   expect wedges_report.render(quarry, false).contains("0.77  FAILS")
   expect summary_for(quarry)[0] == "As cut: 1 below target, and the worst is Bedding + Clay at 0.77"
 }
@@ -64,17 +65,20 @@ test "a wedge on a smooth joint isn't lost when the face runs along its other jo
 // Neither 046° nor 047° has anything below the target, but 46.4° frees 13,725 m3 at 1.28.
 test "a range with no bolts ends beside a direction between whole degrees that needs them" {
   joints = [joint(16.0, 44.0, 45.0, water: 25.0), joint(63.0, 228.0, 17.0, water: 15.0)]
-  expect wedges_report.render(site_with(joints, bench(63.0, 46.4, 16.0)), false)
-    .contains("1.28  below target")
+  expect wedges_report.render(
+    quarry_of(joints, bench(63.0, 46.4, 16.0), rock: 25.0, bolts: 100),
+    false,
+  ).contains("1.28  below target")
 
-  ranges = summary_for(site_with(joints, bench(63.0, 266.0, 16.0)))[1]
+  ranges = summary_for(quarry_of(joints, bench(63.0, 266.0, 16.0), rock: 25.0, bolts: 100))[1]
   expect ranges.contains("to 046°") and ranges.contains("047° to")
 }
 
 // The line plunges at 45° toward 359.5°, and this face only frees it within 0.34° of that.
 test "a wedge that's only freed between two whole degrees still ends a range" {
   dip = 2.0.sqrt().atan().to_degrees()
-  quarry = site_with([joint(dip, 314.5), joint(dip, 44.5)], bench(45.0105, 180.0))
+  quarry =
+    quarry_of([joint(dip, 314.5), joint(dip, 44.5)], bench(45.0105, 180.0), rock: 25.0, bolts: 100)
   expect summary_for(quarry)[1] == "Directions with no bolts: 000° to 359°"
   expect summary_for(samples.turned(quarry, 97.0))[1] == "Directions with no bolts: 097° to 096°"
 }
@@ -82,7 +86,7 @@ test "a wedge that's only freed between two whole degrees still ends a range" {
 // The slabs have tan 53.2° = 1.337 and tan 53.1° = 1.332, which both print as 1.33.
 test "the block that's named as the worst isn't one that's ok, if another is below the target" {
   joints = [joint(45.0, 180.0, friction: 53.2), joint(45.0, 182.0, friction: 53.1)]
-  quarry = Site { ..site_with(joints, bench(70.0, 185.0)), target_safety_factor: 1.333 }
+  quarry = quarry_of(joints, bench(70.0, 185.0), rock: 25.0, bolts: 100, target: 1.333)
   expect summary_for(quarry)[0] == "As cut: 1 below target, and the worst is 45/182 slab at 1.33"
 }
 
@@ -92,17 +96,17 @@ test "the best direction is 2° inside a safe range, unless the bench needs no b
     named("J1", joint(21.0, 129.0, 26.0, 15.0)),
     named("J2", joint(16.0, 187.0, 30.0, 30.0)),
   ]
-  expect summary_for(quarry_of(joints, bench(62.0, 207.0, 13.0))) == [
+  expect summary_for(quarry_of(joints, bench(62.0, 207.0, 13.0), rock: 26.0, bolts: 250)) == [
     "As cut: 1 below target, and the worst is J1 + J2 at 1.15",
     "Directions with no bolts: 150° to 156°, 187°, 255° to 091°",
     "Best direction: 257°, 50° clockwise: nothing can slide",
     "Steepest slope with no bolts: 16°, if the face isn't turned",
   ]
-  expect summary_for(quarry_of(joints, bench(62.0, 156.0, 13.0)))[2]
+  expect summary_for(quarry_of(joints, bench(62.0, 156.0, 13.0), rock: 26.0, bolts: 250))[2]
     == "Best direction: as cut: 0 below target, and the worst is J1 + J2 at 1.50"
 
   // 154° and 257° are equally far.
-  expect summary_for(quarry_of(joints, bench(62.0, 205.5, 13.0)))[2]
+  expect summary_for(quarry_of(joints, bench(62.0, 205.5, 13.0), rock: 26.0, bolts: 250))[2]
     .starts_with("Best direction: 154°, 51.5° anticlockwise")
 }
 
@@ -113,7 +117,7 @@ test "the best direction is said to have no margin if every safe range is too na
     named("J3", joint(80.0, 73.0, 38.0)),
     named("J4", joint(56.0, 344.0, 26.0)),
   ]
-  expect summary_for(quarry_of(joints, bench(78.0, 33.0, 8.0))) == [
+  expect summary_for(quarry_of(joints, bench(78.0, 33.0, 8.0), rock: 26.0, bolts: 250)) == [
     "As cut: 2 below target, and the worst is J3 + J4 at 0.43",
     "Directions with no bolts: 071° to 074°",
     "Best direction: 071°, 38° clockwise: 0 below target, and the worst is J2 + J4 at 6.77, with no margin",
@@ -124,8 +128,8 @@ test "the best direction is said to have no margin if every safe range is too na
 // At 180° and at 181° the pair is open-ended, and both of its slabs are ok.
 test "a wedge that's only closed between two joints a degree apart still ends a range" {
   joints = [joint(10.0, 180.0, 45.0, water: 70.0), joint(20.0, 181.0, 45.0, water: 30.0)]
-  expect wedges_report.render(quarry_of(joints, bench(70.0, 180.5)), false)
+  expect wedges_report.render(quarry_of(joints, bench(70.0, 180.5), rock: 26.0, bolts: 250), false)
     .contains("1.27  below target")
-  ranges = summary_for(quarry_of(joints, bench(70.0, 90.0)))[1]
+  ranges = summary_for(quarry_of(joints, bench(70.0, 90.0), rock: 26.0, bolts: 250))[1]
   expect ranges == "Directions with no bolts: 181° to 180°"
 }

@@ -1,7 +1,7 @@
 // These tests run the real main on a simulated machine.
 import json
 import server/scenarios { CommandResult, run_command, start_command }
-import ./samples { bench, joint, site_with }
+import ./samples { bench, joint, quarry_of }
 import ./site { Site }
 
 const limestone: [u8] = embed "../examples/limestone.json"
@@ -175,7 +175,7 @@ test "a bench's report is the same whatever other benches there are" {
 // long.
 test "a wedge whose bolts can't be counted is refused" with scenarios {
   joints = [joint(0.02, 180.02, friction: 0.0), joint(90.0, 90.0, friction: 0.0)]
-  input = json.encode(site_with(joints, bench(90.0, 180.0, height: 1000.0)))
+  input = json.encode(quarry_of(joints, bench(90.0, 180.0, height: 1000.0), rock: 25.0, bolts: 100))
   with_tool(() => {
     expect run_command("wedges -", input: input) == CommandResult {
       exit_code: 1,

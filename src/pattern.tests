@@ -1,4 +1,4 @@
-import ./samples { bench, joint, site_with }
+import ./samples { bench, joint, quarry_of }
 import ./site { JointSet }
 import ./slab
 import ./wedge
@@ -29,7 +29,7 @@ fn slab_on(floor: JointSet) -> Rock {
   Rock(block, Outline.of_slab(block, face))
 }
 
-fn site_for(rig: Rig) -> Site { Site { ..site_with([], face), bolt_capacity_kn: 1000, rig } }
+fn site_for(rig: Rig) -> Site { Site { ..quarry_of([], face, rock: 25.0, bolts: 1000), rig } }
 
 // The slab weighs 722 kN, and bolts square to its floor need 625 × 1.5 / tan 45° - 361 = 577 kN.
 // Two rows give 500 kN at most. With three, 3.9 m apart, the top one is 4.025 m from the floor.

@@ -11,7 +11,7 @@ fn pattern_for(
   target: F64 = 1.5,
   rig: Rig = Rig {},
 ) -> Text {
-  quarry = Site { ..quarry_of(joints, face, target), bolt_capacity_kn: capacity, rig }
+  quarry = Site { ..quarry_of(joints, face, rock: 26.0, bolts: capacity, target: target), rig }
   pattern_report.render(quarry).lines()[4..].join("\n")
 }
 

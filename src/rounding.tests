@@ -18,7 +18,7 @@ test "a spacing that's already a multiple, or a face with no pattern, prints as 
     (sound[..], bench(70.0, 180.0, 9.0), 200, 1.5, "none is needed"),
     (hopeless[..], bench(81.0, 193.0, 15.0), 500, 2.0, "none will do"),
   )
-  quarry = Site { ..quarry_of(joints, face, target), bolt_capacity_kn: capacity }
+  quarry = quarry_of(joints, face, rock: 26.0, bolts: capacity, target: target)
   text = pattern_report.render(quarry, rounds_spacing: true)
   expect text == pattern_report.render(quarry) and text.contains(says)
 }
@@ -28,8 +28,8 @@ test "lifted blocks are held on the rounded grid, down to the closest spacing" {
     named("J1", joint(61.0, 182.0, 22.0, water: 10.0)),
     named("J2", joint(52.0, 63.0, 33.0, water: 30.0)),
   ]
-  quarry = quarry_of(joints, bench(64.0, 53.0, 15.0), 1.2)
-  expect rounded(Site { ..quarry, bolt_capacity_kn: 150 }) == """
+  quarry = quarry_of(joints, bench(64.0, 53.0, 15.0), rock: 26.0, bolts: 150, target: 1.2)
+  expect rounded(quarry) == """
       Pattern:    1.5 m square, along 233/10, rounded down from 1.7 m
       Rows:       11
       Bolts:      6.0 m long, at 150 kN each
@@ -59,7 +59,11 @@ test "an open-ended wedge gets the rounded grid's bolts for each metre" {
     named("J4", joint(67.0, 243.0, 32.0)),
   ]
   rig = Rig { min_plunge: 30, max_plunge: 40, max_length_m: 9.2, anchor_m: 0.5 }
-  quarry = Site { ..quarry_of(joints, bench(75.0, 153.0, 8.0), 1.2), bolt_capacity_kn: 100, rig }
+  quarry = Site {
+    ..quarry_of(joints, bench(75.0, 153.0, 8.0), rock: 26.0, bolts: 100, target: 1.2),
+    rig,
+  }
+
   expect rounded(quarry) == """
       Pattern:    1.5 m square, along 333/30, rounded down from 1.7 m
       Rows:       6
@@ -84,9 +88,12 @@ test "the higher top row gets longer bolts, and isn't drilled if the rig can't r
     (1.876, 6.49, "6.0", kept),
   )
   quarry = Site {
-    ..quarry_of([named("J1", joint(60.0, 180.0, 45.0))], bench(90.0, 180.0, 10.0)),
-    rock_weight_kn_m3: 25.0,
-    bolt_capacity_kn: 1000,
+    ..quarry_of(
+      [named("J1", joint(60.0, 180.0, 45.0))],
+      bench(90.0, 180.0, 10.0),
+      rock: 25.0,
+      bolts: 1000,
+    ),
     rig: Rig { min_plunge: 30, max_plunge: 30, max_length_m, anchor_m },
   }
 
@@ -101,7 +108,7 @@ test "a bench isn't rounded if the closer grid could pull a held block too hard"
     named("J1", joint(80.0, 26.0, 20.0, water: 5.0)),
     named("J2", joint(47.0, 149.0, 33.0, water: 10.0)),
   ]
-  quarry = Site { ..quarry_of(joints, bench(55.0, 71.0, 6.0)), bolt_capacity_kn: 150 }
+  quarry = quarry_of(joints, bench(55.0, 71.0, 6.0), rock: 26.0, bolts: 150)
   expect rounded(quarry).contains(" m would lose J1 + J2\n")
   expect words_after(rounded(quarry), "J1 + J2")[2..].join(" ") == "held, drain it"
 }
@@ -112,7 +119,7 @@ test "nor is it if that could weaken a block that's ok without bolts" {
     named("J2", joint(76.0, 293.0, 28.0, water: 10.0)),
     named("J3", joint(26.0, 60.0, 21.0, water: 5.0)),
   ]
-  quarry = Site { ..quarry_of(joints, bench(68.0, 10.0, 6.0), 1.2), bolt_capacity_kn: 500 }
+  quarry = quarry_of(joints, bench(68.0, 10.0, 6.0), rock: 26.0, bolts: 500, target: 1.2)
   expect rounded(quarry) == """
       Pattern:    1.4 m square, along 190/30, not rounded: 1.0 m would lose J2 + J3
       Rows:       5
@@ -131,27 +138,28 @@ test "a bench isn't rounded if that would lose a block, though the next bench is
     named("J2", joint(70.0, 125.0, 40.0, water: 10.0)),
   ]
   (north, top) = (bench(85.0, 180.0, 15.0), bench(85.0, 180.0, 7.0))
-  expect rounded(Site { ..quarry_of(joints, north), benches: [north, top] }) == """
-      Pattern:    2.2 m square, along 000/42, not rounded: 2.0 m would lose J1 + J2
-      Rows:       7
-      Bolts:      15.0 m long, at 250 kN each
-      Per 100 m:  322 bolts, and 4830.0 m of drilling
+  expect rounded(Site { ..quarry_of(joints, north, rock: 26.0, bolts: 250), benches: [north, top] })
+    == """
+        Pattern:    2.2 m square, along 000/42, not rounded: 2.0 m would lose J1 + J2
+        Rows:       7
+        Bolts:      15.0 m long, at 250 kN each
+        Per 100 m:  322 bolts, and 4830.0 m of drilling
 
-      Block               Fewest bolts  Safety  Verdict
-      J1 + J2                      556    1.52  held
-      J1 slab, per metre             -    1.07  NOT HELD
+        Block               Fewest bolts  Safety  Verdict
+        J1 + J2                      556    1.52  held
+        J1 slab, per metre             -    1.07  NOT HELD
 
-    Bench: 7 m high, sloping 85° toward 180°
+      Bench: 7 m high, sloping 85° toward 180°
 
-      Pattern:    2.5 m square, along 000/30, rounded down from 2.8 m
-      Rows:       3
-      Bolts:      8.5 m long, at 250 kN each
-      Per 100 m:  120 bolts, and 1020.0 m of drilling
+        Pattern:    2.5 m square, along 000/30, rounded down from 2.8 m
+        Rows:       3
+        Bolts:      8.5 m long, at 250 kN each
+        Per 100 m:  120 bolts, and 1020.0 m of drilling
 
-      Block               Fewest bolts  Safety  Verdict
-      J1 + J2                       93    1.93  held
-      J1 slab, per metre          1.20    1.65  held
-    """
+        Block               Fewest bolts  Safety  Verdict
+        J1 + J2                       93    1.93  held
+        J1 slab, per metre          1.20    1.65  held
+      """
 }
 
 // Returns the table's rows, less their counts and safety factors.

@@ -19,17 +19,20 @@ pub fn bench(slope: F64, dip_direction: F64, height: F64 = 10.0) -> Bench {
   Bench { name: "Bench", height_m: height, slope, dip_direction }
 }
 
-pub fn site_with(joint_sets: [JointSet], only: Bench) -> Site {
-  Site { rock_weight_kn_m3: 25.0, bolt_capacity_kn: 100, joint_sets, benches: [only] }
-}
-
 pub fn named(name: Str, take set: JointSet) -> JointSet { JointSet { ..set, name } }
 
-// Returns a site with the rock and the bolts of the owner's examples.
-pub fn quarry_of(joint_sets: [JointSet], only: Bench, target: F64 = 1.5) -> Site {
+// `rock` is in kN/m3, and `bolts` is each one's capacity in kN. The owner's examples mostly have 26
+// and 250, and sites that are worked out by hand have the rounder 25 and 100.
+pub fn quarry_of(
+  joint_sets: [JointSet],
+  only: Bench,
+  rock: F64,
+  bolts: Int,
+  target: F64 = 1.5,
+) -> Site {
   Site {
-    rock_weight_kn_m3: 26.0,
-    bolt_capacity_kn: 250,
+    rock_weight_kn_m3: rock,
+    bolt_capacity_kn: bolts,
     target_safety_factor: target,
     joint_sets,
     benches: [only],
@@ -58,7 +61,7 @@ pub fn random_site(seed: u32, joint_count: Size) -> Site {
 
   slope = draw(edit rng, 30, 90, 15)
   dip_direction = draw(edit rng, 0, 360, 45)
-  site_with(joints, bench(slope, dip_direction, draw(edit rng, 5, 30, 5)))
+  quarry_of(joints, bench(slope, dip_direction, draw(edit rng, 5, 30, 5)), rock: 25.0, bolts: 100)
 }
 
 // Returns a site whose joints dip much the same way, with very different water. So its wedges are
@@ -73,7 +76,12 @@ pub fn narrow_site(seed: u32, joint_count: Size) -> Site {
     joints.push(joint(dip, dip_direction, friction, water))
   }
 
-  site_with(joints, bench(draw(edit rng, 55, 90, 5), 180.0, draw(edit rng, 5, 30, 5)))
+  quarry_of(
+    joints,
+    bench(draw(edit rng, 55, 90, 5), 180.0, draw(edit rng, 5, 30, 5)),
+    rock: 25.0,
+    bolts: 100,
+  )
 }
 
 // Returns a site of two gentle, rough, wet joints that dip toward whole degrees at most 2° apart.
@@ -86,7 +94,7 @@ pub fn bedded_site(seed: u32) -> Site {
     joints.push(joint(dip, dip_direction, pick(edit rng, [55.0, 55.0, 65.0]), water))
   }
 
-  site_with(joints, bench(draw(edit rng, 50, 90, 10), 90.0))
+  quarry_of(joints, bench(draw(edit rng, 50, 90, 10), 90.0), rock: 25.0, bolts: 100)
 }
 
 // Returns a site of round numbers, whose joints are often vertical, square to each other, or just
@@ -99,7 +107,12 @@ pub fn round_site(seed: u32) -> Site {
     joints.push(joint(dip, 45.0 * F64(rng.below(8)), water: water))
   }
 
-  site_with(joints, bench(pick(edit rng, [60.0, 90.0]), 15.0 * F64(rng.below(24))))
+  quarry_of(
+    joints,
+    bench(pick(edit rng, [60.0, 90.0]), 15.0 * F64(rng.below(24))),
+    rock: 25.0,
+    bolts: 100,
+  )
 }
 
 // Returns the whole quarry, turned clockwise.
@@ -158,7 +171,12 @@ pub fn extreme_site(seed: u32) -> Site {
   }
 
   Site {
-    ..site_with(joints, bench(slope, 0.0, pick(edit rng, [0.1, 10.0, 1000.0]))),
+    ..quarry_of(
+      joints,
+      bench(slope, 0.0, pick(edit rng, [0.1, 10.0, 1000.0])),
+      rock: 25.0,
+      bolts: 100,
+    ),
     target_safety_factor: pick(edit rng, [1.0, 1.5, 10.0]),
     parallel_below: 1.0,
   }

@@ -218,7 +218,9 @@ test "a slab slides just when its weight presses harder than its water" (seed: u
 test "a smooth joint that a slab only brushes makes no wedge, whichever way the quarry is turned" {
   slanted = samples.joint(2.0.sqrt().atan().to_degrees(), 225.0, friction: 10.0)
   floor = samples.joint(45.0, 180.0, water: each(0.0, 200.0))
-  quarry =
-    turned(samples.site_with([floor, slanted], samples.bench(80.0, 180.0)), F64(each(0..360)))
+  quarry = turned(
+    samples.quarry_of([floor, slanted], samples.bench(80.0, 180.0), rock: 25.0, bolts: 100),
+    F64(each(0..360)),
+  )
   expect pairs(quarry, quarry.benches[0])[0].class is :no_wedge(:open_ended)
 }

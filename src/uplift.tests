@@ -1,7 +1,7 @@
 // What the report prints for wedges and slabs that water lifts, or nearly lifts.
 import ./bolts
 import ./readback { bolt_row, number, numbered, printed_pull, slab_safety, tables, wedge_name }
-import ./samples { bench, joint, named, quarry_of, random_site, round_site, site_with, turned }
+import ./samples { bench, joint, named, quarry_of, random_site, round_site, turned }
 import ./site { Bench, Capacity, JointSet, Site, Target }
 import ./survey
 import ./wedges_report
@@ -12,7 +12,7 @@ fn slab_quarry(facing: F64, water: F64, friction: F64 = 35.0) -> Site {
     named("J1", joint(60.0, facing, friction, water)),
     named("Bedding", joint(10.0, (facing + 180.0).floor_mod(360.0))),
   ]
-  quarry_of(joints, bench(70.0, facing, 12.0))
+  quarry_of(joints, bench(70.0, facing, 12.0), rock: 26.0, bolts: 250)
 }
 
 test "a lifted slab is said to be lifted whichever way it looks" {
@@ -23,7 +23,7 @@ test "a lifted slab is said to be lifted whichever way it looks" {
 // The vertical joint is square to the wet one, so neither weight nor water pushes on it.
 test "a lifted wedge isn't said to slide on a wall that it only brushes" {
   joints = [joint(45.0, 0.0, water: 200.0), joint(90.0, 90.0)]
-  quarry = turned(site_with(joints, bench(80.0, 30.0)), F64(each(0..360)))
+  quarry = turned(quarry_of(joints, bench(80.0, 30.0), rock: 25.0, bolts: 100), F64(each(0..360)))
   expect wedges_report.render(quarry, false).contains("45/0 + 90/90  lifted by water")
 }
 
@@ -32,7 +32,8 @@ test "a slab that water just floats is lifted, and slides with any less" {
   facing = F64(each(0..360))
   for (water, expected) in [(62.5, "lifted by water"), (62.499, "slides on J1")] {
     joints = [named("J1", joint(45.0, facing, water: water)), joint(0.0, 0.0)]
-    text = wedges_report.render(site_with(joints, bench(90.0, facing)), false)
+    text =
+      wedges_report.render(quarry_of(joints, bench(90.0, facing), rock: 25.0, bolts: 100), false)
     expect text.contains("J1 slab  {expected}")
   }
 }
@@ -42,7 +43,7 @@ fn wet_wedge_quarry() -> Site {
     named("J1", joint(70.0, 140.0, 32.0, water: 30.0)),
     named("J2", joint(72.0, 225.0, 30.0, water: 30.0)),
   ]
-  quarry_of(joints, bench(75.0, 180.0, 12.0))
+  quarry_of(joints, bench(75.0, 180.0, 12.0), rock: 26.0, bolts: 250)
 }
 
 test "a lifted wedge is held by its bolts as they're printed" {
@@ -153,7 +154,7 @@ test "so is a wedge" {
     named("J1", joint(70.0, 215.0, 35.0, water: 30.0)),
     named("J2", joint(25.0, 140.0, 25.0, water: 30.0)),
   ]
-  expect tables(quarry_of(joints, bench(60.0, 180.0, 8.0))) == """
+  expect tables(quarry_of(joints, bench(60.0, 180.0, 8.0), rock: 26.0, bolts: 250)) == """
       Pair     Result        Trend/plunge  Width m  Depth m  Volume m3  Safety  Verdict
       J1 + J2  slides on J2  135/25           19.7      7.5      196.8    0.10  FAILS
 
@@ -168,7 +169,7 @@ test "only the blocks that water can lift are bolted for more water" {
     named("J2", joint(55.0, 250.0, 30.0, water: 5.0)),
     named("J3", joint(45.0, 120.0, 33.0)),
   ]
-  quarry = quarry_of(joints, bench(70.0, 180.0, 15.0), target: 1.3)
+  quarry = quarry_of(joints, bench(70.0, 180.0, 15.0), rock: 26.0, bolts: 250, target: 1.3)
   expect tables(quarry) == """
       Pair     Result                          Trend/plunge  Width m  Depth m  Volume m3  Safety  Verdict
       J1 + J2  slides on J2                    220/51           25.7      3.8      247.3    0.08  FAILS
@@ -190,7 +191,7 @@ test "a lifted wedge is bolted for both pressures, if the best for more water wo
     named("J1", joint(24.0, 159.0, 32.0)),
     named("J2", joint(36.0, 123.0, 24.0, water: 30.0)),
   ]
-  quarry = quarry_of(joints, bench(66.0, 112.0, 15.0), target: 1.0)
+  quarry = quarry_of(joints, bench(66.0, 112.0, 15.0), rock: 26.0, bolts: 250, target: 1.0)
   expect tables(quarry) == """
       Pair     Result           Trend/plunge  Width m  Depth m  Volume m3  Safety  Verdict
       J1 + J2  lifted by water  177/23           34.0      8.1      686.3    0.00  FAILS
@@ -236,7 +237,10 @@ test "a lifted wedge is bolted even if more water would hold it" {
     named("Roof", joint(20.0, 100.0, friction: 89.0)),
     named("Floor", joint(15.0, 170.0, water: 70.0)),
   ]
-  row = bolt_row(wedges_report.render(site_with(joints, bench(90.0, 180.0)), false), "Roof + Floor")
+  row = bolt_row(
+    wedges_report.render(quarry_of(joints, bench(90.0, 180.0), rock: 25.0, bolts: 100), false),
+    "Roof + Floor",
+  )
   expect row.join(" ") == "face 058/-6 26354.1 264 99.9 drain it: bolted for 25% more water"
 }
 

@@ -1,9 +1,17 @@
-import ./samples { bench, joint, site_with }
+import ./samples { bench, joint, quarry_of }
 import ./site { JointSet }
 
 // The wedge slides on its floor, so its safety factor is tan(friction) / tan 45°.
 fn report_with_friction(friction: F64) -> Text {
-  render(site_with([joint(45.0, 185.0, friction), joint(75.0, 120.0)], bench(80.0, 160.0)), false)
+  render(
+    quarry_of(
+      [joint(45.0, 185.0, friction), joint(75.0, 120.0)],
+      bench(80.0, 160.0),
+      rock: 25.0,
+      bolts: 100,
+    ),
+    false,
+  )
 }
 
 test "a safety factor is rounded down, and agrees with its verdict" {
@@ -16,7 +24,8 @@ test "a safety factor is rounded down, and agrees with its verdict" {
 
 // The slab weighs 1250 kN a metre, and its bolts pull with 1250 sin(45° - atan(tan 30° / 1.5)).
 test "a joint that runs along the face is reported and bolted as a slab" {
-  quarry = site_with([joint(45.0, 180.0), joint(80.0, 250.0)], bench(90.0, 180.0))
+  quarry =
+    quarry_of([joint(45.0, 180.0), joint(80.0, 250.0)], bench(90.0, 180.0), rock: 25.0, bolts: 100)
   expect render(quarry, false).lines()[4..].join("\n") == """
       Pair             Result                    Trend/plunge  Width m  Depth m  Volume m3  Safety  Verdict
       45/180 + 80/250  open-ended: see its slab
@@ -31,7 +40,7 @@ test "a joint that runs along the face is reported and bolted as a slab" {
 
 test "a wedge that water lifts is named so, with a warning beside its bolts" {
   joints = [joint(50.0, 140.0, water: 200.0), joint(50.0, 220.0, water: 200.0)]
-  text = render(site_with(joints, bench(70.0, 180.0)), false)
+  text = render(quarry_of(joints, bench(70.0, 180.0), rock: 25.0, bolts: 100), false)
   expect text.contains("lifted by water") and text.contains("0.00  FAILS")
   expect text.contains("drain it: bolted for 25% more water")
 }
@@ -46,13 +55,13 @@ fn rows_of(quarry: Site) -> List<Text> {
 test "an open-ended wedge is reported for each metre, with the forces that are found by hand" {
   floor = JointSet { ..joint(45.0, 180.0, friction: 45.0, water: 12.5), name: "F" }
   wall = JointSet { ..joint(90.0, each(45.0, 135.0, 225.0, 315.0), 0.0, water: 50.0), name: "W" }
-  rows = rows_of(site_with([floor, wall], bench(90.0, 180.0)))
+  rows = rows_of(quarry_of([floor, wall], bench(90.0, 180.0), rock: 25.0, bolts: 100))
   expect rows.any(
     row => row.starts_with("F + W slides on both")
       and row.ends_with("/35 open 10.0 - 1.38 below target")
   )
   expect rows.has("F + W, per metre 1250.0 176.8 0.0 1001.7 589.3 721.7 1001.7")
-  expect rows_of(site_with([wall, floor], bench(90.0, 180.0)))
+  expect rows_of(quarry_of([wall, floor], bench(90.0, 180.0), rock: 25.0, bolts: 100))
     .has("W + F, per metre 1250.0 0.0 176.8 589.3 1001.7 721.7 1001.7")
 }
 
