@@ -1,8 +1,7 @@
 import vectors { vec3 }
-import ./samples { bench, block_of, is_close, joint, random_blocks }
-import ./site { Bench, JointSet, Site }
+import ./samples { NamedBlock, bench, block_of, blocks_on, is_close, joint, random_blocks }
+import ./site { Bench, JointSet }
 import ./slab
-import ./survey
 
 fn bolted(first: JointSet, second: JointSet, face: Bench, target: Target) -> (Block, Bolting) {
   block = block_of(first, second, face) else panic("no wedge")
@@ -147,17 +146,9 @@ fn holding_directions(block: Block, force: F64) -> List<Vector> {
   directions.filter(direction => is_safe(block, direction.scale(force), 1.5, slack: 0.0))
 }
 
-fn blocks_on(quarry: Site) -> List<Block> {
-  wedges = survey.pairs(quarry, quarry.benches[0]).filter_map(pair => {
-    if pair.class is :free(free) { free.block } else { none }
-  })
-
-  wedges + survey.slabs(quarry, quarry.benches[0]).map(each => each.block)
-}
-
 test "extreme sites get finite safety factors" {
   for seed in 0..20_000 {
-    for block in blocks_on(samples.extreme_site(u32(seed))) {
+    for NamedBlock { block, .. } in blocks_on(samples.extreme_site(u32(seed))) {
       expect block.weight > 0.0 and block.solve(block.load()).safety_factor().is_finite()
     }
   }
@@ -165,7 +156,7 @@ test "extreme sites get finite safety factors" {
 
 test "extreme sites get sound bolts" (seed: u32) {
   quarry = samples.extreme_site(seed)
-  for block in blocks_on(quarry) {
+  for NamedBlock { block, .. } in blocks_on(quarry) {
     bolting = design(block, quarry.target_safety_factor, 100) catch _ {
       expect block.load().length() > 1e15
       continue

@@ -3,39 +3,27 @@
 import ./balance { Block }
 import ./compass { Vector, WholeLine }
 import ./pattern_report
-import ./readback { number, numbered, wedge_name }
-import ./samples { extreme_site, narrow_site, random_site, round_site, with_random_rig }
+import ./readback { number, numbered }
+import ./samples {
+  NamedBlock, blocks_on, extreme_site, narrow_site, random_site, round_site, with_random_rig,
+}
 import ./site { Bench, Site }
-import ./survey
 import ./sweep
 
 // Only a block that's given per metre has a `floor`, which is that joint's upward normal.
 // `unbolted` is its least safety factor, and `wettest` is the most water that it has to be held at.
 pub data Body { name: Text, block: Block, floor: Vector?, unbolted: F64, wettest: F64 }
 
-fn Body.new(name: Str, block: Block, floor: Vector?, quarry: Site) -> Body {
+pub fn Body.new(found: NamedBlock, quarry: Site) -> Body {
+  (block, facing) = (found.block, quarry.benches[0].dip_direction)
+  floor = found.joints
+    .map(at => quarry.joint_sets[at])
+    .first_where(
+      set => block.is_slab or compass.turn(facing, set.dip_direction).abs() < 0.010_000_001
+    )
+    .map(set => compass.normal(set.dip, set.dip_direction))
   wettest = sweep.wettest_for(block, quarry.target_safety_factor)
-  Body { name, block, floor, unbolted: sweep.least_safety(block), wettest }
-}
-
-// Returns the first bench's wedges and slabs.
-pub fn bodies(quarry: Site) -> List<Body> {
-  face = quarry.benches[0]
-  var found = List<Body>()
-  for pair in survey.pairs(quarry, face) {
-    :free(free) = pair.class else continue
-    floor = [quarry.joint_sets[pair.first], quarry.joint_sets[pair.second]]
-      .first_where(set => compass.turn(face.dip_direction, set.dip_direction).abs() < 0.010_000_001)
-      .map(set => compass.normal(set.dip, set.dip_direction))
-    found.push(Body(wedge_name(pair, free), free.block, floor, quarry))
-  }
-
-  for slab in survey.slabs(quarry, face) {
-    name = "J{slab.joint} slab, per metre"
-    found.push(Body(name, slab.block, slab.block.first.inward, quarry))
-  }
-
-  found
+  Body { name: found.name, block, floor, unbolted: sweep.least_safety(block), wettest }
 }
 
 // Returns the point in each row that's straight up the face from the toe.
@@ -183,8 +171,9 @@ fn expect_pattern_works(take drawn: Site, rounds_spacing: Bool) {
 
   listed =
     (text.cut_text("  Verdict\n").1 else "").lines().map(line => "{line[2..].cut_text("  ").0}")
-  expect listed == bodies(quarry).map(body => body.name)
-  for body in bodies(quarry) {
+  bodies = blocks_on(quarry).map(found => Body(found, quarry))
+  expect listed == bodies.map(body => body.name)
+  for body in bodies {
     expect_row(body, words_after(text, body.name), layout, quarry)
   }
 }

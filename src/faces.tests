@@ -1,5 +1,5 @@
 import ./samples { bench, joint, quarry_of, random_site }
-import ./sweep
+import ./sweep { count_weak }
 
 // The joints' line plunges at 45° toward 180°, and their wedge's safety factor is 0.71.
 fn one_wedge(slope: F64, facing: F64) -> Site {
@@ -43,33 +43,24 @@ test "if no direction is safe, the one with the strongest worst block is chosen"
   expect best.face.dip_direction == 159.0
 }
 
-fn needs_bolts(quarry: Site, face: Bench) -> Bool {
-  wedges = survey.pairs(quarry, face).filter_map(pair => {
-    if pair.class is :free(free) { free.block } else { none }
-  })
-
-  blocks = wedges + survey.slabs(quarry, face).map(slab => slab.block)
-  blocks.any(block => sweep.least_safety(block) < quarry.target_safety_factor - 1e-9)
-}
-
 test "margin aside, what's recommended needs no bolts, and no smaller change would do" {
   quarry = random_site(u32(each(0..100)), 4)
   face = quarry.benches[0]
   best = best_without_margin(outlook(quarry, face), scan(quarry, face))
-  expect best.is_safe() == not needs_bolts(quarry, best.face)
+  expect best.is_safe() == (count_weak(quarry, best.face) == 0)
   best_turn = compass.turn(face.dip_direction, best.face.dip_direction).abs()
   for degrees in 0..360 {
-    if not needs_bolts(quarry, Bench { ..face, dip_direction: F64(degrees) }) {
+    if count_weak(quarry, Bench { ..face, dip_direction: F64(degrees) }) == 0 {
       expect best.is_safe() and best_turn <= compass.turn(face.dip_direction, F64(degrees)).abs()
     }
   }
 
   steepest = steepest_safe_slope(quarry, face)
-  if steepest is some(slope) { expect not needs_bolts(quarry, Bench { ..face, slope }) }
+  if steepest is some(slope) { expect count_weak(quarry, Bench { ..face, slope }) == 0 }
   for degrees in 1..=90 {
     slope = F64(degrees)
     if (steepest else 0.0) < slope <= face.slope {
-      expect needs_bolts(quarry, Bench { ..face, slope })
+      expect count_weak(quarry, Bench { ..face, slope }) > 0
     }
   }
 }
@@ -135,7 +126,7 @@ test "a range only ends where a direction in the next degree needs bolts" (seed:
   for arc in found.safe {
     (last, next) = (F64(arc.last), F64(arc.last + 1))
     beyond = [next] + found.weak.filter(bearing => last < bearing < next)
-    expect beyond.any(dip_direction => needs_bolts(quarry, Bench { ..face, dip_direction }))
+    expect beyond.any(dip_direction => count_weak(quarry, Bench { ..face, dip_direction }) > 0)
   }
 }
 

@@ -1,10 +1,10 @@
 // A slow, plain version of the owner's rules for a pattern. It tries pulls on the balance, and
 // shares nothing else with the program's search.
 import ./compass { WholeLine }
-import ./drilling { Body, Layout, bodies, printed_layout, row_points, words_after }
+import ./drilling { Body, Layout, printed_layout, row_points, words_after }
 import ./pattern_report
 import ./readback { numbered }
-import ./samples { narrow_site, random_site, round_site, with_random_rig }
+import ./samples { blocks_on, narrow_site, random_site, round_site, with_random_rig }
 import ./site { Site }
 import ./sweep { reaches }
 
@@ -123,7 +123,8 @@ fn expect_rounded(text: Str, best: Layout?, all: [Body], quarry: Site) {
 
 fn expect_as_modelled(take drawn: Site) {
   quarry = numbered(drawn)
-  (text, all) = (pattern_report.render(quarry), bodies(quarry))
+  text = pattern_report.render(quarry)
+  all = blocks_on(quarry).map(found => Body(found, quarry))
   needs_none = all.all(body => is_ok(body, quarry))
   expect text.contains("none is needed") == needs_none
   if needs_none { return expect_rounded(text, none, all, quarry) }

@@ -4,10 +4,12 @@ import ./balance { Block }
 import ./bolts { Kilonewtons }
 import ./compass { Vector }
 import ./faces_report
-import ./samples { bedded_site, extreme_site, narrow_site, random_site, round_site }
+import ./samples {
+  NamedBlock, bedded_site, blocks_on, extreme_site, narrow_site, random_site, round_site,
+}
 import ./site { Bench, Capacity, Site, Target }
 import ./survey
-import ./sweep
+import ./sweep { count_weak }
 import ./water { no_pull }
 import ./wedges_report
 
@@ -42,25 +44,6 @@ pub fn printed_pull(row: [Text]) -> Vector {
 
 fn kilonewtons(text: Str) -> Kilonewtons { Kilonewtons.read(text) else panic("not a force") }
 
-// Returns the wedge's name in the bolting table.
-pub fn wedge_name(pair: survey.Pair, free: survey.FreeWedge) -> Text {
-  "J{pair.first} + J{pair.second}" + if free.shape.width is none { ", per metre" } else { "" }
-}
-
-// Returns the first bench's wedges and slabs, by their names in the bolting table.
-fn named_blocks(quarry: Site) -> List<(Text, Block)> {
-  var named = List<(Text, Block)>()
-  for pair in survey.pairs(quarry, quarry.benches[0]) {
-    if pair.class is :free(free) { named.push((wedge_name(pair, free), free.block)) }
-  }
-
-  for slab in survey.slabs(quarry, quarry.benches[0]) {
-    named.push(("J{slab.joint} slab, per metre", slab.block))
-  }
-
-  named
-}
-
 fn expect_row_adds_up(row: [Text], capacity: Capacity) {
   (force, tension) = (kilonewtons(row[2]), kilonewtons(row[4]))
   count = row[3].to_int() else panic("not a count")
@@ -69,22 +52,25 @@ fn expect_row_adds_up(row: [Text], capacity: Capacity) {
 }
 
 // A slab rests on one plane, and only friction stops it from moving any way along that.
-pub fn slab_safety(slab: Block, pull: Vector) -> F64 {
+fn slab_safety(slab: Block, pull: Vector) -> F64 {
   load = slab.load() + pull
   normal = -load.dot(slab.first.inward)
   max(normal, 0.0) * slab.first.grip / (load + slab.first.inward.scale(normal)).length()
 }
 
 fn expect_row_holds(row: [Text], block: Block, target: Target) {
-  pull = printed_pull(row)
-  safety = if block.is_slab {
-    slab_safety(block, pull)
-  } else {
-    block.solve(block.load() + pull).safety_factor()
+  (pull, wettest) = (printed_pull(row), sweep.wettest_for(block, target))
+  for wet in [block, block.with_water_scaled(wettest)] {
+    safety = if wet.is_slab {
+      slab_safety(wet, pull)
+    } else {
+      wet.solve(wet.load() + pull).safety_factor()
+    }
+
+    expect safety >= target - 1e-9
   }
 
-  expect safety >= target - 1e-9
-  expect sweep.least_safety(block, pull, sweep.wettest_for(block, target)) >= target - 1e-8
+  expect sweep.least_safety(block, pull, wettest) >= target - 1e-8
 }
 
 fn expect_row_is_of(row: [Text], bolting: bolts.Bolting) {
@@ -94,13 +80,17 @@ fn expect_row_is_of(row: [Text], bolting: bolts.Bolting) {
   expect number(row[2]).is_near(bolting.force + 0.05, 0.05 + 1e-14 * (10.0 + bolting.force))
 }
 
-fn expect_bolting_table(take drawn: Site) {
+pub fn expect_bolting_table(take drawn: Site) {
   quarry = numbered(drawn)
   (target, capacity) = (quarry.target_safety_factor, quarry.bolt_capacity_kn)
   text = wedges_report.render(quarry, false)
   bolting_table = text.cut_text("\n  Bolting ").1 else ""
-  for (name, block) in named_blocks(quarry) {
+  for NamedBlock { name, block, .. } in blocks_on(quarry) {
     is_weak = sweep.least_safety(block) < target - 1e-9
+    if water.weakest(block).balance.sliding is :lifted {
+      expect sweep.is_to_be_drained(block, target)
+    }
+
     expect bolting_table.count("\n  {name}  ") == if is_weak { 1 } else { 0 }
     if not is_weak { continue }
     row = bolt_row(text, name)
@@ -121,11 +111,19 @@ test "each block below the target has one row of bolts, which add up and hold it
   capacity: Capacity,
 ) {
   for drawn in [random_site(seed, 8), round_site(seed), narrow_site(seed, 4)] {
+    expect_bolting_table(drawn)
     expect_bolting_table(Site { ..drawn, target_safety_factor: target, bolt_capacity_kn: capacity })
   }
 }
 
-test "printed bolts add up on extreme sites, whose forces can be tiny or vast" {
+test "printed bolts add up and hold on extreme sites, whose forces can be tiny or vast" {
+  set_time_limit(240s)
+  for seed in 0..2_000 {
+    expect_bolting_table(extreme_site(u32(seed))) catch bolts.Uncountable(_) {}
+  }
+}
+
+test "printed bolts add up and hold on extreme sites whose bolts are tiny or vast too" {
   set_time_limit(240s)
   for seed in 0..2_000 {
     quarry = Site { ..extreme_site(u32(seed)), bolt_capacity_kn: [1, 7, 50_000][seed % 3] }
@@ -191,18 +189,11 @@ fn is_in_ranges(ranges: Str, bearing: F64, margin: F64 = 0.0) -> Bool {
   })
 }
 
-// Counts the blocks below the target on that face, with none of the code behind `faces`.
-fn weak_blocks(quarry: Site, face: Bench) -> Int {
-  named_blocks(Site { ..quarry, benches: [face] }).count(((_, block)) => {
-    not sweep.reaches(block, no_pull, 1.0, quarry.target_safety_factor - 1e-9)
-  })
-}
-
 fn expect_worst(quarry: Site, face: Bench, name: Str, printed: Str) {
-  blocks = named_blocks(Site { ..quarry, benches: [face] }).map(((each, block)) => {
-    balance = sweep.weakest(block, no_pull, 1.0)
+  blocks = blocks_on(Site { ..quarry, benches: [face] }).map(each => {
+    balance = sweep.weakest(each.block, no_pull, 1.0)
     is_ok = balance.safety_factor() >= quarry.target_safety_factor - 1e-9
-    (each.replace(", per metre", ""), balance.rounded_safety_factor(), is_ok)
+    (each.name.replace(", per metre", ""), balance.rounded_safety_factor(), is_ok)
   })
 
   worst = blocks
@@ -214,7 +205,7 @@ fn expect_worst(quarry: Site, face: Bench, name: Str, printed: Str) {
 fn expect_steepest(quarry: Site, face: Bench, printed: Str) {
   slopes = [face.slope] + List.filled_by(90, at => F64(90 - at)).filter(each => each < face.slope)
   expect degrees_in(printed)
-    == slopes.first_where(slope => weak_blocks(quarry, Bench { ..face, slope }) == 0)
+    == slopes.first_where(slope => count_weak(quarry, Bench { ..face, slope }) == 0)
 }
 
 test "the directions and slopes that are printed as needing no bolts need none" (
@@ -226,7 +217,7 @@ test "the directions and slopes that are printed as needing no bolts need none" 
   ranges = line_after(text, "Directions with no bolts:")
   for degrees in 0..360 {
     turned = Bench { ..face, dip_direction: F64(degrees) }
-    weak = weak_blocks(quarry, turned)
+    weak = count_weak(quarry, turned)
     expect is_in_ranges(ranges, F64(degrees)) == (weak == 0)
     if degrees % 15 != 0 { continue }
     row = line_after(text, "{degrees.zero_pad(3)}  ")
@@ -236,12 +227,12 @@ test "the directions and slopes that are printed as needing no bolts need none" 
     expect_steepest(quarry, turned, slope)
   }
 
-  if weak_blocks(quarry, face) > 0 { expect not is_in_ranges(ranges, face.dip_direction) }
+  if count_weak(quarry, face) > 0 { expect not is_in_ranges(ranges, face.dip_direction) }
   expect_steepest(quarry, face, line_after(text, "Steepest slope with no bolts:"))
 
   best = line_after(text, "Best direction:")
   weak =
-    weak_blocks(quarry, Bench { ..face, dip_direction: degrees_in(best) else face.dip_direction })
+    count_weak(quarry, Bench { ..face, dip_direction: degrees_in(best) else face.dip_direction })
   expect best.contains(": {weak} below target")
     or (weak == 0 and best.trim_suffix(", with no margin").ends_with("nothing can slide"))
   expect weak == 0 or ranges == "none"
@@ -264,7 +255,7 @@ test "a bench is turned 2° inside a printed range, or is said to have no margin
     ranges = line_after(text, "Directions with no bolts:")
     best = line_after(text, "Best direction:")
     is_warned = best.ends_with(", with no margin")
-    if weak_blocks(quarry, face) == 0 {
+    if count_weak(quarry, face) == 0 {
       expect best.starts_with("as cut") and not is_warned
     } else if ranges == "none" {
       expect not is_warned
@@ -294,7 +285,7 @@ test "no direction inside a printed range needs bolts, even between whole degree
     ranges = line_after(faces_report.render(quarry), "Directions with no bolts:")
     for step in 0..2520 {
       face = Bench { ..quarry.benches[0], dip_direction: F64(step) / 7.0 }
-      if is_in_ranges(ranges, face.dip_direction) { expect weak_blocks(quarry, face) == 0 }
+      if is_in_ranges(ranges, face.dip_direction) { expect count_weak(quarry, face) == 0 }
     }
   }
 }

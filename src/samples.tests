@@ -2,7 +2,7 @@
 import random
 import ./balance { Block }
 import ./site { Bench, JointSet, Rig, Site }
-import ./slab
+import ./survey
 import ./wedge
 
 pub fn joint(dip: F64, dip_direction: F64, friction: F64 = 30.0, water: F64 = 0.0) -> JointSet {
@@ -137,21 +137,35 @@ pub fn block_of(first: JointSet, second: JointSet, face: Bench) -> Block? {
   Block.of_wedge(shape, first, second, 25.0)
 }
 
-// Returns the wedges and slabs of a random site.
-pub fn random_blocks(seed: u32) -> List<Block> { blocks_of(random_site(seed, 8)) }
+// A wedge or a slab, under its name in a table of bolts. `joints` has its joint sets' positions.
+pub data NamedBlock { name: Text, block: Block, joints: List<Int> }
 
-pub fn narrow_blocks(seed: u32) -> List<Block> { blocks_of(narrow_site(seed, 4)) }
-
-fn blocks_of(quarry: Site) -> List<Block> {
-  var blocks = List<Block>()
-  for at, second in quarry.joint_sets {
-    if slab.block(second, quarry.benches[0], 25.0) is some(block) { blocks.push(block) }
-    for first in quarry.joint_sets[..at] {
-      if block_of(first, second, quarry.benches[0]) is some(block) { blocks.push(block) }
-    }
+// Returns the wedges and then the slabs on the site's first bench. The reports are checked against
+// this list, so it doesn't use their own.
+pub fn blocks_on(quarry: Site) -> List<NamedBlock> {
+  (sets, face) = (quarry.joint_sets, quarry.benches[0])
+  var found = List<NamedBlock>()
+  for pair in survey.pairs(quarry, face) {
+    :free(free) = pair.class else continue
+    suffix = if free.shape.width is none { ", per metre" } else { "" }
+    name = "{sets[pair.first].name} + {sets[pair.second].name}{suffix}"
+    found.push(NamedBlock { name, block: free.block, joints: [pair.first, pair.second] })
   }
 
-  blocks
+  for slab in survey.slabs(quarry, face) {
+    name = "{sets[slab.joint].name} slab, per metre"
+    found.push(NamedBlock { name, block: slab.block, joints: [slab.joint] })
+  }
+
+  found
+}
+
+pub fn random_blocks(seed: u32) -> List<Block> {
+  blocks_on(random_site(seed, 8)).map(each => each.block)
+}
+
+pub fn narrow_blocks(seed: u32) -> List<Block> {
+  blocks_on(narrow_site(seed, 4)).map(each => each.block)
 }
 
 fn pick(edit rng: random.Rng, choices: [F64]) -> F64 {

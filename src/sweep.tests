@@ -2,6 +2,8 @@
 // homes in on each change in how it slides. It shares only the force balance with the program.
 import ./balance { Balance, Block }
 import ./compass { Vector }
+import ./samples
+import ./site { Bench, Site }
 import ./water { no_pull }
 
 pub data Sample { share: F64, balance: Balance }
@@ -65,4 +67,11 @@ pub fn is_to_be_drained(block: Block, target: F64) -> Bool {
 // Returns the most water that the block's bolts have to hold it at.
 pub fn wettest_for(block: Block, target: F64) -> F64 {
   if is_to_be_drained(block, target) { 1.25 } else { 1.0 }
+}
+
+// Counts the blocks below the target on that face, with none of the code behind `faces`.
+pub fn count_weak(quarry: Site, face: Bench) -> Int {
+  samples.blocks_on(Site { ..quarry, benches: [face] }).count(each => {
+    not reaches(each.block, no_pull, 1.0, quarry.target_safety_factor - 1e-9)
+  })
 }

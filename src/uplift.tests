@@ -1,8 +1,8 @@
 // What the report prints for wedges and slabs that water lifts, or nearly lifts.
 import ./bolts
-import ./readback { bolt_row, number, numbered, printed_pull, slab_safety, tables, wedge_name }
-import ./samples { bench, joint, named, quarry_of, random_site, round_site, turned }
-import ./site { Bench, Capacity, JointSet, Site, Target }
+import ./readback { bolt_row, expect_bolting_table, number, printed_pull, tables }
+import ./samples { bench, joint, named, quarry_of, turned }
+import ./site { Site }
 import ./survey
 import ./wedges_report
 
@@ -51,49 +51,6 @@ test "a lifted wedge is held by its bolts as they're printed" {
   :free(free) = survey.pairs(quarry, quarry.benches[0])[0].class else panic("no wedge")
   pull = printed_pull(bolt_row(wedges_report.render(quarry, false), "J1 + J2"))
   expect free.block.solve(free.block.load() + pull).safety_factor() >= 1.5
-}
-
-// Every lifted block has a row, which says to drain it. Any bolts there have to hold it, both with
-// its own water and with 25% more.
-fn expect_printed_bolts_hold(take drawn: Site) {
-  quarry = numbered(drawn)
-  (face, least) = (quarry.benches[0], quarry.target_safety_factor - 1e-9)
-  text = wedges_report.render(quarry, false)
-  for pair in survey.pairs(quarry, face) {
-    :free(free) = pair.class else continue
-    if free.balance.sliding is not :lifted { continue }
-    row = bolt_row(text, wedge_name(pair, free))
-    expect row[5] == "drain"
-    if row[0] == "-" { continue }
-    for block in [free.block, free.block.with_water_scaled(1.25)] {
-      expect block.solve(block.load() + printed_pull(row)).safety_factor() >= least
-    }
-  }
-
-  for slab in survey.slabs(quarry, face) {
-    if slab.balance.sliding is not :lifted { continue }
-    row = bolt_row(text, "J{slab.joint} slab, per metre")
-    expect row[5] == "drain"
-    if row[0] == "-" { continue }
-    for block in [slab.block, slab.block.with_water_scaled(1.25)] {
-      expect slab_safety(block, printed_pull(row)) >= least
-    }
-  }
-}
-
-test "any bolts that are printed for a lifted wedge or slab hold it" (
-  seed: u32,
-  target: Target,
-  capacity: Capacity,
-) {
-  for drawn in [random_site(seed, 8), round_site(seed)] {
-    expect_printed_bolts_hold(drawn)
-    expect_printed_bolts_hold(Site {
-      ..drawn,
-      target_safety_factor: target,
-      bolt_capacity_kn: capacity,
-    })
-  }
 }
 
 test "a lifted wedge is bolted for 25% more water" {
@@ -226,7 +183,7 @@ test "a slab's bolts allow for pulling it sideways, to either side" {
     target_safety_factor: 3.0,
   }
 
-  expect_printed_bolts_hold(quarry)
+  expect_bolting_table(quarry)
   row = bolt_row(wedges_report.render(quarry, false), "J1 slab, per metre")
   expect row[..5].join(" ") == "face 290/-14 496.2 2 248.1"
 }
@@ -242,13 +199,6 @@ test "a lifted wedge is bolted even if more water would hold it" {
     "Roof + Floor",
   )
   expect row.join(" ") == "face 058/-6 26354.1 264 99.9 drain it: bolted for 25% more water"
-}
-
-test "extreme sites get no bolts for a lifted block that don't hold it" {
-  set_time_limit(120s)
-  for seed in 0..2_000 {
-    expect_printed_bolts_hold(samples.extreme_site(u32(seed))) catch bolts.Uncountable(_) {}
-  }
 }
 
 // The claims say that bolts are advised whenever they pass the check, but not that any ever do.
