@@ -1,5 +1,5 @@
 // The rows of bolts that the owner expects for particular sites.
-import ./readback { bolt_row, tables }
+import ./readback { bolting_table, row_of, tables }
 import ./samples { bench, joint, named, quarry_of }
 import ./site { JointSet, Site }
 
@@ -40,7 +40,7 @@ fn slab_row(floor: JointSet, facing: F64, target: F64) -> Text {
     bolts: 250,
     target: target,
   )
-  bolt_row(tables(quarry), "J1 slab, per metre").join(" ")
+  row_of(bolting_table(tables(quarry)), "J1 slab, per metre").join(" ")
 }
 
 test "a slab's bolts enter the bench's real face at 15° or more" {
@@ -58,8 +58,8 @@ test "a plunge of -20 comes before -19" {
 
 test "an open-ended wedge is bolted for each metre" {
   joints = [named("J1", joint(28.0, 180.0, 40.0)), named("J2", joint(25.0, 215.0, 15.0))]
-  row = bolt_row(
-    tables(quarry_of(joints, bench(70.0, 180.0, 12.0), rock: 26.0, bolts: 250)),
+  row = row_of(
+    bolting_table(tables(quarry_of(joints, bench(70.0, 180.0, 12.0), rock: 26.0, bolts: 250))),
     "J1 + J2, per metre",
   )
   expect row.join(" ") == "face 335/-7 329.6 2 164.8"

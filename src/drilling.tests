@@ -3,7 +3,7 @@
 import ./balance { Block }
 import ./compass { Vector, WholeLine }
 import ./pattern_report
-import ./readback { number, numbered }
+import ./readback { listed_blocks, number, numbered, row_of }
 import ./samples {
   NamedBlock, blocks_on, extreme_site, narrow_site, random_site, round_site, with_random_rig,
 }
@@ -63,18 +63,17 @@ fn to_plane(inward: Vector, start: Vector, direction: Vector) -> F64 {
 
 pub data Layout { spacing: F64, line: WholeLine, length: F64 }
 
-// Returns the words after a label or a block's name.
-pub fn words_after(text: Str, label: Str) -> List<Text> {
-  row = text.lines().filter_map(line => line.strip_prefix("  {label}  ")).first()
-  (row else panic("no row for {label}")).words().map(word => "{word}")
-}
-
 pub fn printed_layout(text: Str) -> Layout? {
-  words = words_after(text, "Pattern:")
+  pattern = row_of(text, "Pattern:")[0]
+  words = pattern.words().list()
   if words[0] == "none" { return none }
   (trend, plunge) = words[4].trim_suffix(",").cut('/')
   line = WholeLine { trend: whole(trend), plunge: whole(plunge) }
-  Layout { spacing: number(words[0]), line, length: number(words_after(text, "Bolts:")[0]) }
+  Layout {
+    spacing: number(words[0]),
+    line,
+    length: number(row_of(text, "Bolts:")[0].words().first()),
+  }
 }
 
 fn whole(text: Str?) -> Int { text?.to_int() else panic("not a whole number") }
@@ -118,7 +117,7 @@ fn expect_stands(body: Body, row: [Text], layout: Layout, quarry: Site) {
     count = drilled.sum(each => each.count)
     pull = direction.scale(count * F64(quarry.bolt_capacity_kn))
     expect sweep.least_safety(body.block, pull, body.wettest) >= quarry.target_safety_factor - 1e-8
-    if row[2] == "ok" { continue }
+    if row[2] == "ok without bolts" { continue }
     expect count >= number(row[0]) * (1.0 - 1e-9)
     expect drilled.all(each => layout.length - each.longest >= quarry.rig.anchor_m - 1e-8)
   }
@@ -133,7 +132,7 @@ fn expect_safety_text(text: Str, exact: F64) {
 }
 
 fn expect_row(body: Body, row: [Text], layout: Layout?, quarry: Site) {
-  verdict = row[2..].join(" ")
+  [_, _, verdict] = row else panic("not three cells")
   remark = if body.wettest > 1.0 { ", drain it" } else { "" }
   is_ok = body.unbolted >= quarry.target_safety_factor - 1e-9
   if not is_ok and verdict == "held{remark}" and layout is some(drilled) {
@@ -148,15 +147,17 @@ fn expect_row(body: Body, row: [Text], layout: Layout?, quarry: Site) {
     expect_safety_text(row[1], body.unbolted)
   }
 
-  if row[2] != "NOT" and layout is some(drilled) { expect_stands(body, row, drilled, quarry) }
+  if not verdict.starts_with("NOT HELD") and layout is some(drilled) {
+    expect_stands(body, row, drilled, quarry)
+  }
 }
 
 fn expect_counts(text: Str, layout: Layout, face: Bench) {
   rows = F64(row_points(face, layout.spacing).size)
   count = rows * (100.0 / layout.spacing).ceil()
-  expect words_after(text, "Rows:") == ["{rows}"]
-  expect words_after(text, "Per 100 m:").join(" ")
-    == "{count} bolts, and {(count * layout.length).to_fixed(1)} m of drilling"
+  expect row_of(text, "Rows:") == ["{rows}"]
+  expect row_of(text, "Per 100 m:")
+    == ["{count} bolts, and {(count * layout.length).to_fixed(1)} m of drilling"]
 }
 
 fn expect_pattern_works(take drawn: Site, rounds_spacing: Bool) {
@@ -169,13 +170,9 @@ fn expect_pattern_works(take drawn: Site, rounds_spacing: Bool) {
     expect_counts(text, drilled, quarry.benches[0])
   }
 
-  listed =
-    (text.cut_text("  Verdict\n").1 else "").lines().map(line => "{line[2..].cut_text("  ").0}")
   bodies = blocks_on(quarry).map(found => Body(found, quarry))
-  expect listed == bodies.map(body => body.name)
-  for body in bodies {
-    expect_row(body, words_after(text, body.name), layout, quarry)
-  }
+  expect listed_blocks(text) == bodies.map(body => body.name)
+  for body in bodies { expect_row(body, row_of(text, body.name), layout, quarry) }
 }
 
 test "a printed pattern holds and anchors what it says, wherever a block sits" (seed: u32) {

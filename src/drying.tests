@@ -1,7 +1,7 @@
 // The owner's sites whose blocks are weakest with less than all of their water.
 import ./faces_report
 import ./pattern_report
-import ./readback { tables }
+import ./readback { below_headings, tables }
 import ./samples { bench, joint, named, quarry_of }
 import ./site { JointSet, Site }
 
@@ -46,7 +46,7 @@ test "each wedge and its forces are reported at its weakest share of the water" 
 }
 
 test "a wedge that only stands while it's wet gets a pattern" {
-  expect pattern_report.render(pressed_wedge([])).lines()[4..].join("\n") == """
+  expect below_headings(pattern_report.render(pressed_wedge([]))) == """
       Pattern:    2.7 m square, along 000/21
       Rows:       6
       Bolts:      4.5 m long, at 250 kN each
@@ -64,7 +64,7 @@ test "a direction isn't called safe because water holds its wedge" {
     named("J2", joint(58.0, 212.0, 43.0, water: 1.0)),
   ]
   text = faces_report.render(quarry_of(joints, bench(58.0, 180.0, 28.0), rock: 26.0, bolts: 250))
-  expect text.lines()[4..8].join("\n") == """
+  expect below_headings(text).lines()[..4].join("\n") == """
       As cut:                        nothing can slide
       Directions with no bolts:      212° to 202°
       Best direction:                as cut: nothing can slide

@@ -1,9 +1,10 @@
+import ./readback { below_headings }
 import ./samples { bench, joint, named, quarry_of }
 import ./site { JointSet }
 import ./wedges_report
 
 fn summary_for(quarry: Site) -> List<Text> {
-  render(quarry).lines()[4..8].map(line => line.words().list().join(" "))
+  below_headings(render(quarry)).lines()[..4].map(line => line.words().list().join(" "))
 }
 
 test "the summary names the safe directions, the least turn and the steepest slope" {

@@ -1,5 +1,6 @@
 // The patterns that the owner expects for particular sites.
 import ./pattern_report
+import ./readback { below_headings }
 import ./samples { bench, joint, named, quarry_of }
 import ./site { Bench, JointSet, Rig, Site }
 
@@ -12,7 +13,7 @@ fn pattern_for(
   rig: Rig = Rig {},
 ) -> Text {
   quarry = Site { ..quarry_of(joints, face, rock: 26.0, bolts: capacity, target: target), rig }
-  pattern_report.render(quarry).lines()[4..].join("\n")
+  below_headings(pattern_report.render(quarry))
 }
 
 test "a slab that a short rig can't anchor is left out" {

@@ -1,9 +1,9 @@
 // A slow, plain version of the owner's rules for a pattern. It tries pulls on the balance, and
 // shares nothing else with the program's search.
 import ./compass { WholeLine }
-import ./drilling { Body, Layout, printed_layout, row_points, words_after }
+import ./drilling { Body, Layout, printed_layout, row_points }
 import ./pattern_report
-import ./readback { numbered }
+import ./readback { numbered, row_of }
 import ./samples { blocks_on, narrow_site, random_site, round_site, with_random_rig }
 import ./site { Site }
 import ./sweep { reaches }
@@ -113,8 +113,8 @@ fn expect_rounded(text: Str, best: Layout?, all: [Body], quarry: Site) {
   expect printed_layout(rounded) == Layout { spacing, line: chosen.line, length }
   expect rounded.contains(", rounded down from {chosen.spacing.to_fixed(1)} m\n")
   for at, body in all {
-    row = words_after(rounded, body.name)
-    expect (row[2] == "NOT") == (lengths[at] is none)
+    row = row_of(rounded, body.name)
+    expect row[2].starts_with("NOT HELD") == (lengths[at] is none)
     if row[2].starts_with("held") and body.floor is none {
       expect row[0] == "{fewest_and_most(body, spacing, quarry).0}"
     }
@@ -136,7 +136,7 @@ fn expect_as_modelled(take drawn: Site) {
   best = best_layout(tried, kept, quarry)
   expect printed_layout(text) == best
   for at, body in all {
-    row = words_after(text, body.name)
+    row = row_of(text, body.name)
     is_held = best is not none and kept.has(at) and not is_ok(body, quarry)
     expect row[2].starts_with("held") == is_held
     if is_held and body.floor is none and best is some(layout) {

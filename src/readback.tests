@@ -20,16 +20,26 @@ pub fn numbered(take drawn: Site) -> Site {
   quarry
 }
 
-// Returns the report from its first table on.
+// Returns a report without the site's heading, the first bench's heading or the last newline.
+pub fn below_headings(report: Str) -> Text { report.lines()[4..].join("\n") }
+
 pub fn tables(quarry: Site, shows_forces: Bool = false) -> Text {
-  wedges_report.render(quarry, shows_forces).lines()[4..].join("\n")
+  below_headings(wedges_report.render(quarry, shows_forces))
 }
 
-// Returns the words after the block's name in the bolting table.
-pub fn bolt_row(text: Str, name: Str) -> List<Text> {
-  (_, some(bolting)) = text.cut_text("\n  Bolting ") else panic("no bolting table")
-  row = bolting.lines().filter_map(line => line.strip_prefix("  {name}  ")).first()
-  (row else panic("no row for {name}")).words().map(word => "{word}")
+// Returns the other cells of the first row that starts with that label or that block's name.
+pub fn row_of(text: Str, label: Str) -> List<Text> {
+  line = text.lines().filter_map(each => each.strip_prefix("  {label}  ")).first()
+    else panic("no row for {label}")
+  line.split_text("  ").filter(cell => not cell.is_blank()).map(cell => "{cell.trim()}")
+}
+
+// Returns the end of a report of `wedges` from its table of bolts on, or nothing if it has none.
+pub fn bolting_table(text: Str) -> Text { text.cut_text("\n  Bolting ").1 else "" }
+
+// Returns the names in the table of a report of `pattern` that has one bench.
+pub fn listed_blocks(text: Str) -> List<Text> {
+  (text.cut_text("  Verdict\n").1 else "").lines().map(line => "{line[2..].cut_text("  ").0}")
 }
 
 pub fn number(text: Str?) -> F64 { text?.to_float() else panic("not a number") }
@@ -83,18 +93,17 @@ fn expect_row_is_of(row: [Text], bolting: bolts.Bolting) {
 pub fn expect_bolting_table(take drawn: Site) {
   quarry = numbered(drawn)
   (target, capacity) = (quarry.target_safety_factor, quarry.bolt_capacity_kn)
-  text = wedges_report.render(quarry, false)
-  bolting_table = text.cut_text("\n  Bolting ").1 else ""
+  text = bolting_table(wedges_report.render(quarry, false))
   for NamedBlock { name, block, .. } in blocks_on(quarry) {
     is_weak = sweep.least_safety(block) < target - 1e-9
     if water.weakest(block).balance.sliding is :lifted {
       expect sweep.is_to_be_drained(block, target)
     }
 
-    expect bolting_table.count("\n  {name}  ") == if is_weak { 1 } else { 0 }
+    expect text.count("\n  {name}  ") == if is_weak { 1 } else { 0 }
     if not is_weak { continue }
-    row = bolt_row(text, name)
-    expect row.has("drain") == sweep.is_to_be_drained(block, target)
+    row = row_of(text, name)
+    expect row.any(cell => cell.starts_with("drain it")) == sweep.is_to_be_drained(block, target)
     if bolts.design(block, target, capacity) is some(bolting) {
       expect_row_adds_up(row, capacity)
       expect_row_holds(row, block, target)
@@ -131,14 +140,8 @@ test "printed bolts add up and hold on extreme sites whose bolts are tiny or vas
   }
 }
 
-// Returns what follows the label on its line.
-fn line_after(text: Str, label: Str) -> Text {
-  rest = text.cut_text("\n  {label}").1 else panic("no line for {label}")
-  rest.cut('\n').0.trim()
-}
-
 // The row ends with the safety factor, rounded down, and the verdict at the site's own target.
-fn expect_verdict(row: Str, safety: F64, target: Target) {
+fn expect_verdict(row: [Text], safety: F64, target: Target) {
   verdict = if safety >= target - 1e-9 {
     "ok"
   } else if safety >= 1.0 - 1e-9 {
@@ -147,8 +150,8 @@ fn expect_verdict(row: Str, safety: F64, target: Target) {
     "FAILS"
   }
 
-  figures = row.strip_suffix("  {verdict}") else panic("not {verdict}: {row}")
-  expect number(figures.words().last()).is_near(safety - 0.005, 0.005 + 1e-8 * (1.0 + safety))
+  expect row[row.size - 1] == verdict
+  expect number(row[row.size - 2]).is_near(safety - 0.005, 0.005 + 1e-8 * (1.0 + safety))
 }
 
 test "each pair and slab has one row, with its least safety factor and its verdict" (
@@ -159,20 +162,20 @@ test "each pair and slab has one row, with its least safety factor and its verdi
   quarry = Site { ..numbered(drawn), target_safety_factor: target }
   text = wedges_report.render(quarry, false).cut_text("\n  Bolting ").0
   for pair in survey.pairs(quarry, quarry.benches[0]) {
-    name = "J{pair.first} + J{pair.second}  "
-    expect text.count("\n  {name}") == 1
-    row = line_after(text, name)
+    name = "J{pair.first} + J{pair.second}"
+    expect text.count("\n  {name}  ") == 1
+    row = row_of(text, name)
     match pair.class {
       :free(free) => expect_verdict(row, sweep.least_safety(free.block), target)
       :no_wedge(reason) =>
-        expect row.contains(reason.name.replace("open_", "open-").replace("_", " "))
+        expect row[0].contains(reason.name.replace("open_", "open-").replace("_", " "))
     }
   }
 
   slabs = survey.slabs(quarry, quarry.benches[0])
   expect text.count(" + ") == 66 and text.count(" slab  ") == slabs.size
   for slab in slabs {
-    expect_verdict(line_after(text, "J{slab.joint} slab  "), sweep.least_safety(slab.block), target)
+    expect_verdict(row_of(text, "J{slab.joint} slab"), sweep.least_safety(slab.block), target)
   }
 }
 
@@ -214,23 +217,22 @@ test "the directions and slopes that are printed as needing no bolts need none" 
 ) {
   quarry = Site { ..numbered(random_site(seed, 4)), target_safety_factor: target }
   (face, text) = (quarry.benches[0], faces_report.render(quarry))
-  ranges = line_after(text, "Directions with no bolts:")
+  ranges = row_of(text, "Directions with no bolts:")[0]
   for degrees in 0..360 {
     turned = Bench { ..face, dip_direction: F64(degrees) }
     weak = count_weak(quarry, turned)
     expect is_in_ranges(ranges, F64(degrees)) == (weak == 0)
     if degrees % 15 != 0 { continue }
-    row = line_after(text, "{degrees.zero_pad(3)}  ")
-    [.., safety, count, slope] = row.words().list() else panic("a short row")
-    expect_worst(quarry, turned, row.cut_text("  ").0, safety)
+    [worst, safety, count, slope] = row_of(text, degrees.zero_pad(3)) else panic("not four cells")
+    expect_worst(quarry, turned, worst, safety)
     expect count.to_int() == weak
     expect_steepest(quarry, turned, slope)
   }
 
   if count_weak(quarry, face) > 0 { expect not is_in_ranges(ranges, face.dip_direction) }
-  expect_steepest(quarry, face, line_after(text, "Steepest slope with no bolts:"))
+  expect_steepest(quarry, face, row_of(text, "Steepest slope with no bolts:")[0])
 
-  best = line_after(text, "Best direction:")
+  best = row_of(text, "Best direction:")[0]
   weak =
     count_weak(quarry, Bench { ..face, dip_direction: degrees_in(best) else face.dip_direction })
   expect best.contains(": {weak} below target")
@@ -252,8 +254,8 @@ test "a bench is turned 2° inside a printed range, or is said to have no margin
   for seed in 0..600 {
     quarry = random_site(u32(seed), 3 + seed % 5)
     (face, text) = (quarry.benches[0], faces_report.render(quarry))
-    ranges = line_after(text, "Directions with no bolts:")
-    best = line_after(text, "Best direction:")
+    ranges = row_of(text, "Directions with no bolts:")[0]
+    best = row_of(text, "Best direction:")[0]
     is_warned = best.ends_with(", with no margin")
     if count_weak(quarry, face) == 0 {
       expect best.starts_with("as cut") and not is_warned
@@ -282,7 +284,7 @@ test "no direction inside a printed range needs bolts, even between whole degree
     bedded_site(seed),
   ]
   for quarry in quarries {
-    ranges = line_after(faces_report.render(quarry), "Directions with no bolts:")
+    ranges = row_of(faces_report.render(quarry), "Directions with no bolts:")[0]
     for step in 0..2520 {
       face = Bench { ..quarry.benches[0], dip_direction: F64(step) / 7.0 }
       if is_in_ranges(ranges, face.dip_direction) { expect count_weak(quarry, face) == 0 }

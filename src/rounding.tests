@@ -1,12 +1,12 @@
 // The reports that `pattern --round` gives for particular sites.
-import ./drilling { words_after }
 import ./pattern_report
+import ./readback { below_headings, listed_blocks, numbered, row_of }
 import ./samples { bench, joint, named, quarry_of, random_site, with_random_rig }
 import ./site { Rig, Site }
 
 // Returns the report from its pattern on.
 fn rounded(quarry: Site) -> Text {
-  pattern_report.render(quarry, rounds_spacing: true).lines()[4..].join("\n")
+  below_headings(pattern_report.render(quarry, rounds_spacing: true))
 }
 
 test "a spacing that's already a multiple, or a face with no pattern, prints as it did" {
@@ -99,8 +99,8 @@ test "the higher top row gets longer bolts, and isn't drilled if the rig can't r
 
   text = rounded(quarry)
   expect text.starts_with("  Pattern:    {pattern}\n")
-  expect words_after(text, "Bolts:")[0] == length
-  expect words_after(text, "J1 slab, per metre")[2..] == ["held"]
+  expect row_of(text, "Bolts:")[0].starts_with("{length} m long")
+  expect row_of(text, "J1 slab, per metre")[2..] == ["held"]
 }
 
 test "a bench isn't rounded if the closer grid could pull a held block too hard" {
@@ -110,7 +110,7 @@ test "a bench isn't rounded if the closer grid could pull a held block too hard"
   ]
   quarry = quarry_of(joints, bench(55.0, 71.0, 6.0), rock: 26.0, bolts: 150)
   expect rounded(quarry).contains(" m would lose J1 + J2\n")
-  expect words_after(rounded(quarry), "J1 + J2")[2..].join(" ") == "held, drain it"
+  expect row_of(rounded(quarry), "J1 + J2")[2..] == ["held, drain it"]
 }
 
 test "nor is it if that could weaken a block that's ok without bolts" {
@@ -162,16 +162,14 @@ test "a bench isn't rounded if that would lose a block, though the next bench is
       """
 }
 
-// Returns the table's rows, less their counts and safety factors.
-fn names_and_verdicts(text: Str) -> List<Text> {
-  (text.cut_text("  Verdict\n").1 else "").lines()
-    .map(line => "{line[2..].cut_text("  ").0}: {line.split_text("  ").last() else ""}")
+fn names_and_verdicts(text: Str) -> List<(Text, Text)> {
+  listed_blocks(text).map(name => (name, row_of(text, name)[2]))
 }
 
 test "every block has the same verdict with --round as without it" {
   set_time_limit(120s)
   seed = u32(each(0..500))
-  drawn = random_site(seed, 4)
+  drawn = numbered(random_site(seed, 4))
   for quarry in [drawn, with_random_rig(drawn, seed)] {
     expect names_and_verdicts(rounded(quarry)) == names_and_verdicts(pattern_report.render(quarry))
   }

@@ -1,6 +1,6 @@
 // What the report prints for wedges and slabs that water lifts, or nearly lifts.
 import ./bolts
-import ./readback { bolt_row, expect_bolting_table, number, printed_pull, tables }
+import ./readback { bolting_table, expect_bolting_table, number, printed_pull, row_of, tables }
 import ./samples { bench, joint, named, quarry_of, turned }
 import ./site { Site }
 import ./survey
@@ -49,7 +49,7 @@ fn wet_wedge_quarry() -> Site {
 test "a lifted wedge is held by its bolts as they're printed" {
   quarry = wet_wedge_quarry()
   :free(free) = survey.pairs(quarry, quarry.benches[0])[0].class else panic("no wedge")
-  pull = printed_pull(bolt_row(wedges_report.render(quarry, false), "J1 + J2"))
+  pull = printed_pull(row_of(bolting_table(wedges_report.render(quarry, false)), "J1 + J2"))
   expect free.block.solve(free.block.load() + pull).safety_factor() >= 1.5
 }
 
@@ -184,7 +184,7 @@ test "a slab's bolts allow for pulling it sideways, to either side" {
   }
 
   expect_bolting_table(quarry)
-  row = bolt_row(wedges_report.render(quarry, false), "J1 slab, per metre")
+  row = row_of(bolting_table(wedges_report.render(quarry, false)), "J1 slab, per metre")
   expect row[..5].join(" ") == "face 290/-14 496.2 2 248.1"
 }
 
@@ -194,8 +194,10 @@ test "a lifted wedge is bolted even if more water would hold it" {
     named("Roof", joint(20.0, 100.0, friction: 89.0)),
     named("Floor", joint(15.0, 170.0, water: 70.0)),
   ]
-  row = bolt_row(
-    wedges_report.render(quarry_of(joints, bench(90.0, 180.0), rock: 25.0, bolts: 100), false),
+  row = row_of(
+    bolting_table(
+      wedges_report.render(quarry_of(joints, bench(90.0, 180.0), rock: 25.0, bolts: 100), false)
+    ),
     "Roof + Floor",
   )
   expect row.join(" ") == "face 058/-6 26354.1 264 99.9 drain it: bolted for 25% more water"
@@ -235,6 +237,9 @@ test "a lifted slab's bolts have the force that's found by hand for 25% more wat
     if printed <= uphill_limit { stops_slide } else { none }
   })
 
-  row = bolt_row(wedges_report.render(slab_quarry(110.0, water), false), "J1 slab, per metre")
+  row = row_of(
+    bolting_table(wedges_report.render(slab_quarry(110.0, water), false)),
+    "J1 slab, per metre",
+  )
   expect number(row[2]).is_near((forces.min() else panic("no force")) + 0.05, 0.05)
 }

@@ -1,3 +1,4 @@
+import ./readback { below_headings }
 import ./samples { bench, joint, quarry_of }
 import ./site { JointSet }
 
@@ -26,7 +27,7 @@ test "a safety factor is rounded down, and agrees with its verdict" {
 test "a joint that runs along the face is reported and bolted as a slab" {
   quarry =
     quarry_of([joint(45.0, 180.0), joint(80.0, 250.0)], bench(90.0, 180.0), rock: 25.0, bolts: 100)
-  expect render(quarry, false).lines()[4..].join("\n") == """
+  expect below_headings(render(quarry, false)) == """
       Pair             Result                    Trend/plunge  Width m  Depth m  Volume m3  Safety  Verdict
       45/180 + 80/250  open-ended: see its slab
 
