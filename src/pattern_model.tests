@@ -1,10 +1,10 @@
 // A slow, plain version of the owner's rules for a pattern. It tries pulls on the balance, and
 // shares nothing else with the program's search.
 import ./compass { WholeLine }
-import ./drilling { Body, Layout, printed_layout, row_points }
+import ./pattern_readback { Body, Layout, printed_layout, row_points }
 import ./pattern_report
-import ./readback { numbered, row_of }
-import ./samples { blocks_on, narrow_site, random_site, round_site, with_random_rig }
+import ./readback { row_of }
+import ./samples { blocks_on, narrow_site, numbered, random_site, round_site, with_random_rig }
 import ./site { Site }
 import ./sweep { reaches }
 

@@ -1,7 +1,7 @@
 // The reports that `pattern --round` gives for particular sites.
 import ./pattern_report
-import ./readback { below_headings, listed_blocks, numbered, row_of }
-import ./samples { bench, joint, named, quarry_of, random_site, with_random_rig }
+import ./readback { below_headings, listed_blocks, row_of }
+import ./samples { bench, joint, named, numbered, quarry_of, random_site, with_random_rig }
 import ./site { Rig, Site }
 
 // Returns the report from its pattern on.

@@ -115,6 +115,13 @@ pub fn round_site(seed: u32) -> Site {
   )
 }
 
+// Names the joint sets J0, J1 and so on.
+pub fn numbered(take drawn: Site) -> Site {
+  var quarry = drawn
+  for at, edit set in quarry.joint_sets { set.name = "J{at}" }
+  quarry
+}
+
 // Returns the whole quarry, turned clockwise.
 pub fn turned(take quarry: Site, degrees: F64) -> Site {
   var after = quarry

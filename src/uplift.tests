@@ -1,9 +1,10 @@
 // What the report prints for wedges and slabs that water lifts, or nearly lifts.
 import ./bolts
-import ./readback { bolting_table, expect_bolting_table, number, printed_pull, row_of, tables }
+import ./readback { bolting_table, number, printed_pull, row_of, tables }
 import ./samples { bench, joint, named, quarry_of, turned }
 import ./site { Site }
 import ./survey
+import ./wedges_readback { expect_bolting_table }
 import ./wedges_report
 
 // The slab's weight presses on each metre of J1 with 200 kN, and 25 kPa pushes back with 346 kN.

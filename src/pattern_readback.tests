@@ -3,9 +3,10 @@
 import ./balance { Block }
 import ./compass { Vector, WholeLine }
 import ./pattern_report
-import ./readback { listed_blocks, number, numbered, row_of }
+import ./readback { listed_blocks, number, row_of }
 import ./samples {
-  NamedBlock, blocks_on, extreme_site, narrow_site, random_site, round_site, with_random_rig,
+  NamedBlock, blocks_on, extreme_site, narrow_site, numbered, random_site, round_site,
+  with_random_rig,
 }
 import ./site { Bench, Site }
 import ./sweep
