@@ -177,3 +177,18 @@ test "every drawn block that's below the target gets bolts, if its joints have 5
     }
   }
 }
+
+// The claims say that bolts are advised whenever they pass the check, but not that any ever do.
+test "over nine in ten lifted blocks on drawn sites are advised bolts" {
+  set_time_limit(120s)
+  var lifted = 0, bolted = 0
+  for seed in 0..4_000 {
+    for block in random_blocks(u32(seed)) {
+      if block.solve(block.load()).sliding is not :lifted { continue }
+      lifted += 1
+      if advise(block, 1.5, 100) is some(:drain_and_bolt(_)) { bolted += 1 }
+    }
+  }
+
+  expect lifted > 1_000 and 10 * bolted > 9 * lifted
+}

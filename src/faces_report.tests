@@ -1,3 +1,4 @@
+// What `faces` prints for particular sites. faces_readback.tests has the tests on drawn sites.
 import ./readback { below_headings }
 import ./samples { bench, joint, named, quarry_of }
 import ./site { JointSet }
@@ -133,4 +134,21 @@ test "a wedge that's only closed between two joints a degree apart still ends a 
     .contains("1.27  below target")
   ranges = summary_for(quarry_of(joints, bench(70.0, 90.0), rock: 26.0, bolts: 250))[1]
   expect ranges == "Directions with no bolts: 181° to 180°"
+}
+
+// With all of its water, the wedge is at the target at 207° and at 208°, but not at 207.5°.
+test "a direction isn't called safe because water holds its wedge" {
+  joints = [
+    named("J1", joint(60.0, 230.0, 37.0)),
+    named("J2", joint(58.0, 212.0, 43.0, water: 1.0)),
+  ]
+  text = render(quarry_of(joints, bench(58.0, 180.0, 28.0), rock: 26.0, bolts: 250))
+  expect below_headings(text).lines()[..4].join("\n") == """
+      As cut:                        nothing can slide
+      Directions with no bolts:      212° to 202°
+      Best direction:                as cut: nothing can slide
+      Steepest slope with no bolts:  58°, if the face isn't turned
+    """
+  expect text.contains("\n  210     J1 + J2    0.13             1                  57°\n")
+  expect text.count("     -             -             0                  58°\n") == 23
 }

@@ -163,3 +163,26 @@ test "a wedge that's nearly lifted is held with more water, and is to be drained
       J1 + J2             3     >10  held, drain it
     """
 }
+
+test "a wedge that only stands while it's wet gets a pattern" {
+  expect below_headings(pattern_report.render(samples.pressed_wedge_site([]))) == """
+      Pattern:    2.7 m square, along 000/21
+      Rows:       6
+      Bolts:      4.5 m long, at 250 kN each
+      Per 100 m:  228 bolts, and 1026.0 m of drilling
+
+      Block    Fewest bolts  Safety  Verdict
+      J1 + J2             4    1.67  held
+    """
+}
+
+// The slab's weight presses on its joint with 103 kPa.
+test "a block that meets the target isn't to be drained, even if more water would lift it" {
+  quarry = quarry_of(
+    [named("J1", joint(20.0, 180.0, 80.0, water: 90.0))],
+    bench(90.0, 180.0, 9.0),
+    rock: 26.0,
+    bolts: 250,
+  )
+  expect pattern_report.render(quarry).ends_with("  ok without bolts\n")
+}

@@ -2,8 +2,6 @@
 // layout.
 import vectors { vec3 }
 import ./compass { Vector }
-import ./site { Site }
-import ./wedges_report
 
 // Returns a report without the site's heading, the first bench's heading or the last newline.
 pub fn below_headings(report: Str) -> Text { report.lines()[4..].join("\n") }
@@ -31,8 +29,4 @@ pub fn printed_pull(row: [Text]) -> Vector {
   (trend, plunge) = (number(bearing).to_radians(), number(angle).to_radians())
   vec3(plunge.cos() * trend.sin(), plunge.cos() * trend.cos(), -plunge.sin())
     .scale(number(row[3]) * number(row[4]))
-}
-
-pub fn tables(quarry: Site, shows_forces: Bool = false) -> Text {
-  below_headings(wedges_report.render(quarry, shows_forces))
 }

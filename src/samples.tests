@@ -216,3 +216,13 @@ pub fn with_random_rig(take quarry: Site, seed: u32) -> Site {
 
   Site { ..quarry, rig, bolt_capacity_kn: [100, 250, 1000, 50_000][rng.below(4)] }
 }
+
+// Returns a site of J1, J2 and `others`. The water in J1 presses its wedge onto J2, and brings it
+// up to 1.74.
+pub fn pressed_wedge_site(others: [JointSet]) -> Site {
+  joints = [
+    named("J1", joint(45.0, 225.0, 40.0, water: 30.0)),
+    named("J2", joint(45.0, 211.0, 40.0, water: 5.0)),
+  ]
+  quarry_of(copy joints[..] + others, bench(80.0, 180.0, 15.0), rock: 26.0, bolts: 250)
+}
