@@ -205,3 +205,17 @@ test "a pattern holds narrow wedges as they dry, rounded or not" {
   seed = u32(each(0..300))
   expect_pattern_works(with_random_rig(narrow_site(seed, 4), seed), rounds_spacing: seed % 2 == 0)
 }
+
+fn names_and_verdicts(text: Str) -> List<(Text, Text)> {
+  listed_blocks(text).map(name => (name, row_of(text, name)[2]))
+}
+
+test "every block has the same verdict with --round as without it" {
+  set_time_limit(120s)
+  seed = u32(each(0..500))
+  drawn = numbered(random_site(seed, 4))
+  for quarry in [drawn, with_random_rig(drawn, seed)] {
+    expect names_and_verdicts(pattern_report.render(quarry, rounds_spacing: true))
+      == names_and_verdicts(pattern_report.render(quarry))
+  }
+}

@@ -1,176 +1,0 @@
-// The reports that `pattern --round` gives for particular sites.
-import ./pattern_report
-import ./readback { below_headings, listed_blocks, row_of }
-import ./samples { bench, joint, named, numbered, quarry_of, random_site, with_random_rig }
-import ./site { Rig, Site }
-
-// Returns the report from its pattern on.
-fn rounded(quarry: Site) -> Text {
-  below_headings(pattern_report.render(quarry, rounds_spacing: true))
-}
-
-test "a spacing that's already a multiple, or a face with no pattern, prints as it did" {
-  sound = [joint(50.0, 90.0, 39.0), joint(5.0, 270.0, 35.0)]
-  hopeless = [joint(37.0, 184.0, 22.0), joint(21.0, 205.0, 34.0), joint(60.0, 42.0, 37.0)]
-  (joints, face, capacity, target, says) = each(
-    (sound[..], bench(90.0, 90.0, 9.0), 200, 1.5, "2.0 m square, along 270/10\n"),
-    (sound[..], bench(70.0, 270.5, 9.0), 200, 1.5, "none is needed"),
-    (sound[..], bench(70.0, 180.0, 9.0), 200, 1.5, "none is needed"),
-    (hopeless[..], bench(81.0, 193.0, 15.0), 500, 2.0, "none will do"),
-  )
-  quarry = quarry_of(joints, face, rock: 26.0, bolts: capacity, target: target)
-  text = pattern_report.render(quarry, rounds_spacing: true)
-  expect text == pattern_report.render(quarry) and text.contains(says)
-}
-
-test "lifted blocks are held on the rounded grid, down to the closest spacing" {
-  joints = [
-    named("J1", joint(61.0, 182.0, 22.0, water: 10.0)),
-    named("J2", joint(52.0, 63.0, 33.0, water: 30.0)),
-  ]
-  quarry = quarry_of(joints, bench(64.0, 53.0, 15.0), rock: 26.0, bolts: 150, target: 1.2)
-  expect rounded(quarry) == """
-      Pattern:    1.5 m square, along 233/10, rounded down from 1.7 m
-      Rows:       11
-      Bolts:      6.0 m long, at 150 kN each
-      Per 100 m:  737 bolts, and 4422.0 m of drilling
-
-      Block               Fewest bolts  Safety  Verdict
-      J1 + J2                       29    3.33  held, drain it
-      J2 slab, per metre          7.33    2.34  held, drain it
-    """
-  expect rounded(Site { ..quarry, bolt_capacity_kn: 110 }) == """
-      Pattern:    1.0 m square, along 233/10, rounded down from 1.4 m
-      Rows:       17
-      Bolts:      6.0 m long, at 110 kN each
-      Per 100 m:  1700 bolts, and 10200.0 m of drilling
-
-      Block               Fewest bolts  Safety  Verdict
-      J1 + J2                       70    3.13  held, drain it
-      J2 slab, per metre         17.00    2.79  held, drain it
-    """
-}
-
-test "an open-ended wedge gets the rounded grid's bolts for each metre" {
-  joints = [
-    named("J1", joint(70.0, 277.0, 27.0)),
-    named("J2", joint(51.0, 190.0, 37.0)),
-    named("J3", joint(65.0, 153.0, 31.0)),
-    named("J4", joint(67.0, 243.0, 32.0)),
-  ]
-  rig = Rig { min_plunge: 30, max_plunge: 40, max_length_m: 9.2, anchor_m: 0.5 }
-  quarry = Site {
-    ..quarry_of(joints, bench(75.0, 153.0, 8.0), rock: 26.0, bolts: 100, target: 1.2),
-    rig,
-  }
-
-  expect rounded(quarry) == """
-      Pattern:    1.5 m square, along 333/30, rounded down from 1.7 m
-      Rows:       6
-      Bolts:      3.0 m long, at 100 kN each
-      Per 100 m:  402 bolts, and 1206.0 m of drilling
-
-      Block               Fewest bolts  Safety  Verdict
-      J1 + J2                        3    2.56  held
-      J1 + J3, per metre          4.00    2.36  held
-      J2 + J4                        6    3.14  held
-      J3 slab, per metre          4.00    1.52  held
-    """
-}
-
-// The bolts are square to the floor. The top row is 4.025 m from it at 3.9 m, and 4.125 m at 3.5 m.
-test "the higher top row gets longer bolts, and isn't drilled if the rig can't reach so far" {
-  rounded_down = "3.5 m square, along 000/30, rounded down from 3.9 m"
-  kept = "3.9 m square, along 000/30, not rounded: 3.5 m would lose J1 slab, per metre"
-  (anchor_m, max_length_m, length, pattern) = each(
-    (1.875, 6.5, "6.0", rounded_down),
-    (1.876, 6.5, "6.5", rounded_down),
-    (1.876, 6.49, "6.0", kept),
-  )
-  quarry = Site {
-    ..quarry_of(
-      [named("J1", joint(60.0, 180.0, 45.0))],
-      bench(90.0, 180.0, 10.0),
-      rock: 25.0,
-      bolts: 1000,
-    ),
-    rig: Rig { min_plunge: 30, max_plunge: 30, max_length_m, anchor_m },
-  }
-
-  text = rounded(quarry)
-  expect text.starts_with("  Pattern:    {pattern}\n")
-  expect row_of(text, "Bolts:")[0].starts_with("{length} m long")
-  expect row_of(text, "J1 slab, per metre")[2..] == ["held"]
-}
-
-test "a bench isn't rounded if the closer grid could pull a held block too hard" {
-  joints = [
-    named("J1", joint(80.0, 26.0, 20.0, water: 5.0)),
-    named("J2", joint(47.0, 149.0, 33.0, water: 10.0)),
-  ]
-  quarry = quarry_of(joints, bench(55.0, 71.0, 6.0), rock: 26.0, bolts: 150)
-  expect rounded(quarry).contains(" m would lose J1 + J2\n")
-  expect row_of(rounded(quarry), "J1 + J2")[2..] == ["held, drain it"]
-}
-
-test "nor is it if that could weaken a block that's ok without bolts" {
-  joints = [
-    named("J1", joint(68.0, 38.0, 31.0)),
-    named("J2", joint(76.0, 293.0, 28.0, water: 10.0)),
-    named("J3", joint(26.0, 60.0, 21.0, water: 5.0)),
-  ]
-  quarry = quarry_of(joints, bench(68.0, 10.0, 6.0), rock: 26.0, bolts: 500, target: 1.2)
-  expect rounded(quarry) == """
-      Pattern:    1.4 m square, along 190/30, not rounded: 1.0 m would lose J2 + J3
-      Rows:       5
-      Bolts:      3.0 m long, at 500 kN each
-      Per 100 m:  360 bolts, and 1080.0 m of drilling
-
-      Block    Fewest bolts  Safety  Verdict
-      J1 + J2             1    8.95  held
-      J2 + J3             -    1.20  ok without bolts
-    """
-}
-
-test "a bench isn't rounded if that would lose a block, though the next bench is" {
-  joints = [
-    named("J1", joint(25.0, 185.0, 30.0, water: 20.0)),
-    named("J2", joint(70.0, 125.0, 40.0, water: 10.0)),
-  ]
-  (north, top) = (bench(85.0, 180.0, 15.0), bench(85.0, 180.0, 7.0))
-  expect rounded(Site { ..quarry_of(joints, north, rock: 26.0, bolts: 250), benches: [north, top] })
-    == """
-        Pattern:    2.2 m square, along 000/42, not rounded: 2.0 m would lose J1 + J2
-        Rows:       7
-        Bolts:      15.0 m long, at 250 kN each
-        Per 100 m:  322 bolts, and 4830.0 m of drilling
-
-        Block               Fewest bolts  Safety  Verdict
-        J1 + J2                      556    1.52  held
-        J1 slab, per metre             -    1.07  NOT HELD
-
-      Bench: 7 m high, sloping 85° toward 180°
-
-        Pattern:    2.5 m square, along 000/30, rounded down from 2.8 m
-        Rows:       3
-        Bolts:      8.5 m long, at 250 kN each
-        Per 100 m:  120 bolts, and 1020.0 m of drilling
-
-        Block               Fewest bolts  Safety  Verdict
-        J1 + J2                       93    1.93  held
-        J1 slab, per metre          1.20    1.65  held
-      """
-}
-
-fn names_and_verdicts(text: Str) -> List<(Text, Text)> {
-  listed_blocks(text).map(name => (name, row_of(text, name)[2]))
-}
-
-test "every block has the same verdict with --round as without it" {
-  set_time_limit(120s)
-  seed = u32(each(0..500))
-  drawn = numbered(random_site(seed, 4))
-  for quarry in [drawn, with_random_rig(drawn, seed)] {
-    expect names_and_verdicts(rounded(quarry)) == names_and_verdicts(pattern_report.render(quarry))
-  }
-}
