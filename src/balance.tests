@@ -17,7 +17,7 @@ test "the textbook's wedge has the textbook's safety factor" {
 }
 
 // This wedge of 72 m3 weighs 1800 kN. Its line plunges at 45°, and each side is 18√3 m2.
-test "a symmetric wedge, dry, wet and lifted" {
+test "a symmetric wedge has the forces that are found by hand, dry, wet and lifted" {
   dip = 2.0.sqrt().atan().to_degrees()
   dry = solved(joint(dip, 135.0), joint(dip, 225.0))
   expect is_close(dry.driving, 1800.0 / 2.0.sqrt())

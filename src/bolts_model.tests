@@ -82,12 +82,12 @@ test "each block gets the bolts that a slow search of every direction finds" {
   for block in random_blocks(u32(seed)) { expect_as_modelled(block, target, capacity) }
 }
 
-test "so does each narrow wedge" {
+test "each narrow wedge gets the bolts that a slow search of every direction finds" {
   set_time_limit(120s)
   for block in narrow_blocks(u32(each(0..20))) { expect_as_modelled(block, 1.5, 250) }
 }
 
-test "so does a wedge that water lifts from its floor and jams under its roof" {
+test "a wedge that water jams under its roof gets the bolts that a slow search finds" {
   (roof, floor) = (joint(20.0, 100.0, friction: 89.0), joint(15.0, 170.0, water: 70.0))
   expect_as_modelled(block_of(roof, floor, bench(90.0, 180.0)) else panic("no wedge"), 1.5, 100)
 }

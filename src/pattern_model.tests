@@ -156,7 +156,7 @@ test "each face gets the pattern that a slow search finds, rounded or not" {
   }
 }
 
-test "so does each face of narrow wedges" {
+test "each face of narrow wedges gets the pattern that a slow search finds, rounded or not" {
   set_time_limit(120s)
   seed = u32(each(0..60))
   expect_as_modelled(with_random_rig(narrow_site(seed, 3), seed))

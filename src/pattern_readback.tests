@@ -182,19 +182,19 @@ test "a printed pattern holds and anchors what it says, wherever a block sits" (
   }
 }
 
-test "that's so on extreme sites too, whose blocks can be tiny or vast" {
+test "a pattern holds and anchors what it says on extreme sites, whose blocks can be tiny or vast" {
   set_time_limit(120s)
   seed = u32(each(0..300))
   expect_pattern_works(with_random_rig(extreme_site(seed), seed), rounds_spacing: false)
 }
 
-test "a rounded pattern holds and anchors what it says too" (seed: u32) {
+test "a rounded pattern holds and anchors what it says, wherever a block sits" (seed: u32) {
   for drawn in [random_site(seed, 6), round_site(seed)] {
     expect_pattern_works(with_random_rig(drawn, seed), rounds_spacing: true)
   }
 }
 
-test "and so does a rounded pattern on an extreme site" {
+test "a rounded pattern holds and anchors what it says on extreme sites" {
   set_time_limit(120s)
   seed = u32(each(0..300))
   expect_pattern_works(with_random_rig(extreme_site(seed), seed), rounds_spacing: true)

@@ -192,7 +192,7 @@ test "a pattern's safety factor prints as >10 just when it's above 10" {
 
 fn rounded(quarry: Site) -> Text { below_headings(render(quarry, rounds_spacing: true)) }
 
-test "a spacing that's already a multiple, or a face with no pattern, prints as it did" {
+test "--round changes nothing if the spacing is already a multiple, or there's no pattern" {
   sound = [joint(50.0, 90.0, 39.0), joint(5.0, 270.0, 35.0)]
   hopeless = [joint(37.0, 184.0, 22.0), joint(21.0, 205.0, 34.0), joint(60.0, 42.0, 37.0)]
   (joints, face, capacity, target, says) = each(
@@ -296,7 +296,7 @@ test "a bench isn't rounded if the closer grid could pull a held block too hard"
   expect row_of(rounded(quarry), "J1 + J2")[2..] == ["held, drain it"]
 }
 
-test "nor is it if that could weaken a block that's ok without bolts" {
+test "a bench isn't rounded if the closer grid could weaken a block that's ok without bolts" {
   joints = [
     named("J1", joint(68.0, 38.0, 31.0)),
     named("J2", joint(76.0, 293.0, 28.0, water: 10.0)),

@@ -33,7 +33,7 @@ test "planes less than the limit apart are nearly parallel, and those at the lim
   expect not are_nearly_parallel(joint(dip, 150.0), joint(dip + 5.0, 150.0), 5.0)
 }
 
-test "each other reason for no wedge" {
+test "a pair whose line is level, locked in or open-ended makes no wedge" {
   expect shape(joint(0.0, 0.0), joint(60.0, 150.0)) is :no_wedge(:level_line)
   expect shape(joint(30.0, 150.0), joint(60.0, 330.0)) is :no_wedge(:level_line)
   expect shape(joint(50.0, 40.0), joint(50.0, 320.0)) is :no_wedge(:locked_in)

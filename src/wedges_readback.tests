@@ -92,7 +92,7 @@ test "printed bolts add up and hold on extreme sites, whose forces can be tiny o
   }
 }
 
-test "printed bolts add up and hold on extreme sites whose bolts are tiny or vast too" {
+test "printed bolts add up and hold on extreme sites, with tiny or vast capacities" {
   set_time_limit(240s)
   for seed in 0..2_000 {
     quarry = Site { ..extreme_site(u32(seed)), bolt_capacity_kn: [1, 7, 50_000][seed % 3] }

@@ -216,7 +216,7 @@ test "a slab with no friction is advised no bolts" {
   expect slab_row(joint(60.0, 150.0, 0.0), 150.0, 1.0) == "- - - - - no bolts are advised"
 }
 
-test "a plunge of -20 comes before -19" {
+test "of two plunges that need the same force, -20 is printed and not -19" {
   expect slab_row(joint(50.0, 330.0, 30.5), 330.0, 1.0) == "face 150/-20 297.0 2 148.5"
 }
 
@@ -294,7 +294,7 @@ test "a slab that 25% more water would lift is bolted for that" {
 }
 
 // Ten bolts would hold it at 30 kPa, and leave it at 0.83 at 33 kPa.
-test "so is a wedge" {
+test "a wedge that 25% more water would lift is bolted for that" {
   joints = [
     named("J1", joint(70.0, 215.0, 35.0, water: 30.0)),
     named("J2", joint(25.0, 140.0, 25.0, water: 30.0)),
