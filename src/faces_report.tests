@@ -152,3 +152,85 @@ test "a direction isn't called safe because water holds its wedge" {
   expect text.contains("\n  210     J1 + J2    0.13             1                  57°\n")
   expect text.count("     -             -             0                  58°\n") == 23
 }
+
+test "each bench has a summary, and a row for every 15°" {
+  joints = [
+    named("J1", joint(10.0, 180.0, 45.0, water: 70.0)),
+    named("J2", joint(20.0, 181.0, 45.0, water: 30.0)),
+  ]
+  quarry = quarry_of(joints, bench(70.0, 90.0, 10.0), rock: 26.0, bolts: 250)
+  benches = [
+    Bench { ..quarry.benches[0], name: "East" },
+    Bench { ..bench(9.0, 180.0), name: "Ramp" },
+  ]
+  expect render(Site { ..quarry, benches }) == """
+    Target safety factor 1.5, rock of 26 kN/m3, bolts of 250 kN
+
+    East: 10 m high, sloping 70° toward 90°
+
+      As cut:                        0 below target, and the worst is J1 + J2 at 171.98
+      Directions with no bolts:      181° to 180°
+      Best direction:                as cut: 0 below target, and the worst is J1 + J2 at 171.98
+      Steepest slope with no bolts:  70°, if the face isn't turned
+
+      Facing  Worst    Safety  Below target  Slope with no bolts
+      000     -             -             0                  70°
+      015     J1 + J2  142.19             0                  70°
+      030     J1 + J2  159.46             0                  70°
+      045     J1 + J2  165.07             0                  70°
+      060     J1 + J2  168.11             0                  70°
+      075     J1 + J2  170.23             0                  70°
+      090     J1 + J2  171.98             0                  70°
+      105     J1 + J2  173.65             0                  70°
+      120     J1 + J2  175.49             0                  70°
+      135     J1 + J2  177.87             0                  70°
+      150     J1 + J2  181.77             0                  70°
+      165     J2 slab    1.91             0                  70°
+      180     J2 slab    1.91             0                  70°
+      195     J2 slab    1.91             0                  70°
+      210     -             -             0                  70°
+      225     -             -             0                  70°
+      240     -             -             0                  70°
+      255     -             -             0                  70°
+      270     -             -             0                  70°
+      285     -             -             0                  70°
+      300     -             -             0                  70°
+      315     -             -             0                  70°
+      330     -             -             0                  70°
+      345     -             -             0                  70°
+
+    Ramp: 10 m high, sloping 9° toward 180°
+
+      As cut:                        nothing can slide
+      Directions with no bolts:      all
+      Best direction:                as cut: nothing can slide
+      Steepest slope with no bolts:  9°, if the face isn't turned
+
+      Facing  Worst    Safety  Below target  Slope with no bolts
+      000     -             -             0                   9°
+      015     J1 + J2   41.87             0                   9°
+      030     J1 + J2  131.74             0                   9°
+      045     J1 + J2  146.78             0                   9°
+      060     J1 + J2  153.70             0                   9°
+      075     J1 + J2  157.59             0                   9°
+      090     J1 + J2  159.97             0                   9°
+      105     J1 + J2  161.38             0                   9°
+      120     J1 + J2  161.96             0                   9°
+      135     J1 + J2  161.50             0                   9°
+      150     J1 + J2  158.96             0                   9°
+      165     J1 + J2  148.60             0                   9°
+      180     -             -             0                   9°
+      195     -             -             0                   9°
+      210     -             -             0                   9°
+      225     -             -             0                   9°
+      240     -             -             0                   9°
+      255     -             -             0                   9°
+      270     -             -             0                   9°
+      285     -             -             0                   9°
+      300     -             -             0                   9°
+      315     -             -             0                   9°
+      330     -             -             0                   9°
+      345     -             -             0                   9°
+
+    """
+}

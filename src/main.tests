@@ -145,6 +145,24 @@ test "every command refuses a bad rig" with scenarios {
   })
 }
 
+test "two benches whose names differ only in a space are refused" with scenarios {
+  input = limestone.utf8_lossy().replace("West wall", "North wall ")
+  with_tool(() => {
+    expect run_command("faces -", input: input)
+      == CommandResult { exit_code: 1, stderr: "quarry: two benches are named \"North wall \"\n" }
+  })
+}
+
+test "a misspelled setting is refused by its name" with scenarios {
+  input = limestone.utf8_lossy().replace("250,", `250, "target_safety": 2,`)
+  with_tool(() => {
+    refused = run_command("pattern -", input: input)
+    expect refused.exit_code == 1
+      and refused.stdout == ""
+      and refused.stderr.contains("target_safety")
+  })
+}
+
 test "a rig changes nothing in the other commands" {
   quarry = site.parse(limestone)
   rigged = Site { ..quarry, rig: site.Rig { min_plunge: 40, max_length_m: 1.0 } }

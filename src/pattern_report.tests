@@ -98,6 +98,25 @@ test "lifted blocks are held with more water, and are to be drained" {
     """
 }
 
+test "a block that's left out of a pattern is still marked to be drained" {
+  joints = [
+    named("J1", joint(64.0, 174.0, 29.0, water: 30.0)),
+    named("J2", joint(53.0, 204.0, 28.0, water: 5.0)),
+  ]
+  quarry = quarry_of(joints, bench(77.0, 190.0, 8.0), rock: 22.0, bolts: 100)
+  expect tables(quarry) == """
+      Pattern:    1.4 m square, along 010/13
+      Rows:       6
+      Bolts:      5.5 m long, at 100 kN each
+      Per 100 m:  432 bolts, and 2376.0 m of drilling
+
+      Block               Fewest bolts  Safety  Verdict
+      J1 + J2                       51    7.55  held, drain it
+      J1 slab, per metre             -    0.00  NOT HELD, drain it
+      J2 slab, per metre          4.28    1.81  held
+    """
+}
+
 test "an open-ended wedge is held for each metre" {
   joints = [
     named("J1", joint(70.0, 277.0, 27.0)),
@@ -294,6 +313,23 @@ test "a bench isn't rounded if the closer grid could pull a held block too hard"
   quarry = quarry_of(joints, bench(55.0, 71.0, 6.0), rock: 26.0, bolts: 150)
   expect rounded(quarry).contains(" m would lose J1 + J2\n")
   expect row_of(rounded(quarry), "J1 + J2")[2..] == ["held, drain it"]
+}
+
+test "a bench isn't rounded if that would lose a slab that only just meets the target" {
+  joints = [
+    named("J1", joint(60.0, 35.0, 27.0, water: 5.0)),
+    named("J2", joint(30.0, 213.0, 33.0, water: 10.0)),
+  ]
+  quarry = quarry_of(joints, bench(69.0, 19.0, 15.0), rock: 26.0, bolts: 500, target: 2.0)
+  expect rounded(quarry) == """
+      Pattern:    1.8 m square, along 199/19, not rounded: 1.5 m would lose J1 slab, per metre
+      Rows:       9
+      Bolts:      5.0 m long, at 500 kN each
+      Per 100 m:  504 bolts, and 2520.0 m of drilling
+
+      Block               Fewest bolts  Safety  Verdict
+      J1 slab, per metre          5.00    2.00  held
+    """
 }
 
 test "a bench isn't rounded if the closer grid could weaken a block that's ok without bolts" {

@@ -136,6 +136,61 @@ test "each wedge and its forces are reported at its weakest share of the water" 
     """
 }
 
+test "every pair has a row, whether or not it forms a wedge, and only weak blocks are bolted" {
+  joints = [
+    named("J1", joint(48.0, 140.0, 40.0)),
+    named("J2", joint(65.0, 245.0, 42.0)),
+    named("J3", joint(70.0, 252.0, 34.0)),
+    named("J4", joint(12.0, 20.0, 28.0)),
+    named("J5", joint(40.0, 180.0, 33.0)),
+  ]
+  quarry = quarry_of(joints, bench(70.0, 180.0, 12.0), rock: 26.0, bolts: 250)
+  expect tables(Site { ..quarry, parallel_below: 10.0 }) == """
+      Pair     Result                     Trend/plunge  Width m  Depth m  Volume m3  Safety  Verdict
+      J1 + J2  slides on both             179/41           15.7      9.5      298.9    1.29  below target
+      J1 + J3  slides on both             180/40           14.8      9.7      288.0    1.26  below target
+      J1 + J4  no wedge: locked in
+      J1 + J5  open-ended: see its slab
+      J2 + J3  no wedge: nearly parallel
+      J2 + J4  no wedge: locked in
+      J2 + J5  open-ended: see its slab
+      J3 + J4  no wedge: locked in
+      J3 + J5  open-ended: see its slab
+      J4 + J5  slides on both             094/3            open      9.9          -   10.28  ok
+
+      Slab     Result        Trend/plunge  Safety  Verdict
+      J5 slab  slides on J5  180/40          0.77  FAILS
+
+      Bolting             Drill from  Trend/plunge  Force kN  Bolts  Tension each kN
+      J1 + J2             face        009/-4           545.5      3            181.9
+      J1 + J3             face        007/-5           623.2      3            207.8
+      J5 slab, per metre  face        000/-17          442.5      2            221.3
+    """
+}
+
+test "an open-ended wedge's forces have no water from the joint at its end" {
+  joints = [
+    named("J1", joint(28.0, 180.0, 40.0, water: 10.0)),
+    named("J2", joint(25.0, 215.0, 15.0, water: 20.0)),
+  ]
+  quarry = quarry_of(joints, bench(70.0, 180.0, 12.0), rock: 26.0, bolts: 250)
+  expect tables(quarry, shows_forces: true) == """
+      Pair     Result          Trend/plunge  Width m  Depth m  Volume m3  Safety  Verdict
+      J1 + J2  slides on both  209/25           open     18.2          -    0.59  FAILS
+
+      Slab     Result        Trend/plunge  Safety  Verdict
+      J1 slab  slides on J1  180/28          1.41  below target
+
+      Forces, kN          Weight  Water 1  Water 2  Normal 1  Normal 2  Driving  Friction
+      J1 + J2, per metre  2839.4    255.6      0.0     148.3    2184.5   1195.0     709.8
+      J1 slab, per metre  2839.4    255.6      0.0    2251.4       0.0   1333.0    1889.2
+
+      Bolting             Drill from  Trend/plunge  Force kN  Bolts  Tension each kN
+      J1 + J2, per metre  face        335/-7           411.0      2            205.5
+      J1 slab, per metre  face        000/1             64.3      1             64.3
+    """
+}
+
 test share_text {
   1.0           => ""
   0.996         => " at 100% pressure"
@@ -193,6 +248,29 @@ test "an open-ended wedge is bolted for each metre" {
     quarry_of(joints, bench(70.0, 180.0, 12.0), rock: 26.0, bolts: 250),
   )
   expect row.join(" ") == "face 335/-7 329.6 2 164.8"
+}
+
+test "bolts that can't enter the face are drilled from the top" {
+  joints = [
+    named("J1", joint(79.0, 332.0, 32.0, water: 10.0)),
+    named("J2", joint(71.0, 305.0, 34.0, water: 30.0)),
+    named("J3", joint(88.0, 153.0, 23.0, water: 10.0)),
+  ]
+  quarry = quarry_of(joints, bench(76.0, 302.0, 8.0), rock: 22.0, bolts: 100, target: 1.0)
+  expect tables(quarry) == """
+      Pair     Result                        Trend/plunge  Width m  Depth m  Volume m3  Safety  Verdict
+      J1 + J2  slides on J1 at 13% pressure  269/67           14.9      0.9       17.1    0.30  FAILS
+      J1 + J3  slides on both                243/4             3.5     51.9      243.4   49.91  ok
+      J2 + J3  slides on J3 at 24% pressure  240/51           18.4      1.1       26.0    0.49  FAILS
+
+      Slab     Result           Trend/plunge  Safety  Verdict
+      J2 slab  lifted by water  305/71          0.00  FAILS
+
+      Bolting             Drill from  Trend/plunge  Force kN  Bolts  Tension each kN
+      J1 + J2             face        054/-19          148.5      2             74.3
+      J2 + J3             top         040/16           293.0      3             97.7
+      J2 slab, per metre  face        125/7            302.7      4             75.7  drain it: bolted for 25% more water
+    """
 }
 
 // Returns the row of bolts for J1's slab.
