@@ -4,7 +4,8 @@
 // printing, and the force balance decides whether the rounded bolts really hold.
 import ./balance { Block }
 import ./compass { Aim, Angle, Vector, WholeLine }
-import ./holding { Region, Span }
+import ./holding { Region }
+import ./pull_check { Span }
 import ./site { Capacity, Target }
 import ./water
 
@@ -234,7 +235,7 @@ fn Bolting.holds_as_printed(self, wettest: F64, block: Block, target: Target) ->
   }
 
   total = F64(@count) * F64(@printed().tension)
-  holding.holds_up_to(wettest, block, @aim.direction, Span { low: total, high: total }, target)
+  pull_check.holds_up_to(wettest, block, @aim.direction, Span { low: total, high: total }, target)
 }
 
 // The count is the least that carries the force, once that's rounded up to a whole kilonewton.

@@ -5,10 +5,10 @@
 // convex, so it takes in one span of forces. But together they aren't, so a harder pull can lose a
 // block that a gentler one held, and the least force can't be found by bisecting. For the same
 // reason, a block that's held when it's dry and when it's wet can be lost in between.
-import ./balance { Balance, Block, Support }
+import ./balance { Block, Support }
 import ./compass { Vector }
+import ./pull_check { Span }
 import ./site { Target }
-import ./water
 
 // The pulls that bring a block to its target.
 pub type Region { pieces: List<Piece> }
@@ -124,9 +124,6 @@ pub fn least_force(regions: [Region], direction: Vector, limit: F64) -> F64? {
   least_in(regions, direction, Span { low: 0.0, high: limit })
 }
 
-// The forces from `low` to `high`.
-pub data Span { low: F64, high: F64 }
-
 fn least_in(regions: [Region], direction: Vector, span: Span) -> F64? {
   region = regions.first() else return span.low
   var least: F64? = none
@@ -180,85 +177,4 @@ fn Cone.clip(self, direction: Vector, span: Span) -> Span? {
 
 fn Cone.product(self, one: Vector, other: Vector) -> F64 {
   @grip * @grip * one.dot(@axis) * other.dot(@axis) - one.cross(@axis).dot(other.cross(@axis))
-}
-
-// On a joint with next to no friction, the driving force that's left can be so small beside the
-// pull that a float's own rounding would decide. So the pull has to hold whichever way that leans.
-pub fn holds(block: Block, direction: Vector, force: F64, target: Target) -> Bool {
-  claim if result {
-    block.solve(block.load() + direction.scale(force)).meets(target)
-  }
-
-  bolted = block.solve(block.load() + direction.scale(force))
-  at_worst = Balance { ..bolted, driving: bolted.driving + 1e-14 * force }
-  bolted.meets(target) and at_worst.meets(target)
-}
-
-// Returns whether every force in the span holds the block. While the same joints press on it, the
-// forces that hold are all in one piece. So it's enough to try the span's ends, and each force at
-// which a joint could take hold or let go.
-pub fn holds_throughout(block: Block, direction: Vector, span: Span, target: Target) -> Bool {
-  claim if result {
-    block.solve(block.load() + direction.scale(span.low)).meets(target)
-      and block.solve(block.load() + direction.scale(span.high)).meets(target)
-  }
-
-  if not [span.low, span.high].all(force => holds(block, direction, force, target)) { return false }
-  block.turning_points(block.load(), direction).all(force => {
-    not (span.low < force < span.high) or holds(block, direction, force, target)
-  })
-}
-
-// Returns whether every force in the span holds the block at every share of its water up to
-// `wettest`. Those forces and shares make a rectangle, and it's enough to try its edges. The ways
-// of sliding only meet inside it where the block is lifted, and then it's lifted on an edge too.
-pub fn holds_up_to(
-  wettest: F64,
-  block: Block,
-  direction: Vector,
-  span: Span,
-  target: Target,
-) -> Bool {
-  claim if result and 1.0 <= wettest {
-    stands(wettest, block, direction.scale(span.low), target)
-      and stands(wettest, block, direction.scale(span.high), target)
-  }
-
-  if not holds_at_share(1.0, block, direction, span, target) { return false }
-  if block.is_dry() { return true }
-  (wettest == 1.0 or holds_at_share(wettest, block, direction, span, target))
-    and holds_at_share(0.0, block, direction, span, target)
-    and holds_partly_wet(wettest, block, direction, span.low, target)
-    and holds_partly_wet(wettest, block, direction, span.high, target)
-}
-
-spec fn stands(wettest: F64, block: Block, pull: Vector, target: Target) -> Bool {
-  water.stands_up_to(1.0, block, pull, target) and water.stands_up_to(wettest, block, pull, target)
-}
-
-fn holds_at_share(part: F64, block: Block, direction: Vector, span: Span, target: Target) -> Bool {
-  claim if result {
-    water.meets_at(part, block, direction.scale(span.low), target)
-      and water.meets_at(part, block, direction.scale(span.high), target)
-  }
-
-  holds_throughout(block.with_water_scaled(part), direction, span, target)
-}
-
-fn holds_partly_wet(
-  wettest: F64,
-  block: Block,
-  direction: Vector,
-  force: F64,
-  target: Target,
-) -> Bool {
-  claim every part in block.turning_shares(direction.scale(force)) {
-    if result and 0.0 < part < wettest {
-      water.meets_at(part, block, direction.scale(force), target)
-    }
-  }
-
-  block.turning_shares(direction.scale(force)).all(part => {
-    not (0.0 < part < wettest) or holds(block.with_water_scaled(part), direction, force, target)
-  })
 }

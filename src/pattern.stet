@@ -3,8 +3,8 @@ import ./balance { Balance, Block }
 import ./bolts
 import ./compass { Aim, Angle }
 import ./grid { Grid, Metres, Share, Spacing, hair }
-import ./holding { Span }
 import ./outline { Outline }
+import ./pull_check { Span }
 import ./site { Bench, Rig, Site }
 import ./water
 
@@ -86,7 +86,7 @@ spec fn meets_target(rock: Rock, share: Share, aim: Aim, site: Site) -> Bool {
   }
 
   wettest = if not rock.is_ok(site) and water.can_lift(rock.block) { 1.25 } else { 1.0 }
-  holding.holds_up_to(wettest, rock.block, aim.direction, pulls, target)
+  pull_check.holds_up_to(wettest, rock.block, aim.direction, pulls, target)
 }
 
 spec fn Pattern.holds_all(self, rocks: [Rock], site: Site) -> Bool {
@@ -357,7 +357,7 @@ fn stays(rock: Rock, share: Share, aim: Aim, site: Site) -> Bool {
   var pulls = pulls_of(share, site)
   if rock.is_ok(site) { pulls.low = 0.0 }
   wettest = if rock.is_to_be_drained(site) { water.extra_share } else { 1.0 }
-  holding.holds_up_to(wettest, rock.block, aim.direction, pulls, site.target_safety_factor)
+  pull_check.holds_up_to(wettest, rock.block, aim.direction, pulls, site.target_safety_factor)
 }
 
 fn pulls_of(share: Share, site: Site) -> Span {
