@@ -25,8 +25,11 @@ pub data Reaction { normal: F64, friction: F64 }
 // `driving` is the part of the load that only friction can resist.
 pub data Balance { sliding: Sliding, first: Reaction, second: Reaction, driving: F64 }
 
-// A force under this share of the load is only rounding.
-const negligible = 1e-9
+// A force under this fraction of the load is only rounding.
+const force_noise_fraction = 1e-9
+
+// Rounding can leave a safety factor this far under its exact value.
+const safety_factor_allowance = 1e-9
 
 const no_contact = Reaction { normal: 0.0, friction: 0.0 }
 
@@ -122,17 +125,17 @@ pub fn Block.solve(self, load: Vector) -> Balance {
   first_alone = -load.dot(@first.inward)
   second_alone = -load.dot(@second.inward)
   cosine = @first.inward.dot(@second.inward)
-  first_shared = (first_alone - cosine * second_alone) / (1.0 - cosine * cosine)
-  second_shared = (second_alone - cosine * first_alone) / (1.0 - cosine * cosine)
+  first_with_both = (first_alone - cosine * second_alone) / (1.0 - cosine * cosine)
+  second_with_both = (second_alone - cosine * first_alone) / (1.0 - cosine * cosine)
 
-  noise = negligible * load.length()
-  keeps_first = presses(first_shared, noise)
-  keeps_second = not @is_slab and presses(second_shared, noise)
+  noise = force_noise_fraction * load.length()
+  keeps_first = presses(first_with_both, noise)
+  keeps_second = not @is_slab and presses(second_with_both, noise)
   if keeps_first and keeps_second {
     Balance {
       sliding: :on_both,
-      first: @first.pressing(first_shared),
-      second: @second.pressing(second_shared),
+      first: @first.pressing(first_with_both),
+      second: @second.pressing(second_with_both),
       driving: load.dot(@downhill).abs(),
     }
   } else if presses(first_alone, noise) and not keeps_second {
@@ -197,7 +200,7 @@ pub fn Balance.meets(self, target: F64) -> Bool {
   claim if @safety_factor() >= target { result }
   claim if result and 1.0 <= target <= 10.0 { @safety_factor() >= target - 1e-8 }
 
-  @safety_factor() >= target - negligible
+  @safety_factor() >= target - safety_factor_allowance
 }
 
 // Rounds down to hundredths, so that a block that's just under its target never seems to meet it.
@@ -206,5 +209,5 @@ pub fn Balance.rounded_safety_factor(self) -> F64 {
     @safety_factor() - 0.01 <= result <= @safety_factor() + 1e-8
   }
 
-  ((@safety_factor() + negligible) * 100.0).floor() / 100.0
+  ((@safety_factor() + safety_factor_allowance) * 100.0).floor() / 100.0
 }

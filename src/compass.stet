@@ -48,7 +48,7 @@ fn unit_vector(trend: Angle, plunge: Angle) -> Vector {
   vec3(plunge.cosine * trend.sine, plunge.cosine * trend.cosine, -plunge.sine)
 }
 
-// Whole degrees, whose sine and cosine are worked out once for all the lines that share them.
+// Whole degrees, whose sine and cosine are worked out once for all the lines that use them.
 pub type Angle { degrees: Int, sine: F64, cosine: F64 }
   claim identical(@sine, F64(@degrees).to_radians().sin())
   claim identical(@cosine, F64(@degrees).to_radians().cos())

@@ -31,10 +31,10 @@ pub fn Grid.bolts_per_100_m(self) -> Int {
 }
 
 // The bolts that a block gets, wherever it sits along the face.
-pub type Share = whole(fewest: Int, most: Int) | per_metre(rows: Size, spacing: Spacing)
+pub type BoltCount = whole(fewest: Int, most: Int) | per_metre(rows: Size, spacing: Spacing)
 
 // `width` is a wedge's along the crest, or none for a block that's given per metre.
-pub fn Grid.share(self, width: F64?) -> Share {
+pub fn Grid.bolts_in(self, width: F64?) -> BoltCount {
   at_crest = width else return :per_metre(@rows, @spacing)
 
   // These widths are in spacings. A face can have thousands of rows, so the loop doesn't divide.
@@ -46,7 +46,7 @@ pub fn Grid.share(self, width: F64?) -> Share {
   :whole(fewest, fewest + @rows)
 }
 
-pub fn Share.fewest_and_most(self) -> (F64, F64) {
+pub fn BoltCount.fewest_and_most(self) -> (F64, F64) {
   match self {
     :whole(fewest, most) => (F64(fewest), F64(most))
     :per_metre(rows, spacing) => (F64(rows) / F64(spacing), F64(rows) / F64(spacing))

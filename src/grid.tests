@@ -20,13 +20,13 @@ test "each row's bolts in 100 m are rounded up" {
 
 // At its five rows, this wedge is 9.9, 7.7, 5.5, 3.3 and 1.1 m wide.
 test "each row gives a wedge its width there over the spacing, or one more" {
-  expect Grid(bench(90.0, 0.0, 10.0), 2.0).share(11.0) == :whole(4 + 3 + 2 + 1 + 0, 15)
+  expect Grid(bench(90.0, 0.0, 10.0), 2.0).bolts_in(11.0) == :whole(4 + 3 + 2 + 1 + 0, 15)
 }
 
 test "a row that's a whole number of spacings wide has that many bolts" {
-  expect Grid(bench(90.0, 0.0, 10.0), 2.0).share(20.0) == :whole(9 + 7 + 5 + 3 + 1, 30)
+  expect Grid(bench(90.0, 0.0, 10.0), 2.0).bolts_in(20.0) == :whole(9 + 7 + 5 + 3 + 1, 30)
 }
 
 test "a block per metre gets rows over spacing, unrounded" {
-  expect Grid(bench(90.0, 0.0, 12.0), 4.0).share(none).fewest_and_most() == (0.75, 0.75)
+  expect Grid(bench(90.0, 0.0, 12.0), 4.0).bolts_in(none).fewest_and_most() == (0.75, 0.75)
 }

@@ -44,20 +44,20 @@ fn Wall.reach(self) -> F64 {
 }
 
 // Of the pulls that hold a wedge both dry and wet, this has those that hold it in between. Rising
-// water only lessens what two joints share. So the wedge stays on both, stays on one, or leaves one
-// for the other. To get from one alone to the other alone, it would have to float.
+// water only lessens what two joints carry together. So the wedge stays on both, stays on one, or
+// leaves one for the other. To get from one alone to the other alone, it would have to float.
 fn Region.partly_wet(dry_load: Vector, wet: Block, target: Target) -> Region {
   var on_both = List<Wall>(), pieces = List<Piece>()
   for (kept, freed) in [(wet.first, wet.second), (wet.second, wet.first)] {
     (axis, other) = (-kept.inward, -freed.inward)
-    (kept_share, freed_share) = (share(axis, other), share(other, axis))
-    on_both.push(Wall { normal: kept_share, distance: kept.water_force - dry_load.dot(kept_share) })
+    (kept_gauge, freed_gauge) = (gauge(axis, other), gauge(other, axis))
+    on_both.push(Wall { normal: kept_gauge, distance: kept.water_force - dry_load.dot(kept_gauge) })
 
     // The dry load's parts along these are its forces as `freed` lets go, times that joint's water.
-    normal = kept_share.scale(freed.water_force) - freed_share.scale(kept.water_force)
+    normal = kept_gauge.scale(freed.water_force) - freed_gauge.scale(kept.water_force)
     (friction, driving) = (normal.scale(kept.grip / target), wet.downhill.scale(freed.water_force))
 
-    stays_on_one = walls_of(dry_load, [axis, -freed_share])
+    stays_on_one = walls_of(dry_load, [axis, -freed_gauge])
     is_held_as_it_leaves = walls_of(dry_load, [normal, friction - driving, friction + driving])
     for walls in [stays_on_one, is_held_as_it_leaves] {
       pieces.push(Piece.of_walls(walls + walls_of(wet.load(), [axis]), none))
@@ -77,19 +77,21 @@ fn Region.new(block: Block, target: Target) -> Region {
   second = Cone.new(block.second, load, target)
 
   // If both joints carry a load, its parts along these are their normal forces and their friction.
-  (first_share, second_share) = (share(first.axis, second.axis), share(second.axis, first.axis))
-  friction = first_share.scale(first.grip) + second_share.scale(second.grip)
-  pyramid = [first_share, second_share, friction - block.downhill, friction + block.downhill]
+  (first_gauge, second_gauge) = (gauge(first.axis, second.axis), gauge(second.axis, first.axis))
+  friction = first_gauge.scale(first.grip) + second_gauge.scale(second.grip)
+  pyramid = [first_gauge, second_gauge, friction - block.downhill, friction + block.downhill]
   Region {
     pieces: [
       Piece.new(load, pyramid, none),
-      Piece.new(load, first.bounds() + [-second_share], first),
-      Piece.new(load, second.bounds() + [-first_share], second),
+      Piece.new(load, first.bounds() + [-second_gauge], first),
+      Piece.new(load, second.bounds() + [-first_gauge], second),
     ],
   }
 }
 
-fn share(axis: Vector, other: Vector) -> Vector {
+// Returns the vector that measures a joint's normal force, as its dot product with a load that both
+// joints carry. `axis` is that joint's, and `other` is the other joint's.
+fn gauge(axis: Vector, other: Vector) -> Vector {
   cosine = axis.dot(other)
   (axis - other.scale(cosine)).scale(1.0 / (1.0 - cosine * cosine))
 }

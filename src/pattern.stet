@@ -2,7 +2,7 @@
 import ./balance { Balance, Block }
 import ./bolts
 import ./compass { Aim, Angle }
-import ./grid { Grid, Metres, Share, Spacing, hair }
+import ./grid { Grid, Metres, BoltCount, Spacing, hair }
 import ./outline { Outline }
 import ./pull_check { Span }
 import ./site { Bench, Rig, Site }
@@ -67,7 +67,7 @@ spec fn can_drill(half_metres: Int, rig: Rig) -> Bool {
 spec fn Pattern.holds(self, rock: Rock, site: Site) -> Bool {
   opaque
   is_anchored(rock, @grid, @aim, @half_metres, site)
-    and meets_target(rock, @grid.share(rock.outline.width), @aim, site)
+    and meets_target(rock, @grid.bolts_in(rock.outline.width), @aim, site)
 }
 
 spec fn is_anchored(rock: Rock, grid: Grid, aim: Aim, half_metres: Int, site: Site) -> Bool {
@@ -76,9 +76,9 @@ spec fn is_anchored(rock: Rock, grid: Grid, aim: Aim, half_metres: Int, site: Si
       <= F64(half_metres)
 }
 
-spec fn meets_target(rock: Rock, share: Share, aim: Aim, site: Site) -> Bool {
+spec fn meets_target(rock: Rock, count: BoltCount, aim: Aim, site: Site) -> Bool {
   opaque
-  (fewest, most) = share.fewest_and_most()
+  (fewest, most) = count.fewest_and_most()
   (capacity, target) = (F64(site.bolt_capacity_kn), site.target_safety_factor)
   pulls = Span {
     low: if rock.is_ok(site) { 0.0 } else { fewest * capacity },
@@ -203,9 +203,9 @@ fn is_held_alone(rock: Rock, grids: [Grid], aims: [Aim], site: Site) -> Bool {
   }
 
   grids.any(grid => {
-    share = grid.share(rock.outline.width)
+    count = grid.bolts_in(rock.outline.width)
     aims.any(aim => {
-      half_metres_needed(rock, grid, aim, site) is not none and stays(rock, share, aim, site)
+      half_metres_needed(rock, grid, aim, site) is not none and stays(rock, count, aim, site)
     })
   })
 }
@@ -238,7 +238,7 @@ fn cheapest_on(grid: Grid, rocks: [Rock], aims: [Aim], site: Site) -> Pattern? {
   }
 
   // Counting a block's bolts takes a pass over the rows, so it's done once for all the plunges.
-  shares = rocks.map(rock => grid.share(rock.outline.width))
+  counts = rocks.map(rock => grid.bolts_in(rock.outline.width))
 
   // Trying every pull and every share of the water is slow, so this stops at the first that holds.
   anchored = aims.filter_map(aim => shortest(grid, aim, rocks, site))
@@ -254,41 +254,41 @@ fn cheapest_on(grid: Grid, rocks: [Rock], aims: [Aim], site: Site) -> Pattern? {
     }
   }
 
-  cheapest_that_stays(anchored, rocks, shares, site)
+  cheapest_that_stays(anchored, rocks, counts, site)
 }
 
 fn cheapest_that_stays(
   patterns: [Pattern],
   rocks: [Rock],
-  shares: [Share],
+  counts: [BoltCount],
   site: Site,
 ) -> Pattern? {
-  require shares.size == rocks.size
+  require counts.size == rocks.size
 
   claim if result is some(best) {
-    (any each in patterns { identical(best, each) }) and all_meet(rocks, shares, best.aim, site)
+    (any each in patterns { identical(best, each) }) and all_meet(rocks, counts, best.aim, site)
   }
 
   claim every other in patterns {
-    if all_meet(rocks, shares, other.aim, site) { result is some(best) and best.is_no_worse(other) }
+    if all_meet(rocks, counts, other.aim, site) { result is some(best) and best.is_no_worse(other) }
   }
 
   sorted = patterns.sorted_by(each => each.rank())
-  sorted.first_where(each => all_stay(rocks, shares, each.aim, site))
+  sorted.first_where(each => all_stay(rocks, counts, each.aim, site))
 }
 
-spec fn all_meet(rocks: [Rock], shares: [Share], aim: Aim, site: Site) -> Bool {
-  shares.size == rocks.size
-    and every at, rock in rocks { meets_target(rock, shares[at], aim, site) }
+spec fn all_meet(rocks: [Rock], counts: [BoltCount], aim: Aim, site: Site) -> Bool {
+  counts.size == rocks.size
+    and every at, rock in rocks { meets_target(rock, counts[at], aim, site) }
 }
 
-fn all_stay(rocks: [Rock], shares: [Share], aim: Aim, site: Site) -> Bool {
-  require shares.size == rocks.size
+fn all_stay(rocks: [Rock], counts: [BoltCount], aim: Aim, site: Site) -> Bool {
+  require counts.size == rocks.size
 
-  claim result == all_meet(rocks, shares, aim, site)
+  claim result == all_meet(rocks, counts, aim, site)
 
   for at, rock in rocks {
-    if not stays(rock, shares[at], aim, site) { return false }
+    if not stays(rock, counts[at], aim, site) { return false }
   }
 
   true
@@ -351,17 +351,17 @@ fn whole_half_metres(exact: F64) -> Int? {
 }
 
 // A block that's already ok can't count on its bolts, since they may not reach a joint.
-fn stays(rock: Rock, share: Share, aim: Aim, site: Site) -> Bool {
-  claim result == meets_target(rock, share, aim, site)
+fn stays(rock: Rock, count: BoltCount, aim: Aim, site: Site) -> Bool {
+  claim result == meets_target(rock, count, aim, site)
 
-  var pulls = pulls_of(share, site)
+  var pulls = pulls_of(count, site)
   if rock.is_ok(site) { pulls.low = 0.0 }
   wettest = if rock.is_to_be_drained(site) { water.extra_share } else { 1.0 }
   pull_check.holds_up_to(wettest, rock.block, aim.direction, pulls, site.target_safety_factor)
 }
 
-fn pulls_of(share: Share, site: Site) -> Span {
-  (fewest, most) = share.fewest_and_most()
+fn pulls_of(count: BoltCount, site: Site) -> Span {
+  (fewest, most) = count.fewest_and_most()
   Span { low: fewest * F64(site.bolt_capacity_kn), high: most * F64(site.bolt_capacity_kn) }
 }
 
@@ -450,12 +450,12 @@ fn half_metres_to_hold(rock: Rock, grid: Grid, aim: Aim, site: Site) -> Int? {
     }
   }
 
-  if not stays(rock, grid.share(rock.outline.width), aim, site) { return none }
+  if not stays(rock, grid.bolts_in(rock.outline.width), aim, site) { return none }
   half_metres_needed(rock, grid, aim, site)
 }
 
 // A held block's balance is with its fewest bolts, at its weakest share of the site's water.
-pub type Verdict = held(Share, Balance) | ok_without_bolts | not_held
+pub type Verdict = held(BoltCount, Balance) | ok_without_bolts | not_held
 
 pub fn Plan.verdict(self, rock: Rock, site: Site) -> Verdict {
   claim if self is not :drill(_) { (result is :ok_without_bolts) == rock.is_ok(site) }
@@ -482,17 +482,17 @@ pub fn Plan.verdict(self, rock: Rock, site: Site) -> Verdict {
     return if rock.is_ok(site) { :ok_without_bolts } else { :not_held }
   }
 
-  share = grid.share(rock.outline.width)
+  count = grid.bolts_in(rock.outline.width)
   needed = half_metres_needed(rock, grid, aim, site) else return :not_held
-  if needed > half_metres or not stays(rock, share, aim, site) { return :not_held }
+  if needed > half_metres or not stays(rock, count, aim, site) { return :not_held }
   if rock.is_ok(site) { return :ok_without_bolts }
-  pull = aim.direction.scale(pulls_of(share, site).low)
-  :held(share, water.weakest(rock.block, pull).balance)
+  pull = aim.direction.scale(pulls_of(count, site).low)
+  :held(count, water.weakest(rock.block, pull).balance)
 }
 
 // The block stands with its most bolts, and with its fewest, or with none if it's already ok.
 spec fn Pattern.keeps_up(self, rock: Rock, wettest: F64, site: Site) -> Bool {
-  (fewest, most) = @grid.share(rock.outline.width).fewest_and_most()
+  (fewest, most) = @grid.bolts_in(rock.outline.width).fewest_and_most()
   (capacity, target) = (F64(site.bolt_capacity_kn), site.target_safety_factor)
   least = if rock.is_ok(site) { 0.0 } else { fewest * capacity }
   water.stands_up_to(wettest, rock.block, @aim.direction.scale(least), target)

@@ -1,7 +1,7 @@
 // Words the report of `pattern`: each bench's pattern, and its verdict on each block.
 import parallel
 import ./balance { Balance }
-import ./grid { Share }
+import ./grid { BoltCount }
 import ./pattern { Plan, Rock, Rounding, Verdict }
 import ./site { Bench, Site }
 import ./survey
@@ -70,7 +70,7 @@ fn rounding_remark(chosen: Plan, rounding: Rounding, blocks: [Named]) -> Text {
 fn verdict_cells(rock: Rock, given: Verdict, site: Site) -> List<Text> {
   remark = if rock.is_to_be_drained(site) { ", drain it" } else { "" }
   match given {
-    :held(share, bolted) => [fewest_text(share), capped_safety_text(bolted), "held{remark}"]
+    :held(count, bolted) => [fewest_text(count), capped_safety_text(bolted), "held{remark}"]
     :ok_without_bolts => ["-", capped_safety_text(rock.balance), "ok without bolts"]
     :not_held => ["-", capped_safety_text(rock.balance), "NOT HELD{remark}"]
   }
@@ -78,8 +78,8 @@ fn verdict_cells(rock: Rock, given: Verdict, site: Site) -> List<Text> {
 
 type BoltsPerMetre = Decimal(2)
 
-fn fewest_text(share: Share) -> Text {
-  match share {
+fn fewest_text(count: BoltCount) -> Text {
+  match count {
     :whole(fewest, _) => "{fewest}"
     :per_metre(rows, spacing) => BoltsPerMetre(10 * rows).div(spacing.units, :down).text()
   }

@@ -61,13 +61,13 @@ spec fn stands(wettest: F64, block: Block, pull: Vector, target: Target) -> Bool
   water.stands_up_to(1.0, block, pull, target) and water.stands_up_to(wettest, block, pull, target)
 }
 
-fn holds_at_share(part: F64, block: Block, direction: Vector, span: Span, target: Target) -> Bool {
+fn holds_at_share(share: F64, block: Block, direction: Vector, span: Span, target: Target) -> Bool {
   claim if result {
-    water.meets_at(part, block, direction.scale(span.low), target)
-      and water.meets_at(part, block, direction.scale(span.high), target)
+    water.meets_at(share, block, direction.scale(span.low), target)
+      and water.meets_at(share, block, direction.scale(span.high), target)
   }
 
-  holds_throughout(block.with_water_scaled(part), direction, span, target)
+  holds_throughout(block.with_water_scaled(share), direction, span, target)
 }
 
 fn holds_partly_wet(
@@ -77,13 +77,13 @@ fn holds_partly_wet(
   force: F64,
   target: Target,
 ) -> Bool {
-  claim every part in block.turning_shares(direction.scale(force)) {
-    if result and 0.0 < part < wettest {
-      water.meets_at(part, block, direction.scale(force), target)
+  claim every share in block.turning_shares(direction.scale(force)) {
+    if result and 0.0 < share < wettest {
+      water.meets_at(share, block, direction.scale(force), target)
     }
   }
 
-  block.turning_shares(direction.scale(force)).all(part => {
-    not (0.0 < part < wettest) or holds(block.with_water_scaled(part), direction, force, target)
+  block.turning_shares(direction.scale(force)).all(share => {
+    not (0.0 < share < wettest) or holds(block.with_water_scaled(share), direction, force, target)
   })
 }
