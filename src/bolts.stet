@@ -49,12 +49,12 @@ const tie_ratio = 1.0 + 1e-9
 pub fn advise(block: Block, target: Target, capacity: Capacity) -> Advice? {
   // Any block's bolts hold it at the target as it dries, when they're put in exactly as printed.
   claim if succeeds and result is some(:bolt(given) | :drain_and_bolt(given)) {
-    is_held(1.0, block, given.pull(), target)
+    water.meets_at_critical_shares(1.0, block, given.pull(), target)
   }
 
   // If it's to be drained, they hold it with up to 25% more water, too.
   claim if succeeds and result is some(:drain_and_bolt(given)) {
-    is_held(1.25, block, given.pull(), target)
+    water.meets_at_critical_shares(1.25, block, given.pull(), target)
   }
 
   // All bolts add up, and can be put in, as they're printed.
@@ -88,11 +88,6 @@ pub fn advise(block: Block, target: Target, capacity: Capacity) -> Advice? {
     (none, false) => :no_bolts
     (none, true) => :drain_only
   }
-}
-
-spec fn is_held(wettest: F64, block: Block, pull: Vector, target: Target) -> Bool {
-  opaque
-  water.stands_up_to(wettest, block, pull, target)
 }
 
 // The bolts enter the face, or failing that the top, at 15° or more, and head through a real joint.
@@ -162,8 +157,10 @@ fn wettest_share(block: Block) -> F64 {
 spec fn Bolting.is_sound(self, block: Block, target: Target, capacity: Capacity) -> Bool {
   @is_counted(capacity)
     and can_be_installed(block, @surface, @aim.line)
-    and is_held(1.0, block, @printed().pull(), target)
-    and if water.can_lift(block) { is_held(1.25, block, @printed().pull(), target) }
+    and water.meets_at_critical_shares(1.0, block, @printed().pull(), target)
+    and if water.can_lift(block) {
+      water.meets_at_critical_shares(1.25, block, @printed().pull(), target)
+    }
 }
 
 // Returns bolts that hold the block as they're printed, among them all that tie for the least
@@ -182,7 +179,7 @@ fn shortlist(block: Block, target: Target, capacity: Capacity) -> List<Bolting> 
     trend = Angle(step * 137 % 360)
     for plunge in plunges {
       bolting = propose(block, regions, Aim(trend, plunge), capacity, limit) else continue
-      if not bolting.holds_as_printed(wettest, block, target) { continue }
+      if not bolting.meets_as_printed(wettest, block, target) { continue }
       found.push(bolting)
       limit = min(limit, bolting.force * tie_ratio)
     }
@@ -228,14 +225,20 @@ fn cheapest(choices: [Bolting]) -> Bolting? {
   ties.min_by(choice => (choice.aim.line.trend, choice.aim.line.plunge))
 }
 
-fn Bolting.holds_as_printed(self, wettest: F64, block: Block, target: Target) -> Bool {
+fn Bolting.meets_as_printed(self, wettest: F64, block: Block, target: Target) -> Bool {
   claim if result and 1.0 <= wettest <= 1.25 {
-    is_held(1.0, block, @printed().pull(), target)
-      and is_held(wettest, block, @printed().pull(), target)
+    water.meets_at_critical_shares(1.0, block, @printed().pull(), target)
+      and water.meets_at_critical_shares(wettest, block, @printed().pull(), target)
   }
 
   total = F64(@count) * F64(@printed().tension)
-  pull_check.holds_up_to(wettest, block, @aim.direction, Span { low: total, high: total }, target)
+  pull_check.meets_over_span_and_shares(
+    wettest,
+    block,
+    @aim.direction,
+    Span { low: total, high: total },
+    target,
+  )
 }
 
 // The count is the least that carries the force, once that's rounded up to a whole kilonewton.

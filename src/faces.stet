@@ -16,19 +16,19 @@ pub data Outlook { face: Bench, worst: Hazard?, below_target: Int }
 pub fn Outlook.is_safe(self) -> Bool { @below_target == 0 }
 
 // Every wedge and slab on the face meets the target without bolts.
-spec fn stands(site: Site, face: Bench) -> Bool {
+spec fn needs_no_bolts(site: Site, face: Bench) -> Bool {
   opaque
-  all_meet(survey.pairs(site, face), survey.slabs(site, face), site.target_safety_factor)
+  all_are_ok(survey.pairs(site, face), survey.slabs(site, face), site.target_safety_factor)
 }
 
-spec fn all_meet(pairs: [Pair], slabs: [Slab], target: F64) -> Bool {
+spec fn all_are_ok(pairs: [Pair], slabs: [Slab], target: F64) -> Bool {
   (every pair in pairs {
     if pair.class is :free(free) { free.balance.meets(target) }
   }) and (every slab in slabs { slab.balance.meets(target) })
 }
 
 pub fn outlook(site: Site, face: Bench) -> Outlook {
-  claim result.is_safe() == stands(site, face)
+  claim result.is_safe() == needs_no_bolts(site, face)
   claim identical(result.face, face)
 
   // The report says that nothing can slide if there's no worst block.
@@ -54,7 +54,7 @@ pub fn outlook(site: Site, face: Bench) -> Outlook {
 }
 
 fn count_below(pairs: [Pair], slabs: [Slab], target: F64) -> Int {
-  claim (result == 0) == all_meet(pairs, slabs, target)
+  claim (result == 0) == all_are_ok(pairs, slabs, target)
 
   pairs.count(pair => pair.class is :free(free) and not free.balance.meets(target))
     + slabs.count(slab => not slab.balance.meets(target))
@@ -65,7 +65,7 @@ fn weakest(pairs: [Pair], slabs: [Slab], target: F64) -> Hazard? {
     == (slabs.is_empty() and every pair in pairs { pair.class is :no_wedge(_) })
   claim if result is some(worst) { none_is_weaker(pairs, slabs, worst.balance) }
   claim if result is some(worst) {
-    worst.balance.meets(target) == all_meet(pairs, slabs, target)
+    worst.balance.meets(target) == all_are_ok(pairs, slabs, target)
   }
 
   hazards = pairs.filter_map(pair => wedge_hazard(pair))
@@ -137,11 +137,11 @@ pub fn directions(site: Site, bench: Bench) -> Directions {
 
   // The safe ranges have every whole degree that needs no bolts, and no other.
   claim every degrees in 0..360 {
-    is_covered(degrees, result.safe) == stands(site, facing(bench, degrees))
+    is_covered(degrees, result.safe) == needs_no_bolts(site, facing(bench, degrees))
   }
 
   // No range runs through the bench's own direction if it needs bolts as it's cut.
-  claim if not stands(site, bench) {
+  claim if not needs_no_bolts(site, bench) {
     every arc in result.safe { not arc.runs_through(bench.dip_direction) }
   }
 
@@ -156,34 +156,38 @@ pub fn directions(site: Site, bench: Bench) -> Directions {
   claim identical(result.best.face, bench)
     or any degrees in 0..360 { identical(result.best.face, facing(bench, degrees)) }
   claim identical(result.best, outlook(site, result.best.face))
-  claim result.best.is_safe() == stands(site, result.best.face)
+  claim result.best.is_safe() == needs_no_bolts(site, result.best.face)
 
   // A bench that needs no bolts isn't turned.
-  claim if stands(site, bench) { identical(result.best.face, bench) }
+  claim if needs_no_bolts(site, bench) { identical(result.best.face, bench) }
 
   // Any other is turned to a direction that needs none, if there is one.
   claim every degrees in 0..360 {
-    if stands(site, facing(bench, degrees)) { stands(site, result.best.face) }
+    if needs_no_bolts(site, facing(bench, degrees)) { needs_no_bolts(site, result.best.face) }
   }
 
   // That's said to have no margin just when no degree is 2° inside a safe range.
   claim result.has_no_margin
-    == (not stands(site, bench)
-      and stands(site, result.best.face)
+    == (not needs_no_bolts(site, bench)
+      and needs_no_bolts(site, result.best.face)
       and every degrees in 0..360 { not is_well_inside(degrees, result.safe) })
 
   // Otherwise it's the least turn to such a degree, and nothing 1° or 2° either way needs bolts.
-  claim if not stands(site, bench) and stands(site, result.best.face) and not result.has_no_margin {
+  claim if not needs_no_bolts(site, bench)
+      and needs_no_bolts(site, result.best.face)
+      and not result.has_no_margin {
     any degrees in 0..360 {
       identical(result.best.face, facing(bench, degrees))
         and is_nearest_well_inside(degrees, result.safe, bench)
-        and every off in -2..=2 { stands(site, facing(bench, (degrees + off).floor_mod(360))) }
+        and every off in -2..=2 {
+          needs_no_bolts(site, facing(bench, (degrees + off).floor_mod(360)))
+        }
     }
   }
 
   // With no margin, it's the least turn that needs no bolts.
   claim every degrees in 0..360 {
-    if result.has_no_margin and stands(site, facing(bench, degrees)) {
+    if result.has_no_margin and needs_no_bolts(site, facing(bench, degrees)) {
       turn_to(result.best.face, bench) <= turn_to(facing(bench, degrees), bench)
     }
   }
@@ -191,7 +195,7 @@ pub fn directions(site: Site, bench: Bench) -> Directions {
   // If every direction needs bolts, none has a worst block that's stronger than the best one's.
   claim is_no_worse(result.best, result.as_cut, bench)
   claim every degrees in 0..360 {
-    if not stands(site, result.best.face) {
+    if not needs_no_bolts(site, result.best.face) {
       is_no_worse(result.best, outlook(site, facing(bench, degrees)), bench)
     }
   }
@@ -363,16 +367,16 @@ fn rank(choice: Outlook, as_cut: Bench) -> (Bool, F64, Int, F64) {
 // flatter face cuts thinner wedges, which water may lift.
 pub fn steepest_safe_slope(site: Site, bench: Bench) -> Slope? {
   claim if result is some(slope) {
-    slope <= bench.slope and stands(site, Bench { ..bench, slope })
+    slope <= bench.slope and needs_no_bolts(site, Bench { ..bench, slope })
   }
 
-  // A bench that stands as it's cut isn't flattened.
-  claim if stands(site, bench) { result is some(slope) and slope == bench.slope }
+  // A bench that needs no bolts as it's cut isn't flattened.
+  claim if needs_no_bolts(site, bench) { result is some(slope) and slope == bench.slope }
 
   // No whole degree that's steeper would do, and none at all would if there's no answer.
   claim every degrees in 1..=90 {
     if (result else 0.0) < F64(degrees) <= bench.slope {
-      not stands(site, Bench { ..bench, slope: F64(degrees) })
+      not needs_no_bolts(site, Bench { ..bench, slope: F64(degrees) })
     }
   }
 

@@ -64,10 +64,11 @@ spec fn can_drill(half_metres: Int, rig: Rig) -> Bool {
   0 <= half_metres <= 200 and F64(half_metres) <= 2.0 * rig.max_length_m
 }
 
+// A pattern holds a block if it both anchors it and brings it to the target.
 spec fn Pattern.holds(self, rock: Rock, site: Site) -> Bool {
   opaque
   is_anchored(rock, @grid, @aim, @half_metres, site)
-    and meets_target(rock, @grid.bolts_in(rock.outline.width), @aim, site)
+    and spec_meets_with_any_count(rock, @grid.bolts_in(rock.outline.width), @aim, site)
 }
 
 spec fn is_anchored(rock: Rock, grid: Grid, aim: Aim, half_metres: Int, site: Site) -> Bool {
@@ -76,7 +77,8 @@ spec fn is_anchored(rock: Rock, grid: Grid, aim: Aim, half_metres: Int, site: Si
       <= F64(half_metres)
 }
 
-spec fn meets_target(rock: Rock, count: BoltCount, aim: Aim, site: Site) -> Bool {
+// What `meets_with_any_count` has to work out, with the rule's own numbers.
+spec fn spec_meets_with_any_count(rock: Rock, count: BoltCount, aim: Aim, site: Site) -> Bool {
   opaque
   (fewest, most) = count.fewest_and_most()
   (capacity, target) = (F64(site.bolt_capacity_kn), site.target_safety_factor)
@@ -86,7 +88,7 @@ spec fn meets_target(rock: Rock, count: BoltCount, aim: Aim, site: Site) -> Bool
   }
 
   wettest = if not rock.is_ok(site) and water.can_lift(rock.block) { 1.25 } else { 1.0 }
-  pull_check.holds_up_to(wettest, rock.block, aim.direction, pulls, target)
+  pull_check.meets_over_span_and_shares(wettest, rock.block, aim.direction, pulls, target)
 }
 
 spec fn Pattern.holds_all(self, rocks: [Rock], site: Site) -> Bool {
@@ -205,7 +207,8 @@ fn is_held_alone(rock: Rock, grids: [Grid], aims: [Aim], site: Site) -> Bool {
   grids.any(grid => {
     count = grid.bolts_in(rock.outline.width)
     aims.any(aim => {
-      half_metres_needed(rock, grid, aim, site) is not none and stays(rock, count, aim, site)
+      half_metres_needed(rock, grid, aim, site) is not none
+        and meets_with_any_count(rock, count, aim, site)
     })
   })
 }
@@ -254,10 +257,10 @@ fn cheapest_on(grid: Grid, rocks: [Rock], aims: [Aim], site: Site) -> Pattern? {
     }
   }
 
-  cheapest_that_stays(anchored, rocks, counts, site)
+  cheapest_that_meets(anchored, rocks, counts, site)
 }
 
-fn cheapest_that_stays(
+fn cheapest_that_meets(
   patterns: [Pattern],
   rocks: [Rock],
   counts: [BoltCount],
@@ -266,29 +269,37 @@ fn cheapest_that_stays(
   require counts.size == rocks.size
 
   claim if result is some(best) {
-    (any each in patterns { identical(best, each) }) and all_meet(rocks, counts, best.aim, site)
+    (any each in patterns { identical(best, each) })
+      and spec_all_meet_with_any_count(rocks, counts, best.aim, site)
   }
 
   claim every other in patterns {
-    if all_meet(rocks, counts, other.aim, site) { result is some(best) and best.is_no_worse(other) }
+    if spec_all_meet_with_any_count(rocks, counts, other.aim, site) {
+      result is some(best) and best.is_no_worse(other)
+    }
   }
 
   sorted = patterns.sorted_by(each => each.rank())
-  sorted.first_where(each => all_stay(rocks, counts, each.aim, site))
+  sorted.first_where(each => all_meet_with_any_count(rocks, counts, each.aim, site))
 }
 
-spec fn all_meet(rocks: [Rock], counts: [BoltCount], aim: Aim, site: Site) -> Bool {
+spec fn spec_all_meet_with_any_count(
+  rocks: [Rock],
+  counts: [BoltCount],
+  aim: Aim,
+  site: Site,
+) -> Bool {
   counts.size == rocks.size
-    and every at, rock in rocks { meets_target(rock, counts[at], aim, site) }
+    and every at, rock in rocks { spec_meets_with_any_count(rock, counts[at], aim, site) }
 }
 
-fn all_stay(rocks: [Rock], counts: [BoltCount], aim: Aim, site: Site) -> Bool {
+fn all_meet_with_any_count(rocks: [Rock], counts: [BoltCount], aim: Aim, site: Site) -> Bool {
   require counts.size == rocks.size
 
-  claim result == all_meet(rocks, counts, aim, site)
+  claim result == spec_all_meet_with_any_count(rocks, counts, aim, site)
 
   for at, rock in rocks {
-    if not stays(rock, counts[at], aim, site) { return false }
+    if not meets_with_any_count(rock, counts[at], aim, site) { return false }
   }
 
   true
@@ -350,14 +361,18 @@ fn whole_half_metres(exact: F64) -> Int? {
   if F64(below) < exact { below + 1 } else { below }
 }
 
-// A block that's already ok can't count on its bolts, since they may not reach a joint.
-fn stays(rock: Rock, count: BoltCount, aim: Aim, site: Site) -> Bool {
-  claim result == meets_target(rock, count, aim, site)
+// Returns whether the block meets the target at every pull from its fewest bolts to its most, and
+// at every share of its water. A block that's already ok can't count on its bolts, since they may
+// not reach a joint.
+fn meets_with_any_count(rock: Rock, count: BoltCount, aim: Aim, site: Site) -> Bool {
+  claim result == spec_meets_with_any_count(rock, count, aim, site)
 
   var pulls = pulls_of(count, site)
   if rock.is_ok(site) { pulls.low = 0.0 }
   wettest = if rock.is_to_be_drained(site) { water.extra_share } else { 1.0 }
-  pull_check.holds_up_to(wettest, rock.block, aim.direction, pulls, site.target_safety_factor)
+  pull_check.meets_over_span_and_shares(
+    wettest, rock.block, aim.direction, pulls, site.target_safety_factor,
+  )
 }
 
 fn pulls_of(count: BoltCount, site: Site) -> Span {
@@ -450,7 +465,7 @@ fn half_metres_to_hold(rock: Rock, grid: Grid, aim: Aim, site: Site) -> Int? {
     }
   }
 
-  if not stays(rock, grid.bolts_in(rock.outline.width), aim, site) { return none }
+  if not meets_with_any_count(rock, grid.bolts_in(rock.outline.width), aim, site) { return none }
   half_metres_needed(rock, grid, aim, site)
 }
 
@@ -472,9 +487,9 @@ pub fn Plan.verdict(self, rock: Rock, site: Site) -> Verdict {
   // Any block that's said to meet the target under a pattern does so as it dries, and a weak one
   // that water can lift does so with up to 25% more.
   claim if self is :drill(chosen) and result is not :not_held {
-    chosen.keeps_up(rock, 1.0, site)
+    chosen.meets_with_fewest_and_most(rock, 1.0, site)
       and if result is :held(_, _) and water.can_lift(rock.block) {
-        chosen.keeps_up(rock, 1.25, site)
+        chosen.meets_with_fewest_and_most(rock, 1.25, site)
       }
   }
 
@@ -484,19 +499,25 @@ pub fn Plan.verdict(self, rock: Rock, site: Site) -> Verdict {
 
   count = grid.bolts_in(rock.outline.width)
   needed = half_metres_needed(rock, grid, aim, site) else return :not_held
-  if needed > half_metres or not stays(rock, count, aim, site) { return :not_held }
+  if needed > half_metres or not meets_with_any_count(rock, count, aim, site) { return :not_held }
   if rock.is_ok(site) { return :ok_without_bolts }
   pull = aim.direction.scale(pulls_of(count, site).low)
   :held(count, water.weakest(rock.block, pull).balance)
 }
 
-// The block stands with its most bolts, and with its fewest, or with none if it's already ok.
-spec fn Pattern.keeps_up(self, rock: Rock, wettest: F64, site: Site) -> Bool {
+// The block meets the target with its most bolts, and with its fewest, or with none if it's already
+// ok.
+spec fn Pattern.meets_with_fewest_and_most(self, rock: Rock, wettest: F64, site: Site) -> Bool {
   (fewest, most) = @grid.bolts_in(rock.outline.width).fewest_and_most()
   (capacity, target) = (F64(site.bolt_capacity_kn), site.target_safety_factor)
   least = if rock.is_ok(site) { 0.0 } else { fewest * capacity }
-  water.stands_up_to(wettest, rock.block, @aim.direction.scale(least), target)
-    and water.stands_up_to(wettest, rock.block, @aim.direction.scale(most * capacity), target)
+  water.meets_at_critical_shares(wettest, rock.block, @aim.direction.scale(least), target)
+    and water.meets_at_critical_shares(
+      wettest,
+      rock.block,
+      @aim.direction.scale(most * capacity),
+      target,
+    )
 }
 
 // The plan that's chosen loses no block that's already ok.

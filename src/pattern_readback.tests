@@ -110,7 +110,7 @@ pub fn Body.drill(
   Drilled { count, longest: @to_first_joint(row + step.scale(low + shift), direction) }
 }
 
-fn expect_stands(body: Body, row: [Text], layout: Layout, quarry: Site) {
+fn expect_held_wherever_it_sits(body: Body, row: [Text], layout: Layout, quarry: Site) {
   (face, direction) = (quarry.benches[0], layout.line.direction())
   points = row_points(face, layout.spacing)
   for shift in [0.0013, 0.2017, 0.4513, 0.5507, 0.8011] {
@@ -149,7 +149,7 @@ fn expect_row(body: Body, row: [Text], layout: Layout?, quarry: Site) {
   }
 
   if not verdict.starts_with("NOT HELD") and layout is some(drilled) {
-    expect_stands(body, row, drilled, quarry)
+    expect_held_wherever_it_sits(body, row, drilled, quarry)
   }
 }
 

@@ -4,8 +4,8 @@ import ./compass { WholeLine }
 import ./samples { bench, block_of, joint, narrow_blocks, random_blocks }
 import ./sweep
 
-fn expect_throughout_as_sampled(block: Block, direction: Vector, span: Span, target: Target) {
-  if not holds_throughout(block, direction, span, target) { return }
+fn expect_span_as_sampled(block: Block, direction: Vector, span: Span, target: Target) {
+  if not meets_over_span(block, direction, span, target) { return }
   for step in 0..=40 {
     force = span.low + (span.high - span.low) * F64(step) / 40.0
     bolted = block.solve(block.load() + direction.scale(force))
@@ -18,9 +18,9 @@ test "a span doesn't hold just because both of its ends do" {
   block = block_of(joint(65.0, 140.0, 55.0), joint(65.0, 155.0, 20.0, 20.0), bench(90.0, 180.0))
     else panic("no wedge")
   direction = WholeLine { trend: 0, plunge: 20 }.direction()
-  expect holds_throughout(block, direction, Span { low: 0.0, high: 100.0 }, 1.5)
-  expect holds_throughout(block, direction, Span { low: 500.0, high: 6000.0 }, 1.5)
-  expect not holds_throughout(block, direction, Span { low: 100.0, high: 500.0 }, 1.5)
+  expect meets_over_span(block, direction, Span { low: 0.0, high: 100.0 }, 1.5)
+  expect meets_over_span(block, direction, Span { low: 500.0, high: 6000.0 }, 1.5)
+  expect not meets_over_span(block, direction, Span { low: 100.0, high: 500.0 }, 1.5)
 }
 
 // Such wedges are too rare to be drawn at random.
@@ -34,8 +34,9 @@ test "no gap is missed in a wedge that's lost and then held again, whichever joi
   direction = WholeLine { trend: 0, plunge }.direction()
   for (first, second) in [(one, other), (other, one)] {
     block = block_of(first, second, bench(slope, 180.0)) else panic("no wedge")
-    expect holds(block, direction, 0.0, 1.5) and holds(block, direction, 6000.0, 1.5)
-    expect not holds_throughout(block, direction, Span { low: 0.0, high: 6000.0 }, 1.5)
+    expect meets_at_force(block, direction, 0.0, 1.5)
+      and meets_at_force(block, direction, 6000.0, 1.5)
+    expect not meets_over_span(block, direction, Span { low: 0.0, high: 6000.0 }, 1.5)
   }
 }
 
@@ -45,12 +46,7 @@ test "the force balance agrees with every span that's said to hold" (seed: u32, 
       for plunge in 0..=90 by 30 {
         direction = WholeLine { trend, plunge }.direction()
         for low in [0.0, block.weight] {
-          expect_throughout_as_sampled(
-            block,
-            direction,
-            Span { low, high: 5.0 * block.weight },
-            target,
-          )
+          expect_span_as_sampled(block, direction, Span { low, high: 5.0 * block.weight }, target)
         }
       }
     }
@@ -77,8 +73,8 @@ test "a span doesn't hold if the block is lifted partway through it" {
   }
 
   east = vec3(1.0, 0.0, 0.0)
-  expect holds(sliver, east, 0.0, 1.5) and holds(sliver, east, 20.0, 1.5)
-  expect not holds_throughout(sliver, east, Span { low: 0.0, high: 20.0 }, 1.5)
+  expect meets_at_force(sliver, east, 0.0, 1.5) and meets_at_force(sliver, east, 20.0, 1.5)
+  expect not meets_over_span(sliver, east, Span { low: 0.0, high: 20.0 }, 1.5)
 }
 
 test "a sweep agrees with every span that's said to hold at every share" (
@@ -90,7 +86,7 @@ test "a sweep agrees with every span that's said to hold at every share" (
       for low in [0.0, 0.5, 1.0, 2.0] {
         direction = WholeLine { trend, plunge: 20 }.direction()
         span = Span { low: low * block.weight, high: (low + 1.0) * block.weight }
-        if not holds_up_to(1.25, block, direction, span, target) { continue }
+        if not meets_over_span_and_shares(1.25, block, direction, span, target) { continue }
         for step in 0..=10 {
           pull = direction.scale(span.low + block.weight * F64(step) / 10.0)
           expect sweep.least_safety(block, pull, 1.25) >= target - 1e-8

@@ -29,13 +29,19 @@ pub spec fn is_critical(share: F64, wettest: F64, block: Block, pull: Vector) ->
           and any each in block.turning_shares(pull) { identical(each, share) })))
 }
 
-pub spec fn stands_up_to(wettest: F64, block: Block, pull: Vector, target: F64) -> Bool {
+pub spec fn meets_at_critical_shares(
+  wettest: F64,
+  block: Block,
+  pull: Vector,
+  target: F64,
+) -> Bool {
+  opaque
   every share: F64 {
-    if is_critical(share, wettest, block, pull) { meets_at(share, block, pull, target) }
+    if is_critical(share, wettest, block, pull) { meets_at_share(share, block, pull, target) }
   }
 }
 
-pub spec fn meets_at(share: F64, block: Block, pull: Vector, target: F64) -> Bool {
+pub spec fn meets_at_share(share: F64, block: Block, pull: Vector, target: F64) -> Bool {
   opaque
   balance_at(share, block, pull).meets(target)
 }
