@@ -4,6 +4,7 @@
 // printing, and the force balance decides whether the rounded bolts really hold.
 import ./balance { Block }
 import ./compass { Aim, Angle, Vector, WholeLine }
+import ./free_block { FreeBlock }
 import ./holding { Region }
 import ./pull_check { Span }
 import ./site { Capacity, Target }
@@ -46,34 +47,34 @@ const least_entry_sine = 15.0.to_radians().sin() - 1e-12
 const tie_ratio = 1.0 + 1e-9
 
 // Returns none if the block needs nothing.
-pub fn advise(block: Block, target: Target, capacity: Capacity) -> Advice? {
+pub fn advise(free: FreeBlock, target: Target, capacity: Capacity) -> Advice? {
   // Any block's bolts hold it at the target as it dries, when they're put in exactly as printed.
   claim if succeeds and result is some(:bolt(given) | :drain_and_bolt(given)) {
-    water.meets_at_critical_shares(1.0, block, given.pull(), target)
+    water.meets_at_critical_shares(1.0, free.block, given.pull(), target)
   }
 
   // If it's to be drained, they hold it with up to 25% more water, too.
   claim if succeeds and result is some(:drain_and_bolt(given)) {
-    water.meets_at_critical_shares(1.25, block, given.pull(), target)
+    water.meets_at_critical_shares(1.25, free.block, given.pull(), target)
   }
 
   // All bolts add up, and can be put in, as they're printed.
   claim if succeeds and result is some(:bolt(given) | :drain_and_bolt(given)) {
-    given.adds_up(capacity) and can_be_installed(block, given.surface, given.line)
+    given.adds_up(capacity) and can_be_installed(free.block, given.surface, given.line)
   }
 
   // A block gets advice just when it's below the target, and is then to be drained just when
   // water can lift it.
   claim if succeeds {
-    (result is none) == water.weakest(block).balance.meets(target)
+    (result is none) == water.weakest(free.block).balance.meets(target)
   }
 
   claim if succeeds and result is some(advice) {
-    (advice is :drain_and_bolt(_) | :drain_only) == water.can_lift(block)
+    (advice is :drain_and_bolt(_) | :drain_only) == water.can_lift(free.block)
   }
 
   // It gets the bolts that were designed for it, if any were, and is refused only if its design is.
-  claim if design(block, target, capacity) returns designed {
+  claim if design(free, target, capacity) returns designed {
     succeeds and match result {
       some(:bolt(given) | :drain_and_bolt(given)) =>
         designed is some(bolting) and given.is_rounded_from(bolting)
@@ -81,8 +82,8 @@ pub fn advise(block: Block, target: Target, capacity: Capacity) -> Advice? {
     }
   }
 
-  if water.weakest(block).balance.meets(target) { return none }
-  match (design(block, target, capacity), water.can_lift(block)) {
+  if free.is_ok(target) { return none }
+  match (design(free, target, capacity), water.can_lift(free.block)) {
     (some(bolting), false) => :bolt(bolting.printed())
     (some(bolting), true) => :drain_and_bolt(bolting.printed())
     (none, false) => :no_bolts
@@ -131,17 +132,19 @@ spec fn is_rounded_up(printed: Kilonewtons, exact: F64) -> Bool {
 }
 
 // Returns none if the block needs no bolts, or if no direction's bolts hold it.
-pub fn design(block: Block, target: Target, capacity: Capacity) -> Bolting? {
-  claim if water.weakest(block).balance.meets(target) { succeeds and result is none }
-  claim if succeeds and result is some(bolting) { bolting.is_sound(block, target, capacity) }
+pub fn design(free: FreeBlock, target: Target, capacity: Capacity) -> Bolting? {
+  claim if water.weakest(free.block).balance.meets(target) { succeeds and result is none }
+  claim if succeeds and result is some(bolting) { bolting.is_sound(free.block, target, capacity) }
   claim if fails {
-    any share in [0.0, wettest_share(block)] { water.balance_at(share, block).driving > 1e15 }
+    any share in [0.0, wettest_share(free.block)] {
+      water.balance_at(share, free.block).driving > 1e15
+    }
   }
 
-  if water.weakest(block).balance.meets(target) { return none }
-  best = cheapest(shortlist(block, target, capacity))
-  is_vast = [0.0, wettest_share(block)].any(
-    share => water.balance_at(share, block).driving > F64(max_force)
+  if free.is_ok(target) { return none }
+  best = cheapest(shortlist(free.block, target, capacity))
+  is_vast = [0.0, wettest_share(free.block)].any(
+    share => water.balance_at(share, free.block).driving > F64(max_force)
   )
   if best is none and is_vast { fail Uncountable {} }
   best

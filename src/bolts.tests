@@ -5,7 +5,7 @@ import ./slab
 
 fn bolted(first: JointSet, second: JointSet, face: Bench, target: Target) -> (Block, Bolting) {
   block = block_of(first, second, face) else panic("no wedge")
-  (block, design(block, target, 100) else panic("no bolts"))
+  (block, design(FreeBlock(block), target, 100) else panic("no bolts"))
 }
 
 // The textbook's best bolt leaves the sliding line at the reduced friction angle φ, and pulls with
@@ -42,7 +42,7 @@ test "a wedge gets no bolts if neither joint has any friction" {
     block_of(joint(82.1, 45.0, 0.0), joint(90.0, 135.0, 0.0), bench(90.0, 50.0)),
   ]
   for block in wedges {
-    expect advise(block else panic("no wedge"), 1.5, 100) == :no_bolts
+    expect advise(FreeBlock(block else panic("no wedge")), 1.5, 100) == :no_bolts
   }
 }
 
@@ -52,13 +52,13 @@ test "bolts cross a joint under a steep wedge with next to no friction" {
   (block, bolting) = bolted(first, second, bench(90.0, 50.0), 1.5)
   expect_sound(block, bolting, 1.5)
   for other in random_blocks(each(4077, 6532, 9342)) {
-    if design(other, 1.5, 100) is some(found) { expect_sound(other, found, 1.5) }
+    if design(FreeBlock(other), 1.5, 100) is some(found) { expect_sound(other, found, 1.5) }
   }
 }
 
 fn slab_bolts(floor: JointSet, face: Bench) -> (Surface, Int, Int) {
   block = slab.block(floor, face, 25.0) else panic("no slab")
-  bolting = design(block, 1.0, 100) else panic("no bolts")
+  bolting = design(FreeBlock(block), 1.0, 100) else panic("no bolts")
   (bolting.surface, bolting.aim.line.trend, bolting.aim.line.plunge)
 }
 
@@ -94,7 +94,7 @@ test "a tie goes to the lowest trend, and then the lowest plunge" {
 test "a force that five bolts just carry doesn't get a sixth, whichever way the face looks" {
   facing = F64(5 * each(0..72))
   block = slab.block(joint(45.0, facing, 15.0), bench(90.0, facing), 25.0) else panic("no slab")
-  some(:bolt(given)) = advise(block, 1.0, 125) else panic("no bolts")
+  some(:bolt(given)) = advise(FreeBlock(block), 1.0, 125) else panic("no bolts")
   expect given.force == 625.0 and given.count == 5
 }
 
@@ -132,7 +132,9 @@ test "the bolts hold the wedge, and run from an open surface through a joint" (
   target: Target,
 ) {
   for block in random_blocks(seed) {
-    if design(block, target, 100) is some(bolting) { expect_sound(block, bolting, target) }
+    if design(FreeBlock(block), target, 100) is some(bolting) {
+      expect_sound(block, bolting, target)
+    }
   }
 }
 
@@ -157,7 +159,7 @@ test "extreme sites get finite safety factors" {
 test "extreme sites get sound bolts" (seed: u32) {
   quarry = samples.extreme_site(seed)
   for NamedBlock { block, .. } in blocks_on(quarry) {
-    bolting = design(block, quarry.target_safety_factor, 100) catch _ {
+    bolting = design(FreeBlock(block), quarry.target_safety_factor, 100) catch _ {
       expect block.load().length() > 1e15
       continue
     }
@@ -173,7 +175,7 @@ test "every drawn block that's below the target gets bolts, if its joints have 5
   for block in random_blocks(seed) {
     grip = if block.is_slab { block.first.grip } else { min(block.first.grip, block.second.grip) }
     if grip >= 5.0.to_radians().tan() {
-      expect advise(block, 1.5, 100) is not some(:no_bolts | :drain_only)
+      expect advise(FreeBlock(block), 1.5, 100) is not some(:no_bolts | :drain_only)
     }
   }
 }
@@ -186,7 +188,7 @@ test "over nine in ten lifted blocks on drawn sites are advised bolts" {
     for block in random_blocks(u32(seed)) {
       if block.solve(block.load()).sliding is not :lifted { continue }
       lifted += 1
-      if advise(block, 1.5, 100) is some(:drain_and_bolt(_)) { bolted += 1 }
+      if advise(FreeBlock(block), 1.5, 100) is some(:drain_and_bolt(_)) { bolted += 1 }
     }
   }
 

@@ -3,6 +3,7 @@
 import ./balance { Block }
 import ./bolts { Surface }
 import ./compass { Vector, WholeLine }
+import ./free_block { FreeBlock }
 import ./samples { bench, block_of, joint, narrow_blocks, random_blocks }
 import ./site { Capacity, Target }
 import ./sweep { reaches }
@@ -62,7 +63,7 @@ fn best_row(block: Block, target: Target, capacity: Capacity, most: F64) -> Row?
 }
 
 fn expect_as_modelled(block: Block, target: Target, capacity: Capacity) {
-  advice = bolts.advise(block, target, capacity) else return
+  advice = bolts.advise(FreeBlock(block), target, capacity) else return
   if advice is :bolt(given) | :drain_and_bolt(given) {
     pull = F64(given.count) * F64(given.tension)
     row = best_row(block, target, capacity, most: pull * (1.0 + 1e-6)) else panic("none holds")

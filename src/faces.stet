@@ -2,7 +2,7 @@
 import ./balance { Balance }
 import ./compass
 import ./gaps
-import ./site { Bearing, Bench, Site, Slope }
+import ./site { Bearing, Bench, Site, Slope, Target }
 import ./survey { Pair, Slab }
 
 pub type Source = pair(Pair) | slab(Slab)
@@ -21,10 +21,10 @@ spec fn needs_no_bolts(site: Site, face: Bench) -> Bool {
   all_are_ok(survey.pairs(site, face), survey.slabs(site, face), site.target_safety_factor)
 }
 
-spec fn all_are_ok(pairs: [Pair], slabs: [Slab], target: F64) -> Bool {
+spec fn all_are_ok(pairs: [Pair], slabs: [Slab], target: Target) -> Bool {
   (every pair in pairs {
-    if pair.class is :free(free) { free.balance.meets(target) }
-  }) and (every slab in slabs { slab.balance.meets(target) })
+    if pair.class is :free(_, free) { free.weakest.balance.meets(target) }
+  }) and (every slab in slabs { slab.free.weakest.balance.meets(target) })
 }
 
 pub fn outlook(site: Site, face: Bench) -> Outlook {
@@ -53,14 +53,14 @@ pub fn outlook(site: Site, face: Bench) -> Outlook {
   }
 }
 
-fn count_below(pairs: [Pair], slabs: [Slab], target: F64) -> Int {
+fn count_below(pairs: [Pair], slabs: [Slab], target: Target) -> Int {
   claim (result == 0) == all_are_ok(pairs, slabs, target)
 
-  pairs.count(pair => pair.class is :free(free) and not free.balance.meets(target))
-    + slabs.count(slab => not slab.balance.meets(target))
+  pairs.count(pair => pair.class is :free(_, free) and not free.is_ok(target))
+    + slabs.count(slab => not slab.free.is_ok(target))
 }
 
-fn weakest(pairs: [Pair], slabs: [Slab], target: F64) -> Hazard? {
+fn weakest(pairs: [Pair], slabs: [Slab], target: Target) -> Hazard? {
   claim (result is none)
     == (slabs.is_empty() and every pair in pairs { pair.class is :no_wedge(_) })
   claim if result is some(worst) { none_is_weaker(pairs, slabs, worst.balance) }
@@ -69,7 +69,7 @@ fn weakest(pairs: [Pair], slabs: [Slab], target: F64) -> Hazard? {
   }
 
   hazards = pairs.filter_map(pair => wedge_hazard(pair))
-    + slabs.map(slab => Hazard { source: :slab(slab), balance: slab.balance })
+    + slabs.map(slab => Hazard { source: :slab(slab), balance: slab.free.weakest.balance })
 
   // Two blocks can print the same, and be on either side of a target such as 1.333.
   weak = hazards.filter(hazard => not hazard.balance.meets(target))
@@ -85,8 +85,8 @@ fn weakest(pairs: [Pair], slabs: [Slab], target: F64) -> Hazard? {
 
 spec fn none_is_weaker(pairs: [Pair], slabs: [Slab], worst: Balance) -> Bool {
   (every pair in pairs {
-    if pair.class is :free(free) { not is_weaker(free.balance, worst) }
-  }) and (every slab in slabs { not is_weaker(slab.balance, worst) })
+    if pair.class is :free(_, free) { not is_weaker(free.weakest.balance, worst) }
+  }) and (every slab in slabs { not is_weaker(slab.free.weakest.balance, worst) })
 }
 
 // Blocks are compared by their safety factors as they're printed.
@@ -95,13 +95,13 @@ spec fn is_weaker(one: Balance, other: Balance) -> Bool {
 }
 
 // A block that meets a target never prints as weaker than one that doesn't.
-proof fn rounding_keeps_order(strong: Balance, weak: Balance, target: F64) {
+proof fn rounding_keeps_order(strong: Balance, weak: Balance, target: Target) {
   claim if strong.meets(target) and not weak.meets(target) { not is_weaker(strong, weak) }
 }
 
 fn wedge_hazard(pair: Pair) -> Hazard? {
-  :free(free) = pair.class else return none
-  Hazard { source: :pair(pair), balance: free.balance }
+  :free(_, free) = pair.class else return none
+  Hazard { source: :pair(pair), balance: free.weakest.balance }
 }
 
 type Degree = Int where 0 <= it < 360

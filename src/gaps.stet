@@ -8,9 +8,10 @@
 // search, since each is the same over 40°.
 import ./balance { Sliding }
 import ./compass { Vector }
+import ./free_block { FreeBlock }
 import ./site { Bearing, Bench, JointSet, Site }
-import ./survey { Class, FreeWedge }
-import ./wedge
+import ./survey { Class }
+import ./wedge { Wedge }
 
 const finest_turn = 1e-6  // degrees
 
@@ -46,7 +47,7 @@ fn Search.weak_between(self, from: Bearing, to: Bearing) -> Bearing? {
   if not passes_trend and (to - from < finest_turn or @are_alike(from, to)) { return none }
 
   middle = if passes_trend { @trend } else { (from + to) / 2.0 }
-  if @class_at(middle) is :free(free) and not free.balance.meets(@site.target_safety_factor) {
+  if @class_at(middle) is :free(_, free) and not free.is_ok(@site.target_safety_factor) {
     return middle
   }
 
@@ -57,7 +58,8 @@ fn Search.weak_between(self, from: Bearing, to: Bearing) -> Bearing? {
 // all of their water. How they slide where they're weakest wouldn't do.
 fn Search.are_alike(self, from: Bearing, to: Bearing) -> Bool {
   match (@class_at(from), @class_at(to)) {
-    (:free(one), :free(other)) => behaviour(one) == behaviour(other)
+    (:free(shape, free), :free(other_shape, other)) =>
+      behaviour(shape, free) == behaviour(other_shape, other)
     // A face that turns from along one joint to along the other closes a wedge on the way.
     (:no_wedge(:open_ended), :no_wedge(:open_ended)) => wedge.runs_along(@first, Bench {
       ..@bench,
@@ -67,7 +69,7 @@ fn Search.are_alike(self, from: Bearing, to: Bearing) -> Bool {
   }
 }
 
-fn behaviour(free: FreeWedge) -> (Vector, Vector, Bool, Sliding) {
-  (shape, wet) = (free.shape, free.block.solve(free.block.load()))
+fn behaviour(shape: Wedge, free: FreeBlock) -> (Vector, Vector, Bool, Sliding) {
+  wet = free.block.solve(free.block.load())
   (shape.first.inward, shape.second.inward, shape.width is none, wet.sliding)
 }

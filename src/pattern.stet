@@ -1,33 +1,23 @@
 // Chooses one pattern of bolts for a whole face, by trying every spacing and plunge.
-import ./balance { Balance, Block }
+import ./balance { Balance }
 import ./bolts
 import ./compass { Aim, Angle }
+import ./free_block { FreeBlock }
 import ./grid { Grid, Metres, BoltCount, Spacing, hair }
 import ./outline { Outline }
 import ./pull_check { Span }
 import ./site { Bench, Rig, Site }
 import ./water
 
-// A wedge or a slab. `balance` is without bolts, at its weakest share of the water.
-pub type Rock {
-  pub readonly block: Block,
-  pub readonly balance: Balance,
-  outline: Outline,
-  can_be_lifted: Bool,
-}
-  claim identical(@balance, water.weakest(@block).balance)
-  claim @can_be_lifted == water.can_lift(@block)
+// A wedge or a slab.
+pub type Rock { pub readonly free: FreeBlock, outline: Outline, can_be_lifted: Bool }
+  claim @can_be_lifted == water.can_lift(@free.block)
 
-pub fn Rock.new(block: Block, take outline: Outline) -> Rock {
-  Rock {
-    block,
-    balance: water.weakest(block).balance,
-    outline,
-    can_be_lifted: water.can_lift(block),
-  }
+pub fn Rock.new(free: FreeBlock, take outline: Outline) -> Rock {
+  Rock { free, outline, can_be_lifted: water.can_lift(free.block) }
 }
 
-fn Rock.is_ok(self, site: Site) -> Bool { @balance.meets(site.target_safety_factor) }
+fn Rock.is_ok(self, site: Site) -> Bool { @free.is_ok(site.target_safety_factor) }
 
 pub fn Rock.is_to_be_drained(self, site: Site) -> Bool { @can_be_lifted and not @is_ok(site) }
 
@@ -87,8 +77,8 @@ spec fn spec_meets_with_any_count(rock: Rock, count: BoltCount, aim: Aim, site: 
     high: most * capacity,
   }
 
-  wettest = if not rock.is_ok(site) and water.can_lift(rock.block) { 1.25 } else { 1.0 }
-  pull_check.meets_over_span_and_shares(wettest, rock.block, aim.direction, pulls, target)
+  wettest = if not rock.is_ok(site) and water.can_lift(rock.free.block) { 1.25 } else { 1.0 }
+  pull_check.meets_over_span_and_shares(wettest, rock.free.block, aim.direction, pulls, target)
 }
 
 spec fn Pattern.holds_all(self, rocks: [Rock], site: Site) -> Bool {
@@ -371,7 +361,7 @@ fn meets_with_any_count(rock: Rock, count: BoltCount, aim: Aim, site: Site) -> B
   if rock.is_ok(site) { pulls.low = 0.0 }
   wettest = if rock.is_to_be_drained(site) { water.extra_share } else { 1.0 }
   pull_check.meets_over_span_and_shares(
-    wettest, rock.block, aim.direction, pulls, site.target_safety_factor,
+    wettest, rock.free.block, aim.direction, pulls, site.target_safety_factor,
   )
 }
 
@@ -488,7 +478,7 @@ pub fn Plan.verdict(self, rock: Rock, site: Site) -> Verdict {
   // that water can lift does so with up to 25% more.
   claim if self is :drill(chosen) and result is not :not_held {
     chosen.meets_with_fewest_and_most(rock, 1.0, site)
-      and if result is :held(_, _) and water.can_lift(rock.block) {
+      and if result is :held(_, _) and water.can_lift(rock.free.block) {
         chosen.meets_with_fewest_and_most(rock, 1.25, site)
       }
   }
@@ -502,7 +492,7 @@ pub fn Plan.verdict(self, rock: Rock, site: Site) -> Verdict {
   if needed > half_metres or not meets_with_any_count(rock, count, aim, site) { return :not_held }
   if rock.is_ok(site) { return :ok_without_bolts }
   pull = aim.direction.scale(pulls_of(count, site).low)
-  :held(count, water.weakest(rock.block, pull).balance)
+  :held(count, water.weakest(rock.free.block, pull).balance)
 }
 
 // The block meets the target with its most bolts, and with its fewest, or with none if it's already
@@ -511,10 +501,10 @@ spec fn Pattern.meets_with_fewest_and_most(self, rock: Rock, wettest: F64, site:
   (fewest, most) = @grid.bolts_in(rock.outline.width).fewest_and_most()
   (capacity, target) = (F64(site.bolt_capacity_kn), site.target_safety_factor)
   least = if rock.is_ok(site) { 0.0 } else { fewest * capacity }
-  water.meets_at_critical_shares(wettest, rock.block, @aim.direction.scale(least), target)
+  water.meets_at_critical_shares(wettest, rock.free.block, @aim.direction.scale(least), target)
     and water.meets_at_critical_shares(
       wettest,
-      rock.block,
+      rock.free.block,
       @aim.direction.scale(most * capacity),
       target,
     )

@@ -1,3 +1,4 @@
+import ./balance { Block }
 import ./samples { bench, joint, quarry_of }
 import ./site { JointSet }
 import ./slab
@@ -26,7 +27,7 @@ const face = bench(90.0, 180.0, 10.0)
 
 fn slab_on(floor: JointSet) -> Rock {
   block = slab.block(floor, face, 25.0) else panic("no slab")
-  Rock(block, Outline.of_slab(block, face))
+  Rock(FreeBlock(block), Outline.of_slab(block, face))
 }
 
 fn site_for(rig: Rig) -> Site { Site { ..quarry_of([], face, rock: 25.0, bolts: 1000), rig } }
@@ -77,7 +78,7 @@ test "a block that's already ok needs no length" {
 test "a pattern won't do if a block that's ok would be lost while its bolts are tensioned" {
   (rough, smooth) = (joint(60.0, 40.0, 70.0, water: 25.0), joint(85.0, 10.0, 40.0, water: 15.0))
   :freed(shape) = wedge.build(rough, smooth, face, 5.0) else panic("no wedge")
-  sound = Rock(Block.of_wedge(shape, rough, smooth, 25.0), Outline.of_wedge(shape, face))
+  sound = Rock(FreeBlock(Block.of_wedge(shape, rough, smooth, 25.0)), Outline.of_wedge(shape, face))
   weak = slab_on(joint(60.0, 180.0, 45.0))
   site = site_for(Rig { min_plunge: 0, max_plunge: 0 })
   expect choose([weak], site, face) is :drill(_)

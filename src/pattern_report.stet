@@ -17,7 +17,7 @@ pub fn render(site: Site, rounds_spacing: Bool = false) -> Text {
 
 fn bench_section(site: Site, bench: Bench, rounds_spacing: Bool) -> Text {
   blocks = named_blocks(site, bench, survey.pairs(site, bench), survey.slabs(site, bench))
-  rocks = blocks.map(named => Rock(named.block, named.outline))
+  rocks = blocks.map(named => Rock(named.free, named.outline))
   chosen = pattern.choose(rocks, site, bench)
   rounding = if rounds_spacing {
     chosen.rounded(rocks, site, bench)
@@ -71,8 +71,8 @@ fn verdict_cells(rock: Rock, given: Verdict, site: Site) -> List<Text> {
   remark = if rock.is_to_be_drained(site) { ", drain it" } else { "" }
   match given {
     :held(count, bolted) => [fewest_text(count), capped_safety_text(bolted), "held{remark}"]
-    :ok_without_bolts => ["-", capped_safety_text(rock.balance), "ok without bolts"]
-    :not_held => ["-", capped_safety_text(rock.balance), "NOT HELD{remark}"]
+    :ok_without_bolts => ["-", capped_safety_text(rock.free.weakest.balance), "ok without bolts"]
+    :not_held => ["-", capped_safety_text(rock.free.weakest.balance), "NOT HELD{remark}"]
   }
 }
 

@@ -153,15 +153,15 @@ pub fn blocks_on(quarry: Site) -> List<NamedBlock> {
   (sets, face) = (quarry.joint_sets, quarry.benches[0])
   var found = List<NamedBlock>()
   for pair in survey.pairs(quarry, face) {
-    :free(free) = pair.class else continue
-    suffix = if free.shape.width is none { ", per metre" } else { "" }
+    :free(shape, free) = pair.class else continue
+    suffix = if shape.width is none { ", per metre" } else { "" }
     name = "{sets[pair.first].name} + {sets[pair.second].name}{suffix}"
     found.push(NamedBlock { name, block: free.block, joints: [pair.first, pair.second] })
   }
 
   for slab in survey.slabs(quarry, face) {
     name = "{sets[slab.joint].name} slab, per metre"
-    found.push(NamedBlock { name, block: slab.block, joints: [slab.joint] })
+    found.push(NamedBlock { name, block: slab.free.block, joints: [slab.joint] })
   }
 
   found

@@ -1,4 +1,5 @@
 import ./bolts
+import ./free_block { FreeBlock }
 import ./samples { bench, is_close, joint }
 
 // A 45° joint under a vertical face 10 m high frees 50 m3 for each metre, on 10√2 m2.
@@ -8,7 +9,7 @@ test "a slab has the safety factor and the bolt that are found by hand" {
   expect is_close(slab.weight, 1250.0) and balance.sliding == :on_first
   expect is_close(balance.safety_factor(), 0.8 / 3.0.sqrt())
 
-  bolting = bolts.design(slab, 1.0, 100) else panic("no bolts")
+  bolting = bolts.design(FreeBlock(slab), 1.0, 100) else panic("no bolts")
   expect is_close(bolting.force, 1250.0 / 2.0.sqrt() * (3.0.sqrt() / 2.0 - 0.8 / 2.0))
   expect is_close(compass.line(bolting.aim.direction).trend, 20.0)
   expect is_close(compass.line(bolting.aim.direction).plunge, -15.0)

@@ -1,14 +1,11 @@
 // Works out what the site's joints do on one face.
-import ./balance { Balance, Block }
+import ./balance { Block }
+import ./free_block { FreeBlock }
 import ./site { Bench, JointSet, Site }
 import ./slab
-import ./water
 import ./wedge { NoWedge, Wedge }
 
-// `block` has all of its water. `balance` is at `share` of that, where it's weakest.
-pub data FreeWedge { shape: Wedge, block: Block, share: F64, balance: Balance }
-
-pub type Class = free(FreeWedge) | no_wedge(NoWedge)
+pub type Class = free(Wedge, FreeBlock) | no_wedge(NoWedge)
 
 // `first` and `second` are positions in the site's joint sets.
 pub data Pair { first: Int, second: Int, class: Class }
@@ -64,7 +61,7 @@ spec fn is_marked_right(site: Site, pair: Pair) -> Bool {
       == wedge.are_nearly_parallel(joints[pair.first], joints[pair.second], site.parallel_below)
 }
 
-// A wedge that's freed is never dropped, and is balanced where it's weakest.
+// A wedge that's freed is never dropped, and has its own joints' friction and water.
 spec fn is_class_of(
   class: Class,
   first: JointSet,
@@ -74,13 +71,9 @@ spec fn is_class_of(
 ) -> Bool {
   match wedge.build(first, second, bench, site.parallel_below) {
     :no_wedge(reason) => class is :no_wedge(given) and given == reason
-    :freed(shape) => class is :free(free)
-      and identical(free.shape, shape)
+    :freed(shape) => class is :free(kept, free)
+      and identical(kept, shape)
       and identical(free.block, Block.of_wedge(shape, first, second, site.rock_weight_kn_m3))
-      and identical(
-        water.Case { share: free.share, balance: free.balance },
-        water.weakest(free.block),
-      )
   }
 }
 
@@ -93,15 +86,13 @@ pub fn classify(first: JointSet, second: JointSet, site: Site, bench: Bench) -> 
     :no_wedge(reason) => :no_wedge(reason)
     :freed(shape) => {
       block = Block.of_wedge(shape, first, second, site.rock_weight_kn_m3)
-      water.Case { share, balance } = water.weakest(block)
-      :free(FreeWedge { shape, block, share, balance })
+      :free(shape, FreeBlock(block))
     }
   }
 }
 
-// `joint` is a position in the site's joint sets. The block is one metre of the slab. Water only
-// ever weakens a slab, so `balance` is with all of it.
-pub data Slab { joint: Int, block: Block, balance: Balance }
+// `joint` is a position in the site's joint sets. The block is one metre of the slab.
+pub data Slab { joint: Int, free: FreeBlock }
 
 pub fn slabs(site: Site, bench: Bench) -> List<Slab> {
   // Every joint set that frees a slab is there exactly once, and no other is.
@@ -116,16 +107,15 @@ pub fn slabs(site: Site, bench: Bench) -> List<Slab> {
     invariant every each in found { each.joint < at and is_own_slab(site, bench, each) }
 
     block = slab.block(joint, bench, site.rock_weight_kn_m3) else continue
-    found.push(Slab { joint: at, block, balance: block.solve(block.load()) })
+    found.push(Slab { joint: at, free: FreeBlock(block) })
   }
 
   found
 }
 
-// The slab is the one that its own joint set frees from that bench, under its own load.
+// The slab is the one that its own joint set frees from that bench.
 spec fn is_own_slab(site: Site, bench: Bench, found: Slab) -> Bool {
   0 <= found.joint < site.joint_sets.size
     and slab.block(site.joint_sets[found.joint], bench, site.rock_weight_kn_m3) is some(block)
-    and identical(found.block, block)
-    and identical(found.balance, block.solve(block.load()))
+    and identical(found.free.block, block)
 }

@@ -4,9 +4,9 @@ import ./samples { is_close, random_site, round_site, turned }
 
 fn expect_same(a: Class, b: Class) {
   match (a, b) {
-    (:free(one), :free(other)) => {
-      expect is_close(one.balance.safety_factor(), other.balance.safety_factor())
-      expect is_close(one.shape.volume, other.shape.volume)
+    (:free(one_shape, one), :free(other_shape, other)) => {
+      expect is_close(one.weakest.balance.safety_factor(), other.weakest.balance.safety_factor())
+      expect is_close(one_shape.volume, other_shape.volume)
     }
     else => expect a == b
   }
@@ -30,13 +30,15 @@ fn expect_same_when_turned(quarry: Site, degrees: F64) {
   after = pairs(other, other.benches[0])
   for at, pair in pairs(quarry, quarry.benches[0]) {
     expect_same(pair.class, after[at].class)
-    if (pair.class, after[at].class) is (:free(one), :free(two)) {
-      expect one.balance.sliding == two.balance.sliding and is_close(one.share, two.share)
+    if (pair.class, after[at].class) is (:free(_, one), :free(_, two)) {
+      expect one.weakest.balance.sliding == two.weakest.balance.sliding
+        and is_close(one.weakest.share, two.weakest.share)
     }
   }
 
-  expect slabs(quarry, quarry.benches[0]).map(each => (each.joint, each.balance.sliding))
-    == slabs(other, other.benches[0]).map(each => (each.joint, each.balance.sliding))
+  expect slabs(quarry, quarry.benches[0])
+      .map(each => (each.joint, each.free.weakest.balance.sliding))
+    == slabs(other, other.benches[0]).map(each => (each.joint, each.free.weakest.balance.sliding))
 }
 
 test "turning the whole quarry changes nothing" (seed: u32, tenths: u16) {
@@ -64,11 +66,11 @@ fn dry_site_along_a_joint(seed: u32) -> Site {
 }
 
 // Returns the wedges that the first joint and another cut once the face is a hair to either side.
-fn wedges_beside(quarry: Site, other: Int) -> List<FreeWedge> {
+fn wedges_beside(quarry: Site, other: Int) -> List<FreeBlock> {
   (joints, face) = (quarry.joint_sets, quarry.benches[0])
   [-0.02, 0.02].filter_map(turn => {
     beside = Bench { ..face, dip_direction: (face.dip_direction + turn).floor_mod(360.0) }
-    if classify(joints[0], joints[other], quarry, beside) is :free(free) { free } else { none }
+    if classify(joints[0], joints[other], quarry, beside) is :free(_, free) { free } else { none }
   })
 }
 
@@ -79,15 +81,17 @@ test "a face along a joint reports something as weak as each wedge that's a hair
   for pair in pairs(quarry, quarry.benches[0]).filter(each => each.first == 0) {
     var reported = found
       .filter(each => each.joint == 0 or each.joint == pair.second)
-      .map(each => each.balance.safety_factor())
+      .map(each => each.free.weakest.balance.safety_factor())
     match pair.class {
-      :free(free) => reported.push(free.balance.safety_factor())
+      :free(_, free) => reported.push(free.weakest.balance.safety_factor())
       :no_wedge(:open_ended) => {}
       :no_wedge(_) => continue
     }
 
     for beside in wedges_beside(quarry, pair.second) {
-      expect reported.any(safety => safety <= beside.balance.safety_factor() * (1.0 + 1e-6) + 1e-9)
+      expect reported.any(
+        safety => safety <= beside.weakest.balance.safety_factor() * (1.0 + 1e-6) + 1e-9
+      )
     }
   }
 }
@@ -97,12 +101,12 @@ test "a pair that's left to its slab is held by that slab's bolts, tonne for ton
   for seed in 0..3_000 {
     quarry = dry_site_along_a_joint(u32(seed))
     own = slabs(quarry, quarry.benches[0]).first_where(each => each.joint == 0) else continue
-    bolting = bolts.design(own.block, 1.5, 100) else continue
+    bolting = bolts.design(own.free, 1.5, 100) else continue
     for pair in pairs(quarry, quarry.benches[0]).filter(each => each.first == 0) {
       if pair.class is not :no_wedge(:open_ended) { continue }
       for beside in wedges_beside(quarry, pair.second) {
         block = beside.block
-        pull = bolting.aim.direction.scale(bolting.force * block.weight / own.block.weight)
+        pull = bolting.aim.direction.scale(bolting.force * block.weight / own.free.block.weight)
         expect block.solve(block.load() + pull).safety_factor() >= 1.5 - 1e-6
       }
     }
@@ -186,17 +190,19 @@ test "every wedge has the textbook's safety factor and way of sliding, wet or dr
   for quarry in [random_site(seed, 8), round_site(seed)] {
     (joints, face) = (quarry.joint_sets, quarry.benches[0])
     for pair in pairs(quarry, face) {
-      :free(free) = pair.class else continue
-      if free.shape.width is none { continue }  // The book's wedge has to close.
+      :free(shape, free) = pair.class else continue
+      if shape.width is none { continue }  // The book's wedge has to close.
       (sliding, safety) = short_solution(joints[pair.first], joints[pair.second], face, 25.0)
       wet = free.block.solve(free.block.load())
       expect wet.sliding == sliding
       expect is_close(wet.safety_factor(), safety)
 
       // The book agrees at the wedge's weakest share too.
-      (one, two) =
-        (drained_to(free.share, joints[pair.first]), drained_to(free.share, joints[pair.second]))
-      expect is_close(free.balance.safety_factor(), short_solution(one, two, face, 25.0).1)
+      (one, two) = (
+        drained_to(free.weakest.share, joints[pair.first]),
+        drained_to(free.weakest.share, joints[pair.second]),
+      )
+      expect is_close(free.weakest.balance.safety_factor(), short_solution(one, two, face, 25.0).1)
     }
   }
 }
@@ -209,7 +215,7 @@ test "a slab slides just when its weight presses harder than its water" (seed: u
       (dip, slope) = (set.dip.to_radians(), face.slope.to_radians())
       rock = 25.0 * face.height_m / 2.0 * (1.0 / dip.tan() - 1.0 / slope.tan()) * dip.sin()
       presses = rock * dip.cos() - set.water_pressure_kpa > touch
-      expect found.balance.sliding == if presses { Sliding.on_first } else { :lifted }
+      expect found.free.weakest.balance.sliding == if presses { Sliding.on_first } else { :lifted }
     }
   }
 }

@@ -1,5 +1,8 @@
 import ./compass { WholeLine }
-import ./samples { bench, block_of, is_close, joint, narrow_blocks, random_blocks }
+import ./samples {
+  bench, block_of, blocks_on, extreme_site, is_close, joint, narrow_blocks, random_blocks,
+  random_site, round_site,
+}
 import ./sweep
 
 // The smooth joint's water makes no difference, but for rounding, while the wedge is on both.
@@ -39,8 +42,12 @@ test "a sweep finds no weaker share, and none as weak that's wetter" (seed: u32)
   }
 }
 
+// So `wedges` never has to give a slab's share.
 test "water only ever weakens a slab" (seed: u32) {
-  for block in random_blocks(seed) {
-    if block.is_slab { expect weakest(block).share == 1.0 }
+  for quarry in [random_site(seed, 8), round_site(seed), extreme_site(seed)] {
+    for found in blocks_on(quarry).filter(each => each.block.is_slab) {
+      slab = found.block
+      expect weakest(slab) == Case { share: 1.0, balance: slab.solve(slab.load()) }
+    }
   }
 }

@@ -2,6 +2,7 @@
 import ./balance { Block }
 import ./bolts { Kilonewtons }
 import ./compass { Vector }
+import ./free_block { FreeBlock }
 import ./readback { bolting_table, number, printed_pull, row_of }
 import ./samples {
   NamedBlock, blocks_on, extreme_site, narrow_site, numbered, random_site, round_site,
@@ -64,7 +65,7 @@ pub fn expect_bolting_table(take drawn: Site) {
     if not is_weak { continue }
     row = row_of(text, name)
     expect row.any(cell => cell.starts_with("drain it")) == sweep.is_to_be_drained(block, target)
-    if bolts.design(block, target, capacity) is some(bolting) {
+    if bolts.design(FreeBlock(block), target, capacity) is some(bolting) {
       expect_row_adds_up(row, capacity)
       expect_row_holds(row, block, target)
       expect_row_is_of(row, bolting)
@@ -126,7 +127,7 @@ test "each pair and slab has one row, with its least safety factor and its verdi
     expect text.count("\n  {name}  ") == 1
     row = row_of(text, name)
     match pair.class {
-      :free(free) => expect_verdict(row, sweep.least_safety(free.block), target)
+      :free(_, free) => expect_verdict(row, sweep.least_safety(free.block), target)
       :no_wedge(reason) =>
         expect row[0].contains(reason.name.replace("open_", "open-").replace("_", " "))
     }
@@ -135,6 +136,6 @@ test "each pair and slab has one row, with its least safety factor and its verdi
   slabs = survey.slabs(quarry, quarry.benches[0])
   expect text.count(" + ") == 66 and text.count(" slab  ") == slabs.size
   for slab in slabs {
-    expect_verdict(row_of(text, "J{slab.joint} slab"), sweep.least_safety(slab.block), target)
+    expect_verdict(row_of(text, "J{slab.joint} slab"), sweep.least_safety(slab.free.block), target)
   }
 }

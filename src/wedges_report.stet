@@ -35,15 +35,15 @@ fn pair_table(site: Site, pairs: [Pair]) -> Text {
   for pair in pairs {
     rows.push(match pair.class {
       :no_wedge(reason) => [pair_name(site, pair), no_wedge_text(reason)]
-      :free(free) => [
+      :free(shape, free) => [
         pair_name(site, pair),
-        sliding_text(site, pair, free.balance.sliding) + share_text(free.share),
-        line_text(compass.whole_line(free.shape.downhill)),
-        free.shape.width.map(width => width.to_fixed(1)) else "open",
-        free.shape.depth.to_fixed(1),
-        if free.shape.width is none { "-" } else { free.shape.volume.to_fixed(1) },
-        safety_text(free.balance),
-        verdict_text(free.balance, site.target_safety_factor),
+        sliding_text(site, pair, free.weakest.balance.sliding) + share_text(free.weakest.share),
+        line_text(compass.whole_line(shape.downhill)),
+        shape.width.map(width => width.to_fixed(1)) else "open",
+        shape.depth.to_fixed(1),
+        if shape.width is none { "-" } else { shape.volume.to_fixed(1) },
+        safety_text(free.weakest.balance),
+        verdict_text(free.weakest.balance, site.target_safety_factor),
       ]
     })
   }
@@ -58,13 +58,13 @@ fn pair_table(site: Site, pairs: [Pair]) -> Text {
 fn slab_table(site: Site, slabs: [Slab]) -> Text {
   var rows = List<List<Text>>()
   for slab in slabs {
-    name = site.joint_sets[slab.joint].name
+    (name, balance) = (site.joint_sets[slab.joint].name, slab.free.weakest.balance)
     rows.push([
       slab_name(site, slab),
-      if slab.balance.sliding is :lifted { lifted_text } else { "slides on {name}" },
-      line_text(compass.whole_line(slab.block.downhill)),
-      safety_text(slab.balance),
-      verdict_text(slab.balance, site.target_safety_factor),
+      if balance.sliding is :lifted { lifted_text } else { "slides on {name}" },
+      line_text(compass.whole_line(slab.free.block.downhill)),
+      safety_text(balance),
+      verdict_text(balance, site.target_safety_factor),
     ])
   }
 
@@ -107,7 +107,8 @@ fn verdict_text(balance: Balance, target: F64) -> Text {
 fn force_table(blocks: [Named]) -> Text {
   var rows = List<List<Text>>()
   for named in blocks {
-    (block, balance) = (named.block.with_water_scaled(named.share), named.balance)
+    water.Case { share, balance } = named.free.weakest
+    block = named.free.block.with_water_scaled(share)
     forces = [
       block.weight,
       block.first.water_force,
@@ -129,7 +130,7 @@ fn force_table(blocks: [Named]) -> Text {
 
 fn bolt_table(site: Site, blocks: [Named]) -> Text {
   (target, capacity) = (site.target_safety_factor, site.bolt_capacity_kn)
-  advice_for_each = parallel.map(blocks, named => bolts.advise(named.block, target, capacity))
+  advice_for_each = parallel.map(blocks, named => bolts.advise(named.free, target, capacity))
   var rows = List<List<Text>>()
   for at, named in blocks {
     advised = advice_for_each[at] else continue

@@ -330,7 +330,7 @@ fn wet_wedge_quarry() -> Site {
 
 test "a lifted wedge is held by its bolts as they're printed" {
   quarry = wet_wedge_quarry()
-  :free(free) = survey.pairs(quarry, quarry.benches[0])[0].class else panic("no wedge")
+  :free(_, free) = survey.pairs(quarry, quarry.benches[0])[0].class else panic("no wedge")
   pull = printed_pull(bolts_for("J1 + J2", quarry))
   expect free.block.solve(free.block.load() + pull).safety_factor() >= 1.5
 }

@@ -1,7 +1,8 @@
 // The headings, tables, names and numbers that the three reports have in common.
 import unicode { Align }
-import ./balance { Balance, Block }
+import ./balance { Balance }
 import ./compass { WholeLine }
+import ./free_block { FreeBlock }
 import ./outline { Outline }
 import ./site { Bench, Site }
 import ./survey { Pair, Slab }
@@ -39,22 +40,22 @@ pub fn slab_name(site: Site, slab: Slab) -> Text { "{site.joint_sets[slab.joint]
 
 const per_metre = ", per metre"
 
-// A wedge or a slab, under the name that the report gives it. `balance` is at `share` of its water.
-pub data Named { name: Text, block: Block, share: F64, balance: Balance, outline: Outline }
+// A wedge or a slab, under the name that the report gives it.
+pub data Named { name: Text, free: FreeBlock, outline: Outline }
 
 pub fn named_blocks(site: Site, bench: Bench, pairs: [Pair], slabs: [Slab]) -> List<Named> {
   var named = List<Named>()
   for pair in pairs {
-    :free(free) = pair.class else continue
-    name = pair_name(site, pair) + if free.shape.width is none { per_metre } else { "" }
-    outline = Outline.of_wedge(free.shape, bench)
-    named.push(Named { name, block: free.block, share: free.share, balance: free.balance, outline })
+    :free(shape, free) = pair.class else continue
+    name = pair_name(site, pair) + if shape.width is none { per_metre } else { "" }
+    outline = Outline.of_wedge(shape, bench)
+    named.push(Named { name, free, outline })
   }
 
   for slab in slabs {
     name = slab_name(site, slab) + per_metre
-    outline = Outline.of_slab(slab.block, bench)
-    named.push(Named { name, block: slab.block, share: 1.0, balance: slab.balance, outline })
+    outline = Outline.of_slab(slab.free.block, bench)
+    named.push(Named { name, free: slab.free, outline })
   }
 
   named
