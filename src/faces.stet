@@ -3,15 +3,10 @@ import ./balance { Balance }
 import ./compass
 import ./gaps
 import ./site { Bearing, Bench, Site, Slope, Target }
-import ./survey { Pair, Slab }
-
-pub type Source = pair(Pair) | slab(Slab)
-
-// A wedge or a slab that a face frees.
-pub data Hazard { source: Source, balance: Balance }
+import ./survey { ListedBlock, Pair, Slab }
 
 // `worst` is none if the face frees nothing.
-pub data Outlook { face: Bench, worst: Hazard?, below_target: Int }
+pub data Outlook { face: Bench, worst: ListedBlock?, below_target: Int }
 
 pub fn Outlook.is_safe(self) -> Bool { @below_target == 0 }
 
@@ -36,12 +31,12 @@ pub fn outlook(site: Site, face: Bench) -> Outlook {
 
   // No wedge or slab on the face prints as weaker than the worst.
   claim if result.worst is some(worst) {
-    none_is_weaker(survey.pairs(site, face), survey.slabs(site, face), worst.balance)
+    none_is_weaker(survey.pairs(site, face), survey.slabs(site, face), worst.free.weakest.balance)
   }
 
   // On a face that needs bolts, the block that's named as the worst is one that needs them.
   claim if result.worst is some(worst) {
-    worst.balance.meets(site.target_safety_factor) == result.is_safe()
+    worst.free.weakest.balance.meets(site.target_safety_factor) == result.is_safe()
   }
 
   pairs = survey.pairs(site, face)
@@ -60,27 +55,26 @@ fn count_below(pairs: [Pair], slabs: [Slab], target: Target) -> Int {
     + slabs.count(slab => not slab.free.is_ok(target))
 }
 
-fn weakest(pairs: [Pair], slabs: [Slab], target: Target) -> Hazard? {
+fn weakest(pairs: [Pair], slabs: [Slab], target: Target) -> ListedBlock? {
   claim (result is none)
     == (slabs.is_empty() and every pair in pairs { pair.class is :no_wedge(_) })
-  claim if result is some(worst) { none_is_weaker(pairs, slabs, worst.balance) }
+  claim if result is some(worst) { none_is_weaker(pairs, slabs, worst.free.weakest.balance) }
   claim if result is some(worst) {
-    worst.balance.meets(target) == all_are_ok(pairs, slabs, target)
+    worst.free.weakest.balance.meets(target) == all_are_ok(pairs, slabs, target)
   }
 
-  hazards = pairs.filter_map(pair => wedge_hazard(pair))
-    + slabs.map(slab => Hazard { source: :slab(slab), balance: slab.free.weakest.balance })
+  blocks = survey.blocks(pairs, slabs)
 
   // Two blocks can print the same, and be on either side of a target such as 1.333.
-  weak = hazards.filter(hazard => not hazard.balance.meets(target))
+  weak = blocks.filter(each => not each.free.is_ok(target))
   prove every a: Balance, b: Balance {
     if a.meets(target) and not b.meets(target) { not is_weaker(a, b) }
   } by {
     rounding_keeps_order(a, b, target)
   }
 
-  candidates = if weak.is_empty() { hazards } else { weak }
-  candidates.min_by(hazard => hazard.balance.rounded_safety_factor())
+  candidates = if weak.is_empty() { blocks } else { weak }
+  candidates.min_by(each => each.free.weakest.balance.rounded_safety_factor())
 }
 
 spec fn none_is_weaker(pairs: [Pair], slabs: [Slab], worst: Balance) -> Bool {
@@ -97,11 +91,6 @@ spec fn is_weaker(one: Balance, other: Balance) -> Bool {
 // A block that meets a target never prints as weaker than one that doesn't.
 proof fn rounding_keeps_order(strong: Balance, weak: Balance, target: Target) {
   claim if strong.meets(target) and not weak.meets(target) { not is_weaker(strong, weak) }
-}
-
-fn wedge_hazard(pair: Pair) -> Hazard? {
-  :free(_, free) = pair.class else return none
-  Hazard { source: :pair(pair), balance: free.weakest.balance }
 }
 
 type Degree = Int where 0 <= it < 360
@@ -350,7 +339,7 @@ spec fn is_no_worse(chosen: Outlook, other: Outlook, bench: Bench) -> Bool {
   if other.is_safe() {
     chosen.is_safe() and turn_to(chosen.face, bench) <= turn_to(other.face, bench)
   } else if not chosen.is_safe() and (chosen.worst, other.worst) is (some(ours), some(theirs)) {
-    not is_weaker(ours.balance, theirs.balance)
+    not is_weaker(ours.free.weakest.balance, theirs.free.weakest.balance)
   } else {
     true
   }
@@ -360,7 +349,7 @@ fn rank(choice: Outlook, as_cut: Bench) -> (Bool, F64, Int, F64) {
   turn = compass.turn(as_cut.dip_direction, choice.face.dip_direction).abs()
   if choice.is_safe() { return (false, 0.0, 0, turn) }
   worst = choice.worst else panic("a face that isn't safe frees something")
-  (true, -worst.balance.rounded_safety_factor(), choice.below_target, turn)
+  (true, -worst.free.weakest.balance.rounded_safety_factor(), choice.below_target, turn)
 }
 
 // Tries the bench's own slope, and then each whole degree below it. It can't bisect, since a

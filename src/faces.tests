@@ -13,7 +13,8 @@ test "the safe directions are those that free neither the wedge nor a slab" {
   quarry = one_wedge(60.0, 170.0)
   outlooks = scan(quarry, quarry.benches[0])
   expect arcs(outlooks.map(each => each.is_safe())) == [Arc { first: 246, last: 114 }]
-  expect arcs(outlooks.map(each => each.worst?.source is some(:pair(_)))).first()?.first == 126
+  expect arcs(outlooks.map(each => each.worst?.source is some(:wedge(_, _, _)))).first()?.first
+    == 126
   expect best_without_margin(outlook(quarry, quarry.benches[0]), outlooks).face.dip_direction
     == 114.0
 }
@@ -39,7 +40,7 @@ test "if no direction is safe, the one with the strongest worst block is chosen"
   // Midway between two rough joints there's no slab, which would have tan 40° / tan 50° = 0.70.
   // Their wedge plunges at 47.75°, and has tan 40° / tan 47.75° / 0.956 = 0.797.
   best = best_without_margin(outlooks[260], outlooks)
-  expect best.worst?.balance.rounded_safety_factor() == 0.79
+  expect best.worst?.free.weakest.balance.rounded_safety_factor() == 0.79
   expect best.face.dip_direction == 159.0
 }
 
@@ -107,8 +108,10 @@ test "among unsafe directions that print the same, fewer weak blocks win, and th
   joints = List.filled_by(9, at => joint(50.0, 40.0 * F64(at), water: water))
   quarry = quarry_of(joints, bench(70.0, 100.0), rock: 25.0, bolts: 100)
   found = directions(quarry, quarry.benches[0])
-  safety = found.best.worst?.balance.rounded_safety_factor()
-  ties = found.outlooks.filter(each => each.worst?.balance.rounded_safety_factor() == safety)
+  safety = found.best.worst?.free.weakest.balance.rounded_safety_factor()
+  ties = found.outlooks.filter(
+    each => each.worst?.free.weakest.balance.rounded_safety_factor() == safety
+  )
   expect not found.best.is_safe() and ties.size > 1
   best_turn = compass.turn(100.0, found.best.face.dip_direction).abs()
   for tie in ties {

@@ -1,10 +1,8 @@
 // Words the report of `faces`: what turning or flattening each bench would do.
 import ./compass
-import ./faces { Arc, Directions, Hazard, Outlook }
+import ./faces { Arc, Directions, Outlook }
 import ./site { Bench, Site }
-import ./wording {
-  bench_heading, indented_table, pair_name, safety_text, site_heading, slab_name, tabulate,
-}
+import ./wording { bench_heading, indented_table, block_name, safety_text, site_heading, tabulate }
 
 pub fn render(site: Site) -> Text {
   var text = site_heading(site)
@@ -44,8 +42,8 @@ fn direction_table(site: Site, outlooks: [Outlook]) -> Text {
     outlook = outlooks[degrees]
     rows.push([
       bearing_text(outlook.face.dip_direction),
-      outlook.worst.map(worst => hazard_name(site, worst)) else "-",
-      outlook.worst.map(worst => safety_text(worst.balance)) else "-",
+      outlook.worst.map(worst => block_name(site, worst.source)) else "-",
+      outlook.worst.map(worst => safety_text(worst.free.weakest.balance)) else "-",
       "{outlook.below_target}",
       steepest_text(site, outlook.face),
     ])
@@ -60,8 +58,8 @@ fn direction_table(site: Site, outlooks: [Outlook]) -> Text {
 
 fn outlook_text(site: Site, outlook: Outlook) -> Text {
   worst = outlook.worst else return "nothing can slide"
-  "{outlook.below_target} below target, and the worst is {hazard_name(site, worst)} "
-    + "at {safety_text(worst.balance)}"
+  "{outlook.below_target} below target, and the worst is {block_name(site, worst.source)} "
+    + "at {safety_text(worst.free.weakest.balance)}"
 }
 
 fn safe_directions_text(directions: Directions) -> Text {
@@ -85,13 +83,6 @@ fn turn_text(from: Bench, to: Bench) -> Text {
 
 fn steepest_text(site: Site, bench: Bench) -> Text {
   faces.steepest_safe_slope(site, bench).map(slope => "{slope}°") else "none"
-}
-
-fn hazard_name(site: Site, hazard: Hazard) -> Text {
-  match hazard.source {
-    :pair(pair) => pair_name(site, pair)
-    :slab(slab) => slab_name(site, slab)
-  }
 }
 
 fn bearing_text(bearing: F64) -> Text { compass.whole_bearing(bearing).zero_pad(3) }

@@ -25,9 +25,9 @@ test "a plunge is within the rig's limits, and enters the face at 15° or more a
 
 const face = bench(90.0, 180.0, 10.0)
 
-fn slab_on(floor: JointSet) -> Rock {
+fn slab_on(floor: JointSet) -> PatternBlock {
   block = slab.block(floor, face, 25.0) else panic("no slab")
-  Rock(FreeBlock(block), Outline.of_slab(block, face))
+  PatternBlock(ListedBlock { source: :slab(0), free: FreeBlock(block) }, face)
 }
 
 fn site_for(rig: Rig) -> Site { Site { ..quarry_of([], face, rock: 25.0, bolts: 1000), rig } }
@@ -35,19 +35,19 @@ fn site_for(rig: Rig) -> Site { Site { ..quarry_of([], face, rock: 25.0, bolts: 
 // The slab weighs 722 kN, and bolts square to its floor need 625 × 1.5 / tan 45° - 361 = 577 kN.
 // Two rows give 500 kN at most. With three, 3.9 m apart, the top one is 4.025 m from the floor.
 test "a slab gets the pattern that's worked out by hand" {
-  rock = slab_on(joint(60.0, 180.0, 45.0))
+  steep = slab_on(joint(60.0, 180.0, 45.0))
   (anchor_m, length) = each((1.975, "6.0"), (1.976, "6.5"))
   site = site_for(Rig { min_plunge: 30, max_plunge: 30, anchor_m })
-  :drill(pattern) = choose([rock], site, face) else panic("no pattern")
+  :drill(pattern) = choose([steep], site, face) else panic("no pattern")
   expect pattern.grid.spacing == 3.9 and pattern.grid.rows == 3
   expect pattern.length().text() == length
 }
 
 test "a bolt can be as long as the rig's limit, and no longer" {
-  rock = slab_on(joint(60.0, 180.0, 45.0))
+  steep = slab_on(joint(60.0, 180.0, 45.0))
   rig = Rig { min_plunge: 30, max_plunge: 30 }
-  expect choose([rock], site_for(Rig { ..rig, max_length_m: 6.5 }), face) is :drill(_)
-  expect choose([rock], site_for(Rig { ..rig, max_length_m: 6.49 }), face) is :none_will_do
+  expect choose([steep], site_for(Rig { ..rig, max_length_m: 6.5 }), face) is :drill(_)
+  expect choose([steep], site_for(Rig { ..rig, max_length_m: 6.49 }), face) is :none_will_do
 }
 
 test "a block that no pattern would hold is left out" {
@@ -78,7 +78,8 @@ test "a block that's already ok needs no length" {
 test "a pattern won't do if a block that's ok would be lost while its bolts are tensioned" {
   (rough, smooth) = (joint(60.0, 40.0, 70.0, water: 25.0), joint(85.0, 10.0, 40.0, water: 15.0))
   :freed(shape) = wedge.build(rough, smooth, face, 5.0) else panic("no wedge")
-  sound = Rock(FreeBlock(Block.of_wedge(shape, rough, smooth, 25.0)), Outline.of_wedge(shape, face))
+  free = FreeBlock(Block.of_wedge(shape, rough, smooth, 25.0))
+  sound = PatternBlock(ListedBlock { source: :wedge(0, 1, shape), free }, face)
   weak = slab_on(joint(60.0, 180.0, 45.0))
   site = site_for(Rig { min_plunge: 0, max_plunge: 0 })
   expect choose([weak], site, face) is :drill(_)

@@ -2,11 +2,11 @@
 import parallel
 import ./balance { Balance }
 import ./grid { BoltCount }
-import ./pattern { Plan, Rock, Rounding, Verdict }
+import ./pattern { PatternBlock, Plan, Rounding, Verdict }
 import ./site { Bench, Site }
 import ./survey
 import ./wording {
-  Named, bench_heading, indented_table, line_text, named_blocks, safety_text, site_heading,
+  bench_heading, block_name_with_unit, indented_table, line_text, safety_text, site_heading,
   tabulate,
 }
 
@@ -16,23 +16,23 @@ pub fn render(site: Site, rounds_spacing: Bool = false) -> Text {
 }
 
 fn bench_section(site: Site, bench: Bench, rounds_spacing: Bool) -> Text {
-  blocks = named_blocks(site, bench, survey.pairs(site, bench), survey.slabs(site, bench))
-  rocks = blocks.map(named => Rock(named.free, named.outline))
-  chosen = pattern.choose(rocks, site, bench)
+  blocks = survey.blocks(survey.pairs(site, bench), survey.slabs(site, bench))
+    .map(listed => PatternBlock(listed, bench))
+  chosen = pattern.choose(blocks, site, bench)
   rounding = if rounds_spacing {
-    chosen.rounded(rocks, site, bench)
+    chosen.rounded(blocks, site, bench)
   } else {
     Rounding { plan: chosen, loss: none }
   }
 
   plan = rounding.plan
-  var rows = List<List<Text>>()
-  for at, rock in rocks {
-    rows.push([blocks[at].name] + verdict_cells(rock, plan.verdict(rock, site), site))
-  }
+  rows = blocks.map(block => {
+    [block_name_with_unit(site, block.source)]
+      + verdict_cells(block, plan.verdict(block, site), site)
+  })
 
   "\n{bench_heading(bench)}"
-    + indented_table(plan_rows(plan, rounding_remark(chosen, rounding, blocks), site), [])
+    + indented_table(plan_rows(plan, rounding_remark(chosen, rounding, blocks, site), site), [])
     + tabulate(["Block", "Fewest bolts", "Safety", "Verdict"], [:left, :right, :right], rows)
 }
 
@@ -55,9 +55,10 @@ fn plan_rows(plan: Plan, remark: Str, site: Site) -> List<List<Text>> {
   }
 }
 
-fn rounding_remark(chosen: Plan, rounding: Rounding, blocks: [Named]) -> Text {
+fn rounding_remark(chosen: Plan, rounding: Rounding, blocks: [PatternBlock], site: Site) -> Text {
   if rounding.loss is some(loss) {
-    return ", not rounded: {loss.spacing} m would lose {blocks[loss.first].name}"
+    lost = block_name_with_unit(site, blocks[loss.first].source)
+    return ", not rounded: {loss.spacing} m would lose {lost}"
   }
 
   match (chosen, rounding.plan) {
@@ -67,12 +68,12 @@ fn rounding_remark(chosen: Plan, rounding: Rounding, blocks: [Named]) -> Text {
   }
 }
 
-fn verdict_cells(rock: Rock, given: Verdict, site: Site) -> List<Text> {
-  remark = if rock.is_to_be_drained(site) { ", drain it" } else { "" }
+fn verdict_cells(block: PatternBlock, given: Verdict, site: Site) -> List<Text> {
+  remark = if block.is_to_be_drained(site) { ", drain it" } else { "" }
   match given {
     :held(count, bolted) => [fewest_text(count), capped_safety_text(bolted), "held{remark}"]
-    :ok_without_bolts => ["-", capped_safety_text(rock.free.weakest.balance), "ok without bolts"]
-    :not_held => ["-", capped_safety_text(rock.free.weakest.balance), "NOT HELD{remark}"]
+    :ok_without_bolts => ["-", capped_safety_text(block.free.weakest.balance), "ok without bolts"]
+    :not_held => ["-", capped_safety_text(block.free.weakest.balance), "NOT HELD{remark}"]
   }
 }
 

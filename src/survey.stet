@@ -1,4 +1,4 @@
-// Works out what the site's joints do on one face.
+// Works out what the site's joints do on one face: which wedges and slabs they free.
 import ./balance { Block }
 import ./free_block { FreeBlock }
 import ./site { Bench, JointSet, Site }
@@ -118,4 +118,21 @@ spec fn is_own_slab(site: Site, bench: Bench, found: Slab) -> Bool {
   0 <= found.joint < site.joint_sets.size
     and slab.block(site.joint_sets[found.joint], bench, site.rock_weight_kn_m3) is some(block)
     and identical(found.free.block, block)
+}
+
+// What frees a block. The numbers are positions in the site's joint sets.
+pub type Source = wedge(first: Int, second: Int, shape: Wedge) | slab(joint: Int)
+
+// One entry in a face's list of wedges and slabs.
+pub data ListedBlock { source: Source, free: FreeBlock }
+
+// Returns the wedges and then the slabs, which is the order of every report.
+pub fn blocks(found_pairs: [Pair], found_slabs: [Slab]) -> List<ListedBlock> {
+  found_pairs.filter_map(pair => listed_wedge(pair))
+    + found_slabs.map(each => ListedBlock { source: :slab(each.joint), free: each.free })
+}
+
+fn listed_wedge(pair: Pair) -> ListedBlock? {
+  :free(shape, free) = pair.class else return none
+  ListedBlock { source: :wedge(pair.first, pair.second, shape), free }
 }

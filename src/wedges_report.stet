@@ -4,11 +4,11 @@ import ./balance { Balance, Sliding }
 import ./bolts { Advice, Kilonewtons, Printed }
 import ./compass
 import ./site { Bench, Site }
-import ./survey { Pair, Slab }
+import ./survey { ListedBlock, Pair, Slab }
 import ./water
 import ./wedge { NoWedge }
 import ./wording {
-  Named, bench_heading, line_text, named_blocks, pair_name, safety_text, site_heading, slab_name,
+  bench_heading, block_name, block_name_with_unit, line_text, pair_name, safety_text, site_heading,
   tabulate,
 }
 
@@ -21,11 +21,11 @@ pub fn render(site: Site, shows_forces: Bool) -> Text {
 fn bench_section(site: Site, bench: Bench, shows_forces: Bool) -> Text {
   pairs = survey.pairs(site, bench)
   slabs = survey.slabs(site, bench)
-  blocks = named_blocks(site, bench, pairs, slabs)
+  blocks = survey.blocks(pairs, slabs)
   var text = "\n{bench_heading(bench)}"
   text.add(pair_table(site, pairs))
   text.add(slab_table(site, slabs))
-  if shows_forces { text.add(force_table(blocks)) }
+  if shows_forces { text.add(force_table(site, blocks)) }
   text.add(bolt_table(site, blocks))
   text
 }
@@ -33,10 +33,11 @@ fn bench_section(site: Site, bench: Bench, shows_forces: Bool) -> Text {
 fn pair_table(site: Site, pairs: [Pair]) -> Text {
   var rows = List<List<Text>>()
   for pair in pairs {
+    name = pair_name(site, pair.first, pair.second)
     rows.push(match pair.class {
-      :no_wedge(reason) => [pair_name(site, pair), no_wedge_text(reason)]
+      :no_wedge(reason) => [name, no_wedge_text(reason)]
       :free(shape, free) => [
-        pair_name(site, pair),
+        name,
         sliding_text(site, pair, free.weakest.balance.sliding) + share_text(free.weakest.share),
         line_text(compass.whole_line(shape.downhill)),
         shape.width.map(width => width.to_fixed(1)) else "open",
@@ -60,7 +61,7 @@ fn slab_table(site: Site, slabs: [Slab]) -> Text {
   for slab in slabs {
     (name, balance) = (site.joint_sets[slab.joint].name, slab.free.weakest.balance)
     rows.push([
-      slab_name(site, slab),
+      block_name(site, :slab(slab.joint)),
       if balance.sliding is :lifted { lifted_text } else { "slides on {name}" },
       line_text(compass.whole_line(slab.free.block.downhill)),
       safety_text(balance),
@@ -104,11 +105,11 @@ fn verdict_text(balance: Balance, target: F64) -> Text {
   if balance.meets(target) { "ok" } else if balance.meets(1.0) { "below target" } else { "FAILS" }
 }
 
-fn force_table(blocks: [Named]) -> Text {
+fn force_table(site: Site, blocks: [ListedBlock]) -> Text {
   var rows = List<List<Text>>()
-  for named in blocks {
-    water.Case { share, balance } = named.free.weakest
-    block = named.free.block.with_water_scaled(share)
+  for listed in blocks {
+    water.Case { share, balance } = listed.free.weakest
+    block = listed.free.block.with_water_scaled(share)
     forces = [
       block.weight,
       block.first.water_force,
@@ -118,7 +119,7 @@ fn force_table(blocks: [Named]) -> Text {
       balance.driving,
       balance.resisting(),
     ]
-    rows.push([named.name] + forces.map(force => force.to_fixed(1)))
+    rows.push([block_name_with_unit(site, listed.source)] + forces.map(force => force.to_fixed(1)))
   }
 
   tabulate(
@@ -128,13 +129,13 @@ fn force_table(blocks: [Named]) -> Text {
   )
 }
 
-fn bolt_table(site: Site, blocks: [Named]) -> Text {
+fn bolt_table(site: Site, blocks: [ListedBlock]) -> Text {
   (target, capacity) = (site.target_safety_factor, site.bolt_capacity_kn)
-  advice_for_each = parallel.map(blocks, named => bolts.advise(named.free, target, capacity))
+  advice_for_each = parallel.map(blocks, listed => bolts.advise(listed.free, target, capacity))
   var rows = List<List<Text>>()
-  for at, named in blocks {
+  for at, listed in blocks {
     advised = advice_for_each[at] else continue
-    rows.push([named.name] + advice_cells(advised))
+    rows.push([block_name_with_unit(site, listed.source)] + advice_cells(advised))
   }
 
   tabulate(

@@ -2,10 +2,8 @@
 import unicode { Align }
 import ./balance { Balance }
 import ./compass { WholeLine }
-import ./free_block { FreeBlock }
-import ./outline { Outline }
 import ./site { Bench, Site }
-import ./survey { Pair, Slab }
+import ./survey { Source }
 
 pub fn site_heading(site: Site) -> Text {
   "Target safety factor {site.target_safety_factor}, rock of {site.rock_weight_kn_m3} kN/m3, "
@@ -32,33 +30,21 @@ pub fn indented_table(rows: [List<Text>], alignments: [Align]) -> Text {
     + unicode.format_table(rows, alignments).lines().map(line => "  {line.trim_end()}\n").join("")
 }
 
-pub fn pair_name(site: Site, pair: Pair) -> Text {
-  "{site.joint_sets[pair.first].name} + {site.joint_sets[pair.second].name}"
+pub fn pair_name(site: Site, first: Int, second: Int) -> Text {
+  "{site.joint_sets[first].name} + {site.joint_sets[second].name}"
 }
 
-pub fn slab_name(site: Site, slab: Slab) -> Text { "{site.joint_sets[slab.joint].name} slab" }
-
-const per_metre = ", per metre"
-
-// A wedge or a slab, under the name that the report gives it.
-pub data Named { name: Text, free: FreeBlock, outline: Outline }
-
-pub fn named_blocks(site: Site, bench: Bench, pairs: [Pair], slabs: [Slab]) -> List<Named> {
-  var named = List<Named>()
-  for pair in pairs {
-    :free(shape, free) = pair.class else continue
-    name = pair_name(site, pair) + if shape.width is none { per_metre } else { "" }
-    outline = Outline.of_wedge(shape, bench)
-    named.push(Named { name, free, outline })
+pub fn block_name(site: Site, source: Source) -> Text {
+  match source {
+    :wedge(first, second, _) => pair_name(site, first, second)
+    :slab(joint) => "{site.joint_sets[joint].name} slab"
   }
+}
 
-  for slab in slabs {
-    name = slab_name(site, slab) + per_metre
-    outline = Outline.of_slab(slab.free.block, bench)
-    named.push(Named { name, free: slab.free, outline })
-  }
-
-  named
+// Names a block beside its forces or its bolts, which are for each metre if it has no width.
+pub fn block_name_with_unit(site: Site, source: Source) -> Text {
+  has_width = source is :wedge(_, _, shape) and shape.width is not none
+  block_name(site, source) + if has_width { "" } else { ", per metre" }
 }
 
 pub fn safety_text(balance: Balance) -> Text { balance.rounded_safety_factor().to_fixed(2) }
