@@ -8,7 +8,7 @@ import ./free_block { FreeBlock }
 import ./holding { Region }
 import ./pull_check { Span }
 import ./site { Capacity, Target }
-import ./water
+import ./water { Allowance }
 
 // `aim` runs from the bolts' heads into the rock, and `force` is their total, before it's rounded.
 pub data Bolting { aim: Aim, surface: Surface, force: F64, count: Int }
@@ -83,11 +83,11 @@ pub fn advise(free: FreeBlock, target: Target, capacity: Capacity) -> Advice? {
   }
 
   if free.is_ok(target) { return none }
-  match (design(free, target, capacity), water.can_lift(free.block)) {
-    (some(bolting), false) => :bolt(bolting.printed())
-    (some(bolting), true) => :drain_and_bolt(bolting.printed())
-    (none, false) => :no_bolts
-    (none, true) => :drain_only
+  match (design(free, target, capacity), allowance_for(free, target)) {
+    (some(bolting), :site_pressures) => :bolt(bolting.printed())
+    (some(bolting), :to_be_drained) => :drain_and_bolt(bolting.printed())
+    (none, :site_pressures) => :no_bolts
+    (none, :to_be_drained) => :drain_only
   }
 }
 
@@ -136,25 +136,21 @@ pub fn design(free: FreeBlock, target: Target, capacity: Capacity) -> Bolting? {
   claim if water.weakest(free.block).balance.meets(target) { succeeds and result is none }
   claim if succeeds and result is some(bolting) { bolting.is_sound(free.block, target, capacity) }
   claim if fails {
-    any share in [0.0, wettest_share(free.block)] {
+    any share in [0.0, if water.can_lift(free.block) { 1.25 } else { 1.0 }] {
       water.balance_at(share, free.block).driving > 1e15
     }
   }
 
   if free.is_ok(target) { return none }
-  best = cheapest(shortlist(free.block, target, capacity))
-  is_vast = [0.0, wettest_share(free.block)].any(
-    share => water.balance_at(share, free.block).driving > F64(max_force)
-  )
+  (block, wettest) = (free.block, allowance_for(free, target).wettest_share)
+  best = cheapest(shortlist(wettest, block, target, capacity))
+  is_vast = [0.0, wettest].any(share => water.balance_at(share, block).driving > F64(max_force))
   if best is none and is_vast { fail Uncountable {} }
   best
 }
 
-// Returns the greatest share of its water that a block below the target has to be held at.
-fn wettest_share(block: Block) -> F64 {
-  claim result == if water.can_lift(block) { 1.25 } else { 1.0 }
-
-  if water.can_lift(block) { water.extra_share } else { 1.0 }
+fn allowance_for(free: FreeBlock, target: Target) -> Allowance {
+  water.allowance(free.is_ok(target), water.can_lift(free.block))
 }
 
 spec fn Bolting.is_sound(self, block: Block, target: Target, capacity: Capacity) -> Bool {
@@ -168,10 +164,11 @@ spec fn Bolting.is_sound(self, block: Block, target: Target, capacity: Capacity)
 
 // Returns bolts that hold the block as they're printed, among them all that tie for the least
 // force.
-fn shortlist(block: Block, target: Target, capacity: Capacity) -> List<Bolting> {
+fn shortlist(wettest: F64, block: Block, target: Target, capacity: Capacity) -> List<Bolting> {
+  proved require wettest == if water.can_lift(block) { 1.25 } else { 1.0 }
+
   claim every bolting in result { bolting.is_sound(block, target, capacity) }
 
-  wettest = wettest_share(block)
   regions = holding.regions_up_to(wettest, block, target)
   plunges = List.filled_by(181, at => Angle(at - 90))
   var found = List<Bolting>(), limit = F64(max_force)

@@ -8,7 +8,7 @@ import ./outline { Outline }
 import ./pull_check { Span }
 import ./site { Bench, Rig, Site }
 import ./survey { ListedBlock, Source }
-import ./water
+import ./water { Allowance }
 
 // A block, with what's needed to try patterns on it. Its outline, and whether water can lift it,
 // are the same for every pattern, so they're worked out once.
@@ -32,8 +32,8 @@ pub fn PatternBlock.new(listed: ListedBlock, bench: Bench) -> PatternBlock {
 
 fn PatternBlock.is_ok(self, site: Site) -> Bool { @free.is_ok(site.target_safety_factor) }
 
-pub fn PatternBlock.is_to_be_drained(self, site: Site) -> Bool {
-  @can_be_lifted and not @is_ok(site)
+pub fn PatternBlock.allowance(self, site: Site) -> Allowance {
+  water.allowance(@is_ok(site), @can_be_lifted)
 }
 
 // `half_metres` is each bolt's length.
@@ -396,7 +396,7 @@ fn meets_with_any_count(block: PatternBlock, count: BoltCount, aim: Aim, site: S
 
   var pulls = pulls_of(count, site)
   if block.is_ok(site) { pulls.low = 0.0 }
-  wettest = if block.is_to_be_drained(site) { water.extra_share } else { 1.0 }
+  wettest = block.allowance(site).wettest_share
   pull_check.meets_over_span_and_shares(
     wettest, block.free.block, aim.direction, pulls, site.target_safety_factor,
   )

@@ -69,7 +69,7 @@ fn rounding_remark(chosen: Plan, rounding: Rounding, blocks: [PatternBlock], sit
 }
 
 fn verdict_cells(block: PatternBlock, given: Verdict, site: Site) -> List<Text> {
-  remark = if block.is_to_be_drained(site) { ", drain it" } else { "" }
+  remark = if block.allowance(site) is :to_be_drained { ", drain it" } else { "" }
   match given {
     :held(count, bolted) => [fewest_text(count), capped_safety_text(bolted), "held{remark}"]
     :ok_without_bolts => ["-", capped_safety_text(block.free.weakest.balance), "ok without bolts"]

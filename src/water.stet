@@ -11,7 +11,7 @@ pub const no_pull = vec3(0.0, 0.0, 0.0)
 // much more water could lift is bolted for that.
 pub const extra_percent = 25
 
-pub const extra_share = 1.0 + F64(extra_percent) / 100.0
+const extra_share = 1.0 + F64(extra_percent) / 100.0
 
 pub fn balance_at(share: F64, block: Block, pull: Vector = no_pull) -> Balance {
   block.solve(block.with_water_scaled(share).load() + pull)
@@ -131,4 +131,19 @@ pub fn can_lift(block: Block) -> Bool {
 
   critical_shares(extra_share, block, no_pull)
     .any(share => balance_at(share, block).sliding is :lifted)
+}
+
+// How much water a block's bolts have to allow for, as the greatest share that they hold it at.
+pub table Allowance | wettest_share: F64 {
+  site_pressures    | 1.0
+  to_be_drained     | extra_share
+}
+
+// This is the one rule for single blocks' bolts and for patterns. `is_ok` says that the block meets
+// its target without bolts, and `can_be_lifted` is what `can_lift` says of it.
+pub fn allowance(is_ok: Bool, can_be_lifted: Bool) -> Allowance {
+  claim (result is :to_be_drained) == (not is_ok and can_be_lifted)
+  claim result.wettest_share == if not is_ok and can_be_lifted { 1.25 } else { 1.0 }
+
+  if not is_ok and can_be_lifted { :to_be_drained } else { :site_pressures }
 }
