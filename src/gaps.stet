@@ -1,17 +1,20 @@
 // Searches between two close face directions for a wedge that's below the target.
 //
 // Turning a face changes how much water a wedge has for its weight, and near where it's first freed
-// that can go from harmless to lifting it within a degree. Between two directions, a wedge's water
-// for its weight is some blend of theirs, or a share of such a blend. So if it meets the target at
-// every share in both, and slides the same way in both with all of its water, it meets the target
-// in between. This homes in on each direction where a pair's behaviour changes. Slabs need no
-// search, since each is the same over 40°.
+// that can go from harmless to lifting it within a degree. Take the wedge's load for its weight in
+// three cases: dry, which is the same in both directions, and with all of its water in each of
+// them. These are the corners of a triangle, and every load between the two directions is inside
+// it, at every share of the water. So it's enough that the wedge meets the target on the edges.
+//
+// Two edges are the wedge drying in each direction, which its safety factors there already cover.
+// The third joins the two wet corners. If the wedge slides the same way at both, that edge is safe
+// too, since the safe loads for one way of sliding are convex. So this homes in on each direction
+// where a pair's behaviour changes. Slabs need no search, since each is the same over 40°.
 import ./balance { Sliding }
 import ./compass { Vector }
-import ./free_block { FreeBlock }
 import ./site { Bearing, Bench, JointSet, Site }
 import ./survey { Class }
-import ./wedge { Wedge }
+import ./wedge { NoWedge }
 
 const finest_turn = 1e-6  // degrees
 
@@ -54,22 +57,40 @@ fn Search.weak_between(self, from: Bearing, to: Bearing) -> Bearing? {
   @weak_between(from, middle) else @weak_between(middle, to)
 }
 
-// Two wedges are alike if they lie on the same sides of their joints, and slide the same way with
-// all of their water. How they slide where they're weakest wouldn't do.
-fn Search.are_alike(self, from: Bearing, to: Bearing) -> Bool {
-  match (@class_at(from), @class_at(to)) {
-    (:free(shape, free), :free(other_shape, other)) =>
-      behaviour(shape, free) == behaviour(other_shape, other)
-    // A face that turns from along one joint to along the other closes a wedge on the way.
-    (:no_wedge(:open_ended), :no_wedge(:open_ended)) => wedge.runs_along(@first, Bench {
-      ..@bench,
-      dip_direction: from,
-    }) == wedge.runs_along(@first, Bench { ..@bench, dip_direction: to })
-    (one, other) => one == other
+// What a pair does on one face. Nothing is missed between two faces on which it does the same.
+type Behaviour =
+  | wedge(WedgeBehaviour)
+  // Which joint is the floor matters, since a face that turns from along one joint to along the
+  // other closes a wedge on the way.
+  | left_to_slab(is_first_floor: Bool)
+  | no_wedge(NoWedge)
+
+// The normals say which side of each joint the wedge lies on. `sliding_when_wet` is with all of its
+// water, and not where it's weakest, since it has to vouch for the triangle's third edge. A wedge
+// can be weakest when it's dry on both faces, and so slide the same way there, though its water
+// presses it onto one joint on the first face, onto the other on the second, and lifts it in
+// between.
+data WedgeBehaviour {
+  first_inward: Vector,
+  second_inward: Vector,
+  is_open_ended: Bool,
+  sliding_when_wet: Sliding,
+}
+
+fn Search.behaviour_at(self, dip_direction: Bearing) -> Behaviour {
+  match @class_at(dip_direction) {
+    :free(shape, free) => :wedge(WedgeBehaviour {
+      first_inward: shape.first.inward,
+      second_inward: shape.second.inward,
+      is_open_ended: shape.width is none,
+      sliding_when_wet: free.block.solve(free.block.load()).sliding,
+    })
+    :no_wedge(:open_ended) =>
+      :left_to_slab(wedge.runs_along(@first, Bench { ..@bench, dip_direction }))
+    :no_wedge(reason) => :no_wedge(reason)
   }
 }
 
-fn behaviour(shape: Wedge, free: FreeBlock) -> (Vector, Vector, Bool, Sliding) {
-  wet = free.block.solve(free.block.load())
-  (shape.first.inward, shape.second.inward, shape.width is none, wet.sliding)
+fn Search.are_alike(self, from: Bearing, to: Bearing) -> Bool {
+  @behaviour_at(from) == @behaviour_at(to)
 }
