@@ -47,24 +47,62 @@ fn Wall.reach(self) -> F64 {
 // water only lessens what two joints carry together. So the wedge stays on both, stays on one, or
 // leaves one for the other. To get from one alone to the other alone, it would have to float.
 fn Region.partly_wet(dry_load: Vector, wet: Block, target: Target) -> Region {
-  var on_both = List<Wall>(), pieces = List<Piece>()
-  for (kept, freed) in [(wet.first, wet.second), (wet.second, wet.first)] {
-    (axis, other) = (-kept.inward, -freed.inward)
-    (kept_gauge, freed_gauge) = (gauge(axis, other), gauge(other, axis))
-    on_both.push(Wall { normal: kept_gauge, distance: kept.water_force - dry_load.dot(kept_gauge) })
-
-    // The dry load's parts along these are its forces as `freed` lets go, times that joint's water.
-    normal = kept_gauge.scale(freed.water_force) - freed_gauge.scale(kept.water_force)
-    (friction, driving) = (normal.scale(kept.grip / target), wet.downhill.scale(freed.water_force))
-
-    stays_on_one = walls_of(dry_load, [axis, -freed_gauge])
-    is_held_as_it_leaves = walls_of(dry_load, [normal, friction - driving, friction + driving])
-    for walls in [stays_on_one, is_held_as_it_leaves] {
-      pieces.push(Piece.of_walls(walls + walls_of(wet.load(), [axis]), none))
-    }
+  Region {
+    pieces: [
+      Piece.stays_on_one(wet.first, wet.second, dry_load, wet),
+      Piece.leaves_one(wet.first, wet.second, dry_load, wet, target),
+      Piece.stays_on_one(wet.second, wet.first, dry_load, wet),
+      Piece.leaves_one(wet.second, wet.first, dry_load, wet, target),
+      Piece.stays_on_both(dry_load, wet),
+    ],
   }
+}
 
-  Region { pieces: pieces + [Piece.of_walls(on_both, none)] }
+// Each joint's dry normal force is at least its water's push, so neither ever lets go. A wedge that
+// slides one way throughout is weakest at one end, so this needn't check its friction.
+fn Piece.stays_on_both(dry_load: Vector, wet: Block) -> Piece {
+  walls = [(wet.first, wet.second), (wet.second, wet.first)].map(((joint, other)) => {
+    joint_gauge = gauge(-joint.inward, -other.inward)
+    Wall { normal: joint_gauge, distance: joint.water_force - dry_load.dot(joint_gauge) }
+  })
+
+  Piece.of_walls(walls, none)
+}
+
+// The wedge is already off `freed` when it's dry, and presses on `kept` both dry and wet. It slides
+// one way throughout, so this needn't check its friction either.
+fn Piece.stays_on_one(kept: Support, freed: Support, dry_load: Vector, wet: Block) -> Piece {
+  presses_on_kept = -kept.inward
+  is_off_freed = -gauge(-freed.inward, -kept.inward)
+  when_dry = walls_of(dry_load, [presses_on_kept, is_off_freed])
+  Piece.of_walls(when_dry + walls_of(wet.load(), [presses_on_kept]), none)
+}
+
+// The water lifts the wedge off `freed` partway, and it ends up on `kept` alone. It can be weakest
+// just as it leaves, so `kept` has to hold it then, against sliding either down or up the joints'
+// line.
+//
+// Say that the dry normal forces are K and F, and the water's pushes are k and f. Then `freed` lets
+// go at a share of F / f, which leaves K - k F / f on `kept`. Every force below is multiplied by f,
+// which keeps its sign and saves dividing by a dry joint's 0.
+fn Piece.leaves_one(
+  kept: Support,
+  freed: Support,
+  dry_load: Vector,
+  wet: Block,
+  target: Target,
+) -> Piece {
+  kept_gauge = gauge(-kept.inward, -freed.inward)
+  freed_gauge = gauge(-freed.inward, -kept.inward)
+
+  // Each of these measures a force at that share, as its dot product with the dry load.
+  normal = kept_gauge.scale(freed.water_force) - freed_gauge.scale(kept.water_force)
+  friction = normal.scale(kept.grip / target)
+  driving = wet.downhill.scale(freed.water_force)
+
+  as_it_leaves = walls_of(dry_load, [normal, friction - driving, friction + driving])
+  presses_on_kept = -kept.inward
+  Piece.of_walls(as_it_leaves + walls_of(wet.load(), [presses_on_kept]), none)
 }
 
 fn Region.new(block: Block, target: Target) -> Region {
