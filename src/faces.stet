@@ -16,7 +16,7 @@ spec fn needs_no_bolts(site: Site, face: Bench) -> Bool {
   all_are_ok(survey.pairs(site, face), survey.slabs(site, face), site.target_safety_factor)
 }
 
-spec fn all_are_ok(pairs: [Pair], slabs: [Slab], target: Target) -> Bool {
+spec fn all_are_ok(pairs: [Pair], slabs: [Slab], target: F64) -> Bool {
   (every pair in pairs {
     if pair.class is :free(_, free) { free.weakest.balance.meets(target) }
   }) and (every slab in slabs { slab.free.weakest.balance.meets(target) })
@@ -63,18 +63,21 @@ fn weakest(pairs: [Pair], slabs: [Slab], target: Target) -> ListedBlock? {
     worst.free.weakest.balance.meets(target) == all_are_ok(pairs, slabs, target)
   }
 
-  blocks = survey.blocks(pairs, slabs)
+  var blocks = survey.blocks(pairs, slabs)
 
-  // Two blocks can print the same, and be on either side of a target such as 1.333.
-  weak = blocks.filter(each => not each.free.is_ok(target))
+  prove (every each in blocks { each.free.is_ok(target) }) == all_are_ok(pairs, slabs, target)
   prove every a: Balance, b: Balance {
     if a.meets(target) and not b.meets(target) { not is_weaker(a, b) }
   } by {
     rounding_keeps_order(a, b, target)
   }
 
-  candidates = if weak.is_empty() { blocks } else { weak }
-  candidates.min_by(each => each.free.weakest.balance.rounded_safety_factor())
+  // Two blocks can print the same, and be on either side of a target such as 1.333.
+  if blocks.any(each => not each.free.is_ok(target)) {
+    blocks.retain(each => not each.free.is_ok(target))
+  }
+
+  blocks.min_by(each => each.free.weakest.balance.rounded_safety_factor())
 }
 
 spec fn none_is_weaker(pairs: [Pair], slabs: [Slab], worst: Balance) -> Bool {
@@ -89,7 +92,7 @@ spec fn is_weaker(one: Balance, other: Balance) -> Bool {
 }
 
 // A block that meets a target never prints as weaker than one that doesn't.
-proof fn rounding_keeps_order(strong: Balance, weak: Balance, target: Target) {
+proof fn rounding_keeps_order(strong: Balance, weak: Balance, target: F64) {
   claim if strong.meets(target) and not weak.meets(target) { not is_weaker(strong, weak) }
 }
 

@@ -128,8 +128,28 @@ pub data ListedBlock { source: Source, free: FreeBlock }
 
 // Returns the wedges and then the slabs, which is the order of every report.
 pub fn blocks(found_pairs: [Pair], found_slabs: [Slab]) -> List<ListedBlock> {
-  found_pairs.filter_map(pair => listed_wedge(pair))
-    + found_slabs.map(each => ListedBlock { source: :slab(each.joint), free: each.free })
+  // Every wedge and slab is listed, and nothing else is.
+  claim every pair in found_pairs {
+    if pair.class is :free(_, free) {
+      any each in result { identical(each.free, free) }
+    }
+  }
+
+  claim every found in found_slabs {
+    any each in result { identical(each.free, found.free) }
+  }
+
+  claim every each in result {
+    (any pair in found_pairs { pair.class is :free(_, free) and identical(each.free, free) })
+      or any found in found_slabs { identical(each.free, found.free) }
+  }
+
+  var listed = found_pairs.filter_map(pair => listed_wedge(pair))
+  for each in found_slabs {
+    listed.push(ListedBlock { source: :slab(each.joint), free: each.free })
+  }
+
+  listed
 }
 
 fn listed_wedge(pair: Pair) -> ListedBlock? {

@@ -56,7 +56,8 @@ fn critical_shares(wettest: F64, block: Block, pull: Vector) -> List<F64> {
 
   if block.is_dry() { return [1.0] }
   var shares = block.turning_shares(pull).filter(share => 0.0 < share < wettest)
-  shares.extend([0.0, 1.0, wettest])
+  shares.extend([0.0, 1.0])
+  if wettest != 1.0 { shares.push(wettest) }
   shares
 }
 
@@ -87,6 +88,11 @@ pub fn weakest(block: Block, pull: Vector = no_pull) -> Case {
       balance_at(share, block, pull).safety_factor(),
       target,
     )
+  }
+
+  // `faces` asks this of every block in every direction, so a dry one skips the lists.
+  if block.is_dry() {
+    return Case { share: 1.0, balance: balance_at(1.0, block, pull) }
   }
 
   cases = critical_shares(1.0, block, pull)
