@@ -66,10 +66,8 @@ type Behaviour =
   | no_wedge(NoWedge)
 
 // The normals say which side of each joint the wedge lies on. `sliding_when_wet` is with all of its
-// water, and not where it's weakest, since it has to vouch for the triangle's third edge. A wedge
-// can be weakest when it's dry on both faces, and so slide the same way there, though its water
-// presses it onto one joint on the first face, onto the other on the second, and lifts it in
-// between.
+// water, since it has to vouch for the edge between the triangle's wet corners. How it slides where
+// it's weakest says nothing about that edge: on both faces, that may be the same dry corner.
 data WedgeBehaviour {
   first_inward: Vector,
   second_inward: Vector,
