@@ -5,6 +5,7 @@ import ./samples { bench, joint, quarry_of }
 import ./site { Site }
 
 const limestone: [u8] = embed "../examples/limestone.json"
+const readme: [u8] = embed "../README.md"
 
 fn with_tool(scene: fn()) {
   scenarios.run(main, autostart: false, files: [("site.json", limestone.utf8_lossy())], scene)
@@ -15,6 +16,14 @@ test "a site is read from a file or from standard input" with scenarios {
     from_file = run_command("wedges site.json")
     expect from_file.stdout.contains("North wall: 12 m high, sloping 70° toward 180°\n")
     expect run_command("wedges -", input: limestone.utf8_lossy()) == from_file
+  })
+}
+
+test "the README's example prints what the README shows" with scenarios {
+  with_tool(() => {
+    printed = run_command("wedges site.json").stdout
+    indented = printed.lines().map(line => if line.is_empty() { "\n" } else { "    {line}\n" })
+    expect readme.contains("It prints this report:\n\n{indented.join("")}\nOn the north wall")
   })
 }
 
