@@ -65,7 +65,8 @@ type Behaviour =
   | left_to_slab(is_first_floor: Bool)
   | no_wedge(NoWedge)
 
-// The normals say which side of each joint the wedge lies on. `sliding_when_wet` is with all of its
+// Every field is there to be compared. The normals say which side of each joint the wedge lies on.
+// `sliding_when_wet` is with all of its
 // water, since it has to vouch for the edge between the triangle's wet corners. How it slides where
 // it's weakest says nothing about that edge: on both faces, that may be the same dry corner.
 data WedgeBehaviour {
