@@ -1,19 +1,20 @@
 // Words the report of `faces`: what turning or flattening each bench would do.
+import parallel
 import ./compass
 import ./faces { Arc, Directions, Outlook }
 import ./site { Bench, Site }
 import ./wording { bench_heading, indented_table, block_name, safety_text, site_heading, tabulate }
 
 pub fn render(site: Site) -> Text {
-  var text = site_heading(site)
-  for bench in site.benches {
-    directions = faces.directions(site, bench)
-    text.add("\n{bench_heading(bench)}")
-    text.add(summary(site, bench, directions))
-    text.add(direction_table(site, directions.outlooks))
-  }
+  sections = parallel.map(site.benches, bench => bench_section(site, bench))
+  site_heading(site) + sections.join("")
+}
 
-  text
+fn bench_section(site: Site, bench: Bench) -> Text {
+  directions = faces.directions(site, bench)
+  "\n{bench_heading(bench)}"
+    + summary(site, bench, directions)
+    + direction_table(site, directions.outlooks)
 }
 
 fn summary(site: Site, bench: Bench, directions: Directions) -> Text {
