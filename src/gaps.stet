@@ -66,9 +66,9 @@ type Behaviour =
   | no_wedge(NoWedge)
 
 // Every field is there to be compared. The normals say which side of each joint the wedge lies on.
-// `sliding_when_wet` is with all of its
-// water, since it has to vouch for the edge between the triangle's wet corners. How it slides where
-// it's weakest says nothing about that edge: on both faces, that may be the same dry corner.
+// `sliding_when_wet` is with all of its water, since it has to vouch for the edge between the
+// triangle's wet corners. How it slides where it's weakest says nothing about that edge: on both
+// faces, that may be the same dry corner.
 data WedgeBehaviour {
   first_inward: Vector,
   second_inward: Vector,

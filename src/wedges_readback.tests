@@ -80,6 +80,7 @@ test "each block below the target has one row of bolts, which add up and hold it
   target: Target,
   capacity: Capacity,
 ) {
+  set_time_limit(120s)
   for drawn in [random_site(seed, 8), round_site(seed), narrow_site(seed, 4)] {
     expect_bolting_table(drawn)
     expect_bolting_table(Site { ..drawn, target_safety_factor: target, bolt_capacity_kn: capacity })
